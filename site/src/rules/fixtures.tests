@@ -1,6 +1,7 @@
 // Small rivers and round numbers, so that a test's answers can be worked out by hand.
+import ./legs { Boat }
 import ./river { Kilometers, Landing, Place, Reach, River, Voters }
-import ./season { Centimeters, Day, Season }
+import ./season { Centimeters, Day, Minute, Season }
 import ./shallows { Reading, Shallows }
 
 // Days 0 to 7, with the vote on day 5, and light from 06:00 to 18:00.
@@ -39,3 +40,8 @@ pub fn forked_river() -> River {
     ],
   }
 }
+
+// With the current at 2 km/h, it makes 8 km/h upstream and 12 down. It needs 70 cm of water.
+pub const launch = Boat { id: 1, name: "Launch", speed: 10.0, draft: 50 }
+
+pub fn at(day: Day, hour: Int, minute: Int = 0) -> Minute { (day * 24 + hour) * 60 + minute }
