@@ -1,0 +1,109 @@
+// Sails a trip leg by leg, and a boat's trips one after another.
+import ./legs { Boat, Leg, Obstacle, may_start }
+import ./season { Hour, Minute, Season }
+
+// What a trip asks of its boat.
+pub data Voyage { trip: Int, boat: Boat, departure: Hour, legs: List<Leg> }
+
+pub data Passage { leaves: Minute, arrives: Minute }
+
+// With `no_boat`, the trip never begins, since its boat is stuck on an earlier one.
+pub type Ending = home | stopped(Obstacle) | no_boat
+
+// What comes of a voyage. There's a passage for each of its legs, for as far as the boat gets.
+// `ready` is when the trip and its boat are both ready to go.
+pub data Journey { ready: Minute, passages: List<Passage>, ending: Ending }
+
+// When the boat is ready for the leg at `index`, once any stopover before it has ended.
+pub fn Journey.ready_for(self, voyage: Voyage, index: Size) -> Minute {
+  if index == 0 { return @ready }
+  @passages[index - 1].arrives + (voyage.legs[index - 1].stay else 0) * 60
+}
+
+// Each leg is sailed in order, at the boat's real speed, and with light and water. A boat only
+// counts as home if it has sailed them all.
+pub spec fn keeps_the_rules(journey: Journey, voyage: Voyage, season: Season) -> Bool {
+  journey.passages.size <= voyage.legs.size
+    and (journey.ending != :home or journey.passages.size == voyage.legs.size)
+    and journey.ready >= voyage.departure * 60
+    and every i, passage in journey.passages {
+      may_start(voyage.legs[i], voyage.boat, season, passage.leaves)
+        and voyage.legs[i].minutes(voyage.boat) == passage.arrives - passage.leaves
+        and passage.leaves >= journey.ready_for(voyage, i)
+    }
+}
+
+pub fn Voyage.sail(self, season: Season, boat_is_free: Minute) -> Journey {
+  claim keeps_the_rules(result, self, season)
+  claim result.ready == max(@departure * 60, boat_is_free) and result.ending != :no_boat
+
+  // Whatever the rule of the river says, nobody is out on the water in the dark.
+  claim every passage in result.passages {
+    every minute in passage.leaves..=passage.arrives { season.dawn <= minute % 1440 < season.dusk }
+  }
+
+  // The boat never dawdles, and is only called stuck if there's no time at which it could go on.
+  claim every i, passage in result.passages {
+    every minute in result.ready_for(self, i)..passage.leaves {
+      not may_start(@legs[i], @boat, season, minute)
+    }
+  }
+
+  spec sailed = result.passages.size
+  claim if result.ending != :home {
+    sailed < @legs.size and every minute: Minute {
+      minute < result.ready_for(self, sailed) or not may_start(@legs[sailed], @boat, season, minute)
+    }
+  }
+
+  var journey = Journey { ready: max(@departure * 60, boat_is_free), passages: [], ending: :home }
+  for index, leg in @legs {
+    match leg.first_start(@boat, season, journey.ready_for(self, index)) {
+      :at(leaves, arrives) => journey.passages.push(Passage { leaves, arrives })
+      :stopped_by(obstacle) => return Journey { ..journey, ending: :stopped(obstacle) }
+    }
+  }
+
+  journey
+}
+
+// Sails one boat's voyages in the order given. Each waits for the boat to come back from the last.
+pub fn sail_in_turn(voyages: [Voyage], season: Season) -> List<Journey> {
+  claim result.size == voyages.size
+  claim every i, journey in result { keeps_the_rules(journey, voyages[i], season) }
+
+  // A boat is never on two trips at once.
+  claim every later in 0..result.size {
+    every earlier in 0..later { is_back_for(result[earlier], result[later]) }
+  }
+
+  var journeys = List<Journey>()
+  var boat_is_free: Minute? = 0
+  for voyage in voyages {
+    invariant every earlier in journeys {
+      if earlier.passages.last() is some(back) and boat_is_free is some(since) {
+        earlier.ending == :home and back.arrives <= since
+      }
+    }
+
+    free = boat_is_free else {
+      journeys.push(Journey { ready: voyage.departure * 60, passages: [], ending: :no_boat })
+      continue
+    }
+
+    journey = voyage.sail(season, free)
+    if journey.passages.last() is some(last) {
+      boat_is_free = if journey.ending == :home { max(free, last.arrives) } else { none }
+    }
+
+    journeys.push(journey)
+  }
+
+  journeys
+}
+
+spec fn is_back_for(earlier: Journey, later: Journey) -> Bool {
+  back = earlier.passages.last() else return true
+  out = later.passages.first() else return true
+  earlier.ending == :home and back.arrives <= out.leaves
+}
