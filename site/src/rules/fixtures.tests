@@ -1,5 +1,6 @@
 // Small rivers and round numbers, so that a test's answers can be worked out by hand.
 import ./legs { Boat }
+import ./plan { Plan, Stop, Trip }
 import ./river { Kilometers, Landing, Place, Reach, River, Voters }
 import ./season { Centimeters, Day, Minute, Season }
 import ./shallows { Reading, Shallows }
@@ -45,3 +46,19 @@ pub fn forked_river() -> River {
 pub const launch = Boat { id: 1, name: "Launch", speed: 10.0, draft: 50 }
 
 pub fn at(day: Day, hour: Int, minute: Int = 0) -> Minute { (day * 24 + hour) * 60 + minute }
+
+// A trip that stays an hour at each of its stops.
+pub fn trip(id: Int, departure: Minute, places: [Place], boat: Int = 1) -> Trip {
+  Trip { id, boat, departure: departure / 60, stops: places.map(place => Stop { place, stay: 1 }) }
+}
+
+// Each village's equipment goes with the first trip that stops there. Boat 2 is the launch's twin.
+pub fn plan_of(trips: [Trip]) -> Plan {
+  var carriers = Map<Place, Int>()
+  for planned in trips {
+    for stop in planned.stops { _ = carriers.get_or_insert(stop.place, planned.id) }
+  }
+
+  twin = Boat { ..launch, id: 2, name: "Twin" }
+  Plan { season: week, river: forked_river(), boats: [launch, twin], trips, carriers }
+}

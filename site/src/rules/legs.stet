@@ -8,8 +8,9 @@ pub data Boat { key id: Int, name: Name, speed: Speed, draft: Centimeters }
 
 pub type Hours = Int where 0 <= it <= 2160, "Enter whole hours, from 0 to 2160."
 
-// `stay` is how long the boat stops at `to`, or none if it only passes by.
-pub data Leg { from: Place, to: Place, reach: Reach, stay: Hours? = none }
+// `stay` is how long the boat stops at `to`, or none if it only passes by. `delivers` says that it
+// hands over that village's equipment as it lands.
+pub data Leg { from: Place, to: Place, reach: Reach, stay: Hours? = none, delivers: Bool = false }
 
 pub fn Leg.is_outward(self) -> Bool { @from == @reach.from }
 
