@@ -2,7 +2,7 @@
 import ./journeys { Journey, Voyage, keeps_the_rules, sail_in_turn }
 import ./plan { Plan }
 
-pub data Outing { voyage: Voyage, journey: Journey }
+pub data Outing { voyage: Voyage, journey: Journey } where journey.passages.size <= voyage.legs.size
 
 // A boat makes its trips in the order of their departures.
 pub fn in_sailing_order(voyages: [Voyage]) -> List<Voyage> {

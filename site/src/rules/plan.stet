@@ -63,10 +63,16 @@ pub fn Plan.voyage(self, trip: Trip) -> Voyage {
   claim is_route(result.legs, @river) and end_of(result.legs) == base
   claim result.trip == trip.id and result.departure == trip.departure
   claim result.boat.id == trip.boat and @boats.has(result.boat)
+  claim every leg in result.legs {
+    if leg.delivers { @carriers.get(leg.to) == trip.id }
+  }
 
   var legs = List<Leg>()
   for stop in trip.stops {
     invariant is_route(legs, @river)
+    invariant every leg in legs {
+      if leg.delivers { @carriers.get(leg.to) == trip.id }
+    }
 
     extend_route(edit legs, @river, stop.place)
     edit last = legs[legs.size - 1]
@@ -81,6 +87,9 @@ pub fn Plan.voyage(self, trip: Trip) -> Voyage {
 fn extend_route(edit legs: List<Leg>, river: River, end: Place) {
   proved require is_route(legs, river)
   claim is_route(legs, river) and end_of(legs) == end
+  claim every i, leg in legs {
+    if i < old legs.size { leg == (old legs)[i] } else { not leg.delivers }
+  }
 
   way = river.way(end_of(legs), end)
   for i in 1..way.size {
