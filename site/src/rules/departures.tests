@@ -1,0 +1,30 @@
+import ./fixtures { at, forecast, plan_of, trip }
+
+fn runs_of(plan: Plan) -> List<(Int, Int)> {
+  departures_for(plan, plan.trips[0]).runs().map(((from, to)) => (from * 60, to * 60))
+}
+
+test "the vote sets the latest departure when there are no shallows" {
+  // Right is 10 hours from the fork, so the boat has to land at the fork by dusk on day 3.
+  plan = plan_of([trip(1, 0, [3])])
+  expect departures_for(plan, plan.trips[0]).latest == at(3, 12) / 60
+}
+
+test "the way home sets it when the water is falling" {
+  // The boat has to be back over the bar on day 3. From the fork at dawn it can just do that, with
+  // 6 hours up, 1 at Left and 4 back.
+  expect runs_of(plan_of([trip(1, 0, [2])])) == [(0, at(2, 12))]
+}
+
+test "a trip can have no departure that works" {
+  var plan = plan_of([trip(1, 0, [2])])
+  plan.river.landings[1].reach.shallows = forecast([(0, 69)])
+  expect departures_for(plan, plan.trips[0]) == Departures { hours: [], latest: none }
+}
+
+test "a departure doesn't work if it spoils the boat's other trip" {
+  // Trip 2 has to leave by noon on day 3, and is back at 09:20 on day 6. Trip 1 takes 9h20, and
+  // delivers nothing, so it can go before or after.
+  plan = plan_of([trip(1, 0, [1]), trip(2, at(3, 12), [3])])
+  expect runs_of(plan) == [(0, at(2, 12)), (at(3, 13), at(7, 8))]
+}
