@@ -1,0 +1,78 @@
+// Puts into words whatever is wrong with a plan.
+import ./rules/deliveries { Delivery }
+import ./rules/legs { Boat, Leg, Obstacle }
+import ./rules/outings { Outing }
+import ./rules/plan { Plan }
+import ./rules/season { Minute, day_of, midnight }
+import ./words
+
+pub type Kind = boat | late | missing
+
+// `trip` is the one to look at to put it right.
+pub data Problem { kind: Kind, title: Text, detail: Text, trip: Int? }
+
+pub fn list(plan: Plan, outings: [Outing], deliveries: [Delivery]) -> List<Problem> {
+  outings.filter_map(outing => of_outing(plan, outing))
+    + deliveries.filter_map(delivery => of_delivery(plan, delivery))
+}
+
+pub fn of_outing(plan: Plan, outing: Outing) -> Problem? {
+  (voyage, journey) = (outing.voyage, outing.journey)
+  leg = try voyage.legs.get(journey.passages.size)
+  (boat, place) = (voyage.boat.name, plan.river.name(leg.from))
+  (title, detail) = match journey.ending {
+    :home => return none
+    :no_boat => ("Trip {voyage.trip} has no boat", "{boat} doesn't get back from an earlier trip.")
+    :stopped(obstacle) => {
+      ready = journey.ready_for(voyage, journey.passages.size)
+      state = if is_trapped(outing) { "is trapped" } else { "is stopped" }
+      ("{boat} {state} at {place}", explain(plan, voyage.boat, leg, obstacle, ready))
+    }
+  }
+
+  Problem { kind: :boat, title, detail, trip: voyage.trip }
+}
+
+// A boat is trapped if low water lies between it and the base.
+pub fn is_trapped(outing: Outing) -> Bool {
+  outing.journey.ending == :stopped(:low_water)
+    and not outing.voyage.legs[outing.journey.passages.size].is_outward()
+}
+
+fn explain(plan: Plan, boat: Boat, leg: Leg, obstacle: Obstacle, ready: Minute) -> Text {
+  next = plan.river.name(leg.to)
+  taken = leg.minutes(boat) else 0
+  match obstacle {
+    :strong_current =>
+      "At {boat.speed} km/h, it can't beat the {leg.reach.current} km/h current to {next}."
+    :too_far_for_a_day =>
+      "The leg to {next} takes {words.span(taken)}, so it can't be done between dawn and dusk."
+    :end_of_calendar =>
+      "The calendar ends on {words.day_name(plan.season.last_day)}, before it can reach {next}."
+    :low_water => {
+      shallows = leg.reach.shallows else panic("low water was found where there are no shallows")
+      today = day_of(ready)
+      day = if ready + taken < plan.season.dusk_on(today) { today } else { today + 1 }
+      "{shallows.name} has {shallows.depth_on(day)} cm on {words.day_name(day)}, and the boat needs {boat.depth_needed(plan.season)}."
+    }
+  }
+}
+
+fn of_delivery(plan: Plan, delivery: Delivery) -> Problem? {
+  village = plan.river.name(delivery.place)
+  (kind, title, detail) = match delivery.fate {
+    :in_time(_) => return none
+    :late(time) =>
+      (Kind.late, "{village} is reached too late", "Its equipment lands on {words.moment(time)}.")
+    :missing => (
+      Kind.missing,
+      "{village} is missing its equipment",
+      match delivery.trip {
+        some(trip) => "Trip {trip} doesn't get that far."
+        none => "No trip carries it."
+      },
+    )
+  }
+
+  Problem { kind, title, detail, trip: delivery.trip }
+}

@@ -1,0 +1,25 @@
+.verdict { display: flex; flex-direction: column; gap: 0.6rem; min-height: 0; }
+h2 { font-size: 1.5rem; line-height: 1.15; }
+hgroup p { margin-top: 0.2rem; color: var(--muted-foreground); }
+
+.tally { display: flex; gap: 3px; flex: none; }
+.tally span { flex: 1; height: 7px; border-radius: 4px; background: var(--fate); }
+
+.all-clear {
+  display: flex;
+  gap: 0.6rem;
+  align-items: center;
+  padding: 0.8rem 1rem;
+  border-radius: var(--radius);
+  color: var(--good);
+  background: color-mix(in srgb, var(--good) 10%, var(--card));
+  font-weight: 600;
+}
+
+.problems { margin: 0; padding: 0; list-style: none; overflow-y: auto; }
+.problems li { display: flex; gap: 0.7rem; align-items: center; padding: 0.5rem 0; }
+.problems li + li { border-top: 1px solid var(--border); }
+.problems li > :global(svg) { flex: none; width: 1.25rem; height: 1.25rem; color: var(--bad); }
+.problems li[data-kind="late"] > :global(svg) { color: var(--late); }
+.problems div { flex: 1; line-height: 1.3; }
+.problems small { display: block; color: var(--muted-foreground); }

@@ -1,0 +1,52 @@
+import test_tabs { css, open_tab }
+import ./browsing { headline, open_with, problem_titles }
+import ./rules/fixtures { at, plan_of, trip }
+import ./rules/river { Speed }
+
+with test_tabs
+
+test "the example has a trapped boat, a late delivery and a missing one" {
+  tab = open_tab("/")
+  expect headline(tab) == "7 of 9 villages reached in time"
+  expect tab.is_visible("260 voters would have no ballot box when Sun 1 Oct begins.")
+  expect problem_titles(tab) == [
+    "Dona Flor is trapped at Santa Luzia",
+    "Bom Jesus is reached too late",
+    "Ponta Alegre is missing its equipment",
+  ]
+}
+
+test "a plan that works says so" {
+  tab = open_with(plan_of([trip(1, at(0, 6), [2, 4]), trip(2, at(0, 6), [3], boat: 2)]))
+  expect headline(tab) == "3 of 3 villages reached in time"
+  expect tab.is_visible("Every village has its equipment, and every boat gets home.")
+  expect problem_titles(tab).is_empty()
+}
+
+test "a trapped boat strands its next trip, and the page gives the depth on the day it would cross" {
+  // The launch is back at Left at 15:00 on day 3, which is too late for the four hours to the fork.
+  var plan = plan_of([trip(1, at(2, 6), [2, 4]), trip(2, at(4, 6), [3])])
+  plan.trips[0].stops[1].stay = 4
+  tab = open_with(plan)
+  expect problem_titles(tab)
+    == ["Launch is trapped at Left", "Trip 2 has no boat", "Right is missing its equipment"]
+  expect tab.texts(css(".problems small")) == [
+    "Bar has 60 cm on Mon 5 Jan, and the boat needs 70.",
+    "Launch doesn't get back from an earlier trip.",
+    "Trip 2 doesn't get that far.",
+  ]
+}
+
+test "a boat that can't go on is told why" {
+  (speed, day, place, title, reason) = each(
+    (100, 4, 2, "Fork", "Bar has 60 cm on Mon 5 Jan, and the boat needs 70."),
+    (20, 0, 3, "Base", "At 2.0 km/h, it can't beat the 2.0 km/h current to Fork."),
+    (70, 0, 3, "Fork", "The leg to Right takes 16 h, so it can't be done between dawn and dusk."),
+    (100, 7, 3, "Fork", "The calendar ends on Thu 8 Jan, before it can reach Right."),
+  )
+  var plan = plan_of([trip(1, at(day, 6), [place])])
+  plan.boats[0].speed = Speed.units(speed)
+  tab = open_with(plan)
+  expect problem_titles(tab)[0] == "Launch is stopped at {title}"
+  expect tab.texts(css(".problems small"))[0] == reason
+}
