@@ -11,6 +11,7 @@
   --bad: light-dark(#c22f26, #ff8a7d);
   --water: light-dark(#4c9fb5, #3f8fa8);
   --sand: light-dark(#e3b95c, #b98f3c);
+  --vote: light-dark(#123f3b, #b9e6df);
   --night: light-dark(#2b356b14, #00000055);
 }
 
@@ -19,6 +20,13 @@ body { background: var(--paper); }
 [data-fate="in-time"] { --fate: var(--good); }
 [data-fate="late"] { --fate: var(--late); }
 [data-fate="missing"] { --fate: var(--bad); }
+
+[data-boat="0"] { --boat: light-dark(#4b5d73, #a9bbd1); }
+[data-boat="1"] { --boat: light-dark(#2853c4, #8fb0ff); }
+[data-boat="2"] { --boat: light-dark(#a82a80, #f591d2); }
+[data-boat="3"] { --boat: light-dark(#08778c, #5fd3e8); }
+[data-boat="4"] { --boat: light-dark(#6b3fc4, #bda1ff); }
+[data-boat="5"] { --boat: light-dark(#7a5230, #d9b08a); }
 
 .app { max-width: 110rem; margin: 0 auto; padding: 0 1.5rem 3rem; }
 .app > main { display: grid; grid-template-columns: minmax(0, 1fr); gap: 0.9rem; }

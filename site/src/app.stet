@@ -1,5 +1,7 @@
 // A calendar of river journeys, for a team that takes voting equipment to villages.
 import icons { Icon }
+import widgets/tooltips
+import ./calendar/calendar { Calendar }
 import ./verdict { Verdict }
 
 view Page() {
@@ -11,6 +13,8 @@ view Page() {
     </header>
     <main>
       <div class="overview"><Verdict/></div>
+      <Calendar/>
     </main>
+    <tooltips.Tooltips/>
   </div>
 }

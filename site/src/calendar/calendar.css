@@ -1,0 +1,32 @@
+.calendar {
+  --head-width: 15.5rem;
+  container-type: inline-size;
+  overflow-x: auto;
+  border: 1px solid var(--border);
+  border-radius: var(--radius);
+  background: var(--card);
+}
+
+.calendar :global(.calendar-row) {
+  display: grid;
+  grid-template-columns: var(--head-width) minmax(0, 1fr);
+  border-top: 1px solid var(--border);
+}
+
+.calendar :global(.row-head) {
+  position: sticky;
+  left: 0;
+  z-index: 1;
+  align-content: center;
+  padding: 0.4rem 0.9rem;
+  border-right: 1px solid var(--border);
+  background: var(--card);
+  overflow-wrap: anywhere;
+}
+
+.calendar .days { border-top: 0; }
+.cells { display: flex; }
+.day { flex: 1 1 0; min-width: 0; padding: 0.35rem 0; font-size: 0.85rem; font-weight: 600; line-height: 1.25; text-align: center; white-space: nowrap; }
+.day small { display: block; color: var(--muted-foreground); font-size: 0.78rem; font-weight: normal; }
+.day.vote { color: var(--card); background: var(--vote); }
+.day.vote small { color: inherit; font-weight: 700; }

@@ -1,0 +1,50 @@
+import test_tabs { BrowserTab, css }
+import ../browsing { open_with }
+import ../rules/fixtures { at, plan_of, trip }
+
+with test_tabs
+
+// Each line of a trip's drawing, as its class and the point where it ends.
+fn lines(tab: BrowserTab) -> List<Text> {
+  List.filled_by(tab.count(css(".plot > svg line")), index => {
+    line = css(".plot > svg line:nth-child({index + 1})")
+    [x, y] =
+      ["x2", "y2"].map(name => tab.attribute(line, name)?.to_float() else -1.0) else panic("")
+    "{tab.attribute(line, "class") else ""} {x.to_fixed(1)} {y.to_fixed(0)}"
+  })
+}
+
+test "the calendar has a column for each day, and marks the vote" {
+  tab = open_with(plan_of([]))
+  expect tab.texts(css(".day small")) == ["Thu", "Fri", "Sat", "Sun", "Mon", "Vote", "Wed", "Thu"]
+}
+
+test "a row says when its trip leaves and is home, and the latest departure that works" {
+  // Trip 2 asks for 14:00, which is too late in the day for the five hours to the fork.
+  tab = open_with(plan_of([trip(1, at(3, 6), [2]), trip(2, at(0, 14), [3], boat: 2)]))
+  expect tab.texts(css("#trip-1 dd")) == ["Sun 4 Jan, 06:00", "Trapped", "Sat 3 Jan, 12:00"]
+  expect tab.texts(css("#trip-2 dd"))
+    == ["Fri 2 Jan, 06:00", "Sun 4 Jan, 16:00", "Sun 4 Jan, 12:00"]
+}
+
+test "a journey is drawn leg by leg, until the boat is stuck" {
+  // A day is 12.5 wide, with dawn 1.5 in and 0.79 for each hour of light. The fork is at 40 of 88
+  // km.
+  tab = open_with(plan_of([trip(1, at(3, 5), [2])]))
+  expect lines(tab) == [
+    "waiting 39.0 100",
+    "sailing 43.0 55",
+    "sailing 47.7 0",
+    "stopover 48.5 0",
+    "stuck 100.0 0",
+  ]
+  expect tab.texts(css(".stuck-label")) == ["Trapped"]
+  expect tab.count(css(".sand")) == 4
+}
+
+test "a late delivery is marked on the calendar" {
+  tab = open_with(plan_of([trip(1, at(4, 6), [1, 3])]))
+  expect tab.texts(css(".call-name")) == ["Fork", "Right · late"]
+  expect tab.attribute(css(".call[data-fate]"), "data-tip")
+    == "Delivers to Right on Tue 6 Jan, 16:00"
+}

@@ -1,0 +1,91 @@
+// Draws a trip's track across the calendar.
+import icons { Icon }
+import ../problems
+import ../rules/departures { Departures }
+import ../rules/outings { Outing }
+import ../state
+import ../words
+import ./lane { Lane }
+import ./scale
+import ./track { Bar, Call }
+
+fn x_of(minute: Int) -> F64 { scale.x_of(state.plan.season, minute) }
+
+pub view Chart(outing: Outing, departures: Departures) {
+  live drawn = track.of(state.plan, outing)
+
+  <Lane>
+    <div class="plot">
+      for bar in @drawn.bars { <BarStrip bar={bar}/> }
+      if not outing.voyage.legs.is_empty() { <WorkingHours departures={departures}/> }
+      <svg viewBox="0 0 100 100" preserveAspectRatio="none" aria-hidden="true">
+        for i, stroke in @drawn.strokes key i {
+          <line
+            class={stroke.activity.name}
+            x1={stroke.x1}
+            y1={stroke.y1}
+            x2={stroke.x2}
+            y2={stroke.y2}
+          />
+        }
+      </svg>
+      for call in @drawn.calls { <CallMark call={call}/> }
+      if @drawn.strokes.last() is some(last) and outing.journey.ending != :home {
+        <span class="stuck-label" style.top="{last.y2}%">
+          <Icon name={icons.anchor}/>
+          if problems.is_trapped(outing) { "Trapped" } else { "Stopped" }
+        </span>
+      }
+    </div>
+  </Lane>
+}
+
+view BarStrip(bar: Bar) {
+  live season = state.plan.season
+
+  <div class="bar" style.top="{bar.y}%">
+    for day in bar.low_days {
+      <span
+        class="sand"
+        style.left="{scale.x_of_day(@season, day)}%"
+        style.width="{scale.day_width(@season)}%"
+      ></span>
+    }
+    <small>{bar.name}</small>
+  </div>
+}
+
+view WorkingHours(departures: Departures) {
+  for (from, to) in departures.runs() key from {
+    <span
+      class="working"
+      style.left="{x_of(from * 60)}%"
+      style.right="{100.0 - x_of(to * 60)}%"
+    ></span>
+  }
+  if departures.latest is some(hour) {
+    <span class="latest" style.left="{x_of(hour * 60)}%">"latest"</span>
+  }
+}
+
+view CallMark(call: Call) {
+  live name = state.plan.river.name(call.place)
+  live is_late = call.delivers and not state.plan.season.is_in_time(call.arrives)
+
+  <span
+    class="call-name"
+    class.late={@is_late}
+    style.top="{call.y}%"
+    style.width="{x_of(call.arrives)}%"
+  >
+    {@name}
+    if @is_late { " · late" }
+  </span>
+  <span
+    class="call"
+    data-fate={if not call.delivers { none } else if @is_late { "late" } else { "in-time" }}
+    data-tip="{if call.delivers { "Delivers to" } else { "Stops at" }} {@name} on {words.moment(call.arrives)}"
+    style.left="{x_of(call.arrives)}%"
+    style.top="{call.y}%"
+  ></span>
+}

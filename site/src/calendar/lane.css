@@ -1,0 +1,14 @@
+.lane {
+  position: relative;
+  isolation: isolate;
+  overflow: clip;
+  background-image: linear-gradient(90deg, var(--night) 12%, transparent 12% 88%, var(--night) 88%);
+}
+
+.voting-day {
+  position: absolute;
+  inset-block: 0;
+  z-index: -1;
+  border-left: 2px solid var(--vote);
+  background: color-mix(in srgb, var(--vote) 12%, transparent);
+}

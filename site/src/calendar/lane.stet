@@ -1,0 +1,16 @@
+// A strip as wide as the calendar, with its nights and its voting day shaded.
+import ../state
+import ./scale
+
+pub view Lane(children: view(), ...div) {
+  live season = state.plan.season
+
+  <div class="lane" style.background-size="{scale.day_width(@season)}% 100%" ...>
+    <div
+      class="voting-day"
+      style.left="{scale.x_of_day(@season, @season.voting_day)}%"
+      style.width="{scale.day_width(@season)}%"
+    ></div>
+    children()
+  </div>
+}

@@ -1,0 +1,94 @@
+// The drawing of one trip. Time runs across, and distance from the base runs up, so a journey is a
+// hill whose slopes show its speed. All positions are percentages.
+import ../rules/outings { Outing }
+import ../rules/plan { Plan }
+import ../rules/river { Place, base }
+import ../rules/season { Minute, day_of }
+import ./scale { x_of }
+
+pub type Activity = sailing | stopover | waiting | stuck
+
+pub data Stroke { activity: Activity, x1: F64, y1: F64, x2: F64, y2: F64 }
+
+// A stop that the boat gets to.
+pub data Call { key place: Place, arrives: Minute, ends: Minute, delivers: Bool, y: F64 }
+
+// Shallows on the route, with the days on which they're too low for this boat.
+pub data Bar { key place: Place, name: Text, y: F64, low_days: List<Int> }
+
+pub data Track { strokes: List<Stroke> = [], calls: List<Call> = [], bars: List<Bar> = [] }
+
+pub fn of(plan: Plan, outing: Outing) -> Track {
+  (voyage, journey) = (outing.voyage, outing.journey)
+  heights = heights_of(plan, outing)
+  var track = Track { bars: bars_of(plan, outing, heights) }
+  if voyage.legs.is_empty() { return track }
+
+  var pen = Pen { plan, x: x_of(plan.season, voyage.departure * 60), y: heights[base] }
+  for i, passage in journey.passages {
+    leg = voyage.legs[i]
+    pen.draw(:waiting, passage.leaves, heights[leg.from])
+    pen.draw(:sailing, passage.arrives, heights[leg.to])
+    if leg.stay is none { continue }
+
+    (arrives, ends) = (passage.arrives, journey.ready_for(voyage, i + 1))
+    pen.draw(:stopover, ends, pen.y)
+    track.calls.push(Call { place: leg.to, arrives, ends, delivers: leg.delivers, y: pen.y })
+  }
+
+  if journey.ending != :home { pen.draw(:stuck, plan.season.end(), pen.y) }
+  Track { ..track, strokes: pen.strokes }
+}
+
+type Pen { plan: read Plan, x: F64, y: F64, strokes: List<Stroke> = [] }
+
+fn Pen.draw(edit self, activity: Activity, until: Minute, y: F64) {
+  x = x_of(@plan.season, until)
+  if x > @x {
+    @strokes.push(Stroke { activity, x1: @x, y1: @y, x2: x, y2: y })
+  }
+
+  (@x, @y) = (x, y)
+}
+
+// For each place, by its number. The base is at 100, and the route's farthest landing is at 0.
+fn heights_of(plan: Plan, outing: Outing) -> List<F64> {
+  river = plan.river
+  farthest = outing.voyage.legs.map(leg => river.distance_from_base(leg.to)).max() else 1
+  List.filled_by(
+    river.landings.size + 1,
+    place => 100.0 - 100.0 * F64(river.distance_from_base(place)) / F64(farthest),
+  )
+}
+
+fn bars_of(plan: Plan, outing: Outing, heights: [F64]) -> List<Bar> {
+  var bars = List<Bar>()
+  for leg in outing.voyage.legs {
+    shallows = leg.reach.shallows else continue
+    if not leg.is_outward() or bars.any(bar => bar.place == leg.to) { continue }
+
+    y = (heights[leg.from] + heights[leg.to]) / 2.0
+    hidden = days_passing(outing, heights, y, besides: leg.to)
+    low_days = plan.season.days().filter(
+      day => not leg.has_water(outing.voyage.boat, plan.season, day) and not hidden.has(day)
+    )
+    bars.push(Bar { place: leg.to, name: shallows.name, y, low_days })
+  }
+
+  bars
+}
+
+// Two branches share heights. On a day when the boat passes this height on another branch, its line
+// would seem to cut through the sand, so none is drawn there.
+fn days_passing(outing: Outing, heights: [F64], y: F64, besides: Place) -> List<Int> {
+  var days = List<Int>()
+  for i, passage in outing.journey.passages {
+    leg = outing.voyage.legs[i]
+    far = max(leg.from, leg.to)
+    if far != besides and heights[far] <= y <= heights[leg.reach.from] {
+      days.push(day_of(passage.leaves))
+    }
+  }
+
+  days
+}

@@ -1,0 +1,18 @@
+import ../rules/fixtures { at, plan_of, trip }
+import ../rules/outings { sail_all }
+
+fn track_for(departure: Minute, stops: [Place]) -> Track {
+  plan = plan_of([trip(1, departure, stops)])
+  of(plan, sail_all(plan)[0])
+}
+
+test "shallows are drawn halfway along their reach, with sand on the days that they're too low" {
+  // The bar is 64 km out, and Far is 112.
+  [bar] = track_for(0, [4]).bars else panic("there should be one bar")
+  expect (bar.y.to_fixed(1), bar.low_days) == ("42.9", [4, 5, 6, 7])
+}
+
+test "no sand is drawn across the boat's line on another branch" {
+  // The boat is back from Left at dusk on day 3, and sails to Right and back on days 4 and 5.
+  expect track_for(at(2, 6), [2, 3]).bars[0].low_days == [6, 7]
+}
