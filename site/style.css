@@ -31,11 +31,6 @@ body { background: var(--paper); }
 .app { max-width: 110rem; margin: 0 auto; padding: 0 1.5rem 3rem; }
 .app > main { display: grid; grid-template-columns: minmax(0, 1fr); gap: 0.9rem; }
 
-.masthead { display: flex; gap: 0.7rem; align-items: center; padding: 0.7rem 0; }
-.masthead > svg { flex: none; width: 1.6rem; height: 1.6rem; color: var(--primary-text); }
-.masthead h1 { font-size: 1.35rem; }
-.masthead p { margin-left: 0.4rem; color: var(--muted-foreground); }
-
 .overview { display: grid; grid-template-columns: minmax(0, 1fr) 26rem; gap: 1.5rem; }
 
 @media (max-width: 60rem) {

@@ -1,16 +1,31 @@
 // A calendar of river journeys, for a team that takes voting equipment to villages.
-import icons { Icon }
+import widgets/shortcuts { Command }
 import widgets/tooltips
 import ./calendar/calendar { Calendar }
+import ./masthead { Masthead }
+import ./state
 import ./verdict { Verdict }
 
+type Shortcut = undo | redo
+
+const commands: List<Command<Shortcut>> = [
+  Command { id: :undo, label: "Undo", keys: "mod+z" },
+  Command { id: :redo, label: "Redo", keys: "mod+shift+z" },
+]
+
 view Page() {
-  <div class="app">
-    <header class="masthead">
-      <Icon name={icons.ship}/>
-      <h1>"Ballot Boats Upriver"</h1>
-      <p class="wide-only">"Reach every village before the vote, and get every boat home."</p>
-    </header>
+  var listener = shortcuts.Listener()
+
+  fn press(event: KeyEvent) {
+    shortcut = @listener.press(event, commands) else return
+    match shortcut {
+      :undo => state.go_back()
+      :redo => state.go_forward()
+    }
+  }
+
+  <div class="app" on.keydown={press(event)}>
+    <Masthead/>
     <main>
       <div class="overview"><Verdict/></div>
       <Calendar/>

@@ -5,6 +5,7 @@ import ../rules/departures { Departures }
 import ../rules/outings { Outing }
 import ../state
 import ../words
+import ./handles { DepartureHandle, StopoverHandle }
 import ./lane { Lane }
 import ./scale
 import ./track { Bar, Call }
@@ -36,6 +37,8 @@ pub view Chart(outing: Outing, departures: Departures) {
           if problems.is_trapped(outing) { "Trapped" } else { "Stopped" }
         </span>
       }
+      <DepartureHandle trip={outing.voyage.trip} departure={outing.voyage.departure}/>
+      for call in @drawn.calls { <StopoverHandle trip={outing.voyage.trip} call={call}/> }
     </div>
   </Lane>
 }

@@ -1,6 +1,6 @@
 // Where a time falls across the calendar, as a percentage of its width. Each day has an equal
 // column, most of which goes to its daylight, since that's when anything moves.
-import ../rules/season { Season, midnight, minutes_a_day }
+import ../rules/season { Minute, Season, midnight, minutes_a_day }
 
 // The share of a column before dawn, and again after dusk. lane.css shades the same share.
 const night = 0.12
@@ -17,6 +17,22 @@ pub fn x_of(season: Season, minute: Int) -> F64 {
   }
 
   (F64(day) + (if time == 0 { 0.0 } else { within })) * day_width(season)
+}
+
+pub fn minute_at(season: Season, x: F64) -> Minute {
+  days = x.clamp(0.0, 100.0) / day_width(season)
+  within = days - days.floor()
+  (dawn, dusk, length) = (F64(season.dawn), F64(season.dusk), F64(minutes_a_day))
+  time = if within < night {
+    dawn * within / night
+  } else if within < 1.0 - night {
+    dawn + (dusk - dawn) * (within - night) / (1.0 - 2.0 * night)
+  } else {
+    length - (length - dusk) * (1.0 - within) / night
+  }
+
+  season.start()
+    + (days.floor() * length + time).round().to_int_clamped(0, season.end() - season.start())
 }
 
 pub fn day_width(season: Season) -> F64 { 100.0 / F64(season.day_count()) }

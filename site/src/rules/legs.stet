@@ -1,12 +1,14 @@
 // One leg, from a landing to the next: how long it takes, and when a boat may start it.
 import ./river { Place, Reach, Speed }
-import ./season { Centimeters, Minute, Season, day_of, minutes_a_day }
+import ./season { Centimeters, Minute, Season, day_of, max_days, minutes_a_day }
 import ./shallows { Name }
 
 // `speed` is in still water, and `draft` is how deep the boat sits when it's loaded.
 pub data Boat { key id: Int, name: Name, speed: Speed, draft: Centimeters }
 
-pub type Hours = Int where 0 <= it <= 2160, "Enter whole hours, from 0 to 2160."
+pub const max_hours = max_days * 24
+
+pub type Hours = Int where 0 <= it <= max_hours, "Enter whole hours, from 0 to 2160."
 
 // `stay` is how long the boat stops at `to`, or none if it only passes by. `delivers` says that it
 // hands over that village's equipment as it lands.

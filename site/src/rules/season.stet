@@ -44,6 +44,10 @@ pub fn Season.day_count(self) -> Int { @last_day - @first_day + 1 }
 
 pub fn Season.days(self) -> List<Int> { List.filled_by(@day_count(), index => @first_day + index) }
 
+pub fn Season.nearest_hour(self, hour: Int) -> Hour {
+  hour.clamp(@first_day * 24, @last_day * 24 + 23)
+}
+
 // Equipment has to arrive before voting day, so the morning of the vote is too late.
 pub fn Season.is_in_time(self, arrival: Minute) -> Bool {
   claim result == (arrival / minutes_a_day < @voting_day)

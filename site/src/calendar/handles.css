@@ -1,0 +1,35 @@
+.handle {
+  position: absolute;
+  display: grid;
+  place-items: center;
+  border: 2px solid var(--boat);
+  cursor: ew-resize;
+  touch-action: none;
+  user-select: none;
+}
+
+/* This is a larger target than the handle itself. */
+.handle::before { content: ""; position: absolute; inset: -7px; }
+
+.handle:hover, .handle.lifted { z-index: 1; box-shadow: 0 0 0 4px color-mix(in srgb, var(--boat) 25%, transparent); }
+.handle:focus-visible { z-index: 1; }
+
+.departure { top: 100%; width: 26px; height: 26px; translate: -50% -50%; border-radius: 50%; color: var(--card); background: var(--boat); }
+.departure > :global(svg) { width: 15px; height: 15px; }
+.stopover { width: 9px; height: 19px; translate: 0 -50%; border-radius: 4px; background: var(--card); }
+
+.bubble {
+  position: absolute;
+  left: calc(100% + 10px);
+  display: none;
+  padding: 0.1rem 0.5rem;
+  border-radius: 0.3rem;
+  color: var(--background);
+  background: var(--foreground);
+  font-size: 0.85rem;
+  white-space: nowrap;
+  pointer-events: none;
+}
+
+.near-end .bubble { right: calc(100% + 10px); left: auto; }
+:is(.lifted, .handle:hover, .handle:focus-visible) > .bubble { display: block; }

@@ -1,0 +1,100 @@
+import test_tabs { BrowserTab, css, open_tab }
+import ../browsing { open_with, problem_titles }
+import ../rules/fixtures { at, plan_of, trip }
+
+with test_tabs
+
+const departure = "Departure of trip 1"
+const stopover = "Stopover of trip 1 at Left"
+
+// The launch is trapped at Left, unless it leaves earlier or doesn't stop there for so long.
+fn open_trapped() -> BrowserTab { open_with(plan_of([trip(1, at(3, 6), [2])])) }
+
+fn times(tab: BrowserTab) -> List<Text> { tab.texts(css("#trip-1 dd"))[..2] }
+
+// Takes hold of a handle, and moves it by a number of days without letting go.
+fn pull(tab: BrowserTab, handle: Str, days: F64) {
+  (lane, box) = (tab.bounding_box(css(".days .lane")), tab.bounding_box(handle))
+  tab.hover(handle)
+  tab.pointer_down()
+  x = box.x + box.width / 2.0 - lane.x + days * lane.width / 8.0
+  tab.point_at(css("#trip-1 .lane"), x, 40.0)
+}
+
+test "a dragged departure shows its effect at once, and is saved when it's dropped" {
+  tab = open_trapped()
+  before = tab.stored(:local, "plan")
+  pull(tab, departure, -2.0)
+  expect times(tab) == ["Fri 2 Jan, 06:00", "Sat 3 Jan, 13:20"]
+  expect not problem_titles(tab).has("Launch is trapped at Left")
+  expect tab.stored(:local, "plan") == before
+
+  tab.pointer_up()
+  tab.reload()
+  expect times(tab) == ["Fri 2 Jan, 06:00", "Sat 3 Jan, 13:20"]
+}
+
+test "Escape drops a drag, and leaves nothing to undo" {
+  tab = open_trapped()
+  pull(tab, departure, -2.0)
+  tab.press("escape")
+  tab.pointer_up()
+  expect times(tab) == ["Sun 4 Jan, 06:00", "Trapped"]
+  expect tab.is_disabled("Undo")
+}
+
+test "a touch that's interrupted puts the departure back" {
+  tab = open_trapped()
+  tab.finger_down(departure, 13.0, 13.0)
+  tab.finger_move(css("#trip-1 .lane"), 30.0, 40.0)
+  expect times(tab)[1] != "Trapped"
+  tab.cancel_touch()
+  expect times(tab) == ["Sun 4 Jan, 06:00", "Trapped"]
+}
+
+test "a longer stopover traps the boat, and brings its latest departure forward" {
+  tab = open_with(plan_of([trip(1, at(1, 6), [2])]))
+  pull(tab, stopover, 2.0)
+  tab.pointer_up()
+  expect tab.attribute(stopover, "aria-valuetext") == "Stays 2 days 1 h, until Sun 4 Jan, 18:00"
+  expect tab.texts(css("#trip-1 dd")) == ["Fri 2 Jan, 06:00", "Trapped", "Thu 1 Jan, 12:00"]
+
+  // The whole drag is one step.
+  tab.click("Undo")
+  expect tab.attribute(stopover, "aria-valuenow") == "1"
+  expect tab.is_disabled("Undo")
+}
+
+test "the keys move a handle by an hour or a day, and undo and redo that" {
+  tab = open_trapped()
+  tab.press_in(departure, "left")
+  expect tab.attribute(departure, "aria-valuetext") == "Sat 3 Jan, 17:00"
+  tab.press("shift+left")
+  expect tab.attribute(departure, "aria-valuetext") == "Fri 2 Jan, 17:00"
+  tab.press("ctrl+z")
+  expect tab.attribute(departure, "aria-valuetext") == "Sat 3 Jan, 17:00"
+  tab.press("ctrl+shift+z")
+  expect tab.attribute(departure, "aria-valuetext") == "Fri 2 Jan, 17:00"
+
+  tab.press_in(stopover, "shift+left")
+  expect tab.attribute(stopover, "aria-valuenow") == "0"
+}
+
+test "two tabs share the plan, and Undo in one can't erase the other's change" {
+  first = open_trapped()
+  second = open_tab("/")
+  first.press_in(departure, "shift+left")
+  second.press_in(departure, "shift+left")
+  expect times(first)[0] == "Fri 2 Jan, 06:00"
+  expect first.is_disabled("Undo")
+}
+
+test "a drag that's under way keeps what another tab saves meanwhile" {
+  first = open_trapped()
+  second = open_tab("/")
+  pull(first, departure, -2.0)
+  second.press_in(stopover, "right")
+  first.pointer_up()
+  expect times(second)[0] == "Fri 2 Jan, 06:00"
+  expect second.attribute(stopover, "aria-valuenow") == "2"
+}

@@ -1,0 +1,45 @@
+// The two things that can be dragged in time: a trip's departure, and the end of a stopover.
+import ./legs { max_hours }
+import ./plan { Plan }
+import ./river { Place }
+import ./season { Hour, Season }
+
+pub type Move = departure(trip: Int, hour: Int) | stay(trip: Int, place: Place, hours: Int)
+
+// A move that overshoots goes as far as it can. One whose trip or stop has gone does nothing.
+pub fn apply(edit plan: Plan, move: Move) {
+  match move {
+    :departure(id, hour) => {
+      departure = plan.season.nearest_hour(hour)
+      for edit trip in plan.trips {
+        if trip.id == id { trip.departure = departure }
+      }
+    }
+    :stay(id, place, hours) => for edit trip in plan.trips {
+      for edit stop in trip.stops {
+        if trip.id == id and stop.place == place { stop.stay = hours.clamp(0, max_hours) }
+      }
+    }
+  }
+}
+
+// Drags and keys pick among the hours that have some light in them.
+fn first_light(season: Season) -> Int { season.dawn / 60 }
+
+fn last_light(season: Season) -> Int { (season.dusk - 1) / 60 }
+
+pub fn daylight_hour_near(season: Season, minute: Int) -> Int {
+  day = (minute / 1440).clamp(season.first_day, season.last_day)
+  day * 24 + ((minute + 30) / 60 - day * 24).clamp(first_light(season), last_light(season))
+}
+
+// Goes `step` hours from `hour`, and then on to the next one with light. It stays where it was if
+// that's off the calendar.
+pub fn daylight_hour_after(season: Season, hour: Hour, step: Int) -> Int {
+  var next = hour + step
+  while not (first_light(season) <= next.floor_mod(24) <= last_light(season)) {
+    next += if step < 0 { -1 } else { 1 }
+  }
+
+  if season.nearest_hour(next) == next { next } else { hour }
+}
