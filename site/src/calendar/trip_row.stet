@@ -1,6 +1,6 @@
 // One trip's row of the calendar.
 import ../problems
-import ../rules/departures { Departures, departures_for, goes_well }
+import ../rules/departures { Departures, Search, goes_well }
 import ../rules/outings { Outing }
 import ../rules/plan { Trip }
 import ../state
@@ -8,7 +8,8 @@ import ../words
 import ./chart { Chart }
 
 pub view TripRow(trip: Trip, outing: Outing) {
-  live departures = departures_for(state.plan, trip)
+  live search = Search(state.plan, trip)
+  live departures = @search.run()
 
   <section
     class="calendar-row trip"

@@ -26,20 +26,32 @@ fn successes(voyages: [Voyage], season: Season) -> List<Int> {
   ids
 }
 
-// A departure works if the trip goes well, and so does each of the boat's `others` that would have
-// gone well without it.
-fn works_at(hour: Hour, voyage: Voyage, others: [Voyage], season: Season) -> Bool {
-  with_it = successes(others + [Voyage { ..voyage, departure: hour }], season)
-  with_it.has(voyage.trip) and successes(others, season).all(id => with_it.has(id))
+// All that a trip's working departures depend on. Its own departure isn't part of that, so the page
+// needn't search again while that's being dragged.
+pub type Search { voyage: Voyage, others: List<Voyage>, season: Season }
+
+pub fn Search.new(plan: Plan, trip: Trip) -> Search {
+  Search {
+    voyage: Voyage { ..plan.voyage(trip), departure: 0 },
+    others: voyages_of(plan, trip.boat).filter(voyage => voyage.trip != trip.id),
+    season: plan.season,
+  }
+}
+
+// A departure works if the trip goes well, and so does each of the boat's other trips that would
+// have gone well without it.
+fn Search.works_at(self, hour: Hour, without_it: [Int]) -> Bool {
+  with_it = successes(@others + [Voyage { ..@voyage, departure: hour }], @season)
+  with_it.has(@voyage.trip) and without_it.all(id => with_it.has(id))
 }
 
 pub data Departures { hours: List<Hour>, latest: Hour? }
 
-fn search(voyage: Voyage, others: [Voyage], season: Season) -> Departures {
-  spec first = season.first_day * 24
-  spec end = (season.last_day + 1) * 24
+pub fn Search.run(self) -> Departures {
+  spec first = @season.first_day * 24
+  spec end = (@season.last_day + 1) * 24
   claim every hour: Hour {
-    result.hours.has(hour) == (first <= hour < end and works_at(hour, voyage, others, season))
+    result.hours.has(hour) == (first <= hour < end and @works_at(hour, successes(@others, @season)))
   }
 
   claim match result.latest {
@@ -47,18 +59,13 @@ fn search(voyage: Voyage, others: [Voyage], season: Season) -> Departures {
     none => result.hours.is_empty()
   }
 
+  without_it = successes(@others, @season)
   var hours = List<Hour>()
-  for hour in season.first_day * 24..(season.last_day + 1) * 24 {
-    if works_at(hour, voyage, others, season) { hours.push(hour) }
+  for hour in @season.first_day * 24..(@season.last_day + 1) * 24 {
+    if @works_at(hour, without_it) { hours.push(hour) }
   }
 
   Departures { latest: hours.last(), hours }
-}
-
-// The answer doesn't depend on when the trip leaves now.
-pub fn departures_for(plan: Plan, trip: Trip) -> Departures {
-  others = voyages_of(plan, trip.boat).filter(voyage => voyage.trip != trip.id)
-  search(plan.voyage(trip), others, plan.season)
 }
 
 // The first and last hour of each unbroken run.

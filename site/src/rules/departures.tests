@@ -1,13 +1,13 @@
 import ./fixtures { at, forecast, plan_of, trip }
 
 fn runs_of(plan: Plan) -> List<(Int, Int)> {
-  departures_for(plan, plan.trips[0]).runs().map(((from, to)) => (from * 60, to * 60))
+  Search(plan, plan.trips[0]).run().runs().map(((from, to)) => (from * 60, to * 60))
 }
 
 test "the vote sets the latest departure when there are no shallows" {
   // Right is 10 hours from the fork, so the boat has to land at the fork by dusk on day 3.
   plan = plan_of([trip(1, 0, [3])])
-  expect departures_for(plan, plan.trips[0]).latest == at(3, 12) / 60
+  expect Search(plan, plan.trips[0]).run().latest == at(3, 12) / 60
 }
 
 test "the way home sets it when the water is falling" {
@@ -19,7 +19,7 @@ test "the way home sets it when the water is falling" {
 test "a trip can have no departure that works" {
   var plan = plan_of([trip(1, 0, [2])])
   plan.river.landings[1].reach.shallows = forecast([(0, 69)])
-  expect departures_for(plan, plan.trips[0]) == Departures { hours: [], latest: none }
+  expect Search(plan, plan.trips[0]).run() == Departures { hours: [], latest: none }
 }
 
 test "a departure doesn't work if it spoils the boat's other trip" {
