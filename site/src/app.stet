@@ -1,5 +1,6 @@
 // A calendar of river journeys, for a team that takes voting equipment to villages.
 import widgets/shortcuts { Command }
+import widgets/toasts
 import widgets/tooltips
 import ./calendar/calendar { Calendar }
 import ./masthead { Masthead }
@@ -30,6 +31,7 @@ view Page() {
       <div class="overview"><Verdict/></div>
       <Calendar/>
     </main>
+    <toasts.ToastList/>
     <tooltips.Tooltips/>
   </div>
 }

@@ -30,3 +30,5 @@
 .day small { display: block; color: var(--muted-foreground); font-size: 0.78rem; font-weight: normal; }
 .day.vote { color: var(--card); background: var(--vote); }
 .day.vote small { color: inherit; font-weight: 700; }
+
+.no-trips { position: sticky; left: 0; width: 100cqw; margin: 0; padding: 2.5rem 1rem; border-top: 1px solid var(--border); color: var(--muted-foreground); text-align: center; }

@@ -1,4 +1,7 @@
 // The calendar, with a column for each day and a row for each trip.
+import icons { Icon }
+import ../focus
+import ../rules/trip_edits
 import ../state
 import ../words
 import ./lane { Lane }
@@ -8,6 +11,15 @@ pub view Calendar() {
   <div class="calendar">
     <div style.min-width="calc(var(--head-width) + {state.plan.season.day_count()} * 3.2rem)">
       <Days/>
+      if state.plan.trips.is_empty() {
+        <p class="no-trips">
+          if state.plan.boats.is_empty() {
+            "Add a boat under Boats, and then plan its first trip here."
+          } else {
+            "There are no trips yet. Add one, and choose where it stops."
+          }
+        </p>
+      }
       for trip in state.plan.trips {
         outing = state.outings.first_where(it => it.voyage.trip == trip.id) else continue
         <TripRow trip={trip} outing={outing}/>
@@ -16,12 +28,21 @@ pub view Calendar() {
   </div>
 }
 
+fn add_trip() {
+  id = trip_edits.next_id(state.plan)
+  state.change(it => trip_edits.add_trip(edit it))
+  focus.show_trip(id)
+}
+
 view Days() {
   live season = state.plan.season
 
   <div class="calendar-row days">
-    <div class="row-head muted">
-      "Daylight {words.clock(@season.dawn)} to {words.clock(@season.dusk)}"
+    <div class="row-head">
+      <button class="primary small" disabled={state.plan.boats.is_empty()} on.click={add_trip()}>
+        <Icon name={icons.plus}/>
+        "Add trip"
+      </button>
     </div>
     <Lane class="cells">
       for day in @season.days() {

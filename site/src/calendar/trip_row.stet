@@ -1,27 +1,40 @@
 // One trip's row of the calendar.
+import icons { Icon }
+import ../focus
 import ../problems
-import ../rules/departures { Departures, Search, goes_well }
+import ../rules/departures { Departures, Search }
 import ../rules/outings { Outing }
 import ../rules/plan { Trip }
 import ../state
+import ../trips/details { Details }
 import ../words
 import ./chart { Chart }
 
 pub view TripRow(trip: Trip, outing: Outing) {
   live search = Search(state.plan, trip)
   live departures = @search.run()
+  live is_open = focus.open_trip == trip.id
 
-  <section
-    class="calendar-row trip"
-    id="trip-{trip.id}"
-    data-boat={trip.boat % 6}
-    aria-label="Trip {trip.id}"
-  >
-    <div class="row-head">
-      <h3>"Trip {trip.id} " <span class="boat-name">{outing.voyage.boat.name}</span></h3>
-      <Times trip={trip} outing={outing} departures={@departures}/>
+  <section id="trip-{trip.id}" data-boat={trip.boat % 6} aria-label="Trip {trip.id}">
+    <div class="calendar-row trip">
+      <div class="row-head">
+        <h3>
+          <button
+            id="toggle-{trip.id}"
+            class="plain"
+            aria-label="Details of trip {trip.id}"
+            aria-expanded={@is_open}
+            on.click={focus.toggle_trip(trip.id)}
+          >
+            <span>"Trip {trip.id} " <span class="boat-name">{outing.voyage.boat.name}</span></span>
+            <Icon name={icons.chevron_down}/>
+          </button>
+        </h3>
+        <Times trip={trip} outing={outing} departures={@departures}/>
+      </div>
+      <Chart outing={outing} departures={@departures}/>
     </div>
-    <Chart outing={outing} departures={@departures}/>
+    if @is_open { <Details trip={trip} latest={@departures.latest}/> }
   </section>
 }
 

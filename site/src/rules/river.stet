@@ -61,16 +61,6 @@ pub fn River.beyond(self, place: Place) -> List<Place> {
   @places().filter(other => @landing(other).reach.from == place)
 }
 
-pub fn River.distance_from_base(self, place: Place) -> Int {
-  var distance = 0, at = place
-  while at != base {
-    distance += @landing(at).reach.distance
-    at = @landing(at).reach.from
-  }
-
-  distance
-}
-
 pub fn River.are_neighbors(self, a: Place, b: Place) -> Bool {
   a != b and @has(max(a, b)) and @landing(max(a, b)).reach.from == min(a, b)
 }
@@ -88,3 +78,13 @@ pub fn River.way(self, from: Place, to: Place) -> List<Place> {
   if from > to { return [from] + @way(@landing(from).reach.from, to) }
   @way(from, @landing(to).reach.from) + [to]
 }
+
+pub fn River.distance(self, from: Place, to: Place) -> Int {
+  way = @way(from, to)
+  var distance = 0
+  for i in 1..way.size { distance += @landing(max(way[i - 1], way[i])).reach.distance }
+
+  distance
+}
+
+pub fn River.distance_from_base(self, place: Place) -> Int { @distance(base, place) }

@@ -17,6 +17,7 @@ test "no way touches a place twice" {
 test "distances add up along the way from the base" {
   river = forked_river()
   expect river.places().map(place => river.distance_from_base(place)) == [40, 88, 120, 112]
+  expect river.distance(4, 3) == 152
   expect river.beyond(1) == [2, 3]
 }
 

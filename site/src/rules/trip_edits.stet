@@ -1,0 +1,63 @@
+// Changes to the trips, their stops and what they carry. Each does nothing if its trip has gone.
+import ./plan { Plan, Stop, Trip }
+import ./river { Place, River, base }
+
+// This is long enough to unload, and to hand the equipment over.
+const usual_stay = 2
+
+pub fn next_id(plan: Plan) -> Int { (plan.trips.map(trip => trip.id).max() else 0) + 1 }
+
+// The trip goes to the boat that has the fewest, and leaves at the first dawn.
+pub fn add_trip(edit plan: Plan) {
+  boat = plan.boats.min_by(it => plan.trips.count(trip => trip.boat == it.id)) else return
+  departure = plan.season.nearest_hour(plan.season.dawn_on(plan.season.first_day) / 60)
+  plan.trips.push(Trip { id: next_id(plan), boat: boat.id, departure })
+}
+
+pub fn remove_trip(edit plan: Plan, id: Int) {
+  plan.trips.retain(trip => trip.id != id)
+  plan.carriers.retain((_, carrier) => carrier != id)
+}
+
+pub fn change_trip(edit plan: Plan, id: Int, change: fn(edit Trip)) {
+  index = plan.trips.find_where(trip => trip.id == id) else return
+  var trip = copy plan.trips[index]
+  change(edit trip)
+  plan.trips[index] = trip
+}
+
+// The trip also takes the village's equipment, unless another already has it.
+pub fn add_stop(edit plan: Plan, id: Int, place: Place) {
+  trip = plan.trip(id) else return
+  if not trip.stops_at(place) {
+    position = best_position(plan.river, trip.stops, place)
+    change_trip(edit plan, id, it => it.stops.insert(position, Stop { place, stay: usual_stay }))
+  }
+
+  if plan.river.is_village(place) and not plan.carriers.has(place) { plan.carriers[place] = id }
+}
+
+pub fn remove_stop(edit plan: Plan, id: Int, place: Place) {
+  change_trip(edit plan, id, trip => trip.stops.retain(stop => stop.place != place))
+  plan.carriers.retain((village, carrier) => village != place or carrier != id)
+}
+
+// Moves a village's equipment to a trip, or leaves it ashore. The trip that had it no longer stops
+// there.
+pub fn give_to(edit plan: Plan, place: Place, trip: Int?) {
+  carrier = plan.carriers.get(place)
+  if carrier is some(id) and carrier != trip { remove_stop(edit plan, id, place) }
+  if trip is some(id) { add_stop(edit plan, id, place) }
+}
+
+// Where a stop adds the least distance. Of equals it's the earliest, so that a village is served on
+// the way out.
+fn best_position(river: River, stops: [Stop], place: Place) -> Size {
+  calls = [base] + stops.map(stop => stop.place) + [base]
+  detours = List.filled_by(calls.size - 1, i => {
+    (before, after) = (calls[i], calls[i + 1])
+    river.distance(before, place) + river.distance(place, after) - river.distance(before, after)
+  })
+
+  detours.find_where(detour => detour == detours.min()) else 0
+}

@@ -1,0 +1,39 @@
+import ./fixtures { at, plan_of, trip }
+
+fn stops(plan: Plan) -> List<List<Place>> { plan.trips.map(it => it.stops.map(stop => stop.place)) }
+
+test "a new trip goes to the least busy boat, at the first dawn" {
+  var plan = plan_of([trip(4, 0, [2])])
+  add_trip(edit plan)
+  expect plan.trips[1] == trip(5, at(0, 6), [], boat: 2)
+}
+
+test "a new stop goes where the boat first passes it" {
+  var plan = plan_of([trip(1, 0, [4])])
+  for place in [1, 2, 2] { add_stop(edit plan, 1, place) }
+  expect stops(plan) == [[1, 2, 4]]
+  expect plan.carries(1, 2) and not plan.carriers.has(1)
+}
+
+test "a stop doesn't take equipment from another trip, and removing it doesn't unload that trip" {
+  var plan = plan_of([trip(1, 0, [2]), trip(2, 0, [])])
+  add_stop(edit plan, 2, 2)
+  expect plan.carries(1, 2) and stops(plan) == [[2], [2]]
+  remove_stop(edit plan, 2, 2)
+  expect plan.carries(1, 2) and stops(plan) == [[2], []]
+}
+
+test "equipment moves from one trip to another with its stop" {
+  var plan = plan_of([trip(1, 0, [2, 4]), trip(2, 0, [])])
+  give_to(edit plan, 4, 2)
+  expect plan.carries(2, 4) and stops(plan) == [[2], [4]]
+  give_to(edit plan, 4, none)
+  expect not plan.carriers.has(4) and stops(plan) == [[2], []]
+}
+
+test "a removed trip's equipment isn't inherited by the next trip with its id" {
+  var plan = plan_of([trip(1, 0, [2])])
+  remove_trip(edit plan, 1)
+  add_trip(edit plan)
+  expect plan.trips[0].id == 1 and plan.carriers.is_empty()
+}

@@ -1,0 +1,88 @@
+// What opens under a trip's row: its boat, its departure and its stops.
+import icons { Icon }
+import widgets/toasts
+import ../rules/departures { Search }
+import ../rules/plan { Trip }
+import ../rules/season { Hour }
+import ../rules/trip_edits
+import ../state
+import ../words
+import ./stops { Stops }
+
+pub view Details(trip: Trip, latest: Hour?) {
+  fn remove() {
+    state.change(it => trip_edits.remove_trip(edit it, trip.id))
+    toasts.show("Trip {trip.id} was removed. Undo brings it back.")
+  }
+
+  <div class="details">
+    <div class="stack">
+      <h4>"Boat and departure"</h4>
+      <label>
+        <span class="sr-only">"Boat"</span>
+        <select value={trip.boat} on.change={set_boat(trip.id, value)}>
+          for boat in state.plan.boats {
+            <option value={boat.id}>
+              "{boat.name} ({boat.speed} km/h, {boat.draft} cm draft)"
+            </option>
+          }
+        </select>
+      </label>
+      <DepartureFields trip={trip}/>
+      if not trip.stops.is_empty() { <Advice trip={trip} latest={latest}/> }
+      <button class="ghost small remove" on.click={remove()}>
+        <Icon name={icons.trash_2}/>
+        "Remove trip"
+      </button>
+    </div>
+    <Stops trip={trip}/>
+  </div>
+}
+
+fn set_boat(trip: Int, boat: Int) {
+  state.change(it => trip_edits.change_trip(edit it, trip, changed => changed.boat = boat))
+}
+
+view DepartureFields(trip: Trip) {
+  (day, hour) = (Int(trip.departure) / 24, Int(trip.departure) % 24)
+
+  <div class="when">
+    <select
+      aria-label="Day of departure"
+      value={day}
+      on.change={state.make_move(:departure(trip.id, value * 24 + hour))}
+    >
+      for choice in state.plan.season.days() {
+        <option value={choice}>{words.day_name(choice)}</option>
+      }
+    </select>
+    <select
+      aria-label="Hour of departure"
+      value={hour}
+      on.change={state.make_move(:departure(trip.id, day * 24 + value))}
+    >
+      for choice in 0..24 {
+        <option value={choice}>{words.clock(choice * 60)}</option>
+      }
+    </select>
+  </div>
+}
+
+// Offers the latest departure, or if there's none, the boats with which there would be one.
+view Advice(trip: Trip, latest: Hour?) {
+  live able_boats = state.plan.boats.filter(boat => {
+    Search(state.plan, Trip { ..trip, boat: boat.id }).run().latest is not none
+  })
+
+  if latest is some(hour) {
+    <button disabled={hour == trip.departure} on.click={state.make_move(:departure(trip.id, hour))}>
+      "Leave at the latest"
+    </button>
+  } else if @able_boats.is_empty() {
+    <p class="alert warning">"No departure works with any boat. Try fewer or shorter stops."</p>
+  } else {
+    <p class="alert warning">
+      "No departure works with this boat. Try {@able_boats.map(boat => Text(boat.name)).join(" or ")}."
+    </p>
+  }
+}

@@ -1,0 +1,79 @@
+import test_tabs { BrowserTab, css }
+import ../browsing { headline, open_with, problem_titles }
+import ../rules/fixtures { at, forecast, plan_of, trip }
+import ../rules/plan { Plan }
+
+with test_tabs
+
+fn open_details(plan: Plan) -> BrowserTab {
+  tab = open_with(plan)
+  tab.click("Details of trip 1")
+  tab
+}
+
+test "a trip is built from nothing" {
+  tab = open_with(plan_of([]))
+  expect tab.is_visible("There are no trips yet. Add one, and choose where it stops.")
+  tab.click("Add trip")
+  expect tab.is_visible("No stops yet")
+  tab.type("Add a stop", "Far (needs its equipment)")
+  tab.type("Add a stop", "Left (needs its equipment)")
+  expect tab.value("Add a stop") == ""
+  expect tab.texts(css(".stop strong")) == ["Left", "Far"]
+  expect headline(tab) == "2 of 3 villages reached in time"
+
+  tab.click("Remove the stop at Far")
+  expect headline(tab) == "1 of 3 villages reached in time"
+  tab.click("Remove trip")
+  expect headline(tab) == "0 of 3 villages reached in time"
+  tab.click("Undo")
+  expect headline(tab) == "1 of 3 villages reached in time"
+}
+
+test "the latest departure works, and an hour later doesn't" {
+  tab = open_details(plan_of([trip(1, at(3, 6), [2])]))
+  tab.click("Leave at the latest")
+  expect tab.texts(css("#trip-1 dd"))
+    == ["Sat 3 Jan, 12:00", "Mon 5 Jan, 09:20", "Sat 3 Jan, 12:00"]
+  expect tab.is_disabled("Leave at the latest")
+
+  tab.type("Hour of departure", "13:00")
+  expect problem_titles(tab)[0] == "Launch is trapped at Left"
+  tab.type("Day of departure", "Thu 1 Jan")
+  expect tab.attribute("Departure of trip 1", "aria-valuetext") == "Thu 1 Jan, 13:00"
+}
+
+test "when no departure works, a boat that would do is named" {
+  var plan = plan_of([trip(1, at(0, 6), [2])])
+  plan.river.landings[1].reach.shallows = forecast([(0, 60)])
+  plan.boats[1].draft = 40
+  tab = open_details(plan)
+  expect tab.is_visible("No departure works with this boat. Try Twin.")
+  tab.type("Boat", "Twin (10.0 km/h, 40 cm draft)")
+  expect tab.texts(css(".last-chance")) == ["Mon 5 Jan, 06:00"]
+}
+
+test "a stay can be typed, and nonsense leaves it as it was" {
+  tab = open_details(plan_of([trip(1, at(0, 6), [2])]))
+  for typed in ["30", "-2", "soon", ""] {
+    tab.type("Hours at Left", typed)
+    tab.press("tab")
+    expect tab.attribute("Stopover of trip 1 at Left", "aria-valuenow") == "30"
+  }
+}
+
+test "stops are put in another order by the keys" {
+  tab = open_details(plan_of([trip(1, at(0, 6), [2, 3])]))
+  tab.press_in(css(".details li:first-child button:not(.ghost)"), "space")
+  tab.press("down")
+  tab.press("space")
+  expect tab.texts(css(".call-name")) == ["Right", "Left"]
+}
+
+test "a stopover can take over a delivery from another trip" {
+  tab = open_details(plan_of([trip(2, at(4, 6), [3], boat: 2), trip(1, at(0, 6), [3])]))
+  expect problem_titles(tab).has("Right is reached too late")
+  tab.click("Deliver to Right on this trip")
+  expect tab.is_visible("Delivers its equipment") and tab.is_visible("No stops yet")
+  expect not problem_titles(tab).has("Right is reached too late")
+}
