@@ -34,7 +34,9 @@ pub view TripRow(trip: Trip, outing: Outing) {
       </div>
       <Chart outing={outing} departures={@departures}/>
     </div>
-    if @is_open { <Details trip={trip} latest={@departures.latest}/> }
+    if @is_open {
+      <Details trip={trip} outing={outing} latest={@departures.latest}/>
+    }
   </section>
 }
 

@@ -2,14 +2,16 @@
 import icons { Icon }
 import widgets/toasts
 import ../rules/departures { Search }
+import ../rules/outings { Outing }
 import ../rules/plan { Trip }
 import ../rules/season { Hour }
 import ../rules/trip_edits
 import ../state
 import ../words
+import ./itinerary { Itinerary }
 import ./stops { Stops }
 
-pub view Details(trip: Trip, latest: Hour?) {
+pub view Details(trip: Trip, outing: Outing, latest: Hour?) {
   fn remove() {
     state.change(it => trip_edits.remove_trip(edit it, trip.id))
     toasts.show("Trip {trip.id} was removed. Undo brings it back.")
@@ -36,6 +38,7 @@ pub view Details(trip: Trip, latest: Hour?) {
       </button>
     </div>
     <Stops trip={trip}/>
+    <Itinerary outing={outing}/>
   </div>
 }
 

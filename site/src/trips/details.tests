@@ -33,7 +33,7 @@ test "a trip is built from nothing" {
 test "the latest departure works, and an hour later doesn't" {
   tab = open_details(plan_of([trip(1, at(3, 6), [2])]))
   tab.click("Leave at the latest")
-  expect tab.texts(css("#trip-1 dd"))
+  expect tab.texts(css("#trip-1 .row-head dd"))
     == ["Sat 3 Jan, 12:00", "Mon 5 Jan, 09:20", "Sat 3 Jan, 12:00"]
   expect tab.is_disabled("Leave at the latest")
 
