@@ -31,9 +31,9 @@ body { background: var(--paper); }
 .app { max-width: 110rem; margin: 0 auto; padding: 0 1.5rem 3rem; }
 .app > main { display: grid; grid-template-columns: minmax(0, 1fr); gap: 0.9rem; }
 
-.overview { display: grid; grid-template-columns: minmax(0, 1fr) 26rem; gap: 1.5rem; }
+.overview { display: grid; grid-template-columns: minmax(0, 1fr) 27rem; grid-auto-rows: 19.5rem; gap: 1.5rem; }
 
 @media (max-width: 60rem) {
   .app { padding-inline: 0.75rem; }
-  .overview { grid-template-columns: minmax(0, 1fr); gap: 1rem; }
+  .overview { grid-template-columns: minmax(0, 1fr); grid-auto-rows: auto; gap: 1rem; }
 }

@@ -3,6 +3,7 @@ import widgets/shortcuts { Command }
 import widgets/toasts
 import widgets/tooltips
 import ./calendar/calendar { Calendar }
+import ./map/panel { MapPanel }
 import ./masthead { Masthead }
 import ./state
 import ./verdict { Verdict }
@@ -28,7 +29,7 @@ view Page() {
   <div class="app" on.keydown={press(event)}>
     <Masthead/>
     <main>
-      <div class="overview"><Verdict/></div>
+      <div class="overview"><MapPanel/><Verdict/></div>
       <Calendar/>
     </main>
     <toasts.ToastList/>

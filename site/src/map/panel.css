@@ -1,0 +1,23 @@
+.map-panel {
+  --forest: light-dark(#dde9cb, #17261c);
+  --canopy: light-dark(#d2e2bd, #1b2d21);
+  display: grid;
+  grid-template: minmax(0, 1fr) auto / minmax(0, 1fr);
+  overflow: hidden;
+  border: 1px solid var(--border);
+  border-radius: var(--radius);
+  background: var(--card);
+}
+
+/* Three grids of dots, whose sizes share no factor, look like scattered treetops. */
+.scene {
+  position: relative;
+  min-height: 0;
+  background:
+    radial-gradient(circle at 30% 40%, var(--canopy) 7px, transparent 8px) 0 0 / 53px 47px,
+    radial-gradient(circle at 70% 60%, var(--canopy) 10px, transparent 11px) 0 0 / 89px 71px,
+    radial-gradient(circle at 50% 30%, var(--canopy) 5px, transparent 6px) 0 0 / 37px 61px,
+    var(--forest);
+}
+
+.scene :global(.zoomable-frame) { background: none; }
