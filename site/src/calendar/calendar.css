@@ -26,7 +26,7 @@
 
 .calendar .days { border-top: 0; }
 .cells { display: flex; }
-.day { flex: 1 1 0; min-width: 0; padding: 0.35rem 0; font-size: 0.85rem; font-weight: 600; line-height: 1.25; text-align: center; white-space: nowrap; }
+.day { display: block; flex: 1 1 0; border-radius: 0; min-width: 0; padding: 0.35rem 0; font-size: 0.85rem; font-weight: 600; line-height: 1.25; text-align: center; white-space: nowrap; }
 .day small { display: block; color: var(--muted-foreground); font-size: 0.78rem; font-weight: normal; }
 .day.vote { color: var(--card); background: var(--vote); }
 .day.vote small { color: inherit; font-weight: 700; }

@@ -1,6 +1,8 @@
 // The calendar, with a column for each day and a row for each trip.
 import icons { Icon }
 import ../focus
+import ../playback
+import ../rules/season { midnight }
 import ../rules/trip_edits
 import ../state
 import ../words
@@ -46,12 +48,17 @@ view Days() {
     </div>
     <Lane class="cells">
       for day in @season.days() {
-        <div class="day" class.vote={day == @season.voting_day}>
+        <button
+          class="day plain"
+          class.vote={day == @season.voting_day}
+          aria-label="Show {words.day_name(day)} on the map"
+          on.click={playback.go_to(midnight(day) + 12 * 60)}
+        >
           <small>
             if day == @season.voting_day { "Vote" } else { {words.weekday(day)} }
           </small>
           {words.day_and_month(day)}
-        </div>
+        </button>
       }
     </Lane>
   </div>

@@ -1,4 +1,5 @@
 // A strip as wide as the calendar, with its nights and its voting day shaded.
+import ../playback
 import ../state
 import ./scale
 
@@ -11,6 +12,12 @@ pub view Lane(children: view(), ...div) {
       style.left="{scale.x_of_day(@season, @season.voting_day)}%"
       style.width="{scale.day_width(@season)}%"
     ></div>
+    <Now/>
     children()
   </div>
+}
+
+// The moment that the map shows.
+view Now() {
+  <div class="now" style.left="{playback.position}%"></div>
 }

@@ -5,7 +5,7 @@ polyline, .current { fill: none; stroke-linecap: round; stroke-linejoin: round; 
 .water { stroke: var(--water); }
 .current { stroke: #fff; stroke-width: 1.4; opacity: 0.8; }
 
-.river-map :global(text) {
+text {
   fill: var(--foreground);
   stroke: var(--forest);
   stroke-width: 3px;
@@ -23,3 +23,4 @@ polyline, .current { fill: none; stroke-linecap: round; stroke-linejoin: round; 
 .landing[data-fate] circle { stroke-width: 3.5; }
 .landing:not([data-fate]) text { font-size: 12px; font-style: italic; font-weight: normal; }
 .landing:is([data-fate="late"], [data-fate="missing"]) text { fill: var(--fate); }
+.landing.landed circle { fill: var(--fate); stroke: var(--card); stroke-width: 2; }

@@ -1,9 +1,12 @@
 // The river as a picture, with what becomes of each village.
 import extra/zoomable { Zoomable }
+import ../playback
 import ../rules/river { Place, base }
 import ../state
 import ../verdict { fate_name }
-import ./layout { Layout }
+import ../words
+import ./layout { Point }
+import ./moving { Boats, Sandbank }
 
 live drawn = layout.of(state.plan.river)
 
@@ -24,8 +27,10 @@ pub view RiverMap() {
         <polyline class="water" points={course(place)} stroke-width={breadth(place)}/>
       }
       for place in @places { <CurrentMark place={place}/> }
+      for place in @places { <Sandbank drawn={@drawn} place={place}/> }
       <BaseMark/>
       for place in @places { <LandingMark place={place}/> }
+      <Boats drawn={@drawn}/>
     </svg>
   </Zoomable>
 }
@@ -61,24 +66,34 @@ view BaseMark() {
 
   <g class="base" transform="translate({point.x} {point.y})">
     <path d="M-10 9V-3L0 -11L10 -3V9Z"/>
-    <text y="-18">{shortened(state.plan.river.base_name)}</text>
+    <text y="-18">{words.shortened(state.plan.river.base_name)}</text>
   </g>
 }
 
+// A village's ring has the color of its fate, and fills in when its equipment lands.
 view LandingMark(place: Place) {
-  point = @drawn.points.get(place) else return
-  delivery = state.deliveries.first_where(it => it.place == place)
+  live delivery = state.deliveries.first_where(it => it.place == place)
+  live has_landed = @delivery?.fate is some(:in_time(time) | :late(time)) and time <= playback.now
+
+  landing = state.plan.river.landings.get(place - 1) else return
+  point = @drawn.points[place]
+
+  // The name steps aside where the river comes down from above.
+  is_below_fork = point.y > @drawn.points[landing.reach.from].y
 
   <g
     class="landing"
-    data-fate={delivery.map(it => fate_name(it))}
+    class.landed={@has_landed}
+    data-fate={@delivery.map(it => fate_name(it))}
     transform="translate({point.x} {point.y})"
   >
-    <circle r={if delivery is none { 4 } else { 8 }}/>
-    <text y="-16">{shortened(state.plan.river.name(place))}</text>
+    <circle r={if @delivery is none { 4 } else { 8 }}/>
+    <text x={if is_below_fork { 18.0 * side_of(point) } else { 0.0 }} y="-16">
+      {words.shortened(landing.name)}
+    </text>
   </g>
 }
 
-fn shortened(name: Str) -> Text {
-  if name.size <= 18 { name } else { name.first_bytes(16) + "…" }
+fn side_of(point: Point) -> F64 {
+  if point.x < @drawn.points[base].x { -1.0 } else { 1.0 }
 }

@@ -1,4 +1,4 @@
-import test_tabs { css }
+import test_tabs { css, wait }
 import ../browsing { open_with }
 import ../rules/fixtures { at, plan_of, trip }
 
@@ -10,4 +10,34 @@ test "the map names every landing, and marks what becomes of each village" {
   expect ["in-time", "late", "missing"].flat_map(
     fate => tab.texts(css(".landing[data-fate={fate}]"))
   ) == ["Left", "Right", "Far"]
+}
+
+test "the map shows the depth, the deliveries and a stuck boat as of the chosen day" {
+  tab = open_with(plan_of([trip(1, at(3, 6), [2])]))
+  tab.click("Show Sun 4 Jan on the map")
+  expect tab.texts(css(".controls .now")) == ["Sun 4 Jan, 12:00"]
+  expect tab.texts(css(".sandbank")) == ["70 cm"]
+  expect tab.texts(css(".boat")) == ["Launch", "Twin"]
+  expect tab.count(css(".landed")) == 0
+
+  tab.type("Time shown on the map", "{at(5, 2) / 60}")
+  expect tab.texts(css(".sandbank")) == ["50 cm"]
+  expect tab.texts(css(".boat")) == ["Launch · stuck", "Twin"]
+  expect tab.texts(css(".landed")) == ["Left"]
+}
+
+test "Play runs from the first day to the last, and can be paused" {
+  tab = open_with(plan_of([trip(1, at(0, 6), [2])]))
+  tab.set_frame_rate(5)
+  tab.click("Play")
+  wait(2400ms)
+  tab.click("Pause")
+  paused = tab.texts(css(".controls .now"))
+  expect paused[0].starts_with("Fri 2 Jan")
+  wait(2s)
+  expect tab.texts(css(".controls .now")) == paused
+
+  tab.click("Play")
+  wait(12s)
+  expect tab.texts(css(".controls .now")) == ["Thu 8 Jan, 23:59"] and tab.is_visible("Play")
 }
