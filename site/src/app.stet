@@ -3,6 +3,7 @@ import widgets/shortcuts { Command }
 import widgets/toasts
 import widgets/tooltips
 import ./calendar/calendar { Calendar }
+import ./calendar/legend { Legend }
 import ./map/panel { MapPanel }
 import ./masthead { Masthead }
 import ./state
@@ -30,6 +31,7 @@ view Page() {
     <Masthead/>
     <main>
       <div class="overview"><MapPanel/><Verdict/></div>
+      <Legend/>
       <Calendar/>
     </main>
     <toasts.ToastList/>

@@ -8,6 +8,7 @@ import ../state
 import ../words
 import ./lane { Lane }
 import ./trip_row { TripRow }
+import ./water_row { WaterRow }
 
 pub view Calendar() {
   <div class="calendar">
@@ -25,6 +26,11 @@ pub view Calendar() {
       for trip in state.plan.trips {
         outing = state.outings.first_where(it => it.voyage.trip == trip.id) else continue
         <TripRow trip={trip} outing={outing}/>
+      }
+      for index, landing in state.plan.river.landings key index {
+        if landing.reach.shallows is some(shallows) {
+          <WaterRow shallows={shallows} before={landing.name}/>
+        }
       }
     </div>
   </div>

@@ -39,7 +39,7 @@ test "a journey is drawn leg by leg, until the boat is stuck" {
     "stuck 100.0 0",
   ]
   expect tab.texts(css(".stuck-label")) == ["Trapped"]
-  expect tab.count(css(".sand")) == 4
+  expect tab.count(css(".bar .sand")) == 4
 }
 
 test "a late delivery is marked on the calendar" {
@@ -47,4 +47,19 @@ test "a late delivery is marked on the calendar" {
   expect tab.texts(css(".call-name")) == ["Fork", "Right · late"]
   expect tab.attribute(css(".call[data-fate]"), "data-tip")
     == "Delivers to Right on Tue 6 Jan, 16:00"
+}
+
+test "the shallows' row has each day's depth, and says which boats can't cross" {
+  var plan = plan_of([])
+  plan.boats[1].draft = 30
+  tab = open_with(plan)
+  expect tab.texts(css(".depth")) == ["100", "90", "80", "70", "60", "50", "40", "30"]
+  expect [4, 5, 7].map(
+    nth => tab.attribute(css(".depth:nth-child({nth} of .depth)"), "data-tip") else ""
+  )
+    == [
+      "Sun 4 Jan: deep enough for every boat",
+      "Mon 5 Jan: too low for Launch",
+      "Wed 7 Jan: too low for Launch, Twin",
+    ]
 }

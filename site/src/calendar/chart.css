@@ -11,6 +11,9 @@ line.stuck { stroke: var(--bad); stroke-dasharray: 5 5; }
 .bar .sand { position: absolute; top: -5px; height: 9px; background: var(--sand); }
 .bar small { position: absolute; top: 4px; right: 0.4rem; color: var(--muted-foreground); font-size: 0.75rem; font-style: italic; line-height: 1.2; }
 
+/* The shallows' names keep to whichever side the journey leaves empty. */
+.leaves-late .bar small { right: auto; left: 0.4rem; }
+
 .working { top: 100%; height: 10px; min-width: 2px; translate: 0 -50%; background: color-mix(in srgb, var(--good) 30%, transparent); }
 
 .latest {

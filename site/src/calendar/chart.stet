@@ -16,7 +16,7 @@ pub view Chart(outing: Outing, departures: Departures) {
   live drawn = track.of(state.plan, outing)
 
   <Lane>
-    <div class="plot">
+    <div class="plot" class.leaves-late={x_of(outing.voyage.departure * 60) > 25.0}>
       for bar in @drawn.bars { <BarStrip bar={bar}/> }
       if not outing.voyage.legs.is_empty() { <WorkingHours departures={departures}/> }
       <svg viewBox="0 0 100 100" preserveAspectRatio="none" aria-hidden="true">
