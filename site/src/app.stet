@@ -2,12 +2,11 @@
 import widgets/shortcuts { Command }
 import widgets/toasts
 import widgets/tooltips
-import ./calendar/calendar { Calendar }
-import ./calendar/legend { Legend }
 import ./map/panel { MapPanel }
 import ./masthead { Masthead }
 import ./state
 import ./verdict { Verdict }
+import ./workspace { Workspace }
 
 type Shortcut = undo | redo
 
@@ -31,8 +30,7 @@ view Page() {
     <Masthead/>
     <main>
       <div class="overview"><MapPanel/><Verdict/></div>
-      <Legend/>
-      <Calendar/>
+      <Workspace/>
     </main>
     <toasts.ToastList/>
     <tooltips.Tooltips/>

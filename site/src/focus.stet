@@ -1,7 +1,16 @@
 // Which part of the plan the person is looking at.
 
+pub table Section | title: Str {
+  calendar        | "Calendar"
+  deliveries      | "Deliveries"
+}
+
+pub var section = Section.calendar
+
 // The trip whose details are open.
 pub var open_trip: Int? = none
+
+pub fn show(section: Section) { @section = section }
 
 pub fn toggle_trip(id: Int) {
   @open_trip = if @open_trip == id { none } else { id }
@@ -10,8 +19,16 @@ pub fn toggle_trip(id: Int) {
 pub action show_trip(id: Int) {
   restart if running
 
-  @open_trip = id
+  (@section, @open_trip) = (Section.calendar, id)
   await next_draw()
   Window.scroll_into_view("trip-{id}")
   Window.focus("toggle-{id}")
+}
+
+pub action show_delivery(place: Int) {
+  restart if running
+
+  @section = :deliveries
+  await next_draw()
+  Window.focus("carrier-{place}")
 }

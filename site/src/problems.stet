@@ -3,13 +3,16 @@ import ./rules/deliveries { Delivery }
 import ./rules/legs { Boat, Leg, Obstacle }
 import ./rules/outings { Outing }
 import ./rules/plan { Plan }
-import ./rules/season { Minute, day_of, midnight }
+import ./rules/river { Place }
+import ./rules/season { Minute, day_of }
 import ./words
 
 pub type Kind = boat | late | missing
 
-// `trip` is the one to look at to put it right.
-pub data Problem { kind: Kind, title: Text, detail: Text, trip: Int? }
+// What to look at to put a problem right.
+pub type Cause = trip(id: Int) | village(Place)
+
+pub data Problem { kind: Kind, title: Text, detail: Text, cause: Cause }
 
 pub fn list(plan: Plan, outings: [Outing], deliveries: [Delivery]) -> List<Problem> {
   outings.filter_map(outing => of_outing(plan, outing))
@@ -30,7 +33,7 @@ pub fn of_outing(plan: Plan, outing: Outing) -> Problem? {
     }
   }
 
-  Problem { kind: :boat, title, detail, trip: voyage.trip }
+  Problem { kind: :boat, title, detail, cause: :trip(voyage.trip) }
 }
 
 // A boat is trapped if low water lies between it and the base.
@@ -74,5 +77,6 @@ fn of_delivery(plan: Plan, delivery: Delivery) -> Problem? {
     )
   }
 
-  Problem { kind, title, detail, trip: delivery.trip }
+  cause: Cause = if delivery.trip is some(id) { :trip(id) } else { :village(delivery.place) }
+  Problem { kind, title, detail, cause }
 }

@@ -17,9 +17,12 @@ hgroup p { margin-top: 0.2rem; color: var(--muted-foreground); }
 }
 
 .problems { margin: 0; padding: 0; list-style: none; overflow-y: auto; }
-.problems li { display: flex; gap: 0.7rem; align-items: center; padding: 0.5rem 0; }
+.problems li { margin: 0; }
 .problems li + li { border-top: 1px solid var(--border); }
-.problems li > :global(svg) { flex: none; width: 1.25rem; height: 1.25rem; color: var(--bad); }
-.problems li[data-kind="late"] > :global(svg) { color: var(--late); }
-.problems div { flex: 1; line-height: 1.3; }
+.problems button { display: flex; gap: 0.7rem; align-items: center; width: 100%; padding: 0.55rem 0.3rem; outline-offset: -2px; text-align: left; white-space: normal; }
+.problems button:hover { background: var(--card); }
+.problems :global(svg) { flex: none; color: var(--muted-foreground); }
+.problems :global(svg:first-child) { width: 1.25rem; height: 1.25rem; color: var(--bad); }
+.problems [data-kind="late"] > :global(svg:first-child) { color: var(--late); }
+.problems span { flex: 1; line-height: 1.3; }
 .problems small { display: block; color: var(--muted-foreground); }

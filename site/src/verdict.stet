@@ -1,5 +1,6 @@
 // Says whether every village is reached in time, and lists what's wrong.
 import icons { Icon }
+import ./focus
 import ./problems { Problem }
 import ./rules/deliveries { Delivery }
 import ./state
@@ -53,12 +54,22 @@ pub fn fate_name(delivery: Delivery) -> Literal {
 }
 
 view ProblemRow(problem: Problem) {
-  <li data-kind={problem.kind.name}>
-    match problem.kind {
-      :boat => <Icon name={icons.anchor}/>
-      :late => <Icon name={icons.clock_alert}/>
-      :missing => <Icon name={icons.package_x}/>
+  fn show_cause() {
+    match problem.cause {
+      :trip(id) => focus.show_trip(id)
+      :village(place) => focus.show_delivery(place)
     }
-    <div><strong>{problem.title}</strong> <small>{problem.detail}</small></div>
+  }
+
+  <li>
+    <button class="plain" data-kind={problem.kind.name} on.click={show_cause()}>
+      match problem.kind {
+        :boat => <Icon name={icons.anchor}/>
+        :late => <Icon name={icons.clock_alert}/>
+        :missing => <Icon name={icons.package_x}/>
+      }
+      <span><strong>{problem.title}</strong> <small>{problem.detail}</small></span>
+      <Icon name={icons.chevron_right}/>
+    </button>
   </li>
 }

@@ -1,0 +1,97 @@
+// Lists every village, with the trip that carries its equipment and when that lands.
+import fields
+import extra/data_table { column }
+import ./rules/deliveries { Delivery }
+import ./rules/plan { Plan }
+import ./rules/river { Place }
+import ./rules/season { midnight }
+import ./rules/trip_edits
+import ./state
+import ./words
+
+data Row {
+  place: Place,
+  village: Text,
+  voters: Int,
+  distance: Int,
+  trip: Int?,
+  lands: Int?,
+  status: Status,
+}
+
+Row is fields.Fields
+
+// They sort with the worst first.
+table Status | label: Str | tone: Literal {
+  missing    | "Missing"  | "danger"
+  late       | "Too late" | "warning"
+  in_time    | "In time"  | "success"
+}
+
+fn row_of(plan: Plan, delivery: Delivery) -> Row {
+  landing = plan.river.landing(delivery.place)
+  (status, lands): (Status, Int?) = match delivery.fate {
+    :in_time(time) => (:in_time, time)
+    :late(time) => (:late, time)
+    :missing => (:missing, none)
+  }
+
+  Row {
+    place: delivery.place,
+    village: landing.name,
+    voters: landing.voters else 0,
+    distance: plan.river.distance_from_base(delivery.place),
+    trip: delivery.trip,
+    lands,
+    status,
+  }
+}
+
+pub view DeliveryTable() {
+  live rows = state.deliveries.map(delivery => row_of(state.plan, delivery))
+  live columns = [
+    column("village", "Village"),
+    column("voters", "Voters"),
+    column("distance", "Km from base"),
+    column("status", "Equipment"),
+    column("lands", "Lands"),
+    column("trip", "Carried by"),
+  ]
+  live table = data_table.table(@rows, row => "{row.place}", @columns, is_paged: false)
+
+  <data_table.Table
+    table={@table}
+    label="Deliveries"
+    empty="There are no villages yet. Add them under River."
+  >
+    view cell(row, field) {
+      match field {
+        "status" => <span class="status {row.status.tone}">{row.status.label}</span>
+        "lands" => if row.lands is some(time) {
+          {words.moment(time)} <small class="muted">" · {margin(time)}"</small>
+        }
+        "trip" => <Carrier row={row}/>
+        else => "{@table.cell_text(row, field)}"
+      }
+    }
+  </data_table.Table>
+}
+
+fn margin(lands: Int) -> Text {
+  spare = midnight(state.plan.season.voting_day) - lands
+  if spare > 0 { "{words.span(spare)} to spare" } else { "{words.span(-spare)} late" }
+}
+
+view Carrier(row: Row) {
+  <select
+    id="carrier-{row.place}"
+    aria-label="Trip for {row.village}"
+    value={row.trip}
+    on.change={state.change(it => trip_edits.give_to(edit it, row.place, value))}
+  >
+    <option value="">"No trip"</option>
+    for trip in state.plan.trips {
+      <option value={trip.id}>"Trip {trip.id}, {state.plan.boat_of(trip).name}"</option>
+    }
+  </select>
+}

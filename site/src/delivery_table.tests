@@ -1,0 +1,38 @@
+import test_tabs { css, open_tab }
+import ./browsing { headline, open_with, problem_titles }
+import ./rules/fixtures { at, plan_of, trip }
+
+with test_tabs
+
+test "every village is listed once, with what becomes of its equipment" {
+  tab = open_with(plan_of([trip(1, at(0, 6), [2]), trip(2, at(4, 6), [3], boat: 2)]))
+  tab.click("Deliveries")
+  expect tab.texts(css("tbody td:not(:last-child)")) == [
+    "Left", "200", "88", "In time", "Thu 1 Jan, 17:00 · 4 days 7 h to spare",
+    "Right", "30", "120", "Too late", "Tue 6 Jan, 16:00 · 16 h late",
+    "Far", "4", "112", "Missing", "",
+  ]
+  expect ["Left", "Right", "Far"].map(name => tab.value("Trip for {name}")) == ["1", "2", ""]
+}
+
+test "equipment is moved to another trip, or left ashore" {
+  tab = open_with(plan_of([trip(1, at(0, 6), [2]), trip(2, at(4, 6), [3], boat: 2)]))
+  tab.click("Deliveries")
+  tab.type("Trip for Right", "Trip 1, Launch")
+  tab.type("Trip for Left", "No trip")
+  expect tab.texts(css("tbody .status")) == ["Missing", "In time", "Missing"]
+}
+
+test "each of the example's problems leads to the place where it's put right" {
+  tab = open_tab("/")
+  tab.click(css(".problems button", showing: "Ponta Alegre"))
+  expect tab.is_focused("Trip for Ponta Alegre")
+  tab.type("Trip for Ponta Alegre", "Trip 4, Andorinha")
+  for problem in ["Dona Flor is trapped", "Bom Jesus"] {
+    tab.click(css(".problems button", showing: problem))
+    tab.click("Leave at the latest")
+  }
+
+  expect headline(tab) == "9 of 9 villages reached in time"
+  expect problem_titles(tab).is_empty()
+}
