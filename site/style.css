@@ -28,6 +28,9 @@ body { background: var(--paper); }
 [data-boat="4"] { --boat: light-dark(#6b3fc4, #bda1ff); }
 [data-boat="5"] { --boat: light-dark(#7a5230, #d9b08a); }
 
+/* A form's fields, side by side where there's room. */
+.fields { display: grid; grid-template-columns: repeat(auto-fit, minmax(12rem, 1fr)); gap: 0.9rem; align-items: start; }
+
 .app { max-width: 110rem; margin: 0 auto; padding: 0 1.5rem 3rem; }
 .app > main { display: grid; grid-template-columns: minmax(0, 1fr); gap: 0.9rem; }
 

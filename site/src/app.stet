@@ -1,4 +1,5 @@
 // A calendar of river journeys, for a team that takes voting equipment to villages.
+import widgets/dialog
 import widgets/shortcuts { Command }
 import widgets/toasts
 import widgets/tooltips
@@ -32,6 +33,7 @@ view Page() {
       <div class="overview"><MapPanel/><Verdict/></div>
       <Workspace/>
     </main>
+    <dialog.ConfirmDialog/>
     <toasts.ToastList/>
     <tooltips.Tooltips/>
   </div>

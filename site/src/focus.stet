@@ -3,6 +3,8 @@
 pub table Section | title: Str {
   calendar        | "Calendar"
   deliveries      | "Deliveries"
+  boats           | "Boats"
+  dates           | "Dates"
 }
 
 pub var section = Section.calendar

@@ -4,6 +4,8 @@ import ./calendar/calendar { Calendar }
 import ./calendar/legend { Legend }
 import ./delivery_table { DeliveryTable }
 import ./focus { Section }
+import ./setup/boats { Boats }
+import ./setup/dates { Dates }
 
 pub view Workspace() {
   <div class="tab-bar">
@@ -22,6 +24,8 @@ pub view Workspace() {
     match focus.section {
       :calendar => <Calendar/>
       :deliveries => <DeliveryTable/>
+      :boats => <Boats/>
+      :dates => <Dates/>
     }
   </tabs.Panel>
 }

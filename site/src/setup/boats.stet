@@ -1,0 +1,93 @@
+// The fleet, and the form for a boat.
+import fields
+import extra/data_table { column }
+import widgets/dialog
+import ../rules/legs { Boat }
+import ../rules/river { Speed }
+import ../rules/season { Centimeters }
+import ../rules/setup_edits
+import ../rules/shallows { Name }
+import ../state
+import ./parts { FormButtons, FormDialog, Intro, RowButtons }
+
+data Row { boat: Boat, needs: Int, trips: Int }
+
+Row is fields.Fields
+
+pub view Boats() {
+  // It's none inside for a boat that's being added.
+  var editing: Boat?? = none
+
+  live rows = state.plan.boats.map(boat => Row {
+    boat,
+    needs: boat.depth_needed(state.plan.season),
+    trips: state.plan.trips.count(trip => trip.boat == boat.id),
+  })
+
+  live columns = [
+    column("boat.name", "Boat"),
+    column("boat.speed", "Speed, km/h"),
+    column("boat.draft", "Draft, cm"),
+    column("needs", "Water needed, cm"),
+    column("trips", "Trips"),
+    data_table.actions_column("Changes", width: 96),
+  ]
+  live table = data_table.table(@rows, row => "{row.boat.id}", @columns, is_paged: false)
+
+  <Intro button="Add boat" on.add={@editing = some(none)}>
+    "To cross shallows, a boat needs its draft and {state.plan.season.margin} cm more under the keel."
+  </Intro>
+  <data_table.Table table={@table} label="Boats" empty="There are no boats yet.">
+    view cell(row, field) {
+      match field {
+        "boat.name" => <b data-boat={row.boat.id % 6} style.color="var(--boat)">{row.boat.name}</b>
+        "actions" => <RowButtons
+          name={row.boat.name}
+          on.open={@editing = some(some(row.boat))}
+          on.remove={remove(row)}
+        />
+        else => "{@table.cell_text(row, field)}"
+      }
+    }
+  </data_table.Table>
+  if @editing is some(boat) { <BoatForm boat={boat} on.close={@editing = none}/> }
+}
+
+action remove(row: Row) {
+  skip if running
+
+  detail = "The equipment on its {row.trips.with_noun("trip", "trips")} will be listed as missing."
+  if row.trips == 0
+      or await dialog.confirm(
+        "Remove {row.boat.name} and its trips?",
+        detail: detail,
+        accept: "Remove",
+        is_destructive: true,
+      ) {
+    state.change(it => setup_edits.remove_boat(edit it, row.boat.id))
+  }
+}
+
+view BoatForm(boat: Boat?, on.close) {
+  fn save(name: Name, speed: Speed, draft: Centimeters) {
+    id = boat?.id else setup_edits.next_boat_id(state.plan)
+    state.change(it => setup_edits.put_boat(edit it, Boat { id, name: name.trim(), speed, draft }))
+    on.close()
+  }
+
+  <FormDialog
+    title={if boat is none { "Add a boat" } else { "Edit the boat" }}
+    on.close={on.close()}
+  >
+    <form on.submit={save(form)}>
+      <label>"Name" <input name="name" autocomplete="off" value={boat?.name}/></label>
+      <label>
+        "Speed in still water, km/h" <input name="speed" inputmode="decimal" value={boat?.speed}/>
+      </label>
+      <label>
+        "Draft when loaded, cm" <input name="draft" inputmode="numeric" value={boat?.draft}/>
+      </label>
+      <FormButtons on.cancel={on.close()}/>
+    </form>
+  </FormDialog>
+}

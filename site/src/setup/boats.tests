@@ -1,0 +1,56 @@
+import test_tabs { BrowserTab, css }
+import ../browsing { headline, open_with, problem_titles }
+import ../rules/fixtures { at, plan_of, trip }
+
+with test_tabs
+
+fn open_boats() -> BrowserTab {
+  tab = open_with(plan_of([trip(1, at(2, 6), [2])]))
+  tab.click("Boats")
+  tab
+}
+
+fn cells(tab: BrowserTab) -> List<Text> { tab.texts(css("tbody td:not(:last-child)")) }
+
+test "a boat is added once its form is right" {
+  tab = open_boats()
+  tab.click("Add boat")
+  tab.type("Name", " Garça ")
+  tab.type("Speed in still water, km/h", "fast")
+  tab.click("Save")
+  expect tab.count(css("dialog")) == 1
+  expect tab.is_disabled("Undo")
+
+  tab.type("Speed in still water, km/h", "12.5")
+  tab.type("Draft when loaded, cm", "35")
+  tab.click("Save")
+  expect cells(tab) == [
+    "Launch", "10.0", "50", "70", "1", "Twin", "10.0", "50", "70", "0", "Garça", "12.5", "35", "55",
+    "0",
+  ]
+}
+
+test "a deeper draft traps the boat, unless the form is canceled" {
+  tab = open_boats()
+  for (button, is_trapped) in [("Cancel", false), ("Save", true)] {
+    tab.click("Edit Launch")
+    expect tab.value("Draft when loaded, cm") == "50"
+    tab.type("Draft when loaded, cm", "51")
+    tab.click(button)
+    expect problem_titles(tab).has("Launch is trapped at Left") == is_trapped
+  }
+}
+
+test "a boat's trips go with it, after a question" {
+  tab = open_boats()
+  tab.click("Remove Twin")
+  tab.click("Remove Launch")
+  tab.click("Cancel")
+  expect headline(tab) == "1 of 3 villages reached in time"
+
+  tab.click("Remove Launch")
+  tab.click("Remove")
+  expect headline(tab) == "0 of 3 villages reached in time"
+  tab.click("Calendar")
+  expect tab.is_disabled("Add trip")
+}

@@ -1,0 +1,87 @@
+// The form for the season: its dates, its daylight and its margin of safety.
+import json
+import time
+import widgets/toasts
+import ../rules/season { Centimeters, MinuteOfDay, Season, max_days }
+import ../rules/setup_edits
+import ../state
+import ../words
+
+data Entries {
+  first: time.Date,
+  vote: time.Date,
+  last: time.Date,
+  dawn: time.TimeOfDay,
+  dusk: time.TimeOfDay,
+  margin: Centimeters,
+}
+
+type Mistake { message: Text }
+
+fn season_from(entries: Entries) -> Season {
+  days = [entries.first, entries.vote, entries.last].filter_map(date => words.day_from(date))
+  [first_day, voting_day, last_day] = days
+    else fail Mistake { message: "Check the years of those dates." }
+  (dawn, dusk) = (minutes_of(entries.dawn), minutes_of(entries.dusk))
+  if voting_day <= first_day {
+    fail Mistake { message: "The equipment has to be ready before voting day." }
+  }
+
+  if last_day < voting_day {
+    fail Mistake { message: "The calendar can't end before voting day." }
+  }
+
+  if last_day - first_day >= max_days {
+    fail Mistake { message: "A calendar can cover at most {max_days} days." }
+  }
+
+  if dusk <= dawn { fail Mistake { message: "Dusk has to come after dawn." } }
+  Season { first_day, voting_day, last_day, dawn, dusk, margin: entries.margin }
+}
+
+fn minutes_of(of_day: time.TimeOfDay) -> MinuteOfDay { Int(of_day.hour) * 60 + of_day.minute }
+
+pub view Dates() {
+  // The form starts over when the season changes some other way, as by Undo.
+  <DatesForm key={json.encode(state.plan.season)} season={state.plan.season}/>
+}
+
+view DatesForm(season: Season) {
+  var mistake: Text? = none
+
+  fn save(entries: Entries) {
+    @mistake = none
+    changed = season_from(entries) catch error {
+      @mistake = error.message
+      return
+    }
+
+    state.change(it => setup_edits.set_season(edit it, changed))
+    toasts.show("The dates and daylight were saved.", kind: :success)
+  }
+
+  <form class="card" on.submit={save(form)}>
+    <div class="fields">
+      <label>
+        "Equipment is ready"
+        <input name="first" type="date" value={words.date_of(season.first_day)}/>
+      </label>
+      <label>
+        "Voting day" <input name="vote" type="date" value={words.date_of(season.voting_day)}/>
+      </label>
+      <label>
+        "Boats are home by" <input name="last" type="date" value={words.date_of(season.last_day)}/>
+      </label>
+      <label>"Dawn" <input name="dawn" type="time" value={words.clock(season.dawn)}/></label>
+      <label>"Dusk" <input name="dusk" type="time" value={words.clock(season.dusk)}/></label>
+      <label>
+        "Water under the keel, cm" <input name="margin" inputmode="numeric" value={season.margin}/>
+      </label>
+    </div>
+    <p class="muted">
+      "Equipment has to land before voting day begins. Departures and depth readings keep their own dates when these change."
+    </p>
+    if @mistake is some(message) { <p class="alert danger" role="alert">{message}</p> }
+    <footer><button class="primary">"Save"</button></footer>
+  </form>
+}

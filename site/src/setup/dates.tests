@@ -1,0 +1,53 @@
+import test_tabs { BrowserTab, css }
+import ../browsing { open_with, problem_titles }
+import ../rules/fixtures { at, plan_of, trip }
+
+with test_tabs
+
+// Right gets its equipment at 16:00 on 3 January.
+fn open_dates() -> BrowserTab {
+  tab = open_with(plan_of([trip(1, at(1, 6), [3])]))
+  tab.click("Dates")
+  tab
+}
+
+test "an earlier vote makes a delivery late, and Undo puts the form back" {
+  tab = open_dates()
+  tab.type("Voting day", "1970-01-03")
+  tab.click("Save")
+  expect problem_titles(tab).has("Right is reached too late")
+  tab.click("Undo")
+  expect tab.value("Voting day") == "1970-01-06"
+}
+
+test "a shorter day stops a boat that needs ten hours for a leg" {
+  tab = open_dates()
+  tab.type("Dawn", "06:30")
+  tab.type("Dusk", "16:30")
+  tab.click("Save")
+  expect problem_titles(tab).has("Launch is stopped at Fork")
+}
+
+test "a departure that would be off the calendar moves onto it" {
+  tab = open_dates()
+  tab.type("Equipment is ready", "1970-01-04")
+  tab.click("Save")
+  tab.click("Calendar")
+  expect tab.attribute("Departure of trip 1", "aria-valuetext") == "Sun 4 Jan, 06:00"
+}
+
+test "dates that make no sense are refused, with the reason" {
+  set_time_limit(120s)
+  (field, typed, reason) = each(
+    ("Voting day", "1970-01-01", "The equipment has to be ready before voting day."),
+    ("Voting day", "1970-01-09", "The calendar can't end before voting day."),
+    ("Boats are home by", "1970-04-01", "A calendar can cover at most 90 days."),
+    ("Equipment is ready", "1928-09-18", "Check the years of those dates."),
+    ("Dusk", "06:00", "Dusk has to come after dawn."),
+  )
+  tab = open_dates()
+  tab.type(field, typed)
+  tab.click("Save")
+  expect tab.texts(css("form .alert")) == [reason]
+  expect tab.is_disabled("Undo")
+}
