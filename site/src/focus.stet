@@ -3,6 +3,7 @@
 pub table Section | title: Str {
   calendar        | "Calendar"
   deliveries      | "Deliveries"
+  river           | "River"
   boats           | "Boats"
   dates           | "Dates"
 }

@@ -6,6 +6,7 @@ import ./delivery_table { DeliveryTable }
 import ./focus { Section }
 import ./setup/boats { Boats }
 import ./setup/dates { Dates }
+import ./setup/landings { Landings }
 
 pub view Workspace() {
   <div class="tab-bar">
@@ -24,6 +25,7 @@ pub view Workspace() {
     match focus.section {
       :calendar => <Calendar/>
       :deliveries => <DeliveryTable/>
+      :river => <Landings/>
       :boats => <Boats/>
       :dates => <Dates/>
     }

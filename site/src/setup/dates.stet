@@ -6,6 +6,7 @@ import ../rules/season { Centimeters, MinuteOfDay, Season, max_days }
 import ../rules/setup_edits
 import ../state
 import ../words
+import ./parts { Mistake }
 
 data Entries {
   first: time.Date,
@@ -15,8 +16,6 @@ data Entries {
   dusk: time.TimeOfDay,
   margin: Centimeters,
 }
-
-type Mistake { message: Text }
 
 fn season_from(entries: Entries) -> Season {
   days = [entries.first, entries.vote, entries.last].filter_map(date => words.day_from(date))

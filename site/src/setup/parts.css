@@ -1,3 +1,2 @@
 .intro { display: flex; gap: 1rem; align-items: center; justify-content: space-between; margin-bottom: 0.8rem; }
-.intro p { margin: 0; }
 .intro button { flex: none; }

@@ -2,10 +2,13 @@
 import icons { Icon }
 import widgets/dialog
 
+// Why a form whose fields all read still can't be saved.
+pub data Mistake { message: Text }
+
 // A line of explanation, with the button that adds a row to the table below.
 pub view Intro(button: Str, on.add, children: view()) {
   <div class="intro">
-    <p class="muted">children()</p>
+    <div class="muted">children()</div>
     <button class="primary small" on.click={on.add()}><Icon name={icons.plus}/>{button}</button>
   </div>
 }

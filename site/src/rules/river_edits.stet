@@ -1,0 +1,71 @@
+// Changes to the river. Landings are known by their numbers, so when one comes or goes, the stops
+// and the equipment have to follow the rest to their new ones.
+import ./plan { Plan, Stop, Trip }
+import ./river { Landing, Place, Reach, River, base }
+
+// Replaces the landing at `place`, or adds one if that's none.
+pub fn put_landing(edit plan: Plan, place: Place?, landing: Landing) {
+  var landings = copy plan.river.landings
+  match place {
+    some(at) => landings[at - 1] = landing
+    none => landings.push(landing)
+  }
+
+  plan.river = River { ..plan.river, landings }
+  plan.carriers.retain((village, _) => village != place or landing.voters is not none)
+}
+
+// The landings that can only be reached by way of this one.
+pub fn cut_off_by(river: River, place: Place) -> List<Place> {
+  river.places().filter(other => other != place and river.way(base, other).has(place))
+}
+
+// Whatever lies beyond it goes too.
+pub fn remove_landing(edit plan: Plan, place: Place) {
+  gone = cut_off_by(plan.river, place) + [place]
+  kept = [base] + plan.river.places().filter(other => not gone.has(other))
+  numbers =
+    List.filled_by(plan.river.landings.size + 1, old_place => Place.of(try kept.find(old_place)))
+  landings = kept[1..].map(other => renumbered(plan.river.landing(other), numbers))
+  plan = with_landings(plan, landings, numbers)
+}
+
+// Puts a new landing halfway along the reach to `place`, and gives it that number. Any shallows
+// stay in the farther half.
+pub fn split_reach(edit plan: Plan, place: Place) {
+  reach = plan.river.landing(place).reach
+  if reach.distance < 2 { return }
+
+  numbers: List<Place?> = List.filled_by(
+    plan.river.landings.size + 1,
+    old_place => some(if old_place < place { old_place } else { old_place + 1 }),
+  )
+  near = Reach { ..reach, distance: reach.distance / 2, shallows: none }
+  far = Reach { ..reach, from: place, distance: reach.distance - near.distance }
+  var landings = plan.river.landings.map(landing => renumbered(landing, numbers))
+  landings[place - 1].reach = far
+  landings.insert(place - 1, Landing { name: "Halfway to {plan.river.name(place)}", reach: near })
+  plan = with_landings(plan, landings, numbers)
+}
+
+// `numbers` has each old place's new number, or none if it has gone.
+fn renumbered(landing: Landing, numbers: [Place?]) -> Landing {
+  from = numbers[landing.reach.from] else panic("a landing was cut off from the base")
+  Landing { ..landing, reach: Reach { ..landing.reach, from } }
+}
+
+fn with_landings(plan: Plan, landings: [Landing], numbers: [Place?]) -> Plan {
+  trips = plan.trips.map(trip => {
+    Trip {
+      ..trip,
+      stops: trip.stops.filter_map(stop => Stop { ..stop, place: try numbers[stop.place] }),
+    }
+  })
+
+  var carriers = Map<Place, Int>()
+  for village, trip in plan.carriers {
+    if numbers.get(village) is some(some(place)) { carriers[place] = trip }
+  }
+
+  Plan { ..plan, river: River { ..plan.river, landings }, trips, carriers }
+}

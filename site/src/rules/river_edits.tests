@@ -1,0 +1,83 @@
+import ./deliveries { account_for }
+import ./fixtures { at, plan_of, trip }
+import ./outings { sail_all }
+import ./setup_edits
+import ./trip_edits
+
+fn stop_names(plan: Plan) -> List<Text> {
+  plan.trips.flat_map(it => it.stops.map(stop => plan.river.name(stop.place)))
+}
+
+test "a removed landing takes those beyond it, and the other stops stay where they were" {
+  var plan = plan_of([trip(1, 0, [2, 4]), trip(2, 0, [3])])
+  remove_landing(edit plan, 2)
+  expect plan.river.landings.map(landing => Text(landing.name)) == ["Fork", "Right"]
+  expect stop_names(plan) == ["Right"]
+  expect plan.carries(2, 2) and plan.carriers.size == 1
+}
+
+test "a split keeps the distances, the shallows, the stops and the equipment" {
+  var plan = plan_of([trip(1, 0, [2, 4]), trip(2, 0, [3])])
+  plan.river.landings[1].reach.distance = 49
+  split_reach(edit plan, 2)
+  expect plan.river.places().map(place => plan.river.distance_from_base(place))
+    == [40, 64, 89, 120, 113]
+  expect plan.river.landings.find_where(landing => landing.reach.shallows is not none) == 2
+  expect stop_names(plan) == ["Left", "Far", "Right"]
+  expect plan.carries(1, 3) and plan.carries(1, 5) and plan.carries(2, 4)
+}
+
+type Few = Int where 0 <= it <= 5
+
+type Edit =
+  | add_village(from: Few)
+  | make_bare(Few)
+  | remove(Few)
+  | split(Few)
+  | add_trip
+  | remove_trip(Few)
+  | remove_boat(Few)
+  | add_stop(trip: Few, place: Few)
+  | remove_stop(trip: Few, place: Few)
+  | give(place: Few, trip: Few?)
+
+fn make(edit plan: Plan, step: Edit) {
+  count = plan.river.landings.size
+  if count == 0 { return }
+  match step {
+    :add_village(from) => {
+      reach = Reach { from: from % (count + 1), distance: 9, current: 1.0 }
+      put_landing(edit plan, none, Landing { name: "New", voters: 5, reach })
+    }
+    :make_bare(n) => put_landing(edit plan, n % count + 1, Landing {
+      ..plan.river.landings[n % count],
+      voters: none,
+    })
+    :remove(n) => remove_landing(edit plan, n % count + 1)
+    :split(n) => split_reach(edit plan, n % count + 1)
+    :add_trip => trip_edits.add_trip(edit plan)
+    :remove_trip(id) => trip_edits.remove_trip(edit plan, id)
+    :remove_boat(id) => setup_edits.remove_boat(edit plan, id)
+    :add_stop(id, n) => trip_edits.add_stop(edit plan, id, n % count + 1)
+    :remove_stop(id, n) => trip_edits.remove_stop(edit plan, id, n % count + 1)
+    :give(n, id) => trip_edits.give_to(edit plan, n % count + 1, id.map(it => Int(it)))
+  }
+}
+
+test "after any edits, equipment that has a trip is on exactly one of its legs" (
+  steps: List<Edit>,
+) {
+  var plan = plan_of([trip(1, at(0, 6), [2, 4]), trip(2, at(0, 6), [3, 2], boat: 2)])
+  for step in steps { make(edit plan, step) }
+
+  outings = sail_all(plan)
+  expect outings.size == plan.trips.size
+  for delivery in account_for(plan, outings) {
+    carried_by = outings.flat_map(
+      outing => outing.voyage.legs
+        .filter(leg => leg.delivers and leg.to == delivery.place)
+        .map(_ => outing.voyage.trip)
+    )
+    expect carried_by == if delivery.trip is some(id) { [id] } else { [] }
+  }
+}

@@ -1,0 +1,198 @@
+// The form for a landing, the water that leads to it, and the forecast for any shallows there.
+import icons { Icon }
+import text_search
+import time
+import ../rules/river { Direction, Kilometers, Landing, Place, Reach, River, Speed, Voters, base }
+import ../rules/river_edits
+import ../rules/season { Centimeters }
+import ../rules/shallows { Name, Reading, Shallows, is_forecast }
+import ../state
+import ../words
+import ./parts { FormButtons, FormDialog, Mistake }
+
+data TypedReading { date: time.Date, depth: Centimeters }
+
+data Entries {
+  name: Name,
+  voters: Voters?,
+  from: Place,
+  lies: Direction,
+  distance: Kilometers,
+  current: Speed,
+  shallows_name: Name?,
+  readings: List<TypedReading>,
+}
+
+fn landing_from(entries: Entries) -> Landing {
+  shallows = if entries.readings.is_empty() { none } else { some(shallows_from(entries)) }
+  Landing {
+    name: entries.name.trim(),
+    voters: entries.voters,
+    reach: Reach {
+      from: entries.from,
+      lies: entries.lies,
+      distance: entries.distance,
+      current: entries.current,
+      shallows,
+    },
+  }
+}
+
+fn shallows_from(entries: Entries) -> Shallows {
+  var readings = List<Reading>()
+  for typed in entries.readings {
+    day = words.day_from(typed.date)
+      else fail Mistake { message: "Check the year of {typed.date}." }
+    readings.push(Reading { day, depth: typed.depth })
+  }
+
+  readings.sort_by(reading => reading.day)
+  if not is_forecast(readings) {
+    fail Mistake { message: "Two readings are for the same day." }
+  }
+
+  Shallows { name: entries.shallows_name?.trim() else "The shallows", readings }
+}
+
+// `river` is as it was when the form was opened, and `place` is none for a new landing.
+pub view LandingForm(river: River, place: Place?, on.close) {
+  live landing = place.map(it => copy river.landing(it))
+  var mistake: Text? = none
+
+  fn check(entries: Entries) {
+    if state.plan.river != river {
+      fail Mistake { message: "The river was changed in another tab. Cancel, and open this again." }
+    }
+
+    name = text_search.fold(entries.name.trim())
+    if ([base] + river.places()).any(
+      other => other != place and text_search.fold(river.name(other)) == name
+    ) {
+      fail Mistake { message: "Another landing has that name." }
+    }
+  }
+
+  fn save(entries: Entries) {
+    changed = {
+      check(entries)
+      landing_from(entries)
+    } catch error {
+      @mistake = error.message
+      return
+    }
+
+    state.change(it => river_edits.put_landing(edit it, place, changed))
+    on.close()
+  }
+
+  <FormDialog
+    title={if place is none { "Add a landing" } else { "Edit the landing" }}
+    on.close={on.close()}
+  >
+    <form on.submit={save(form)}>
+      <div class="fields">
+        <label>"Name" <input name="name" autocomplete="off" value={@landing?.name}/></label>
+        <label>
+          "Voters, if it's a village"
+          <input name="voters" inputmode="numeric" value={@landing?.voters}/>
+        </label>
+        <label>
+          "Reached from"
+          <select name="from" value={@landing?.reach.from else river.landings.size}>
+            for other in 0..(place else (river.landings.size + 1)) {
+              <option value={other}>{river.name(other)}</option>
+            }
+          </select>
+        </label>
+        <label>
+          "From there it lies"
+          <select name="lies" value={(@landing?.reach.lies else Direction.upstream).name}>
+            for direction in Direction.all {
+              <option value={direction.name}>{direction.name}</option>
+            }
+          </select>
+        </label>
+        <label>
+          "Distance by river, km"
+          <input name="distance" inputmode="numeric" value={@landing?.reach.distance}/>
+        </label>
+        <label>
+          "Current, km/h"
+          <input name="current" inputmode="decimal" value={@landing?.reach.current}/>
+        </label>
+      </div>
+      <Forecast shallows={@landing?.reach.shallows}/>
+      if @mistake is some(message) { <p class="alert danger" role="alert">{message}</p> }
+      <FormButtons on.cancel={on.close()}/>
+    </form>
+  </FormDialog>
+}
+
+// A row of the forecast keeps its key, and so what's typed in it, when another is removed.
+data Row { key id: Int, day: Int?, depth: Centimeters? = none }
+
+fn rows_of(shallows: Shallows?) -> List<Row> {
+  found = shallows else return []
+  found.readings.map(reading => Row { id: reading.day, day: reading.day, depth: reading.depth })
+}
+
+view Forecast(shallows: Shallows?) {
+  var rows = rows_of(shallows)
+
+  fn add_row(day: Int?) {
+    @rows.push(Row { id: (@rows.map(row => row.id).max() else 0) + 1, day })
+  }
+
+  fn begin() {
+    add_row(state.plan.season.first_day)
+    add_row(state.plan.season.voting_day)
+  }
+
+  if @rows.is_empty() {
+    <button type="button" class="small" on.click={begin()}>
+      <Icon name={icons.waves}/>"Add shallows on the way"
+    </button>
+  } else {
+    <fieldset>
+      <legend>"Shallows on the way"</legend>
+      <label>
+        "Name of the shallows"
+        <input name="shallows_name" autocomplete="off" value={shallows?.name}/>
+      </label>
+      for index, row in @rows {
+        <div class="reading">
+          <input
+            name="readings.{index}.date"
+            type="date"
+            aria-label="Date of reading {index + 1}"
+            value={row.day.map(day => words.date_of(day))}
+          />
+          <input
+            name="readings.{index}.depth"
+            inputmode="numeric"
+            placeholder="Depth, cm"
+            aria-label="Depth of reading {index + 1}, cm"
+            value={row.depth}
+          />
+          <button
+            type="button"
+            class="ghost icon small"
+            aria-label="Remove reading {index + 1}"
+            on.click={@rows.retain(other => other.id != row.id)}
+          >
+            <Icon name={icons.x}/>
+          </button>
+        </div>
+      }
+      <small>
+        "Depths are in cm, and change evenly between readings. After the last, falling water goes on falling."
+      </small>
+      <div class="row">
+        <button type="button" class="small" on.click={add_row(none)}>"Add a reading"</button>
+        <button type="button" class="ghost small" on.click={@rows.clear()}>
+          "Remove the shallows"
+        </button>
+      </div>
+    </fieldset>
+  }
+}

@@ -1,0 +1,117 @@
+// The river's landings, each with the water that leads to it.
+import fields
+import icons { Icon }
+import extra/data_table { column }
+import widgets/dialog
+import ../rules/river { Direction, Place, River, Speed }
+import ../rules/river_edits
+import ../rules/shallows { Name }
+import ../state
+import ./landing_form { LandingForm }
+import ./parts { Intro, RowButtons }
+
+data Row {
+  place: Place,
+  name: Text,
+  voters: Int?,
+  from: Text,
+  lies: Direction,
+  distance: Int,
+  current: Speed,
+  shallows: Text?,
+}
+
+Row is fields.Fields
+
+fn row_of(river: River, place: Place) -> Row {
+  landing = river.landing(place)
+  reach = landing.reach
+  Row {
+    place,
+    name: landing.name,
+    voters: landing.voters.map(count => Int(count)),
+    from: river.name(reach.from),
+    lies: reach.lies,
+    distance: reach.distance,
+    current: reach.current,
+    shallows: reach.shallows.map(shallows => Text(shallows.name)),
+  }
+}
+
+data Editing { river: River, place: Place? }
+
+pub view Landings() {
+  var editing: Editing? = none
+
+  live rows = state.plan.river.places().map(place => row_of(state.plan.river, place))
+  live columns = [
+    column("name", "Landing"),
+    column("voters", "Voters"),
+    column("from", "Reached from"),
+    column("lies", "Lies"),
+    column("distance", "Distance, km"),
+    column("current", "Current, km/h"),
+    column("shallows", "Shallows"),
+    data_table.actions_column("Changes", width: 128),
+  ]
+  live table = data_table.table(@rows, row => "{row.place}", @columns, is_paged: false)
+
+  fn open(place: Place?) { @editing = Editing { river: state.plan.river, place } }
+
+  <Intro button="Add landing" on.add={open(none)}>
+    <label class="base">
+      "Boats start from" <input value={state.plan.river.base_name} on.change={rename_base(value)}/>
+    </label>
+  </Intro>
+  <data_table.Table
+    table={@table}
+    label="Landings"
+    empty="Add each village, and each landing where a boat can spend the night, working outward from the base."
+  >
+    view cell(row, field) {
+      if field == "actions" {
+        <button
+          class="ghost icon small"
+          aria-label="Add a landing halfway to {row.name}"
+          data-tip="Add a landing halfway there"
+          disabled={row.distance < 2}
+          on.click={state.change(it => river_edits.split_reach(edit it, row.place))}
+        >
+          <Icon name={icons.git_commit_horizontal}/>
+        </button>
+        <RowButtons name={row.name} on.open={open(row.place)} on.remove={remove(row.place)}/>
+      } else {
+        "{@table.cell_text(row, field)}"
+      }
+    }
+  </data_table.Table>
+  if @editing is some(opened) {
+    <LandingForm river={opened.river} place={opened.place} on.close={@editing = none}/>
+  }
+}
+
+fn rename_base(name: Name) { state.change(it => it.river.base_name = name.trim()) }
+
+action remove(place: Place) {
+  skip if running
+
+  river = copy state.plan.river
+  beyond = river_edits.cut_off_by(river, place).map(other => river.name(other))
+  detail = if beyond.is_empty() {
+    "Any stop there goes too."
+  } else {
+    "What lies beyond it goes too: {beyond.join(", ")}."
+  }
+
+  is_sure = await dialog.confirm(
+    "Remove {river.name(place)}?",
+    detail: detail,
+    accept: "Remove",
+    is_destructive: true,
+  )
+
+  // If another tab has changed the river meanwhile, this number may be another landing's.
+  if is_sure and state.plan.river == river {
+    state.change(it => river_edits.remove_landing(edit it, place))
+  }
+}

@@ -1,0 +1,117 @@
+import test_tabs { BrowserTab, css, open_tab }
+import ../browsing { headline, open_with, problem_titles }
+import ../rules/fixtures { at, plan_of, trip }
+
+with test_tabs
+
+fn open_river() -> BrowserTab {
+  tab = open_with(plan_of([trip(1, at(2, 6), [2])]))
+  tab.click("River")
+  tab
+}
+
+fn last_row(tab: BrowserTab) -> List<Text> {
+  cells = tab.texts(css("tbody td:not(:last-child)"))
+  cells[cells.size - 7..]
+}
+
+fn depths(tab: BrowserTab) -> List<Text> {
+  tab.click("Calendar")
+  tab.texts(css(".depth"))
+}
+
+test "a village is added with shallows on the way" {
+  tab = open_river()
+  tab.click("Add landing")
+  tab.type("Name", "Boa Vista")
+  tab.type("Voters, if it's a village", "75")
+  tab.type("Reached from", "Right")
+  tab.type("From there it lies", "downstream")
+  tab.type("Distance by river, km", "31")
+  tab.type("Current, km/h", "1.5")
+  tab.click("Add shallows on the way")
+  tab.type("Name of the shallows", "Pedral")
+  tab.type("Depth of reading 1, cm", "90")
+
+  // The second reading is still blank.
+  tab.click("Save")
+  expect tab.is_disabled("Undo")
+
+  tab.type("Depth of reading 2, cm", "65")
+  tab.click("Save")
+  expect last_row(tab) == ["Boa Vista", "75", "Right", "Downstream", "31", "1.5", "Pedral"]
+  expect headline(tab) == "1 of 4 villages reached in time"
+  expect depths(tab)[8..] == ["90", "85", "80", "75", "70", "65", "60", "55"]
+}
+
+test "a form that's saved untouched changes nothing" {
+  tab = open_river()
+  for name in ["Fork", "Left"] {
+    tab.click("Edit {name}")
+    tab.click("Save")
+  }
+
+  expect tab.count(css("dialog")) == 0 and tab.is_disabled("Undo")
+}
+
+test "readings can be entered in any order, but not two for one day" {
+  tab = open_river()
+  tab.click("Edit Left")
+  tab.click("Add a reading")
+  tab.type("Date of reading 3", "1970-01-06")
+  tab.type("Depth of reading 3, cm", "20")
+  tab.click("Save")
+  expect tab.is_visible("Two readings are for the same day.")
+
+  tab.type("Date of reading 3", "1970-01-03")
+  tab.click("Remove reading 1")
+  tab.click("Save")
+  expect depths(tab) == ["20", "20", "20", "30", "40", "50", "50", "50"]
+  expect problem_titles(tab).has("Launch is stopped at Fork")
+}
+
+test "shallows can be removed" {
+  tab = open_river()
+  tab.click("Edit Left")
+  tab.click("Remove the shallows")
+  tab.click("Save")
+  expect depths(tab).is_empty()
+}
+
+test "two landings can't share a name" {
+  tab = open_river()
+  tab.click("Edit Far")
+  tab.type("Name", "fórk ")
+  tab.click("Save")
+  expect tab.is_visible("Another landing has that name.")
+}
+
+test "a landing is split off, and another is removed with what lies beyond it" {
+  tab = open_river()
+  tab.click("Add a landing halfway to Right")
+  tab.click("Remove Left")
+  expect tab.is_visible("What lies beyond it goes too: Far.")
+  tab.click("Remove")
+  expect tab.texts(css(".landing")) == ["Fork", "Halfway to Right", "Right"]
+  expect last_row(tab) == ["Right", "30", "Halfway to Right", "Upstream", "40", "2.0", ""]
+}
+
+test "the base is renamed, but not to nothing" {
+  tab = open_river()
+  for typed in ["Tefé", " "] {
+    tab.type("Boats start from", typed)
+    tab.press("tab")
+    expect tab.texts(css(".river-map .base")) == ["Tefé"]
+  }
+}
+
+test "a form doesn't save over another landing when a second tab renumbers them" {
+  first = open_river()
+  first.click("Edit Right")
+  second = open_tab("/")
+  second.click("River")
+  second.click("Add a landing halfway to Fork")
+  first.click("Save")
+  expect first.is_visible("The river was changed in another tab. Cancel, and open this again.")
+  expect second.texts(css(".landing")) == ["Halfway to Fork", "Fork", "Left", "Right", "Far"]
+}
