@@ -1,5 +1,8 @@
 // The page's title, and the buttons that act on the whole plan.
 import icons { Icon }
+import uploads
+import widgets/menus
+import ./files
 import ./state
 
 pub view Masthead() {
@@ -26,6 +29,36 @@ pub view Masthead() {
       >
         <Icon name={icons.redo_2}/>
       </button>
+      <FileButtons/>
     </div>
   </header>
+  if state.is_unreadable {
+    <div class="alert danger" role="alert">
+      "The plan that was saved in this browser can't be read, so this is the example."
+    </div>
+  }
+}
+
+view FileButtons() {
+  <menus.Menu class="ghost" aria-label="New">
+    view label() {
+      <Icon name={icons.file_plus}/> <span class="wide-only">"New"</span>
+    }
+    <menus.MenuItem on.click={files.start_empty()}>"Empty plan"</menus.MenuItem>
+    <menus.MenuItem on.click={files.start_example()}>"The example"</menus.MenuItem>
+  </menus.Menu>
+  <uploads.FileButton
+    class="ghost"
+    aria-label="Open"
+    accept=".json"
+    multiple={false}
+    on.files={for file in value { files.open(file) }}
+  >
+    <Icon name={icons.folder_open}/>
+    <span class="wide-only">"Open"</span>
+  </uploads.FileButton>
+  <button class="ghost" aria-label="Download" on.click={files.download()}>
+    <Icon name={icons.download}/>
+    <span class="wide-only">"Download"</span>
+  </button>
 }

@@ -18,6 +18,7 @@ pub live plan = previewed(@saved.value, @preview)
 pub live outings = sail_all(@plan)
 pub live deliveries = account_for(@plan, @outings)
 
+pub live is_unreadable = @saved.is_unreadable
 pub live can_undo = @history.can_undo()
 pub live can_redo = @history.can_redo()
 

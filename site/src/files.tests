@@ -1,0 +1,65 @@
+import json
+import test_tabs { BrowserTab, css, open_blank_tab, open_tab }
+import ./browsing { headline, open_with }
+import ./rules/fixtures { at, plan_of, trip }
+
+with test_tabs
+
+fn choose(tab: BrowserTab, contents: [u8]) {
+  tab.add_file("plan.json", "application/json", contents)
+  tab.type(css("input[type=file]"), "plan.json")
+}
+
+test "a plan that's downloaded opens in another browser" {
+  plan = plan_of([trip(1, at(0, 6), [2, 4])])
+  tab = open_with(plan)
+  tab.click("Download")
+
+  other = open_tab("/", browser: "other")
+  choose(other, tab.downloads()[0].body)
+  other.click("Replace the plan")
+  expect headline(other) == "2 of 3 villages reached in time"
+  expect other.stored(:local, "plan") == json.encode(plan)
+}
+
+test "a file that isn't a plan changes nothing" {
+  tab = open_tab("/")
+  choose(tab, json.encode(plan_of([trip(1, 0, [2])])).replace(`"boat":1`, `"boat":9`))
+  expect tab.is_visible("That file isn't a plan from this page, or it's damaged.")
+  expect tab.is_disabled("Undo")
+}
+
+test "an empty plan says what to do on each tab, and the example can be had back" {
+  tab = open_tab("/")
+  tab.click("New")
+  tab.click("Empty plan")
+  tab.click("Replace the plan")
+  expect headline(tab) == "No villages yet" and tab.is_visible("Add landing")
+  for (section, hint) in [
+    ("Calendar", "Add a boat under Boats, and then plan its first trip here."),
+    ("Deliveries", "There are no villages yet. Add them under River."),
+    ("Boats", "There are no boats yet."),
+  ] {
+    tab.click(section)
+    expect tab.is_visible(hint)
+  }
+
+  for (answer, expected) in [
+    ("Cancel", "No villages yet"),
+    ("Replace the plan", "7 of 9 villages reached in time"),
+  ] {
+    tab.click("New")
+    tab.click("The example")
+    tab.click(answer)
+    expect headline(tab) == expected
+  }
+}
+
+test "a saved plan that can't be read is reported, and isn't passed off as the example" {
+  tab = open_blank_tab()
+  tab.store(:local, "plan", "\{broken")
+  tab.visit("/")
+  expect tab.is_visible(
+    "The plan that was saved in this browser can't be read, so this is the example."
+  )
+}
