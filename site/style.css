@@ -15,7 +15,7 @@
   --night: light-dark(#2b356b14, #00000055);
 }
 
-body { background: var(--paper); }
+html, body { background: var(--paper); }
 
 [data-fate="in-time"] { --fate: var(--good); }
 [data-fate="late"] { --fate: var(--late); }
@@ -31,6 +31,8 @@ body { background: var(--paper); }
 /* A form's fields, side by side where there's room. */
 .fields { display: grid; grid-template-columns: repeat(auto-fit, minmax(12rem, 1fr)); gap: 0.9rem; align-items: start; }
 
+dialog:has(.fields) { width: min(36rem, 100vw - 1.5rem); max-width: none; }
+
 .app { max-width: 110rem; margin: 0 auto; padding: 0 1.5rem 3rem; }
 .app > main { display: grid; grid-template-columns: minmax(0, 1fr); gap: 0.9rem; }
 
@@ -38,5 +40,5 @@ body { background: var(--paper); }
 
 @media (max-width: 60rem) {
   .app { padding-inline: 0.75rem; }
-  .overview { grid-template-columns: minmax(0, 1fr); grid-auto-rows: auto; gap: 1rem; }
+  .overview { grid-template-columns: minmax(0, 1fr); grid-auto-rows: 17rem auto; gap: 1rem; }
 }

@@ -55,7 +55,8 @@ pub view DeliveryTable() {
     column("distance", "Km from base"),
     column("status", "Equipment"),
     column("lands", "Lands"),
-    column("trip", "Carried by"),
+    column("margin", "Margin", width: 190, has_data: false),
+    column("trip", "Carried by", width: 230, has_data: false),
   ]
   live table = data_table.table(@rows, row => "{row.place}", @columns, is_paged: false)
 
@@ -67,9 +68,8 @@ pub view DeliveryTable() {
     view cell(row, field) {
       match field {
         "status" => <span class="status {row.status.tone}">{row.status.label}</span>
-        "lands" => if row.lands is some(time) {
-          {words.moment(time)} <small class="muted">" · {margin(time)}"</small>
-        }
+        "lands" => if row.lands is some(time) { {words.moment(time)} }
+        "margin" => if row.lands is some(time) { <span class="muted">{margin(time)}</span> }
         "trip" => <Carrier row={row}/>
         else => "{@table.cell_text(row, field)}"
       }

@@ -8,9 +8,9 @@ test "every village is listed once, with what becomes of its equipment" {
   tab = open_with(plan_of([trip(1, at(0, 6), [2]), trip(2, at(4, 6), [3], boat: 2)]))
   tab.click("Deliveries")
   expect tab.texts(css("tbody td:not(:last-child)")) == [
-    "Left", "200", "88", "In time", "Thu 1 Jan, 17:00 · 4 days 7 h to spare",
-    "Right", "30", "120", "Too late", "Tue 6 Jan, 16:00 · 16 h late",
-    "Far", "4", "112", "Missing", "",
+    "Left", "200", "88", "In time", "Thu 1 Jan, 17:00", "4 days 7 h to spare",
+    "Right", "30", "120", "Too late", "Tue 6 Jan, 16:00", "16 h late",
+    "Far", "4", "112", "Missing", "", "",
   ]
   expect ["Left", "Right", "Far"].map(name => tab.value("Trip for {name}")) == ["1", "2", ""]
 }

@@ -25,4 +25,4 @@ hgroup p { margin-top: 0.2rem; color: var(--muted-foreground); }
 .problems :global(svg:first-child) { width: 1.25rem; height: 1.25rem; color: var(--bad); }
 .problems [data-kind="late"] > :global(svg:first-child) { color: var(--late); }
 .problems span { flex: 1; line-height: 1.3; }
-.problems small { display: block; color: var(--muted-foreground); }
+.problems small { display: block; text-wrap: pretty; color: var(--muted-foreground); }

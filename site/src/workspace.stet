@@ -21,7 +21,7 @@ pub view Workspace() {
     </tabs.Tabs>
     if focus.section == :calendar { <Legend/> }
   </div>
-  <tabs.Panel id="sections" class="sheet">
+  <tabs.Panel id="sections" class="sheet" class.card={focus.section != :calendar}>
     match focus.section {
       :calendar => <Calendar/>
       :deliveries => <DeliveryTable/>

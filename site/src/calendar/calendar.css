@@ -1,7 +1,9 @@
 .calendar {
   --head-width: 15.5rem;
   container-type: inline-size;
-  overflow-x: auto;
+  max-height: calc(100dvh - 1.5rem);
+  overflow: auto;
+  scroll-padding: 3.5rem 1rem 1rem calc(var(--head-width) + 1rem);
   border: 1px solid var(--border);
   border-radius: var(--radius);
   background: var(--card);
@@ -24,7 +26,15 @@
   overflow-wrap: anywhere;
 }
 
-.calendar .days { border-top: 0; }
+.calendar .days {
+  position: sticky;
+  top: 0;
+  z-index: 2;
+  border-top: 0;
+  background: var(--card);
+  box-shadow: 0 1px var(--border);
+}
+
 .cells { display: flex; }
 .day { display: block; flex: 1 1 0; border-radius: 0; min-width: 0; padding: 0.35rem 0; font-size: 0.85rem; font-weight: 600; line-height: 1.25; text-align: center; white-space: nowrap; }
 .day small { display: block; color: var(--muted-foreground); font-size: 0.78rem; font-weight: normal; }
@@ -32,3 +42,14 @@
 .day.vote small { color: inherit; font-weight: 700; }
 
 .no-trips { position: sticky; left: 0; width: 100cqw; margin: 0; padding: 2.5rem 1rem; border-top: 1px solid var(--border); color: var(--muted-foreground); text-align: center; }
+
+/* On a phone, each row's heading goes above its days. */
+@media (max-width: 40rem) {
+  .calendar { --head-width: 0rem; }
+  .calendar :global(.calendar-row) { grid-template-columns: minmax(0, 1fr); }
+  .calendar :global(.row-head) { width: 100cqw; border-right: 0; }
+}
+
+@media print {
+  .calendar { max-height: none; }
+}

@@ -1,4 +1,4 @@
-.trip { min-height: 7.6rem; }
+.trip > :global(.lane) { min-height: 7.4rem; }
 
 h3 { margin: 0; font-size: 1.05rem; }
 h3 button { display: flex; gap: 0.3rem; align-items: center; justify-content: space-between; width: 100%; font: inherit; text-align: left; }
@@ -13,3 +13,8 @@ dt { color: var(--muted-foreground); font-weight: normal; }
 dd { margin: 0; font-variant-numeric: tabular-nums; }
 dd.last-chance { color: var(--good); font-weight: 600; }
 dd.bad { color: var(--bad); font-weight: 600; }
+
+@media (max-width: 40rem) {
+  dl { grid-auto-flow: column; grid-template: auto auto / repeat(3, 1fr); gap: 0 0.3rem; margin: 0; font-size: 0.82rem; }
+  dt, dd { font-size: inherit; }
+}

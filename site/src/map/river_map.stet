@@ -11,9 +11,12 @@ import ./moving { Boats, Sandbank }
 live drawn = layout.of(state.plan.river)
 
 pub view RiverMap() {
+  // The whole river would be too small to read on a phone.
+  var zoom = zoomable.Zoom.new(scale: if Window.size().0 < 600 { 2.4 } else { 1.0 })
+
   live places = state.plan.river.places()
 
-  <Zoomable label="Map of the river" fills>
+  <Zoomable label="Map of the river" zoom={edit @zoom} fills>
     <svg
       class="river-map"
       viewBox="0 0 {@drawn.width} {@drawn.height}"

@@ -59,7 +59,7 @@ view DatesForm(season: Season) {
     toasts.show("The dates and daylight were saved.", kind: :success)
   }
 
-  <form class="card" on.submit={save(form)}>
+  <form on.submit={save(form)}>
     <div class="fields">
       <label>
         "Equipment is ready"

@@ -70,16 +70,17 @@ pub view Landings() {
   >
     view cell(row, field) {
       if field == "actions" {
-        <button
-          class="ghost icon small"
-          aria-label="Add a landing halfway to {row.name}"
-          data-tip="Add a landing halfway there"
-          disabled={row.distance < 2}
-          on.click={state.change(it => river_edits.split_reach(edit it, row.place))}
-        >
-          <Icon name={icons.git_commit_horizontal}/>
-        </button>
-        <RowButtons name={row.name} on.open={open(row.place)} on.remove={remove(row.place)}/>
+        <RowButtons name={row.name} on.open={open(row.place)} on.remove={remove(row.place)}>
+          <button
+            class="ghost icon small"
+            aria-label="Add a landing halfway to {row.name}"
+            data-tip="Add a landing halfway there"
+            disabled={row.distance < 2}
+            on.click={state.change(it => river_edits.split_reach(edit it, row.place))}
+          >
+            <Icon name={icons.git_commit_horizontal}/>
+          </button>
+        </RowButtons>
       } else {
         "{@table.cell_text(row, field)}"
       }

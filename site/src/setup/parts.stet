@@ -13,18 +13,22 @@ pub view Intro(button: Str, on.add, children: view()) {
   </div>
 }
 
-pub view RowButtons(name: Str, on.open, on.remove) {
-  <button class="ghost icon small" aria-label="Edit {name}" data-tip="Edit" on.click={on.open()}>
-    <Icon name={icons.pencil}/>
-  </button>
-  <button
-    class="ghost icon small"
-    aria-label="Remove {name}"
-    data-tip="Remove"
-    on.click={on.remove()}
-  >
-    <Icon name={icons.trash_2}/>
-  </button>
+// `children` is for any buttons besides Edit and Remove.
+pub view RowButtons(name: Str, on.open, on.remove, children: view()) {
+  <span class="row-buttons">
+    children()
+    <button class="ghost icon small" aria-label="Edit {name}" data-tip="Edit" on.click={on.open()}>
+      <Icon name={icons.pencil}/>
+    </button>
+    <button
+      class="ghost icon small"
+      aria-label="Remove {name}"
+      data-tip="Remove"
+      on.click={on.remove()}
+    >
+      <Icon name={icons.trash_2}/>
+    </button>
+  </span>
 }
 
 // A stray click outside doesn't close it, since that would lose what has been typed.
