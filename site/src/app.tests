@@ -1,5 +1,12 @@
 import test_tabs { css, open_tab }
+import ./browsing { headline, open_with }
 import ./focus
+import ./rules/fixtures { at, forecast, launch, trip, week }
+import ./rules/legs { Boat }
+import ./rules/plan { Plan }
+import ./rules/river { Landing, Reach, River }
+import ./rules/season { Season }
+import ./rules/trip_edits
 
 with test_tabs
 
@@ -21,4 +28,45 @@ test "a row's buttons don't overlap on a phone" {
   tab.click("River")
   expect not tab.bounding_box("Edit Boca do Arumã")
     .overlaps(tab.bounding_box("Remove Boca do Arumã"))
+}
+
+test "the page survives being clicked and typed in at random" {
+  set_time_limit(5m)
+  tab = open_tab("/")
+  tab.click(each("Details of trip 1", "Deliveries", "River", "Boats"))
+  tab.run_random_steps(30)
+  expect tab.count(css(".verdict h2")) == 1
+}
+
+// A main stem of 10 landings, with a branch of 5 off each. Six boats make 18 trips in 90 days.
+fn large_plan() -> Plan {
+  var landings = List<Landing>()
+  for index in 0..60 {
+    from = if index < 10 or index % 5 != 0 { index } else { index / 5 - 1 }
+    shallows = if index % 7 == 3 { some(forecast([(0, 200), (89, 60)])) } else { none }
+    reach = Reach { from, distance: 20 + index % 30, current: 2.0, shallows }
+    landings.push(Landing { name: "Village {index + 1}", voters: 100, reach })
+  }
+
+  var plan = Plan {
+    season: Season { ..week, voting_day: 80, last_day: 89 },
+    river: River { base_name: "Base", landings },
+    boats: List.filled_by(6, index => Boat { ..launch, id: index + 1, name: "Boat {index + 1}" }),
+  }
+
+  for id in 1..=18 {
+    plan.trips.push(trip(id, at((id - 1) / 6 * 22, 6), [], boat: (id - 1) % 6 + 1))
+    for place in id * 3 - 2..=id * 3 { trip_edits.add_stop(edit plan, id, place) }
+  }
+
+  plan
+}
+
+test "a large plan can be worked on, down to its last village" {
+  set_time_limit(120s)
+  tab = open_with(large_plan())
+  for _ in 0..5 { tab.press_in("Departure of trip 12", "shift+right") }
+  expect headline(tab) == "54 of 60 villages reached in time"
+  tab.click(css(".problems button", showing: "Village 60"))
+  expect tab.is_focused("Trip for Village 60")
 }
