@@ -36,7 +36,7 @@ pub fn of_outing(plan: Plan, outing: Outing) -> Problem? {
   Problem { kind: :boat, title, detail, cause: :trip(voyage.trip) }
 }
 
-// A boat is trapped if low water lies between it and the base.
+// A boat that low water stops on its way back toward the base is trapped.
 pub fn is_trapped(outing: Outing) -> Bool {
   outing.journey.ending == :stopped(:low_water)
     and not outing.voyage.legs[outing.journey.passages.size].is_outward()

@@ -14,9 +14,10 @@
 .handle:hover, .handle.lifted { z-index: 1; box-shadow: 0 0 0 4px color-mix(in srgb, var(--boat) 25%, transparent); }
 .handle:focus-visible { z-index: 1; }
 
-.departure { top: 100%; width: 26px; height: 26px; translate: -50% -50%; border-radius: 50%; color: var(--card); background: var(--boat); }
+/* At either end of the calendar, a handle stops short, so that it can still be picked up. */
+.departure { top: 100%; left: clamp(13px, var(--x), 100% - 13px); width: 26px; height: 26px; translate: -50% -50%; border-radius: 50%; color: var(--card); background: var(--boat); }
 .departure > :global(svg) { width: 15px; height: 15px; }
-.stopover { width: 9px; height: 19px; translate: 0 -50%; border-radius: 4px; background: var(--card); }
+.stopover { left: min(var(--x), 100% - 10px); width: 9px; height: 19px; translate: 0 -50%; border-radius: 4px; background: var(--card); }
 
 .bubble {
   position: absolute;

@@ -95,7 +95,7 @@ view Handle(time: Minute, text: Str, on.aim: Minute, on.step: Int, children: vie
     role="slider"
     tabindex="0"
     aria-valuetext={text}
-    style.left="{@x}%"
+    style.--x="{@x}%"
     on.pointerdown={pick_up(event)}
     on.keydown={press(event)}
     ...

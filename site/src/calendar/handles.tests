@@ -65,6 +65,15 @@ test "a longer stopover traps the boat, and brings its latest departure forward"
   expect tab.is_disabled("Undo")
 }
 
+test "a stopover that outlasts the calendar can still be dragged back" {
+  var plan = plan_of([trip(1, at(0, 6), [2])])
+  plan.trips[0].stops[0].stay = 500
+  tab = open_with(plan)
+  pull(tab, stopover, -6.5)
+  tab.pointer_up()
+  expect tab.attribute(stopover, "aria-valuetext") == "Stays 19 h, until Fri 2 Jan, 12:00"
+}
+
 test "the keys move a handle by an hour or a day, and undo and redo that" {
   tab = open_trapped()
   tab.press_in(departure, "left")

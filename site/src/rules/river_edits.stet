@@ -27,7 +27,7 @@ pub fn remove_landing(edit plan: Plan, place: Place) {
   numbers =
     List.filled_by(plan.river.landings.size + 1, old_place => Place.of(try kept.find(old_place)))
   landings = kept[1..].map(other => renumbered(plan.river.landing(other), numbers))
-  plan = with_landings(plan, landings, numbers)
+  replace_landings(edit plan, landings, numbers)
 }
 
 // Puts a new landing halfway along the reach to `place`, and gives it that number. Any shallows
@@ -44,8 +44,22 @@ pub fn split_reach(edit plan: Plan, place: Place) {
   far = Reach { ..reach, from: place, distance: reach.distance - near.distance }
   var landings = plan.river.landings.map(landing => renumbered(landing, numbers))
   landings[place - 1].reach = far
-  landings.insert(place - 1, Landing { name: "Halfway to {plan.river.name(place)}", reach: near })
-  plan = with_landings(plan, landings, numbers)
+  landings.insert(place - 1, Landing {
+    name: unused_name(plan.river, "Halfway to {plan.river.name(place)}"),
+    reach: near,
+  })
+
+  replace_landings(edit plan, landings, numbers)
+}
+
+fn unused_name(river: River, wanted: Str) -> Text {
+  var name = Text(wanted), count = 1
+  while river.landings.any(landing => landing.name == name) {
+    count += 1
+    name = "{wanted} {count}"
+  }
+
+  name
 }
 
 // `numbers` has each old place's new number, or none if it has gone.
@@ -54,7 +68,7 @@ fn renumbered(landing: Landing, numbers: [Place?]) -> Landing {
   Landing { ..landing, reach: Reach { ..landing.reach, from } }
 }
 
-fn with_landings(plan: Plan, landings: [Landing], numbers: [Place?]) -> Plan {
+fn replace_landings(edit plan: Plan, landings: [Landing], numbers: [Place?]) {
   trips = plan.trips.map(trip => {
     Trip {
       ..trip,
@@ -67,5 +81,6 @@ fn with_landings(plan: Plan, landings: [Landing], numbers: [Place?]) -> Plan {
     if numbers.get(village) is some(some(place)) { carriers[place] = trip }
   }
 
-  Plan { ..plan, river: River { ..plan.river, landings }, trips, carriers }
+  // The river and the stops change together, since neither fits the other's old numbers.
+  plan = Plan { ..plan, river: River { ..plan.river, landings }, trips, carriers }
 }

@@ -27,6 +27,14 @@ test "a split keeps the distances, the shallows, the stops and the equipment" {
   expect plan.carries(1, 3) and plan.carries(1, 5) and plan.carries(2, 4)
 }
 
+test "a reach that's split twice gives two different names" {
+  var plan = plan_of([])
+  split_reach(edit plan, 1)
+  split_reach(edit plan, 2)
+  expect [1, 2, 3].map(place => plan.river.name(place))
+    == ["Halfway to Fork", "Halfway to Fork 2", "Fork"]
+}
+
 type Few = Int where 0 <= it <= 5
 
 type Edit =

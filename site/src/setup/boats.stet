@@ -69,7 +69,10 @@ action remove(row: Row) {
 }
 
 view BoatForm(boat: Boat?, on.close) {
+  live is_outdated = boat is some(opened) and not state.plan.boats.has(opened)
+
   fn save(name: Name, speed: Speed, draft: Centimeters) {
+    if @is_outdated { return }
     id = boat?.id else setup_edits.next_boat_id(state.plan)
     state.change(it => setup_edits.put_boat(edit it, Boat { id, name: name.trim(), speed, draft }))
     on.close()
@@ -79,6 +82,7 @@ view BoatForm(boat: Boat?, on.close) {
     title={if boat is none { "Add a boat" } else { "Edit the boat" }}
     on.close={on.close()}
   >
+    // allow(unchecked-edit): `save` refuses if the boat has changed since the form was opened.
     <form on.submit={save(form)}>
       <label>"Name" <input name="name" autocomplete="off" value={boat?.name}/></label>
       <label>
@@ -87,6 +91,11 @@ view BoatForm(boat: Boat?, on.close) {
       <label>
         "Draft when loaded, cm" <input name="draft" inputmode="numeric" value={boat?.draft}/>
       </label>
+      if @is_outdated {
+        <p class="alert danger" role="alert">
+          "This boat was changed in another tab. Cancel, and open it again."
+        </p>
+      }
       <FormButtons on.cancel={on.close()}/>
     </form>
   </FormDialog>

@@ -1,4 +1,4 @@
-import test_tabs { BrowserTab, css }
+import test_tabs { BrowserTab, css, open_tab }
 import ../browsing { headline, open_with, problem_titles }
 import ../rules/fixtures { at, plan_of, trip }
 
@@ -53,4 +53,17 @@ test "a boat's trips go with it, after a question" {
   expect headline(tab) == "0 of 3 villages reached in time"
   tab.click("Calendar")
   expect tab.is_disabled("Add trip")
+}
+
+test "a form doesn't save over another tab's change to the same boat" {
+  first = open_boats()
+  first.click("Edit Twin")
+  second = open_tab("/")
+  second.click("Boats")
+  second.click("Edit Twin")
+  second.type("Draft when loaded, cm", "90")
+  second.click("Save")
+  first.click("Save")
+  expect first.is_visible("This boat was changed in another tab. Cancel, and open it again.")
+  expect cells(second)[5..] == ["Twin", "10.0", "90", "110", "0"]
 }

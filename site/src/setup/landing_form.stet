@@ -89,6 +89,7 @@ pub view LandingForm(river: River, place: Place?, on.close) {
     title={if place is none { "Add a landing" } else { "Edit the landing" }}
     on.close={on.close()}
   >
+    // allow(unchecked-edit): `check` refuses if the river has changed since the form was opened.
     <form on.submit={save(form)}>
       <div class="fields">
         <label>"Name" <input name="name" autocomplete="off" value={@landing?.name}/></label>
