@@ -9,6 +9,8 @@ test "the example has a trapped boat, a late delivery and a missing one" {
   tab = open_tab("/")
   expect headline(tab) == "7 of 9 villages reached in time"
   expect tab.is_visible("260 voters would have no ballot box when Sun 1 Oct begins.")
+  expect ["in-time", "late", "missing"].map(fate => tab.count(css(".tally [data-fate={fate}]")))
+    == [7, 1, 1]
   expect problem_titles(tab) == [
     "Dona Flor is trapped at Santa Luzia",
     "Bom Jesus is reached too late",

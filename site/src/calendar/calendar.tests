@@ -63,3 +63,21 @@ test "the shallows' row has each day's depth, and says which boats can't cross" 
       "Wed 7 Jan: too low for Launch, Twin",
     ]
 }
+
+// Where something begins and ends, in days from the calendar's left edge.
+fn days_across(tab: BrowserTab, selector: Str) -> List<Text> {
+  lane = tab.bounding_box(css(".trip .lane"))
+  boxes = tab.bounding_boxes(css(selector))
+  edges = [boxes[0].x, boxes[boxes.size - 1].x + boxes[boxes.size - 1].width]
+  edges.map(x => ((x - lane.x) * 8.0 / lane.width).to_fixed(1))
+}
+
+test "the marks on a trip's row stand over the right days" {
+  tab = open_with(plan_of([trip(1, at(3, 6), [2])]))
+  expect days_across(tab, ".plot .working") == ["0.0", "2.5"]
+  expect days_across(tab, ".plot .latest")[0] == "2.5"
+  expect days_across(tab, ".plot .sand") == ["4.0", "8.0"]
+  expect days_across(tab, ".trip .voting-day") == ["5.0", "6.0"]
+  expect days_across(tab, ".handle.departure") == ["3.0", "3.2"]
+  expect days_across(tab, ".handle.stopover")[0] == "3.9"
+}

@@ -41,3 +41,18 @@ test "Play runs from the first day to the last, and can be paused" {
   wait(12s)
   expect tab.texts(css(".controls .now")) == ["Thu 8 Jan, 23:59"] and tab.is_visible("Play")
 }
+
+test "a boat is drawn at its landing, or on the reach that it's sailing" {
+  tab = open_with(plan_of([trip(1, at(0, 6), [3])]))
+  (fork, right) = (
+    tab.bounding_box(css(".landing", text: "Fork")),
+    tab.bounding_box(css(".landing", text: "Right")),
+  )
+  launch = css(".boat", text: "Launch")
+
+  tab.click("Show Thu 1 Jan on the map")
+  expect tab.attribute(launch, "transform")
+    == tab.attribute(css(".landing", text: "Fork"), "transform")
+  tab.click("Show Fri 2 Jan on the map")
+  expect fork.x < tab.bounding_box(launch).x < right.x
+}

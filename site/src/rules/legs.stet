@@ -20,6 +20,11 @@ pub fn Leg.is_upstream(self) -> Bool { @is_outward() == (@reach.lies == :upstrea
 
 // This is in tenths of a km/h. It's 0 or less if the boat can't beat the current.
 pub fn Leg.speed_over_ground(self, boat: Boat) -> Int {
+  // The current slows a boat that's heading upstream, and helps one that's heading down.
+  spec heads_up = if @reach.lies == :upstream { @from == @reach.from } else { @from != @reach.from }
+  claim result - boat.speed.units
+    == if heads_up { -@reach.current.units } else { @reach.current.units }
+
   current = @reach.current.units
   boat.speed.units + (if @is_upstream() { -current } else { current })
 }
