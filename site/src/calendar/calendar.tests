@@ -81,3 +81,8 @@ test "the marks on a trip's row stand over the right days" {
   expect days_across(tab, ".handle.departure") == ["3.0", "3.2"]
   expect days_across(tab, ".handle.stopover")[0] == "3.9"
 }
+
+test "a stopover after the vote isn't a late delivery" {
+  tab = open_with(plan_of([trip(1, at(6, 6), [1])]))
+  expect tab.texts(css(".call-name")) == ["Fork"]
+}

@@ -56,3 +56,16 @@ test "a boat is drawn at its landing, or on the reach that it's sailing" {
   tab.click("Show Fri 2 Jan on the map")
   expect fork.x < tab.bounding_box(launch).x < right.x
 }
+
+test "the current's arrows point downstream" {
+  var plan = plan_of([])
+  plan.river.landings[3].reach.lies = :downstream
+  tab = open_with(plan)
+  points_right = [1, 4].map(nth => {
+    transform = tab.attribute(css(".current:nth-child({nth} of .current)"), "transform") else ""
+    degrees = transform.cut_text("rotate(").1?.replace(")", "").to_float() else panic("no rotation")
+    degrees.abs() < 90.0
+  })
+
+  expect points_right == [false, true]
+}
