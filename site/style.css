@@ -29,14 +29,24 @@ html, body { background: var(--paper); }
 [data-boat="5"] { --boat: light-dark(#7a5230, #d9b08a); }
 
 /* A form's fields, side by side where there's room. */
-.fields { display: grid; grid-template-columns: repeat(auto-fit, minmax(12rem, 1fr)); gap: 0.9rem; align-items: start; }
+.fields {
+  display: grid;
+  grid-template-columns: repeat(auto-fit, minmax(12rem, 1fr));
+  gap: 0.9rem;
+  align-items: start;
+}
 
 dialog:has(.fields) { width: min(36rem, 100vw - 1.5rem); max-width: none; }
 
 .app { max-width: 110rem; margin: 0 auto; padding: 0 1.5rem 3rem; }
 .app > main { display: grid; grid-template-columns: minmax(0, 1fr); gap: 0.9rem; }
 
-.overview { display: grid; grid-template-columns: minmax(0, 1fr) 27rem; grid-auto-rows: 19.5rem; gap: 1.5rem; }
+.overview {
+  display: grid;
+  grid-template-columns: minmax(0, 1fr) 27rem;
+  grid-auto-rows: 19.5rem;
+  gap: 1.5rem;
+}
 
 @media (max-width: 60rem) {
   .app { padding-inline: 0.75rem; }

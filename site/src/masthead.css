@@ -1,4 +1,11 @@
-.masthead { display: flex; flex-wrap: wrap; gap: 0 0.6rem; align-items: center; padding: 0.55rem 0; }
+.masthead {
+  display: flex;
+  flex-wrap: wrap;
+  gap: 0 0.6rem;
+  align-items: center;
+  padding: 0.55rem 0;
+}
+
 .masthead > :global(svg) { flex: none; width: 1.6rem; height: 1.6rem; color: var(--primary-text); }
 h1 { margin: 0; font-size: clamp(1.05rem, 4vw, 1.5rem); white-space: nowrap; }
 p { margin: 0 0 0 0.4rem; color: var(--muted-foreground); }

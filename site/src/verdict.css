@@ -19,7 +19,18 @@ hgroup p { margin-top: 0.2rem; color: var(--muted-foreground); }
 .problems { margin: 0; padding: 0; list-style: none; overflow-y: auto; }
 .problems li { margin: 0; }
 .problems li + li { border-top: 1px solid var(--border); }
-.problems button { display: flex; gap: 0.7rem; align-items: center; width: 100%; padding: 0.55rem 0.3rem; outline-offset: -2px; text-align: left; white-space: normal; }
+
+.problems button {
+  display: flex;
+  gap: 0.7rem;
+  align-items: center;
+  width: 100%;
+  padding: 0.55rem 0.3rem;
+  outline-offset: -2px;
+  text-align: left;
+  white-space: normal;
+}
+
 .problems button:hover { background: var(--card); }
 .problems :global(svg) { flex: none; color: var(--muted-foreground); }
 .problems :global(svg:first-child) { width: 1.25rem; height: 1.25rem; color: var(--bad); }

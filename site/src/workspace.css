@@ -1,4 +1,11 @@
-.tab-bar { display: flex; flex-wrap: wrap; gap: 0.6rem 1.5rem; align-items: center; justify-content: space-between; }
+.tab-bar {
+  display: flex;
+  flex-wrap: wrap;
+  gap: 0.6rem 1.5rem;
+  align-items: center;
+  justify-content: space-between;
+}
+
 .sheet { margin: 0; padding: 0; }
 
 /* The table's rows take their color from --background. */

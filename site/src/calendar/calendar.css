@@ -35,13 +35,42 @@
   box-shadow: 0 1px var(--border);
 }
 
+.days :global(.now) { top: 85%; }
 .cells { display: flex; }
-.day { display: block; flex: 1 1 0; border-radius: 0; min-width: 0; padding: 0.35rem 0; font-size: 0.85rem; font-weight: 600; line-height: 1.25; text-align: center; white-space: nowrap; }
-.day small { display: block; color: var(--muted-foreground); font-size: 0.78rem; font-weight: normal; }
+
+.day {
+  display: block;
+  flex: 1 1 0;
+  border-radius: 0;
+  min-width: 0;
+  padding: 0.35rem 0;
+  font-size: 0.85rem;
+  font-weight: 600;
+  line-height: 1.25;
+  text-align: center;
+  white-space: nowrap;
+}
+
+.day small {
+  display: block;
+  color: var(--muted-foreground);
+  font-size: 0.78rem;
+  font-weight: normal;
+}
+
 .day.vote { color: var(--card); background: var(--vote); }
 .day.vote small { color: inherit; font-weight: 700; }
 
-.no-trips { position: sticky; left: 0; width: 100cqw; margin: 0; padding: 2.5rem 1rem; border-top: 1px solid var(--border); color: var(--muted-foreground); text-align: center; }
+.no-trips {
+  position: sticky;
+  left: 0;
+  width: 100cqw;
+  margin: 0;
+  padding: 2.5rem 1rem;
+  border-top: 1px solid var(--border);
+  color: var(--muted-foreground);
+  text-align: center;
+}
 
 /* On a phone, each row's heading goes above its days. */
 @media (max-width: 40rem) {

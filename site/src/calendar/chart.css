@@ -2,23 +2,44 @@
 .plot > * { position: absolute; }
 .plot > svg { width: 100%; height: 100%; overflow: visible; pointer-events: none; }
 
-line { stroke: var(--boat); stroke-width: 2.5; stroke-linecap: round; vector-effect: non-scaling-stroke; }
+line {
+  stroke: var(--boat);
+  stroke-width: 2.5;
+  stroke-linecap: round;
+  vector-effect: non-scaling-stroke;
+}
+
 line.stopover { stroke-width: 7; stroke-linecap: butt; }
 line.waiting { stroke-width: 2; stroke-dasharray: 0.1 4; }
 line.stuck { stroke: var(--bad); stroke-dasharray: 5 5; }
 
 .bar { inset-inline: 0; border-top: 1px dashed color-mix(in srgb, var(--water) 60%, transparent); }
 .bar .sand { position: absolute; top: -5px; height: 9px; background: var(--sand); }
-.bar small { position: absolute; top: 4px; right: 0.4rem; color: var(--muted-foreground); font-size: 0.75rem; font-style: italic; line-height: 1.2; }
+
+.bar small {
+  position: absolute;
+  top: 4px;
+  right: 0.4rem;
+  color: var(--muted-foreground);
+  font-size: 0.75rem;
+  font-style: italic;
+  line-height: 1.2;
+}
 
 /* The shallows' names keep to whichever side the journey leaves empty. */
 .leaves-late .bar small { right: auto; left: 0.4rem; }
 
-.working { top: 100%; height: 10px; min-width: 2px; translate: 0 -50%; background: color-mix(in srgb, var(--good) 30%, transparent); }
+.working {
+  top: 100%;
+  height: 10px;
+  min-width: 2px;
+  translate: 0 -50%;
+  background: color-mix(in srgb, var(--good) 30%, transparent);
+}
 
 .latest {
   top: calc(100% - 7px);
-  padding: 11px 0 0 4px;
+  padding: 11px 0 0 12px;
   border-left: 2px solid var(--good);
   color: var(--good);
   font-size: 0.75rem;
@@ -41,7 +62,7 @@ line.stuck { stroke: var(--bad); stroke-dasharray: 5 5; }
   left: 0;
   min-width: max-content;
   padding: 0 8px 0 3px;
-  translate: 0 calc(-100% - 2px);
+  translate: 0 calc(-100% - 4px);
   font-size: 0.8rem;
   font-weight: 600;
   line-height: 1.1;

@@ -11,13 +11,35 @@
 /* This is a larger target than the handle itself. */
 .handle::before { content: ""; position: absolute; inset: -7px; }
 
-.handle:hover, .handle.lifted { z-index: 1; box-shadow: 0 0 0 4px color-mix(in srgb, var(--boat) 25%, transparent); }
+.handle:hover, .handle.lifted {
+  z-index: 1;
+  box-shadow: 0 0 0 4px color-mix(in srgb, var(--boat) 25%, transparent);
+}
+
 .handle:focus-visible { z-index: 1; }
 
 /* At either end of the calendar, a handle stops short, so that it can still be picked up. */
-.departure { top: 100%; left: clamp(13px, var(--x), 100% - 13px); width: 26px; height: 26px; translate: -50% -50%; border-radius: 50%; color: var(--card); background: var(--boat); }
+.departure {
+  top: 100%;
+  left: clamp(13px, var(--x), 100% - 13px);
+  width: 26px;
+  height: 26px;
+  translate: -50% -50%;
+  border-radius: 50%;
+  color: var(--card);
+  background: var(--boat);
+}
+
 .departure > :global(svg) { width: 15px; height: 15px; }
-.stopover { left: min(var(--x), 100% - 10px); width: 9px; height: 19px; translate: 0 -50%; border-radius: 4px; background: var(--card); }
+
+.stopover {
+  left: min(var(--x), 100% - 10px);
+  width: 9px;
+  height: 19px;
+  translate: 0 -50%;
+  border-radius: 4px;
+  background: var(--card);
+}
 
 .bubble {
   position: absolute;
@@ -32,5 +54,6 @@
   pointer-events: none;
 }
 
-.near-end .bubble { right: calc(100% + 10px); left: auto; }
+/* A departure's bubble keeps clear of its journey, where there's room. */
+.near-end .bubble, .departure:not(.near-start) .bubble { right: calc(100% + 10px); left: auto; }
 :is(.lifted, .handle:hover, .handle:focus-visible) > .bubble { display: block; }

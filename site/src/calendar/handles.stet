@@ -91,6 +91,7 @@ view Handle(time: Minute, text: Str, on.aim: Minute, on.step: Int, children: vie
   <div
     class="handle"
     class.lifted={@drag.is_lifted}
+    class.near-start={@x < 15.0}
     class.near-end={@x > 70.0}
     role="slider"
     tabindex="0"

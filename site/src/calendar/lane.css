@@ -13,4 +13,10 @@
   background: color-mix(in srgb, var(--vote) 12%, transparent);
 }
 
-.now { position: absolute; inset-block: 0; z-index: -1; border-left: 1px solid var(--muted-foreground); opacity: 0.6; }
+.now {
+  position: absolute;
+  inset-block: 0;
+  z-index: -1;
+  border-left: 1px solid var(--muted-foreground);
+  opacity: 0.6;
+}

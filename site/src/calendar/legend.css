@@ -1,10 +1,37 @@
-.legend { display: flex; flex-wrap: wrap; gap: 0.3rem 1rem; margin: 0; padding: 0; color: var(--muted-foreground); font-size: 0.88rem; list-style: none; }
+.legend {
+  display: flex;
+  flex-wrap: wrap;
+  gap: 0.3rem 1rem;
+  margin: 0;
+  padding: 0;
+  color: var(--muted-foreground);
+  font-size: 0.88rem;
+  list-style: none;
+}
+
 li { display: flex; gap: 0.4rem; align-items: center; margin: 0; }
 b { color: var(--foreground); font-weight: 600; }
 
-.departure { display: grid; place-items: center; width: 20px; height: 20px; border-radius: 50%; color: var(--card); background: var(--foreground); }
+.departure {
+  display: grid;
+  place-items: center;
+  width: 20px;
+  height: 20px;
+  border-radius: 50%;
+  color: var(--card);
+  background: var(--foreground);
+}
+
 .departure > :global(svg) { width: 12px; height: 12px; }
-.stopover { width: 9px; height: 17px; border: 2px solid var(--foreground); border-radius: 4px; background: var(--card); }
+
+.stopover {
+  width: 9px;
+  height: 17px;
+  border: 2px solid var(--foreground);
+  border-radius: 4px;
+  background: var(--card);
+}
+
 .waiting { width: 22px; border-top: 2px dotted var(--foreground); }
 .working, .sand { width: 22px; height: 9px; }
 .working { background: color-mix(in srgb, var(--good) 30%, transparent); }

@@ -22,10 +22,29 @@
 
 .scene :global(.zoomable-frame) { background: none; }
 
-.scene::after { content: ""; position: absolute; inset: 0; background: #141c4d; opacity: 0; transition: opacity 0.5s; pointer-events: none; }
+.scene::after {
+  content: "";
+  position: absolute;
+  inset: 0;
+  background: #141c4d;
+  opacity: 0;
+  transition: opacity 0.5s;
+  pointer-events: none;
+}
+
 .scene.night::after { opacity: 0.14; }
 
 .controls { display: flex; gap: 0.8rem; align-items: center; padding: 0.35rem 0.6rem; }
 .controls button { flex: none; width: 5.6rem; }
 .controls input { flex: 1; min-width: 0; }
-.now { display: flex; flex: none; gap: 0.4rem; align-items: center; width: 10.4rem; font-variant-numeric: tabular-nums; font-weight: 600; white-space: nowrap; }
+
+.now {
+  display: flex;
+  flex: none;
+  gap: 0.4rem;
+  align-items: center;
+  width: 10.4rem;
+  font-variant-numeric: tabular-nums;
+  font-weight: 600;
+  white-space: nowrap;
+}
