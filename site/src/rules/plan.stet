@@ -69,6 +69,7 @@ pub fn Plan.voyage(self, trip: Trip) -> Voyage {
 
   var legs = List<Leg>()
   for stop in trip.stops {
+    // Each stop extends a route that has no gap so far.
     invariant is_route(legs, @river)
     invariant every leg in legs {
       if leg.delivers { @carriers.get(leg.to) == trip.id }
