@@ -1,6 +1,8 @@
 import ./fixtures { at, plan_of, trip }
+import ./model
 import ./outings { sail_all }
 import ./plan { Trip }
+import ./random_plans { random_plan }
 
 fn fates(trips: [Trip]) -> List<(Place, Int?, Fate)> {
   plan = plan_of(trips)
@@ -26,4 +28,22 @@ test "equipment that's aboard a stuck boat is missing" {
 test "of two trips that stop at a village, only the one with its equipment delivers" {
   expect fates([trip(1, at(2, 6), [3]), trip(2, at(0, 6), [3], boat: 2)])[1]
     == (3, 1, :in_time(at(3, 16)))
+}
+
+test "each village has the fate that the slow model gives it" (seed: u64) {
+  plan = random_plan(seed)
+  handovers = model.sail(plan).flat_map(log => log.handovers)
+  var expected = List<(Place, Fate)>()
+  for index, landing in plan.river.landings {
+    if landing.voters is none { continue }
+    fate: Fate = match handovers.filter(((place, _)) => place == index + 1) {
+      [] => :missing
+      [(_, time)] => if time < plan.season.voting_day * 1440 { :in_time(time) } else { :late(time) }
+      else => panic("equipment was delivered twice")
+    }
+
+    expected.push((index + 1, fate))
+  }
+
+  expect account_for(plan, sail_all(plan)).map(it => (it.place, it.fate)) == expected
 }

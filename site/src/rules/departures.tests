@@ -1,4 +1,6 @@
 import ./fixtures { at, forecast, plan_of, trip }
+import ./model
+import ./random_plans { random_plan }
 
 fn runs_of(plan: Plan) -> List<(Int, Int)> {
   Search(plan, plan.trips[0]).run().runs().map(((from, to)) => (from * 60, to * 60))
@@ -27,4 +29,15 @@ test "a departure doesn't work if it spoils the boat's other trip" {
   // delivers nothing, so it can go before or after.
   plan = plan_of([trip(1, 0, [1]), trip(2, at(3, 12), [3])])
   expect runs_of(plan) == [(0, at(2, 12)), (at(3, 13), at(7, 8))]
+}
+
+test "the departures that work are those that work in the slow model" (seed: u64) {
+  set_time_limit(120s)
+  plan = random_plan(seed)
+  for planned in plan.trips {
+    found = Search(plan, planned).run()
+    expected = model.working_hours(plan, planned.id)
+    expect found.hours.map(hour => Int(hour)) == expected
+    expect found.latest.map(hour => Int(hour)) == expected.max()
+  }
 }

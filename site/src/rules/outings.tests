@@ -1,7 +1,10 @@
+import ../problems { is_trapped }
 import ./fixtures { at, forecast, launch, plan_of, trip, week }
-import ./journeys { Passage }
+import ./journeys { Ending }
+import ./model { Log }
 import ./plan { Stop, Trip }
-import ./river { Direction, Landing, Reach, River, Speed, base }
+import ./random_plans { random_plan }
+import ./river { Direction, Landing, Reach, River, Speed }
 
 test "trips wait only for their own boat, which makes the earlier departure first" {
   plan = plan_of([trip(1, at(0, 8), [1]), trip(2, at(0, 6), [1]), trip(3, at(0, 7), [1], boat: 2)])
@@ -35,36 +38,6 @@ fn river_of(stretches: [Stretch; 4]) -> River {
   River { base_name: "Base", landings }
 }
 
-// A slow model that shares no arithmetic with the rules. It waits a minute at a time, and times a
-// leg by moving the boat along it.
-fn model_passages(river: River, stops: [Stop], departure: Int) -> List<Passage> {
-  var passages = List<Passage>(), now = departure, here = base
-  for stop in stops + [Stop { place: base, stay: 0 }] {
-    for next in river.way(here, stop.place)[1..] {
-      reach = river.landings[max(here, next) - 1].reach
-      is_against = if reach.lies == :upstream { next > here } else { next < here }
-      speed = if is_against { 100 - reach.current.units } else { 100 + reach.current.units }
-      var taken = 0
-      while taken * speed < reach.distance * 600 { taken += 1 }
-
-      while now % 1440 < 360
-          or now % 1440 + taken >= 1080
-          or (reach.shallows?.depth_on(now / 1440) else 70) < 70 {
-        now += 1
-        if now >= 8 * 1440 { return passages }
-      }
-
-      if now >= 8 * 1440 { return passages }
-      passages.push(Passage { leaves: now, arrives: now + taken })
-      (now, here) = (now + taken, next)
-    }
-
-    now += stop.stay * 60
-  }
-
-  passages
-}
-
 test "a trip sails as a slow model does" (
   stretches: [Stretch; 4],
   calls: [(Few, Few); 3],
@@ -80,5 +53,40 @@ test "a trip sails as a slow model does" (
   river = river_of(stretches)
   planned = Trip { id: 1, boat: 1, departure: start % 96, stops }
   plan = Plan { season: week, river, boats: [launch], trips: [planned] }
-  expect sail_all(plan)[0].journey.passages == model_passages(river, stops, planned.departure * 60)
+  expect sail_all(plan)[0].journey.passages == model.sail(plan)[0].passages
+}
+
+fn log_of(outing: Outing) -> Log {
+  var log = Log {
+    trip: outing.voyage.trip,
+    ending: outing.journey.ending,
+    is_trapped: is_trapped(outing),
+  }
+
+  for i, passage in outing.journey.passages {
+    leg = outing.voyage.legs[i]
+    log.passages.push(passage)
+    log.places.push(leg.to)
+    if leg.delivers { log.handovers.push((leg.to, passage.arrives)) }
+  }
+
+  log
+}
+
+test "a whole plan sails as the slow model does" (seed: u32) {
+  for offset in 0..20 {
+    plan = random_plan(u64(seed) * 20 + u64(offset))
+    expect sail_all(plan).map(log_of).sorted_by(log => log.trip) == model.sail(plan)
+  }
+}
+
+test "the random plans have trips that end in every way" {
+  logs = List.filled_by(200, seed => random_plan(u64(seed))).flat_map(plan => model.sail(plan))
+  endings: List<Ending> = [
+    :home, :no_boat, :stopped(:strong_current), :stopped(:too_far_for_a_day), :stopped(:low_water),
+    :stopped(:end_of_calendar),
+  ]
+  for ending in endings { expect logs.count(log => log.ending == ending) >= 10 }
+
+  expect logs.count(log => log.is_trapped) >= 5
 }

@@ -1,0 +1,72 @@
+// Small plans drawn from a seed. Their figures are few and round, so that departures often tie, a
+// leg often ends just at dusk, and the water is often just deep enough.
+import random
+import ./legs { Boat }
+import ./plan { Plan, Stop, Trip }
+import ./river { Landing, Place, Reach, River, Speed }
+import ./season { Season }
+import ./shallows { Reading, Shallows }
+
+pub fn random_plan(seed: u64) -> Plan {
+  var rng = random.new(seed)
+  first_day = 3 + rng.below(3)
+  voting_day = first_day + 2 + rng.below(4)
+  season = Season {
+    first_day,
+    voting_day,
+    last_day: voting_day + rng.below(3),
+    dawn: [0, 360, 360, 385][rng.below(4)],
+    dusk: [720, 1080, 1080, 1439][rng.below(4)],
+    margin: rng.below(3) * 10,
+  }
+
+  var river = River { base_name: "Base" }
+  for index in 0..2 + rng.below(4) { river.landings.push(random_landing(edit rng, index)) }
+
+  var plan = Plan { season, river }
+  for id in [7, 3] {
+    speed = Speed.units([40, 100, 100, 135][rng.below(4)])
+    plan.boats.push(Boat { id, name: "Boat", speed, draft: 30 + rng.below(3) * 10 })
+  }
+
+  // The ids are out of order, as they may be in a file.
+  for id in [5, 2, 9, 4][..1 + rng.below(4)] { add_random_trip(edit rng, edit plan, id) }
+
+  plan
+}
+
+fn random_landing(edit rng: random.Rng, last_place: Place) -> Landing {
+  var readings = List<Reading>(), day = rng.below(5)
+  for _ in 0..[0, 0, 1, 2, 2, 3, 4][rng.below(7)] {
+    readings.push(Reading { day, depth: 30 + rng.below(8) * 10 })
+    day += 1 + rng.below(3)
+  }
+
+  reach = Reach {
+    from: rng.below(last_place + 1),
+    lies: if rng.below(4) == 0 { :downstream } else { :upstream },
+    distance: [8, 12, 24, 24, 37, 48][rng.below(6)],
+    current: Speed.units([0, 20, 20, 35, 40][rng.below(5)]),
+    shallows: if readings.is_empty() { none } else { some(Shallows { name: "Bar", readings }) },
+  }
+
+  Landing { name: "Landing", voters: if rng.below(4) == 0 { none } else { some(100) }, reach }
+}
+
+// It may leave the day before the calendar begins, as a trip in a file may.
+fn add_random_trip(edit rng: random.Rng, edit plan: Plan, id: Int) {
+  var places = plan.river.places()
+  rng.shuffle(edit places)
+  places.truncate([0, 1, 1, 1, 2, 2, 3][rng.below(7)])
+
+  var stops = List<Stop>()
+  for place in places {
+    stops.push(Stop { place, stay: [0, 1, 3, 20, 30][rng.below(5)] })
+  }
+
+  departure = (plan.season.first_day - 1 + rng.below(5)) * 24 + [6, 6, 11, 20][rng.below(4)]
+  plan.trips.push(Trip { id, boat: [7, 7, 3][rng.below(3)], departure, stops })
+  for stop in stops {
+    if plan.river.is_village(stop.place) and rng.below(4) > 0 { plan.carriers[stop.place] = id }
+  }
+}
