@@ -63,3 +63,38 @@ test "a saved plan that can't be read is reported, and isn't passed off as the e
     "The plan that was saved in this browser can't be read, so this is the example."
   )
 }
+
+test "a plan with equipment on a trip that doesn't exist is refused, and its text is kept" {
+  damaged = json.encode(plan_of([trip(1, 0, [2])])).replace(`[[2,1]]`, `[[2,9]]`)
+  tab = open_blank_tab()
+  tab.store(:local, "plan", damaged)
+  tab.visit("/")
+  expect tab.is_visible(
+    "The plan that was saved in this browser can't be read, so this is the example."
+  )
+
+  choose(tab, damaged)
+  expect tab.is_visible("That file isn't a plan from this page, or it's damaged.")
+  tab.click("Add trip")
+  expect tab.stored(:local, "plan.unread") == damaged
+}
+
+test "a plan from before carriers were checked is kept, and what can't be delivered is missing" {
+  tab = open_blank_tab()
+  tab.store(
+    :local,
+    "plan",
+    """
+      \{"season":\{"first_day":0,"voting_day":5,"last_day":7,"dawn":360,"dusk":1080,"margin":20},
+      "river":\{"base_name":"Base","landings":[
+      \{"name":"Near","voters":9,"reach":\{"from":0,"lies":"upstream","distance":8,"current":2.0}},
+      \{"name":"Far","voters":4,"reach":\{"from":1,"lies":"upstream","distance":8,"current":2.0}}]},
+      "boats":[\{"id":1,"name":"Launch","speed":10.0,"draft":50}],
+      "trips":[\{"id":1,"boat":1,"departure":6,"stops":[\{"place":1,"stay":1}]}],
+      "carriers":[[1,1],[2,9]]}
+      """,
+  )
+  tab.visit("/")
+  expect headline(tab) == "1 of 2 villages reached in time"
+  expect tab.texts(css(".problems small")) == ["No trip carries it."]
+}

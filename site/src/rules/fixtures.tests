@@ -54,11 +54,14 @@ pub fn trip(id: Int, departure: Minute, places: [Place], boat: Int = 1) -> Trip 
 
 // Each village's equipment goes with the first trip that stops there. Boat 2 is the launch's twin.
 pub fn plan_of(trips: [Trip]) -> Plan {
+  river = forked_river()
   var carriers = Map<Place, Int>()
   for planned in trips {
-    for stop in planned.stops { _ = carriers.get_or_insert(stop.place, planned.id) }
+    for stop in planned.stops {
+      if river.is_village(stop.place) { _ = carriers.get_or_insert(stop.place, planned.id) }
+    }
   }
 
   twin = Boat { ..launch, id: 2, name: "Twin" }
-  Plan { season: week, river: forked_river(), boats: [launch, twin], trips, carriers }
+  Plan { season: week, river, boats: [launch, twin], trips, carriers }
 }

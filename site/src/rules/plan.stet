@@ -18,9 +18,30 @@ pub data Plan {
   boats: List<Boat> = [],
   trips: List<Trip> = [],
   carriers: Map<Place, Int> = Map(),
+} where fits_together(river, boats, trips) and can_deliver(river, trips, carriers)
+
+pub Plan is Json {
+  is_saved = true
+  version = 2
+
+  // Equipment that its trip could never deliver is left ashore, and so is listed as missing.
+  fn upgrade(take old: PlanV1) -> Plan {
+    var carriers = copy old.carriers
+    carriers.retain((place, id) => calls_at_village(old.river, old.trips, id, place))
+    Plan { season: old.season, river: old.river, boats: old.boats, trips: old.trips, carriers }
+  }
+}
+
+// This is a plan as browsers saved it before its carriers were checked.
+data PlanV1 {
+  season: Season,
+  river: River,
+  boats: List<Boat> = [],
+  trips: List<Trip> = [],
+  carriers: Map<Place, Int> = Map(),
 } where fits_together(river, boats, trips)
 
-pub Plan is Json
+pub PlanV1 is Json
 
 // No id is used twice, and a trip has a real boat and stops at real landings, once at each.
 fn fits_together(river: River, boats: [Boat], trips: [Trip]) -> Bool {
@@ -31,6 +52,15 @@ fn fits_together(river: River, boats: [Boat], trips: [Trip]) -> Bool {
         and trip.stops.all(stop => stop.place != base and river.has(stop.place))
         and are_distinct(trip.stops.map(stop => Int(stop.place)))
     })
+}
+
+// Only a village has equipment, and the trip that has it aboard exists, and stops there.
+fn can_deliver(river: River, trips: [Trip], carriers: Map<Place, Int>) -> Bool {
+  carriers.all((place, id) => calls_at_village(river, trips, id, place))
+}
+
+fn calls_at_village(river: River, trips: [Trip], id: Int, place: Place) -> Bool {
+  river.is_village(place) and trips.any(trip => trip.id == id and trip.stops_at(place))
 }
 
 fn are_distinct(numbers: [Int]) -> Bool { Set.of(numbers).size == numbers.size }

@@ -28,3 +28,19 @@ test "a saved plan is only read if its parts fit together" {
   )
   expect json.try_decode<Plan>(saved.replace(good, bad)) is none
 }
+
+test "a saved plan is only read if each village's equipment is on a trip that stops there" {
+  saved = json.encode(plan_of([trip(7, 0, [1, 4]), trip(8, 0, [])]))
+  carriers = `"carriers":[[4,7]]`
+  expect saved.contains(carriers)
+
+  bad = each(
+    `[[4,9]]`,  // There's no trip 9.
+    `[[4,8]]`,  // Trip 8 doesn't stop at Far.
+    `[[2,7]]`,  // Trip 7 only passes Left.
+    `[[1,7]]`,  // The fork isn't a village.
+    `[[0,7]]`,  // Nor is the base.
+    `[[5,7]]`,  // There's no fifth landing.
+  )
+  expect json.try_decode<Plan>(saved.replace(carriers, `"carriers":` + bad)) is none
+}

@@ -11,8 +11,9 @@ pub fn put_landing(edit plan: Plan, place: Place?, landing: Landing) {
     none => landings.push(landing)
   }
 
-  plan.river = River { ..plan.river, landings }
+  // Equipment is only for villages, so it has to be unloaded before the voters go.
   plan.carriers.retain((village, _) => village != place or landing.voters is not none)
+  plan.river = River { ..plan.river, landings }
 }
 
 // The landings that can only be reached by way of this one.

@@ -1,4 +1,5 @@
 // Changes to the trips, their stops and what they carry. Each does nothing if its trip has gone.
+// A plan has to fit together after every write, so equipment is unloaded before its stop goes.
 import ./plan { Plan, Stop, Trip }
 import ./river { Place, River, base }
 
@@ -15,8 +16,8 @@ pub fn add_trip(edit plan: Plan) {
 }
 
 pub fn remove_trip(edit plan: Plan, id: Int) {
-  plan.trips.retain(trip => trip.id != id)
   plan.carriers.retain((_, carrier) => carrier != id)
+  plan.trips.retain(trip => trip.id != id)
 }
 
 pub fn change_trip(edit plan: Plan, id: Int, change: fn(edit Trip)) {
@@ -38,8 +39,8 @@ pub fn add_stop(edit plan: Plan, id: Int, place: Place) {
 }
 
 pub fn remove_stop(edit plan: Plan, id: Int, place: Place) {
-  change_trip(edit plan, id, trip => trip.stops.retain(stop => stop.place != place))
   plan.carriers.retain((village, carrier) => village != place or carrier != id)
+  change_trip(edit plan, id, trip => trip.stops.retain(stop => stop.place != place))
 }
 
 // Moves a village's equipment to a trip, or leaves it ashore. The trip that had it no longer stops
