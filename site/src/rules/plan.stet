@@ -63,7 +63,11 @@ fn calls_at_village(river: River, trips: [Trip], id: Int, place: Place) -> Bool 
   river.is_village(place) and trips.any(trip => trip.id == id and trip.stops_at(place))
 }
 
-fn are_distinct(numbers: [Int]) -> Bool { Set.of(numbers).size == numbers.size }
+fn are_distinct(numbers: [Int]) -> Bool {
+  claim result == numbers.all_distinct(number => number)
+
+  Set.of(numbers).size == numbers.size
+}
 
 pub fn Plan.trip(self, id: Int) -> read Trip? { @trips.first_where(trip => trip.id == id) }
 
@@ -89,20 +93,50 @@ pub spec fn is_route(legs: [Leg], river: River) -> Bool {
   }
 }
 
-pub fn Plan.voyage(self, trip: Trip) -> Voyage {
-  claim is_route(result.legs, @river) and end_of(result.legs) == base
-  claim result.trip == trip.id and result.departure == trip.departure
-  claim result.boat.id == trip.boat and @boats.has(result.boat)
-  claim every leg in result.legs {
-    if leg.delivers { @carriers.get(leg.to) == trip.id }
+// The boat only turns back at a stop, so it takes no detour between one and the next.
+spec fn is_direct(legs: [Leg]) -> Bool {
+  every i in 1..legs.size {
+    legs[i - 1].stay is not none or legs[i].to != legs[i - 1].from
   }
+}
+
+spec fn stops_of(legs: [Leg]) -> [Stop] {
+  legs.filter(leg => leg.stay is not none).map(leg => Stop { place: leg.to, stay: leg.stay else 0 })
+}
+
+// The voyage is the one that the trip asks for. It has the trip's boat, goes straight to each stop
+// in turn and then home, and delivers at just those stops whose equipment the trip has.
+pub spec fn is_voyage_of(voyage: Voyage, trip: Trip, plan: Plan) -> Bool {
+  voyage.trip == trip.id
+    and voyage.departure == trip.departure
+    and voyage.boat.id == trip.boat
+    and plan.boats.has(voyage.boat)
+    and is_route(voyage.legs, plan.river)
+    and end_of(voyage.legs) == base
+    and is_direct(voyage.legs)
+    and stops_of(voyage.legs) == trip.stops
+    and every leg in voyage.legs {
+      leg.delivers == (leg.stay is not none and plan.carriers.get(leg.to) == trip.id)
+    }
+}
+
+pub fn Plan.voyage(self, trip: Trip) -> Voyage {
+  require trip.stops.all(stop => stop.place != base)
+  require are_distinct(trip.stops.map(stop => Int(stop.place)))
+  claim is_voyage_of(result, trip, self)
 
   var legs = List<Leg>()
-  for stop in trip.stops {
+  for done, stop in trip.stops {
     // Each stop extends a route that has no gap so far.
-    invariant is_route(legs, @river)
+    invariant is_route(legs, @river) and is_direct(legs)
+    invariant stops_of(legs) == trip.stops[..done]
+    invariant (done == 0) == legs.is_empty()
+    invariant if legs.last() is some(end) {
+      end.stay is not none and end.to == trip.stops[done - 1].place
+    }
+
     invariant every leg in legs {
-      if leg.delivers { @carriers.get(leg.to) == trip.id }
+      leg.delivers == (leg.stay is not none and @carriers.get(leg.to) == trip.id)
     }
 
     extend_route(edit legs, @river, stop.place)
@@ -116,15 +150,21 @@ pub fn Plan.voyage(self, trip: Trip) -> Voyage {
 }
 
 fn extend_route(edit legs: List<Leg>, river: River, end: Place) {
-  proved require is_route(legs, river)
-  claim is_route(legs, river) and end_of(legs) == end
+  proved require is_route(legs, river) and is_direct(legs)
+  proved require if legs.last() is some(last) { last.stay is not none }
+  claim is_route(legs, river) and is_direct(legs) and end_of(legs) == end
+  claim legs.size >= old legs.size and stops_of(legs) == stops_of(old legs)
   claim every i, leg in legs {
-    if i < old legs.size { leg == (old legs)[i] } else { not leg.delivers }
+    if i < old legs.size { leg == (old legs)[i] } else { not leg.delivers and leg.stay is none }
   }
 
   way = river.way(end_of(legs), end)
   for i in 1..way.size {
     invariant is_route(legs, river) and end_of(legs) == way[i - 1]
+    invariant is_direct(legs) and stops_of(legs) == stops_of(old legs)
+    invariant if legs.last() is some(last) {
+      if i == 1 { last.stay is not none } else { last.from == way[i - 2] }
+    }
 
     (from, to) = (way[i - 1], way[i])
     legs.push(Leg { from, to, reach: river.landing(max(from, to)).reach })

@@ -66,11 +66,15 @@ pub fn River.are_neighbors(self, a: Place, b: Place) -> Bool {
 }
 
 // Every place that a boat touches between two places, with both ends. It skips no landing, and so
-// no shallows either.
+// no shallows either. It touches none twice, and on a river there's only one such way.
 pub fn River.way(self, from: Place, to: Place) -> List<Place> {
   require @has(from) and @has(to)
   claim result.size > 0 and result[0] == from and result[result.size - 1] == to
   claim every i in 1..result.size { @are_neighbors(result[i - 1], result[i]) }
+  claim result.all_distinct(place => place)
+
+  // This is why the place that each step adds is a new one.
+  claim every place in result { place <= max(from, to) }
 
   // The later of two places can't be on the other's way to the base, so the boat has to pass its
   // reach.
