@@ -28,18 +28,12 @@ pub fn of_outing(plan: Plan, outing: Outing) -> Problem? {
     :no_boat => ("Trip {voyage.trip} has no boat", "{boat} doesn't get back from an earlier trip.")
     :stopped(obstacle) => {
       ready = journey.ready_for(voyage, journey.passages.size)
-      state = if is_trapped(outing) { "is trapped" } else { "is stopped" }
+      state = if outing.is_trapped() { "is trapped" } else { "is stopped" }
       ("{boat} {state} at {place}", explain(plan, voyage.boat, leg, obstacle, ready))
     }
   }
 
   Problem { kind: :boat, title, detail, cause: :trip(voyage.trip) }
-}
-
-// A boat that low water stops on its way back toward the base is trapped.
-pub fn is_trapped(outing: Outing) -> Bool {
-  outing.journey.ending == :stopped(:low_water)
-    and not outing.voyage.legs[outing.journey.passages.size].is_outward()
 }
 
 fn explain(plan: Plan, boat: Boat, leg: Leg, obstacle: Obstacle, ready: Minute) -> Text {
@@ -54,8 +48,9 @@ fn explain(plan: Plan, boat: Boat, leg: Leg, obstacle: Obstacle, ready: Minute) 
       "The calendar ends on {words.day_name(plan.season.last_day)}, before it can reach {next}."
     :low_water => {
       shallows = leg.reach.shallows else panic("low water was found where there are no shallows")
-      today = day_of(ready)
-      day = if ready + taken < plan.season.dusk_on(today) { today } else { today + 1 }
+      first = leg.first_light(boat, plan.season, ready)
+        else panic("low water was found with no light left")
+      day = day_of(first)
       "{shallows.name} has {shallows.depth_on(day)} cm on {words.day_name(day)}, and the boat needs {boat.depth_needed(plan.season)}."
     }
   }

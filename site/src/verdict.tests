@@ -1,6 +1,6 @@
 import test_tabs { css, open_tab }
 import ./browsing { headline, open_with, problem_titles }
-import ./rules/fixtures { at, plan_of, trip }
+import ./rules/fixtures { at, forecast, plan_of, trip }
 import ./rules/river { Speed }
 
 with test_tabs
@@ -51,4 +51,13 @@ test "a boat that can't go on is told why" {
   tab = open_with(plan)
   expect problem_titles(tab)[0] == "Launch is stopped at {title}"
   expect tab.texts(css(".problems small"))[0] == reason
+}
+
+test "the depth that stops a boat is from the calendar, even if a file has it leave earlier" {
+  var plan = plan_of([trip(1, at(0, 6), [1])])
+  plan.season.first_day = 4
+  plan.river.landings[0].reach.shallows = forecast([(0, 100), (5, 50)])
+  tab = open_with(plan)
+  expect tab.texts(css(".problems small"))[0]
+    == "Bar has 60 cm on Mon 5 Jan, and the boat needs 70."
 }

@@ -1,6 +1,5 @@
 // Draws a trip's track across the calendar.
 import icons { Icon }
-import ../problems
 import ../rules/departures { Departures }
 import ../rules/outings { Outing }
 import ../state
@@ -34,7 +33,7 @@ pub view Chart(outing: Outing, departures: Departures) {
       if @drawn.strokes.last() is some(last) and outing.journey.ending != :home {
         <span class="stuck-label" style.top="{last.y2}%">
           <Icon name={icons.anchor}/>
-          if problems.is_trapped(outing) { "Trapped" } else { "Stopped" }
+          if outing.is_trapped() { "Trapped" } else { "Stopped" }
         </span>
       }
       <DepartureHandle trip={outing.voyage.trip} departure={outing.voyage.departure}/>

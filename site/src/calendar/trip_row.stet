@@ -1,7 +1,6 @@
 // One trip's row of the calendar.
 import icons { Icon }
 import ../focus
-import ../problems
 import ../rules/departures { Departures, Search }
 import ../rules/outings { Outing }
 import ../rules/plan { Trip }
@@ -55,7 +54,7 @@ view Times(trip: Trip, outing: Outing, departures: Departures) {
       <dd class="home" class.bad={journey.ending != :home}>
         if journey.ending == :home and journey.passages.last() is some(last) {
           {words.moment(last.arrives)}
-        } else if problems.is_trapped(outing) {
+        } else if outing.is_trapped() {
           "Trapped"
         } else {
           "Doesn't finish"

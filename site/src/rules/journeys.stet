@@ -1,5 +1,5 @@
 // Sails a trip leg by leg, and a boat's trips one after another.
-import ./legs { Boat, Leg, Obstacle, may_start }
+import ./legs { Boat, Leg, Obstacle, is_stopped_by, may_start }
 import ./season { Hour, Minute, Season }
 
 // What a trip asks of its boat.
@@ -16,6 +16,13 @@ pub data Journey { ready: Minute, passages: List<Passage>, ending: Ending }
 
 // When the boat is ready for the leg at `index`, once any stopover before it has ended.
 pub fn Journey.ready_for(self, voyage: Voyage, index: Size) -> Minute {
+  claim if index == 0 {
+    result == @ready
+  } else {
+    spec stopover = result - @passages[index - 1].arrives
+    if voyage.legs[index - 1].stay is some(hours) { stopover == hours * 60 } else { stopover == 0 }
+  }
+
   if index == 0 { return @ready }
   @passages[index - 1].arrives + (voyage.legs[index - 1].stay else 0) * 60
 }
@@ -33,27 +40,37 @@ pub spec fn keeps_the_rules(journey: Journey, voyage: Voyage, season: Season) ->
     }
 }
 
+// The boat never dawdles, and is only stopped if there's no time at which it could go on, by the
+// obstacle that's named.
+pub spec fn presses_on(journey: Journey, voyage: Voyage, season: Season) -> Bool {
+  sailed = journey.passages.size
+  sailed <= voyage.legs.size
+    and every i, passage in journey.passages {
+      every minute in journey.ready_for(voyage, i)..passage.leaves {
+        not may_start(voyage.legs[i], voyage.boat, season, minute)
+      }
+    }
+    and match journey.ending {
+      :home => sailed == voyage.legs.size
+      :stopped(obstacle) => sailed < voyage.legs.size
+        and is_stopped_by(
+          obstacle,
+          voyage.legs[sailed],
+          voyage.boat,
+          season,
+          journey.ready_for(voyage, sailed),
+        )
+      :no_boat => false
+    }
+}
+
 pub fn Voyage.sail(self, season: Season, boat_is_free: Minute) -> Journey {
-  claim keeps_the_rules(result, self, season)
-  claim result.ready == max(@departure * 60, boat_is_free) and result.ending != :no_boat
+  claim keeps_the_rules(result, self, season) and presses_on(result, self, season)
+  claim result.ready == max(@departure * 60, boat_is_free)
 
   // Whatever the rule of the river says, nobody is out on the water in the dark.
   claim every passage in result.passages {
     every minute in passage.leaves..=passage.arrives { season.dawn <= minute % 1440 < season.dusk }
-  }
-
-  // The boat never dawdles, and is only called stuck if there's no time at which it could go on.
-  claim every i, passage in result.passages {
-    every minute in result.ready_for(self, i)..passage.leaves {
-      not may_start(@legs[i], @boat, season, minute)
-    }
-  }
-
-  spec sailed = result.passages.size
-  claim if result.ending != :home {
-    sailed < @legs.size and every minute: Minute {
-      minute < result.ready_for(self, sailed) or not may_start(@legs[sailed], @boat, season, minute)
-    }
   }
 
   var journey = Journey { ready: max(@departure * 60, boat_is_free), passages: [], ending: :home }

@@ -47,29 +47,52 @@ pub fn Leg.minutes(self, boat: Boat) -> Int? {
 pub fn Boat.depth_needed(self, season: Season) -> Int { @draft + season.margin }
 
 pub fn Leg.has_water(self, boat: Boat, season: Season, day: Int) -> Bool {
+  claim result == is_deep_enough(self, boat, season, day)
+
   shallows = @reach.shallows else return true
   shallows.depth_on(day) >= boat.depth_needed(season)
 }
 
-// The rule of the river. A boat may start a leg in daylight on a day of the calendar, if it will
-// land before that day's dusk, and any shallows are deep enough on that day.
-pub spec fn may_start(leg: Leg, boat: Boat, season: Season, leaves: Int) -> Bool {
+pub spec fn is_deep_enough(leg: Leg, boat: Boat, season: Season, day: Int) -> Bool {
+  shallows = leg.reach.shallows else return true
+  shallows.depth_on(day) - boat.draft >= season.margin
+}
+
+// It's daylight on a day of the calendar, and the boat would land before that day's dusk.
+pub spec fn has_light(leg: Leg, boat: Boat, season: Season, leaves: Int) -> Bool {
   taken = leg.minutes(boat) else return false
   (day, time) = (leaves / minutes_a_day, leaves % minutes_a_day)
-  is_deep_enough = if leg.reach.shallows is some(shallows) {
-    shallows.depth_on(day) - boat.draft >= season.margin
-  } else {
-    true
-  }
+  season.first_day <= day <= season.last_day and season.dawn <= time and time + taken < season.dusk
+}
 
-  season.first_day <= day <= season.last_day
-    and season.dawn <= time
-    and time + taken < season.dusk
-    and is_deep_enough
+// The rule of the river. A boat may start a leg if it has the light, and any shallows are deep
+// enough on that day.
+pub spec fn may_start(leg: Leg, boat: Boat, season: Season, leaves: Int) -> Bool {
+  has_light(leg, boat, season, leaves) and is_deep_enough(leg, boat, season, leaves / minutes_a_day)
 }
 
 // Why a boat can never start a leg.
 pub type Obstacle = strong_current | too_far_for_a_day | low_water | end_of_calendar
+
+// There's no minute left at which the boat may start, and this is the reason. Only one can be true.
+pub spec fn is_stopped_by(
+  obstacle: Obstacle,
+  leg: Leg,
+  boat: Boat,
+  season: Season,
+  ready: Int,
+) -> Bool {
+  has_light_left = any later: Minute { later >= ready and has_light(leg, boat, season, later) }
+  is_the_reason = match obstacle {
+    :strong_current => leg.speed_over_ground(boat) <= 0
+    :too_far_for_a_day => leg.minutes(boat) is some(taken) and taken >= season.dusk - season.dawn
+    :low_water => has_light_left
+    :end_of_calendar =>
+      leg.minutes(boat) is some(taken) and taken < season.dusk - season.dawn and not has_light_left
+  }
+
+  is_the_reason and every later: Minute { later < ready or not may_start(leg, boat, season, later) }
+}
 
 pub type Start = at(leaves: Minute, arrives: Minute) | stopped_by(Obstacle)
 
@@ -82,9 +105,7 @@ pub fn Leg.first_start(self, boat: Boat, season: Season, ready: Minute) -> Start
         and @minutes(boat) == arrives - leaves
         and every earlier in ready..leaves { not may_start(self, boat, season, earlier) }
     }
-    :stopped_by(_) => every later: Minute {
-      later < ready or not may_start(self, boat, season, later)
-    }
+    :stopped_by(obstacle) => is_stopped_by(obstacle, self, boat, season, ready)
   }
 
   taken = @minutes(boat) else return :stopped_by(:strong_current)
@@ -92,11 +113,32 @@ pub fn Leg.first_start(self, boat: Boat, season: Season, ready: Minute) -> Start
 
   var obstacle = Obstacle.end_of_calendar
   for day in max(day_of(ready), season.first_day)..=season.last_day {
+    invariant obstacle == :end_of_calendar
+      or obstacle == :low_water
+        and any later: Minute { later >= ready and has_light(self, boat, season, later) }
+
     leaves = max(ready, season.dawn_on(day))
     if leaves + taken >= season.dusk_on(day) { continue }
+
+    // This is the minute that shows that it's water the boat lacks, and not light.
+    prove has_light(self, boat, season, leaves)
     if @has_water(boat, season, day) { return :at(leaves, leaves + taken) }
     obstacle = :low_water
   }
 
   :stopped_by(obstacle)
+}
+
+// The first minute at which the boat could go if there were no shallows.
+pub fn Leg.first_light(self, boat: Boat, season: Season, ready: Minute) -> Minute? {
+  claim if result is some(first) { first >= ready and has_light(self, boat, season, first) }
+  claim every minute: Minute {
+    if minute >= ready and has_light(self, boat, season, minute) {
+      result is some(first) and first <= minute
+    }
+  }
+
+  in_deep_water = Leg { ..self, reach: Reach { ..@reach, shallows: none } }
+  :at(leaves, _) = in_deep_water.first_start(boat, season, ready) else return none
+  leaves
 }

@@ -1,4 +1,3 @@
-import ../problems { is_trapped }
 import ./fixtures { at, forecast, launch, plan_of, trip, week }
 import ./journeys { Ending }
 import ./model { Log }
@@ -60,7 +59,7 @@ fn log_of(outing: Outing) -> Log {
   var log = Log {
     trip: outing.voyage.trip,
     ending: outing.journey.ending,
-    is_trapped: is_trapped(outing),
+    is_trapped: outing.is_trapped(),
   }
 
   for i, passage in outing.journey.passages {

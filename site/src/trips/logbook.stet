@@ -1,9 +1,7 @@
 // A trip told as its crew would read it, line by line.
 import ../problems
-import ../rules/legs { Leg }
 import ../rules/outings { Outing }
 import ../rules/plan { Plan }
-import ../rules/river { Reach }
 import ../rules/season { day_of }
 import ../words
 
@@ -75,19 +73,13 @@ fn nights(plan: Plan, outing: Outing, index: Size, since: Int) -> Entry {
   (voyage, journey) = (outing.voyage, outing.journey)
   (leg, passage) = (voyage.legs[index], journey.passages[index])
   count = day_of(passage.leaves) - since
-  in_deep_water = Leg { ..leg, reach: Reach { ..leg.reach, shallows: none } }
-  could_start =
-    in_deep_water.first_start(voyage.boat, plan.season, journey.ready_for(voyage, index))
+  first_light = leg.first_light(voyage.boat, plan.season, journey.ready_for(voyage, index))
 
   Entry {
     kind: :pause,
     day: since,
     text: "{if count == 1 { "Night" } else { "{count} nights" }} at {plan.river.name(leg.from)}",
-    note: if could_start == :at(passage.leaves, passage.arrives) {
-      ""
-    } else {
-      "waiting for the water to rise"
-    },
+    note: if first_light == passage.leaves { "" } else { "waiting for the water to rise" },
   }
 }
 
