@@ -84,10 +84,33 @@ pub fn Voyage.sail(self, season: Season, boat_is_free: Minute) -> Journey {
   journey
 }
 
+// The boat has left the base, and doesn't get back.
+pub spec fn is_stranded(journey: Journey) -> Bool {
+  not journey.passages.is_empty() and journey.ending != :home
+}
+
+// When the boat lands for the last time, or 0 if it never leaves.
+pub spec fn last_landing(journey: Journey) -> Int { journey.passages.last()?.arrives else 0 }
+
+// A trip has no boat if one before it was stranded. Otherwise it's ready at its departure, or as
+// the boat comes back if that's later, and presses on from there.
+spec fn follows(journey: Journey, voyage: Voyage, earlier: [Journey], season: Season) -> Bool {
+  if any other in earlier { is_stranded(other) } {
+    return journey.ending == :no_boat and journey.passages.is_empty()
+  }
+
+  presses_on(journey, voyage, season)
+    and every other in earlier { last_landing(other) <= journey.ready }
+    and (journey.ready == voyage.departure * 60
+      or any other in earlier { last_landing(other) == journey.ready })
+}
+
 // Sails one boat's voyages in the order given. Each waits for the boat to come back from the last.
 pub fn sail_in_turn(voyages: [Voyage], season: Season) -> List<Journey> {
   claim result.size == voyages.size
   claim every i, journey in result { keeps_the_rules(journey, voyages[i], season) }
+
+  claim every i, journey in result { follows(journey, voyages[i], result[..i], season) }
 
   // A boat is never on two trips at once.
   claim every later in 0..result.size {
@@ -101,6 +124,11 @@ pub fn sail_in_turn(voyages: [Voyage], season: Season) -> List<Journey> {
       if earlier.passages.last() is some(back) and boat_is_free is some(since) {
         earlier.ending == :home and back.arrives <= since
       }
+    }
+
+    invariant (boat_is_free is none) == any earlier in journeys { is_stranded(earlier) }
+    invariant if boat_is_free is some(since) {
+      since == 0 or any earlier in journeys { last_landing(earlier) == since }
     }
 
     free = boat_is_free else {
@@ -119,7 +147,7 @@ pub fn sail_in_turn(voyages: [Voyage], season: Season) -> List<Journey> {
   journeys
 }
 
-spec fn is_back_for(earlier: Journey, later: Journey) -> Bool {
+pub spec fn is_back_for(earlier: Journey, later: Journey) -> Bool {
   back = earlier.passages.last() else return true
   out = later.passages.first() else return true
   earlier.ending == :home and back.arrives <= out.leaves

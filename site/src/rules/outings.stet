@@ -1,9 +1,14 @@
 // What comes of each trip in a plan.
-import ./journeys { Journey, Voyage, keeps_the_rules, presses_on, sail_in_turn }
+import ./journeys {
+  Journey, Voyage, is_back_for, is_stranded, keeps_the_rules, last_landing, presses_on,
+  sail_in_turn,
+}
 import ./legs { has_light, may_start }
-import ./plan { Plan, is_route }
+import ./plan { Plan, is_route, is_voyage_of }
 import ./river { base }
-import ./season { Minute }
+import ./season { Minute, Season }
+
+part proofs/outings
 
 pub data Outing { voyage: Voyage, journey: Journey } where journey.passages.size <= voyage.legs.size
 
@@ -36,26 +41,181 @@ spec fn is_cut_off(outing: Outing, plan: Plan) -> Bool {
     }
 }
 
-// A boat makes its trips in the order of their departures.
+// A boat makes its trips in the order of their departures, and of their ids if those tie.
+pub spec fn goes_before(first: Voyage, second: Voyage) -> Bool {
+  first.boat.id == second.boat.id
+    and (first.departure < second.departure
+      or first.departure == second.departure and first.trip < second.trip)
+}
+
 pub fn in_sailing_order(voyages: [Voyage]) -> List<Voyage> {
+  claim is_permutation(result, voyages)
+  claim if voyages.all_distinct(voyage => voyage.trip) {
+    result.all_distinct(voyage => voyage.trip)
+  }
+
   voyages.sorted_by(voyage => (voyage.departure, voyage.trip))
 }
 
 pub fn voyages_of(plan: Plan, boat: Int) -> List<Voyage> {
-  in_sailing_order(plan.trips.filter(trip => trip.boat == boat).map(trip => plan.voyage(trip)))
+  claim every trip in plan.trips {
+    if trip.boat == boat {
+      any voyage in result { voyage.trip == trip.id }
+    }
+  }
+
+  claim every voyage in result {
+    voyage.boat.id == boat and any trip in plan.trips { is_voyage_of(voyage, trip, plan) }
+  }
+
+  claim every later in 0..result.size {
+    every earlier in 0..later { goes_before(result[earlier], result[later]) }
+  }
+
+  trips = plan.trips.filter(trip => trip.boat == boat)
+  prove plan.trips.all_distinct(trip => trip.id)
+  prove trips.all_distinct(trip => trip.id)
+  voyages = trips.map(trip => plan.voyage(trip))
+  prove voyages.all_distinct(voyage => voyage.trip)
+  in_sailing_order(voyages)
+}
+
+// A trip waits for its own boat's earlier trips, and for nothing else. It has no boat if one of
+// those is stranded.
+pub spec fn takes_its_turn(outing: Outing, outings: [Outing], season: Season) -> Bool {
+  (voyage, journey) = (outing.voyage, outing.journey)
+  if any other in outings {
+    goes_before(other.voyage, voyage) and is_stranded(other.journey)
+  } {
+    return journey.ending == :no_boat and journey.passages.is_empty()
+  }
+
+  presses_on(journey, voyage, season)
+    and every other in outings {
+      if goes_before(other.voyage, voyage) { last_landing(other.journey) <= journey.ready }
+    }
+    and (journey.ready == voyage.departure * 60 or any other in outings {
+      goes_before(other.voyage, voyage) and last_landing(other.journey) == journey.ready
+    })
+}
+
+fn sail_boat(plan: Plan, boat: Int) -> List<Outing> {
+  claim every trip in plan.trips {
+    if trip.boat == boat {
+      any outing in result { outing.voyage.trip == trip.id }
+    }
+  }
+
+  claim every outing in result {
+    outing.voyage.boat.id == boat
+      and any trip in plan.trips { is_voyage_of(outing.voyage, trip, plan) }
+  }
+
+  claim every later in 0..result.size {
+    every earlier in 0..later { goes_before(result[earlier].voyage, result[later].voyage) }
+  }
+
+  claim every outing in result { keeps_the_rules(outing.journey, outing.voyage, plan.season) }
+  claim every outing in result { takes_its_turn(outing, result, plan.season) }
+
+  voyages = voyages_of(plan, boat)
+  var outings = List<Outing>()
+  for i, journey in sail_in_turn(voyages, plan.season) {
+    outings.push(Outing { voyage: voyages[i], journey })
+  }
+
+  outings
+}
+
+// Each of the plan's trips is sailed once, as it was planned, by the rules and in its turn.
+pub spec fn are_outings_of(outings: [Outing], plan: Plan) -> Bool {
+  outings.all_distinct(outing => outing.voyage.trip)
+    and every trip in plan.trips {
+      any outing in outings { outing.voyage.trip == trip.id }
+    }
+    and every outing in outings {
+      any trip in plan.trips { is_voyage_of(outing.voyage, trip, plan) }
+    }
+    and every outing in outings { keeps_the_rules(outing.journey, outing.voyage, plan.season) }
+    and every outing in outings { takes_its_turn(outing, outings, plan.season) }
 }
 
 // There's one for each trip, boat by boat.
 pub fn sail_all(plan: Plan) -> List<Outing> {
-  claim every outing in result { keeps_the_rules(outing.journey, outing.voyage, plan.season) }
+  claim are_outings_of(result, plan) and are_in_order(result)
 
-  var outings = List<Outing>()
-  for boat in plan.boats {
-    voyages = voyages_of(plan, boat.id)
-    for i, journey in sail_in_turn(voyages, plan.season) {
-      outings.push(Outing { voyage: voyages[i], journey })
-    }
+  // Whatever the rules say, no boat is ever out in the dark, aground, or on two trips at once.
+  claim every outing in result { is_safe(outing, plan) }
+  claim every a, one in result {
+    every b, other in result { a == b or not overlap(one, other) }
   }
 
+  var outings = List<Outing>()
+  prove plan.boats.all_distinct(boat => boat.id)
+  prove plan.trips.all_distinct(trip => trip.id)
+  for done, boat in plan.boats {
+    invariant every trip in plan.trips {
+      if any i in 0..done { plan.boats[i].id == trip.boat } {
+        any outing in outings { outing.voyage.trip == trip.id }
+      }
+    }
+
+    invariant every outing in outings {
+      any i in 0..done { plan.boats[i].id == outing.voyage.boat.id }
+    }
+
+    invariant every outing in outings {
+      any trip in plan.trips { is_voyage_of(outing.voyage, trip, plan) }
+    }
+
+    invariant every outing in outings {
+      keeps_the_rules(outing.journey, outing.voyage, plan.season)
+    }
+
+    invariant every outing in outings { takes_its_turn(outing, outings, plan.season) }
+    invariant are_in_order(outings)
+
+    next = sail_boat(plan, boat.id)
+    prove every outing in outings { outing.voyage.boat.id != boat.id }
+    proof other_boats_change_nothing(outings, next, plan.season)
+    outings.append(next)
+  }
+
+  proof each_trip_is_sailed_once(outings, plan)
+  prove every outing in outings { is_safe(outing, plan) } by { the_rules_are_safe(outing, plan) }
+  proof turns_do_not_overlap(outings, plan)
+
   outings
+}
+
+// Each boat's outings are in the order that it sails them.
+spec fn are_in_order(outings: [Outing]) -> Bool {
+  every later in 0..outings.size {
+    every earlier in 0..later {
+      if outings[earlier].voyage.boat.id == outings[later].voyage.boat.id {
+        goes_before(outings[earlier].voyage, outings[later].voyage)
+      }
+    }
+  }
+}
+
+// At every minute under way it's light, and the water that the river has there is deep enough.
+spec fn is_safe(outing: Outing, plan: Plan) -> Bool {
+  (voyage, season) = (outing.voyage, plan.season)
+  every i, passage in outing.journey.passages {
+    every minute in passage.leaves..=passage.arrives {
+      far_end = max(voyage.legs[i].from, voyage.legs[i].to)
+      season.dawn <= minute % 1440 < season.dusk
+        and if plan.river.landings.get(far_end - 1)?.reach.shallows is some(shallows) {
+          shallows.depth_on(minute / 1440) >= voyage.boat.draft + season.margin
+        }
+    }
+  }
+}
+
+// One boat has both trips, and each leaves the base before the other is over.
+spec fn overlap(one: Outing, other: Outing) -> Bool {
+  one.voyage.boat.id == other.voyage.boat.id
+    and not is_back_for(one.journey, other.journey)
+    and not is_back_for(other.journey, one.journey)
 }

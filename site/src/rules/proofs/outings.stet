@@ -1,0 +1,36 @@
+// The lemmas for `sail_all`.
+part of outings
+
+proof fn the_rules_are_safe(outing: Outing, plan: Plan) {
+  require is_route(outing.voyage.legs, plan.river)
+  require keeps_the_rules(outing.journey, outing.voyage, plan.season)
+  claim is_safe(outing, plan)
+}
+
+proof fn turns_do_not_overlap(outings: [Outing], plan: Plan) {
+  require are_outings_of(outings, plan)
+  claim every a, one in outings {
+    every b, other in outings { a == b or not overlap(one, other) }
+  }
+}
+
+proof fn other_boats_change_nothing(these: [Outing], those: [Outing], season: Season) {
+  require every a in these {
+    every b in those { a.voyage.boat.id != b.voyage.boat.id }
+  }
+
+  require every outing in these { takes_its_turn(outing, these, season) }
+  require every outing in those { takes_its_turn(outing, those, season) }
+  claim every outing in these + those { takes_its_turn(outing, these + those, season) }
+}
+
+proof fn each_trip_is_sailed_once(outings: [Outing], plan: Plan) {
+  require every outing in outings {
+    any trip in plan.trips { is_voyage_of(outing.voyage, trip, plan) }
+  }
+
+  require are_in_order(outings)
+  claim outings.all_distinct(outing => outing.voyage.trip)
+
+  prove plan.trips.all_distinct(trip => trip.id)
+}
