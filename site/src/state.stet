@@ -2,9 +2,8 @@
 import storage
 import extra/undo
 import ./example
-import ./rules/deliveries { account_for }
+import ./rules/deliveries { outcome_of }
 import ./rules/moves { Move }
-import ./rules/outings { sail_all }
 import ./rules/plan { Plan }
 
 var history = undo.History<Plan>.new(max_steps: 200)
@@ -15,8 +14,9 @@ var preview: Move? = none
 live saved = storage.slot("plan", example.plan(), on.outside_change: start_afresh())
 
 pub live plan = previewed(@saved.value, @preview)
-pub live outings = sail_all(@plan)
-pub live deliveries = account_for(@plan, @outings)
+live outcome = outcome_of(@plan)
+pub live outings = @outcome.outings
+pub live deliveries = @outcome.deliveries
 
 pub live is_unreadable = @saved.is_unreadable
 pub live can_undo = @history.can_undo()

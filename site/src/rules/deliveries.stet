@@ -1,8 +1,11 @@
 // Accounts for every village's equipment.
-import ./outings { Outing }
-import ./plan { Plan }
+import ./journeys { Voyage }
+import ./outings { Outing, are_outings_of, sail_all }
+import ./plan { Plan, Trip, is_voyage_of }
 import ./river { Place }
 import ./season { Minute, minutes_a_day }
+
+part proofs/deliveries
 
 pub type Fate = in_time(at: Minute) | late(at: Minute) | missing
 
@@ -29,6 +32,37 @@ spec fn is_true(fate: Fate, plan: Plan, outings: [Outing], place: Place) -> Bool
   }
 }
 
+spec fn delivers_at(voyage: Voyage, index: Int, place: Place) -> Bool {
+  voyage.legs[index].to == place and voyage.legs[index].delivers
+}
+
+// No two legs of the whole plan deliver to this place, whether or not their boats get that far.
+spec fn is_delivered_at_most_once(outings: [Outing], place: Place) -> Bool {
+  every a, one in outings {
+    every b, other in outings {
+      every i in 0..one.voyage.legs.size {
+        every j in 0..other.voyage.legs.size {
+          if delivers_at(one.voyage, i, place) and delivers_at(other.voyage, j, place) {
+            a == b and i == j
+          }
+        }
+      }
+    }
+  }
+}
+
+// The trip that's named has a leg that delivers there, and the equipment is missing just if the
+// boat never sails that leg. Equipment that has no trip is missing.
+spec fn names_its_trip(delivery: Delivery, outings: [Outing]) -> Bool {
+  id = delivery.trip else return delivery.fate == :missing
+  any outing in outings {
+    outing.voyage.trip == id and any i in 0..outing.voyage.legs.size {
+      delivers_at(outing.voyage, i, delivery.place)
+        and (delivery.fate == :missing) == (i >= outing.journey.passages.size)
+    }
+  }
+}
+
 fn first_handover(outings: [Outing], place: Place) -> Minute? {
   for outing in outings {
     for i, passage in outing.journey.passages {
@@ -48,6 +82,8 @@ fn fate_of(plan: Plan, outings: [Outing], place: Place) -> Fate {
 }
 
 pub fn account_for(plan: Plan, outings: [Outing]) -> List<Delivery> {
+  proved require are_outings_of(outings, plan)
+
   // Every village is listed, and just once, and nothing else is.
   claim every place: Place {
     if plan.river.is_village(place) {
@@ -60,12 +96,36 @@ pub fn account_for(plan: Plan, outings: [Outing]) -> List<Delivery> {
 
   claim every delivery in result { is_true(delivery.fate, plan, outings, delivery.place) }
 
+  claim every delivery in result {
+    delivery.trip == plan.carriers.get(delivery.place) and names_its_trip(delivery, outings)
+  }
+
   var deliveries = List<Delivery>()
   for place in 1..=plan.river.landings.size {
     if not plan.river.is_village(place) { continue }
     fate = fate_of(plan, outings, place)
-    deliveries.push(Delivery { place, trip: plan.carriers.get(place), fate })
+    delivery = Delivery { place, trip: plan.carriers.get(place), fate }
+    proof only_one_leg_delivers(outings, plan, place)
+    proof the_carrier_decides(delivery, outings, plan)
+    deliveries.push(delivery)
   }
 
   deliveries
+}
+
+pub data Outcome { outings: List<Outing>, deliveries: List<Delivery> }
+
+// The page gets both from one call, which is how a proof knows that they're of the same plan.
+pub fn outcome_of(plan: Plan) -> Outcome {
+  claim result.outings == sail_all(plan) and result.deliveries == account_for(plan, sail_all(plan))
+
+  // So the first handover, which is the one that's listed, never hides a second.
+  claim every place: Place { is_delivered_at_most_once(result.outings, place) }
+
+  outings = sail_all(plan)
+  prove every place: Place { is_delivered_at_most_once(outings, place) } by {
+    only_one_leg_delivers(outings, plan, place)
+  }
+
+  Outcome { deliveries: account_for(plan, outings), outings }
 }

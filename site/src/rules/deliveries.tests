@@ -45,5 +45,5 @@ test "each village has the fate that the slow model gives it" (seed: u64) {
     expected.push((index + 1, fate))
   }
 
-  expect account_for(plan, sail_all(plan)).map(it => (it.place, it.fate)) == expected
+  expect outcome_of(plan).deliveries.map(it => (it.place, it.fate)) == expected
 }
