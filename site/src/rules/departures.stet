@@ -1,12 +1,29 @@
 // The hours at which a trip could leave and still work. They're found by trying each one, since
 // rain in the forecast, or the boat's other trips, can leave gaps between them.
 import ./journeys { Journey, Voyage, sail_in_turn }
-import ./outings { in_sailing_order, voyages_of }
-import ./plan { Plan, Trip }
+import ./outings {
+  Outing, are_outings_of, are_voyages_of, goes_before, in_sailing_order, is_from_line_up, sail_all,
+  voyages_of,
+}
+import ./plan { Plan, Trip, a_trip_has_one_voyage, is_voyage_of }
+import ./river { Place }
 import ./season { Hour, Season }
 
+part proofs/departures
+
 // A trip goes well if all of its deliveries are in time, and its boat gets home.
+spec fn is_a_success(voyage: Voyage, journey: Journey, season: Season) -> Bool {
+  journey.ending == :home and every i, passage in journey.passages {
+    if voyage.legs.get(i) is some(leg) and leg.delivers {
+      passage.arrives / 1440 < season.voting_day
+    }
+  }
+}
+
 pub fn goes_well(voyage: Voyage, journey: Journey, season: Season) -> Bool {
+  proved require journey.passages.size <= voyage.legs.size
+  claim result == is_a_success(voyage, journey, season)
+
   if journey.ending != :home { return false }
   for i, passage in journey.passages {
     if voyage.legs[i].delivers and not season.is_in_time(passage.arrives) { return false }
@@ -17,6 +34,13 @@ pub fn goes_well(voyage: Voyage, journey: Journey, season: Season) -> Bool {
 
 // The ids of those of one boat's trips that go well.
 fn successes(voyages: [Voyage], season: Season) -> List<Int> {
+  spec lined_up = in_sailing_order(voyages)
+  claim every id: Int {
+    result.has(id) == any i, journey in sail_in_turn(lined_up, season) {
+      lined_up[i].trip == id and is_a_success(lined_up[i], journey, season)
+    }
+  }
+
   in_order = in_sailing_order(voyages)
   var ids = List<Int>()
   for i, journey in sail_in_turn(in_order, season) {
@@ -30,7 +54,26 @@ fn successes(voyages: [Voyage], season: Season) -> List<Int> {
 // needn't search again while that's being dragged.
 pub type Search { voyage: Voyage, others: List<Voyage>, season: Season }
 
+// It has the trip's own voyage, and that of each other trip of its boat.
+spec fn is_search_for(search: Search, plan: Plan, trip: Trip) -> Bool {
+  search.season == plan.season
+    and is_voyage_of(Voyage { ..search.voyage, departure: trip.departure }, trip, plan)
+    and search.others.all_distinct(voyage => voyage.trip)
+    and every other in plan.trips {
+      if other.boat == trip.boat and other.id != trip.id {
+        any voyage in search.others { voyage.trip == other.id }
+      }
+    }
+    and every voyage in search.others {
+      any other in plan.trips {
+        other.boat == trip.boat and other.id != trip.id and is_voyage_of(voyage, other, plan)
+      }
+    }
+}
+
 pub fn Search.new(plan: Plan, trip: Trip) -> Search {
+  claim is_search_for(result, plan, trip)
+
   Search {
     voyage: Voyage { ..plan.voyage(trip), departure: 0 },
     others: voyages_of(plan, trip.boat).filter(voyage => voyage.trip != trip.id),
@@ -68,10 +111,93 @@ pub fn Search.run(self) -> Departures {
   Departures { latest: hours.last(), hours }
 }
 
+spec fn goes_well_in(outings: [Outing], id: Int, season: Season) -> Bool {
+  any outing in outings {
+    outing.voyage.trip == id and is_a_success(outing.voyage, outing.journey, season)
+  }
+}
+
+spec fn is_moved(moved: Plan, plan: Plan, trip: Trip, hour: Hour) -> Bool {
+  moved.season == plan.season
+    and moved.river == plan.river
+    and moved.boats == plan.boats
+    and moved.carriers == plan.carriers
+    and moved.trips
+      == plan.trips.map(it => if it.id == trip.id { Trip { ..it, departure: hour } } else { it })
+}
+
+spec fn is_without(without: Plan, plan: Plan, trip: Trip) -> Bool {
+  without.season == plan.season
+    and without.river == plan.river
+    and without.boats == plan.boats
+    and without.trips == plan.trips.filter(it => it.id != trip.id)
+    and every place: Place {
+      without.carriers.get(place)
+        == if plan.carriers.get(place) == trip.id { none } else { plan.carriers.get(place) }
+    }
+}
+
+// The search offers an hour just if, once the trip is moved there, the page shows it going well,
+// along with each of the boat's other trips that goes well when this one is removed.
+pub proof fn offers_what_works(plan: Plan, trip: Trip, hour: Hour, moved: Plan, without: Plan) {
+  require plan.trips.has(trip)
+    and is_moved(moved, plan, trip, hour)
+    and is_without(without, plan, trip)
+  require plan.season.first_day <= hour / 24 <= plan.season.last_day
+  claim if Search(plan, trip) returns search
+      and search.run() returns found
+      and sail_all(moved) returns with_it
+      and sail_all(without) returns without_it {
+    found.hours.has(hour)
+      == (goes_well_in(with_it, trip.id, plan.season) and every other in without.trips {
+        if other.boat == trip.boat and goes_well_in(without_it, other.id, plan.season) {
+          goes_well_in(with_it, other.id, plan.season)
+        }
+      })
+  }
+
+  if Search(plan, trip) returns search
+      and search.run() returns found
+      and sail_all(moved) returns with_it
+      and sail_all(without) returns without_it {
+    tried = search.others + [Voyage { ..search.voyage, departure: hour }]
+    tries_the_moved_plan(search, plan, trip, hour, moved)
+    compares_with_the_plan_without_it(search, plan, trip, without)
+    successes_are_the_plans(tried, moved, trip.boat, with_it)
+    successes_are_the_plans(search.others, without, trip.boat, without_it)
+    prove found.hours.has(hour) == search.works_at(hour, successes(search.others, plan.season))
+    spec (well_with, well_without) =
+      (successes(tried, plan.season), successes(search.others, plan.season))
+    prove found.hours.has(hour)
+      == (well_with.has(trip.id) and every id in well_without { well_with.has(id) })
+    prove every other in without.trips { moved.trips.has(other) }
+    prove well_with.has(trip.id) == goes_well_in(with_it, trip.id, plan.season)
+    prove every other in without.trips {
+      if other.boat == trip.boat {
+        well_with.has(other.id) == goes_well_in(with_it, other.id, plan.season)
+          and well_without.has(other.id) == goes_well_in(without_it, other.id, plan.season)
+      }
+    }
+
+    prove every id in well_without {
+      any other in without.trips { other.id == id and other.boat == trip.boat }
+    }
+  }
+}
+
 // The first and last hour of each unbroken run.
 pub fn Departures.runs(self) -> List<(Hour, Hour)> {
+  claim every hour: Hour {
+    @hours.has(hour) == any run in result { run.0 <= hour <= run.1 }
+  }
+
   var runs = List<(Hour, Hour)>()
-  for hour in @hours {
+  for done, hour in @hours {
+    invariant every run in runs { run.0 <= run.1 }
+    invariant every other: Hour {
+      @hours[..done].has(other) == any run in runs { run.0 <= other <= run.1 }
+    }
+
     if runs.last() is some((from, to)) and to + 1 == hour {
       runs[runs.size - 1] = (from, hour)
     } else {

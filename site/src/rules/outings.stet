@@ -57,17 +57,21 @@ pub fn in_sailing_order(voyages: [Voyage]) -> List<Voyage> {
   voyages.sorted_by(voyage => (voyage.departure, voyage.trip))
 }
 
-pub fn voyages_of(plan: Plan, boat: Int) -> List<Voyage> {
-  claim every trip in plan.trips {
-    if trip.boat == boat {
-      any voyage in result { voyage.trip == trip.id }
+// These are the voyages of all of one boat's trips, once each, in any order.
+pub spec fn are_voyages_of(voyages: [Voyage], plan: Plan, boat: Int) -> Bool {
+  voyages.all_distinct(voyage => voyage.trip)
+    and every trip in plan.trips {
+      if trip.boat == boat {
+        any voyage in voyages { voyage.trip == trip.id }
+      }
     }
-  }
+    and every voyage in voyages {
+      any trip in plan.trips { trip.boat == boat and is_voyage_of(voyage, trip, plan) }
+    }
+}
 
-  claim every voyage in result {
-    voyage.boat.id == boat and any trip in plan.trips { is_voyage_of(voyage, trip, plan) }
-  }
-
+pub fn voyages_of(plan: Plan, boat: Int) -> List<Voyage> {
+  claim are_voyages_of(result, plan, boat)
   claim every later in 0..result.size {
     every earlier in 0..later { goes_before(result[earlier], result[later]) }
   }
@@ -99,6 +103,16 @@ pub spec fn takes_its_turn(outing: Outing, outings: [Outing], season: Season) ->
     })
 }
 
+// The outing comes of sailing its boat's voyages in turn, as the search for departures does too.
+pub spec fn is_from_line_up(outing: Outing, plan: Plan) -> Bool {
+  if not (voyages_of(plan, outing.voyage.boat.id) returns _) { return false }
+  voyages = voyages_of(plan, outing.voyage.boat.id)
+  sail_in_turn(voyages, plan.season) returns _
+    and any i, journey in sail_in_turn(voyages, plan.season) {
+      voyages[i] == outing.voyage and journey == outing.journey
+    }
+}
+
 fn sail_boat(plan: Plan, boat: Int) -> List<Outing> {
   claim every trip in plan.trips {
     if trip.boat == boat {
@@ -117,6 +131,7 @@ fn sail_boat(plan: Plan, boat: Int) -> List<Outing> {
 
   claim every outing in result { keeps_the_rules(outing.journey, outing.voyage, plan.season) }
   claim every outing in result { takes_its_turn(outing, result, plan.season) }
+  claim every outing in result { is_from_line_up(outing, plan) }
 
   voyages = voyages_of(plan, boat)
   var outings = List<Outing>()
@@ -143,6 +158,7 @@ pub spec fn are_outings_of(outings: [Outing], plan: Plan) -> Bool {
 // There's one for each trip, boat by boat.
 pub fn sail_all(plan: Plan) -> List<Outing> {
   claim are_outings_of(result, plan) and are_in_order(result)
+  claim every outing in result { is_from_line_up(outing, plan) }
 
   // Whatever the rules say, no boat is ever out in the dark, aground, or on two trips at once.
   claim every outing in result { is_safe(outing, plan) }

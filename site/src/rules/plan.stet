@@ -104,6 +104,16 @@ spec fn stops_of(legs: [Leg]) -> [Stop] {
   legs.filter(leg => leg.stay is not none).map(leg => Stop { place: leg.to, stay: leg.stay else 0 })
 }
 
+// This lets a proof compare two plans, since a route only depends on the river and the stops.
+spec fn follows_route(legs: [Leg], river: River, stops: [Stop]) -> Bool {
+  are_separate_landings(stops)
+    and route(river, stops) returns _
+    and legs.size == route(river, stops).size
+    and every i, leg in legs {
+      leg == Leg { ..route(river, stops)[i], delivers: leg.delivers }
+    }
+}
+
 // The voyage is the one that the trip asks for. It has the trip's boat, goes straight to each stop
 // in turn and then home, and delivers at just those stops whose equipment the trip has.
 pub spec fn is_voyage_of(voyage: Voyage, trip: Trip, plan: Plan) -> Bool {
@@ -115,38 +125,47 @@ pub spec fn is_voyage_of(voyage: Voyage, trip: Trip, plan: Plan) -> Bool {
     and end_of(voyage.legs) == base
     and is_direct(voyage.legs)
     and stops_of(voyage.legs) == trip.stops
+    and follows_route(voyage.legs, plan.river, trip.stops)
     and every leg in voyage.legs {
       leg.delivers == (leg.stay is not none and plan.carriers.get(leg.to) == trip.id)
     }
 }
 
 pub fn Plan.voyage(self, trip: Trip) -> Voyage {
-  require trip.stops.all(stop => stop.place != base)
-  require are_distinct(trip.stops.map(stop => Int(stop.place)))
   claim is_voyage_of(result, trip, self)
 
+  planned = route(@river, trip.stops)
+  legs =
+    planned.map(leg => Leg { ..leg, delivers: leg.stay is not none and @carries(trip.id, leg.to) })
+  proof same_stops(legs, planned)
+  Voyage { trip: trip.id, boat: @boat_of(trip), departure: trip.departure, legs }
+}
+
+fn are_separate_landings(stops: [Stop]) -> Bool {
+  stops.all(stop => stop.place != base) and are_distinct(stops.map(stop => Int(stop.place)))
+}
+
+fn route(river: River, stops: [Stop]) -> List<Leg> {
+  require are_separate_landings(stops)
+  claim is_route(result, river) and is_direct(result) and end_of(result) == base
+  claim stops_of(result) == stops
+
   var legs = List<Leg>()
-  for done, stop in trip.stops {
+  for done, stop in stops {
     // Each stop extends a route that has no gap so far.
-    invariant is_route(legs, @river) and is_direct(legs)
-    invariant stops_of(legs) == trip.stops[..done]
+    invariant is_route(legs, river) and is_direct(legs)
+    invariant stops_of(legs) == stops[..done]
     invariant (done == 0) == legs.is_empty()
     invariant if legs.last() is some(end) {
-      end.stay is not none and end.to == trip.stops[done - 1].place
+      end.stay is not none and end.to == stops[done - 1].place
     }
 
-    invariant every leg in legs {
-      leg.delivers == (leg.stay is not none and @carriers.get(leg.to) == trip.id)
-    }
-
-    extend_route(edit legs, @river, stop.place)
-    edit last = legs[legs.size - 1]
-    last.stay = stop.stay
-    last.delivers = @carries(trip.id, stop.place)
+    extend_route(edit legs, river, stop.place)
+    legs[legs.size - 1].stay = stop.stay
   }
 
-  extend_route(edit legs, @river, base)
-  Voyage { trip: trip.id, boat: @boat_of(trip), departure: trip.departure, legs }
+  extend_route(edit legs, river, base)
+  legs
 }
 
 fn extend_route(edit legs: List<Leg>, river: River, end: Place) {
@@ -155,7 +174,7 @@ fn extend_route(edit legs: List<Leg>, river: River, end: Place) {
   claim is_route(legs, river) and is_direct(legs) and end_of(legs) == end
   claim legs.size >= old legs.size and stops_of(legs) == stops_of(old legs)
   claim every i, leg in legs {
-    if i < old legs.size { leg == (old legs)[i] } else { not leg.delivers and leg.stay is none }
+    if i < old legs.size { leg == (old legs)[i] } else { leg.stay is none }
   }
 
   way = river.way(end_of(legs), end)
@@ -169,4 +188,21 @@ fn extend_route(edit legs: List<Leg>, river: River, end: Place) {
     (from, to) = (way[i - 1], way[i])
     legs.push(Leg { from, to, reach: river.landing(max(from, to)).reach })
   }
+}
+
+proof fn same_stops(a: [Leg], b: [Leg]) {
+  require a.size == b.size and every i, leg in a { leg.to == b[i].to and leg.stay == b[i].stay }
+  claim stops_of(a) == stops_of(b)
+
+  if a.size > 0 { same_stops(a[..a.size - 1], b[..b.size - 1]) }
+}
+
+pub proof fn a_trip_has_one_voyage(a: Voyage, b: Voyage, trip: Trip, plan: Plan) {
+  require is_voyage_of(a, trip, plan) and is_voyage_of(b, trip, plan)
+  claim a == b
+
+  prove plan.boats.all_distinct(boat => boat.id)
+  prove a.boat == b.boat
+  prove every i, leg in a.legs { leg == b.legs[i] }
+  prove a.legs == b.legs
 }
