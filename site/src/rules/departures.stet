@@ -1,13 +1,14 @@
 // The hours at which a trip could leave and still work. They're found by trying each one, since
 // rain in the forecast, or the boat's other trips, can leave gaps between them.
 import ./journeys { Journey, Voyage, sail_in_turn }
+import ./moves { is_moved }
 import ./outings {
   Outing, are_outings_of, are_voyages_of, goes_before, in_sailing_order, is_from_line_up, sail_all,
   voyages_of,
 }
 import ./plan { Plan, Trip, a_trip_has_one_voyage, is_voyage_of }
-import ./river { Place }
 import ./season { Hour, Season }
+import ./trip_edits { is_without }
 
 part proofs/departures
 
@@ -117,32 +118,12 @@ spec fn goes_well_in(outings: [Outing], id: Int, season: Season) -> Bool {
   }
 }
 
-spec fn is_moved(moved: Plan, plan: Plan, trip: Trip, hour: Hour) -> Bool {
-  moved.season == plan.season
-    and moved.river == plan.river
-    and moved.boats == plan.boats
-    and moved.carriers == plan.carriers
-    and moved.trips
-      == plan.trips.map(it => if it.id == trip.id { Trip { ..it, departure: hour } } else { it })
-}
-
-spec fn is_without(without: Plan, plan: Plan, trip: Trip) -> Bool {
-  without.season == plan.season
-    and without.river == plan.river
-    and without.boats == plan.boats
-    and without.trips == plan.trips.filter(it => it.id != trip.id)
-    and every place: Place {
-      without.carriers.get(place)
-        == if plan.carriers.get(place) == trip.id { none } else { plan.carriers.get(place) }
-    }
-}
-
 // The search offers an hour just if, once the trip is moved there, the page shows it going well,
 // along with each of the boat's other trips that goes well when this one is removed.
 pub proof fn offers_what_works(plan: Plan, trip: Trip, hour: Hour, moved: Plan, without: Plan) {
   require plan.trips.has(trip)
-    and is_moved(moved, plan, trip, hour)
-    and is_without(without, plan, trip)
+    and is_moved(moved, plan, trip.id, hour)
+    and is_without(without, plan, trip.id)
   require plan.season.first_day <= hour / 24 <= plan.season.last_day
   claim if Search(plan, trip) returns search
       and search.run() returns found

@@ -1,13 +1,27 @@
 // The two things that can be dragged in time: a trip's departure, and the end of a stopover.
 import ./legs { max_hours }
-import ./plan { Plan }
+import ./plan { Plan, Trip }
 import ./river { Place }
 import ./season { Hour, Season }
 
 pub type Move = departure(trip: Int, hour: Int) | stay(trip: Int, place: Place, hours: Int)
 
+// One trip leaves at this hour, and nothing else has changed.
+pub spec fn is_moved(moved: Plan, plan: Plan, id: Int, hour: Hour) -> Bool {
+  moved.season == plan.season
+    and moved.river == plan.river
+    and moved.boats == plan.boats
+    and moved.carriers == plan.carriers
+    and moved.trips
+      == plan.trips.map(it => if it.id == id { Trip { ..it, departure: hour } } else { it })
+}
+
 // A move that overshoots goes as far as it can. One whose trip or stop has gone does nothing.
 pub fn apply(edit plan: Plan, move: Move) {
+  claim if move is :departure(id, hour) {
+    is_moved(plan, old plan, id, (old plan).season.nearest_hour(hour))
+  }
+
   match move {
     :departure(id, hour) => {
       departure = plan.season.nearest_hour(hour)

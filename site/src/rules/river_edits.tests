@@ -1,6 +1,8 @@
+import json
 import ./deliveries { account_for }
 import ./fixtures { at, plan_of, trip }
 import ./outings { sail_all }
+import ./random_plans { random_plan }
 import ./setup_edits
 import ./trip_edits
 
@@ -87,5 +89,44 @@ test "after any edits, equipment that has a trip is on exactly one of its legs" 
         .map(_ => outing.voyage.trip)
     )
     expect carried_by == if delivery.trip is some(id) { [id] } else { [] }
+  }
+}
+
+// All that's known of a place by its name, and so whatever its number: how far it is from the base,
+// its voters, its shallows, the trip that has its equipment, and each trip's stay there.
+fn describe(plan: Plan, place: Place) -> Text {
+  landing = plan.river.landing(place)
+  stays = plan.trips.map(it => it.stops.first_where(stop => stop.place == place)?.stay)
+  json.encode(
+    (
+      landing.name,
+      plan.river.distance_from_base(place),
+      landing.voters,
+      landing.reach.shallows,
+      plan.carriers.get(place),
+      stays,
+    )
+  )
+}
+
+fn describe_all(plan: Plan) -> List<Text> {
+  plan.river.places().map(place => describe(plan, place))
+}
+
+test "when a landing comes or goes, the others keep their stops and their equipment" (seed: u64) {
+  var plan = random_plan(seed)
+  for index, edit landing in plan.river.landings { landing.name = "Landing {index + 1}" }
+
+  for place in plan.river.places() {
+    var split = copy plan
+    split_reach(edit split, place)
+    var after_split = describe_all(split)
+    after_split.remove(place - 1)
+    expect after_split == describe_all(plan)
+
+    var removed = copy plan
+    remove_landing(edit removed, place)
+    kept = plan.river.places().filter(other => not plan.river.way(other, base).has(place))
+    expect describe_all(removed) == kept.map(other => describe(plan, other))
   }
 }

@@ -45,6 +45,9 @@ pub fn Season.day_count(self) -> Int { @last_day - @first_day + 1 }
 pub fn Season.days(self) -> List<Int> { List.filled_by(@day_count(), index => @first_day + index) }
 
 pub fn Season.nearest_hour(self, hour: Int) -> Hour {
+  claim @first_day <= result / 24 <= @last_day
+  claim if @first_day <= hour / 24 <= @last_day and hour >= 0 { result == hour }
+
   hour.clamp(@first_day * 24, @last_day * 24 + 23)
 }
 

@@ -15,7 +15,21 @@ pub fn add_trip(edit plan: Plan) {
   plan.trips.push(Trip { id: next_id(plan), boat: boat.id, departure })
 }
 
+// One trip has gone, its equipment is ashore, and nothing else has changed.
+pub spec fn is_without(without: Plan, plan: Plan, id: Int) -> Bool {
+  without.season == plan.season
+    and without.river == plan.river
+    and without.boats == plan.boats
+    and without.trips == plan.trips.filter(it => it.id != id)
+    and every place: Place {
+      without.carriers.get(place)
+        == if plan.carriers.get(place) == id { none } else { plan.carriers.get(place) }
+    }
+}
+
 pub fn remove_trip(edit plan: Plan, id: Int) {
+  claim is_without(plan, old plan, id)
+
   plan.carriers.retain((_, carrier) => carrier != id)
   plan.trips.retain(trip => trip.id != id)
 }
@@ -27,8 +41,19 @@ pub fn change_trip(edit plan: Plan, id: Int, change: fn(edit Trip)) {
   plan.trips[index] = trip
 }
 
+spec fn leaves_other_equipment(after: Plan, before: Plan, place: Place) -> Bool {
+  every other: Place {
+    other == place or after.carriers.get(other) == before.carriers.get(other)
+  }
+}
+
 // The trip also takes the village's equipment, unless another already has it.
 pub fn add_stop(edit plan: Plan, id: Int, place: Place) {
+  claim leaves_other_equipment(plan, old plan, place)
+  claim if (old plan).carriers.has(place) {
+    plan.carriers.get(place) == (old plan).carriers.get(place)
+  }
+
   trip = plan.trip(id) else return
   if not trip.stops_at(place) {
     position = best_position(plan.river, trip.stops, place)
@@ -39,6 +64,10 @@ pub fn add_stop(edit plan: Plan, id: Int, place: Place) {
 }
 
 pub fn remove_stop(edit plan: Plan, id: Int, place: Place) {
+  spec carrier = (old plan).carriers.get(place)
+  claim plan.carriers.get(place) == if carrier == id { none } else { carrier }
+  claim leaves_other_equipment(plan, old plan, place)
+
   plan.carriers.retain((village, carrier) => village != place or carrier != id)
   change_trip(edit plan, id, trip => trip.stops.retain(stop => stop.place != place))
 }
@@ -46,6 +75,11 @@ pub fn remove_stop(edit plan: Plan, id: Int, place: Place) {
 // Moves a village's equipment to a trip, or leaves it ashore. The trip that had it no longer stops
 // there.
 pub fn give_to(edit plan: Plan, place: Place, trip: Int?) {
+  spec is_possible = (old plan).river.is_village(place)
+    and any it in (old plan).trips { it.id == trip }
+  claim plan.carriers.get(place) == if is_possible { trip } else { none }
+  claim leaves_other_equipment(plan, old plan, place)
+
   carrier = plan.carriers.get(place)
   if carrier is some(id) and carrier != trip { remove_stop(edit plan, id, place) }
   if trip is some(id) { add_stop(edit plan, id, place) }

@@ -2,7 +2,7 @@
 part of departures
 
 proof fn tries_the_moved_plan(search: Search, plan: Plan, trip: Trip, hour: Hour, moved: Plan) {
-  require plan.trips.has(trip) and is_moved(moved, plan, trip, hour)
+  require plan.trips.has(trip) and is_moved(moved, plan, trip.id, hour)
   require is_search_for(search, plan, trip)
   claim are_voyages_of(
     search.others + [Voyage { ..search.voyage, departure: hour }],
@@ -30,7 +30,7 @@ proof fn tries_the_moved_plan(search: Search, plan: Plan, trip: Trip, hour: Hour
 }
 
 proof fn compares_with_the_plan_without_it(search: Search, plan: Plan, trip: Trip, without: Plan) {
-  require plan.trips.has(trip) and is_without(without, plan, trip)
+  require plan.trips.has(trip) and is_without(without, plan, trip.id)
   require is_search_for(search, plan, trip)
   claim are_voyages_of(search.others, without, trip.boat)
 }
