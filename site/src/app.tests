@@ -1,12 +1,16 @@
-import test_tabs { css, open_tab }
+import json
+import test_tabs { BrowserTab, css, open_tab }
 import ./browsing { headline, open_with }
 import ./focus
 import ./rules/fixtures { at, forecast, launch, trip, week }
 import ./rules/legs { Boat }
+import ./rules/model
 import ./rules/plan { Plan }
+import ./rules/random_plans { random_plan }
 import ./rules/river { Landing, Reach, River }
 import ./rules/season { Season }
 import ./rules/trip_edits
+import ./words
 
 with test_tabs
 
@@ -36,6 +40,42 @@ test "the page survives being clicked and typed in at random" {
   tab.click(each("Details of trip 1", "Deliveries", "River", "Boats"))
   tab.run_random_steps(30)
   expect tab.count(css(".verdict h2")) == 1
+}
+
+fn expect_to_show(tab: BrowserTab, plan: Plan) {
+  logs = model.sail(plan)
+  for log in logs {
+    if plan.trip(log.trip)?.stops.is_empty() else true { continue }
+    leaves = log.passages.first().map(first => words.moment(first.leaves)) else "Never"
+    home = match log.passages.last() {
+      some(last) if log.ending == :home => words.moment(last.arrives)
+      else => if log.is_trapped { "Trapped" } else { "Doesn't finish" }
+    }
+
+    latest = model.working_hours(plan, log.trip).max().map(hour => words.moment(hour * 60))
+    expect tab.texts(css("#trip-{log.trip} dd")) == [leaves, home, latest else "No time works"]
+  }
+
+  times = logs.flat_map(log => log.handovers.map(((_, time)) => time))
+  in_time = times.count(time => time < plan.season.voting_day * 1440)
+  villages = plan.river.landings.count(landing => landing.voters is not none)
+  expect ["in-time", "late", "missing"].map(fate => tab.count(css(".tally [data-fate={fate}]")))
+    == [in_time, times.size - in_time, villages - times.size]
+}
+
+// Moving one trip can change another's latest departure, which the page mustn't keep from before.
+test "the page shows what the slow model does, as each trip is moved by a day" {
+  set_time_limit(120s)
+  plan = random_plan(u64(each(0..12)))
+  tab = open_with(plan)
+  expect_to_show(tab, plan)
+  for planned in plan.trips {
+    tab.press_in("Departure of trip {planned.id}", "shift+right")
+    expect_to_show(
+      tab,
+      json.try_decode<Plan>(tab.stored(:local, "plan") else "") else panic("the plan wasn't saved"),
+    )
+  }
 }
 
 // A main stem of 10 landings, with a branch of 5 off each. Six boats make 18 trips in 90 days.
