@@ -16,10 +16,10 @@ pub data Problem { kind: Kind, title: Text, detail: Text, cause: Cause }
 
 pub fn list(plan: Plan, outings: [Outing], deliveries: [Delivery]) -> List<Problem> {
   // The page says that all is well if there are none, so nothing that's wrong may be left out.
-  claim result.is_empty() == (
-    every delivery in deliveries { delivery.fate is :in_time(_) }
-      and every outing in outings { outing.journey.ending == :home or outing.journey.passages.size == outing.voyage.legs.size }
-  )
+  claim result.is_empty()
+    == (every delivery in deliveries { delivery.fate is :in_time(_) } and every outing in outings {
+      outing.journey.ending == :home or outing.journey.passages.size == outing.voyage.legs.size
+    })
 
   outings.filter_map(outing => of_outing(plan, outing))
     + deliveries.filter_map(delivery => of_delivery(plan, delivery))

@@ -94,7 +94,7 @@ pub spec fn last_landing(journey: Journey) -> Int { journey.passages.last()?.arr
 
 // A trip has no boat if one before it was stranded. Otherwise it's ready at its departure, or as
 // the boat comes back if that's later, and presses on from there.
-spec fn follows(journey: Journey, voyage: Voyage, earlier: [Journey], season: Season) -> Bool {
+pub spec fn follows(journey: Journey, voyage: Voyage, earlier: [Journey], season: Season) -> Bool {
   if any other in earlier { is_stranded(other) } {
     return journey.ending == :no_boat and journey.passages.is_empty()
   }

@@ -1,6 +1,6 @@
 // What comes of each trip in a plan.
 import ./journeys {
-  Journey, Voyage, is_back_for, is_stranded, keeps_the_rules, last_landing, presses_on,
+  Journey, Voyage, follows, is_back_for, is_stranded, keeps_the_rules, last_landing, presses_on,
   sail_in_turn,
 }
 import ./legs { has_light, may_start }
@@ -135,8 +135,11 @@ fn sail_boat(plan: Plan, boat: Int) -> List<Outing> {
 
   voyages = voyages_of(plan, boat)
   var outings = List<Outing>()
-  for i, journey in sail_in_turn(voyages, plan.season) {
-    outings.push(Outing { voyage: voyages[i], journey })
+  journeys = sail_in_turn(voyages, plan.season)
+  for i, journey in journeys { outings.push(Outing { voyage: voyages[i], journey }) }
+
+  prove every i in 0..outings.size { takes_its_turn(outings[i], outings, plan.season) } by {
+    follows_in_turn(outings, journeys, i, plan.season)
   }
 
   outings

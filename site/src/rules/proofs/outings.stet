@@ -1,6 +1,20 @@
 // The lemmas for `sail_all`.
 part of outings
 
+proof fn follows_in_turn(outings: [Outing], journeys: [Journey], at: Int, season: Season) {
+  require outings.size == journeys.size and 0 <= at < outings.size
+  require every i, outing in outings { outing.journey == journeys[i] }
+  require every later in 0..outings.size {
+    every earlier in 0..later { goes_before(outings[earlier].voyage, outings[later].voyage) }
+  }
+
+  require follows(journeys[at], outings[at].voyage, journeys[..at], season)
+  claim takes_its_turn(outings[at], outings, season)
+
+  prove every i, other in outings { goes_before(other.voyage, outings[at].voyage) == (i < at) }
+  prove every i in 0..at { journeys[..at][i] == outings[i].journey }
+}
+
 proof fn the_rules_are_safe(outing: Outing, plan: Plan) {
   require is_route(outing.voyage.legs, plan.river)
   require keeps_the_rules(outing.journey, outing.voyage, plan.season)
