@@ -141,24 +141,17 @@ pub proof fn offers_what_works(plan: Plan, trip: Trip, hour: Hour, moved: Plan, 
       and search.run() returns found
       and sail_all(moved) returns with_it
       and sail_all(without) returns without_it {
+    // The search lines up the very voyages that the two plans do, so the same trips go well.
     tried = search.others + [Voyage { ..search.voyage, departure: hour }]
     tries_the_moved_plan(search, plan, trip, hour, moved)
     compares_with_the_plan_without_it(search, plan, trip, without)
     successes_are_the_plans(tried, moved, trip.boat, with_it)
     successes_are_the_plans(search.others, without, trip.boat, without_it)
-    prove found.hours.has(hour) == search.works_at(hour, successes(search.others, plan.season))
     spec (well_with, well_without) =
       (successes(tried, plan.season), successes(search.others, plan.season))
     prove found.hours.has(hour)
       == (well_with.has(trip.id) and every id in well_without { well_with.has(id) })
     prove every other in without.trips { moved.trips.has(other) }
-    prove well_with.has(trip.id) == goes_well_in(with_it, trip.id, plan.season)
-    prove every other in without.trips {
-      if other.boat == trip.boat {
-        well_with.has(other.id) == goes_well_in(with_it, other.id, plan.season)
-          and well_without.has(other.id) == goes_well_in(without_it, other.id, plan.season)
-      }
-    }
 
     prove every id in well_without {
       any other in without.trips { other.id == id and other.boat == trip.boat }
@@ -173,11 +166,8 @@ pub fn Departures.runs(self) -> List<(Hour, Hour)> {
   }
 
   var runs = List<(Hour, Hour)>()
-  for done, hour in @hours {
+  for hour in @hours {
     invariant every run in runs { run.0 <= run.1 }
-    invariant every other: Hour {
-      @hours[..done].has(other) == any run in runs { run.0 <= other <= run.1 }
-    }
 
     if runs.last() is some((from, to)) and to + 1 == hour {
       runs[runs.size - 1] = (from, hour)

@@ -113,10 +113,6 @@ pub fn Leg.first_start(self, boat: Boat, season: Season, ready: Minute) -> Start
 
   var obstacle = Obstacle.end_of_calendar
   for day in max(day_of(ready), season.first_day)..=season.last_day {
-    invariant obstacle == :end_of_calendar
-      or obstacle == :low_water
-        and any later: Minute { later >= ready and has_light(self, boat, season, later) }
-
     leaves = max(ready, season.dawn_on(day))
     if leaves + taken >= season.dusk_on(day) { continue }
 

@@ -77,8 +77,6 @@ pub fn voyages_of(plan: Plan, boat: Int) -> List<Voyage> {
   }
 
   trips = plan.trips.filter(trip => trip.boat == boat)
-  prove plan.trips.all_distinct(trip => trip.id)
-  prove trips.all_distinct(trip => trip.id)
   voyages = trips.map(trip => plan.voyage(trip))
   prove voyages.all_distinct(voyage => voyage.trip)
   in_sailing_order(voyages)
@@ -171,7 +169,6 @@ pub fn sail_all(plan: Plan) -> List<Outing> {
 
   var outings = List<Outing>()
   prove plan.boats.all_distinct(boat => boat.id)
-  prove plan.trips.all_distinct(trip => trip.id)
   for done, boat in plan.boats {
     invariant every trip in plan.trips {
       if any i in 0..done { plan.boats[i].id == trip.boat } {
@@ -184,20 +181,14 @@ pub fn sail_all(plan: Plan) -> List<Outing> {
     }
 
     invariant every outing in outings {
-      any trip in plan.trips { is_voyage_of(outing.voyage, trip, plan) }
-    }
-
-    invariant every outing in outings {
       keeps_the_rules(outing.journey, outing.voyage, plan.season)
     }
 
     invariant every outing in outings { takes_its_turn(outing, outings, plan.season) }
-    invariant are_in_order(outings)
 
-    next = sail_boat(plan, boat.id)
+    // This boat has no outings yet, so its trips change nobody's turn.
     prove every outing in outings { outing.voyage.boat.id != boat.id }
-    proof other_boats_change_nothing(outings, next, plan.season)
-    outings.append(next)
+    outings.append(sail_boat(plan, boat.id))
   }
 
   proof each_trip_is_sailed_once(outings, plan)

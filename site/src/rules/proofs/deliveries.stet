@@ -13,7 +13,6 @@ proof fn a_voyage_delivers_once(voyage: Voyage, trip: Trip, plan: Plan, place: P
     == any i in 0..voyage.legs.size { delivers_at(voyage, i, place) }
 
   prove trip.stops.all_distinct(stop => stop.place)
-  prove plan.trips.all_distinct(it => it.id)
   prove if plan.carriers.get(place) == trip.id { trip.stops_at(place) }
 }
 

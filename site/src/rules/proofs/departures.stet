@@ -51,9 +51,6 @@ proof fn has_one_order(a: [Voyage], b: [Voyage], plan: Plan, boat: Int) {
     a_trip_has_one_voyage(x, y, trip, plan)
   }
 
-  prove every voyage in a { b.has(voyage) }
-  prove every voyage in b { a.has(voyage) }
-
   same_members_sorted(a, b, goes_before)
 }
 

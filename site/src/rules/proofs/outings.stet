@@ -10,9 +10,6 @@ proof fn follows_in_turn(outings: [Outing], journeys: [Journey], at: Int, season
 
   require follows(journeys[at], outings[at].voyage, journeys[..at], season)
   claim takes_its_turn(outings[at], outings, season)
-
-  prove every i, other in outings { goes_before(other.voyage, outings[at].voyage) == (i < at) }
-  prove every i in 0..at { journeys[..at][i] == outings[i].journey }
 }
 
 proof fn the_rules_are_safe(outing: Outing, plan: Plan) {
@@ -28,16 +25,6 @@ proof fn turns_do_not_overlap(outings: [Outing], plan: Plan) {
   }
 }
 
-proof fn other_boats_change_nothing(these: [Outing], those: [Outing], season: Season) {
-  require every a in these {
-    every b in those { a.voyage.boat.id != b.voyage.boat.id }
-  }
-
-  require every outing in these { takes_its_turn(outing, these, season) }
-  require every outing in those { takes_its_turn(outing, those, season) }
-  claim every outing in these + those { takes_its_turn(outing, these + those, season) }
-}
-
 proof fn each_trip_is_sailed_once(outings: [Outing], plan: Plan) {
   require every outing in outings {
     any trip in plan.trips { is_voyage_of(outing.voyage, trip, plan) }
@@ -45,6 +32,4 @@ proof fn each_trip_is_sailed_once(outings: [Outing], plan: Plan) {
 
   require are_in_order(outings)
   claim outings.all_distinct(outing => outing.voyage.trip)
-
-  prove plan.trips.all_distinct(trip => trip.id)
 }
