@@ -49,10 +49,10 @@ spec fn leaves_other_equipment(after: Plan, before: Plan, place: Place) -> Bool 
 
 // The trip also takes the village's equipment, unless another already has it.
 pub fn add_stop(edit plan: Plan, id: Int, place: Place) {
+  spec carrier = (old plan).carriers.get(place)
+  spec can_load = (old plan).river.is_village(place) and any it in (old plan).trips { it.id == id }
+  claim plan.carriers.get(place) == if carrier is none and can_load { some(id) } else { carrier }
   claim leaves_other_equipment(plan, old plan, place)
-  claim if (old plan).carriers.has(place) {
-    plan.carriers.get(place) == (old plan).carriers.get(place)
-  }
 
   trip = plan.trip(id) else return
   if not trip.stops_at(place) {
