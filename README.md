@@ -42,10 +42,17 @@ Where the brief is silent, the page decides as follows.
   it. After the last, falling water goes on falling, and rising water stays where it is.
 - A boat that can't start a leg waits at its landing for dawn or for water. If it can't go on
   before the calendar ends, it's shown as stuck there, and doesn't turn back by itself. It's called
-  trapped if low water stops it on the way back.
-- A boat makes its trips in the order of their departures, and each waits for it to come back.
+  trapped if low water stops it on a leg toward the base.
+- The reason that it's stuck is the first of these that's true: it can't beat the current, the leg
+  is too long for a day's light, the calendar has no light left for the leg, or the water is too low
+  whenever there's light.
+- A boat makes its trips in the order of their departures, or of their numbers if those tie. Each
+  waits for it to come back. A trip that can never leave the base doesn't hold up the next.
 - Equipment is handed over as the boat lands for its stop, and not where it only passes by. A boat
   can carry any amount.
+- A village's equipment is ashore, or on one trip that stops there. A plan that says otherwise is
+  refused as damaged. If it was saved before that was checked, it's opened with that equipment
+  ashore.
 - A departure *works* if that trip delivers in time and gets home, without spoiling another trip
   of its boat that would have worked. Departures and stays are in whole hours.
 - A calendar has at most 90 days. A trip stops at most once at each landing. A landing is reached
@@ -54,34 +61,59 @@ Where the brief is silent, the page decides as follows.
 
 ## What's proved, and what's only tested
 
-The rules are in site/src/rules, and `stet prove` proves these for every input.
+The rules are in site/src/rules. `stet prove` proves these for every plan, of the functions that the
+page calls.
 
+- **Trips.** Each of the plan's trips is sailed exactly once, with its own boat and departure. It
+  goes from the base to each stop in order and back, by neighboring landings and with no detour. It
+  has the river's own figures for each leg, and the right stay at each stop.
 - **Daylight.** Every minute of every leg is between dawn and dusk. A leg takes as long as its
   distance, the boat's speed and the current say, and doesn't start until the last leg and its
   stopover are over.
-- **Shallows.** A route runs from the base and back by neighboring landings, with the river's own
-  figures for each leg. No leg starts on a day when its depth is less than the boat needs. That
-  depth is the reading on a day that has one, and is never above the last reading afterward. The
-  exact depths on the other days are only tested.
+- **Shallows.** No boat is on a stretch, out or back, on a day when its depth is less than the boat
+  needs. The depth on every day is the one that the rule above gives.
+- **One trip at a time.** No boat is on two trips at once. A trip waits for its own boat's earlier
+  trips and no others, and has no boat just if one of those left and didn't get back.
 - **No needless waiting.** Once a trip has its boat, each leg starts at the first minute that the
-  rules allow, and the boat is only called stuck if there's no such minute left.
-- **One trip at a time.** Of the trips that are lined up for a boat, none starts before the last is
-  home. Lining up the right trips, in the right order, is only tested.
-- **Deliveries.** Each village is listed exactly once. It's in time only if a journey lands there
-  with its equipment before voting day, late only if one does so later, and missing only if none
-  does. Only the one trip that has a village's equipment can deliver it. That a route makes each of
-  its stops, with the right stay, and hands the equipment over just once, is only tested.
-- **The latest departure** is the last hour of the calendar that passes the check for a departure
-  that works, and the search misses no hour that passes. That check itself is only tested.
+  rules allow. The boat is only stuck if there's no such minute left, and the obstacle that's named
+  is the true one. It's called trapped just if its next leg leads toward the base, and it still has
+  the light for that but never the water.
+- **Deliveries.** Each village is listed exactly once, and no two legs of a plan deliver to it. It's
+  in time only if its trip stops there before voting day, and late only if that's later. It's missing
+  just if it has no trip, or that trip doesn't get that far.
+- **The latest departure.** An hour of the calendar is offered just if the trip, once it's moved
+  there, delivers in time and gets home, as does each of the boat's other trips that would if this
+  one were removed. The latest is the last of those hours.
+- **The list of problems** is empty just if every village is served in time, and every trip sails
+  all of its legs.
+- **Edits.** Moving a departure changes nothing else, and removing a trip only leaves its equipment
+  ashore. Adding a stop, removing one, or giving a village to a trip loads or unloads that village's
+  equipment as it should, and no other's.
 
-The tests also compare journeys with a slow model on generated rivers, and make random edits to a
-plan. All that the page draws or says is only tested, as are dragging, the forms, Undo, files and
-having two tabs open. That the river has no loops, and that trips name real boats and landings, is
-checked whenever a plan is read or changed.
+The proofs are about calls that return, so they don't rule out a panic. They rest on these, which
+are **checked at run time** whenever a plan is read or changed: the river has no loops, a forecast's
+readings are in order, no id is used twice, a trip has a real boat and stops at real landings, once
+at each, and equipment is only on a trip that stops at its village. That no edit trips those checks
+is only tested, by random edits.
+
+These are **only tested**:
+
+- All that the page draws or says, including the map, the itinerary, the words of each problem, and
+  the other boats that it suggests when no departure works.
+- Dragging, the forms, Undo, files, opening an older plan, and having two tabs open.
+- The other edits: to a stay, a trip's boat, the order of its stops, the fleet, the dates and the
+  river. So is where a new stop goes.
+
+The tests also have a slow model of a whole plan (site/src/rules/model.tests), which calls none of
+the rules' code. On random plans, it's compared with the journeys, the fates and the departures that
+work, and with the times and the tally that the page shows.
 
     stet prove --thorough && stet test --thorough --scripts
 
 ## The code
+
+In site/src/rules, the main claims are on `sail_all`, `account_for`, `outcome_of` and
+`offers_what_works`, and their lemmas are in proofs/ there.
 
 site/src/state.stet holds the plan. The views are beside it, and in calendar/, map/, trips/ and
 setup/. They use Stet's look, data tables, sortable lists and their dragging, zoomable frame, undo
