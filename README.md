@@ -79,8 +79,8 @@ page calls.
   is the true one. It's called trapped just if its next leg leads toward the base, and it still has
   the light for that but never the water.
 - **Deliveries.** Each village is listed exactly once, and no two legs of a plan deliver to it. It's
-  in time only if its trip stops there before voting day, and late only if that's later. It's missing
-  just if it has no trip, or that trip doesn't get that far.
+  in time only if its trip stops there before voting day, and late only if that's later. It's
+  missing just if it has no trip, or that trip doesn't get that far.
 - **The latest departure.** An hour of the calendar is offered just if the trip, once it's moved
   there, delivers in time and gets home, as does each of the boat's other trips that would if this
   one were removed. The latest is the last of those hours.
@@ -94,7 +94,7 @@ The proofs are about calls that return, so they don't rule out a panic. They res
 are **checked at run time** whenever a plan is read or changed: the river has no loops, a forecast's
 readings are in order, no id is used twice, a trip has a real boat and stops at real landings, once
 at each, and equipment is only on a trip that stops at its village. That no edit trips those checks
-is only tested, by random edits.
+is only tested.
 
 These are **only tested**:
 
