@@ -1,3 +1,4 @@
+import ./deliveries { outcome_of }
 import ./fixtures { at, plan_of, trip }
 
 fn stops(plan: Plan) -> List<List<Place>> { plan.trips.map(it => it.stops.map(stop => stop.place)) }
@@ -13,6 +14,15 @@ test "a new stop goes where the boat first passes it" {
   for place in [1, 2, 2] { add_stop(edit plan, 1, place) }
   expect stops(plan) == [[1, 2, 4]]
   expect plan.carries(1, 2) and not plan.carriers.has(1)
+}
+
+test "a farther stop doesn't make the boat pass a village with its equipment aboard" {
+  // The boat lands at Left on the eve of the vote, and has no light left for Far.
+  var plan = plan_of([trip(1, at(3, 6), [2])])
+  plan.season.voting_day = 4
+  add_stop(edit plan, 1, 4)
+  expect outcome_of(plan).deliveries[0].fate == :in_time(at(3, 17))
+  expect stops(plan) == [[2, 4]]
 }
 
 test "a stop doesn't take equipment from another trip, and removing it doesn't unload that trip" {
