@@ -1,5 +1,6 @@
 import ./deliveries { outcome_of }
 import ./fixtures { at, plan_of, trip }
+import ./random_plans { random_plan }
 
 fn stops(plan: Plan) -> List<List<Place>> { plan.trips.map(it => it.stops.map(stop => stop.place)) }
 
@@ -23,6 +24,38 @@ test "a farther stop doesn't make the boat pass a village with its equipment abo
   add_stop(edit plan, 1, 4)
   expect outcome_of(plan).deliveries[0].fate == :in_time(at(3, 17))
   expect stops(plan) == [[2, 4]]
+}
+
+// The stops at which the boat calls the first time that it lands there.
+fn prompt_stops(plan: Plan, planned: Trip) -> List<Place> {
+  legs = plan.voyage(planned).legs
+  planned.stops
+    .map(stop => stop.place)
+    .filter(place => legs.first_where(leg => leg.to == place)?.stay is not none)
+}
+
+fn kilometers(plan: Plan, planned: Trip) -> Int {
+  plan.voyage(planned).legs.sum(leg => Int(leg.reach.distance))
+}
+
+test "a new stop takes the shortest way, and makes the boat pass by no stop" (seed: u64) {
+  plan = random_plan(seed)
+  for before in plan.trips {
+    for place in plan.river.places().filter(it => not before.stops_at(it)) {
+      var changed = copy plan
+      add_stop(edit changed, before.id, place)
+      after = changed.trip(before.id) else panic("the trip has gone")
+      expect after.stops.filter(stop => stop.place != place) == before.stops
+      expect prompt_stops(changed, after).sorted()
+        == (prompt_stops(plan, before) + [place]).sorted()
+
+      for position in 0..=before.stops.size {
+        var other = copy before
+        other.stops.insert(position, Stop { place, stay: 0 })
+        expect kilometers(changed, after) <= kilometers(plan, other)
+      }
+    }
+  }
 }
 
 test "a stop doesn't take equipment from another trip, and removing it doesn't unload that trip" {
