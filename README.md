@@ -50,6 +50,7 @@ Where the brief is silent, the page decides as follows.
   waits for it to come back. A trip that can never leave the base doesn't hold up the next.
 - Equipment is handed over as the boat lands for its stop, and not where it only passes by. A boat
   can carry any amount.
+- A new stop goes where it adds the least distance, and so that villages are served on the way out.
 - A village's equipment is ashore, or on one trip that stops there. A plan that says otherwise is
   refused as damaged. If it was saved before that was checked, it's opened with that equipment
   ashore.

@@ -85,14 +85,16 @@ pub fn give_to(edit plan: Plan, place: Place, trip: Int?) {
   if trip is some(id) { add_stop(edit plan, id, place) }
 }
 
-// Where a stop adds the least distance. Of equals it's the earliest, so that a village is served on
-// the way out.
+// Where a stop adds the least distance. Of equals it's the earliest that doesn't take the boat past
+// its next stop, so that villages are served on the way out.
 fn best_position(river: River, stops: [Stop], place: Place) -> Size {
   calls = [base] + stops.map(stop => stop.place) + [base]
-  detours = List.filled_by(calls.size - 1, i => {
+  costs = List.filled_by(calls.size - 1, i => {
     (before, after) = (calls[i], calls[i + 1])
-    river.distance(before, place) + river.distance(place, after) - river.distance(before, after)
+    detour =
+      river.distance(before, place) + river.distance(place, after) - river.distance(before, after)
+    (detour, river.way(before, place).has(after))
   })
 
-  detours.find_where(detour => detour == detours.min()) else 0
+  costs.find_where(cost => cost == costs.min()) else panic("there's no position for a stop")
 }
