@@ -36,6 +36,13 @@ test "a departure that would be off the calendar moves onto it" {
   expect tab.attribute("Departure of trip 1", "aria-valuetext") == "Sun 4 Jan, 06:00"
 }
 
+test "the organizer is told when new dates move a departure" {
+  tab = open_dates()
+  tab.type("Equipment is ready", "1970-01-04")
+  tab.click("Save")
+  expect tab.is_visible("Departures outside these dates were moved: trip 1 to Sun 4 Jan.")
+}
+
 test "dates that make no sense are refused, with the reason" {
   set_time_limit(120s)
   (field, typed, reason) = each(
