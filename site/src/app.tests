@@ -1,6 +1,5 @@
-import json
 import test_tabs { BrowserTab, css, open_tab }
-import ./browsing { headline, open_with }
+import ./browsing { headline, open_with, saved_plan }
 import ./focus
 import ./rules/fixtures { at, forecast, launch, trip, week }
 import ./rules/legs { Boat }
@@ -71,10 +70,7 @@ test "the page shows what the slow model does, as each trip is moved by a day" {
   expect_to_show(tab, plan)
   for planned in plan.trips {
     tab.press_in("Departure of trip {planned.id}", "shift+right")
-    expect_to_show(
-      tab,
-      json.try_decode<Plan>(tab.stored(:local, "plan") else "") else panic("the plan wasn't saved"),
-    )
+    expect_to_show(tab, saved_plan(tab))
   }
 }
 

@@ -11,6 +11,10 @@ pub fn open_with(plan: Plan) -> BrowserTab {
   tab
 }
 
+pub fn saved_plan(tab: BrowserTab) -> Plan {
+  json.try_decode<Plan>(tab.stored(:local, "plan") else "") else panic("the plan wasn't saved")
+}
+
 pub fn headline(tab: BrowserTab) -> Text { tab.texts(css(".verdict h2")).join("") }
 
 pub fn problem_titles(tab: BrowserTab) -> List<Text> { tab.texts(css(".problems strong")) }

@@ -1,6 +1,8 @@
 import test_tabs { BrowserTab, css }
-import ../browsing { open_with, problem_titles }
+import ../browsing { open_with, problem_titles, saved_plan }
 import ../rules/fixtures { at, plan_of, trip }
+import ../rules/plan { Plan }
+import ../words
 
 with test_tabs
 
@@ -41,6 +43,29 @@ test "the organizer is told when new dates move a departure" {
   tab.type("Equipment is ready", "1970-01-04")
   tab.click("Save")
   expect tab.is_visible("Departures outside these dates were moved: trip 1 to Sun 4 Jan.")
+}
+
+test "new dates change nothing else but the departures that the page names" {
+  set_time_limit(120s)
+  before = plan_of([trip(1, at(0, 23), [2]), trip(2, at(1, 0), [3]), trip(3, at(7, 6), [1])])
+  tab = open_with(before)
+  tab.click("Dates")
+  tab.type("Equipment is ready", each("1970-01-01", "1970-01-02", "1970-01-05"))
+  tab.type("Boats are home by", each("1970-01-07", "1970-01-08"))
+  tab.click("Save")
+
+  after = saved_plan(tab)
+  notice = tab.texts(css(".toast")).join(" ")
+  var expected = Plan { ..before, season: after.season }
+  for i, edit planned in expected.trips {
+    if not notice.contains("trip {planned.id} ") { continue }
+    moved_to = after.trips[i].departure
+    expect moved_to != planned.departure
+    expect notice.contains("trip {planned.id} to {words.day_name(moved_to / 24)}")
+    planned.departure = moved_to
+  }
+
+  expect after.trips == expected.trips and after == expected
 }
 
 test "dates that make no sense are refused, with the reason" {
