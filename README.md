@@ -56,6 +56,8 @@ Where the brief is silent, the page decides as follows.
   ashore.
 - A departure *works* if that trip delivers in time and gets home, without spoiling another trip
   of its boat that would have worked. Departures and stays are in whole hours.
+- If new dates leave a departure off the calendar, it moves to the same hour of the nearest day, and
+  the page says so.
 - A calendar has at most 90 days. A trip stops at most once at each landing. A landing is reached
   from one that's listed before it, so to put one in between, use "Add a landing halfway there".
   Any shallows then stay in the farther half.

@@ -2,6 +2,7 @@
 import json
 import time
 import widgets/toasts
+import ../rules/plan { Trip }
 import ../rules/season { Centimeters, MinuteOfDay, Season, max_days }
 import ../rules/setup_edits
 import ../state
@@ -40,6 +41,17 @@ fn season_from(entries: Entries) -> Season {
 
 fn minutes_of(of_day: time.TimeOfDay) -> MinuteOfDay { Int(of_day.hour) * 60 + of_day.minute }
 
+// A warning stays until it's dismissed, since those trips have to be looked at again.
+fn report(moved: [Trip]) {
+  if moved.is_empty() {
+    toasts.show("The dates and daylight were saved.", kind: :success)
+    return
+  }
+
+  moves = moved.map(trip => "trip {trip.id} to {words.day_name(trip.departure / 24)}").join(", ")
+  toasts.show("Departures outside these dates were moved: {moves}.", kind: :warning, duration: 0s)
+}
+
 pub view Dates() {
   // The form starts over when the season changes some other way, as by Undo.
   <DatesForm key={json.encode(state.plan.season)} season={state.plan.season}/>
@@ -55,8 +67,9 @@ view DatesForm(season: Season) {
       return
     }
 
+    before = copy state.plan.trips
     state.change(it => setup_edits.set_season(edit it, changed))
-    toasts.show("The dates and daylight were saved.", kind: :success)
+    report(state.plan.trips.filter(trip => not before.has(trip)))
   }
 
   <form on.submit={save(form)}>
@@ -78,7 +91,7 @@ view DatesForm(season: Season) {
       </label>
     </div>
     <p class="muted">
-      "Equipment has to land before voting day begins. Departures and depth readings keep their own dates when these change."
+      "Equipment has to land before voting day begins. Depth readings keep their own dates when these change. So do departures, unless they'd be off the calendar."
     </p>
     if @mistake is some(message) { <p class="alert danger" role="alert">{message}</p> }
     <footer><button class="primary">"Save"</button></footer>
