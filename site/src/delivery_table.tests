@@ -1,5 +1,5 @@
 import test_tabs { css, open_tab }
-import ./browsing { headline, open_with, problem_titles }
+import ./browsing { headline, open_with, problem_titles, saved_plan }
 import ./rules/fixtures { at, plan_of, trip }
 
 with test_tabs
@@ -21,6 +21,17 @@ test "equipment is moved to another trip, or left ashore" {
   tab.type("Trip for Right", "Trip 1, Launch")
   tab.type("Trip for Left", "No trip")
   expect tab.texts(css("tbody .status")) == ["Missing", "In time", "Missing"]
+}
+
+test "going past a trip with the arrow keys doesn't remove its stopover" {
+  plan =
+    plan_of([trip(1, at(0, 6), [2]), trip(2, at(0, 6), [2, 4], boat: 2), trip(3, at(3, 6), [3])])
+  tab = open_with(plan)
+  tab.click("Deliveries")
+  tab.press_in("Trip for Left", "down")
+  tab.press("down")
+  tab.press("down")
+  expect saved_plan(tab).trips[1] == plan.trips[1]
 }
 
 test "each of the example's problems leads to the place where it's put right" {
