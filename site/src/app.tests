@@ -1,7 +1,7 @@
 import test_tabs { BrowserTab, css, open_tab }
 import ./browsing { headline, open_with, saved_plan }
 import ./focus
-import ./rules/fixtures { at, forecast, launch, trip, week }
+import ./rules/fixtures { at, forecast, launch, plan_of, trip, week }
 import ./rules/legs { Boat }
 import ./rules/model
 import ./rules/plan { Plan }
@@ -39,6 +39,22 @@ test "the page survives being clicked and typed in at random" {
   tab.click(each("Details of trip 1", "Deliveries", "River", "Boats"))
   tab.run_random_steps(30)
   expect tab.count(css(".verdict h2")) == 1
+}
+
+test "looking through any control's choices with the arrow keys leaves the plan as it was" {
+  set_time_limit(120s)
+  var plan = plan_of([trip(1, at(1, 9), [2]), trip(2, at(3, 9), [2], boat: 2)])
+  for edit planned in plan.trips { planned.stops[0].stay = 5 }
+
+  tab = open_with(plan)
+  (start, end) = each(("Details of trip 1", "Details of trip 2"), ("Deliveries", "Trip for Far"))
+  tab.click(start)
+  while not tab.is_focused(end) {
+    tab.press("tab")
+    for key in ["down", "down", "up", "up", "escape"] { tab.press(key) }
+
+    expect saved_plan(tab).trips == plan.trips and saved_plan(tab) == plan
+  }
 }
 
 fn expect_to_show(tab: BrowserTab, plan: Plan) {
