@@ -20,7 +20,8 @@ right. Click a problem to go to its cause.
   departures that work, and sand shows where the water is too low for that boat. Open a trip to
   change its boat and stops, or to copy its itinerary for the crew.
 - **The map** shows the boats and the depths at any hour. Play runs through the whole plan.
-- **Deliveries** lists every village, and moves its equipment from one trip to another.
+- **Deliveries** lists every village, and moves its equipment from one trip to another. The trip
+  that had it no longer stops there.
 - **River, Boats and Dates** are where you enter your own figures. New starts an empty plan.
   Download and Open keep a plan as a file, and Undo takes back changes until the page is reloaded.
 

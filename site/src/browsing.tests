@@ -15,6 +15,11 @@ pub fn saved_plan(tab: BrowserTab) -> Plan {
   json.try_decode<Plan>(tab.stored(:local, "plan") else "") else panic("the plan wasn't saved")
 }
 
+pub fn pick(tab: BrowserTab, menu: Str, choice: Str) {
+  tab.click(menu)
+  tab.click(css("[role=option], [role=menuitem]", text: choice))
+}
+
 pub fn headline(tab: BrowserTab) -> Text { tab.texts(css(".verdict h2")).join("") }
 
 pub fn problem_titles(tab: BrowserTab) -> List<Text> { tab.texts(css(".problems strong")) }

@@ -1,6 +1,7 @@
 // Lists every village, with the trip that carries its equipment and when that lands.
 import fields
 import extra/data_table { column }
+import widgets/menus
 import ./rules/deliveries { Delivery }
 import ./rules/plan { Plan }
 import ./rules/river { Place }
@@ -82,16 +83,26 @@ fn margin(lands: Int) -> Text {
   if spare > 0 { "{words.span(spare)} to spare" } else { "{words.span(-spare)} late" }
 }
 
+// A plain <select> would move the equipment, and its stop, to each trip that the arrow keys pass.
 view Carrier(row: Row) {
-  <select
-    id="carrier-{row.place}"
-    aria-label="Trip for {row.village}"
-    value={row.trip}
-    on.change={state.change(it => trip_edits.give_to(edit it, row.place, value))}
-  >
-    <option value="">"No trip"</option>
+  fn give_to(trip: Int?) {
+    state.change(it => trip_edits.give_to(edit it, row.place, trip))
+  }
+
+  <menus.Select id="carrier-{row.place}" aria-label="Trip for {row.village}" style.width="100%">
+    view label() { {trip_name(row.trip)} }
+    <menus.Option selected={row.trip is none} on.click={give_to(none)}>
+      {trip_name(none)}
+    </menus.Option>
     for trip in state.plan.trips {
-      <option value={trip.id}>"Trip {trip.id}, {state.plan.boat_of(trip).name}"</option>
+      <menus.Option selected={row.trip == trip.id} on.click={give_to(trip.id)}>
+        {trip_name(trip.id)}
+      </menus.Option>
     }
-  </select>
+  </menus.Select>
+}
+
+fn trip_name(id: Int?) -> Text {
+  trip = state.plan.trips.first_where(it => it.id == id) else return "No trip"
+  "Trip {trip.id}, {state.plan.boat_of(trip).name}"
 }

@@ -1,5 +1,5 @@
 import test_tabs { BrowserTab, css }
-import ../browsing { headline, open_with, problem_titles }
+import ../browsing { headline, open_with, pick, problem_titles }
 import ../rules/fixtures { at, forecast, plan_of, trip }
 import ../rules/plan { Plan }
 
@@ -16,9 +16,9 @@ test "a trip is built from nothing" {
   expect tab.is_visible("There are no trips yet. Add one, and choose where it stops.")
   tab.click("Add trip")
   expect tab.is_visible("No stops yet")
-  tab.type("Add a stop", "Far (needs its equipment)")
-  tab.type("Add a stop", "Left (needs its equipment)")
-  expect tab.value("Add a stop") == ""
+  pick(tab, "Add a stop", "Far (needs its equipment)")
+  pick(tab, "Add a stop", "Left (needs its equipment)")
+  expect tab.is_focused("Add a stop")
   expect tab.texts(css(".stop strong")) == ["Left", "Far"]
   expect headline(tab) == "2 of 3 villages reached in time"
 

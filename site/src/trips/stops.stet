@@ -1,6 +1,7 @@
 // A trip's stops, to add, remove, lengthen and put in order.
 import icons { Icon }
 import extra/sortable { Sortable }
+import widgets/menus
 import ../rules/plan { Stop, Trip }
 import ../rules/river { Place }
 import ../rules/trip_edits
@@ -19,8 +20,7 @@ pub view Stops(trip: Trip) {
     )
   }
 
-  fn add(choice: Str) {
-    place = Place.of(choice.to_int() else return) else return
+  fn add(place: Place) {
     state.change(it => trip_edits.add_stop(edit it, trip.id, place))
   }
 
@@ -36,15 +36,13 @@ pub view Stops(trip: Trip) {
     >
       view row(stop) { <StopRow trip={trip.id} stop={stop}/> }
     </Sortable>
-    <select
-      aria-label="Add a stop"
-      value={""}
-      disabled={@choices.is_empty()}
-      on.change={add(value)}
-    >
-      <option value="">"Add a stop…"</option>
-      for place in @choices { <option value={place}>{choice_name(place)}</option> }
-    </select>
+    // A plain <select> would add each landing that the arrow keys pass.
+    <menus.Menu disabled={@choices.is_empty()}>
+      view label() { <Icon name={icons.plus}/> "Add a stop" }
+      for place in @choices {
+        <menus.MenuItem on.click={add(place)}>{choice_name(place)}</menus.MenuItem>
+      }
+    </menus.Menu>
   </div>
 }
 
