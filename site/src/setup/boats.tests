@@ -1,5 +1,5 @@
 import test_tabs { BrowserTab, css, open_tab }
-import ../browsing { headline, open_with, problem_titles }
+import ../browsing { headline, open_with, problem_titles, saved_plan }
 import ../rules/fixtures { at, plan_of, trip }
 
 with test_tabs
@@ -66,4 +66,16 @@ test "a form doesn't save over another tab's change to the same boat" {
   first.click("Save")
   expect first.is_visible("This boat was changed in another tab. Cancel, and open it again.")
   expect cells(second)[5..] == ["Twin", "10.0", "90", "110", "0"]
+}
+
+test "Remove doesn't take a different boat that another tab has given the same id" {
+  first = open_boats()
+  first.click("Remove Launch")
+  second = open_tab("/")
+  second.click("New")
+  second.click("The example")
+  second.click("Replace the plan")
+  first.click("Remove")
+  expect saved_plan(second).boats.map(boat => Text(boat.name))
+    == ["Dona Flor", "Andorinha", "Piaba"]
 }
