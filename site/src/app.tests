@@ -1,5 +1,7 @@
+import json
 import test_tabs { BrowserTab, css, open_tab }
 import ./browsing { headline, open_with, saved_plan }
+import ./example
 import ./focus
 import ./rules/fixtures { at, forecast, launch, plan_of, trip, week }
 import ./rules/legs { Boat }
@@ -55,6 +57,23 @@ test "looking through any control's choices with the arrow keys leaves the plan 
 
     expect saved_plan(tab).trips == plan.trips and saved_plan(tab) == plan
   }
+}
+
+test "a dialog that another tab has overtaken changes nothing, and says so" {
+  set_time_limit(120s)
+  (section, button, answer) = each(
+    ("Boats", "Remove Launch", "Remove"),
+    ("Boats", "Edit Launch", "Save"),
+    ("River", "Remove Left", "Remove"),
+    ("River", "Edit Left", "Save"),
+  )
+  tab = open_with(plan_of([trip(1, at(0, 6), [2])]))
+  tab.click(section)
+  tab.click(button)
+  tab.store(:local, "plan", json.encode(example.plan()))
+  tab.click(answer)
+  expect saved_plan(tab) == example.plan()
+  expect tab.has_text(css("body"), "was changed in another tab")
 }
 
 fn expect_to_show(tab: BrowserTab, plan: Plan) {
