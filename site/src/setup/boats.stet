@@ -1,14 +1,13 @@
 // The fleet, and the form for a boat.
 import fields
 import extra/data_table { column }
-import widgets/dialog
 import ../rules/legs { Boat }
 import ../rules/river { Speed }
 import ../rules/season { Centimeters }
 import ../rules/setup_edits
 import ../rules/shallows { Name }
 import ../state
-import ./parts { FormButtons, FormDialog, Intro, RowButtons }
+import ./parts { FormButtons, FormDialog, Intro, RowButtons, confirm_removal }
 
 data Row { boat: Boat, needs: Int, trips: Int }
 
@@ -57,13 +56,7 @@ action remove(row: Row) {
   skip if running
 
   detail = "The equipment on its {row.trips.with_noun("trip", "trips")} will be listed as missing."
-  if row.trips == 0
-      or await dialog.confirm(
-        "Remove {row.boat.name} and its trips?",
-        detail: detail,
-        accept: "Remove",
-        is_destructive: true,
-      ) {
+  if row.trips == 0 or await confirm_removal("Remove {row.boat.name} and its trips?", detail) {
     state.change(it => setup_edits.remove_boat(edit it, row.boat.id))
   }
 }

@@ -2,13 +2,12 @@
 import fields
 import icons { Icon }
 import extra/data_table { column }
-import widgets/dialog
 import ../rules/river { Direction, Place, River, Speed }
 import ../rules/river_edits
 import ../rules/shallows { Name }
 import ../state
 import ./landing_form { LandingForm }
-import ./parts { Intro, RowButtons }
+import ./parts { Intro, RowButtons, confirm_removal }
 
 data Row {
   place: Place,
@@ -104,15 +103,7 @@ action remove(place: Place) {
     "What lies beyond it goes too: {beyond.join(", ")}."
   }
 
-  is_sure = await dialog.confirm(
-    "Remove {river.name(place)}?",
-    detail: detail,
-    accept: "Remove",
-    is_destructive: true,
-  )
-
-  // If another tab has changed the river meanwhile, this number may be another landing's.
-  if is_sure and state.plan.river == river {
+  if await confirm_removal("Remove {river.name(place)}?", detail) {
     state.change(it => river_edits.remove_landing(edit it, place))
   }
 }

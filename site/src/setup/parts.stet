@@ -1,6 +1,8 @@
 // What the screens for setting up a plan have in common.
 import icons { Icon }
 import widgets/dialog
+import widgets/toasts
+import ../state
 
 // Why a form whose fields all read still can't be saved.
 pub data Mistake { message: Text }
@@ -29,6 +31,19 @@ pub view RowButtons(name: Str, on.open, on.remove, children: view()) {
       <Icon name={icons.trash_2}/>
     </button>
   </span>
+}
+
+// The answer is about the plan as it was. If another tab changes that meanwhile, a boat's id or a
+// landing's number may have become another's.
+pub fn confirm_removal(question: Str, detail: Str) -> Bool {
+  asked_of = copy state.plan
+  if not await dialog.confirm(question, detail: detail, accept: "Remove", is_destructive: true) {
+    return false
+  }
+
+  if state.plan == asked_of { return true }
+  toasts.show("The plan was changed in another tab, so nothing was removed.", kind: :error)
+  false
 }
 
 // A stray click outside doesn't close it, since that would lose what has been typed.
