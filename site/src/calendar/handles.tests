@@ -107,3 +107,11 @@ test "a drag that's under way keeps what another tab saves meanwhile" {
   expect times(second)[0] == "Fri 2 Jan, 06:00"
   expect second.attribute(stopover, "aria-valuenow") == "2"
 }
+
+test "leaving the calendar during a drag doesn't hide a trapped boat" {
+  tab = open_trapped()
+  pull(tab, departure, -2.0)
+  tab.press_in("Calendar", "right")
+  tab.pointer_up()
+  expect problem_titles(tab).has("Launch is trapped at Left")
+}
