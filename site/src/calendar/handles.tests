@@ -115,3 +115,22 @@ test "leaving the calendar during a drag doesn't hide a trapped boat" {
   tab.pointer_up()
   expect problem_titles(tab).has("Launch is trapped at Left")
 }
+
+test "however a drag ends, the page shows the plan that's saved" {
+  set_time_limit(120s)
+  tab = open_with(plan_of([trip(1, at(1, 6), [2])]))
+  tab.press_in(stopover, "right")
+  pull(tab, each(stopover, departure), 2.0)
+  (control, key) = each(
+    (departure, "escape"),
+    (departure, "ctrl+z"),
+    (departure, "right"),
+    ("Calendar", "right"),
+    ("Details of trip 1", "enter"),
+  )
+  tab.press_in(control, key)
+  tab.pointer_up()
+
+  tab.click("Download")
+  expect tab.downloads()[0].body.utf8() == tab.stored(:local, "plan")
+}
