@@ -61,6 +61,14 @@ view Handle(time: Minute, text: Str, on.aim: Minute, on.step: Int, children: vie
     on.cancel: state.show_move(none),
   )
 
+  // A handle that's taken off the page hears no drop or cancel, but this task is stopped.
+  task show_only_while_held {
+    run while @drag.is_lifted
+
+    on_exit(() => state.show_move(none))
+    loop { await sleep(1h) }
+  }
+
   fn pick_up(event: PointerEvent) {
     if @drag.begin(true, event.handle, on_handle: true) {
       @grip = across_calendar(event.client_x) - @x
