@@ -105,6 +105,17 @@ test "the base is renamed, but not to nothing" {
   }
 }
 
+test "renaming the base can't lock a landing's forecast" {
+  tab = open_river()
+  tab.type("Boats start from", "Left")
+  tab.press("tab")
+  tab.click("Edit Left")
+  tab.type("Depth of reading 1, cm", "50")
+  tab.click("Save")
+  expect tab.texts(css("dialog .alert")) == []
+  expect depths(tab)[0] == "50"
+}
+
 test "a form doesn't save over another landing when a second tab renumbers them" {
   first = open_river()
   first.click("Edit Right")
