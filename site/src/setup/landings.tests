@@ -1,5 +1,6 @@
 import test_tabs { BrowserTab, css, open_tab }
-import ../browsing { headline, open_with, problem_titles }
+import text_search
+import ../browsing { headline, open_with, problem_titles, saved_plan }
 import ../rules/fixtures { at, plan_of, trip }
 
 with test_tabs
@@ -114,6 +115,41 @@ test "renaming the base can't lock a landing's forecast" {
   tab.click("Save")
   expect tab.texts(css("dialog .alert")) == []
   expect depths(tab)[0] == "50"
+}
+
+type Naming = base(Text) | landing(Text) | halfway_to_fork
+
+fn give_name(tab: BrowserTab, naming: Naming) {
+  match naming {
+    :base(name) => tab.type("Boats start from", name)
+    :landing(name) => {
+      tab.click("Edit Far")
+      tab.type("Name", name)
+    }
+    :halfway_to_fork => return tab.click("Add a landing halfway to Fork")
+  }
+
+  tab.press("enter")
+  if tab.is_visible("Cancel") { tab.click("Cancel") }
+}
+
+test "whichever way two places are named, their names differ by more than case and accents" {
+  set_time_limit(2m)
+  (first, second): (Naming, Naming) = each(
+    (:base("halfway to fork"), :halfway_to_fork),
+    (:landing("HALFWAY TO FÓRK"), :halfway_to_fork),
+    (:halfway_to_fork, :base("Halfway to Fork")),
+    (:landing("Tefé"), :base(" tefe")),
+    (:base("Tefé"), :landing("tefe ")),
+  )
+  tab = open_river()
+  give_name(tab, first)
+  expect not tab.is_disabled("Undo")
+  give_name(tab, second)
+
+  river = saved_plan(tab).river
+  names = List.filled_by(river.landings.size + 1, place => text_search.fold(river.name(place)))
+  expect Set.of(names).size == names.size
 }
 
 test "a form doesn't save over another landing when a second tab renumbers them" {
