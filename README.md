@@ -62,6 +62,7 @@ Where the brief is silent, the page decides as follows.
 - A calendar has at most 90 days. A trip stops at most once at each landing. A landing is reached
   from one that's listed before it, so to put one in between, use "Add a landing halfway there".
   Any shallows then stay in the farther half.
+- No place can be given another's name, even with different capitals or accents.
 
 ## What's proved, and what's only tested
 

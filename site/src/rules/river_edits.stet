@@ -1,5 +1,6 @@
 // Changes to the river. Landings are known by their numbers, so when one comes or goes, the stops
 // and the equipment have to follow the rest to their new ones.
+import text_search
 import ./plan { Plan, Stop, Trip }
 import ./river { Landing, Place, Reach, River, base }
 
@@ -53,9 +54,18 @@ pub fn split_reach(edit plan: Plan, place: Place) {
   replace_landings(edit plan, landings, numbers)
 }
 
+// Whether a place may be given this name, where `place` is none for a new one. Names have to differ
+// by more than case and accents. A place may always keep its own, since a saved plan may have two
+// alike.
+pub fn is_name_free(river: River, name: Str, place: Place?) -> Bool {
+  wanted = text_search.fold(name.trim())
+  holders = ([base] + river.places()).filter(other => text_search.fold(river.name(other)) == wanted)
+  holders.is_empty() or holders.any(holder => holder == place)
+}
+
 fn unused_name(river: River, wanted: Str) -> Text {
   var name = Text(wanted), count = 1
-  while river.landings.any(landing => landing.name == name) {
+  while not is_name_free(river, name, none) {
     count += 1
     name = "{wanted} {count}"
   }

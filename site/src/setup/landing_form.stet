@@ -1,7 +1,6 @@
 // The form for a landing, the water that leads to it, and the forecast for any shallows there.
-import text_search
 import time
-import ../rules/river { Direction, Kilometers, Landing, Place, Reach, River, Speed, Voters, base }
+import ../rules/river { Direction, Kilometers, Landing, Place, Reach, River, Speed, Voters }
 import ../rules/river_edits
 import ../rules/season { Centimeters }
 import ../rules/shallows { Name, Reading, Shallows, is_forecast }
@@ -64,10 +63,7 @@ pub view LandingForm(river: River, place: Place?, on.close) {
       fail Mistake { message: "The river was changed in another tab. Cancel, and open this again." }
     }
 
-    name = text_search.fold(entries.name.trim())
-    if ([base] + river.places()).any(
-      other => other != place and text_search.fold(river.name(other)) == name
-    ) {
+    if not river_edits.is_name_free(river, entries.name, place) {
       fail Mistake { message: "Another landing has that name." }
     }
   }

@@ -2,7 +2,8 @@
 import fields
 import icons { Icon }
 import extra/data_table { column }
-import ../rules/river { Direction, Place, River, Speed }
+import widgets/toasts
+import ../rules/river { Direction, Place, River, Speed, base }
 import ../rules/river_edits
 import ../rules/shallows { Name }
 import ../state
@@ -90,7 +91,13 @@ pub view Landings() {
   }
 }
 
-fn rename_base(name: Name) { state.change(it => it.river.base_name = name.trim()) }
+fn rename_base(name: Name) {
+  if river_edits.is_name_free(state.plan.river, name, base) {
+    state.change(it => it.river.base_name = name.trim())
+  } else {
+    toasts.show("Another landing has that name.", kind: :error)
+  }
+}
 
 action remove(place: Place) {
   skip if running

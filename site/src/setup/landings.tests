@@ -110,10 +110,23 @@ test "renaming the base can't lock a landing's forecast" {
   tab = open_river()
   tab.type("Boats start from", "Left")
   tab.press("tab")
+  expect tab.is_visible("Another landing has that name.")
+    and tab.value("Boats start from") == "Base"
   tab.click("Edit Left")
   tab.type("Depth of reading 1, cm", "50")
   tab.click("Save")
   expect tab.texts(css("dialog .alert")) == []
+  expect depths(tab)[0] == "50"
+}
+
+test "a landing that was saved with another's name can still be edited" {
+  var plan = plan_of([])
+  plan.river.base_name = "Left"
+  tab = open_with(plan)
+  tab.click("River")
+  tab.click("Edit Left")
+  tab.type("Depth of reading 1, cm", "50")
+  tab.click("Save")
   expect depths(tab)[0] == "50"
 }
 
