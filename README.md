@@ -9,6 +9,26 @@ It's written in Stet, whose pages are experimental. It has only been tried in Ch
     stet run --watch    # serves it at http://127.0.0.1:8080, with Node 22.15 or later
     stet release        # writes the site to site/dist
 
+## Open questions for the owner
+
+The brief doesn't settle these, and each could cost an organizer something.
+
+1. **May a departure "work" if it costs another trip its deliveries?** Today it may, if that trip
+   already has any problem. So "Leave at the latest" can leave villages without equipment that a
+   trapped boat did reach. The alternative is to protect each delivery that's in time, which offers
+   fewer hours.
+2. **Should a trip that's waiting at the base for water hold up its boat's next trip?** Today it
+   does, for days if need be, and that can make the next one late. The alternative is to let
+   whichever can leave go first.
+3. **Should new dates keep a boat's trips in order?** A departure that's moved onto the calendar
+   keeps its hour, so it can end up after a trip that it was ahead of. The alternative is to leave it
+   where it was, and have the boat wait for the first day.
+4. **Should a saved plan that can't be read be offered as a file?** Today the page warns, and shows
+   the example. After the next edit the warning goes, and the old text is only in the browser's
+   storage, under "plan.unread". This would happen after going back to an older version of the page.
+5. **Should sand be drawn on every day that's too low?** It's left out on a day when the boat's line
+   crosses it on another branch, so that day looks passable. The row of depths is always complete.
+
 ## Using it
 
 It opens on a made-up river, with a trapped boat, a late delivery and a forgotten village to put
@@ -16,9 +36,10 @@ right. Click a problem to go to its cause.
 
 - **Calendar.** Each trip is drawn as a hill, with time across and distance from the base upward.
   Drag the boat to move its departure, or the end of a stopover to change the stay. The arrow keys
-  move either by an hour, or by a day with Shift, and Escape drops a drag. The green strip has the
-  departures that work, and sand shows where the water is too low for that boat. Open a trip to
-  change its boat and stops, or to copy its itinerary for the crew.
+  move either by an hour, or by a day with Shift, and Escape drops a drag. A departure that's moved
+  in these ways skips the night. The green strip has the departures that work, and sand shows where
+  the water is too low for that boat. Open a trip to change its boat and stops, or to copy its
+  itinerary for the crew.
 - **The map** shows the boats and the depths at any hour. Play runs through the whole plan.
 - **Deliveries** lists every village, and moves its equipment from one trip to another. The trip
   that had it no longer stops there.
@@ -106,8 +127,10 @@ These are **only tested**:
 - All that the page draws or says, including the map, the itinerary, the words of each problem, and
   the other boats that it suggests when no departure works.
 - Dragging, the forms, Undo, files, opening an older plan, and having two tabs open.
-- The other edits: to a stay, a trip's boat, the order of its stops, the fleet, the dates and the
-  river. So is where a new stop goes.
+- What an edit does to a trip's stops, including where a new one goes, and the edits to a stay, a
+  trip's boat, the fleet, the dates and the river.
+- Looking up a landing by its number, and whether it's a village. The claims use the same lookups as
+  the code, so they wouldn't catch a slip there.
 
 The tests also have a slow model of a whole plan (site/src/rules/model.tests), which calls none of
 the rules' code. On random plans, it's compared with the journeys, the fates and the departures that
