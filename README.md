@@ -17,16 +17,13 @@ The brief doesn't settle these, and each could cost an organizer something.
    already has any problem. So "Leave at the latest" can leave villages without equipment that a
    trapped boat did reach. The alternative is to protect each delivery that's in time, which offers
    fewer hours.
-2. **Should a trip that's waiting at the base for water hold up its boat's next trip?** Today it
-   does, for days if need be, and that can make the next one late. The alternative is to let
-   whichever can leave go first.
-3. **Should new dates keep a boat's trips in order?** A departure that's moved onto the calendar
+2. **Should new dates keep a boat's trips in order?** A departure that's moved onto the calendar
    keeps its hour, so it can end up after a trip that it was ahead of. The alternative is to leave it
    where it was, and have the boat wait for the first day.
-4. **Should a saved plan that can't be read be offered as a file?** Today the page warns, and shows
+3. **Should a saved plan that can't be read be offered as a file?** Today the page warns, and shows
    the example. After the next edit the warning goes, and the old text is only in the browser's
    storage, under "plan.unread". This would happen after going back to an older version of the page.
-5. **Should sand be drawn on every day that's too low?** It's left out on a day when the boat's line
+4. **Should sand be drawn on every day that's too low?** It's left out on a day when the boat's line
    crosses it on another branch, so that day looks passable. The row of depths is always complete.
 
 ## Using it
@@ -69,7 +66,8 @@ Where the brief is silent, the page decides as follows.
   is too long for a day's light, the calendar has no light left for the leg, or the water is too low
   whenever there's light.
 - A boat makes its trips in the order of their departures, or of their numbers if those tie. Each
-  waits for it to come back. A trip that can never leave the base doesn't hold up the next.
+  waits for it to come back. A trip that's waiting at the base for water holds up the next, since
+  the order is the organizer's to choose. One that can never leave the base doesn't.
 - Equipment is handed over as the boat lands for its stop, and not where it only passes by. A boat
   can carry any amount.
 - A new stop goes where it adds the least distance, and so that villages are served on the way out.

@@ -48,3 +48,11 @@ test "a trip that can't leave the base doesn't hold up the next" {
   journeys = sail_in_turn([too_far, round_trip(at(1, 6), 0)], week)
   expect journeys.map(journey => journey.ending) == [:stopped(:too_far_for_a_day), :home]
 }
+
+test "a trip that waits at the base for water holds up the next" {
+  var waiting = round_trip(at(0, 6), 0)
+  for edit leg in waiting.legs { leg.reach.shallows = forecast([(1, 60), (2, 70)]) }
+
+  journeys = sail_in_turn([waiting, round_trip(at(0, 7), 0)], week)
+  expect journeys.map(journey => journey.passages[0].leaves) == [at(2, 6), at(3, 6)]
+}
