@@ -1,7 +1,10 @@
 import test_tabs { BrowserTab, css }
 import ../browsing { headline, open_with, pick, problem_titles }
-import ../rules/fixtures { at, forecast, plan_of, trip }
+import ../example { october, september }
+import ../rules/fixtures { at, forecast, launch, plan_of, trip }
+import ../rules/legs { Boat }
 import ../rules/plan { Plan }
+import ../rules/still_river { alto, fim, launch_trip, meio, perto, still_plan }
 
 with test_tabs
 
@@ -41,6 +44,42 @@ test "the latest departure works, and an hour later doesn't" {
   expect problem_titles(tab)[0] == "Launch is trapped at Left"
   tab.type("Day of departure", "Thu 1 Jan")
   expect tab.attribute("Departure of trip 1", "aria-valuetext") == "Thu 1 Jan, 13:00"
+}
+
+test "the latest departure costs no village its equipment, though another is already late" {
+  tab = open_details(still_plan([
+    launch_trip(1, at(september(18), 6), [(perto, 2)]),
+    launch_trip(2, at(september(30), 6), [(alto, 2), (meio, 2), (fim, 2)]),
+  ]))
+  expect problem_titles(tab) == ["Fim is reached too late"]
+  tab.click("Leave at the latest")
+  expect headline(tab) == "3 of 4 villages reached in time"
+  expect tab.texts(css("#trip-1 .last-chance")) == ["Fri 29 Sep, 07:00"]
+}
+
+test "the latest departure doesn't trap the boat on a trip that's already late" {
+  var plan = still_plan([
+    launch_trip(1, at(september(18), 6), [(perto, 24)]),
+    launch_trip(2, at(october(1), 6), [(alto, 24)]),
+  ])
+  plan.river.landings[alto - 1].reach.shallows = forecast([(october(1), 80), (october(2), 70)])
+  tab = open_details(plan)
+  tab.click("Leave at the latest")
+  expect tab.texts(css("#trip-2 .home")) == ["Mon 2 Oct, 14:00"]
+  expect tab.texts(css("#trip-1 .last-chance")) == ["Fri 29 Sep, 09:00"]
+}
+
+test "a boat isn't suggested if its own trip would lose a delivery" {
+  // Trip 1 takes until the 30th, and trip 2 is trapped at Alto once it has delivered there.
+  var plan = still_plan([
+    launch_trip(1, at(september(18), 6), [(perto, 12 * 24)]),
+    launch_trip(2, at(september(18), 6), [(alto, 48)]),
+  ])
+  plan.river.landings[alto - 1].reach.shallows =
+    forecast([(september(18), 80), (september(19), 70)])
+  plan.boats.push(Boat { ..launch, id: 2, name: "Canoe", speed: 1.0 })
+  plan.trips[0].boat = 2
+  expect open_details(plan).has_text(css(".details .alert"), "No departure works with any boat.")
 }
 
 test "when no departure works, a boat that would do is named" {

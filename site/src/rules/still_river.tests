@@ -1,0 +1,53 @@
+// A river with no current, on the example's dates, as the owner uses to describe a case.
+import ../example { october, september }
+import ./fixtures { launch }
+import ./legs { Hours }
+import ./plan { Plan, Stop, Trip }
+import ./river { Kilometers, Landing, Place, Reach, River }
+import ./season { Minute, Season }
+
+pub const perto: Place = 1
+pub const alto: Place = 2
+pub const meio: Place = 3
+pub const fim: Place = 4
+
+pub fn village(name: Str, from: Place, distance: Kilometers) -> Landing {
+  Landing { name, voters: 100, reach: Reach { from, distance, current: 0.0 } }
+}
+
+pub fn launch_trip(id: Int, departure: Minute, stops: [(Place, Hours)]) -> Trip {
+  Trip {
+    id,
+    boat: launch.id,
+    departure: departure / 60,
+    stops: stops.map(((place, stay)) => Stop { place, stay }),
+  }
+}
+
+// Base --40-- Perto
+//   \----40-- Alto --40-- Meio --40-- Fim
+//
+// The launch takes four hours for each leg, and a trip carries the equipment for its stops.
+pub fn still_plan(trips: [Trip]) -> Plan {
+  season = Season {
+    first_day: september(18),
+    voting_day: october(1),
+    last_day: october(5),
+    dawn: 6 * 60,
+    dusk: 18 * 60,
+    margin: 20,
+  }
+
+  landings = [
+    village("Perto", 0, 40),
+    village("Alto", 0, 40),
+    village("Meio", alto, 40),
+    village("Fim", meio, 40),
+  ]
+  var carriers = Map<Place, Int>()
+  for trip in trips {
+    for stop in trip.stops { carriers[stop.place] = trip.id }
+  }
+
+  Plan { season, river: River { base_name: "Base", landings }, boats: [launch], trips, carriers }
+}
