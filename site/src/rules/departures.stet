@@ -7,6 +7,7 @@ import ./outings {
   voyages_of,
 }
 import ./plan { Plan, Trip, a_trip_has_one_voyage, is_voyage_of }
+import ./river { Place }
 import ./season { Hour, Season }
 import ./trip_edits { is_without }
 
@@ -118,8 +119,41 @@ spec fn goes_well_in(outings: [Outing], id: Int, season: Season) -> Bool {
   }
 }
 
-// The search offers an hour just if, once the trip is moved there, the page shows it going well,
-// along with each of the boat's other trips that goes well when this one is removed.
+spec fn gets_home(outings: [Outing], id: Int) -> Bool {
+  any outing in outings { outing.voyage.trip == id and outing.journey.ending == :home }
+}
+
+spec fn delivers_in_time(outings: [Outing], id: Int, place: Place, season: Season) -> Bool {
+  any outing in outings {
+    outing.voyage.trip == id and any i, passage in outing.journey.passages {
+      outing.voyage.legs[i].to == place
+        and outing.voyage.legs[i].delivers
+        and passage.arrives / 1440 < season.voting_day
+    }
+  }
+}
+
+// The trip gets home, and delivers all that it carries in time. No other trip loses a delivery in
+// time, or its way home, that it has without this one, whatever other problems it has.
+spec fn works(plan: Plan, id: Int, with_it: [Outing], without_it: [Outing]) -> Bool {
+  gets_home(with_it, id)
+    and every place: Place {
+      if plan.carriers.get(place) == id { delivers_in_time(with_it, id, place, plan.season) }
+    }
+    and every other: Int {
+      if gets_home(without_it, other) { gets_home(with_it, other) }
+    }
+    and every other: Int {
+      every place: Place {
+        if delivers_in_time(without_it, other, place, plan.season) {
+          delivers_in_time(with_it, other, place, plan.season)
+        }
+      }
+    }
+}
+
+// The search offers an hour just if the trip works in the plan that the page shows once it's moved
+// there.
 pub proof fn offers_what_works(plan: Plan, trip: Trip, hour: Hour, moved: Plan, without: Plan) {
   require plan.trips.has(trip)
     and is_moved(moved, plan, trip.id, hour)
@@ -129,12 +163,7 @@ pub proof fn offers_what_works(plan: Plan, trip: Trip, hour: Hour, moved: Plan, 
       and search.run() returns found
       and sail_all(moved) returns with_it
       and sail_all(without) returns without_it {
-    found.hours.has(hour)
-      == (goes_well_in(with_it, trip.id, plan.season) and every other in without.trips {
-        if other.boat == trip.boat and goes_well_in(without_it, other.id, plan.season) {
-          goes_well_in(with_it, other.id, plan.season)
-        }
-      })
+    found.hours.has(hour) == works(plan, trip.id, with_it, without_it)
   }
 
   if Search(plan, trip) returns search

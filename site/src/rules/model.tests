@@ -117,28 +117,34 @@ fn depth(shallows: Shallows, day: Int) -> Int {
   (F64(latest.depth) + change).floor().to_int_clamped(0, 5000)
 }
 
-// Every hour to which a trip could be moved so that it goes well, and spoils no other that would.
-// It sails the whole plan, with all of its boats, for each one.
+// Every hour to which a trip could be moved so that it delivers in time and gets home, and the other
+// trips lose nothing. It sails the whole plan, with all of its boats, for each one.
 pub fn working_hours(plan: Plan, id: Int) -> List<Int> {
   var carriers = copy plan.carriers
   carriers.retain((_, trip) => trip != id)
-  without_it = Plan { ..plan, trips: plan.trips.filter(trip => trip.id != id), carriers }
-  needed = going_well(without_it) + [id]
+  without_it = sail(Plan { ..plan, trips: plan.trips.filter(trip => trip.id != id), carriers })
+  vote = plan.season.voting_day * 1440
 
   var hours = List<Int>()
   for hour in plan.season.first_day * 24..=plan.season.last_day * 24 + 23 {
     trips =
       plan.trips.map(it => Trip { ..it, departure: if it.id == id { hour } else { it.departure } })
-    well = going_well(Plan { ..plan, trips })
-    if needed.all(trip => well.has(trip)) { hours.push(hour) }
+    works = sail(Plan { ..plan, trips }).all(log => {
+      match without_it.first_where(it => it.trip == log.trip) {
+        some(before) => loses_nothing(before, log, vote)
+        none => log.ending == :home and log.handovers.all(((_, time)) => time < vote)
+      }
+    })
+
+    if works { hours.push(hour) }
   }
 
   hours
 }
 
-fn going_well(plan: Plan) -> List<Int> {
-  vote = plan.season.voting_day * 1440
-  sail(plan)
-    .filter(log => log.ending == :home and log.handovers.all(((_, time)) => time < vote))
-    .map(log => log.trip)
+fn loses_nothing(before: Log, after: Log, vote: Int) -> Bool {
+  (before.ending != :home or after.ending == :home)
+    and before.handovers.all(((village, was)) => {
+      was >= vote or after.handovers.any(((place, time)) => place == village and time < vote)
+    })
 }
