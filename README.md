@@ -13,17 +13,13 @@ It's written in Stet, whose pages are experimental. It has only been tried in Ch
 
 The brief doesn't settle these, and each could cost an organizer something.
 
-1. **May a departure "work" if it costs another trip its deliveries?** Today it may, if that trip
-   already has any problem. So "Leave at the latest" can leave villages without equipment that a
-   trapped boat did reach. The alternative is to protect each delivery that's in time, which offers
-   fewer hours.
-2. **Should new dates keep a boat's trips in order?** A departure that's moved onto the calendar
+1. **Should new dates keep a boat's trips in order?** A departure that's moved onto the calendar
    keeps its hour, so it can end up after a trip that it was ahead of. The alternative is to leave it
    where it was, and have the boat wait for the first day.
-3. **Should a saved plan that can't be read be offered as a file?** Today the page warns, and shows
+2. **Should a saved plan that can't be read be offered as a file?** Today the page warns, and shows
    the example. After the next edit the warning goes, and the old text is only in the browser's
    storage, under "plan.unread". This would happen after going back to an older version of the page.
-4. **Should sand be drawn on every day that's too low?** It's left out on a day when the boat's line
+3. **Should sand be drawn on every day that's too low?** It's left out on a day when the boat's line
    crosses it on another branch, so that day looks passable. The row of depths is always complete.
 
 ## Using it
@@ -74,8 +70,11 @@ Where the brief is silent, the page decides as follows.
 - A village's equipment is ashore, or on one trip that stops there. A plan that says otherwise is
   refused as damaged. If it was saved before that was checked, it's opened with that equipment
   ashore.
-- A departure *works* if that trip delivers in time and gets home, without spoiling another trip
-  of its boat that would have worked. Departures and stays are in whole hours.
+- A departure *works* if that trip makes all of its deliveries in time and gets home, and the boat's
+  other trips lose nothing. Each delivery that's in time without this trip is still in time, and each
+  trip that gets home still does, whatever other problems they have. That goes for the green strip,
+  the latest departure and the other boats that are suggested.
+- Departures and stays are in whole hours.
 - If new dates leave a departure off the calendar, it moves to the same hour of the nearest day, and
   the page says so.
 - A calendar has at most 90 days. A trip stops at most once at each landing. A landing is reached
@@ -106,8 +105,10 @@ page calls.
   in time only if its trip stops there before voting day, and late only if that's later. It's
   missing just if it has no trip, or that trip doesn't get that far.
 - **The latest departure.** An hour of the calendar is offered just if the trip, once it's moved
-  there, delivers in time and gets home, as does each of the boat's other trips that would if this
-  one were removed. The latest is the last of those hours.
+  there, gets home and delivers all that it carries in time, and no other trip loses a delivery in
+  time, or its way home, that it would have if this one were removed. So no other village drops off
+  the list of those that would be in time. The latest is the last of those hours. Another boat is
+  suggested just if there's such an hour once the trip is given that boat.
 - **The list of problems** is empty just if every village is served in time, and every trip sails
   all of its legs.
 - **Edits.** Moving a departure changes nothing else, and removing a trip only leaves its equipment
@@ -122,8 +123,8 @@ is only tested.
 
 These are **only tested**:
 
-- All that the page draws or says, including the map, the itinerary, the words of each problem, and
-  the other boats that it suggests when no departure works.
+- All that the page draws or says, including the map, the itinerary, and the words of each problem
+  and each piece of advice.
 - Dragging, the forms, Undo, files, opening an older plan, and having two tabs open.
 - What an edit does to a trip's stops, including where a new one goes, and the edits to a stay, a
   trip's boat, the fleet, the dates and the river.

@@ -20,7 +20,7 @@ spec fn hands_over(outing: Outing, place: Place, time: Minute) -> Bool {
 }
 
 // No village is called served unless a boat got there, or called missing if one did.
-spec fn is_true(fate: Fate, plan: Plan, outings: [Outing], place: Place) -> Bool {
+pub spec fn is_true(fate: Fate, plan: Plan, outings: [Outing], place: Place) -> Bool {
   match fate {
     :in_time(time) => time / minutes_a_day < plan.season.voting_day
       and any outing in outings { hands_over(outing, place, time) }
@@ -37,7 +37,7 @@ spec fn delivers_at(voyage: Voyage, index: Int, place: Place) -> Bool {
 }
 
 // No two legs of the whole plan deliver to this place, whether or not their boats get that far.
-spec fn is_delivered_at_most_once(outings: [Outing], place: Place) -> Bool {
+pub spec fn is_delivered_at_most_once(outings: [Outing], place: Place) -> Bool {
   every a, one in outings {
     every b, other in outings {
       every i in 0..one.voyage.legs.size {

@@ -1,6 +1,10 @@
 // The hours at which a trip could leave and still work. They're found by trying each one, since
 // rain in the forecast, or the boat's other trips, can leave gaps between them.
+import ./deliveries {
+  Delivery, a_voyage_delivers_once, is_delivered_at_most_once, is_true, outcome_of,
+}
 import ./journeys { Journey, Voyage, sail_in_turn }
+import ./legs { Boat }
 import ./moves { is_moved }
 import ./outings {
   Outing, are_outings_of, are_voyages_of, goes_before, in_sailing_order, is_from_line_up, sail_all,
@@ -13,43 +17,54 @@ import ./trip_edits { is_without }
 
 part proofs/departures
 
-// A trip goes well if all of its deliveries are in time, and its boat gets home.
-spec fn is_a_success(voyage: Voyage, journey: Journey, season: Season) -> Bool {
-  journey.ending == :home and every i, passage in journey.passages {
-    if voyage.legs.get(i) is some(leg) and leg.delivers {
-      passage.arrives / 1440 < season.voting_day
+// Each of these counts by itself, so a trip that has one problem still has something to lose.
+type Success = home(trip: Int) | in_time(trip: Int, village: Place)
+
+spec fn achieves(voyage: Voyage, journey: Journey, season: Season, success: Success) -> Bool {
+  match success {
+    :home(trip) => voyage.trip == trip and journey.ending == :home
+    :in_time(trip, village) => voyage.trip == trip and any i, passage in journey.passages {
+      voyage.legs[i].to == village
+        and voyage.legs[i].delivers
+        and passage.arrives / 1440 < season.voting_day
     }
   }
 }
 
-pub fn goes_well(voyage: Voyage, journey: Journey, season: Season) -> Bool {
+fn successes_of(voyage: Voyage, journey: Journey, season: Season) -> List<Success> {
   proved require journey.passages.size <= voyage.legs.size
-  claim result == is_a_success(voyage, journey, season)
-
-  if journey.ending != :home { return false }
-  for i, passage in journey.passages {
-    if voyage.legs[i].delivers and not season.is_in_time(passage.arrives) { return false }
+  claim every success: Success {
+    result.has(success) == achieves(voyage, journey, season, success)
   }
 
-  true
+  var found = List<Success>()
+  for i, passage in journey.passages {
+    leg = voyage.legs[i]
+    if leg.delivers and season.is_in_time(passage.arrives) {
+      found.push(:in_time(voyage.trip, leg.to))
+    }
+  }
+
+  if journey.ending == :home { found.push(:home(voyage.trip)) }
+  found
 }
 
-// The ids of those of one boat's trips that go well.
-fn successes(voyages: [Voyage], season: Season) -> List<Int> {
+// All that one boat achieves on these voyages.
+fn successes(voyages: [Voyage], season: Season) -> List<Success> {
   spec lined_up = in_sailing_order(voyages)
-  claim every id: Int {
-    result.has(id) == any i, journey in sail_in_turn(lined_up, season) {
-      lined_up[i].trip == id and is_a_success(lined_up[i], journey, season)
+  claim every success: Success {
+    result.has(success) == any i, journey in sail_in_turn(lined_up, season) {
+      achieves(lined_up[i], journey, season, success)
     }
   }
 
   in_order = in_sailing_order(voyages)
-  var ids = List<Int>()
+  var found = List<Success>()
   for i, journey in sail_in_turn(in_order, season) {
-    if goes_well(in_order[i], journey, season) { ids.push(in_order[i].trip) }
+    found.append(successes_of(in_order[i], journey, season))
   }
 
-  ids
+  found
 }
 
 // All that a trip's working departures depend on. Its own departure isn't part of that, so the page
@@ -83,11 +98,30 @@ pub fn Search.new(plan: Plan, trip: Trip) -> Search {
   }
 }
 
-// A departure works if the trip goes well, and so does each of the boat's other trips that would
-// have gone well without it.
-fn Search.works_at(self, hour: Hour, without_it: [Int]) -> Bool {
+// The trip has to get home and make each of its deliveries in time, and the boat's other trips have
+// to keep all that they achieve without it.
+fn Search.needs(self) -> List<Success> {
+  claim successes(@others, @season) returns _
+  claim every success: Success {
+    result.has(success)
+      == (successes(@others, @season).has(success) or match success {
+        :home(trip) => trip == @voyage.trip
+        :in_time(trip, village) => trip == @voyage.trip
+          and any leg in @voyage.legs { leg.delivers and leg.to == village }
+      })
+  }
+
+  var needed: List<Success> = [:home(@voyage.trip)]
+  for leg in @voyage.legs {
+    if leg.delivers { needed.push(:in_time(@voyage.trip, leg.to)) }
+  }
+
+  needed + successes(@others, @season)
+}
+
+fn Search.works_at(self, hour: Hour, needed: [Success]) -> Bool {
   with_it = successes(@others + [Voyage { ..@voyage, departure: hour }], @season)
-  with_it.has(@voyage.trip) and without_it.all(id => with_it.has(id))
+  needed.all(success => with_it.has(success))
 }
 
 pub data Departures { hours: List<Hour>, latest: Hour? }
@@ -96,7 +130,12 @@ pub fn Search.run(self) -> Departures {
   spec first = @season.first_day * 24
   spec end = (@season.last_day + 1) * 24
   claim every hour: Hour {
-    result.hours.has(hour) == (first <= hour < end and @works_at(hour, successes(@others, @season)))
+    result.hours.has(hour) == (first <= hour < end and @works_at(hour, @needs()))
+  }
+
+  claim @needs() returns _
+  claim every hour: Hour {
+    if first <= hour < end { @works_at(hour, @needs()) returns _ }
   }
 
   claim match result.latest {
@@ -104,59 +143,46 @@ pub fn Search.run(self) -> Departures {
     none => result.hours.is_empty()
   }
 
-  without_it = successes(@others, @season)
+  needed = @needs()
   var hours = List<Hour>()
   for hour in @season.first_day * 24..(@season.last_day + 1) * 24 {
-    if @works_at(hour, without_it) { hours.push(hour) }
+    if @works_at(hour, needed) { hours.push(hour) }
   }
 
   Departures { latest: hours.last(), hours }
 }
 
-spec fn goes_well_in(outings: [Outing], id: Int, season: Season) -> Bool {
-  any outing in outings {
-    outing.voyage.trip == id and is_a_success(outing.voyage, outing.journey, season)
-  }
-}
-
-spec fn gets_home(outings: [Outing], id: Int) -> Bool {
-  any outing in outings { outing.voyage.trip == id and outing.journey.ending == :home }
-}
-
-spec fn delivers_in_time(outings: [Outing], id: Int, place: Place, season: Season) -> Bool {
-  any outing in outings {
-    outing.voyage.trip == id and any i, passage in outing.journey.passages {
-      outing.voyage.legs[i].to == place
-        and outing.voyage.legs[i].delivers
-        and passage.arrives / 1440 < season.voting_day
-    }
-  }
+spec fn is_achieved(success: Success, outings: [Outing], season: Season) -> Bool {
+  any outing in outings { achieves(outing.voyage, outing.journey, season, success) }
 }
 
 // The trip gets home, and delivers all that it carries in time. No other trip loses a delivery in
 // time, or its way home, that it has without this one, whatever other problems it has.
 spec fn works(plan: Plan, id: Int, with_it: [Outing], without_it: [Outing]) -> Bool {
-  gets_home(with_it, id)
-    and every place: Place {
-      if plan.carriers.get(place) == id { delivers_in_time(with_it, id, place, plan.season) }
+  season = plan.season
+  is_achieved(:home(id), with_it, season)
+    and every village: Place {
+      if plan.carriers.get(village) == id { is_achieved(:in_time(id, village), with_it, season) }
     }
-    and every other: Int {
-      if gets_home(without_it, other) { gets_home(with_it, other) }
-    }
-    and every other: Int {
-      every place: Place {
-        if delivers_in_time(without_it, other, place, plan.season) {
-          delivers_in_time(with_it, other, place, plan.season)
-        }
-      }
+    and every success: Success {
+      if is_achieved(success, without_it, season) { is_achieved(success, with_it, season) }
     }
 }
 
+// One trip has this boat and departure in place of its own, and nothing else has changed.
+spec fn is_replanned(moved: Plan, plan: Plan, trip: Trip) -> Bool {
+  moved.season == plan.season
+    and moved.river == plan.river
+    and moved.boats == plan.boats
+    and moved.carriers == plan.carriers
+    and moved.trips == plan.trips.map(it => if it.id == trip.id { trip } else { it })
+    and any it in plan.trips { it.id == trip.id }
+}
+
 // The search offers an hour just if the trip works in the plan that the page shows once it's moved
-// there.
+// there. The trip may have been given another boat, as it is to find which boats to suggest.
 pub proof fn offers_what_works(plan: Plan, trip: Trip, hour: Hour, moved: Plan, without: Plan) {
-  require plan.trips.has(trip)
-    and is_moved(moved, plan, trip.id, hour)
+  require is_replanned(moved, plan, Trip { ..trip, departure: hour })
     and is_without(without, plan, trip.id)
   require plan.season.first_day <= hour / 24 <= plan.season.last_day
   claim if Search(plan, trip) returns search
@@ -167,25 +193,80 @@ pub proof fn offers_what_works(plan: Plan, trip: Trip, hour: Hour, moved: Plan, 
   }
 
   if Search(plan, trip) returns search
-      and search.run() returns found
+      and search.run() returns _
       and sail_all(moved) returns with_it
       and sail_all(without) returns without_it {
-    // The search lines up the very voyages that the two plans do, so the same trips go well.
+    // The search lines up the very voyages that the two plans do, so the boat achieves the same.
     tried = search.others + [Voyage { ..search.voyage, departure: hour }]
     tries_the_moved_plan(search, plan, trip, hour, moved)
     compares_with_the_plan_without_it(search, plan, trip, without)
+    offers_what_it_needs(search, hour, tried)
     successes_are_the_plans(tried, moved, trip.boat, with_it)
     successes_are_the_plans(search.others, without, trip.boat, without_it)
-    spec (well_with, well_without) =
-      (successes(tried, plan.season), successes(search.others, plan.season))
-    prove found.hours.has(hour)
-      == (well_with.has(trip.id) and every id in well_without { well_with.has(id) })
-    prove every other in without.trips { moved.trips.has(other) }
+    new_trip = Trip { ..trip, departure: hour }
+    prove every outing in without_it {
+      outing.voyage.boat.id == trip.boat or with_it.has(outing)
+    } by {
+      other_boats_sail_alike(outing, plan, new_trip, moved, without, with_it)
+    }
 
-    prove every id in well_without {
-      any other in without.trips { other.id == id and other.boat == trip.boat }
+    spec got = successes(tried, plan.season)
+    needs_are_the_rule(search, got, plan, new_trip, moved, without, with_it, without_it)
+  }
+}
+
+// Whatever the rule says, a departure that's offered takes no village off the list of those that
+// are reached in time.
+pub proof fn no_village_loses(plan: Plan, trip: Trip, hour: Hour, moved: Plan, without: Plan) {
+  require plan.trips.has(trip)
+    and is_moved(moved, plan, trip.id, hour)
+    and is_without(without, plan, trip.id)
+  claim is_replanned(moved, plan, Trip { ..trip, departure: hour })
+  claim if Search(plan, trip) returns search
+      and search.run() returns found
+      and outcome_of(moved) returns after
+      and outcome_of(without) returns before
+      and found.hours.has(hour) {
+    every was in before.deliveries {
+      every now in after.deliveries {
+        if now.place == was.place and was.fate is :in_time(_) { now.fate is :in_time(_) }
+      }
     }
   }
+
+  prove is_replanned(moved, plan, Trip { ..trip, departure: hour })
+
+  if plan.season.first_day <= hour / 24 <= plan.season.last_day {
+    offers_what_works(plan, trip, hour, moved, without)
+  }
+
+  if outcome_of(moved) returns after and outcome_of(without) returns before {
+    prove every was in before.deliveries {
+      every now in after.deliveries {
+        if works(plan, trip.id, after.outings, before.outings)
+            and now.place == was.place
+            and was.fate is :in_time(_) {
+          now.fate is :in_time(_)
+        }
+      }
+    } by {
+      in_time_is_a_success(was, before.outings, without)
+      in_time_is_a_success(now, after.outings, moved)
+    }
+  }
+}
+
+// The boats with which some departure would work.
+pub fn able_boats(plan: Plan, trip: Trip) -> List<Boat> {
+  claim every boat: Boat {
+    result.has(boat)
+      == (plan.boats.has(boat)
+        and not Search(plan, Trip { ..trip, boat: boat.id }).run().hours.is_empty())
+  }
+
+  plan.boats.filter(
+    boat => Search(plan, Trip { ..copy trip, boat: boat.id }).run().latest is not none
+  )
 }
 
 // The first and last hour of each unbroken run.

@@ -117,8 +117,8 @@ fn depth(shallows: Shallows, day: Int) -> Int {
   (F64(latest.depth) + change).floor().to_int_clamped(0, 5000)
 }
 
-// Every hour to which a trip could be moved so that it delivers in time and gets home, and the other
-// trips lose nothing. It sails the whole plan, with all of its boats, for each one.
+// Every hour to which a trip could be moved so that it delivers in time and gets home, and the
+// other trips lose nothing. It sails the whole plan, with all of its boats, for each one.
 pub fn working_hours(plan: Plan, id: Int) -> List<Int> {
   var carriers = copy plan.carriers
   carriers.retain((_, trip) => trip != id)
@@ -143,8 +143,7 @@ pub fn working_hours(plan: Plan, id: Int) -> List<Int> {
 }
 
 fn loses_nothing(before: Log, after: Log, vote: Int) -> Bool {
-  (before.ending != :home or after.ending == :home)
-    and before.handovers.all(((village, was)) => {
-      was >= vote or after.handovers.any(((place, time)) => place == village and time < vote)
-    })
+  (before.ending != :home or after.ending == :home) and before.handovers.all(((village, was)) => {
+    was >= vote or after.handovers.any(((place, time)) => place == village and time < vote)
+  })
 }

@@ -1,7 +1,7 @@
 // What opens under a trip's row: its boat, its departure and its stops.
 import icons { Icon }
 import widgets/toasts
-import ../rules/departures { Search }
+import ../rules/departures
 import ../rules/outings { Outing }
 import ../rules/plan { Trip }
 import ../rules/season { Hour }
@@ -73,9 +73,7 @@ view DepartureFields(trip: Trip) {
 
 // Offers the latest departure, or if there's none, the boats with which there would be one.
 view Advice(trip: Trip, latest: Hour?) {
-  live able_boats = state.plan.boats.filter(boat => {
-    Search(state.plan, Trip { ..trip, boat: boat.id }).run().latest is not none
-  })
+  live able_boats = departures.able_boats(state.plan, trip)
 
   if latest is some(hour) {
     <button disabled={hour == trip.departure} on.click={state.make_move(:departure(trip.id, hour))}>

@@ -1,7 +1,7 @@
 // The lemmas for `account_for`.
 part of deliveries
 
-proof fn a_voyage_delivers_once(voyage: Voyage, trip: Trip, plan: Plan, place: Place) {
+pub proof fn a_voyage_delivers_once(voyage: Voyage, trip: Trip, plan: Plan, place: Place) {
   require plan.trips.has(trip) and is_voyage_of(voyage, trip, plan)
   claim every i in 0..voyage.legs.size {
     every j in 0..i {

@@ -1,8 +1,8 @@
-// The lemmas for `offers_what_works`.
+// The lemmas for `offers_what_works` and `no_village_loses`.
 part of departures
 
 proof fn tries_the_moved_plan(search: Search, plan: Plan, trip: Trip, hour: Hour, moved: Plan) {
-  require plan.trips.has(trip) and is_moved(moved, plan, trip.id, hour)
+  require is_replanned(moved, plan, Trip { ..trip, departure: hour })
   require is_search_for(search, plan, trip)
   claim are_voyages_of(
     search.others + [Voyage { ..search.voyage, departure: hour }],
@@ -30,9 +30,20 @@ proof fn tries_the_moved_plan(search: Search, plan: Plan, trip: Trip, hour: Hour
 }
 
 proof fn compares_with_the_plan_without_it(search: Search, plan: Plan, trip: Trip, without: Plan) {
-  require plan.trips.has(trip) and is_without(without, plan, trip.id)
+  require is_without(without, plan, trip.id)
   require is_search_for(search, plan, trip)
   claim are_voyages_of(search.others, without, trip.boat)
+}
+
+proof fn offers_what_it_needs(search: Search, hour: Hour, tried: [Voyage]) {
+  require search.season.first_day <= hour / 24 <= search.season.last_day
+  require tried == search.others + [Voyage { ..search.voyage, departure: hour }]
+  claim if search.run() returns found {
+    search.needs() returns _
+      and successes(tried, search.season) returns _
+      and found.hours.has(hour)
+        == search.needs().all(success => successes(tried, search.season).has(success))
+  }
 }
 
 proof fn has_one_order(a: [Voyage], b: [Voyage], plan: Plan, boat: Int) {
@@ -54,14 +65,19 @@ proof fn has_one_order(a: [Voyage], b: [Voyage], plan: Plan, boat: Int) {
   same_members_sorted(a, b, goes_before)
 }
 
+spec fn is_on_boat(success: Success, plan: Plan, boat: Int) -> Bool {
+  match success {
+    :home(id) | :in_time(id, _) => any trip in plan.trips { trip.id == id and trip.boat == boat }
+  }
+}
+
 proof fn successes_are_the_plans(voyages: [Voyage], plan: Plan, boat: Int, outings: [Outing]) {
   require are_voyages_of(voyages, plan, boat) and are_outings_of(outings, plan)
   require every outing in outings { is_from_line_up(outing, plan) }
-  claim if successes(voyages, plan.season) returns ids {
-    every id: Int {
-      ids.has(id)
-        == (goes_well_in(outings, id, plan.season)
-          and any trip in plan.trips { trip.id == id and trip.boat == boat })
+  claim if successes(voyages, plan.season) returns found {
+    every success: Success {
+      found.has(success)
+        == (is_achieved(success, outings, plan.season) and is_on_boat(success, plan, boat))
     }
   }
 
@@ -69,5 +85,146 @@ proof fn successes_are_the_plans(voyages: [Voyage], plan: Plan, boat: Int, outin
 
   if in_sailing_order(voyages) returns lined_up and voyages_of(plan, boat) returns planned {
     has_one_order(lined_up, planned, plan, boat)
+  }
+}
+
+proof fn needs_its_own_cargo(search: Search, plan: Plan, trip: Trip) {
+  require plan.trips.has(trip)
+  require is_voyage_of(Voyage { ..search.voyage, departure: trip.departure }, trip, plan)
+  claim every village: Place {
+    (plan.carriers.get(village) == trip.id)
+      == any leg in search.voyage.legs { leg.delivers and leg.to == village }
+  }
+
+  voyage = Voyage { ..search.voyage, departure: trip.departure }
+  prove every village: Place {
+    (plan.carriers.get(village) == trip.id)
+      == any leg in voyage.legs { leg.delivers and leg.to == village }
+  } by {
+    a_voyage_delivers_once(voyage, trip, plan, village)
+  }
+}
+
+proof fn other_boats_keep_their_voyages(
+  voyages: [Voyage],
+  boat: Int,
+  plan: Plan,
+  trip: Trip,
+  moved: Plan,
+  without: Plan,
+) {
+  require is_replanned(moved, plan, trip) and is_without(without, plan, trip.id)
+  require boat != trip.boat and are_voyages_of(voyages, without, boat)
+  claim are_voyages_of(voyages, moved, boat)
+
+  prove every other in without.trips { other.id != trip.id and moved.trips.has(other) }
+  prove every other in moved.trips { other == trip or without.trips.has(other) }
+  prove every voyage in voyages {
+    every other in without.trips {
+      if is_voyage_of(voyage, other, without) { is_voyage_of(voyage, other, moved) }
+    }
+  }
+}
+
+proof fn other_boats_sail_alike(
+  outing: Outing,
+  plan: Plan,
+  trip: Trip,
+  moved: Plan,
+  without: Plan,
+  with_it: [Outing],
+) {
+  require is_replanned(moved, plan, trip) and is_without(without, plan, trip.id)
+  require is_from_line_up(outing, without)
+  require are_outings_of(with_it, moved)
+  require every other in with_it { is_from_line_up(other, moved) }
+  claim outing.voyage.boat.id == trip.boat or with_it.has(outing)
+
+  boat = outing.voyage.boat.id
+  if boat != trip.boat and voyages_of(without, boat) returns before {
+    other_boats_keep_their_voyages(before, boat, plan, trip, moved, without)
+    prove moved.trips.all_distinct(it => it.id)
+    prove any it in moved.trips { it.id == outing.voyage.trip and it.boat == boat }
+    prove any twin in with_it { twin.voyage.trip == outing.voyage.trip }
+    if with_it.first_where(it => it.voyage.trip == outing.voyage.trip) is some(twin) {
+      prove twin.voyage.boat.id == boat
+      if voyages_of(moved, boat) returns after { has_one_order(before, after, moved, boat) }
+      prove twin == outing
+    }
+  }
+}
+
+proof fn in_time_is_a_success(delivery: Delivery, outings: [Outing], plan: Plan) {
+  require is_true(delivery.fate, plan, outings, delivery.place)
+  require is_delivered_at_most_once(outings, delivery.place)
+  claim (delivery.fate is :in_time(_)) == any outing in outings {
+    achieves(
+      outing.voyage,
+      outing.journey,
+      plan.season,
+      :in_time(outing.voyage.trip, delivery.place),
+    )
+  }
+}
+
+// `got` is what the trip's own boat achieves once the trip is moved.
+proof fn needs_are_the_rule(
+  search: Search,
+  got: [Success],
+  plan: Plan,
+  trip: Trip,
+  moved: Plan,
+  without: Plan,
+  with_it: [Outing],
+  without_it: [Outing],
+) {
+  require is_replanned(moved, plan, trip) and is_without(without, plan, trip.id)
+  require search.season == plan.season and search.needs() returns _
+  require is_voyage_of(Voyage { ..search.voyage, departure: trip.departure }, trip, moved)
+  require every outing in without_it {
+    any other in without.trips {
+      other.id == outing.voyage.trip and other.boat == outing.voyage.boat.id
+    }
+  }
+
+  require every outing in without_it { outing.voyage.boat.id == trip.boat or with_it.has(outing) }
+  require every success: Success {
+    got.has(success)
+      == (is_achieved(success, with_it, plan.season) and is_on_boat(success, moved, trip.boat))
+  }
+
+  require every success: Success {
+    successes(search.others, plan.season).has(success)
+      == (is_achieved(success, without_it, plan.season) and is_on_boat(success, without, trip.boat))
+  }
+
+  claim if search.needs() returns needed {
+    works(plan, trip.id, with_it, without_it) == needed.all(success => got.has(success))
+  }
+
+  prove moved.trips.has(trip)
+
+  needs_its_own_cargo(search, moved, trip)
+  prove every other in without.trips { moved.trips.has(other) }
+  prove every success: Success {
+    if is_achieved(success, without_it, plan.season) {
+      if is_on_boat(success, without, trip.boat) {
+        search.needs().has(success) and is_on_boat(success, moved, trip.boat)
+      } else {
+        is_achieved(success, with_it, plan.season)
+      }
+    }
+  }
+
+  prove is_on_boat(:home(trip.id), moved, trip.boat)
+  prove every success: Success {
+    if search.needs().has(success) and works(plan, trip.id, with_it, without_it) {
+      is_achieved(success, with_it, plan.season) and is_on_boat(success, moved, trip.boat)
+    }
+  }
+
+  prove search.needs().has(:home(trip.id))
+  prove every village: Place {
+    if plan.carriers.get(village) == trip.id { search.needs().has(:in_time(trip.id, village)) }
   }
 }
