@@ -1,7 +1,9 @@
 import test_tabs { BrowserTab, css }
 import ../browsing { open_with, problem_titles, saved_plan }
+import ../example { september }
 import ../rules/fixtures { at, plan_of, trip }
 import ../rules/plan { Plan }
+import ../rules/still_river { alto, launch_trip, perto, still_plan }
 import ../words
 
 with test_tabs
@@ -43,6 +45,24 @@ test "the organizer is told when new dates move a departure" {
   tab.type("Equipment is ready", "1970-01-04")
   tab.click("Save")
   expect tab.is_visible("Departures outside these dates were moved: trip 1 to Sun 4 Jan.")
+}
+
+test "a later first day doesn't swap a boat's trips, whichever way they're numbered" {
+  (first, second, hour) = each((1, 2, "14:00"), (2, 1, "15:00"))
+  tab = open_with(still_plan([
+    launch_trip(first, at(september(18), 14), [(perto, 2)]),
+    launch_trip(second, at(september(19), 6), [(alto, 2)]),
+  ]))
+  tab.click("Dates")
+  tab.type("Equipment is ready", "2028-09-20")
+  tab.click("Save")
+  tab.click("Calendar")
+  expect tab.texts(css("#trip-{first} .leaves")) == ["Thu 21 Sep, 06:00"]
+  expect tab.texts(css("#trip-{second} .leaves")) == ["Fri 22 Sep, 06:00"]
+  expect tab.has_text(
+    css(".toast"),
+    "trip {first} to Wed 20 Sep, 14:00; trip {second} to Wed 20 Sep, {hour}.",
+  )
 }
 
 test "new dates change nothing else but the departures that the page names" {
