@@ -1,6 +1,6 @@
 // Changes to the fleet and the season, which keep the trips in step with them.
 import ./legs { Boat }
-import ./plan { Plan }
+import ./plan { Plan, Trip }
 import ./season { Season }
 import ./trip_edits
 
@@ -20,8 +20,27 @@ pub fn remove_boat(edit plan: Plan, id: Int) {
   plan.boats.retain(boat => boat.id != id)
 }
 
+spec fn sails_before(first: Trip, second: Trip) -> Bool {
+  first.departure < second.departure or first.departure == second.departure and first.id < second.id
+}
+
 // Trips keep their dates, apart from any that would now be off the calendar.
 pub fn set_season(edit plan: Plan, season: Season) {
+  spec before = old plan
+  claim plan == Plan { ..before, season, trips: plan.trips }
+    and plan.trips.size == before.trips.size
+  claim every i, trip in plan.trips {
+    trip == Trip { ..before.trips[i], departure: trip.departure }
+  }
+
+  // Each boat's trips stay in their order.
+  claim every i, one in plan.trips {
+    every j, other in plan.trips {
+      one.boat != other.boat
+        or sails_before(one, other) == sails_before(before.trips[i], before.trips[j])
+    }
+  }
+
   plan.season = season
   for edit trip in plan.trips {
     day = (trip.departure / 24).clamp(season.first_day, season.last_day)
