@@ -13,13 +13,10 @@ It's written in Stet, whose pages are experimental. It has only been tried in Ch
 
 The brief doesn't settle these, and each could cost an organizer something.
 
-1. **Should new dates keep a boat's trips in order?** A departure that's moved onto the calendar
-   keeps its hour, so it can end up after a trip that it was ahead of. The alternative is to leave it
-   where it was, and have the boat wait for the first day.
-2. **Should a saved plan that can't be read be offered as a file?** Today the page warns, and shows
+1. **Should a saved plan that can't be read be offered as a file?** Today the page warns, and shows
    the example. After the next edit the warning goes, and the old text is only in the browser's
    storage, under "plan.unread". This would happen after going back to an older version of the page.
-3. **Should sand be drawn on every day that's too low?** It's left out on a day when the boat's line
+2. **Should sand be drawn on every day that's too low?** It's left out on a day when the boat's line
    crosses it on another branch, so that day looks passable. The row of depths is always complete.
 
 ## Using it
@@ -75,8 +72,11 @@ Where the brief is silent, the page decides as follows.
   trip that gets home still does, whatever other problems they have. That goes for the green strip,
   the latest departure and the other boats that are suggested.
 - Departures and stays are in whole hours.
-- If new dates leave a departure off the calendar, it moves to the same hour of the nearest day, and
-  the page says so.
+- New dates never change the order of a boat's trips. A departure that's off the calendar moves to
+  the same hour of the nearest day. A trip that would then get ahead of the one before it is put off
+  to the first hour that keeps it behind, and if that's past the calendar's end, it and any in its
+  way come back just enough to fit. The page names each departure that changed. If the calendar has
+  too few hours for that, which takes over 48 trips on one boat, that boat's departures don't move.
 - A calendar has at most 90 days. A trip stops at most once at each landing. A landing is reached
   from one that's listed before it, so to put one in between, use "Add a landing halfway there".
   Any shallows then stay in the farther half.
@@ -113,7 +113,8 @@ page calls.
   all of its legs.
 - **Edits.** Moving a departure changes nothing else, and removing a trip only leaves its equipment
   ashore. Adding a stop, removing one, or giving a village to a trip loads or unloads that village's
-  equipment as it should, and no other's.
+  equipment as it should, and no other's. New dates keep each boat's trips in their order, and
+  change nothing about a trip but its departure.
 
 The proofs are about calls that return, so they don't rule out a panic. They rest on these, which
 are **checked at run time** whenever a plan is read or changed: the river has no loops, a forecast's
@@ -127,7 +128,8 @@ These are **only tested**:
   and each piece of advice.
 - Dragging, the forms, Undo, files, opening an older plan, and having two tabs open.
 - What an edit does to a trip's stops, including where a new one goes, and the edits to a stay, a
-  trip's boat, the fleet, the dates and the river.
+  trip's boat, the fleet and the river.
+- Which hour new dates move a departure to.
 - Looking up a landing by its number, and whether it's a village. The claims use the same lookups as
   the code, so they wouldn't catch a slip there.
 

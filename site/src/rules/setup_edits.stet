@@ -1,7 +1,7 @@
 // Changes to the fleet and the season, which keep the trips in step with them.
 import ./legs { Boat }
 import ./plan { Plan, Trip }
-import ./season { Season }
+import ./season { Hour, Season }
 import ./trip_edits
 
 pub fn next_boat_id(plan: Plan) -> Int { (plan.boats.map(boat => boat.id).max() else 0) + 1 }
@@ -24,7 +24,7 @@ spec fn sails_before(first: Trip, second: Trip) -> Bool {
   first.departure < second.departure or first.departure == second.departure and first.id < second.id
 }
 
-// Trips keep their dates, apart from any that would now be off the calendar.
+// A departure that would be off the calendar moves onto it, and may push others along.
 pub fn set_season(edit plan: Plan, season: Season) {
   spec before = old plan
   claim plan == Plan { ..before, season, trips: plan.trips }
@@ -42,8 +42,67 @@ pub fn set_season(edit plan: Plan, season: Season) {
   }
 
   plan.season = season
-  for edit trip in plan.trips {
-    day = (trip.departure / 24).clamp(season.first_day, season.last_day)
-    trip.departure = day * 24 + trip.departure % 24
+  plan.trips =
+    plan.trips.map(trip => Trip { ..copy trip, departure: new_departure(trip, plan.trips, season) })
+}
+
+fn line_up(trips: [Trip], boat: Int) -> List<Trip> {
+  proved require trips.all_distinct(trip => trip.id)
+  claim result.strictly_sorted(sails_before)
+
+  trips.filter(trip => trip.boat == boat).sorted_by(trip => (trip.departure, trip.id))
+}
+
+fn new_departure(trip: Trip, trips: [Trip], season: Season) -> Hour {
+  proved require trips.all_distinct(it => it.id)
+
+  in_order = line_up(trips, trip.boat)
+  fitted(in_order, season)[in_order.find(trip) else panic("a trip isn't among its boat's")]
+}
+
+// The new departures of one boat's trips.
+fn fitted(in_order: [Trip], season: Season) -> List<Hour> {
+  proved require in_order.strictly_sorted(sails_before)
+  claim result.size == in_order.size
+  claim every later in 0..result.size {
+    every earlier in 0..later {
+      result[earlier] < result[later]
+        or result[earlier] == result[later] and in_order[earlier].id < in_order[later].id
+    }
   }
+
+  var hours = in_order.map(trip => {
+    (trip.departure / 24).clamp(season.first_day, season.last_day) * 24 + trip.departure % 24
+  })
+
+  // A trip that would get ahead of the one before it is put off until just after that.
+  for i in 1..hours.size {
+    hours[i] = max(hours[i], hours[i - 1] + least_gap(in_order[i - 1], in_order[i]))
+  }
+
+  // Those that this pushes off the end are brought back, along with any that are in their way.
+  for i in reverse 0..hours.size {
+    invariant every later in i + 1..hours.size {
+      every earlier in i + 1..later {
+        hours[earlier] + least_gap(in_order[earlier], in_order[later]) <= hours[later]
+      }
+    }
+
+    limit = if i + 1 == hours.size {
+      season.last_day * 24 + 23
+    } else {
+      hours[i + 1] - least_gap(in_order[i], in_order[i + 1])
+    }
+
+    hours[i] = min(hours[i], limit)
+  }
+
+  // The order matters more than being on the calendar, if that has too few hours for both.
+  if hours.any(hour => hour < season.first_day * 24) { return in_order.map(trip => trip.departure) }
+  hours.map(hour => Hour(hour))
+}
+
+// Trips that leave at the same hour go in the order of their numbers.
+fn least_gap(first: Trip, second: Trip) -> Int {
+  if first.id < second.id { 0 } else { 1 }
 }

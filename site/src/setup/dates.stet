@@ -48,8 +48,8 @@ fn report(moved: [Trip]) {
     return
   }
 
-  moves = moved.map(trip => "trip {trip.id} to {words.day_name(trip.departure / 24)}").join(", ")
-  toasts.show("Departures outside these dates were moved: {moves}.", kind: :warning, duration: 0s)
+  moves = moved.map(trip => "trip {trip.id} to {words.moment(trip.departure * 60)}").join("; ")
+  toasts.show("Departures were moved to fit these dates: {moves}.", kind: :warning, duration: 0s)
 }
 
 pub view Dates() {
@@ -91,7 +91,7 @@ view DatesForm(season: Season) {
       </label>
     </div>
     <p class="muted">
-      "Equipment has to land before voting day begins. Depth readings keep their own dates when these change. So do departures, unless they'd be off the calendar."
+      "Equipment has to land before voting day begins. Depth readings keep their own dates when these change. So do departures, unless they'd be off the calendar, or out of their boat's order."
     </p>
     if @mistake is some(message) { <p class="alert danger" role="alert">{message}</p> }
     <footer><button class="primary">"Save"</button></footer>

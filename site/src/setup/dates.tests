@@ -44,7 +44,7 @@ test "the organizer is told when new dates move a departure" {
   tab = open_dates()
   tab.type("Equipment is ready", "1970-01-04")
   tab.click("Save")
-  expect tab.is_visible("Departures outside these dates were moved: trip 1 to Sun 4 Jan.")
+  expect tab.is_visible("Departures were moved to fit these dates: trip 1 to Sun 4 Jan, 06:00.")
 }
 
 test "a later first day doesn't swap a boat's trips, whichever way they're numbered" {
@@ -81,7 +81,7 @@ test "new dates change nothing else but the departures that the page names" {
     if not notice.contains("trip {planned.id} ") { continue }
     moved_to = after.trips[i].departure
     expect moved_to != planned.departure
-    expect notice.contains("trip {planned.id} to {words.day_name(moved_to / 24)}")
+    expect notice.contains("trip {planned.id} to {words.moment(moved_to * 60)}")
     planned.departure = moved_to
   }
 
