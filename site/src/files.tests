@@ -64,6 +64,29 @@ test "a saved plan that can't be read is reported, and isn't passed off as the e
   )
 }
 
+fn open_unreadable(text: Str) -> BrowserTab {
+  tab = open_blank_tab()
+  tab.store(:local, "plan", text)
+  tab.visit("/")
+  tab
+}
+
+const warning = ".alert.unread"
+
+test "a saved plan that can't be read is offered as a file, until that's dismissed" {
+  tab = open_unreadable(`{"season": 7`)
+  expect headline(tab) == "7 of 9 villages reached in time"
+  tab.click("Add trip")
+  tab.reload()
+  expect tab.count(css(warning)) == 1
+  tab.click("Download its text")
+  expect tab.downloads()[0].body.utf8() == `{"season": 7`
+
+  tab.click("Dismiss")
+  tab.reload()
+  expect tab.count(css(warning)) == 0 and tab.is_visible("Details of trip 5")
+}
+
 test "a plan with equipment on a trip that doesn't exist is refused, and its text is kept" {
   damaged = json.encode(plan_of([trip(1, 0, [2])])).replace(`[[2,1]]`, `[[2,9]]`)
   tab = open_blank_tab()
