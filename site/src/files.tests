@@ -1,4 +1,5 @@
 import json
+import random
 import test_tabs { BrowserTab, css, open_blank_tab, open_tab }
 import ./browsing { headline, open_with }
 import ./rules/fixtures { at, plan_of, trip }
@@ -85,6 +86,56 @@ test "a saved plan that can't be read is offered as a file, until that's dismiss
   tab.click("Dismiss")
   tab.reload()
   expect tab.count(css(warning)) == 0 and tab.is_visible("Details of trip 5")
+}
+
+fn offered_texts(tab: BrowserTab) -> List<Text> {
+  for nth in 1..=tab.count(css(warning)) {
+    tab.click(css(".unread:nth-child({nth} of .unread) button", text: "Download its text"))
+  }
+
+  tab.downloads()
+    .reversed()[..tab.count(css(warning))]
+    .map(file => Text(file.body.utf8() else "not text"))
+    .sorted()
+}
+
+test "every text that couldn't be read stays on offer in every tab, just until it's dismissed" {
+  set_time_limit(120s)
+  var rng = random.new(u64(each(0..4)))
+  var texts: List<Text> = ["", " Aiucá\r\n\n", "\{}", "null"]
+  rng.shuffle(edit texts)
+  var expected: List<Text> = [texts.remove(0)]
+  tabs = [open_unreadable(expected[0]), open_tab("/")]
+  for _ in 0..7 {
+    tab = tabs[rng.below(2)]
+    match rng.below(5) {
+      0 => tab.reload()
+      1 if expected.size == 1 => {
+        tab.click("Dismiss")
+        expected.clear()
+      }
+      // Another version of the page saves, over a plan that this one can read.
+      2 if not texts.is_empty() => {
+        tab.click("Add trip")
+        text = texts.remove(0)
+        tab.store(:local, "plan", text)
+        expected = (expected + [text]).sorted()
+      }
+      else => tab.click("Add trip")
+    }
+
+    for one in tabs { expect offered_texts(one) == expected }
+  }
+}
+
+test "a warning that's dismissed before any edit doesn't come back, and leaves the others" {
+  tab = open_unreadable("older")
+  tab.click("Add trip")
+  tab.store(:local, "plan", "newer")
+  tab.click(css(".unread:nth-child(1 of .unread) button", text: "Dismiss"))
+  tab.reload()
+  tab.click("Add trip")
+  expect offered_texts(tab) == ["older"]
 }
 
 test "a plan with equipment on a trip that doesn't exist is refused, and its text is kept" {
