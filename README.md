@@ -13,10 +13,7 @@ It's written in Stet, whose pages are experimental. It has only been tried in Ch
 
 The brief doesn't settle these, and each could cost an organizer something.
 
-1. **Should a saved plan that can't be read be offered as a file?** Today the page warns, and shows
-   the example. After the next edit the warning goes, and the old text is only in the browser's
-   storage, under "plan.unread". This would happen after going back to an older version of the page.
-2. **Should sand be drawn on every day that's too low?** It's left out on a day when the boat's line
+1. **Should sand be drawn on every day that's too low?** It's left out on a day when the boat's line
    crosses it on another branch, so that day looks passable. The row of depths is always complete.
 
 ## Using it
@@ -77,6 +74,9 @@ Where the brief is silent, the page decides as follows.
   to the first hour that keeps it behind, and if that's past the calendar's end, it and any in its
   way come back just enough to fit. The page names each departure that changed. If the calendar has
   too few hours for that, which takes over 48 trips on one boat, that boat's departures don't move.
+- If the saved plan can't be read, the page shows the example, with a warning that offers the text as
+  a file, exactly as it was. Each such text has its own warning, which stays through edits and
+  reloads until it's dismissed. Dismissing it deletes the text.
 - A calendar has at most 90 days. A trip stops at most once at each landing. A landing is reached
   from one that's listed before it, so to put one in between, use "Add a landing halfway there".
   Any shallows then stay in the farther half.
@@ -126,7 +126,7 @@ These are **only tested**:
 
 - All that the page draws or says, including the map, the itinerary, and the words of each problem
   and each piece of advice.
-- Dragging, the forms, Undo, files, opening an older plan, and having two tabs open.
+- Dragging, the forms, Undo, files, opening an older or unreadable plan, and having two tabs open.
 - What an edit does to a trip's stops, including where a new one goes, and the edits to a stay, a
   trip's boat, the fleet and the river.
 - Which hour new dates move a departure to.

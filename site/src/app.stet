@@ -6,6 +6,7 @@ import widgets/tooltips
 import ./map/panel { MapPanel }
 import ./masthead { Masthead }
 import ./state
+import ./unread { UnreadPlans }
 import ./verdict { Verdict }
 import ./workspace { Workspace }
 
@@ -29,6 +30,7 @@ view Page() {
 
   <div class="app" on.keydown={press(event)}>
     <Masthead/>
+    <UnreadPlans/>
     <main>
       <div class="overview"><MapPanel/><Verdict/></div>
       <Workspace/>

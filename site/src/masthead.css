@@ -15,5 +15,3 @@ p { margin: 0 0 0 0.4rem; color: var(--muted-foreground); }
   .buttons { gap: 0; }
   .buttons > :global(button) { width: 2.1rem; min-width: 0; padding: 0; }
 }
-
-.alert { margin-bottom: 0.8rem; }

@@ -32,11 +32,6 @@ pub view Masthead() {
       <FileButtons/>
     </div>
   </header>
-  if state.is_unreadable {
-    <div class="alert danger" role="alert">
-      "The plan that was saved in this browser can't be read, so this is the example."
-    </div>
-  }
 }
 
 view FileButtons() {

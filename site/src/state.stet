@@ -6,12 +6,14 @@ import ./rules/deliveries { outcome_of }
 import ./rules/moves { Move }
 import ./rules/plan { Plan }
 
+pub const plan_key = "plan"
+
 var history = undo.History<Plan>.new(max_steps: 200)
 
 // While something is being dragged, the whole page shows where it is, but nothing is saved.
 var preview: Move? = none
 
-live saved = storage.slot("plan", example.plan(), on.outside_change: start_afresh())
+live saved = storage.slot(plan_key, example.plan(), on.outside_change: start_afresh())
 
 pub live plan = previewed(@saved.value, @preview)
 live outcome = outcome_of(@plan)
