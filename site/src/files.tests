@@ -1,7 +1,7 @@
 import json
 import random
 import test_tabs { BrowserTab, css, open_blank_tab, open_tab }
-import ./browsing { headline, open_with }
+import ./browsing { headline, open_with, saved_plan }
 import ./rules/fixtures { at, plan_of, trip }
 
 with test_tabs
@@ -28,6 +28,27 @@ test "a file that isn't a plan changes nothing" {
   choose(tab, json.encode(plan_of([trip(1, 0, [2])])).replace(`"boat":1`, `"boat":9`))
   expect tab.is_visible("That file isn't a plan from this page, or it's damaged.")
   expect tab.is_disabled("Undo")
+}
+
+test "a trip and a boat can be added to a file that has the highest possible numbers" {
+  highest = 9223372036854775807
+  var plan = plan_of([trip(highest, at(0, 6), [2])])
+  plan.boats[1].id = highest
+  tab = open_tab("/")
+  choose(tab, json.encode(plan))
+  tab.click("Replace the plan")
+  tab.click("Add trip")
+  expect saved_plan(tab).trips.map(it => (it.id, it.boat)) == [(highest, 1), (1, highest)]
+
+  tab.click("Boats")
+  tab.click("Add boat")
+  tab.type("Name", "Canoe")
+  tab.type("Speed in still water, km/h", "6")
+  tab.type("Draft when loaded, cm", "20")
+  tab.click("Save")
+  expect saved_plan(tab).boats.map(boat => boat.id) == [1, highest, 2]
+  tab.reload()
+  expect headline(tab) == "1 of 3 villages reached in time"
 }
 
 test "an empty plan says what to do on each tab, and the example can be had back" {
