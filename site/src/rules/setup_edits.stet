@@ -4,7 +4,12 @@ import ./plan { Plan, Trip }
 import ./season { Hour, Season }
 import ./trip_edits
 
-pub fn next_boat_id(plan: Plan) -> Int { (plan.boats.map(boat => boat.id).max() else 0) + 1 }
+pub fn next_boat_id(plan: Plan) -> Int {
+  claim never panics
+  claim every boat in plan.boats { boat.id != result }
+
+  (plan.boats.map(boat => boat.id).max() else 0) + 1
+}
 
 // Adds the boat, or replaces the one with its id.
 pub fn put_boat(edit plan: Plan, boat: Boat) {

@@ -6,7 +6,12 @@ import ./river { Place, River, base }
 // This is long enough to unload, and to hand the equipment over.
 const usual_stay = 2
 
-pub fn next_id(plan: Plan) -> Int { (plan.trips.map(trip => trip.id).max() else 0) + 1 }
+pub fn next_id(plan: Plan) -> Int {
+  claim never panics
+  claim every trip in plan.trips { trip.id != result }
+
+  (plan.trips.map(trip => trip.id).max() else 0) + 1
+}
 
 // The trip goes to the boat that has the fewest, and leaves at the first dawn.
 pub fn add_trip(edit plan: Plan) {
