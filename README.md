@@ -77,6 +77,8 @@ Where the brief is silent, the page decides as follows.
 - If the saved plan can't be read, the page shows the example, with a warning that offers the text as
   a file, exactly as it was. Each such text has its own warning, which stays through edits and
   reloads until it's dismissed. Dismissing it deletes the text.
+- A new trip or boat takes the number after the highest. If a file has the highest that there can be,
+  it takes the first that's free.
 - A calendar has at most 90 days. A trip stops at most once at each landing. A landing is reached
   from one that's listed before it, so to put one in between, use "Add a landing halfway there".
   Any shallows then stay in the farther half.
@@ -114,9 +116,10 @@ page calls.
 - **Edits.** Moving a departure changes nothing else, and removing a trip only leaves its equipment
   ashore. Adding a stop, removing one, or giving a village to a trip loads or unloads that village's
   equipment as it should, and no other's. New dates keep each boat's trips in their order, and
-  change nothing about a trip but its departure.
+  change nothing about a trip but its departure. There's always an unused number for a new trip or
+  boat.
 
-The proofs are about calls that return, so they don't rule out a panic. They rest on these, which
+Apart from that last one, the proofs are about calls that return, so they don't rule out a panic. They rest on these, which
 are **checked at run time** whenever a plan is read or changed: the river has no loops, a forecast's
 readings are in order, no id is used twice, a trip has a real boat and stops at real landings, once
 at each, and equipment is only on a trip that stops at its village. That no edit trips those checks

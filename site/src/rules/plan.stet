@@ -69,6 +69,24 @@ fn are_distinct(numbers: [Int]) -> Bool {
   Set.of(numbers).size == numbers.size
 }
 
+// It's the one after the highest. A file may have the highest that there is, and then it's the first
+// that's free.
+pub fn unused_id(ids: [Int]) -> Int {
+  claim never panics
+  claim not ids.has(result)
+
+  if (ids.max() else 0).checked_add(1) is some(next) { return next }
+
+  var id = 1
+  in_order = ids.sorted()
+  for done, used in in_order {
+    invariant 1 <= id <= done + 1 and not in_order[..done].has(id)
+    if used == id { id += 1 }
+  }
+
+  id
+}
+
 pub fn Plan.trip(self, id: Int) -> read Trip? { @trips.first_where(trip => trip.id == id) }
 
 pub fn Plan.boat_of(self, trip: Trip) -> read Boat {

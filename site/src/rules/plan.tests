@@ -44,3 +44,8 @@ test "a saved plan is only read if each village's equipment is on a trip that st
   )
   expect json.try_decode<Plan>(saved.replace(carriers, `"carriers":` + bad)) is none
 }
+
+test "a new number follows the highest, or else fills the first gap" {
+  expect unused_id([]) == 1 and unused_id([7, 2]) == 8
+  expect unused_id([2, Int.max_value(), 4, -3, 1]) == 3
+}

@@ -1,6 +1,6 @@
 // Changes to the fleet and the season, which keep the trips in step with them.
 import ./legs { Boat }
-import ./plan { Plan, Trip }
+import ./plan { Plan, Trip, unused_id }
 import ./season { Hour, Season }
 import ./trip_edits
 
@@ -8,7 +8,7 @@ pub fn next_boat_id(plan: Plan) -> Int {
   claim never panics
   claim every boat in plan.boats { boat.id != result }
 
-  (plan.boats.map(boat => boat.id).max() else 0) + 1
+  unused_id(plan.boats.map(boat => boat.id))
 }
 
 // Adds the boat, or replaces the one with its id.

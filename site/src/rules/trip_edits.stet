@@ -1,6 +1,6 @@
 // Changes to the trips, their stops and what they carry. Each does nothing if its trip has gone.
 // A plan has to fit together after every write, so equipment is unloaded before its stop goes.
-import ./plan { Plan, Stop, Trip }
+import ./plan { Plan, Stop, Trip, unused_id }
 import ./river { Place, River, base }
 
 // This is long enough to unload, and to hand the equipment over.
@@ -10,7 +10,7 @@ pub fn next_id(plan: Plan) -> Int {
   claim never panics
   claim every trip in plan.trips { trip.id != result }
 
-  (plan.trips.map(trip => trip.id).max() else 0) + 1
+  unused_id(plan.trips.map(trip => trip.id))
 }
 
 // The trip goes to the boat that has the fewest, and leaves at the first dawn.
