@@ -61,6 +61,7 @@ Where the brief is silent, the page decides as follows.
 - Equipment is handed over as the boat lands for its stop, and not where it only passes by. A boat
   can carry any amount.
 - A new stop goes where it adds the least distance, and so that villages are served on the way out.
+- Removing a stop changes no other stop.
 - A village's equipment is ashore, or on one trip that stops there. A plan that says otherwise is
   refused as damaged. If it was saved before that was checked, it's opened with that equipment
   ashore.
@@ -115,9 +116,9 @@ page calls.
   all of its legs.
 - **Edits.** Moving a departure changes nothing else, and removing a trip only leaves its equipment
   ashore. Adding a stop, removing one, or giving a village to a trip loads or unloads that village's
-  equipment as it should, and no other's. New dates keep each boat's trips in their order, and
-  change nothing about a trip but its departure. There's always an unused number for a new trip or
-  boat.
+  equipment as it should, and no other's. Removing a stop leaves every other stop in its order, with
+  its stay. New dates keep each boat's trips in their order, and change nothing about a trip but its
+  departure. There's always an unused number for a new trip or boat.
 
 Apart from that last one, the proofs are about calls that return, so they don't rule out a panic. They rest on these, which
 are **checked at run time** whenever a plan is read or changed: the river has no loops, a forecast's
@@ -130,8 +131,8 @@ These are **only tested**:
 - All that the page draws or says, including the map, the itinerary, and the words of each problem
   and each piece of advice.
 - Dragging, the forms, Undo, files, opening an older or unreadable plan, and having two tabs open.
-- What an edit does to a trip's stops, including where a new one goes, and the edits to a stay, a
-  trip's boat, the fleet and the river.
+- What the other edits do to a trip's stops, including where a new one goes and what becomes of them
+  when equipment is moved, and the edits to a stay, a trip's boat, the fleet and the river.
 - Which hour new dates move a departure to.
 - Looking up a landing by its number, and whether it's a village. The claims use the same lookups as
   the code, so they wouldn't catch a slip there.

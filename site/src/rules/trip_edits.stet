@@ -73,6 +73,17 @@ pub fn remove_stop(edit plan: Plan, id: Int, place: Place) {
   claim plan.carriers.get(place) == if carrier == id { none } else { carrier }
   claim leaves_other_equipment(plan, old plan, place)
 
+  // Every other stop, on this trip and the rest, keeps its place in the order and its stay.
+  claim plan.trips.size == (old plan).trips.size
+  claim every i, was in (old plan).trips {
+    plan.trips[i]
+      == if was.id == id {
+        Trip { ..was, stops: was.stops.filter(stop => stop.place != place) }
+      } else {
+        was
+      }
+  }
+
   plan.carriers.retain((village, carrier) => village != place or carrier != id)
   change_trip(edit plan, id, trip => trip.stops.retain(stop => stop.place != place))
 }

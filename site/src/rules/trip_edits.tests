@@ -66,6 +66,24 @@ test "a stop doesn't take equipment from another trip, and removing it doesn't u
   expect plan.carries(1, 2) and stops(plan) == [[2], []]
 }
 
+test "however a stop is removed, every other keeps its order and its stay" (seed: u64) {
+  plan = random_plan(seed)
+  for planned in plan.trips {
+    for index, stop in planned.stops {
+      var expected = copy plan.trips
+      for edit it in expected {
+        if it.id == planned.id { _ = it.stops.remove(index) }
+      }
+
+      var removed = copy plan, unloaded = copy plan
+      remove_stop(edit removed, planned.id, stop.place)
+      give_to(edit unloaded, stop.place, none)
+      expect removed.trips == expected
+      expect unloaded.trips == expected or not plan.carries(planned.id, stop.place)
+    }
+  }
+}
+
 test "equipment moves from one trip to another with its stop" {
   var plan = plan_of([trip(1, 0, [2, 4]), trip(2, 0, [])])
   give_to(edit plan, 4, 2)

@@ -109,6 +109,16 @@ test "stops are put in another order by the keys" {
   expect tab.texts(css(".call-name")) == ["Right", "Left"]
 }
 
+test "removing a stop leaves the others in their order, with their stays" {
+  tab = open_details(still_plan([
+    launch_trip(1, at(september(18), 6), [(fim, 24), (meio, 7), (alto, 5), (perto, 3)]),
+  ]))
+  tab.click("Remove the stop at Meio")
+  expect tab.texts(css(".stop strong")).map(name => "{name} {tab.value("Hours at {name}")}")
+    == ["Fim 24", "Alto 5", "Perto 3"]
+  expect problem_titles(tab) == ["Meio is missing its equipment"]
+}
+
 test "a stopover can take over a delivery from another trip" {
   tab = open_details(plan_of([trip(2, at(4, 6), [3], boat: 2), trip(1, at(0, 6), [3])]))
   expect problem_titles(tab).has("Right is reached too late")
