@@ -69,6 +69,9 @@ Where the brief is silent, the page decides as follows.
   other trips lose nothing. Each delivery that's in time without this trip is still in time, and each
   trip that gets home still does, whatever other problems they have. That goes for the green strip,
   the latest departure and the other boats that are suggested.
+- If no boat has a departure that works, the advice names the first leg that the trip's own boat
+  could never sail, because of its length or its current. If there's none, it's to try fewer or
+  shorter stops.
 - Departures and stays are in whole hours.
 - New dates never change the order of a boat's trips. A departure that's off the calendar moves to
   the same hour of the nearest day. A trip that would then get ahead of the one before it is put off

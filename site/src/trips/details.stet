@@ -3,7 +3,7 @@ import icons { Icon }
 import widgets/toasts
 import ../rules/departures
 import ../rules/outings { Outing }
-import ../rules/plan { Trip }
+import ../rules/plan { Plan, Trip }
 import ../rules/season { Hour }
 import ../rules/trip_edits
 import ../state
@@ -80,10 +80,26 @@ view Advice(trip: Trip, latest: Hour?) {
       "Leave at the latest"
     </button>
   } else if @able_boats.is_empty() {
-    <p class="alert warning">"No departure works with any boat. Try fewer or shorter stops."</p>
+    <p class="alert warning">"No departure works with any boat. {remedy(state.plan, trip)}"</p>
   } else {
     <p class="alert warning">
       "No departure works with this boat. Try {@able_boats.map(boat => Text(boat.name)).join(" or ")}."
     </p>
   }
+}
+
+// No change to the stays would help with a leg that the trip's boat can never sail.
+fn remedy(plan: Plan, trip: Trip) -> Text {
+  voyage = plan.voyage(trip)
+  for leg in voyage.legs {
+    named = "the leg from {plan.river.name(leg.from)} to {plan.river.name(leg.to)}"
+    match leg.first_start(voyage.boat, plan.season, plan.season.start()) {
+      :stopped_by(:strong_current) =>
+        return "{voyage.boat.name} can't beat the current on {named}. Try a faster boat."
+      :stopped_by(:too_far_for_a_day) => return "{voyage.boat.name} can't sail {named} in a day. Try a landing in between, or a faster boat."
+      :stopped_by(:low_water | :end_of_calendar) | :at(_, _) => continue
+    }
+  }
+
+  "Try fewer or shorter stops."
 }

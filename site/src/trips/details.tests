@@ -92,6 +92,35 @@ test "when no departure works, a boat that would do is named" {
   expect tab.texts(css(".last-chance")) == ["Mon 5 Jan, 06:00"]
 }
 
+fn advice(plan: Plan) -> Text {
+  shown = open_details(plan).texts(css(".details .alert")).join("")
+  shown.strip_prefix("No departure works with any boat. ") else panic("it says: {shown}")
+}
+
+test "when no boat works, a leg that's too long is named" {
+  var plan = still_plan([launch_trip(1, at(september(18), 6), [(perto, 2)])])
+  plan.river.landings[perto - 1].reach.distance = each(120, 130)
+  expect advice(plan)
+    == "Launch can't sail the leg from Base to Perto in a day. Try a landing in between, or a faster boat."
+}
+
+test "the first impossible leg is named, even past dry shallows and on the way back" {
+  // The boat is carried down to Meio, and can't get back from there, or on from the base to Perto.
+  var plan = still_plan([launch_trip(1, at(september(18), 6), [(meio, 2), (perto, 2)])])
+  plan.river.landings[alto - 1].reach.shallows = forecast([(0, 0)])
+  plan.river.landings[meio - 1].reach.lies = :downstream
+  plan.river.landings[meio - 1].reach.current = 10.0
+  plan.river.landings[perto - 1].reach.distance = 130
+  expect advice(plan)
+    == "Launch can't beat the current on the leg from Meio to Alto. Try a faster boat."
+}
+
+test "fewer or shorter stops are advised when each leg can be sailed in a day" {
+  var plan = still_plan([launch_trip(1, at(september(18), 6), [(perto, 500)])])
+  plan.river.landings[perto - 1].reach.distance = 119
+  expect advice(plan) == "Try fewer or shorter stops."
+}
+
 test "a stay can be typed, and nonsense leaves it as it was" {
   tab = open_details(plan_of([trip(1, at(0, 6), [2])]))
   for typed in ["30", "-2", "soon", ""] {
