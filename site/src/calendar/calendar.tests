@@ -1,6 +1,8 @@
 import test_tabs { BrowserTab, css }
 import ../browsing { open_with }
-import ../rules/fixtures { at, plan_of, trip }
+import ../example { september }
+import ../rules/fixtures { at, forecast, plan_of, trip }
+import ../rules/still_river { alto, launch_trip, perto, still_plan }
 
 with test_tabs
 
@@ -85,4 +87,17 @@ test "the marks on a trip's row stand over the right days" {
 test "a stopover after the vote isn't a late delivery" {
   tab = open_with(plan_of([trip(1, at(6, 6), [1])]))
   expect tab.texts(css(".call-name")) == ["Fork"]
+}
+
+test "there's sand on a day that's too low, though the boat passes its height on another branch" {
+  var plan = still_plan([launch_trip(1, at(september(18), 6), [(alto, 2), (perto, 48)])])
+  plan.river.landings[alto - 1].reach.shallows =
+    forecast([(september(19), 70), (september(20), 60)])
+  tab = open_with(plan)
+  expect tab.texts(css("#trip-1 .home")) == ["Thu 21 Sep, 14:00"]
+
+  lane = tab.bounding_box(css(".trip .lane"))
+  days = tab.bounding_boxes(css(".plot .sand"))
+    .map(box => ((box.x - lane.x) * 18.0 / lane.width).round())
+  expect days == List.filled_by(16, index => F64(index + 2))
 }
