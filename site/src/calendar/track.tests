@@ -1,5 +1,6 @@
 import ../rules/fixtures { at, plan_of, trip }
 import ../rules/outings { sail_all }
+import ../rules/random_plans { random_plan }
 
 fn track_for(departure: Minute, stops: [Place]) -> Track {
   plan = plan_of([trip(1, departure, stops)])
@@ -15,4 +16,21 @@ test "shallows are drawn halfway along their reach, with sand on the days that t
 test "no sand is drawn across the boat's line on another branch" {
   // The boat is back from Left at dusk on day 3, and sails to Right and back on days 4 and 5.
   expect track_for(at(2, 6), [2, 3]).bars[0].low_days == [6, 7]
+}
+
+test "all shallows on a route have sand on just the days that are too low for its boat" (
+  seed: u64,
+) {
+  plan = random_plan(seed)
+  for outing in sail_all(plan) {
+    var expected = Map<Place, List<Int>>()
+    for leg in outing.voyage.legs {
+      shallows = leg.reach.shallows else continue
+      needed = outing.voyage.boat.draft + plan.season.margin
+      expected[max(leg.from, leg.to)] =
+        plan.season.days().filter(day => shallows.depth_on(day) < needed)
+    }
+
+    expect Map.of(of(plan, outing).bars, bar => (bar.place, bar.low_days)) == expected
+  }
 }
