@@ -9,13 +9,6 @@ It's written in Stet, whose pages are experimental. It has only been tried in Ch
     stet run --watch    # serves it at http://127.0.0.1:8080, with Node 22.15 or later
     stet release        # writes the site to site/dist
 
-## Open questions for the owner
-
-The brief doesn't settle these, and each could cost an organizer something.
-
-1. **Should sand be drawn on every day that's too low?** It's left out on a day when the boat's line
-   crosses it on another branch, so that day looks passable. The row of depths is always complete.
-
 ## Using it
 
 It opens on a made-up river, with a trapped boat, a late delivery and a forgotten village to put
@@ -81,6 +74,8 @@ Where the brief is silent, the page decides as follows.
 - If the saved plan can't be read, the page shows the example, with a warning that offers the text as
   a file, exactly as it was. Each such text has its own warning, which stays through edits and
   reloads until it's dismissed. Dismissing it deletes the text.
+- A trip's row has sand on every day that's too low for its boat. The sand is striped on a day when
+  the boat is at that height on another branch, and so isn't crossing it.
 - A new trip or boat takes the number after the highest. If a file has the highest that there can be,
   it takes the first that's free.
 - A calendar has at most 90 days. A trip stops at most once at each landing. A landing is reached

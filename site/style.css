@@ -11,6 +11,7 @@
   --bad: light-dark(#c22f26, #ff8a7d);
   --water: light-dark(#4c9fb5, #3f8fa8);
   --sand: light-dark(#e3b95c, #b98f3c);
+  --striped-sand: repeating-linear-gradient(120deg, var(--sand) 0 4px, #75530a 4px 6px);
   --vote: light-dark(#123f3b, #b9e6df);
   --night: light-dark(#2b356b14, #00000055);
 }

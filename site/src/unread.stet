@@ -17,7 +17,9 @@ fn is_unreadable(key: Str) -> Bool {
   Storage.get(:local, key) is some(text) and json.try_decode<Plan>(text) is none
 }
 
-fn unread_texts() -> Set<Text> { Set.of(unread_keys().filter_map(key => Storage.get(:local, key))) }
+fn unread_texts() -> Set<Text> {
+  Set.of(unread_keys().filter_map(key => Storage.get(:local, key)))
+}
 
 pub view UnreadPlans() {
   var texts = unread_texts()

@@ -100,4 +100,10 @@ test "there's sand on a day that's too low, though the boat passes its height on
   days = tab.bounding_boxes(css(".plot .sand"))
     .map(box => ((box.x - lane.x) * 18.0 / lane.width).round())
   expect days == List.filled_by(16, index => F64(index + 2))
+
+  // It's on its way home from Perto on the 21st.
+  expect tab.bounding_boxes(css(".plot .sand.elsewhere"))
+    == [tab.bounding_boxes(css(".plot .sand"))[1]]
+  expect tab.attribute(css(".plot .sand.elsewhere"), "data-tip")
+    == "The boat is on another branch, and doesn't cross Bar."
 }

@@ -15,6 +15,7 @@ line.stuck { stroke: var(--bad); stroke-dasharray: 5 5; }
 
 .bar { inset-inline: 0; border-top: 1px dashed color-mix(in srgb, var(--water) 60%, transparent); }
 .bar .sand { position: absolute; top: -5px; height: 9px; background: var(--sand); }
+.bar .sand.elsewhere { background: var(--striped-sand); }
 
 .bar small {
   position: absolute;

@@ -47,8 +47,17 @@ view BarStrip(bar: Bar) {
 
   <div class="bar" style.top="{bar.y}%">
     for day in bar.low_days {
+      is_elsewhere = bar.days_elsewhere.has(day)
       <span
         class="sand"
+        class.elsewhere={is_elsewhere}
+        data-tip={
+          if is_elsewhere {
+            some("The boat is on another branch, and doesn't cross {bar.name}.")
+          } else {
+            none
+          }
+        }
         style.left="{scale.x_of_day(@season, day)}%"
         style.width="{scale.day_width(@season)}%"
       ></span>

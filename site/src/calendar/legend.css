@@ -36,3 +36,4 @@ b { color: var(--foreground); font-weight: 600; }
 .working, .sand { width: 22px; height: 9px; }
 .working { background: color-mix(in srgb, var(--good) 30%, transparent); }
 .sand { background: var(--sand); }
+.sand.elsewhere { background: var(--striped-sand); }

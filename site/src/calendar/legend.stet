@@ -8,5 +8,6 @@ pub view Legend() {
     <li><span class="waiting"></span>"Tied up"</li>
     <li><span class="working"></span>"Departures that work"</li>
     <li><span class="sand"></span>"Too shallow"</li>
+    <li><span class="sand elsewhere"></span>"Boat is on another branch"</li>
   </ul>
 }

@@ -2,7 +2,7 @@
 // hill whose slopes show its speed. All positions are percentages.
 import ../rules/outings { Outing }
 import ../rules/plan { Plan }
-import ../rules/river { Place, base }
+import ../rules/river { Place, River, base }
 import ../rules/season { Minute, day_of }
 import ./scale { x_of }
 
@@ -13,8 +13,15 @@ pub data Stroke { activity: Activity, x1: F64, y1: F64, x2: F64, y2: F64 }
 // A stop that the boat gets to.
 pub data Call { key place: Place, arrives: Minute, ends: Minute, delivers: Bool, y: F64 }
 
-// Shallows on the route, with the days on which they're too low for this boat.
-pub data Bar { key place: Place, name: Text, y: F64, low_days: List<Int> }
+// Shallows on the route, with the days on which they're too low for this boat. On `days_elsewhere`,
+// the boat is at their height on another branch, where its line would seem to cut through the sand.
+pub data Bar {
+  key place: Place,
+  name: Text,
+  y: F64,
+  low_days: List<Int>,
+  days_elsewhere: List<Int>,
+}
 
 pub data Track { strokes: List<Stroke> = [], calls: List<Call> = [], bars: List<Bar> = [] }
 
@@ -68,27 +75,44 @@ fn bars_of(plan: Plan, outing: Outing, heights: [F64]) -> List<Bar> {
     if not leg.is_outward() or bars.any(bar => bar.place == leg.to) { continue }
 
     y = (heights[leg.from] + heights[leg.to]) / 2.0
-    hidden = days_passing(outing, heights, y, besides: leg.to)
-    low_days = plan.season.days().filter(
-      day => not leg.has_water(outing.voyage.boat, plan.season, day) and not hidden.has(day)
-    )
-    bars.push(Bar { place: leg.to, name: shallows.name, y, low_days })
+    low_days =
+      plan.season.days().filter(day => not leg.has_water(outing.voyage.boat, plan.season, day))
+    days_elsewhere = days_on_other_branches(plan, outing, heights, y, leg.to)
+    bars.push(Bar { place: leg.to, name: shallows.name, y, low_days, days_elsewhere })
   }
 
   bars
 }
 
-// Two branches share heights. On a day when the boat passes this height on another branch, its line
-// would seem to cut through the sand, so none is drawn there.
-fn days_passing(outing: Outing, heights: [F64], y: F64, besides: Place) -> List<Int> {
+// A boat that's tied up this near to the height of the sand is drawn touching it.
+const touching = 11.0
+
+// The days on which the boat is at height `y`, on a branch that doesn't have the reach to `place`.
+fn days_on_other_branches(
+  plan: Plan,
+  outing: Outing,
+  heights: [F64],
+  y: F64,
+  place: Place,
+) -> List<Int> {
+  passages = outing.journey.passages
   var days = List<Int>()
-  for i, passage in outing.journey.passages {
+  for i, passage in passages {
     leg = outing.voyage.legs[i]
     far = max(leg.from, leg.to)
-    if far != besides and heights[far] <= y <= heights[leg.reach.from] {
+    if far != place and heights[far] <= y <= heights[leg.reach.from] {
       days.push(day_of(passage.leaves))
+    }
+
+    if (heights[leg.to] - y).abs() < touching and are_on_two_branches(plan.river, leg.to, place) {
+      until = passages.get(i + 1).map(next => day_of(next.leaves)) else plan.season.last_day
+      for day in day_of(passage.arrives)..=until { days.push(day) }
     }
   }
 
   days
+}
+
+fn are_on_two_branches(river: River, a: Place, b: Place) -> Bool {
+  not river.way(base, max(a, b)).has(min(a, b))
 }

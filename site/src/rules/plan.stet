@@ -69,8 +69,8 @@ fn are_distinct(numbers: [Int]) -> Bool {
   Set.of(numbers).size == numbers.size
 }
 
-// It's the one after the highest. A file may have the highest that there is, and then it's the first
-// that's free.
+// It's the one after the highest. A file may have the highest that there is, and then it's the
+// first that's free.
 pub fn unused_id(ids: [Int]) -> Int {
   claim never panics
   claim not ids.has(result)
@@ -81,6 +81,7 @@ pub fn unused_id(ids: [Int]) -> Int {
   in_order = ids.sorted()
   for done, used in in_order {
     invariant 1 <= id <= done + 1 and not in_order[..done].has(id)
+
     if used == id { id += 1 }
   }
 
