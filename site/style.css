@@ -53,3 +53,6 @@ dialog:has(.fields) { width: min(36rem, 100vw - 1.5rem); max-width: none; }
   .app { padding-inline: 0.75rem; }
   .overview { grid-template-columns: minmax(0, 1fr); grid-auto-rows: 17rem auto; gap: 1rem; }
 }
+
+/* A tooltip mustn't keep the pointer from a handle that's under it. */
+.floating-panel:has([role="tooltip"]), [role="tooltip"] { pointer-events: none; }

@@ -6,6 +6,7 @@ import widgets/tooltips
 import ./map/panel { MapPanel }
 import ./masthead { Masthead }
 import ./state
+import ./tapped_tip { TappedTip }
 import ./unread { UnreadPlans }
 import ./verdict { Verdict }
 import ./workspace { Workspace }
@@ -38,5 +39,6 @@ view Page() {
     <dialog.ConfirmDialog/>
     <toasts.ToastList/>
     <tooltips.Tooltips/>
+    <TappedTip/>
   </div>
 }

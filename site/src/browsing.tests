@@ -1,6 +1,6 @@
 // Helpers for the page's tests.
 import json
-import test_tabs { BrowserTab, css, open_blank_tab }
+import test_tabs { BrowserTab, css, open_blank_tab, wait }
 import ./rules/plan { Plan }
 
 // Opens the page with a plan already saved. The fixtures' day 0 is Thursday 1 January.
@@ -9,6 +9,33 @@ pub fn open_with(plan: Plan) -> BrowserTab {
   tab.store(:local, "plan", json.encode(plan))
   tab.visit("/")
   tab
+}
+
+// The same, on a screen of this width, which is a touch screen for a finger.
+pub fn open_at_width(plan: Plan, width: Int, means: Means = :pointer) -> BrowserTab {
+  tab = open_blank_tab()
+  if means == :finger { tab.add_touch_screen() }
+  tab.resize(width, 1400)
+  tab.store(:local, "plan", json.encode(plan))
+  tab.visit("/")
+  tab
+}
+
+pub type Means = pointer | finger | keys
+
+// The tooltip that comes up for the target.
+pub fn ask_about(tab: BrowserTab, target: Str, means: Means) -> List<Text> {
+  match means {
+    :pointer => tab.hover(target)
+    :finger => tab.tap(target)
+    :keys => {
+      tab.press_in(target, "shift+tab")
+      tab.press("tab")
+    }
+  }
+
+  wait(1s)
+  tab.texts(css("[role=tooltip]"))
 }
 
 pub fn saved_plan(tab: BrowserTab) -> Plan {

@@ -14,6 +14,7 @@ line.waiting { stroke-width: 2; stroke-dasharray: 0.1 4; }
 line.stuck { stroke: var(--bad); stroke-dasharray: 5 5; }
 
 .bar { inset-inline: 0; border-top: 1px dashed color-mix(in srgb, var(--water) 60%, transparent); }
+.bar::before { content: ""; position: absolute; inset: -5px 0; }
 .bar .sand { position: absolute; top: -5px; height: 9px; background: var(--sand); }
 .bar .sand.elsewhere { background: var(--striped-sand); }
 

@@ -3,7 +3,7 @@ import icons { Icon }
 import ../rules/departures { Departures }
 import ../rules/outings { Outing }
 import ../state
-import ../words
+import ../tapped_tip
 import ./handles { DepartureHandle, StopoverHandle }
 import ./lane { Lane }
 import ./scale
@@ -45,7 +45,15 @@ pub view Chart(outing: Outing, departures: Departures) {
 view BarStrip(bar: Bar) {
   live season = state.plan.season
 
-  <div class="bar" style.top="{bar.y}%">
+  <div
+    class="bar"
+    role="img"
+    tabindex="0"
+    aria-label={bar.name}
+    data-tip={bar.name}
+    style.top="{bar.y}%"
+    on.click={tapped_tip.show(event, bar.name)}
+  >
     for day in bar.low_days {
       is_elsewhere = bar.days_elsewhere.has(day)
       <span
@@ -81,7 +89,7 @@ view WorkingHours(departures: Departures) {
 
 view CallMark(call: Call) {
   live name = state.plan.river.name(call.place)
-  live is_late = call.delivers and not state.plan.season.is_in_time(call.arrives)
+  live is_late = call.is_late(state.plan.season)
 
   <span
     class="call-name"
@@ -95,7 +103,8 @@ view CallMark(call: Call) {
   <span
     class="call"
     data-fate={if not call.delivers { none } else if @is_late { "late" } else { "in-time" }}
-    data-tip="{if call.delivers { "Delivers to" } else { "Stops at" }} {@name} on {words.moment(call.arrives)}"
+    data-tip={call.tip(state.plan)}
+    on.click={tapped_tip.show(event, call.tip(state.plan))}
     style.left="{x_of(call.arrives)}%"
     style.top="{call.y}%"
   ></span>

@@ -8,15 +8,15 @@
   user-select: none;
 }
 
-/* This is a larger target than the handle itself. */
+/* This is a larger target than the handle itself, but it gives way to a neighbor's own body. */
 .handle::before { content: ""; position: absolute; inset: -7px; }
+.handle::after { content: ""; position: absolute; inset: -2px; z-index: 1; }
 
 .handle:hover, .handle.lifted {
-  z-index: 1;
   box-shadow: 0 0 0 4px color-mix(in srgb, var(--boat) 25%, transparent);
 }
 
-.handle:focus-visible { z-index: 1; }
+.handle.lifted, .handle:focus-visible { z-index: 1; }
 
 /* At either end of the calendar, a handle stops short, so that it can still be picked up. */
 .departure {
@@ -24,7 +24,7 @@
   left: clamp(13px, var(--x), 100% - 13px);
   width: 26px;
   height: 26px;
-  translate: -50% -50%;
+  margin: -13px;
   border-radius: 50%;
   color: var(--card);
   background: var(--boat);
@@ -36,14 +36,17 @@
   left: min(var(--x), 100% - 10px);
   width: 9px;
   height: 19px;
-  translate: 0 -50%;
+  margin-top: -9.5px;
   border-radius: 4px;
   background: var(--card);
 }
 
+.stopover.late { background: var(--late); }
+
 .bubble {
   position: absolute;
   left: calc(100% + 10px);
+  z-index: 2;
   display: none;
   padding: 0.1rem 0.5rem;
   border-radius: 0.3rem;

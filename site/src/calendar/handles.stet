@@ -6,6 +6,7 @@ import ../rules/legs
 import ../rules/moves { Move }
 import ../rules/season { Hour, Minute }
 import ../state
+import ../tapped_tip
 import ../words
 import ./scale
 import ./track { Call }
@@ -33,8 +34,12 @@ pub view DepartureHandle(trip: Int, departure: Hour) {
 pub view StopoverHandle(trip: Int, call: Call) {
   live hours = (call.ends - call.arrives) / 60
 
+  // It may cover the stop's own mark, so it says as much as that does.
   <Handle
     class="stopover"
+    class.late={call.is_late(state.plan.season)}
+    data-tip={call.tip(state.plan)}
+    on.click={tapped_tip.show(event, call.tip(state.plan))}
     style.top="{call.y}%"
     aria-label="Stopover of trip {trip} at {state.plan.river.name(call.place)}"
     aria-valuemin={0}

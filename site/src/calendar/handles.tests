@@ -1,6 +1,7 @@
 import test_tabs { BrowserTab, css, open_tab }
-import ../browsing { open_with, problem_titles }
+import ../browsing { Means, ask_about, open_at_width, open_with, problem_titles, saved_plan }
 import ../rules/fixtures { at, plan_of, trip }
+import ../rules/still_river { crowded_plan }
 
 with test_tabs
 
@@ -133,4 +134,22 @@ test "however a drag ends, the page shows the plan that's saved" {
 
   tab.click("Download")
   expect tab.downloads()[0].body.utf8() == tab.stored(:local, "plan")
+}
+
+test "a stopover's handle says which stop it is, to a pointer, a finger or the keys" {
+  set_time_limit(120s)
+  means = each(Means.pointer, Means.finger, Means.keys)
+  tab = open_at_width(crowded_plan(), each(1280, 390), means: means)
+  for (name, time) in [
+    ("Santa Rita do Mamirauá", "Mon 18 Sep, 09:08"),
+    ("São Francisco do Aiucá", "Mon 18 Sep, 12:05"),
+    ("Boca do Jarauá", "Mon 18 Sep, 15:02"),
+    ("Nossa Senhora de Fátima", "Tue 19 Sep, 07:15"),
+  ] {
+    expect ask_about(tab, "Stopover of trip 1 at {name}", means) == ["Delivers to {name} on {time}"]
+  }
+
+  expect saved_plan(tab) == crowded_plan()
+  tab.click(css("h1"))
+  expect tab.count(css("#tapped-tip")) == 0
 }

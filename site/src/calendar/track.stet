@@ -3,7 +3,8 @@
 import ../rules/outings { Outing }
 import ../rules/plan { Plan }
 import ../rules/river { Place, River, base }
-import ../rules/season { Minute, day_of }
+import ../rules/season { Minute, Season, day_of }
+import ../words
 import ./scale { x_of }
 
 pub type Activity = sailing | stopover | waiting | stuck
@@ -12,6 +13,13 @@ pub data Stroke { activity: Activity, x1: F64, y1: F64, x2: F64, y2: F64 }
 
 // A stop that the boat gets to.
 pub data Call { key place: Place, arrives: Minute, ends: Minute, delivers: Bool, y: F64 }
+
+pub fn Call.is_late(self, season: Season) -> Bool { @delivers and not season.is_in_time(@arrives) }
+
+pub fn Call.tip(self, plan: Plan) -> Text {
+  deed = if @delivers { "Delivers to" } else { "Stops at" }
+  "{deed} {plan.river.name(@place)} on {words.moment(@arrives)}"
+}
 
 // Shallows on the route, with the days on which they're too low for this boat. On `days_elsewhere`,
 // the boat is at their height on another branch, where its line would seem to cut through the sand.

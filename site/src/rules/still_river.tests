@@ -1,6 +1,6 @@
 // A river with no current, on the example's dates, as the owner uses to describe a case.
 import ../example { october, september }
-import ./fixtures { launch }
+import ./fixtures { at, launch }
 import ./legs { Hours }
 import ./plan { Plan, Stop, Trip }
 import ./river { Kilometers, Landing, Place, Reach, River }
@@ -50,4 +50,18 @@ pub fn still_plan(trips: [Trip]) -> Plan {
   }
 
   Plan { season, river: River { base_name: "Base", landings }, boats: [launch], trips, carriers }
+}
+
+// Four villages with long names lie close together, and one trip stops at them all.
+pub fn crowded_plan() -> Plan {
+  var plan = still_plan([launch_trip(1, at(september(18), 6), [(1, 2), (2, 2), (3, 2), (4, 2)])])
+  plan.boats[0].speed = 16.0
+  plan.river.landings = [
+    village("Santa Rita do Mamirauá", 0, 50),
+    village("São Francisco do Aiucá", 1, 15),
+    village("Boca do Jarauá", 2, 15),
+    village("Nossa Senhora de Fátima", 3, 20),
+  ]
+
+  plan
 }
