@@ -74,8 +74,11 @@ Where the brief is silent, the page decides as follows.
 - If the saved plan can't be read, the page shows the example, with a warning that offers the text as
   a file, exactly as it was. Each such text has its own warning, which stays through edits and
   reloads until it's dismissed. Dismissing it deletes the text.
-- A trip's row has sand on every day that's too low for its boat. The sand is striped on a day when
-  the boat is at that height on another branch, and so isn't crossing it.
+- A trip's row has sand on every day that's too low for its boat. The sand is striped, and says
+  "other branch", when the boat is at that height on another branch and so isn't crossing it.
+- No name on the calendar covers another, or is covered by a handle. Where there's no room, it's
+  shortened or left out, and pointing at its mark or handle, tapping that, or tabbing to it gives it
+  in full. A late delivery's mark and handle are always colored.
 - A new trip or boat takes the number after the highest. If a file has the highest that there can be,
   it takes the first that's free.
 - A calendar has at most 90 days. A trip stops at most once at each landing. A landing is reached

@@ -50,3 +50,12 @@ pub fn pick(tab: BrowserTab, menu: Str, choice: Str) {
 pub fn headline(tab: BrowserTab) -> Text { tab.texts(css(".verdict h2")).join("") }
 
 pub fn problem_titles(tab: BrowserTab) -> List<Text> { tab.texts(css(".problems strong")) }
+
+// Each of the names has to be clear of the rest, and of the `others`.
+pub fn expect_apart(tab: BrowserTab, names: Str, others: Str) {
+  boxes = tab.bounding_boxes(css(names))
+  obstacles = tab.bounding_boxes(css(others))
+  for i, box in boxes {
+    expect (boxes[..i] + obstacles).filter(other => other.overlaps(box)) == []
+  }
+}

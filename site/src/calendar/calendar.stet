@@ -1,6 +1,8 @@
 // The calendar, with a column for each day and a row for each trip.
 import icons { Icon }
+import page
 import ../focus
+import ../labels
 import ../playback
 import ../rules/season { midnight }
 import ../rules/trip_edits
@@ -11,6 +13,16 @@ import ./trip_row { TripRow }
 import ./water_row { WaterRow }
 
 pub view Calendar() {
+  var lane_width: Int? = none
+
+  task measure {
+    await next_draw()
+    await page.watch_rect(
+      ".days .lane",
+      lane => @lane_width = lane.map(it => labels.pixel(it.width)),
+    )
+  }
+
   <div class="calendar">
     <div style.min-width="calc(var(--head-width) + {state.plan.season.day_count()} * 3.2rem)">
       <Days/>
@@ -25,7 +37,7 @@ pub view Calendar() {
       }
       for trip in state.plan.trips {
         outing = state.outings.first_where(it => it.voyage.trip == trip.id) else continue
-        <TripRow trip={trip} outing={outing}/>
+        <TripRow trip={trip} outing={outing} lane_width={@lane_width}/>
       }
       for index, landing in state.plan.river.landings key index {
         if landing.reach.shallows is some(shallows) {

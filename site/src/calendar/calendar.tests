@@ -106,4 +106,5 @@ test "there's sand on a day that's too low, though the boat passes its height on
     == [tab.bounding_boxes(css(".plot .sand"))[1]]
   expect tab.attribute(css(".plot .sand.elsewhere"), "data-tip")
     == "The boat is on another branch, and doesn't cross Bar."
+  expect tab.texts(css(".plot .aside")) == ["other branch"]
 }

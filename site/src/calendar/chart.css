@@ -1,4 +1,5 @@
-.plot { position: absolute; inset: 1.5rem 0 1.3rem; }
+/* names.stet has the sizes of the plot and of what's on it. */
+.plot { position: absolute; inset: auto 0 21px; height: 74px; }
 .plot > * { position: absolute; }
 .plot > svg { width: 100%; height: 100%; overflow: visible; pointer-events: none; }
 
@@ -17,19 +18,6 @@ line.stuck { stroke: var(--bad); stroke-dasharray: 5 5; }
 .bar::before { content: ""; position: absolute; inset: -5px 0; }
 .bar .sand { position: absolute; top: -5px; height: 9px; background: var(--sand); }
 .bar .sand.elsewhere { background: var(--striped-sand); }
-
-.bar small {
-  position: absolute;
-  top: 4px;
-  right: 0.4rem;
-  color: var(--muted-foreground);
-  font-size: 0.75rem;
-  font-style: italic;
-  line-height: 1.2;
-}
-
-/* The shallows' names keep to whichever side the journey leaves empty. */
-.leaves-late .bar small { right: auto; left: 0.4rem; }
 
 .working {
   top: 100%;
@@ -59,19 +47,24 @@ line.stuck { stroke: var(--bad); stroke-dasharray: 5 5; }
   box-shadow: 0 0 0 1.5px var(--fate, var(--boat));
 }
 
-/* The name ends at its mark, unless that would push it off the left edge. */
-.call-name {
-  left: 0;
-  min-width: max-content;
-  padding: 0 8px 0 3px;
-  translate: 0 calc(-100% - 4px);
-  font-size: 0.8rem;
-  font-weight: 600;
-  line-height: 1.1;
-  text-align: right;
-  pointer-events: none;
+.tag {
+  display: flex;
+  height: 14px;
+  padding: 0 2px;
+  overflow: hidden;
+  font-size: 12px;
+  line-height: 14px;
+  text-shadow: 0 0 2px var(--card), 0 0 2px var(--card), 0 0 2px var(--card);
+  white-space: pre;
 }
 
+.tag.from-end { justify-content: end; }
+.tag span { overflow: hidden; text-overflow: ellipsis; }
+.tethers path { stroke: var(--muted-foreground); stroke-width: 1; }
+
+.bar-name, .aside { color: var(--muted-foreground); font-style: italic; }
+.aside { color: var(--foreground); }
+.call-name { font-weight: 600; }
 .call-name.late { color: var(--late); }
 
 .stuck-label {

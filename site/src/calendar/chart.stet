@@ -1,21 +1,25 @@
 // Draws a trip's track across the calendar.
 import icons { Icon }
+import ../labels { Label }
 import ../rules/departures { Departures }
 import ../rules/outings { Outing }
 import ../state
 import ../tapped_tip
 import ./handles { DepartureHandle, StopoverHandle }
 import ./lane { Lane }
+import ./names { Names }
 import ./scale
-import ./track { Bar, Call }
+import ./track { Bar, Call, Track }
 
 fn x_of(minute: Int) -> F64 { scale.x_of(state.plan.season, minute) }
 
-pub view Chart(outing: Outing, departures: Departures) {
+// `width` is in pixels, and is none until the calendar has been measured.
+pub view Chart(outing: Outing, departures: Departures, width: Int?) {
   live drawn = track.of(state.plan, outing)
+  live placed = width.map(pixels => names.of(state.plan, outing, @drawn, departures.latest, pixels))
 
   <Lane>
-    <div class="plot" class.leaves-late={x_of(outing.voyage.departure * 60) > 25.0}>
+    <div class="plot">
       for bar in @drawn.bars { <BarStrip bar={bar}/> }
       if not outing.voyage.legs.is_empty() { <WorkingHours departures={departures}/> }
       <svg viewBox="0 0 100 100" preserveAspectRatio="none" aria-hidden="true">
@@ -29,6 +33,7 @@ pub view Chart(outing: Outing, departures: Departures) {
           />
         }
       </svg>
+      if @placed is some(placed) { <Words drawn={@drawn} placed={placed}/> }
       for call in @drawn.calls { <CallMark call={call}/> }
       if @drawn.strokes.last() is some(last) and outing.journey.ending != :home {
         <span class="stuck-label" style.top="{last.y2}%">
@@ -70,7 +75,6 @@ view BarStrip(bar: Bar) {
         style.width="{scale.day_width(@season)}%"
       ></span>
     }
-    <small>{bar.name}</small>
   </div>
 }
 
@@ -87,19 +91,56 @@ view WorkingHours(departures: Departures) {
   }
 }
 
+view Words(drawn: Track, placed: Names) {
+  <svg class="tethers" viewBox="0 0 {placed.width} {names.plot_height}" preserveAspectRatio="none" aria-hidden="true">
+    for place, name in placed.calls key place {
+      (x, y) = name.tether else continue
+      <path d="M{x} {y}L{name.label.spot.x} {name.label.spot.y}"/>
+    }
+  </svg>
+  for bar in drawn.bars {
+    label = placed.bars.get(bar.place) else continue
+    <Tag class="bar-name" label={label} across={placed.width} tip={bar.name}><span>{bar.name}</span></Tag>
+  }
+  for i, label in placed.asides key i {
+    <Tag class="aside" label={label} across={placed.width} tip="The boat is on another branch, and doesn't cross this sand.">
+      <span>{names.other_branch}</span>
+    </Tag>
+  }
+  for call in drawn.calls {
+    name = placed.calls.get(call.place) else continue
+    is_late = call.is_late(state.plan.season)
+    <Tag class="call-name" class.late={is_late} label={name.label} across={placed.width} tip={call.tip(state.plan)}>
+      if name.is_only_late {
+        {names.late}
+      } else {
+        <span>{state.plan.river.name(call.place)}</span>
+        if is_late { " · {names.late}" }
+      }
+    </Tag>
+  }
+}
+
+// It's placed by percentages, so that it keeps to its mark on paper. A <span> in it is cut short if
+// it doesn't fit.
+view Tag(label: Label, across: Int, tip: Str, children: view(), ...div) {
+  <div
+    class="tag"
+    class.from-end={label.spot.align == :end}
+    data-tip={tip}
+    style.left="{100.0 * F64(label.area.left) / F64(across)}%"
+    style.top="{label.area.top}px"
+    style.width="{100.0 * F64(label.area.width) / F64(across)}%"
+    on.click={tapped_tip.show(event, tip)}
+    ...
+  >
+    children()
+  </div>
+}
+
 view CallMark(call: Call) {
-  live name = state.plan.river.name(call.place)
   live is_late = call.is_late(state.plan.season)
 
-  <span
-    class="call-name"
-    class.late={@is_late}
-    style.top="{call.y}%"
-    style.width="{x_of(call.arrives)}%"
-  >
-    {@name}
-    if @is_late { " · late" }
-  </span>
   <span
     class="call"
     data-fate={if not call.delivers { none } else if @is_late { "late" } else { "in-time" }}

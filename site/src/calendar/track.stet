@@ -31,6 +31,8 @@ pub data Bar {
   days_elsewhere: List<Int>,
 }
 
+pub fn Bar.striped_days(self) -> List<Int> { @low_days.filter(day => @days_elsewhere.has(day)) }
+
 pub data Track { strokes: List<Stroke> = [], calls: List<Call> = [], bars: List<Bar> = [] }
 
 pub fn of(plan: Plan, outing: Outing) -> Track {

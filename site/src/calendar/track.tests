@@ -13,12 +13,10 @@ test "shallows are drawn halfway along their reach, with sand on the days that t
   expect (bar.y.to_fixed(1), bar.low_days) == ("42.9", [4, 5, 6, 7])
 }
 
-fn striped_days(bar: Bar) -> List<Int> { bar.low_days.filter(day => bar.days_elsewhere.has(day)) }
-
 test "sand is marked where the boat's line crosses it on another branch" {
   // The boat is back from Left at dusk on day 3, and sails to Right and back on days 4 and 5.
   bar = track_for(at(2, 6), [2, 3]).bars[0]
-  expect (bar.low_days, striped_days(bar)) == ([4, 5, 6, 7], [4, 5])
+  expect (bar.low_days, bar.striped_days()) == ([4, 5, 6, 7], [4, 5])
 }
 
 test "sand is marked while the boat is tied up at its height, but only on another branch" {
@@ -26,12 +24,12 @@ test "sand is marked while the boat is tied up at its height, but only on anothe
   var plan = plan_of([trip(1, at(1, 6), [2, 3])])
   plan.river.landings[2].reach.distance = 24
   plan.trips[0].stops[1].stay = 72
-  expect striped_days(of(plan, sail_all(plan)[0]).bars[0]) == [4, 5]
+  expect of(plan, sail_all(plan)[0]).bars[0].striped_days() == [4, 5]
 
   // Now the boat is trapped at Left, which is only a kilometer past the bar.
   plan.river.landings[1].reach.distance = 2
   plan.trips[0].stops[0].stay = 100
-  expect striped_days(of(plan, sail_all(plan)[0]).bars[0]).is_empty()
+  expect of(plan, sail_all(plan)[0]).bars[0].striped_days().is_empty()
 }
 
 test "all shallows on a route have sand on just the days that are too low for its boat" (

@@ -1,4 +1,4 @@
-.trip > :global(.lane) { min-height: 7.4rem; }
+.trip > :global(.lane) { min-height: 119px; }
 
 h3 { margin: 0; font-size: 1.05rem; }
 

@@ -9,7 +9,7 @@ import ../trips/details { Details }
 import ../words
 import ./chart { Chart }
 
-pub view TripRow(trip: Trip, outing: Outing) {
+pub view TripRow(trip: Trip, outing: Outing, lane_width: Int?) {
   live search = Search(state.plan, trip)
   live departures = @search.run()
   live is_open = focus.open_trip == trip.id
@@ -31,7 +31,7 @@ pub view TripRow(trip: Trip, outing: Outing) {
         </h3>
         <Times trip={trip} outing={outing} departures={@departures}/>
       </div>
-      <Chart outing={outing} departures={@departures}/>
+      <Chart outing={outing} departures={@departures} width={lane_width}/>
     </div>
     if @is_open {
       <Details trip={trip} outing={outing} latest={@departures.latest}/>
