@@ -29,7 +29,7 @@ view Page() {
     }
   }
 
-  <div class="app" on.keydown={press(event)}>
+  <div class="app" role="presentation" on.keydown={press(event)} on.click={tapped_tip.show(event)}>
     <Masthead/>
     <UnreadPlans/>
     <main>

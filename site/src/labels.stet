@@ -54,17 +54,21 @@ pub fn Sheet.place(edit self, spots: [Spot], widths: [Int], height: Int) -> Labe
 }
 
 fn Area.holds(self, inner: Area) -> Bool {
-  @left <= inner.left and inner.left + inner.width <= @left + @width
-    and @top <= inner.top and inner.top + inner.height <= @top + @height
+  @left <= inner.left
+    and inner.left + inner.width <= @left + @width
+    and @top <= inner.top
+    and inner.top + inner.height <= @top + @height
 }
 
 fn Area.meets(self, other: Area) -> Bool {
-  @left < other.left + other.width and other.left < @left + @width
-    and @top < other.top + other.height and other.top < @top + @height
+  @left < other.left + other.width
+    and other.left < @left + @width
+    and @top < other.top + other.height
+    and other.top < @top + @height
 }
 
-// About how wide a text is in bold at 12px. A label is drawn within its area whatever the font, so a
-// bad guess only shortens or squeezes it.
+// About how wide a text is in bold at 12px. A label is drawn within its area whatever the font, so
+// a bad guess only shortens or squeezes it.
 pub fn width_of(text: Str) -> Int {
   var tenths = 0
   for letter in text.chars {
@@ -80,10 +84,13 @@ pub fn width_of(text: Str) -> Int {
   tenths.ceil_div(10)
 }
 
-// The widths to try for a name: all of it, and then less and less while it would still say something.
+// The widths to try for a name: all of it, and then less and less while it would still say
+// something.
 pub fn widths_for(name: Str) -> List<Int> {
   whole = width_of(name)
   [whole] + [200, 130, 100, 75, 50].filter(width => width < whole)
 }
 
-pub fn pixel(length: F64) -> Int { length.round().to_int() else panic("a length isn't a number") }
+pub fn pixel(length: F64) -> Int {
+  length.round().to_int() else panic("a length isn't a number")
+}

@@ -1,13 +1,17 @@
 // A finger can't rest on something as a pointer does, so a tap shows its tooltip instead.
+import browser
 import widgets/floating
 
 data Tip { text: Text, x: F64, y: F64 }
 
 var shown: Tip? = none
 
-// This is for the `on.click` of an element that has `text` as its `data-tip`.
-pub fn show(event: PointerEvent, text: Str) {
-  if event.touch or event.pen { @shown = Tip { text, x: event.client_x, y: event.client_y } }
+// This hears every click on the page. A button is left to do its own job.
+pub fn show(event: PointerEvent) {
+  if not (event.touch or event.pen) { return }
+  tapped = browser.event_of(event.handle)?.target?.as<Element>() else return
+  text = tapped.closest("[data-tip]:not(button)")?.get_attribute("data-tip") else return
+  @shown = Tip { text, x: event.client_x, y: event.client_y }
 }
 
 pub view TappedTip() {

@@ -4,7 +4,6 @@ import ../labels { Label }
 import ../rules/departures { Departures }
 import ../rules/outings { Outing }
 import ../state
-import ../tapped_tip
 import ./handles { DepartureHandle, StopoverHandle }
 import ./lane { Lane }
 import ./names { Names }
@@ -57,7 +56,6 @@ view BarStrip(bar: Bar) {
     aria-label={bar.name}
     data-tip={bar.name}
     style.top="{bar.y}%"
-    on.click={tapped_tip.show(event, bar.name)}
   >
     for day in bar.low_days {
       is_elsewhere = bar.days_elsewhere.has(day)
@@ -92,7 +90,12 @@ view WorkingHours(departures: Departures) {
 }
 
 view Words(drawn: Track, placed: Names) {
-  <svg class="tethers" viewBox="0 0 {placed.width} {names.plot_height}" preserveAspectRatio="none" aria-hidden="true">
+  <svg
+    class="tethers"
+    viewBox="0 0 {placed.width} {names.plot_height}"
+    preserveAspectRatio="none"
+    aria-hidden="true"
+  >
     for place, name in placed.calls key place {
       (x, y) = name.tether else continue
       <path d="M{x} {y}L{name.label.spot.x} {name.label.spot.y}"/>
@@ -100,17 +103,30 @@ view Words(drawn: Track, placed: Names) {
   </svg>
   for bar in drawn.bars {
     label = placed.bars.get(bar.place) else continue
-    <Tag class="bar-name" label={label} across={placed.width} tip={bar.name}><span>{bar.name}</span></Tag>
+    <Tag class="bar-name" label={label} across={placed.width} data-tip={bar.name}>
+      <span>{bar.name}</span>
+    </Tag>
   }
   for i, label in placed.asides key i {
-    <Tag class="aside" label={label} across={placed.width} tip="The boat is on another branch, and doesn't cross this sand.">
+    <Tag
+      class="aside"
+      label={label}
+      across={placed.width}
+      data-tip="The boat is on another branch, and doesn't cross this sand."
+    >
       <span>{names.other_branch}</span>
     </Tag>
   }
   for call in drawn.calls {
     name = placed.calls.get(call.place) else continue
     is_late = call.is_late(state.plan.season)
-    <Tag class="call-name" class.late={is_late} label={name.label} across={placed.width} tip={call.tip(state.plan)}>
+    <Tag
+      class="call-name"
+      class.late={is_late}
+      label={name.label}
+      across={placed.width}
+      data-tip={call.tip(state.plan)}
+    >
       if name.is_only_late {
         {names.late}
       } else {
@@ -123,15 +139,13 @@ view Words(drawn: Track, placed: Names) {
 
 // It's placed by percentages, so that it keeps to its mark on paper. A <span> in it is cut short if
 // it doesn't fit.
-view Tag(label: Label, across: Int, tip: Str, children: view(), ...div) {
+view Tag(label: Label, across: Int, children: view(), ...div) {
   <div
     class="tag"
     class.from-end={label.spot.align == :end}
-    data-tip={tip}
     style.left="{100.0 * F64(label.area.left) / F64(across)}%"
     style.top="{label.area.top}px"
     style.width="{100.0 * F64(label.area.width) / F64(across)}%"
-    on.click={tapped_tip.show(event, tip)}
     ...
   >
     children()
@@ -145,7 +159,6 @@ view CallMark(call: Call) {
     class="call"
     data-fate={if not call.delivers { none } else if @is_late { "late" } else { "in-time" }}
     data-tip={call.tip(state.plan)}
-    on.click={tapped_tip.show(event, call.tip(state.plan))}
     style.left="{x_of(call.arrives)}%"
     style.top="{call.y}%"
   ></span>

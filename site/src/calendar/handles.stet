@@ -6,7 +6,6 @@ import ../rules/legs
 import ../rules/moves { Move }
 import ../rules/season { Hour, Minute }
 import ../state
-import ../tapped_tip
 import ../words
 import ./scale
 import ./track { Call }
@@ -39,7 +38,6 @@ pub view StopoverHandle(trip: Int, call: Call) {
     class="stopover"
     class.late={call.is_late(state.plan.season)}
     data-tip={call.tip(state.plan)}
-    on.click={tapped_tip.show(event, call.tip(state.plan))}
     style.top="{call.y}%"
     aria-label="Stopover of trip {trip} at {state.plan.river.name(call.place)}"
     aria-valuemin={0}
