@@ -76,9 +76,10 @@ Where the brief is silent, the page decides as follows.
   reloads until it's dismissed. Dismissing it deletes the text.
 - A trip's row has sand on every day that's too low for its boat. The sand is striped, and says
   "other branch", when the boat is at that height on another branch and so isn't crossing it.
-- No name on the calendar covers another, or is covered by a handle. Where there's no room, it's
-  shortened or left out, and pointing at its mark or handle, tapping that, or tabbing to it gives it
-  in full. A late delivery's mark and handle are always colored.
+- No name on the calendar or the map covers another, or is covered by a handle. Where there's no
+  room, it's shortened or left out, and pointing at its mark or handle, tapping that, or tabbing to
+  it gives it in full. A late delivery's mark and handle are always colored.
+- The map's names are the same size at any zoom, so zooming in makes room for more of them.
 - A new trip or boat takes the number after the highest. If a file has the highest that there can be,
   it takes the first that's free.
 - A calendar has at most 90 days. A trip stops at most once at each landing. A landing is reached
@@ -88,7 +89,7 @@ Where the brief is silent, the page decides as follows.
 
 ## What's proved, and what's only tested
 
-The rules are in site/src/rules. `stet prove` proves these for every plan, of the functions that the
+The rules are in site/src/rules, and the placing of names is in site/src/labels.stet. `stet prove` proves these for every plan, of the functions that the
 page calls.
 
 - **Trips.** Each of the plan's trips is sailed exactly once, with its own boat and departure. It
@@ -115,6 +116,8 @@ page calls.
   suggested just if there's such an hour once the trip is given that boat.
 - **The list of problems** is empty just if every village is served in time, and every trip sails
   all of its legs.
+- **Names.** The room that's found for a name is inside the drawing, and clear of all the room that
+  was already taken. That the page draws its names and handles in just that room is only tested.
 - **Edits.** Moving a departure changes nothing else, and removing a trip only leaves its equipment
   ashore. Adding a stop, removing one, or giving a village to a trip loads or unloads that village's
   equipment as it should, and no other's. Removing a stop leaves every other stop in its order, with

@@ -86,9 +86,9 @@ pub fn width_of(text: Str) -> Int {
 
 // The widths to try for a name: all of it, and then less and less while it would still say
 // something.
-pub fn widths_for(name: Str) -> List<Int> {
-  whole = width_of(name)
-  [whole] + [200, 130, 100, 75, 50].filter(width => width < whole)
+pub fn widths_for(name: Str, most: Int = 300) -> List<Int> {
+  widest = min(width_of(name), max(most, 50))
+  [widest] + [200, 130, 100, 75, 50].filter(width => width < widest)
 }
 
 pub fn pixel(length: F64) -> Int {

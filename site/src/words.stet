@@ -43,10 +43,6 @@ pub fn voters(count: Int) -> Text {
   "{count.with_commas()} {if count == 1 { "voter" } else { "voters" }}"
 }
 
-pub fn shortened(name: Str) -> Text {
-  if name.size <= 18 { name } else { name.first_bytes(16) + "…" }
-}
-
 expect moment(0) == "Thu 1 Jan, 00:00"
 expect moment(21458 * minutes_a_day + 1025) == "Sun 1 Oct, 17:05"
 

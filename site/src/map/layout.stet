@@ -3,7 +3,7 @@
 import ../rules/river { Direction, Place, River, base }
 
 const lane_height = 78.0
-const shortest_reach = 95.0
+pub const shortest_reach = 95.0
 const longest_reach = 135.0
 const margin_x = 62.0
 const margin_y = 42.0

@@ -4,14 +4,7 @@
   stroke-width: 0.6;
 }
 
-.sandbank text {
-  fill: light-dark(#75530a, #e8c777);
-  font-size: 11.5px;
-  font-weight: 600;
-  text-anchor: middle;
-}
-
-.boat { pointer-events: none; }
+.sandbank :global(text) { fill: light-dark(#75530a, #e8c777); font-weight: 600; }
 
 .boat path {
   fill: var(--boat);
@@ -21,6 +14,6 @@
   paint-order: stroke;
 }
 
-.boat rect { fill: var(--boat); }
-.boat.stuck rect { fill: var(--bad); }
-.boat text { fill: var(--card); font-size: 12px; font-weight: 600; text-anchor: middle; }
+.boat :global(rect) { fill: var(--boat); }
+.boat.stuck path, .boat.stuck :global(rect) { fill: var(--bad); }
+.boat :global(text) { fill: var(--card); font-weight: 600; }
