@@ -234,8 +234,6 @@ pub proof fn no_village_loses(plan: Plan, trip: Trip, hour: Hour, moved: Plan, w
     }
   }
 
-  prove is_replanned(moved, plan, Trip { ..trip, departure: hour })
-
   if plan.season.first_day <= hour / 24 <= plan.season.last_day {
     offers_what_works(plan, trip, hour, moved, without)
   }

@@ -144,12 +144,8 @@ proof fn other_boats_sail_alike(
   if boat != trip.boat and voyages_of(without, boat) returns before {
     other_boats_keep_their_voyages(before, boat, plan, trip, moved, without)
     prove moved.trips.all_distinct(it => it.id)
-    prove any it in moved.trips { it.id == outing.voyage.trip and it.boat == boat }
-    prove any twin in with_it { twin.voyage.trip == outing.voyage.trip }
     if with_it.first_where(it => it.voyage.trip == outing.voyage.trip) is some(twin) {
-      prove twin.voyage.boat.id == boat
       if voyages_of(moved, boat) returns after { has_one_order(before, after, moved, boat) }
-      prove twin == outing
     }
   }
 }
@@ -202,10 +198,7 @@ proof fn needs_are_the_rule(
     works(plan, trip.id, with_it, without_it) == needed.all(success => got.has(success))
   }
 
-  prove moved.trips.has(trip)
-
   needs_its_own_cargo(search, moved, trip)
-  prove every other in without.trips { moved.trips.has(other) }
   prove every success: Success {
     if is_achieved(success, without_it, plan.season) {
       if is_on_boat(success, without, trip.boat) {
