@@ -89,8 +89,8 @@ Where the brief is silent, the page decides as follows.
 
 ## What's proved, and what's only tested
 
-The rules are in site/src/rules, and the placing of names is in site/src/labels.stet. `stet prove` proves these for every plan, of the functions that the
-page calls.
+The rules are in site/src/rules, and the placing of names is in site/src/labels.stet. `stet prove`
+proves these for every plan, of the functions that the page calls.
 
 - **Trips.** Each of the plan's trips is sailed exactly once, with its own boat and departure. It
   goes from the base to each stop in order and back, by neighboring landings and with no detour. It
@@ -124,11 +124,11 @@ page calls.
   its stay. New dates keep each boat's trips in their order, and change nothing about a trip but its
   departure. There's always an unused number for a new trip or boat.
 
-Apart from that last one, the proofs are about calls that return, so they don't rule out a panic. They rest on these, which
-are **checked at run time** whenever a plan is read or changed: the river has no loops, a forecast's
-readings are in order, no id is used twice, a trip has a real boat and stops at real landings, once
-at each, and equipment is only on a trip that stops at its village. That no edit trips those checks
-is only tested.
+Apart from that unused number, the proofs are about calls that return, so they don't rule out a
+panic. They rest on these, which are **checked at run time** whenever a plan is read or changed: the
+river has no loops, a forecast's readings are in order, no id is used twice, a trip has a real boat
+and stops at real landings, once at each, and equipment is only on a trip that stops at its village.
+That no edit trips those checks is only tested.
 
 These are **only tested**:
 
@@ -137,7 +137,7 @@ These are **only tested**:
 - Dragging, the forms, Undo, files, opening an older or unreadable plan, and having two tabs open.
 - What the other edits do to a trip's stops, including where a new one goes and what becomes of them
   when equipment is moved, and the edits to a stay, a trip's boat, the fleet and the river.
-- Which hour new dates move a departure to.
+- Which hour new dates move a departure to, and that it's on the calendar.
 - Looking up a landing by its number, and whether it's a village. The claims use the same lookups as
   the code, so they wouldn't catch a slip there.
 
@@ -149,12 +149,13 @@ work, and with the times and the tally that the page shows.
 
 ## The code
 
-In site/src/rules, the main claims are on `sail_all`, `account_for`, `outcome_of` and
-`offers_what_works`, and their lemmas are in proofs/ there.
+In site/src/rules, the main claims are on `sail_all`, `account_for`, `outcome_of`,
+`offers_what_works`, `no_village_loses` and `set_season`, and their lemmas are in proofs/ there.
 
 site/src/state.stet holds the plan. The views are beside it, and in calendar/, map/, trips/ and
 setup/. They use Stet's look, data tables, sortable lists and their dragging, zoomable frame, undo
-history, file button, dialogs, toasts, tabs, menus, tooltips, shortcuts and icons. Three parts were
+history, file button, dialogs, toasts, tabs, menus, tooltips, shortcuts and icons. The tooltips
+don't answer a finger, so tapped_tip.stet shows the same words in a floating panel. Three parts were
 left out:
 
 - extra/data_table isn't used for the calendar, whose rows are drawings on a scale of time.
