@@ -38,7 +38,8 @@ view Page() {
     </main>
     <dialog.ConfirmDialog/>
     <toasts.ToastList/>
-    <tooltips.Tooltips/>
+    // A tooltip would take the Escape that's meant to drop a drag.
+    if not state.is_dragging { <tooltips.Tooltips/> }
     <TappedTip/>
   </div>
 }

@@ -20,6 +20,7 @@ live outcome = outcome_of(@plan)
 pub live outings = @outcome.outings
 pub live deliveries = @outcome.deliveries
 
+pub live is_dragging = @preview is not none
 pub live is_unreadable = @saved.is_unreadable
 pub live can_undo = @history.can_undo()
 pub live can_redo = @history.can_redo()

@@ -1,4 +1,4 @@
-import test_tabs { BrowserTab, css, open_tab }
+import test_tabs { BrowserTab, css, open_tab, wait }
 import ../browsing { Means, ask_about, open_at_width, open_with, problem_titles, saved_plan }
 import ../rules/fixtures { at, plan_of, trip }
 import ../rules/still_river { crowded_plan }
@@ -41,6 +41,20 @@ test "Escape drops a drag, and leaves nothing to undo" {
   tab.press("escape")
   tab.pointer_up()
   expect times(tab) == ["Sun 4 Jan, 06:00", "Trapped"]
+  expect tab.is_disabled("Undo")
+}
+
+test "Escape still drops a drag that has rested where there's a tooltip" {
+  set_time_limit(120s)
+  tab = open_trapped()
+  handle = each(stopover, departure)
+  tab.hover(handle)
+  wait(1s)
+  pull(tab, handle, -1.0)
+  tab.hover(each(handle, css("#trip-1 .call-name")))
+  wait(1s)
+  tab.press("escape")
+  tab.pointer_up()
   expect tab.is_disabled("Undo")
 }
 
