@@ -48,6 +48,9 @@ Where the brief is silent, the page decides as follows.
 - The reason that it's stuck is the first of these that's true: it can't beat the current, the leg
   is too long for a day's light, the calendar has no light left for the leg, or the water is too low
   whenever there's light.
+- If a boat is stopped on a leg away from the base, its problem also names the first of the shallows
+  between it and the base to become too low for the rest of the calendar, and the first such day. On
+  a tie it's the nearest to the boat.
 - A boat makes its trips in the order of their departures, or of their numbers if those tie. Each
   waits for it to come back. A trip that's waiting at the base for water holds up the next, since
   the order is the organizer's to choose. One that can never leave the base doesn't.
@@ -78,14 +81,53 @@ Where the brief is silent, the page decides as follows.
   "other branch", when the boat is at that height on another branch and so isn't crossing it.
 - No name on the calendar or the map covers another, or is covered by a handle. Where there's no
   room, it's shortened or left out, and pointing at its mark or handle, tapping that, or tabbing to
-  it gives it in full. A late delivery's mark and handle are always colored.
+  it gives it in full. A late delivery's mark and handle are always colored. The words "latest",
+  "Trapped" and "Stopped" move out of the handles' way too, and get their room before any name.
 - The map's names are the same size at any zoom, so zooming in makes room for more of them.
 - A new trip or boat takes the number after the highest. If a file has the highest that there can be,
   it takes the first that's free.
-- A calendar has at most 90 days. A trip stops at most once at each landing. A landing is reached
-  from one that's listed before it, so to put one in between, use "Add a landing halfway there".
-  Any shallows then stay in the farther half.
+- A calendar has at most 90 days. A trip has at most one ordinary stop at each landing. A landing is
+  reached from one that's listed before it, so to put one in between, use "Add a landing halfway
+  there". Any shallows then stay in the farther half.
 - No place can be given another's name, even with different capitals or accents.
+
+### Bringing the votes home
+
+These must always hold:
+
+1. Each village's votes are handed in at most once, or listed with why not. None are picked up
+   before polls close.
+2. An offered departure never costs another trip a timely delivery, a timely collection or its way
+   home.
+3. With "Bring the votes home" on, all clear means that every village's votes are back in time.
+
+The other rules are these.
+
+- It's on in new plans, and off in older ones. At first polls close at 17:00, and votes are due at
+  the base by the end of the calendar's last day. A due day before voting day or after the calendar
+  is refused. Turning it off removes every collecting stop and says so, as one step of Undo.
+- A village has at most one collecting stop in the whole plan, on any trip. That trip may have an
+  ordinary stop there too. Each has its own stay, and two in a row have no leg between them.
+- Votes are picked up once the boat is there, the previous stay is over and polls have closed, even
+  in the dark. The stay begins then. They're handed in when that boat next lands at the base, even
+  in passing.
+- Stops are made in their order. So if a village's ordinary stop is put straight after its collecting
+  stop, the equipment is only handed over when that stay ends, which is too late.
+- A new ordinary stop goes before all of its trip's collecting stops, and a new collecting stop after
+  all the ordinary ones, each where it adds the least distance. On a tie, votes are collected on the
+  way home.
+- "Collect on the way home" adds a collecting stop for each village that the trip delivers to and no
+  trip collects from, as one step of Undo.
+- Moving a village's votes leaves its equipment alone, and the reverse. The new stop has the usual
+  stay of 2 hours. A landing that stops being a village loses its collecting stop.
+- A village's votes are the first of these that fits: *no vote*, if its equipment is late or missing;
+  *uncollected*, if nothing picks them up within the calendar; *stranded*, if they're never handed
+  in; *late*; or *in time*. Uncollected, stranded and late votes are each a problem.
+- Where there's no vote, the boat still calls and waits, but the page shows nothing to hand in.
+- A departure only works if each of the trip's collections is also handed in on time, and the boat's
+  other trips lose none that would be without it. Here a collection counts whether or not its
+  village voted.
+- On the map, a village's votes wait from the close of the polls until they're picked up.
 
 ## What's proved, and what's only tested
 
