@@ -36,6 +36,7 @@ pub action start_empty() {
     first_day: today,
     voting_day: today + 14,
     last_day: today + 18,
+    due_day: today + 18,
   }
 
   await replace_plan(

@@ -193,3 +193,78 @@ test "a plan from before carriers were checked is kept, and what can't be delive
   expect headline(tab) == "1 of 2 villages reached in time"
   expect tab.texts(css(".problems small")) == ["No trip carries it."]
 }
+
+// The example, as the page downloaded it before it could bring the votes home.
+const older_example = """
+  \{"stet_version":2,"season":\{"first_day":21445,"voting_day":21458,"last_day":21462,"dawn":360,
+  "dusk":1080,"margin":20},"river":\{"base_name":"Porto Aurora",
+  "landings":[\{"name":"Boca do Arumã","reach":\{"from":0,"lies":"upstream","distance":58,
+  "current":3.0}},\{"name":"São Raimundo","voters":310,"reach":\{"from":1,"lies":"upstream",
+  "distance":64,"current":3.0}},\{"name":"Três Bocas","reach":\{"from":2,"lies":"upstream",
+  "distance":52,"current":3.5}},\{"name":"Santa Luzia","voters":245,"reach":\{"from":3,
+  "lies":"upstream","distance":60,"current":3.5,"shallows":\{"name":"Praia do Boto",
+  "readings":[\{"day":21445,"depth":155},\{"day":21458,"depth":77}]}}},\{"name":"Cachoeirinha",
+  "voters":128,"reach":\{"from":4,"lies":"upstream","distance":55,"current":4.0}},
+  \{"name":"Nova Esperança","voters":186,"reach":\{"from":3,"lies":"upstream","distance":48,
+  "current":2.5}},\{"name":"Seringal Velho","voters":74,"reach":\{"from":6,"lies":"upstream",
+  "distance":57,"current":2.5,"shallows":\{"name":"Pedral da Onça","readings":[\{"day":21445,
+  "depth":118},\{"day":21452,"depth":76},\{"day":21459,"depth":48}]}}},\{"name":"Vila Tucumã",
+  "voters":402,"reach":\{"from":1,"lies":"upstream","distance":46,"current":2.0}},
+  \{"name":"Remanso","reach":\{"from":8,"lies":"upstream","distance":62,"current":2.0,
+  "shallows":\{"name":"Baixio das Garças","readings":[\{"day":21445,"depth":70},\{"day":21450,
+  "depth":40},\{"day":21454,"depth":82},\{"day":21462,"depth":58}]}}},\{"name":"Bom Jesus",
+  "voters":163,"reach":\{"from":9,"lies":"upstream","distance":58,"current":2.5}},
+  \{"name":"Lago Verde","voters":221,"reach":\{"from":0,"lies":"downstream","distance":70,
+  "current":3.0}},\{"name":"Ponta Alegre","voters":97,"reach":\{"from":11,"lies":"downstream",
+  "distance":54,"current":3.0}}]},"boats":[\{"id":1,"name":"Dona Flor","speed":12.0,"draft":80},
+  \{"id":2,"name":"Andorinha","speed":14.0,"draft":55},\{"id":3,"name":"Piaba","speed":10.0,
+  "draft":30}],"trips":[\{"id":1,"boat":1,"departure":514806,"stops":[\{"place":2,"stay":3},
+  \{"place":4,"stay":22},\{"place":5,"stay":26}]},\{"id":2,"boat":2,"departure":514711,
+  "stops":[\{"place":6,"stay":4},\{"place":7,"stay":20}]},\{"id":3,"boat":3,"departure":514950,
+  "stops":[\{"place":8,"stay":3},\{"place":10,"stay":24}]},\{"id":4,"boat":2,"departure":514904,
+  "stops":[\{"place":11,"stay":24}]}],"carriers":[[2,1],[4,1],[5,1],[6,2],[7,2],[8,3],[10,3],[11,
+  4]]}
+  """
+
+fn open_older(is_file: Bool) -> BrowserTab {
+  tab = open_with(plan_of([]))
+  if is_file {
+    choose(tab, older_example)
+    tab.click("Replace the plan")
+  } else {
+    tab.store(:local, "plan", older_example)
+    tab.reload()
+  }
+
+  tab
+}
+
+test "an older plan doesn't bring the votes home, and has the answers that it had" {
+  set_time_limit(120s)
+  tab = open_older(each(false, true))
+  expect tab.texts(css(".verdict hgroup > *")) == [
+    "7 of 9 villages reached in time",
+    "260 voters would have no ballot box when Sun 1 Oct begins.",
+  ]
+  expect tab.texts(css(".problems :is(strong, small)")) == [
+    "Dona Flor is trapped at Santa Luzia",
+    "Praia do Boto has 89 cm on Fri 29 Sep, and the boat needs 100.",
+    "Bom Jesus is reached too late",
+    "Its equipment lands on Mon 2 Oct, 13:44.",
+    "Ponta Alegre is missing its equipment",
+    "No trip carries it.",
+  ]
+  expect tab.texts(css(".last-chance"))
+    == ["Thu 21 Sep, 11:00", "Fri 22 Sep, 06:00", "Wed 27 Sep, 09:00", "Sat 30 Sep, 13:00"]
+  tab.click("Dates")
+  expect not tab.is_checked("Bring the votes home")
+}
+
+test "a new plan brings the votes home, by the end of its own calendar" {
+  tab = open_with(plan_of([]))
+  tab.click("New")
+  tab.click("Empty plan")
+  tab.click("Replace the plan")
+  season = saved_plan(tab).season
+  expect season.due_day == season.last_day and season.closing_time == 17 * 60
+}

@@ -16,7 +16,8 @@ pub type MinuteOfDay = Int where 0 <= it < minutes_a_day
 pub type Centimeters = Int where 0 <= it <= 5000, "Enter whole centimeters, from 0 to 5000."
 
 // Equipment is ready on `first_day`, and boats have until the end of `last_day` to get home.
-// `margin` is the water that every boat needs under its keel.
+// `margin` is the water that every boat needs under its keel. Polls close at `closing_time`, and
+// votes are due at the base by the end of `due_day`, which is none if they aren't brought home.
 pub data Season {
   first_day: Day,
   voting_day: Day,
@@ -24,7 +25,11 @@ pub data Season {
   dawn: MinuteOfDay,
   dusk: MinuteOfDay,
   margin: Centimeters,
-} where first_day < voting_day <= last_day < first_day + max_days and dawn < dusk
+  closing_time: MinuteOfDay = 17 * 60,
+  due_day: Day? = none,
+} where first_day < voting_day <= last_day < first_day + max_days
+  and dawn < dusk
+  and voting_day <= (due_day else last_day) <= last_day
 
 pub Season is Json
 
@@ -39,6 +44,8 @@ pub fn Season.dusk_on(self, day: Int) -> Int { midnight(day) + @dusk }
 pub fn Season.start(self) -> Minute { midnight(@first_day) }
 
 pub fn Season.end(self) -> Minute { midnight(@last_day + 1) }
+
+pub fn Season.brings_votes_home(self) -> Bool { @due_day is not none }
 
 pub fn Season.day_count(self) -> Int { @last_day - @first_day + 1 }
 

@@ -1,4 +1,4 @@
-// The form for the season: its dates, its daylight and its margin of safety.
+// The form for the season: its dates, its daylight, its margin of safety and when votes are due.
 import json
 import time
 import widgets/toasts
@@ -16,6 +16,9 @@ data Entries {
   dawn: time.TimeOfDay,
   dusk: time.TimeOfDay,
   margin: Centimeters,
+  brings_votes_home: Bool,
+  closing: time.TimeOfDay?,
+  due: time.Date?,
 }
 
 fn season_from(entries: Entries) -> Season {
@@ -36,7 +39,23 @@ fn season_from(entries: Entries) -> Season {
   }
 
   if dusk <= dawn { fail Mistake { message: "Dusk has to come after dawn." } }
-  Season { first_day, voting_day, last_day, dawn, dusk, margin: entries.margin }
+  season = Season { first_day, voting_day, last_day, dawn, dusk, margin: entries.margin }
+  if entries.brings_votes_home { with_votes(season, entries) } else { season }
+}
+
+fn with_votes(season: Season, entries: Entries) -> Season {
+  closing = entries.closing else fail Mistake { message: "Enter the time that polls close." }
+  due = entries.due else fail Mistake { message: "Enter the day that votes are due." }
+  due_day = due.day_number()
+  if due_day < season.voting_day {
+    fail Mistake { message: "Votes can't be due before voting day." }
+  }
+
+  if due_day > season.last_day {
+    fail Mistake { message: "Votes can't be due after the calendar ends." }
+  }
+
+  Season { ..season, closing_time: minutes_of(closing), due_day }
 }
 
 fn minutes_of(of_day: time.TimeOfDay) -> MinuteOfDay { Int(of_day.hour) * 60 + of_day.minute }
@@ -59,6 +78,10 @@ pub view Dates() {
 
 view DatesForm(season: Season) {
   var mistake: Text? = none
+  var brings_votes_home = season.brings_votes_home()
+
+  // Until there's a due day, its field follows this.
+  var last_date = words.date_of(season.last_day)
 
   fn save(entries: Entries) {
     @mistake = none
@@ -82,7 +105,13 @@ view DatesForm(season: Season) {
         "Voting day" <input name="vote" type="date" value={words.date_of(season.voting_day)}/>
       </label>
       <label>
-        "Boats are home by" <input name="last" type="date" value={words.date_of(season.last_day)}/>
+        "Boats are home by"
+        <input
+          name="last"
+          type="date"
+          value={words.date_of(season.last_day)}
+          on.input={@last_date = value}
+        />
       </label>
       <label>"Dawn" <input name="dawn" type="time" value={words.clock(season.dawn)}/></label>
       <label>"Dusk" <input name="dusk" type="time" value={words.clock(season.dusk)}/></label>
@@ -93,6 +122,33 @@ view DatesForm(season: Season) {
     <p class="muted">
       "Equipment has to land before voting day begins. Depth readings keep their own dates when these change. So do departures, unless they'd be off the calendar, or out of their boat's order."
     </p>
+    <label>
+      <input
+        name="brings_votes_home"
+        type="checkbox"
+        checked={season.brings_votes_home()}
+        on.change={@brings_votes_home = checked}
+      />
+      "Bring the votes home"
+    </label>
+    // These stand in for the two fields while they aren't drawn.
+    <input type="hidden" name="closing"/>
+    <input type="hidden" name="due"/>
+    if @brings_votes_home {
+      <div class="fields">
+        <label>
+          "Polls close" <input name="closing" type="time" value={words.clock(season.closing_time)}/>
+        </label>
+        <label>
+          "Votes are due at the base by the end of"
+          <input
+            name="due"
+            type="date"
+            value={season.due_day.map(day => words.date_of(day)) else @last_date}
+          />
+        </label>
+      </div>
+    }
     if @mistake is some(message) { <p class="alert danger" role="alert">{message}</p> }
     <footer><button class="primary">"Save"</button></footer>
   </form>

@@ -1,6 +1,6 @@
 import test_tabs { BrowserTab, css }
 import ../browsing { open_with, problem_titles, saved_plan }
-import ../example { september }
+import ../example { october, september }
 import ../rules/fixtures { at, plan_of, trip }
 import ../rules/plan { Plan }
 import ../rules/still_river { alto, launch_trip, perto, still_plan }
@@ -102,4 +102,56 @@ test "dates that make no sense are refused, with the reason" {
   tab.click("Save")
   expect tab.texts(css("form .alert")) == [reason]
   expect tab.is_disabled("Undo")
+}
+
+const due = "Votes are due at the base by the end of"
+
+fn turn_votes_on() -> BrowserTab {
+  tab = open_with(still_plan([]))
+  tab.click("Dates")
+  expect not tab.is_visible("Polls close") and not tab.is_visible(due)
+  tab.click("Bring the votes home")
+  tab
+}
+
+test "at first polls close at 17:00, and votes are due on the last day that's been entered" {
+  tab = turn_votes_on()
+  expect (tab.value("Polls close"), tab.value(due)) == ("17:00", "2028-10-05")
+  tab.type("Boats are home by", "2028-10-04")
+  tab.click("Save")
+  expect saved_plan(tab).season.due_day == october(4)
+  tab.click("Undo")
+  expect not tab.is_checked("Bring the votes home")
+}
+
+test "a closing time and a due day that have been chosen are kept" {
+  tab = turn_votes_on()
+  tab.type("Polls close", "11:30")
+  tab.type(due, "2028-10-01")
+  for last in ["2028-10-08", "2028-10-09"] {
+    tab.type("Boats are home by", last)
+    tab.click("Save")
+    tab.reload()
+    tab.click("Dates")
+    expect ["Boats are home by", "Polls close", due].map(field => tab.value(field))
+      == [last, "11:30", "2028-10-01"]
+  }
+}
+
+test "a due day before the vote or after the calendar is refused, unless the votes are off" {
+  set_time_limit(120s)
+  (field, typed, reason) = each(
+    (due, "2028-09-30", "Votes can't be due before voting day."),
+    (due, "2028-10-06", "Votes can't be due after the calendar ends."),
+    (due, "", "Enter the day that votes are due."),
+    ("Polls close", "", "Enter the time that polls close."),
+  )
+  tab = turn_votes_on()
+  tab.type(field, typed)
+  tab.click("Save")
+  expect tab.texts(css("form .alert")) == [reason] and tab.is_disabled("Undo")
+
+  tab.click("Bring the votes home")
+  tab.click("Save")
+  expect tab.texts(css("form .alert")) == []
 }
