@@ -33,7 +33,7 @@ pub fn of_outing(plan: Plan, outing: Outing) -> Problem? {
     :home => return none
     :no_boat => ("Trip {voyage.trip} has no boat", "{boat} doesn't get back from an earlier trip.")
     :stopped(obstacle) => {
-      ready = journey.ready_for(voyage, journey.passages.size)
+      ready = journey.ready_for(voyage, plan.season, journey.passages.size)
       state = if outing.is_trapped() { "is trapped" } else { "is stopped" }
       ("{boat} {state} at {place}", explain(plan, voyage.boat, leg, obstacle, ready))
     }

@@ -48,7 +48,7 @@ pub fn of(plan: Plan, outing: Outing) -> Track {
     pen.draw(:sailing, passage.arrives, heights[leg.to])
     if leg.stay is none { continue }
 
-    (arrives, ends) = (passage.arrives, journey.ready_for(voyage, i + 1))
+    (arrives, ends) = (passage.arrives, journey.ready_for(voyage, plan.season, i + 1))
     pen.draw(:stopover, ends, pen.y)
     track.calls.push(Call { place: leg.to, arrives, ends, delivers: leg.delivers, y: pen.y })
   }

@@ -20,7 +20,7 @@ pub fn scene(drawn: Layout, take placed: Names) -> Scene {
   river = state.plan.river
   var found = Scene {}
   for boat in state.plan.boats {
-    here = whereabouts.of(boat.id, state.outings, playback.now)
+    here = whereabouts.of(boat.id, state.outings, state.plan.season, playback.now)
     at = point_of(drawn, here)
     suffix = if here is :stuck(_) { " · stuck" } else { "" }
     label = placed.add_boat(boat.name, suffix, at, found.vessels.count(other => other.at == at))

@@ -1,7 +1,7 @@
 // Where a boat is at a given moment.
 import ../rules/outings { Outing }
 import ../rules/river { Place, base }
-import ../rules/season { Minute }
+import ../rules/season { Minute, Season }
 
 // A boat that's under way is `share` of the way along the reach to `place`, from its base end.
 pub type Whereabouts =
@@ -10,7 +10,7 @@ pub type Whereabouts =
   | under_way(place: Place, share: F64)
 
 // A boat's outings have to be in the order that it sails them, as `sail_all` gives them.
-pub fn of(boat: Int, outings: [Outing], now: Minute) -> Whereabouts {
+pub fn of(boat: Int, outings: [Outing], season: Season, now: Minute) -> Whereabouts {
   for outing in outings {
     (voyage, journey) = (outing.voyage, outing.journey)
     if voyage.boat.id != boat { continue }
@@ -31,7 +31,11 @@ pub fn of(boat: Int, outings: [Outing], now: Minute) -> Whereabouts {
     sailed = journey.passages.size
     if journey.ending != :home and sailed > 0 {
       place = voyage.legs[sailed].from
-      return if now < journey.ready_for(voyage, sailed) { :moored(place) } else { :stuck(place) }
+      return if now < journey.ready_for(voyage, season, sailed) {
+        :moored(place)
+      } else {
+        :stuck(place)
+      }
     }
   }
 

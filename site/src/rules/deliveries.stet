@@ -3,7 +3,7 @@ import ./journeys { Voyage }
 import ./outings { Outing, are_outings_of, sail_all }
 import ./plan { Plan, Trip, is_voyage_of }
 import ./river { Place }
-import ./season { Minute, minutes_a_day }
+import ./season { Minute, Season, minutes_a_day }
 
 part proofs/deliveries
 
@@ -12,10 +12,12 @@ pub type Fate = in_time(at: Minute) | late(at: Minute) | missing
 // `trip` is the one that has the equipment aboard, if any has.
 pub data Delivery { key place: Place, trip: Int?, fate: Fate }
 
-// Whether a boat really lands at a village at this time, with its equipment.
-spec fn hands_over(outing: Outing, place: Place, time: Minute) -> Bool {
+// Whether a boat really begins its stop at a village at this time, with its equipment.
+spec fn hands_over(outing: Outing, season: Season, place: Place, time: Minute) -> Bool {
   any i, passage in outing.journey.passages {
-    passage.arrives == time and outing.voyage.legs[i].to == place and outing.voyage.legs[i].delivers
+    outing.voyage.legs[i].handover_time(season, passage.arrives) == time
+      and outing.voyage.legs[i].to == place
+      and outing.voyage.legs[i].delivers
   }
 }
 
@@ -23,11 +25,11 @@ spec fn hands_over(outing: Outing, place: Place, time: Minute) -> Bool {
 pub spec fn is_true(fate: Fate, plan: Plan, outings: [Outing], place: Place) -> Bool {
   match fate {
     :in_time(time) => time / minutes_a_day < plan.season.voting_day
-      and any outing in outings { hands_over(outing, place, time) }
+      and any outing in outings { hands_over(outing, plan.season, place, time) }
     :late(time) => time / minutes_a_day >= plan.season.voting_day
-      and any outing in outings { hands_over(outing, place, time) }
+      and any outing in outings { hands_over(outing, plan.season, place, time) }
     :missing => every outing in outings {
-      every time: Minute { not hands_over(outing, place, time) }
+      every time: Minute { not hands_over(outing, plan.season, place, time) }
     }
   }
 }
@@ -63,11 +65,11 @@ spec fn names_its_trip(delivery: Delivery, outings: [Outing]) -> Bool {
   }
 }
 
-fn first_handover(outings: [Outing], place: Place) -> Minute? {
+fn first_handover(outings: [Outing], season: Season, place: Place) -> Minute? {
   for outing in outings {
     for i, passage in outing.journey.passages {
       leg = outing.voyage.legs[i]
-      if leg.to == place and leg.delivers { return passage.arrives }
+      if leg.to == place and leg.delivers { return leg.handover_time(season, passage.arrives) }
     }
   }
 
@@ -77,7 +79,7 @@ fn first_handover(outings: [Outing], place: Place) -> Minute? {
 fn fate_of(plan: Plan, outings: [Outing], place: Place) -> Fate {
   claim is_true(result, plan, outings, place)
 
-  time = first_handover(outings, place) else return :missing
+  time = first_handover(outings, plan.season, place) else return :missing
   if plan.season.is_in_time(time) { :in_time(time) } else { :late(time) }
 }
 

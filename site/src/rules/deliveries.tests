@@ -2,7 +2,7 @@ import ./fixtures { at, plan_of, trip }
 import ./model
 import ./outings { sail_all }
 import ./plan { Trip }
-import ./random_plans { random_plan }
+import ./random_plans { random_plan, random_plan_with_votes }
 
 fn fates(trips: [Trip]) -> List<(Place, Int?, Fate)> {
   plan = plan_of(trips)
@@ -31,7 +31,7 @@ test "of two trips that stop at a village, only the one with its equipment deliv
 }
 
 test "each village has the fate that the slow model gives it" (seed: u64) {
-  plan = random_plan(seed)
+  plan = each(random_plan(seed), random_plan_with_votes(seed))
   handovers = model.sail(plan).flat_map(log => log.handovers)
   var expected = List<(Place, Fate)>()
   for index, landing in plan.river.landings {

@@ -26,7 +26,7 @@ spec fn achieves(voyage: Voyage, journey: Journey, season: Season, success: Succ
     :in_time(trip, village) => voyage.trip == trip and any i, passage in journey.passages {
       voyage.legs[i].to == village
         and voyage.legs[i].delivers
-        and passage.arrives / 1440 < season.voting_day
+        and voyage.legs[i].handover_time(season, passage.arrives) / 1440 < season.voting_day
     }
   }
 }
@@ -40,7 +40,7 @@ fn successes_of(voyage: Voyage, journey: Journey, season: Season) -> List<Succes
   var found = List<Success>()
   for i, passage in journey.passages {
     leg = voyage.legs[i]
-    if leg.delivers and season.is_in_time(passage.arrives) {
+    if leg.delivers and season.is_in_time(leg.handover_time(season, passage.arrives)) {
       found.push(:in_time(voyage.trip, leg.to))
     }
   }

@@ -15,16 +15,15 @@ pub type Ending = home | stopped(Obstacle) | no_boat
 pub data Journey { ready: Minute, passages: List<Passage>, ending: Ending }
 
 // When the boat is ready for the leg at `index`, once any stopover before it has ended.
-pub fn Journey.ready_for(self, voyage: Voyage, index: Size) -> Minute {
+pub fn Journey.ready_for(self, voyage: Voyage, season: Season, index: Size) -> Minute {
   claim if index == 0 {
     result == @ready
   } else {
-    spec stopover = result - @passages[index - 1].arrives
-    if voyage.legs[index - 1].stay is some(hours) { stopover == hours * 60 } else { stopover == 0 }
+    result == voyage.legs[index - 1].ready_time(season, @passages[index - 1].arrives)
   }
 
   if index == 0 { return @ready }
-  @passages[index - 1].arrives + (voyage.legs[index - 1].stay else 0) * 60
+  voyage.legs[index - 1].ready_time(season, @passages[index - 1].arrives)
 }
 
 // Each leg is sailed in order, at the boat's real speed, and with light and water. A boat only
@@ -36,7 +35,7 @@ pub spec fn keeps_the_rules(journey: Journey, voyage: Voyage, season: Season) ->
     and every i, passage in journey.passages {
       may_start(voyage.legs[i], voyage.boat, season, passage.leaves)
         and voyage.legs[i].minutes(voyage.boat) == passage.arrives - passage.leaves
-        and passage.leaves >= journey.ready_for(voyage, i)
+        and passage.leaves >= journey.ready_for(voyage, season, i)
     }
 }
 
@@ -46,7 +45,7 @@ pub spec fn presses_on(journey: Journey, voyage: Voyage, season: Season) -> Bool
   sailed = journey.passages.size
   sailed <= voyage.legs.size
     and every i, passage in journey.passages {
-      every minute in journey.ready_for(voyage, i)..passage.leaves {
+      every minute in journey.ready_for(voyage, season, i)..passage.leaves {
         not may_start(voyage.legs[i], voyage.boat, season, minute)
       }
     }
@@ -58,7 +57,7 @@ pub spec fn presses_on(journey: Journey, voyage: Voyage, season: Season) -> Bool
           voyage.legs[sailed],
           voyage.boat,
           season,
-          journey.ready_for(voyage, sailed),
+          journey.ready_for(voyage, season, sailed),
         )
       :no_boat => false
     }
@@ -75,7 +74,7 @@ pub fn Voyage.sail(self, season: Season, boat_is_free: Minute) -> Journey {
 
   var journey = Journey { ready: max(@departure * 60, boat_is_free), passages: [], ending: :home }
   for index, leg in @legs {
-    match leg.first_start(@boat, season, journey.ready_for(self, index)) {
+    match leg.first_start(@boat, season, journey.ready_for(self, season, index)) {
       :at(leaves, arrives) => journey.passages.push(Passage { leaves, arrives })
       :stopped_by(obstacle) => return Journey { ..journey, ending: :stopped(obstacle) }
     }

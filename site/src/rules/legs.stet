@@ -10,9 +10,55 @@ pub const max_hours = max_days * 24
 
 pub type Hours = Int where 0 <= it <= max_hours, "Enter whole hours, from 0 to 2160."
 
-// `stay` is how long the boat stops at `to`, or none if it only passes by. `delivers` says that it
-// hands over that village's equipment as it lands.
-pub data Leg { from: Place, to: Place, reach: Reach, stay: Hours? = none, delivers: Bool = false }
+// A stop to collect a village's votes. It's first unless it follows an ordinary stop there.
+pub data Pickup { stay: Hours, is_first: Bool }
+
+// A leg may end in an ordinary stop, a collecting stop, or both. `stay` is the length of the
+// ordinary one, and `delivers` says that the village's equipment is handed over as that begins.
+pub data Leg {
+  from: Place,
+  to: Place,
+  reach: Reach,
+  stay: Hours? = none,
+  delivers: Bool = false,
+  pickup: Pickup? = none,
+}
+
+pub fn Leg.ends_in_stop(self) -> Bool { @stay is not none or @pickup is not none }
+
+// When the ordinary stop begins, for a boat that lands at `arrives`.
+pub fn Leg.handover_time(self, season: Season, arrives: Minute) -> Minute {
+  match @pickup {
+    some(pickup) if pickup.is_first => @pickup_time(season, arrives) + pickup.stay * 60
+    else => arrives
+  }
+}
+
+// Votes are picked up once the boat is there, the previous stay is over, and polls have closed.
+pub fn Leg.pickup_time(self, season: Season, arrives: Minute) -> Minute {
+  claim result >= arrives and result >= season.polls_close()
+
+  previous_stay = if @pickup?.is_first == true { 0 } else { @stay else 0 }
+  max(arrives + previous_stay * 60, season.polls_close())
+}
+
+// When the last stay at `to` is over.
+pub fn Leg.ready_time(self, season: Season, arrives: Minute) -> Minute {
+  // Each stop has the whole of its stay, one after the other, and the only wait is for the polls.
+  spec stays = ((@stay else 0) + (@pickup?.stay else 0)) * 60
+  claim result == match @pickup {
+    none => arrives + stays
+    some(pickup) => max(
+      arrives + stays,
+      season.polls_close() + (if pickup.is_first { stays } else { pickup.stay * 60 }),
+    )
+  }
+
+  match @pickup {
+    some(pickup) if not pickup.is_first => @pickup_time(season, arrives) + pickup.stay * 60
+    else => @handover_time(season, arrives) + (@stay else 0) * 60
+  }
+}
 
 pub fn Leg.is_outward(self) -> Bool { @from == @reach.from }
 

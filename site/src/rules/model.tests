@@ -13,6 +13,7 @@ pub data Log {
   passages: List<Passage> = [],
   places: List<Place> = [],
   handovers: List<(Place, Minute)> = [],
+  pickups: List<(Place, Minute)> = [],
   ending: Ending = :home,
   is_trapped: Bool = false,
 }
@@ -63,7 +64,11 @@ fn sail_trip(plan: Plan, boat: Boat, trip: Trip, ready: Int) -> Log {
       }
     }
 
-    if plan.carriers.get(here) == trip.id and plan.river.landings[here - 1].voters is not none {
+    if stop.collects {
+      while now < plan.season.voting_day * 1440 + plan.season.closing_time { now += 1 }
+      log.pickups.push((here, now))
+    } else if plan.carriers.get(here) == trip.id
+        and plan.river.landings[here - 1].voters is not none {
       log.handovers.push((here, now))
     }
 

@@ -29,7 +29,7 @@ pub proof fn trapped_means_cut_off(outing: Outing, plan: Plan) {
 spec fn is_cut_off(outing: Outing, plan: Plan) -> Bool {
   (voyage, journey) = (outing.voyage, outing.journey)
   leg = voyage.legs.get(journey.passages.size) else return false
-  ready = journey.ready_for(voyage, journey.passages.size)
+  ready = journey.ready_for(voyage, plan.season, journey.passages.size)
   journey.ending != :no_boat
     and leg.from != base
     and leg.to == plan.river.landing(leg.from).reach.from

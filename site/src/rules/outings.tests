@@ -2,7 +2,7 @@ import ./fixtures { at, forecast, launch, plan_of, trip, week }
 import ./journeys { Ending }
 import ./model { Log }
 import ./plan { Stop, Trip }
-import ./random_plans { random_plan }
+import ./random_plans { random_plan, random_plan_with_votes }
 import ./river { Direction, Landing, Reach, River, Speed }
 
 test "trips wait only for their own boat, which makes the earlier departure first" {
@@ -55,7 +55,7 @@ test "a trip sails as a slow model does" (
   expect sail_all(plan)[0].journey.passages == model.sail(plan)[0].passages
 }
 
-fn log_of(outing: Outing) -> Log {
+fn log_of(outing: Outing, season: Season) -> Log {
   var log = Log {
     trip: outing.voyage.trip,
     ending: outing.journey.ending,
@@ -66,7 +66,13 @@ fn log_of(outing: Outing) -> Log {
     leg = outing.voyage.legs[i]
     log.passages.push(passage)
     log.places.push(leg.to)
-    if leg.delivers { log.handovers.push((leg.to, passage.arrives)) }
+    if leg.delivers {
+      log.handovers.push((leg.to, leg.handover_time(season, passage.arrives)))
+    }
+
+    if leg.pickup is not none {
+      log.pickups.push((leg.to, leg.pickup_time(season, passage.arrives)))
+    }
   }
 
   log
@@ -74,8 +80,11 @@ fn log_of(outing: Outing) -> Log {
 
 test "a whole plan sails as the slow model does" (seed: u32) {
   for offset in 0..20 {
-    plan = random_plan(u64(seed) * 20 + u64(offset))
-    expect sail_all(plan).map(log_of).sorted_by(log => log.trip) == model.sail(plan)
+    drawn = u64(seed) * 20 + u64(offset)
+    for plan in [random_plan(drawn), random_plan_with_votes(drawn)] {
+      logs = sail_all(plan).map(outing => log_of(outing, plan.season))
+      expect logs.sorted_by(log => log.trip) == model.sail(plan)
+    }
   }
 }
 

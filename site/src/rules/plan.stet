@@ -1,11 +1,21 @@
 // All that the organizer enters, and the route that each trip takes.
 import json { Json }
 import ./journeys { Voyage }
-import ./legs { Boat, Hours, Leg }
+import ./legs { Boat, Hours, Leg, Pickup }
 import ./river { Place, River, base }
 import ./season { Hour, Season }
 
-pub data Stop { key place: Place, stay: Hours }
+// A stop that `collects` is for the village's votes. Any other is an ordinary stop.
+pub data Stop { place: Place, stay: Hours, collects: Bool = false }
+
+// This tells a stop from the others of its trip.
+pub data StopId { place: Place, collects: Bool }
+
+pub fn ordinary(place: Place) -> StopId { StopId { place, collects: false } }
+
+pub fn collecting(place: Place) -> StopId { StopId { place, collects: true } }
+
+pub fn Stop.id(self) -> StopId { StopId { place: @place, collects: @collects } }
 
 // A trip leaves the base, calls at its stops in order, and comes back. `boat` is a boat's id.
 pub data Trip { key id: Int, boat: Int, departure: Hour, stops: List<Stop> = [] }
@@ -18,7 +28,10 @@ pub data Plan {
   boats: List<Boat> = [],
   trips: List<Trip> = [],
   carriers: Map<Place, Int> = Map(),
-} where fits_together(river, boats, trips) and can_deliver(river, trips, carriers)
+}
+  where fits_together(river, boats, trips)
+    and can_deliver(river, trips, carriers)
+    and can_collect(season, river, trips)
 
 pub Plan is Json {
   is_saved = true
@@ -39,18 +52,18 @@ data PlanV1 {
   boats: List<Boat> = [],
   trips: List<Trip> = [],
   carriers: Map<Place, Int> = Map(),
-} where fits_together(river, boats, trips)
+} where fits_together(river, boats, trips) and can_collect(season, river, trips)
 
 pub PlanV1 is Json
 
-// No id is used twice, and a trip has a real boat and stops at real landings, once at each.
+// No id is used twice, and a trip has a real boat and stops at real landings, with no stop twice.
 fn fits_together(river: River, boats: [Boat], trips: [Trip]) -> Bool {
   are_distinct(boats.map(boat => boat.id))
     and are_distinct(trips.map(trip => trip.id))
     and trips.all(trip => {
       boats.any(boat => boat.id == trip.boat)
         and trip.stops.all(stop => stop.place != base and river.has(stop.place))
-        and are_distinct(trip.stops.map(stop => Int(stop.place)))
+        and are_distinct(trip.stops.map(stop => stop.id()))
     })
 }
 
@@ -63,10 +76,20 @@ fn calls_at_village(river: River, trips: [Trip], id: Int, place: Place) -> Bool 
   river.is_village(place) and trips.any(trip => trip.id == id and trip.stops_at(place))
 }
 
-fn are_distinct(numbers: [Int]) -> Bool {
-  claim result == numbers.all_distinct(number => number)
+// Only a village has votes, only one trip collects them, and only if they're being brought home.
+fn can_collect(season: Season, river: River, trips: [Trip]) -> Bool {
+  trips.all(trip => trip.stops.all(stop => {
+    if not stop.collects { return true }
+    season.brings_votes_home()
+      and river.is_village(stop.place)
+      and trips.all(other => other.id == trip.id or not other.collects_at(stop.place))
+  }))
+}
 
-  Set.of(numbers).size == numbers.size
+fn are_distinct<T: Key + Owned + Copy>(ids: [T]) -> Bool {
+  claim result == ids.all_distinct(id => id)
+
+  Set.of(ids).size == ids.size
 }
 
 // It's the one after the highest. A file may have the highest that there is, and then it's the
@@ -94,7 +117,23 @@ pub fn Plan.boat_of(self, trip: Trip) -> read Boat {
   @boats.first_where(boat => boat.id == trip.boat) else panic("a trip has no boat")
 }
 
-pub fn Trip.stops_at(self, place: Place) -> Bool { @stops.any(stop => stop.place == place) }
+// Whether it has an ordinary stop there.
+pub fn Trip.stops_at(self, place: Place) -> Bool {
+  @stops.any(stop => stop.place == place and not stop.collects)
+}
+
+pub fn Trip.collects_at(self, place: Place) -> Bool {
+  @stops.any(stop => stop.place == place and stop.collects)
+}
+
+// The trip that collects a village's votes.
+pub fn Plan.collector(self, place: Place) -> Int? {
+  claim every id: Int {
+    (result == id) == any trip in @trips { trip.id == id and trip.collects_at(place) }
+  }
+
+  @trips.first_where(trip => trip.collects_at(place))?.id
+}
 
 pub fn Plan.carries(self, trip: Int, place: Place) -> Bool {
   @river.is_village(place) and @carriers.get(place) == trip
@@ -114,14 +153,17 @@ pub spec fn is_route(legs: [Leg], river: River) -> Bool {
 
 // The boat only turns back at a stop, so it takes no detour between one and the next.
 spec fn is_direct(legs: [Leg]) -> Bool {
-  every i in 1..legs.size {
-    legs[i - 1].stay is not none or legs[i].to != legs[i - 1].from
-  }
+  every i in 1..legs.size { legs[i - 1].ends_in_stop() or legs[i].to != legs[i - 1].from }
 }
 
-spec fn stops_of(legs: [Leg]) -> [Stop] {
-  legs.filter(leg => leg.stay is not none).map(leg => Stop { place: leg.to, stay: leg.stay else 0 })
+spec fn stops_after(leg: Leg) -> [Stop] {
+  stopover: [Stop] = if leg.stay is some(stay) { [Stop { place: leg.to, stay }] } else { [] }
+  pickup = leg.pickup else return stopover
+  collection = Stop { place: leg.to, stay: pickup.stay, collects: true }
+  if pickup.is_first { [collection] + stopover } else { stopover + [collection] }
 }
+
+spec fn stops_of(legs: [Leg]) -> [Stop] { legs.flat_map(leg => stops_after(leg)) }
 
 // This lets a proof compare two plans, since a route only depends on the river and the stops.
 spec fn follows_route(legs: [Leg], river: River, stops: [Stop]) -> Bool {
@@ -161,7 +203,7 @@ pub fn Plan.voyage(self, trip: Trip) -> Voyage {
 }
 
 fn are_separate_landings(stops: [Stop]) -> Bool {
-  stops.all(stop => stop.place != base) and are_distinct(stops.map(stop => Int(stop.place)))
+  stops.all(stop => stop.place != base) and are_distinct(stops.map(stop => stop.id()))
 }
 
 fn route(river: River, stops: [Stop]) -> List<Leg> {
@@ -175,32 +217,36 @@ fn route(river: River, stops: [Stop]) -> List<Leg> {
     invariant is_route(legs, river) and is_direct(legs)
     invariant stops_of(legs) == stops[..done]
     invariant (done == 0) == legs.is_empty()
-    invariant if legs.last() is some(end) {
-      end.stay is not none and end.to == stops[done - 1].place
-    }
+    invariant if legs.last() is some(end) { end.ends_in_stop() and end.to == stops[done - 1].place }
 
+    // A second stop in a row at one landing adds no leg.
     extend_route(edit legs, river, stop.place)
-    legs[legs.size - 1].stay = stop.stay
+    legs[legs.size - 1] = with_stop(legs[legs.size - 1], stop)
   }
 
   extend_route(edit legs, river, base)
   legs
 }
 
+fn with_stop(leg: Leg, stop: Stop) -> Leg {
+  if not stop.collects { return Leg { ..leg, stay: stop.stay } }
+  Leg { ..leg, pickup: Pickup { stay: stop.stay, is_first: leg.stay is none } }
+}
+
 fn extend_route(edit legs: List<Leg>, river: River, end: Place) {
   proved require is_route(legs, river) and is_direct(legs)
-  proved require if legs.last() is some(last) { last.stay is not none }
+  proved require if legs.last() is some(last) { last.ends_in_stop() }
   claim is_route(legs, river) and is_direct(legs) and end_of(legs) == end
   claim legs.size >= old legs.size and stops_of(legs) == stops_of(old legs)
   claim every i, leg in legs {
-    if i < old legs.size { leg == (old legs)[i] } else { leg.stay is none }
+    if i < old legs.size { leg == (old legs)[i] } else { not leg.ends_in_stop() }
   }
 
   way = river.way(end_of(legs), end)
   for i in 1..way.size {
     invariant is_route(legs, river) and end_of(legs) == way[i - 1]
     invariant if legs.last() is some(last) {
-      if i == 1 { last.stay is not none } else { last.from == way[i - 2] }
+      if i == 1 { last.ends_in_stop() } else { last.from == way[i - 2] }
     }
 
     (from, to) = (way[i - 1], way[i])

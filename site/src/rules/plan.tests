@@ -1,5 +1,6 @@
 import json
 import ./fixtures { at, plan_of, trip }
+import ./still_river { alto, meio, votes_plan }
 
 test "a route calls at its stops in order, and delivers only where it stops with the equipment" {
   plan = plan_of([trip(1, 0, [3]), trip(2, 0, [4, 3, 1])])
@@ -48,4 +49,39 @@ test "a saved plan is only read if each village's equipment is on a trip that st
 test "a new number follows the highest, or else fills the first gap" {
   expect unused_id([]) == 1 and unused_id([7, 2]) == 8
   expect unused_id([2, Int.max_value(), 4, -3, 1]) == 3
+}
+
+test "two stops in a row at a village have no leg between them, and are made in their order" {
+  plan =
+    votes_plan([(0, [ordinary(alto), collecting(alto)]), (0, [collecting(meio), ordinary(meio)])])
+  expect plan.voyage(plan.trips[0]).legs.map(leg => leg.to) == [alto, base]
+
+  // These are the hours from the close of the polls to the landing, the handover, the pickup and
+  // the end of both stays.
+  (index, hours) =
+    each((0, [-5, -5, 0, 2]), (0, [-1, -1, 1, 3]), (1, [-5, 2, 0, 4]), (1, [1, 3, 1, 5]))
+  (leg, season) = (plan.voyage(plan.trips[index]).legs[index], plan.season)
+  lands = season.polls_close() + hours[0] * 60
+  times = [
+    lands,
+    leg.handover_time(season, lands),
+    leg.pickup_time(season, lands),
+    leg.ready_time(season, lands),
+  ]
+  expect times == hours.map(hour => season.polls_close() + hour * 60)
+}
+
+test "a saved plan is only read if each collecting stop is the only one for a village's votes" {
+  plan = votes_plan([(0, [ordinary(alto), collecting(alto)]), (0, [collecting(meio)])])
+  saved = json.encode(plan)
+  expect json.try_decode<Plan>(saved) == plan
+
+  (good, bad) = each(
+    (`"place":3`, `"place":2`),  // Both trips collect at Alto.
+    (`"name":"Meio","voters":100`, `"name":"Meio"`),
+    (`,"due_day":21460`, ""),
+    (`"due_day":21460`, `"due_day":21457`),
+    (`"due_day":21460`, `"due_day":21463`),
+  )
+  expect json.try_decode<Plan>(saved.replace(good, bad)) is none
 }

@@ -70,3 +70,22 @@ fn add_random_trip(edit rng: random.Rng, edit plan: Plan, id: Int) {
     if plan.river.is_village(stop.place) and rng.below(4) > 0 { plan.carriers[stop.place] = id }
   }
 }
+
+// The same, with the votes brought home. A collecting stop may be anywhere in its trip, and is
+// often next to the village's ordinary stop.
+pub fn random_plan_with_votes(seed: u64) -> Plan {
+  var plan = random_plan(seed), rng = random.new(~seed)
+  plan.season.closing_time = [0, 600, 1020, 1439][rng.below(4)]
+  plan.season.last_day += rng.below(3)
+  plan.season.due_day =
+    plan.season.voting_day + rng.below(plan.season.last_day - plan.season.voting_day + 1)
+  for place in plan.river.places() {
+    if not plan.river.is_village(place) or rng.below(5) == 0 { continue }
+    edit trip = plan.trips[rng.below(plan.trips.size)]
+    beside = trip.stops.find_where(stop => stop.place == place) else rng.below(trip.stops.size + 1)
+    position = min(trip.stops.size, beside + [0, 1, 1, 9][rng.below(4)])
+    trip.stops.insert(position, Stop { place, stay: [0, 1, 3, 30][rng.below(4)], collects: true })
+  }
+
+  plan
+}

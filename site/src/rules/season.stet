@@ -27,9 +27,10 @@ pub data Season {
   margin: Centimeters,
   closing_time: MinuteOfDay = 17 * 60,
   due_day: Day? = none,
-} where first_day < voting_day <= last_day < first_day + max_days
-  and dawn < dusk
-  and voting_day <= (due_day else last_day) <= last_day
+}
+  where first_day < voting_day <= last_day < first_day + max_days
+    and dawn < dusk
+    and voting_day <= (due_day else last_day) <= last_day
 
 pub Season is Json
 
@@ -46,6 +47,12 @@ pub fn Season.start(self) -> Minute { midnight(@first_day) }
 pub fn Season.end(self) -> Minute { midnight(@last_day + 1) }
 
 pub fn Season.brings_votes_home(self) -> Bool { @due_day is not none }
+
+pub fn Season.polls_close(self) -> Minute {
+  claim result / minutes_a_day == @voting_day and result % minutes_a_day == @closing_time
+
+  midnight(@voting_day) + @closing_time
+}
 
 pub fn Season.day_count(self) -> Int { @last_day - @first_day + 1 }
 

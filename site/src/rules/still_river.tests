@@ -2,7 +2,7 @@
 import ../example { october, september }
 import ./fixtures { at, launch }
 import ./legs { Hours }
-import ./plan { Plan, Stop, Trip }
+import ./plan { Plan, Stop, StopId, Trip }
 import ./river { Kilometers, Landing, Place, Reach, River }
 import ./season { Minute, Season }
 
@@ -50,6 +50,21 @@ pub fn still_plan(trips: [Trip]) -> Plan {
   }
 
   Plan { season, river: River { base_name: "Base", landings }, boats: [launch], trips, carriers }
+}
+
+// Votes are due on Tue 3 Oct. The launch's trips are numbered from 1, and each stay is 2 hours.
+pub fn votes_plan(trips: [(Minute, List<StopId>)]) -> Plan {
+  var plan = still_plan([])
+  plan.season.due_day = october(3)
+  for index, (departure, ids) in trips {
+    stops = ids.map(id => Stop { place: id.place, stay: 2, collects: id.collects })
+    plan.trips.push(Trip { id: index + 1, boat: launch.id, departure: departure / 60, stops })
+    for id in ids {
+      if not id.collects { plan.carriers[id.place] = index + 1 }
+    }
+  }
+
+  plan
 }
 
 // Four villages with long names lie close together, and one trip stops at them all.

@@ -73,7 +73,8 @@ fn nights(plan: Plan, outing: Outing, index: Size, since: Int) -> Entry {
   (voyage, journey) = (outing.voyage, outing.journey)
   (leg, passage) = (voyage.legs[index], journey.passages[index])
   count = day_of(passage.leaves) - since
-  first_light = leg.first_light(voyage.boat, plan.season, journey.ready_for(voyage, index))
+  first_light =
+    leg.first_light(voyage.boat, plan.season, journey.ready_for(voyage, plan.season, index))
 
   Entry {
     kind: :pause,

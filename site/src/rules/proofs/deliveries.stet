@@ -50,7 +50,12 @@ proof fn the_carrier_decides(delivery: Delivery, outings: [Outing], plan: Plan) 
       prove every i in 0..outing.voyage.legs.size {
         if delivers_at(outing.voyage, i, delivery.place) {
           if i < outing.journey.passages.size {
-            hands_over(outing, delivery.place, outing.journey.passages[i].arrives)
+            hands_over(
+              outing,
+              plan.season,
+              delivery.place,
+              outing.voyage.legs[i].handover_time(plan.season, outing.journey.passages[i].arrives),
+            )
           } else {
             delivery.fate == :missing
           }
