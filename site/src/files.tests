@@ -256,6 +256,8 @@ test "an older plan doesn't bring the votes home, and has the answers that it ha
   ]
   expect tab.texts(css(".last-chance"))
     == ["Thu 21 Sep, 11:00", "Fri 22 Sep, 06:00", "Wed 27 Sep, 09:00", "Sat 30 Sep, 13:00"]
+  tab.click("Details of trip 2")
+  expect not tab.is_visible("Collect on the way home")
   tab.click("Dates")
   expect not tab.is_checked("Bring the votes home")
 }
@@ -267,4 +269,37 @@ test "a new plan brings the votes home, by the end of its own calendar" {
   tab.click("Replace the plan")
   season = saved_plan(tab).season
   expect season.due_day == season.last_day and season.closing_time == 17 * 60
+}
+
+fn switch_votes(tab: BrowserTab) {
+  tab.click("Dates")
+  tab.click("Bring the votes home")
+  tab.click("Save")
+}
+
+test "collecting stops survive a reload and a file, and go when the votes are turned off" {
+  set_time_limit(120s)
+  tab = open_older(true)
+  older = saved_plan(tab)
+  switch_votes(tab)
+  tab.click("Calendar")
+  tab.click("Details of trip 2")
+  tab.click("Collect on the way home")
+  with_stops = saved_plan(tab)
+  expect with_stops.trips[1].stops.map(stop => (stop.place, stop.collects))
+    == [(6, false), (7, false), (7, true), (6, true)]
+  tab.reload()
+  tab.click("Download")
+
+  other = open_tab("/", browser: "other")
+  choose(other, tab.downloads()[0].body)
+  other.click("Replace the plan")
+  expect saved_plan(other) == with_stops
+
+  switch_votes(other)
+  expect saved_plan(other) == older
+  expect other.is_visible("2 collecting stops were removed. Undo brings them back.")
+  expect not other.has_text(css("body"), "Departures were moved")
+  other.click("Undo")
+  expect saved_plan(other) == with_stops and other.is_checked("Bring the votes home")
 }

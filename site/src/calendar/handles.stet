@@ -4,6 +4,7 @@ import page
 import extra/sortable/dragging
 import ../rules/legs
 import ../rules/moves { Move }
+import ../rules/plan { ordinary }
 import ../rules/season { Hour, Minute }
 import ../state
 import ../words
@@ -45,8 +46,8 @@ pub view StopoverHandle(trip: Int, call: Call) {
     aria-valuenow={@hours}
     time={call.ends}
     text="Stays {words.span(@hours * 60)}, until {words.moment(call.ends)}"
-    on.aim={state.show_move(Move.stay(trip, call.place, (value - call.arrives + 30) / 60))}
-    on.step={state.make_move(:stay(trip, call.place, @hours + value))}
+    on.aim={state.show_move(Move.stay(trip, ordinary(call.place), (value - call.arrives + 30) / 60))}
+    on.step={state.make_move(:stay(trip, ordinary(call.place), @hours + value))}
   ></Handle>
 }
 

@@ -1,10 +1,9 @@
 // The two things that can be dragged in time: a trip's departure, and the end of a stopover.
 import ./legs { max_hours }
-import ./plan { Plan, Trip }
-import ./river { Place }
+import ./plan { Plan, StopId, Trip }
 import ./season { Hour, Season }
 
-pub type Move = departure(trip: Int, hour: Int) | stay(trip: Int, place: Place, hours: Int)
+pub type Move = departure(trip: Int, hour: Int) | stay(trip: Int, stop: StopId, hours: Int)
 
 // One trip leaves at this hour, and nothing else has changed.
 pub spec fn is_moved(moved: Plan, plan: Plan, id: Int, hour: Hour) -> Bool {
@@ -29,9 +28,9 @@ pub fn apply(edit plan: Plan, move: Move) {
         if trip.id == id { trip.departure = departure }
       }
     }
-    :stay(id, place, hours) => for edit trip in plan.trips {
+    :stay(id, moved, hours) => for edit trip in plan.trips {
       for edit stop in trip.stops {
-        if trip.id == id and stop.place == place { stop.stay = hours.clamp(0, max_hours) }
+        if trip.id == id and stop.id() == moved { stop.stay = hours.clamp(0, max_hours) }
       }
     }
   }

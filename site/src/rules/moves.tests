@@ -1,10 +1,11 @@
 import ./fixtures { at, plan_of, trip, week }
+import ./plan { ordinary }
 
 test "a move changes one trip, and stops at the calendar's edge" {
   var plan = plan_of([trip(1, at(1, 6), [2, 3]), trip(2, at(1, 6), [3])])
   apply(edit plan, :departure(1, 9999))
-  apply(edit plan, :stay(1, 3, -4))
-  apply(edit plan, :stay(9, 3, 50))
+  apply(edit plan, :stay(1, ordinary(3), -4))
+  apply(edit plan, :stay(9, ordinary(3), 50))
   expect plan.trips.map(it => it.departure * 60) == [at(7, 23), at(1, 6)]
   expect plan.trips.flat_map(it => it.stops.map(stop => stop.stay)) == [1, 0, 1]
 }

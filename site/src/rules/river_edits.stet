@@ -3,6 +3,7 @@
 import text_search
 import ./plan { Plan, Stop, Trip }
 import ./river { Landing, Place, Reach, River, base }
+import ./trip_edits
 
 // Replaces the landing at `place`, or adds one if that's none.
 pub fn put_landing(edit plan: Plan, place: Place?, landing: Landing) {
@@ -12,7 +13,8 @@ pub fn put_landing(edit plan: Plan, place: Place?, landing: Landing) {
     none => landings.push(landing)
   }
 
-  // Equipment is only for villages, so it has to be unloaded before the voters go.
+  // Equipment and collecting stops are only for villages, so they have to go before the voters do.
+  if place is some(at) and landing.voters is none { trip_edits.give_votes_to(edit plan, at, none) }
   plan.carriers.retain((village, _) => village != place or landing.voters is not none)
   plan.river = River { ..plan.river, landings }
 }

@@ -1,8 +1,10 @@
 import json
 import ./deliveries { account_for }
-import ./fixtures { at, plan_of, trip }
+import ./fixtures { at, plan_of, trip, week }
 import ./outings { sail_all }
-import ./random_plans { random_plan }
+import ./plan { StopId }
+import ./random_plans { random_plan, random_plan_with_votes }
+import ./season { Season }
 import ./setup_edits
 import ./trip_edits
 
@@ -48,8 +50,11 @@ type Edit =
   | remove_trip(Few)
   | remove_boat(Few)
   | add_stop(trip: Few, place: Few)
-  | remove_stop(trip: Few, place: Few)
+  | remove_stop(trip: Few, place: Few, collects: Bool)
   | give(place: Few, trip: Few?)
+  | give_votes(place: Few, trip: Few?)
+  | collect(trip: Few)
+  | bring_votes_home(Bool)
 
 fn make(edit plan: Plan, step: Edit) {
   count = plan.river.landings.size
@@ -69,15 +74,22 @@ fn make(edit plan: Plan, step: Edit) {
     :remove_trip(id) => trip_edits.remove_trip(edit plan, id)
     :remove_boat(id) => setup_edits.remove_boat(edit plan, id)
     :add_stop(id, n) => trip_edits.add_stop(edit plan, id, n % count + 1)
-    :remove_stop(id, n) => trip_edits.remove_stop(edit plan, id, n % count + 1)
+    :remove_stop(id, n, collects) =>
+      trip_edits.remove_stop(edit plan, id, StopId { place: n % count + 1, collects })
     :give(n, id) => trip_edits.give_to(edit plan, n % count + 1, id.map(it => Int(it)))
+    :give_votes(n, id) => trip_edits.give_votes_to(edit plan, n % count + 1, id.map(it => Int(it)))
+    :collect(id) => trip_edits.collect_on_the_way_home(edit plan, id)
+    :bring_votes_home(is_on) =>
+      setup_edits.set_season(edit plan, if is_on { Season { ..week, due_day: 7 } } else { week })
   }
 }
 
-test "after any edits, equipment that has a trip is on exactly one of its legs" (
+test "after any edits, equipment or votes that have a trip are on exactly one of its legs" (
   steps: List<Edit>,
 ) {
   var plan = plan_of([trip(1, at(0, 6), [2, 4]), trip(2, at(0, 6), [3, 2], boat: 2)])
+  plan.season.due_day = 7
+  trip_edits.collect_on_the_way_home(edit plan, 1)
   for step in steps { make(edit plan, step) }
 
   outings = sail_all(plan)
@@ -89,14 +101,23 @@ test "after any edits, equipment that has a trip is on exactly one of its legs" 
         .map(_ => outing.voyage.trip)
     )
     expect carried_by == if delivery.trip is some(id) { [id] } else { [] }
+
+    collected_by = outings.flat_map(
+      outing => outing.voyage.legs
+        .filter(leg => leg.pickup is not none and leg.to == delivery.place)
+        .map(_ => outing.voyage.trip)
+    )
+    expect collected_by == if plan.collector(delivery.place) is some(id) { [id] } else { [] }
   }
 }
 
 // All that's known of a place by its name, and so whatever its number: how far it is from the base,
-// its voters, its shallows, the trip that has its equipment, and each trip's stay there.
+// its voters, its shallows, the trip that has its equipment, and each trip's stays there.
 fn describe(plan: Plan, place: Place) -> Text {
   landing = plan.river.landing(place)
-  stays = plan.trips.map(it => it.stops.first_where(stop => stop.place == place)?.stay)
+  stays = plan.trips.map(
+    it => it.stops.filter(stop => stop.place == place).map(stop => (stop.stay, stop.collects))
+  )
   json.encode(
     (
       landing.name,
@@ -114,7 +135,7 @@ fn describe_all(plan: Plan) -> List<Text> {
 }
 
 test "when a landing comes or goes, the others keep their stops and their equipment" (seed: u64) {
-  var plan = random_plan(seed)
+  var plan = each(random_plan(seed), random_plan_with_votes(seed))
   for index, edit landing in plan.river.landings { landing.name = "Landing {index + 1}" }
 
   for place in plan.river.places() {
@@ -128,5 +149,23 @@ test "when a landing comes or goes, the others keep their stops and their equipm
     remove_landing(edit removed, place)
     kept = plan.river.places().filter(other => not plan.river.way(other, base).has(place))
     expect describe_all(removed) == kept.map(other => describe(plan, other))
+  }
+}
+
+test "a landing loses its collecting stop, and no other, just if it stops being a village" (
+  seed: u64,
+) {
+  plan = random_plan_with_votes(seed)
+  for place in plan.river.places() {
+    var changed = copy plan, expected = copy plan.trips
+    put_landing(edit changed, place, Landing { ..plan.river.landing(place), voters: 7 })
+    expect changed.trips == expected
+
+    put_landing(edit changed, place, Landing { ..plan.river.landing(place), voters: none })
+    for edit it in expected {
+      it.stops.retain(stop => stop.place != place or not stop.collects)
+    }
+
+    expect changed.trips == expected
   }
 }

@@ -29,13 +29,17 @@ spec fn sails_before(first: Trip, second: Trip) -> Bool {
   first.departure < second.departure or first.departure == second.departure and first.id < second.id
 }
 
-// A departure that would be off the calendar moves onto it, and may push others along.
+// A departure that would be off the calendar moves onto it, and may push others along. If
+// votes are no longer brought home, the collecting stops go.
 pub fn set_season(edit plan: Plan, season: Season) {
   spec before = old plan
   claim plan == Plan { ..before, season, trips: plan.trips }
     and plan.trips.size == before.trips.size
   claim every i, trip in plan.trips {
-    trip == Trip { ..before.trips[i], departure: trip.departure }
+    stops = before.trips[i].stops
+    trip == Trip { ..before.trips[i], departure: trip.departure, stops: trip.stops }
+      and trip.stops
+        == if season.due_day is none { stops.filter(stop => not stop.collects) } else { stops }
   }
 
   // Each boat's trips stay in their order.
@@ -46,9 +50,13 @@ pub fn set_season(edit plan: Plan, season: Season) {
     }
   }
 
-  plan.season = season
-  plan.trips =
-    plan.trips.map(trip => Trip { ..copy trip, departure: new_departure(trip, plan.trips, season) })
+  trips = plan.trips.map(trip => Trip {
+    ..trip,
+    departure: new_departure(trip, plan.trips, season),
+    stops: trip.stops.filter(stop => season.brings_votes_home() or not stop.collects),
+  })
+
+  plan = Plan { ..plan, season, trips }
 }
 
 fn line_up(trips: [Trip], boat: Int) -> List<Trip> {

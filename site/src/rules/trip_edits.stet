@@ -1,9 +1,9 @@
 // Changes to the trips, their stops and what they carry. Each does nothing if its trip has gone.
 // A plan has to fit together after every write, so equipment is unloaded before its stop goes.
-import ./plan { Plan, Stop, Trip, unused_id }
+import ./plan { Plan, Stop, StopId, Trip, collecting, ordinary, unused_id }
 import ./river { Place, River, base }
 
-// This is long enough to unload, and to hand the equipment over.
+// This is long enough to unload, and to hand over the equipment or the votes.
 const usual_stay = 2
 
 pub fn next_id(plan: Plan) -> Int {
@@ -68,24 +68,25 @@ pub fn add_stop(edit plan: Plan, id: Int, place: Place) {
   if plan.river.is_village(place) and not plan.carriers.has(place) { plan.carriers[place] = id }
 }
 
-pub fn remove_stop(edit plan: Plan, id: Int, place: Place) {
-  spec carrier = (old plan).carriers.get(place)
-  claim plan.carriers.get(place) == if carrier == id { none } else { carrier }
-  claim leaves_other_equipment(plan, old plan, place)
+pub fn remove_stop(edit plan: Plan, id: Int, removed: StopId) {
+  spec carrier = (old plan).carriers.get(removed.place)
+  claim plan.carriers.get(removed.place)
+    == if carrier == id and not removed.collects { none } else { carrier }
+  claim leaves_other_equipment(plan, old plan, removed.place)
 
   // Every other stop, on this trip and the rest, keeps its place in the order and its stay.
   claim plan.trips.size == (old plan).trips.size
   claim every i, was in (old plan).trips {
     plan.trips[i]
       == if was.id == id {
-        Trip { ..was, stops: was.stops.filter(stop => stop.place != place) }
+        Trip { ..was, stops: was.stops.filter(stop => stop.id() != removed) }
       } else {
         was
       }
   }
 
-  plan.carriers.retain((village, carrier) => village != place or carrier != id)
-  change_trip(edit plan, id, trip => trip.stops.retain(stop => stop.place != place))
+  plan.carriers.retain((village, carrier) => ordinary(village) != removed or carrier != id)
+  change_trip(edit plan, id, trip => trip.stops.retain(stop => stop.id() != removed))
 }
 
 // Moves a village's equipment to a trip, or leaves it ashore. The trip that had it no longer stops
@@ -97,19 +98,65 @@ pub fn give_to(edit plan: Plan, place: Place, trip: Int?) {
   claim leaves_other_equipment(plan, old plan, place)
 
   carrier = plan.carriers.get(place)
-  if carrier is some(id) and carrier != trip { remove_stop(edit plan, id, place) }
+  if carrier is some(id) and carrier != trip { remove_stop(edit plan, id, ordinary(place)) }
   if trip is some(id) { add_stop(edit plan, id, place) }
 }
 
-// Where a stop adds the least distance. Of equals it's the earliest that doesn't take the boat past
-// its next stop, so that villages are served on the way out.
+// Has a trip collect a village's votes, or leaves them uncollected.
+pub fn give_votes_to(edit plan: Plan, place: Place, trip: Int?) {
+  collector = plan.collector(place)
+  if collector == trip { return }
+  if collector is some(id) { remove_stop(edit plan, id, collecting(place)) }
+  if trip is some(id) { add_collecting_stop(edit plan, id, place) }
+}
+
+// It does nothing if there are no votes to collect there, or a trip already collects them.
+pub fn add_collecting_stop(edit plan: Plan, id: Int, place: Place) {
+  if not needs_collecting(plan, place) { return }
+
+  trip = plan.trip(id) else return
+  position = best_position_to_collect(plan.river, trip.stops, place)
+  stop = Stop { place, stay: usual_stay, collects: true }
+  change_trip(edit plan, id, it => it.stops.insert(position, stop))
+}
+
+pub fn needs_collecting(plan: Plan, place: Place) -> Bool {
+  plan.season.brings_votes_home() and plan.river.is_village(place) and plan.collector(place) is none
+}
+
+// The villages that a trip delivers to, and that no trip collects from.
+pub fn left_to_collect(plan: Plan, trip: Trip) -> List<Place> {
+  trip.stops
+    .map(stop => stop.place)
+    .filter(place => plan.carries(trip.id, place) and needs_collecting(plan, place))
+}
+
+pub fn collect_on_the_way_home(edit plan: Plan, id: Int) {
+  trip = plan.trip(id) else return
+  for place in left_to_collect(plan, trip).reversed() { add_collecting_stop(edit plan, id, place) }
+}
+
+// An ordinary stop goes before all the collecting ones, so that villages are served on the way out.
 fn best_position(river: River, stops: [Stop], place: Place) -> Size {
+  least_detour(river, stops, place, stops.find_where(stop => stop.collects) else stops.size)
+}
+
+// This is the same rule with the trip run backward, so votes are collected on the way home.
+fn best_position_to_collect(river: River, stops: [Stop], place: Place) -> Size {
+  backward = stops.reversed()
+  last_ordinary = backward.find_where(stop => not stop.collects) else stops.size
+  stops.size - least_detour(river, backward, place, last_ordinary)
+}
+
+// The position, up to `latest`, where a stop adds the least distance. Of equals it's the earliest
+// that doesn't take the boat past its next stop, unless the boat is already there.
+fn least_detour(river: River, stops: [Stop], place: Place, latest: Size) -> Size {
   calls = [base] + stops.map(stop => stop.place) + [base]
-  costs = List.filled_by(calls.size - 1, i => {
+  costs = List.filled_by(latest + 1, i => {
     (before, after) = (calls[i], calls[i + 1])
     detour =
       river.distance(before, place) + river.distance(place, after) - river.distance(before, after)
-    (detour, river.way(before, place).has(after))
+    (detour, before != after and river.way(before, place).has(after))
   })
 
   costs.find_where(cost => cost == costs.min()) else panic("there's no position for a stop")

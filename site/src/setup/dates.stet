@@ -71,6 +71,15 @@ fn report(moved: [Trip]) {
   toasts.show("Departures were moved to fit these dates: {moves}.", kind: :warning, duration: 0s)
 }
 
+fn report_lost_stops(before: [Trip]) {
+  count = before.sum(trip => trip.stops.count(stop => stop.collects))
+  if count == 0 { return }
+
+  removed = count.with_noun("collecting stop was", "collecting stops were")
+  them = if count == 1 { "it" } else { "them" }
+  toasts.show("{removed} removed. Undo brings {them} back.", kind: :warning, duration: 0s)
+}
+
 pub view Dates() {
   // The form starts over when the season changes some other way, as by Undo.
   <DatesForm key={json.encode(state.plan.season)} season={state.plan.season}/>
@@ -92,7 +101,8 @@ view DatesForm(season: Season) {
 
     before = copy state.plan.trips
     state.change(it => setup_edits.set_season(edit it, changed))
-    report(state.plan.trips.filter(trip => not before.has(trip)))
+    report(state.plan.trips.filter(trip => not before.any(was => was.id == trip.id and was.departure == trip.departure)))
+    if not changed.brings_votes_home() { report_lost_stops(before) }
   }
 
   <form on.submit={save(form)}>

@@ -1,10 +1,10 @@
 import test_tabs { BrowserTab, css }
-import ../browsing { headline, open_with, pick, problem_titles }
+import ../browsing { headline, open_with, pick, problem_titles, saved_plan }
 import ../example { october, september }
 import ../rules/fixtures { at, forecast, launch, plan_of, trip }
 import ../rules/legs { Boat }
-import ../rules/plan { Plan }
-import ../rules/still_river { alto, fim, launch_trip, meio, perto, still_plan }
+import ../rules/plan { Plan, collecting, ordinary }
+import ../rules/still_river { alto, fim, launch_trip, meio, perto, still_plan, votes_plan }
 
 with test_tabs
 
@@ -154,4 +154,44 @@ test "a stopover can take over a delivery from another trip" {
   tab.click("Deliver to Right on this trip")
   expect tab.is_visible("Delivers its equipment") and tab.is_visible("No stops yet")
   expect not problem_titles(tab).has("Right is reached too late")
+}
+
+fn stop_rows(tab: BrowserTab) -> List<Text> {
+  (names, deeds) = (tab.texts(css(".stop strong")), tab.texts(css(".stop small")))
+  List.filled_by(names.size, i => "{names[i]}: {deeds[i]}")
+}
+
+test "one press collects on the way home, and one Undo takes that back" {
+  plan = votes_plan([(at(september(28), 6), [alto, meio, fim].map(ordinary))])
+  tab = open_details(plan)
+  tab.click("Collect on the way home")
+  expect stop_rows(tab)[2..] == [
+    "Fim: Delivers its equipment",
+    "Fim: Collects its votes",
+    "Meio: Collects its votes",
+    "Alto: Collects its votes",
+  ]
+  expect tab.is_disabled("Collect on the way home")
+  tab.click("Undo")
+  expect saved_plan(tab) == plan and tab.is_disabled("Undo")
+}
+
+test "a village's two stops are added, lengthened, reordered and removed separately" {
+  set_time_limit(120s)
+  tab = open_details(votes_plan([(at(september(28), 6), [ordinary(alto)])]))
+  pick(tab, "Add a stop", "Collect the votes at Alto")
+  tab.type("Hours at Alto for its votes", "7")
+  tab.press("tab")
+  tab.press_in(css(".details li:first-child button:not(.ghost)"), "space")
+  tab.press("down")
+  tab.press("space")
+  expect saved_plan(tab).trips[0].stops.map(stop => (stop.collects, stop.stay))
+    == [(true, 7), (false, 2)]
+  expect tab.is_visible("Its equipment lands on Mon 2 Oct, 00:00.")
+
+  tab.click("Remove the stop at Alto")
+  expect stop_rows(tab) == ["Alto: Collects its votes"]
+  tab.click("Undo")
+  tab.click("Remove the stop at Alto for its votes")
+  expect stop_rows(tab) == ["Alto: Delivers its equipment"]
 }

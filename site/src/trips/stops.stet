@@ -2,20 +2,21 @@
 import icons { Icon }
 import extra/sortable { Sortable }
 import widgets/menus
-import ../rules/plan { Stop, Trip }
+import ../rules/plan { Stop, StopId, Trip }
 import ../rules/river { Place }
 import ../rules/trip_edits
 import ../state
 
 pub view Stops(trip: Trip) {
   live choices = state.plan.river.places().filter(place => not trip.stops_at(place))
+  live uncollected = state.plan.river.places().filter(place => trip_edits.needs_collecting(state.plan, place))
 
-  fn reorder(move: sortable.Move<Place>) {
+  fn reorder(move: sortable.Move<StopId>) {
     state.change(
       it => trip_edits.change_trip(
         edit it,
         trip.id,
-        changed => move.apply(edit changed.stops, stop => stop.place),
+        changed => move.apply(edit changed.stops, stop => stop.id()),
       )
     )
   }
@@ -24,12 +25,16 @@ pub view Stops(trip: Trip) {
     state.change(it => trip_edits.add_stop(edit it, trip.id, place))
   }
 
+  fn collect_at(place: Place) {
+    state.change(it => trip_edits.add_collecting_stop(edit it, trip.id, place))
+  }
+
   <div class="stack">
     <h4>"Stops, in order"</h4>
     <Sortable
       items={trip.stops}
-      id={stop => stop.place}
-      name={stop => state.plan.river.name(stop.place)}
+      id={stop => stop.id()}
+      name={stop => stop_name(stop)}
       label="Stops"
       by_handle_only
       on.move={reorder(value)}
@@ -37,18 +42,35 @@ pub view Stops(trip: Trip) {
       view row(stop) { <StopRow trip={trip.id} stop={stop}/> }
     </Sortable>
     // A plain <select> would add each landing that the arrow keys pass.
-    <menus.Menu disabled={@choices.is_empty()}>
+    <menus.Menu disabled={@choices.is_empty() and @uncollected.is_empty()}>
       view label() { <Icon name={icons.plus}/> "Add a stop" }
       for place in @choices {
         <menus.MenuItem on.click={add(place)}>{choice_name(place)}</menus.MenuItem>
       }
+      for place in @uncollected {
+        <menus.MenuItem on.click={collect_at(place)}>"Collect the votes at {state.plan.river.name(place)}"</menus.MenuItem>
+      }
     </menus.Menu>
+    if state.plan.season.brings_votes_home() {
+      <button
+        disabled={trip_edits.left_to_collect(state.plan, trip).is_empty()}
+        on.click={state.change(it => trip_edits.collect_on_the_way_home(edit it, trip.id))}
+      >
+        <Icon name={icons.vote}/>
+        "Collect on the way home"
+      </button>
+    }
   </div>
 }
 
 fn choice_name(place: Place) -> Text {
   is_waiting = state.plan.river.is_village(place) and not state.plan.carriers.has(place)
   state.plan.river.name(place) + (if is_waiting { " (needs its equipment)" } else { "" })
+}
+
+// It tells a village's two stops apart.
+fn stop_name(stop: Stop) -> Text {
+  state.plan.river.name(stop.place) + (if stop.collects { " for its votes" } else { "" })
 }
 
 view StopRow(trip: Int, stop: Stop) {
@@ -58,7 +80,9 @@ view StopRow(trip: Int, stop: Stop) {
     <div>
       <strong>{@name}</strong>
       <small>
-        if state.plan.carries(trip, stop.place) {
+        if stop.collects {
+          "Collects its votes"
+        } else if state.plan.carries(trip, stop.place) {
           "Delivers its equipment"
         } else if state.plan.river.is_village(stop.place) {
           "Stopover only. "
@@ -77,16 +101,16 @@ view StopRow(trip: Int, stop: Stop) {
     <span class="input">
       <input
         inputmode="numeric"
-        aria-label="Hours at {@name}"
+        aria-label="Hours at {stop_name(stop)}"
         value={stop.stay}
-        on.change={state.make_move(:stay(trip, stop.place, value))}
+        on.change={state.make_move(:stay(trip, stop.id(), value))}
       />
       "h"
     </span>
     <button
       class="ghost icon small"
-      aria-label="Remove the stop at {@name}"
-      on.click={state.change(it => trip_edits.remove_stop(edit it, trip, stop.place))}
+      aria-label="Remove the stop at {stop_name(stop)}"
+      on.click={state.change(it => trip_edits.remove_stop(edit it, trip, stop.id()))}
     >
       <Icon name={icons.x}/>
     </button>
