@@ -49,6 +49,8 @@ pub fn pick(tab: BrowserTab, menu: Str, choice: Str) {
 
 pub fn headline(tab: BrowserTab) -> Text { tab.texts(css(".verdict h2")).join("") }
 
+pub fn votes_back(tab: BrowserTab) -> Text { tab.texts(css(".votes-back")).join("") }
+
 pub fn problem_titles(tab: BrowserTab) -> List<Text> { tab.texts(css(".problems strong")) }
 
 // Each of the names has to be clear of the rest, and of the `others`.

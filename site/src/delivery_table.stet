@@ -1,7 +1,8 @@
-// Lists every village, with the trip that carries its equipment and when that lands.
+// Lists every village, with the trips that carry its equipment and its votes, and when those land.
 import fields
 import extra/data_table { column }
 import widgets/menus
+import ./rules/collections { Collection }
 import ./rules/deliveries { Delivery }
 import ./rules/plan { Plan }
 import ./rules/river { Place }
@@ -18,6 +19,10 @@ data Row {
   trip: Int?,
   lands: Int?,
   status: Status,
+  votes: Votes?,
+  handed_in: Int?,
+  stranded: Text?,
+  collector: Int?,
 }
 
 Row is fields.Fields
@@ -29,7 +34,23 @@ table Status | label: Str | tone: Literal {
   in_time    | "In time"  | "success"
 }
 
-fn row_of(plan: Plan, delivery: Delivery) -> Row {
+table Votes   | label: Str    | tone: Literal {
+  no_vote     | "No vote"     | "danger"
+  uncollected | "Uncollected" | "danger"
+  stranded    | "Stranded"    | "danger"
+  late        | "Late"        | "warning"
+  in_time     | "In time"     | "success"
+}
+
+table votes_of(fate: collections.Fate) -> Votes {
+  :no_vote           => :no_vote
+  :uncollected       => :uncollected
+  :stranded(_, _, _) => :stranded
+  :late(_, _)        => :late
+  :in_time(_, _)     => :in_time
+}
+
+fn row_of(plan: Plan, delivery: Delivery, collection: Collection?) -> Row {
   landing = plan.river.landing(delivery.place)
   (status, lands): (Status, Int?) = match delivery.fate {
     :in_time(time) => (:in_time, time)
@@ -45,12 +66,26 @@ fn row_of(plan: Plan, delivery: Delivery) -> Row {
     trip: delivery.trip,
     lands,
     status,
+    votes: collection.map(it => votes_of(it.fate)),
+    handed_in: collection?.handed_in(),
+    stranded: if collection?.fate is some(:stranded(_, boat, place)) {
+      some("On {boat}, at {plan.river.name(place)}")
+    } else {
+      none
+    },
+    collector: collection?.trip,
   }
 }
 
 pub view DeliveryTable() {
-  live rows = state.deliveries.map(delivery => row_of(state.plan, delivery))
-  live columns = [
+  live rows = state.deliveries.map(
+    delivery => row_of(
+      state.plan,
+      delivery,
+      state.collections.first_where(it => it.place == delivery.place),
+    )
+  )
+  live equipment_columns: List<data_table.Column> = [
     column("village", "Village"),
     column("voters", "Voters"),
     column("distance", "Km from base"),
@@ -59,6 +94,16 @@ pub view DeliveryTable() {
     column("margin", "Margin", width: 190, has_data: false),
     column("trip", "Carried by", width: 230, has_data: false),
   ]
+  live columns = if state.plan.season.brings_votes_home() {
+    @equipment_columns + [
+      column("votes", "Votes"),
+      column("handed_in", "Handed in"),
+      column("collector", "Collected by", width: 230, has_data: false),
+    ]
+  } else {
+    @equipment_columns
+  }
+
   live table = data_table.table(@rows, row => "{row.place}", @columns, is_paged: false)
 
   <data_table.Table
@@ -71,7 +116,26 @@ pub view DeliveryTable() {
         "status" => <span class="status {row.status.tone}">{row.status.label}</span>
         "lands" => if row.lands is some(time) { {words.moment(time)} }
         "margin" => if row.lands is some(time) { <span class="muted">{margin(time)}</span> }
-        "trip" => <Carrier row={row}/>
+        "trip" => <TripChoice
+          id="carrier-{row.place}"
+          title="Trip for {row.village}"
+          chosen={row.trip}
+          on.choose={state.change(it => trip_edits.give_to(edit it, row.place, value))}
+        />
+        "votes" => if row.votes is some(votes) {
+          <span class="status {votes.tone}">{votes.label}</span>
+        }
+        "handed_in" => if row.handed_in is some(time) {
+          {words.moment(time)}
+        } else if row.stranded is some(whereabouts) {
+          {whereabouts}
+        }
+        "collector" => <TripChoice
+          id="collector-{row.place}"
+          title="Collecting trip for {row.village}"
+          chosen={row.collector}
+          on.choose={state.change(it => trip_edits.give_votes_to(edit it, row.place, value))}
+        />
         else => "{@table.cell_text(row, field)}"
       }
     }
@@ -83,19 +147,15 @@ fn margin(lands: Int) -> Text {
   if spare > 0 { "{words.span(spare)} to spare" } else { "{words.span(-spare)} late" }
 }
 
-// A plain <select> would move the equipment, and its stop, to each trip that the arrow keys pass.
-view Carrier(row: Row) {
-  fn give_to(trip: Int?) {
-    state.change(it => trip_edits.give_to(edit it, row.place, trip))
-  }
-
-  <menus.Select id="carrier-{row.place}" aria-label="Trip for {row.village}" style.width="100%">
-    view label() { {trip_name(row.trip)} }
-    <menus.Option selected={row.trip is none} on.click={give_to(none)}>
+// A plain <select> would move the stop to each trip that the arrow keys pass.
+view TripChoice(id: HtmlName, title: Str, chosen: Int?, on.choose: Int?) {
+  <menus.Select id={id} aria-label={title} style.width="100%">
+    view label() { {trip_name(chosen)} }
+    <menus.Option selected={chosen is none} on.click={on.choose(none)}>
       {trip_name(none)}
     </menus.Option>
     for trip in state.plan.trips {
-      <menus.Option selected={row.trip == trip.id} on.click={give_to(trip.id)}>
+      <menus.Option selected={chosen == trip.id} on.click={on.choose(trip.id)}>
         {trip_name(trip.id)}
       </menus.Option>
     }

@@ -1,6 +1,11 @@
-import test_tabs { css, open_tab }
+import test_tabs { BrowserTab, css, open_tab }
 import ./browsing { headline, open_with, pick, problem_titles, saved_plan }
+import ./example { october, september }
 import ./rules/fixtures { at, plan_of, trip }
+import ./rules/plan { StopId, collecting, ordinary }
+import ./rules/still_river {
+  alto, fetching_plan, fim, meio, perto, there_and_back, waiting_plan, with_falling_water,
+}
 
 with test_tabs
 
@@ -49,4 +54,54 @@ test "each of the example's problems leads to the place where it's put right" {
 
   expect headline(tab) == "9 of 9 villages reached in time"
   expect problem_titles(tab).is_empty()
+}
+
+fn votes(tab: BrowserTab) -> List<Text> {
+  tab.click("Deliveries")
+  tab.texts(css("tbody td:is(:nth-last-child(3), :nth-last-child(2))")).filter(it => it != "")
+}
+
+test "each village's votes are listed with when they're handed in, in time or late" {
+  (due, status) = each((3, "In time"), (2, "Late"))
+  var plan = waiting_plan()
+  plan.season.due_day = october(due)
+  time = "Tue 3 Oct, 10:00"
+  expect votes(open_with(plan)) == ["No vote", status, time, status, time, status, time]
+}
+
+test "stranded votes are listed with their boat, and where it is" {
+  tab = open_with(with_falling_water(there_and_back(at(september(30), 6), alto)))
+  expect votes(tab) == ["No vote", "Stranded", "On Launch, at Alto", "No vote", "No vote"]
+  expect problem_titles(tab)[0] == "Launch is trapped at Alto"
+}
+
+test "votes are handed in as the boat passes the base, though it gets no farther" {
+  tab = open_with(with_falling_water(fetching_plan([perto, alto])))
+  expect votes(tab) == ["In time", "Mon 2 Oct, 10:00", "Uncollected", "No vote", "No vote"]
+  expect problem_titles(tab)[0] == "Launch is stopped at Base"
+}
+
+fn first_trip(tab: BrowserTab) -> List<StopId> { saved_plan(tab).trips[0].stops.map(it => it.id()) }
+
+test "a village's votes and its equipment are given to trips separately" {
+  set_time_limit(120s)
+  tab = open_with(waiting_plan())
+  tab.click("Details of trip 1")
+  pick(tab, "Add a stop", "Perto (needs its equipment)")
+  out = [perto, alto, meio, fim].map(ordinary)
+  expect first_trip(tab) == out + [fim, meio, alto].map(collecting)
+
+  tab.click("Add trip")
+  tab.click("Deliveries")
+  pick(tab, "Collecting trip for Meio", "Trip 2, Launch")
+  expect first_trip(tab) == out + [fim, alto].map(collecting)
+  expect tab.texts("Collecting trip for Meio") == ["Trip 2, Launch"]
+  expect tab.texts("Trip for Meio") == ["Trip 1, Launch"]
+  pick(tab, "Trip for Alto", "Trip 2, Launch")
+  expect first_trip(tab) == [perto, meio, fim].map(ordinary) + [fim, alto].map(collecting)
+
+  tab.click("Calendar")
+  tab.click("Remove trip")
+  tab.click("Deliveries")
+  expect tab.texts("Collecting trip for Meio") == ["No trip"]
 }

@@ -1,7 +1,7 @@
 import json
 import random
 import test_tabs { BrowserTab, css, open_blank_tab, open_tab }
-import ./browsing { headline, open_with, saved_plan }
+import ./browsing { headline, open_with, problem_titles, saved_plan }
 import ./rules/fixtures { at, plan_of, trip }
 
 with test_tabs
@@ -282,6 +282,8 @@ test "collecting stops survive a reload and a file, and go when the votes are tu
   tab = open_older(true)
   older = saved_plan(tab)
   switch_votes(tab)
+  expect problem_titles(tab)[3..]
+    == [2, 4, 5, 6, 7, 8, 11].map(place => "{older.river.name(place)}'s votes are uncollected")
   tab.click("Calendar")
   tab.click("Details of trip 2")
   tab.click("Collect on the way home")

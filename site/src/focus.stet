@@ -28,10 +28,14 @@ pub action show_trip(id: Int) {
   Window.focus("toggle-{id}")
 }
 
-pub action show_delivery(place: Int) {
+pub fn show_delivery(place: Int) { show_in_deliveries("carrier-{place}") }
+
+pub fn show_collection(place: Int) { show_in_deliveries("collector-{place}") }
+
+action show_in_deliveries(id: HtmlName) {
   restart if running
 
   @section = :deliveries
   await next_draw()
-  Window.focus("carrier-{place}")
+  Window.focus(id)
 }

@@ -1,4 +1,5 @@
 // Puts into words whatever is wrong with a plan.
+import ./rules/collections { Collection }
 import ./rules/deliveries { Delivery }
 import ./rules/legs { Boat, Leg, Obstacle }
 import ./rules/outings { Outing }
@@ -7,22 +8,23 @@ import ./rules/river { Place }
 import ./rules/season { Minute, day_of }
 import ./words
 
-pub type Kind = boat | late | missing
+pub type Kind = boat | late | missing | votes
 
 // What to look at to put a problem right.
-pub type Cause = trip(id: Int) | village(Place)
+pub type Cause = trip(id: Int) | village(Place) | votes(Place)
 
 pub data Problem { kind: Kind, title: Text, detail: Text, cause: Cause }
 
-pub fn list(plan: Plan, outings: [Outing], deliveries: [Delivery]) -> List<Problem> {
+pub fn list(plan: Plan, outings: [Outing], deliveries: [Delivery], collections: [Collection]) -> List<Problem> {
   // The page says that all is well if there are none, so nothing that's wrong may be left out.
   claim result.is_empty()
     == (every delivery in deliveries { delivery.fate is :in_time(_) } and every outing in outings {
       outing.journey.ending == :home or outing.journey.passages.size == outing.voyage.legs.size
-    })
+    } and every collection in collections { collection.fate is :no_vote | :in_time(_, _) })
 
   outings.filter_map(outing => of_outing(plan, outing))
     + deliveries.filter_map(delivery => of_delivery(plan, delivery))
+    + collections.filter_map(collection => of_collection(plan, collection))
 }
 
 pub fn of_outing(plan: Plan, outing: Outing) -> Problem? {
@@ -80,4 +82,24 @@ fn of_delivery(plan: Plan, delivery: Delivery) -> Problem? {
 
   cause: Cause = if delivery.trip is some(id) { :trip(id) } else { :village(delivery.place) }
   Problem { kind, title, detail, cause }
+}
+
+// A village that has no vote already has a problem, which is its equipment.
+fn of_collection(plan: Plan, collection: Collection) -> Problem? {
+  (kind, state, detail) = match collection.fate {
+    :no_vote | :in_time(_, _) => return none
+    :uncollected => (
+      Kind.votes,
+      "uncollected",
+      match collection.trip {
+        some(trip) => "Trip {trip} doesn't pick them up before the calendar ends."
+        none => "No trip collects them."
+      },
+    )
+    :stranded(_, boat, place) => (Kind.votes, "stranded", "They're on {boat}, at {plan.river.name(place)}.")
+    :late(_, time) => (Kind.late, "late", "They're handed in on {words.moment(time)}.")
+  }
+
+  cause: Cause = if collection.trip is some(id) { :trip(id) } else { :votes(collection.place) }
+  Problem { kind, title: "{plan.river.name(collection.place)}'s votes are {state}", detail, cause }
 }

@@ -19,6 +19,7 @@ pub live plan = previewed(@saved.value, @preview)
 live outcome = outcome_of(@plan)
 pub live outings = @outcome.outings
 pub live deliveries = @outcome.deliveries
+pub live collections = @outcome.collections
 
 pub live is_dragging = @preview is not none
 pub live is_unreadable = @saved.is_unreadable

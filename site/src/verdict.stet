@@ -1,4 +1,4 @@
-// Says whether every village is reached in time, and lists what's wrong.
+// Says whether every village is reached in time and has its votes back, and lists what's wrong.
 import icons { Icon }
 import ./focus
 import ./problems { Problem }
@@ -7,9 +7,10 @@ import ./state
 import ./words
 
 pub view Verdict() {
-  live found = problems.list(state.plan, state.outings, state.deliveries)
+  live found = problems.list(state.plan, state.outings, state.deliveries, state.collections)
   live unserved = state.deliveries.filter(delivery => delivery.fate is not :in_time(_))
   live total = state.deliveries.size
+  live back = state.collections.count(collection => collection.fate is :in_time(_, _))
 
   <section class="verdict" aria-label="Verdict">
     <hgroup role="status">
@@ -21,6 +22,11 @@ pub view Verdict() {
           "{@total - @unserved.size} of {@total.with_noun("village", "villages")} reached in time"
         </h2>
         <p>{stakes(@unserved)}</p>
+        if state.plan.season.brings_votes_home() {
+          <p class="votes-back">
+            "Votes back in time from {@back} of {@total.with_noun("village", "villages")}"
+          </p>
+        }
       }
     </hgroup>
     <div class="tally" aria-hidden="true">
@@ -29,7 +35,11 @@ pub view Verdict() {
     if @found.is_empty() and @total > 0 {
       <p class="all-clear">
         <Icon name={icons.circle_check}/>
-        "Every village has its equipment, and every boat gets home."
+        if state.plan.season.brings_votes_home() {
+          "Every village has its equipment, all the votes are back in time, and every boat gets home."
+        } else {
+          "Every village has its equipment, and every boat gets home."
+        }
       </p>
     }
     <ul class="problems">
@@ -58,6 +68,7 @@ view ProblemRow(problem: Problem) {
     match problem.cause {
       :trip(id) => focus.show_trip(id)
       :village(place) => focus.show_delivery(place)
+      :votes(place) => focus.show_collection(place)
     }
   }
 
@@ -67,6 +78,7 @@ view ProblemRow(problem: Problem) {
         :boat => <Icon name={icons.anchor}/>
         :late => <Icon name={icons.clock_alert}/>
         :missing => <Icon name={icons.package_x}/>
+        :votes => <Icon name={icons.vote}/>
       }
       <span><strong>{problem.title}</strong> <small>{problem.detail}</small></span>
       <Icon name={icons.chevron_right}/>

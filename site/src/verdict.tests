@@ -1,7 +1,11 @@
 import test_tabs { css, open_tab }
-import ./browsing { headline, open_with, problem_titles }
+import ./browsing { headline, open_with, problem_titles, votes_back }
+import ./example { october, september }
 import ./rules/fixtures { at, forecast, plan_of, trip }
 import ./rules/river { Speed }
+import ./rules/still_river {
+  alto, fetching_plan, perto, there_and_back, waiting_plan, with_falling_water,
+}
 
 with test_tabs
 
@@ -60,4 +64,65 @@ test "the depth that stops a boat is from the calendar, even if a file has it le
   tab = open_with(plan)
   expect tab.texts(css(".problems small"))[0]
     == "Bar has 60 cm on Mon 5 Jan, and the boat needs 70."
+}
+
+test "uncollected votes are each a problem, but a village with no vote has just the one" {
+  var plan = waiting_plan()
+  plan.trips[0].stops.truncate(3)
+  tab = open_with(plan)
+  missing = "Perto is missing its equipment"
+  expect problem_titles(tab) == [
+    missing,
+    "Alto's votes are uncollected",
+    "Meio's votes are uncollected",
+    "Fim's votes are uncollected",
+  ]
+  expect votes_back(tab) == "Votes back in time from 0 of 4 villages"
+  tab.click(css(".problems button", showing: "Meio"))
+  expect tab.is_focused("Collecting trip for Meio")
+
+  tab.click("Calendar")
+  tab.click("Details of trip 1")
+  tab.click("Collect on the way home")
+  expect problem_titles(tab) == [missing]
+  expect votes_back(tab) == "Votes back in time from 3 of 4 villages"
+}
+
+test "a problem with votes that have a trip says what happens, and leads to that trip" {
+  set_time_limit(120s)
+  (places, title, detail) = each(
+    ([perto, alto], "Perto's votes are late", "They're handed in on Mon 2 Oct, 10:00."),
+    (
+      [perto, alto],
+      "Alto's votes are uncollected",
+      "Trip 2 doesn't pick them up before the calendar ends.",
+    ),
+    ([alto, perto], "Alto's votes are stranded", "They're on Launch, at Alto."),
+  )
+  var plan = with_falling_water(fetching_plan(places))
+  plan.season.due_day = october(1)
+  tab = open_with(plan)
+  expect votes_back(tab) == "Votes back in time from 0 of 4 villages"
+  tab.click(css(".problems button", text: "{title} {detail}"))
+  expect tab.is_focused("Details of trip 2")
+}
+
+test "a village that's reached too late has no vote, though its boat still waits" {
+  tab = open_with(there_and_back(at(october(1), 6), perto))
+  expect problem_titles(tab).filter(title => title.contains("Perto"))
+    == ["Perto is reached too late"]
+  expect votes_back(tab) == "Votes back in time from 0 of 4 villages"
+  expect tab.texts(css("#trip-1 .home")) == ["Mon 2 Oct, 10:00"]
+}
+
+test "a plan is only all clear once the votes are back" {
+  var plan = fetching_plan([perto])
+  plan.river.landings.truncate(1)
+  tab = open_with(plan)
+  expect tab.texts(css(".all-clear")) == [
+    "Every village has its equipment, all the votes are back in time, and every boat gets home.",
+  ]
+  tab.click("Details of trip 2")
+  tab.click("Remove trip")
+  expect tab.count(css(".all-clear")) == 0 and tab.is_visible("No trip collects them.")
 }

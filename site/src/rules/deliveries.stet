@@ -1,4 +1,5 @@
 // Accounts for every village's equipment.
+import ./collections { Collection, account_for_votes }
 import ./journeys { Voyage }
 import ./outings { Outing, are_outings_of, sail_all }
 import ./plan { Plan, Trip, is_voyage_of }
@@ -115,9 +116,13 @@ pub fn account_for(plan: Plan, outings: [Outing]) -> List<Delivery> {
   deliveries
 }
 
-pub data Outcome { outings: List<Outing>, deliveries: List<Delivery> }
+pub data Outcome {
+  outings: List<Outing>,
+  deliveries: List<Delivery>,
+  collections: List<Collection>,
+}
 
-// The page gets both from one call, which is how a proof knows that they're of the same plan.
+// The page gets all three from one call, which is how a proof knows that they're of the same plan.
 pub fn outcome_of(plan: Plan) -> Outcome {
   claim result.outings == sail_all(plan) and result.deliveries == account_for(plan, sail_all(plan))
 
@@ -129,5 +134,6 @@ pub fn outcome_of(plan: Plan) -> Outcome {
     only_one_leg_delivers(outings, plan, place)
   }
 
-  Outcome { deliveries: account_for(plan, outings), outings }
+  deliveries = account_for(plan, outings)
+  Outcome { collections: account_for_votes(plan, outings, deliveries), deliveries, outings }
 }

@@ -1,5 +1,6 @@
 // Sails a trip leg by leg, and a boat's trips one after another.
 import ./legs { Boat, Leg, Obstacle, is_stopped_by, may_start }
+import ./river { base }
 import ./season { Hour, Minute, Season }
 
 // What a trip asks of its boat.
@@ -24,6 +25,30 @@ pub fn Journey.ready_for(self, voyage: Voyage, season: Season, index: Size) -> M
 
   if index == 0 { return @ready }
   voyage.legs[index - 1].ready_time(season, @passages[index - 1].arrives)
+}
+
+// After the leg at `index`, the one at `landing` is the first that the boat sails to the base.
+pub spec fn is_next_at_base(journey: Journey, voyage: Voyage, index: Int, landing: Int) -> Bool {
+  index < landing < journey.passages.size
+    and voyage.legs[landing].to == base
+    and every between in index + 1..landing { voyage.legs[between].to != base }
+}
+
+// Votes are handed in when the boat next lands at the base, even in passing. This is for those that
+// are picked up after the leg at `index`.
+pub fn Journey.hand_in_time(self, voyage: Voyage, index: Size) -> Minute? {
+  claim match result {
+    some(time) => any landing, passage in @passages {
+      is_next_at_base(self, voyage, index, landing) and passage.arrives == time
+    }
+    none => every later in index + 1..@passages.size { voyage.legs[later].to != base }
+  }
+
+  for later in index + 1..@passages.size {
+    if voyage.legs[later].to == base { return @passages[later].arrives }
+  }
+
+  none
 }
 
 // Each leg is sailed in order, at the boat's real speed, and with light and water. A boat only

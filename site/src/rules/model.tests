@@ -14,6 +14,7 @@ pub data Log {
   places: List<Place> = [],
   handovers: List<(Place, Minute)> = [],
   pickups: List<(Place, Minute)> = [],
+  hand_ins: List<(Place, Minute)> = [],
   ending: Ending = :home,
   is_trapped: Bool = false,
 }
@@ -56,6 +57,9 @@ fn sail_trip(plan: Plan, boat: Boat, trip: Trip, ready: Int) -> Log {
           log.passages.push(Passage { leaves, arrives })
           log.places.push(next)
           (now, here) = (arrives, next)
+          while here == 0 and log.hand_ins.size < log.pickups.size {
+            log.hand_ins.push((log.pickups[log.hand_ins.size].0, now))
+          }
         }
         :stopped_by(obstacle) => {
           is_trapped = obstacle == :low_water and next < here

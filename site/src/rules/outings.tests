@@ -72,6 +72,9 @@ fn log_of(outing: Outing, season: Season) -> Log {
 
     if leg.pickup is not none {
       log.pickups.push((leg.to, leg.pickup_time(season, passage.arrives)))
+      if outing.journey.hand_in_time(outing.voyage, i) is some(time) {
+        log.hand_ins.push((leg.to, time))
+      }
     }
   }
 

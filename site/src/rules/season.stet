@@ -72,6 +72,12 @@ pub fn Season.is_in_time(self, arrival: Minute) -> Bool {
   arrival < midnight(@voting_day)
 }
 
+pub fn Season.is_back_in_time(self, handed_in: Minute) -> Bool {
+  claim result == (@due_day is some(due) and handed_in / minutes_a_day <= due)
+
+  @due_day is some(due) and handed_in < midnight(due + 1)
+}
+
 test "the eve of the vote is in time, and its first minute isn't" {
   season = Season { first_day: 0, voting_day: 2, last_day: 3, dawn: 360, dusk: 1080, margin: 0 }
   expect season.is_in_time(2879)

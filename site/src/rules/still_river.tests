@@ -1,8 +1,8 @@
 // A river with no current, on the example's dates, as the owner uses to describe a case.
 import ../example { october, september }
-import ./fixtures { at, launch }
+import ./fixtures { at, forecast, launch }
 import ./legs { Hours }
-import ./plan { Plan, Stop, StopId, Trip }
+import ./plan { Plan, Stop, StopId, Trip, collecting, ordinary }
 import ./river { Kilometers, Landing, Place, Reach, River }
 import ./season { Minute, Season }
 
@@ -64,6 +64,31 @@ pub fn votes_plan(trips: [(Minute, List<StopId>)]) -> Plan {
     }
   }
 
+  plan
+}
+
+// One trip delivers to Alto, Meio and Fim, waits for the polls, and collects on the way home.
+pub fn waiting_plan() -> Plan {
+  votes_plan([
+    (at(september(28), 6), [alto, meio, fim].map(ordinary) + [fim, meio, alto].map(collecting)),
+  ])
+}
+
+// One trip delivers on the first day, and another leaves on voting day to fetch the votes.
+pub fn fetching_plan(places: [Place]) -> Plan {
+  votes_plan([
+    (at(september(18), 6), places.map(ordinary)),
+    (at(october(1), 6), places.map(collecting)),
+  ])
+}
+
+pub fn there_and_back(departure: Minute, place: Place) -> Plan {
+  votes_plan([(departure, [ordinary(place), collecting(place)])])
+}
+
+// The launch can't cross the shallows before Alto after voting day.
+pub fn with_falling_water(take plan: Plan) -> Plan {
+  plan.river.landings[alto - 1].reach.shallows = forecast([(october(1), 70), (october(2), 60)])
   plan
 }
 
