@@ -3,7 +3,7 @@
 import ./deliveries {
   Delivery, a_voyage_delivers_once, is_delivered_at_most_once, is_true, outcome_of,
 }
-import ./journeys { Journey, Voyage, sail_in_turn }
+import ./journeys { Journey, Voyage, is_next_at_base, sail_in_turn }
 import ./legs { Boat }
 import ./moves { is_moved }
 import ./outings {
@@ -18,7 +18,19 @@ import ./trip_edits { is_without }
 part proofs/departures
 
 // Each of these counts by itself, so a trip that has one problem still has something to lose.
-type Success = home(trip: Int) | in_time(trip: Int, village: Place)
+type Success =
+  | home(trip: Int)
+  | in_time(trip: Int, village: Place)
+  | collected(trip: Int, village: Place)
+
+// Whatever is picked up after the leg at `index` is handed in by the due day. That doesn't depend
+// on whether the village voted.
+spec fn is_back_by_due_day(voyage: Voyage, journey: Journey, season: Season, index: Int) -> Bool {
+  due = season.due_day else return false
+  any landing, passage in journey.passages {
+    is_next_at_base(journey, voyage, index, landing) and passage.arrives / 1440 <= due
+  }
+}
 
 spec fn achieves(voyage: Voyage, journey: Journey, season: Season, success: Success) -> Bool {
   match success {
@@ -27,6 +39,11 @@ spec fn achieves(voyage: Voyage, journey: Journey, season: Season, success: Succ
       voyage.legs[i].to == village
         and voyage.legs[i].delivers
         and voyage.legs[i].handover_time(season, passage.arrives) / 1440 < season.voting_day
+    }
+    :collected(trip, village) => voyage.trip == trip and any i in 0..journey.passages.size {
+      voyage.legs[i].to == village
+        and voyage.legs[i].pickup is not none
+        and is_back_by_due_day(voyage, journey, season, i)
     }
   }
 }
@@ -42,6 +59,12 @@ fn successes_of(voyage: Voyage, journey: Journey, season: Season) -> List<Succes
     leg = voyage.legs[i]
     if leg.delivers and season.is_in_time(leg.handover_time(season, passage.arrives)) {
       found.push(:in_time(voyage.trip, leg.to))
+    }
+
+    if leg.pickup is not none
+        and journey.hand_in_time(voyage, i) is some(time)
+        and season.is_back_in_time(time) {
+      found.push(:collected(voyage.trip, leg.to))
     }
   }
 
@@ -98,8 +121,8 @@ pub fn Search.new(plan: Plan, trip: Trip) -> Search {
   }
 }
 
-// The trip has to get home and make each of its deliveries in time, and the boat's other trips have
-// to keep all that they achieve without it.
+// The trip has to get home and make each of its deliveries and collections in time, and the boat's
+// other trips have to keep all that they achieve without it.
 fn Search.needs(self) -> List<Success> {
   claim successes(@others, @season) returns _
   claim every success: Success {
@@ -108,12 +131,15 @@ fn Search.needs(self) -> List<Success> {
         :home(trip) => trip == @voyage.trip
         :in_time(trip, village) => trip == @voyage.trip
           and any leg in @voyage.legs { leg.delivers and leg.to == village }
+        :collected(trip, village) => trip == @voyage.trip
+          and any leg in @voyage.legs { leg.pickup is not none and leg.to == village }
       })
   }
 
   var needed: List<Success> = [:home(@voyage.trip)]
   for leg in @voyage.legs {
     if leg.delivers { needed.push(:in_time(@voyage.trip, leg.to)) }
+    if leg.pickup is not none { needed.push(:collected(@voyage.trip, leg.to)) }
   }
 
   needed + successes(@others, @season)
@@ -156,13 +182,17 @@ spec fn is_achieved(success: Success, outings: [Outing], season: Season) -> Bool
   any outing in outings { achieves(outing.voyage, outing.journey, season, success) }
 }
 
-// The trip gets home, and delivers all that it carries in time. No other trip loses a delivery in
-// time, or its way home, that it has without this one, whatever other problems it has.
-spec fn works(plan: Plan, id: Int, with_it: [Outing], without_it: [Outing]) -> Bool {
-  season = plan.season
+// The trip gets home, delivers all that it carries in time, and hands in all that it's to collect
+// on time. No other trip loses a timely delivery, a timely collection or its way home that it has
+// without this one, whatever other problems it has.
+spec fn works(plan: Plan, trip: Trip, with_it: [Outing], without_it: [Outing]) -> Bool {
+  (id, season) = (trip.id, plan.season)
   is_achieved(:home(id), with_it, season)
     and every village: Place {
       if plan.carriers.get(village) == id { is_achieved(:in_time(id, village), with_it, season) }
+    }
+    and every village: Place {
+      if trip.collects_at(village) { is_achieved(:collected(id, village), with_it, season) }
     }
     and every success: Success {
       if is_achieved(success, without_it, season) { is_achieved(success, with_it, season) }
@@ -189,7 +219,7 @@ pub proof fn offers_what_works(plan: Plan, trip: Trip, hour: Hour, moved: Plan, 
       and search.run() returns found
       and sail_all(moved) returns with_it
       and sail_all(without) returns without_it {
-    found.hours.has(hour) == works(plan, trip.id, with_it, without_it)
+    found.hours.has(hour) == works(plan, trip, with_it, without_it)
   }
 
   if Search(plan, trip) returns search
@@ -241,7 +271,7 @@ pub proof fn no_village_loses(plan: Plan, trip: Trip, hour: Hour, moved: Plan, w
   if outcome_of(moved) returns after and outcome_of(without) returns before {
     prove every was in before.deliveries {
       every now in after.deliveries {
-        if works(plan, trip.id, after.outings, before.outings)
+        if works(plan, trip, after.outings, before.outings)
             and now.place == was.place
             and was.fate is :in_time(_) {
           now.fate is :in_time(_)

@@ -1,6 +1,6 @@
 import ./fixtures { at, forecast, plan_of, trip }
 import ./model
-import ./random_plans { random_plan }
+import ./random_plans { random_plan, random_plan_with_votes }
 
 fn runs_of(plan: Plan) -> List<(Int, Int)> {
   Search(plan, plan.trips[0]).run().runs().map(((from, to)) => (from * 60, to * 60))
@@ -33,7 +33,7 @@ test "a departure doesn't work if it spoils the boat's other trip" {
 
 test "the departures that work are those that work in the slow model" (seed: u64) {
   set_time_limit(120s)
-  plan = random_plan(seed)
+  plan = each(random_plan(seed), random_plan_with_votes(seed))
   for planned in plan.trips {
     found = Search(plan, planned).run()
     expected = model.working_hours(plan, planned.id)

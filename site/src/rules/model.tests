@@ -126,13 +126,14 @@ fn depth(shallows: Shallows, day: Int) -> Int {
   (F64(latest.depth) + change).floor().to_int_clamped(0, 5000)
 }
 
-// Every hour to which a trip could be moved so that it delivers in time and gets home, and the
-// other trips lose nothing. It sails the whole plan, with all of its boats, for each one.
+// Every hour to which a trip could be moved so that it delivers and collects in time and gets home,
+// and the other trips lose nothing. It sails the whole plan, with all of its boats, for each one.
 pub fn working_hours(plan: Plan, id: Int) -> List<Int> {
   var carriers = copy plan.carriers
   carriers.retain((_, trip) => trip != id)
   without_it = sail(Plan { ..plan, trips: plan.trips.filter(trip => trip.id != id), carriers })
   vote = plan.season.voting_day * 1440
+  deadline = ((plan.season.due_day else 0) + 1) * 1440
 
   var hours = List<Int>()
   for hour in plan.season.first_day * 24..=plan.season.last_day * 24 + 23 {
@@ -140,8 +141,10 @@ pub fn working_hours(plan: Plan, id: Int) -> List<Int> {
       plan.trips.map(it => Trip { ..it, departure: if it.id == id { hour } else { it.departure } })
     works = sail(Plan { ..plan, trips }).all(log => {
       match without_it.first_where(it => it.trip == log.trip) {
-        some(before) => loses_nothing(before, log, vote)
-        none => log.ending == :home and log.handovers.all(((_, time)) => time < vote)
+        some(before) => loses_nothing(before, log, vote, deadline)
+        none => log.ending == :home
+          and log.handovers.all(((_, time)) => time < vote)
+          and log.hand_ins.count(((_, time)) => time < deadline) == log.pickups.size
       }
     })
 
@@ -151,8 +154,14 @@ pub fn working_hours(plan: Plan, id: Int) -> List<Int> {
   hours
 }
 
-fn loses_nothing(before: Log, after: Log, vote: Int) -> Bool {
-  (before.ending != :home or after.ending == :home) and before.handovers.all(((village, was)) => {
-    was >= vote or after.handovers.any(((place, time)) => place == village and time < vote)
+fn loses_nothing(before: Log, after: Log, vote: Int, deadline: Int) -> Bool {
+  (before.ending != :home or after.ending == :home)
+    and stay_in_time(before.handovers, after.handovers, vote)
+    and stay_in_time(before.hand_ins, after.hand_ins, deadline)
+}
+
+fn stay_in_time(before: [(Place, Minute)], after: [(Place, Minute)], limit: Int) -> Bool {
+  before.all(((village, was)) => {
+    was >= limit or after.any(((place, time)) => place == village and time < limit)
   })
 }

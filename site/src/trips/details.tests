@@ -1,10 +1,13 @@
 import test_tabs { BrowserTab, css }
-import ../browsing { headline, open_with, pick, problem_titles, saved_plan }
+import ../browsing { headline, open_with, pick, problem_titles, saved_plan, votes_back }
 import ../example { october, september }
 import ../rules/fixtures { at, forecast, launch, plan_of, trip }
 import ../rules/legs { Boat }
 import ../rules/plan { Plan, collecting, ordinary }
-import ../rules/still_river { alto, fim, launch_trip, meio, perto, still_plan, votes_plan }
+import ../rules/still_river {
+  alto, fim, launch_trip, meio, perto, still_plan, votes_plan, fetching_plan, there_and_back,
+  waiting_plan, with_falling_water,
+}
 
 with test_tabs
 
@@ -194,4 +197,47 @@ test "a village's two stops are added, lengthened, reordered and removed separat
   tab.click("Undo")
   tab.click("Remove the stop at Alto for its votes")
   expect stop_rows(tab) == ["Alto: Delivers its equipment"]
+}
+
+fn latest(tab: BrowserTab) -> List<Text> { tab.texts(css(".last-chance")) }
+
+test "the latest departure gets the equipment out and the votes back in time" {
+  (plan, due, expected) = each(
+    (waiting_plan(), 3, "Fri 29 Sep, 13:00"),
+    (waiting_plan(), 2, "No time works"),
+    (fetching_plan([perto]), 3, "Tue 3 Oct, 07:00"),
+    (there_and_back(at(october(1), 6), perto), 3, "Sat 30 Sep, 13:00"),
+    // A collection counts though its village has no vote.
+    (votes_plan([(at(october(1), 6), [collecting(perto)])]), 3, "Tue 3 Oct, 07:00"),
+  )
+  var changed = copy plan
+  changed.season.due_day = october(due)
+  expect latest(open_with(changed)).last() == expected
+}
+
+test "a boat that could bring the votes back over the shallows is suggested" {
+  var plan = with_falling_water(there_and_back(at(september(30), 6), alto))
+  plan.boats.push(Boat { ..launch, id: 2, name: "Canoe", draft: 30 })
+  tab = open_details(plan)
+  expect headline(tab) == "1 of 4 villages reached in time"
+  expect tab.is_visible("No departure works with this boat. Try Canoe.")
+  tab.type("Boat", "Canoe (10.0 km/h, 30 cm draft)")
+  tab.click("Deliveries")
+  expect tab.texts(css("tbody td:nth-last-child(2)"))[1] == "Mon 2 Oct, 10:00"
+}
+
+test "the latest departure doesn't make another trip's votes late" {
+  alone = votes_plan([(at(september(18), 6), [ordinary(fim)])])
+  expect latest(open_with(alone)) == ["Fri 29 Sep, 13:00"]
+
+  tab = open_details(fetching_plan([fim]))
+  expect tab.texts(css("#trip-2 .home")) == ["Tue 3 Oct, 14:00"]
+  expect latest(tab)[0] == "Thu 28 Sep, 09:00"
+  tab.click("Leave at the latest")
+  expect votes_back(tab) == "Votes back in time from 1 of 4 villages"
+
+  tab.type("Hour of departure", "10:00")
+  expect headline(tab) == "1 of 4 villages reached in time"
+  expect problem_titles(tab).last() == "Fim's votes are late"
+  expect tab.is_visible("They're handed in on Wed 4 Oct, 10:00.")
 }

@@ -67,7 +67,9 @@ proof fn has_one_order(a: [Voyage], b: [Voyage], plan: Plan, boat: Int) {
 
 spec fn is_on_boat(success: Success, plan: Plan, boat: Int) -> Bool {
   match success {
-    :home(id) | :in_time(id, _) => any trip in plan.trips { trip.id == id and trip.boat == boat }
+    :home(id) | :in_time(id, _) | :collected(id, _) => any trip in plan.trips {
+      trip.id == id and trip.boat == boat
+    }
   }
 }
 
@@ -195,7 +197,7 @@ proof fn needs_are_the_rule(
   }
 
   claim if search.needs() returns needed {
-    works(plan, trip.id, with_it, without_it) == needed.all(success => got.has(success))
+    works(plan, trip, with_it, without_it) == needed.all(success => got.has(success))
   }
 
   needs_its_own_cargo(search, moved, trip)
@@ -211,7 +213,7 @@ proof fn needs_are_the_rule(
 
   prove is_on_boat(:home(trip.id), moved, trip.boat)
   prove every success: Success {
-    if search.needs().has(success) and works(plan, trip.id, with_it, without_it) {
+    if search.needs().has(success) and works(plan, trip, with_it, without_it) {
       is_achieved(success, with_it, plan.season) and is_on_boat(success, moved, trip.boat)
     }
   }
