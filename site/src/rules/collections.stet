@@ -30,6 +30,15 @@ pub fn Collection.handed_in(self) -> Minute? {
   }
 }
 
+pub fn is_picked_up(collections: [Collection], place: Place) -> Bool {
+  collections.any(collection => collection.place == place and collection.picked_up() is not none)
+}
+
+// The villages whose votes a trip hands in as it lands at this time.
+pub fn handed_in_at(collections: [Collection], trip: Int, time: Minute) -> List<Place> {
+  collections.filter(it => it.trip == trip and it.handed_in() == time).map(it => it.place)
+}
+
 // What becomes of a village's votes, if it has any.
 fn fate_of(season: Season, outings: [Outing], place: Place) -> Fate {
   for outing in outings {

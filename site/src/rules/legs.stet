@@ -60,6 +60,26 @@ pub fn Leg.ready_time(self, season: Season, arrives: Minute) -> Minute {
   }
 }
 
+// A stop as it's made. The boat is there and free from `ready`, and its stay runs from `begins`.
+pub data Visit { collects: Bool, ready: Minute, begins: Minute, ends: Minute }
+
+// The stops at the end of the leg, in order.
+pub fn Leg.visits(self, season: Season, arrives: Minute) -> List<Visit> {
+  var visits = List<Visit>()
+  if @stay is some(hours) {
+    begins = @handover_time(season, arrives)
+    visits.push(Visit { collects: false, ready: begins, begins, ends: begins + hours * 60 })
+  }
+
+  if @pickup is some(pickup) {
+    earlier = visits[..if pickup.is_first { 0 } else { visits.size }]
+    (ready, begins) = (earlier.last()?.ends else arrives, @pickup_time(season, arrives))
+    visits.insert(earlier.size, Visit { collects: true, ready, begins, ends: begins + pickup.stay * 60 })
+  }
+
+  visits
+}
+
 pub fn Leg.is_outward(self) -> Bool { @from == @reach.from }
 
 pub fn Leg.is_upstream(self) -> Bool { @is_outward() == (@reach.lies == :upstream) }

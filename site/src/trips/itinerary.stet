@@ -8,7 +8,7 @@ import ../words
 import ./logbook
 
 pub view Itinerary(outing: Outing) {
-  live days = logbook.by_day(logbook.of(state.plan, outing))
+  live days = logbook.by_day(logbook.of(state.plan, outing, state.collections))
 
   <div class="itinerary stack">
     <header>
@@ -16,7 +16,7 @@ pub view Itinerary(outing: Outing) {
       <button
         class="ghost small"
         disabled={@days.is_empty()}
-        on.click={copy_for_crew(logbook.as_text(state.plan, outing))}
+        on.click={copy_for_crew(logbook.as_text(state.plan, outing, state.collections))}
       >
         <Icon name={icons.clipboard}/>
         "Copy for the crew"

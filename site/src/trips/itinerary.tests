@@ -1,6 +1,9 @@
 import test_tabs { css }
 import ../browsing { open_with }
+import ../example { october }
 import ../rules/fixtures { at, forecast, plan_of, trip }
+import ../rules/plan { Plan }
+import ../rules/still_river { alto, fetching_plan, perto, there_and_back, waiting_plan }
 
 with test_tabs
 
@@ -42,4 +45,60 @@ test "the copy for the crew says what the boat waits for, and what goes wrong" {
     Launch is trapped at Left (Bar has 60 cm on Wed 7 Jan, and the boat needs 70.)
 
     """
+}
+
+test "the crew is told of the wait for the polls, each pickup and the hand-in" {
+  tab = open_with(waiting_plan())
+  tab.click("Details of trip 1")
+  tab.click("Copy for the crew")
+  expect tab.copied()?.cut_text("Fri 29 Sep\n").1 == """
+    06:00–10:00 To Fim (40 km upstream)
+    Delivers the equipment (stays 2 h)
+    Waits for the polls to close (until Sun 1 Oct, 17:00)
+    2 nights at Fim
+
+    Sun 1 Oct
+    17:00 Picks up the votes (stays 2 h)
+    Night at Fim
+
+    Mon 2 Oct
+    06:00–10:00 To Meio (40 km downstream)
+    10:00 Picks up the votes (stays 2 h)
+    12:00–16:00 To Alto (40 km downstream)
+    16:00 Picks up the votes (stays 2 h)
+    Night at Alto
+
+    Tue 3 Oct
+    06:00–10:00 To Base (40 km downstream)
+    10:00 Hands in the votes (from Alto, Meio, Fim)
+
+    """
+}
+
+// The last trip's lines about votes.
+fn vote_lines(plan: Plan) -> List<Text> {
+  tab = open_with(plan)
+  tab.click("Details of trip {plan.trips.size}")
+  tab.texts(css(".itinerary dd")).filter(line => line.contains("votes"))
+}
+
+test "a trip that passes the base hands in twice, and is told which is too late" {
+  var plan = fetching_plan([perto, alto])
+  plan.season.due_day = october(2)
+  expect vote_lines(plan) == [
+    "17:00 Picks up the votes · stays 2 h",
+    "10:00 Hands in the votes · from Perto",
+    "14:00 Picks up the votes · stays 2 h",
+    "10:00 Hands in the votes too late · from Alto",
+  ]
+}
+
+test "nothing is handed in from a village with no vote, or from a stop that's off the calendar" {
+  (day, stay, line) = each(
+    (1, 2, "17:00 Calls for the votes, but there was no vote · stays 2 h"),
+    (0, 134, "00:00 Calls for the votes after the calendar ends · stays 2 h"),
+  )
+  var plan = there_and_back(at(october(day), 6), perto)
+  plan.trips[0].stops[0].stay = stay
+  expect vote_lines(plan) == [line]
 }

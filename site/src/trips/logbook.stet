@@ -1,8 +1,11 @@
 // A trip told as its crew would read it, line by line.
 import ../problems
+import ../rules/collections { Collection, handed_in_at, is_picked_up }
+import ../rules/legs { Leg, Visit }
 import ../rules/outings { Outing }
 import ../rules/plan { Plan }
-import ../rules/season { day_of }
+import ../rules/river { Place }
+import ../rules/season { Minute, day_of }
 import ../words
 
 pub type Kind = sailing | delivery | pause | trouble
@@ -10,7 +13,7 @@ pub type Kind = sailing | delivery | pause | trouble
 // `time` is blank for a line that has no time of its own.
 pub data Entry { kind: Kind, day: Int, time: Text = "", text: Text, note: Text = "" }
 
-pub fn of(plan: Plan, outing: Outing) -> List<Entry> {
+pub fn of(plan: Plan, outing: Outing, votes: [Collection]) -> List<Entry> {
   (voyage, journey) = (outing.voyage, outing.journey)
   var entries = List<Entry>()
   var today = day_of(voyage.departure * 60)
@@ -25,10 +28,24 @@ pub fn of(plan: Plan, outing: Outing) -> List<Entry> {
   }
 
   for i, passage in journey.passages {
-    if day_of(passage.leaves) > today { entries.push(nights(plan, outing, i, today)) }
+    if day_of(passage.leaves) > today { entries.push(nights_before(plan, outing, i, today)) }
     today = day_of(passage.leaves)
     entries.push(sailing(plan, outing, i))
-    if voyage.legs[i].stay is not none { entries.push(call(plan, outing, i)) }
+    handed_in = handed_in_at(votes, voyage.trip, passage.arrives)
+    if not handed_in.is_empty() { entries.push(hand_in(plan, handed_in, passage.arrives)) }
+
+    leg = voyage.legs[i]
+    for visit in leg.visits(plan.season, passage.arrives) {
+      if visit.ready < visit.begins {
+        note = "until {words.moment(visit.begins)}"
+        entries.push(Entry { kind: :pause, day: today, text: "Waits for the polls to close", note })
+      }
+
+      day = day_of(visit.begins)
+      if day > today { entries.push(nights(plan, leg.to, today, day)) }
+      today = day
+      entries.push(if visit.collects { pickup(plan, leg.to, visit, votes) } else { call(plan, leg, visit) })
+    }
   }
 
   if problems.of_outing(plan, outing) is some(problem) {
@@ -55,31 +72,57 @@ fn sailing(plan: Plan, outing: Outing, index: Size) -> Entry {
   }
 }
 
-fn call(plan: Plan, outing: Outing, index: Size) -> Entry {
-  (leg, arrives) = (outing.voyage.legs[index], outing.journey.passages[index].arrives)
+fn call(plan: Plan, leg: Leg, visit: Visit) -> Entry {
   (kind, text) = if not leg.delivers {
     (Kind.pause, "Stops over")
-  } else if plan.season.is_in_time(arrives) {
+  } else if plan.season.is_in_time(visit.begins) {
     (Kind.delivery, "Delivers the equipment")
   } else {
     (Kind.trouble, "Delivers the equipment too late")
   }
 
-  Entry { kind, day: day_of(arrives), text, note: "stays {words.span((leg.stay else 0) * 60)}" }
+  Entry { kind, day: day_of(visit.begins), text, note: stay(visit) }
+}
+
+fn stay(visit: Visit) -> Text { "stays {words.span(visit.ends - visit.begins)}" }
+
+fn pickup(plan: Plan, place: Place, visit: Visit, votes: [Collection]) -> Entry {
+  (kind, text) = if is_picked_up(votes, place) {
+    (Kind.delivery, "Picks up the votes")
+  } else if visit.begins < plan.season.end() {
+    (Kind.pause, "Calls for the votes, but there was no vote")
+  } else {
+    (Kind.trouble, "Calls for the votes after the calendar ends")
+  }
+
+  Entry { kind, day: day_of(visit.begins), time: words.clock(visit.begins), text, note: stay(visit) }
+}
+
+fn hand_in(plan: Plan, villages: [Place], time: Minute) -> Entry {
+  (kind, text) = if plan.season.is_back_in_time(time) {
+    (Kind.delivery, "Hands in the votes")
+  } else {
+    (Kind.trouble, "Hands in the votes too late")
+  }
+
+  note = "from {villages.map(place => plan.river.name(place)).join(", ")}"
+  Entry { kind, day: day_of(time), time: words.clock(time), text, note }
+}
+
+fn nights(plan: Plan, place: Place, since: Int, until: Int) -> Entry {
+  count = until - since
+  text = "{if count == 1 { "Night" } else { "{count} nights" }} at {plan.river.name(place)}"
+  Entry { kind: :pause, day: since, text }
 }
 
 // The nights that the boat spends at a landing, from `since` until it starts the leg at `index`.
-fn nights(plan: Plan, outing: Outing, index: Size, since: Int) -> Entry {
+fn nights_before(plan: Plan, outing: Outing, index: Size, since: Int) -> Entry {
   (voyage, journey) = (outing.voyage, outing.journey)
   (leg, passage) = (voyage.legs[index], journey.passages[index])
-  count = day_of(passage.leaves) - since
-  first_light =
-    leg.first_light(voyage.boat, plan.season, journey.ready_for(voyage, plan.season, index))
+  first_light = leg.first_light(voyage.boat, plan.season, journey.ready_for(voyage, plan.season, index))
 
   Entry {
-    kind: :pause,
-    day: since,
-    text: "{if count == 1 { "Night" } else { "{count} nights" }} at {plan.river.name(leg.from)}",
+    ..nights(plan, leg.from, since, day_of(passage.leaves)),
     note: if first_light == passage.leaves { "" } else { "waiting for the water to rise" },
   }
 }
@@ -93,9 +136,9 @@ pub fn by_day(entries: [Entry]) -> Map<Int, List<Entry>> {
 }
 
 // Plain text, to send to the crew.
-pub fn as_text(plan: Plan, outing: Outing) -> Text {
+pub fn as_text(plan: Plan, outing: Outing, votes: [Collection]) -> Text {
   var text = "Trip {outing.voyage.trip}: {outing.voyage.boat.name}, from {plan.river.base_name}\n"
-  for day, entries in by_day(of(plan, outing)) {
+  for day, entries in by_day(of(plan, outing, votes)) {
     text += "\n{words.day_name(day)}\n"
     for entry in entries {
       note = if entry.note.is_empty() { "" } else { "({entry.note})" }
