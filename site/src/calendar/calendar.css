@@ -59,7 +59,8 @@
 }
 
 .day.vote { color: var(--card); background: var(--vote); }
-.day.vote small { color: inherit; font-weight: 700; }
+.day:is(.vote, .due) small { color: inherit; font-weight: 700; }
+.day :global(svg) { display: inline; width: 0.9em; height: 0.9em; margin-left: 0.2em; }
 
 .no-trips {
   position: sticky;

@@ -69,11 +69,26 @@ view Days() {
         <button
           class="day plain"
           class.vote={day == @season.voting_day}
+          class.due={day == @season.due_day}
+          data-tip={
+            if day == @season.due_day {
+              some("Votes are due at the base by the end of this day.")
+            } else {
+              none
+            }
+          }
           aria-label="Show {words.day_name(day)} on the map"
           on.click={playback.go_to(midnight(day) + 12 * 60)}
         >
           <small>
-            if day == @season.voting_day { "Vote" } else { {words.weekday(day)} }
+            if day == @season.voting_day {
+              "Vote"
+            } else if day == @season.due_day {
+              "Due"
+            } else {
+              {words.weekday(day)}
+            }
+            if day == @season.due_day { <Icon name={icons.flag}/> }
           </small>
           {words.day_and_month(day)}
         </button>

@@ -1,8 +1,10 @@
 import test_tabs { BrowserTab, css }
 import ../browsing { open_with }
-import ../example { september }
+import ../example { october, september }
 import ../rules/fixtures { at, forecast, plan_of, trip }
-import ../rules/still_river { alto, launch_trip, perto, still_plan }
+import ../rules/still_river {
+  alto, launch_trip, perto, still_plan, fetching_plan, there_and_back, waiting_plan,
+}
 
 with test_tabs
 
@@ -107,4 +109,52 @@ test "there's sand on a day that's too low, though the boat passes its height on
   expect tab.attribute(css(".plot .sand.elsewhere"), "data-tip")
     == "The boat is on another branch, and doesn't cross Bar."
   expect tab.texts(css(".plot .aside")) == ["other branch"]
+}
+
+fn tips(tab: BrowserTab, mark: Str) -> List<Text> {
+  List.filled_by(tab.count(css(".plot {mark}")), index => {
+    tab.attribute(css(".plot :nth-child({index + 1} of {mark})"), "data-tip") else ""
+  })
+}
+
+test "pickups are told from deliveries, and the wait and the hand-in are drawn" {
+  tab = open_with(waiting_plan())
+  expect tips(tab, ".call[data-fate]").last() == "Delivers to Fim on Fri 29 Sep, 10:00"
+  expect tips(tab, ".call.pickup") == [
+    "Picks up the votes at Fim on Sun 1 Oct, 17:00",
+    "Picks up the votes at Meio on Mon 2 Oct, 10:00",
+    "Picks up the votes at Alto on Mon 2 Oct, 16:00",
+  ]
+  expect tips(tab, ".hand-in[data-fate=in-time]")
+    == ["Hands in the votes from Alto, Meio, Fim on Tue 3 Oct, 10:00"]
+
+  // Polls close 13.82 days into the 18.
+  expect lines(tab).filter(line => line.starts_with("polls")) == ["polls 76.8 0"]
+}
+
+test "each hand-in has its mark, and a late one says so" {
+  var plan = fetching_plan([perto, alto])
+  plan.season.due_day = october(2)
+  tab = open_with(plan)
+  expect ["in-time", "late"].flat_map(fate => tips(tab, ".hand-in[data-fate={fate}]")) == [
+    "Hands in the votes from Perto on Mon 2 Oct, 10:00",
+    "Hands in the votes from Alto on Tue 3 Oct, 10:00, too late",
+  ]
+}
+
+test "a village with no vote is called at, and nothing is handed in" {
+  tab = open_with(there_and_back(at(october(1), 6), perto))
+  expect tips(tab, ".no-vote") == ["Calls at Perto on Sun 1 Oct, 17:00, but there was no vote"]
+  expect tips(tab, ".hand-in") == []
+}
+
+test "the deadline is at the end of the due day, even if that's voting day or the last" {
+  set_time_limit(120s)
+  (due, heading, edge) = each((5, "Vote", "6.0"), (6, "Due", "7.0"), (7, "Due", "8.0"))
+  var plan = plan_of([trip(1, at(0, 6), [2])])
+  plan.season.due_day = due
+  tab = open_with(plan)
+  expect days_across(tab, ".trip .deadline") == [edge, edge]
+  expect tab.bounding_box(css(".trip .deadline")).overlaps(tab.bounding_box(css(".trip .lane")))
+  expect tab.texts(css(".day.due small:has(svg)")) == [heading]
 }

@@ -12,6 +12,7 @@ line {
 
 line.stopover { stroke-width: 7; stroke-linecap: butt; }
 line.waiting { stroke-width: 2; stroke-dasharray: 0.1 4; }
+line.polls { stroke: var(--vote); stroke-width: 5; stroke-linecap: butt; stroke-dasharray: 2 3; }
 line.stuck { stroke: var(--bad); stroke-dasharray: 5 5; }
 
 .bar { inset-inline: 0; border-top: 1px dashed color-mix(in srgb, var(--water) 60%, transparent); }
@@ -45,6 +46,30 @@ line.stuck { stroke: var(--bad); stroke-dasharray: 5 5; }
   border-radius: 50%;
   background: var(--fate, var(--card));
   box-shadow: 0 0 0 1.5px var(--fate, var(--boat));
+}
+
+.call.pickup {
+  width: 10px;
+  height: 10px;
+  rotate: 45deg;
+  border-width: 1px;
+  border-radius: 0;
+  background: var(--vote);
+  box-shadow: 0 0 0 1.5px var(--vote);
+}
+
+.call.no-vote { background: var(--card); }
+
+.hand-in {
+  top: 100%;
+  display: grid;
+  place-items: center;
+  width: 20px;
+  height: 20px;
+  translate: -50% -50%;
+  border-radius: 4px;
+  color: var(--card);
+  background: var(--fate);
 }
 
 .tag {

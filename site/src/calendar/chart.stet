@@ -4,17 +4,18 @@ import ../labels { Label }
 import ../rules/departures { Departures }
 import ../rules/outings { Outing }
 import ../state
+import ../words
 import ./handles { DepartureHandle, StopoverHandle }
 import ./lane { Lane }
 import ./names { Names }
 import ./scale
-import ./track { Bar, Call, Track }
+import ./track { Bar, Call, HandIn, Track }
 
 fn x_of(minute: Int) -> F64 { scale.x_of(state.plan.season, minute) }
 
 // `width` is in pixels, and is none until the calendar has been measured.
 pub view Chart(outing: Outing, departures: Departures, width: Int?) {
-  live drawn = track.of(state.plan, outing)
+  live drawn = track.of(state.plan, outing, state.collections)
   live placed = width.map(pixels => names.of(state.plan, outing, @drawn, departures.latest, pixels))
 
   <Lane>
@@ -34,6 +35,7 @@ pub view Chart(outing: Outing, departures: Departures, width: Int?) {
       </svg>
       if @placed is some(placed) { <Words drawn={@drawn} placed={placed}/> }
       for call in @drawn.calls { <CallMark call={call}/> }
+      for hand_in in @drawn.hand_ins { <HandInMark hand_in={hand_in}/> }
       if @drawn.strokes.last() is some(last) and outing.journey.ending != :home {
         <span class="stuck-label" style.top="{last.y2}%">
           <Icon name={icons.anchor}/>
@@ -96,7 +98,7 @@ view Words(drawn: Track, placed: Names) {
     preserveAspectRatio="none"
     aria-hidden="true"
   >
-    for place, name in placed.calls key place {
+    for stop, name in placed.calls key stop {
       (x, y) = name.tether else continue
       <path d="M{x} {y}L{name.label.spot.x} {name.label.spot.y}"/>
     }
@@ -118,7 +120,7 @@ view Words(drawn: Track, placed: Names) {
     </Tag>
   }
   for call in drawn.calls {
-    name = placed.calls.get(call.place) else continue
+    name = placed.calls.get(call.stop) else continue
     is_late = call.is_late(state.plan.season)
     <Tag
       class="call-name"
@@ -130,7 +132,7 @@ view Words(drawn: Track, placed: Names) {
       if name.is_only_late {
         {names.late}
       } else {
-        <span>{state.plan.river.name(call.place)}</span>
+        <span>{state.plan.river.name(call.stop.place)}</span>
         if is_late { " · {names.late}" }
       }
     </Tag>
@@ -157,9 +159,30 @@ view CallMark(call: Call) {
 
   <span
     class="call"
-    data-fate={if not call.delivers { none } else if @is_late { "late" } else { "in-time" }}
+    class.pickup={call.stop.collects}
+    class.no-vote={call.deed == :no_vote}
+    data-fate={if call.deed != :delivery { none } else if @is_late { "late" } else { "in-time" }}
     data-tip={call.tip(state.plan)}
-    style.left="{x_of(call.arrives)}%"
+    style.left="{x_of(call.begins)}%"
     style.top="{call.y}%"
   ></span>
+}
+
+view HandInMark(hand_in: HandIn) {
+  villages = hand_in.villages.map(place => state.plan.river.name(place)).join(", ")
+  is_late = not state.plan.season.is_back_in_time(hand_in.time)
+  tip = "Hands in the votes from {villages} on {words.moment(hand_in.time)}"
+    + (if is_late { ", too late" } else { "" })
+
+  <span
+    class="hand-in"
+    role="img"
+    tabindex="0"
+    aria-label={tip}
+    data-tip={tip}
+    data-fate={if is_late { "late" } else { "in-time" }}
+    style.left="{x_of(hand_in.time)}%"
+  >
+    <Icon name={icons.vote}/>
+  </span>
 }

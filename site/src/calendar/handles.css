@@ -41,6 +41,7 @@
   background: var(--card);
 }
 
+.stopover.collecting { background: var(--vote); }
 .stopover.late { background: var(--late); }
 
 .bubble {

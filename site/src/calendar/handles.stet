@@ -4,7 +4,6 @@ import page
 import extra/sortable/dragging
 import ../rules/legs
 import ../rules/moves { Move }
-import ../rules/plan { ordinary }
 import ../rules/season { Hour, Minute }
 import ../state
 import ../words
@@ -32,22 +31,24 @@ pub view DepartureHandle(trip: Int, departure: Hour) {
 }
 
 pub view StopoverHandle(trip: Int, call: Call) {
-  live hours = (call.ends - call.arrives) / 60
+  live hours = (call.ends - call.begins) / 60
+  live kind = if call.stop.collects { "Collecting stop" } else { "Stopover" }
 
   // It may cover the stop's own mark, so it says as much as that does.
   <Handle
     class="stopover"
+    class.collecting={call.stop.collects}
     class.late={call.is_late(state.plan.season)}
     data-tip={call.tip(state.plan)}
     style.top="{call.y}%"
-    aria-label="Stopover of trip {trip} at {state.plan.river.name(call.place)}"
+    aria-label="{@kind} of trip {trip} at {state.plan.river.name(call.stop.place)}"
     aria-valuemin={0}
     aria-valuemax={legs.max_hours}
     aria-valuenow={@hours}
     time={call.ends}
     text="Stays {words.span(@hours * 60)}, until {words.moment(call.ends)}"
-    on.aim={state.show_move(Move.stay(trip, ordinary(call.place), (value - call.arrives + 30) / 60))}
-    on.step={state.make_move(:stay(trip, ordinary(call.place), @hours + value))}
+    on.aim={state.show_move(Move.stay(trip, call.stop, (value - call.begins + 30) / 60))}
+    on.step={state.make_move(:stay(trip, call.stop, @hours + value))}
   ></Handle>
 }
 

@@ -1,6 +1,7 @@
 import test_tabs { BrowserTab, css, open_tab, wait }
 import ../browsing { Means, ask_about, open_at_width, open_with, problem_titles, saved_plan }
 import ../rules/fixtures { at, plan_of, trip }
+import ../rules/plan { Stop }
 import ../rules/still_river { crowded_plan }
 
 with test_tabs
@@ -166,4 +167,19 @@ test "a stopover's handle says which stop it is, to a pointer, a finger or the k
   expect saved_plan(tab) == crowded_plan()
   tab.click(css("h1"))
   expect tab.count(css("#tapped-tip")) == 0
+}
+
+test "a village's two stops are dragged separately, and a collecting stay counts from the pickup" {
+  set_time_limit(120s)
+  var plan = plan_of([trip(1, at(0, 6), [2])])
+  plan.season.due_day = 7
+  plan.trips[0].stops.push(Stop { place: 2, stay: 0, collects: true })
+  tab = open_with(plan)
+  collection = "Collecting stop of trip 1 at Left"
+  for (handle, stays) in [(collection, [1, 24]), (stopover, [25, 24])] {
+    pull(tab, handle, 1.0)
+    tab.pointer_up()
+    expect saved_plan(tab).trips[0].stops.map(stop => Int(stop.stay)) == stays
+    expect tab.attribute(collection, "aria-valuetext") == "Stays 1 day, until Wed 7 Jan, 17:00"
+  }
 }

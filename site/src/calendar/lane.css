@@ -13,6 +13,15 @@
   background: color-mix(in srgb, var(--vote) 12%, transparent);
 }
 
+/* It's drawn inside the due day, so that it still shows if that's the calendar's last. */
+.deadline {
+  position: absolute;
+  inset-block: 0;
+  z-index: -1;
+  translate: -100%;
+  border-left: 3px double var(--vote);
+}
+
 .now {
   position: absolute;
   inset-block: 0;

@@ -1,4 +1,5 @@
-// A strip as wide as the calendar, with its nights and its voting day shaded.
+// A strip as wide as the calendar, with its nights and its voting day shaded, and a line at the
+// end of the day that votes are due.
 import ../playback
 import ../state
 import ./scale
@@ -12,6 +13,9 @@ pub view Lane(children: view(), ...div) {
       style.left="{scale.x_of_day(@season, @season.voting_day)}%"
       style.width="{scale.day_width(@season)}%"
     ></div>
+    if @season.due_day is some(due) {
+      <div class="deadline" style.left="{scale.x_of_day(@season, due + 1)}%"></div>
+    }
     <Now/>
     children()
   </div>

@@ -37,3 +37,24 @@ b { color: var(--foreground); font-weight: 600; }
 .working { background: color-mix(in srgb, var(--good) 30%, transparent); }
 .sand { background: var(--sand); }
 .sand.elsewhere { background: var(--striped-sand); }
+
+.delivery, .pickup { width: 10px; height: 10px; border: 1px solid var(--card); }
+.delivery { border-radius: 50%; background: var(--good); box-shadow: 0 0 0 1.5px var(--good); }
+.pickup { rotate: 45deg; background: var(--vote); box-shadow: 0 0 0 1.5px var(--vote); }
+.deadline { height: 17px; border-left: 3px double var(--vote); }
+
+.polls {
+  width: 22px;
+  height: 5px;
+  background: repeating-linear-gradient(90deg, var(--vote) 0 2px, transparent 2px 5px);
+}
+
+.hand-in {
+  display: grid;
+  place-items: center;
+  width: 20px;
+  height: 20px;
+  border-radius: 4px;
+  color: var(--card);
+  background: var(--good);
+}

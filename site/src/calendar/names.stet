@@ -2,7 +2,7 @@
 // the sizes here are those in chart.css and handles.css.
 import ../labels { Area, Label, Sheet, Spot, around, pixel, width_of, widths_for }
 import ../rules/outings { Outing }
-import ../rules/plan { Plan }
+import ../rules/plan { Plan, StopId }
 import ../rules/river { Place }
 import ../rules/season { Hour, Season, midnight }
 import ./scale
@@ -26,7 +26,7 @@ pub data CallName { label: Label, tether: (Int, Int)?, is_only_late: Bool }
 // Whatever has no room is left out. `asides` are for the sand that the boat only seems to cross.
 pub data Names {
   width: Int,
-  calls: Map<Place, CallName> = Map(),
+  calls: Map<StopId, CallName> = Map(),
   bars: Map<Place, Label> = Map(),
   asides: List<Label> = [],
 }
@@ -46,8 +46,8 @@ pub fn of(plan: Plan, outing: Outing, drawn: Track, latest: Hour?, width: Int) -
 
   var names = Names { width }
   for call in drawn.calls.sorted_by(it => not it.is_late(plan.season)) {
-    if plot.name_call(call, plan.river.name(call.place)) is some(name) {
-      names.calls[call.place] = name
+    if plot.name_call(call, plan.river.name(call.stop.place)) is some(name) {
+      names.calls[call.stop] = name
     }
   }
 
@@ -72,9 +72,11 @@ fn Plot.fixtures(self, outing: Outing, drawn: Track, latest: Hour?) -> List<Area
   departure = @x_of(outing.voyage.departure * 60).clamp(13, max(13, @width - 13))
   var areas: List<Area> = [around(departure, plot_height, 28, 28)]
   for call in drawn.calls {
-    areas.push(around(@x_of(call.arrives), y_of(call.y), 16, 16))
+    areas.push(around(@x_of(call.begins), y_of(call.y), 16, 16))
     areas.push(around(@handle_of(call) + 4, y_of(call.y), 12, 22))
   }
+
+  for hand_in in drawn.hand_ins { areas.push(around(@x_of(hand_in.time), plot_height, 22, 22)) }
 
   if latest is some(hour) {
     areas.push(around(@x_of(hour * 60) + 30, plot_height + 6, 62, 26))
@@ -88,8 +90,15 @@ fn Plot.fixtures(self, outing: Outing, drawn: Track, latest: Hour?) -> List<Area
 }
 
 fn Plot.name_call(edit self, call: Call, name: Str) -> CallName? {
-  (x, y, handle) = (@x_of(call.arrives), y_of(call.y), @handle_of(call))
-  usual = Spot { x: x - 8, y: y - 11, align: :end }
+  (x, y, handle) = (@x_of(call.begins), y_of(call.y), @handle_of(call))
+
+  // Votes are mostly collected on the way down the hill, where the room is on the other side.
+  usual = if call.stop.collects {
+    Spot { x: handle + 11, y: y - 11, align: :start }
+  } else {
+    Spot { x: x - 8, y: y - 11, align: :end }
+  }
+
   var spots: List<Spot> = [usual]
   for away in [12, 24, 36, 48] {
     for rise in [0, -8, 8, -16, 16] {

@@ -3,13 +3,13 @@ import test_tabs { BrowserTab, css, wait }
 import ../browsing { expect_apart, open_at_width }
 import ../example { october }
 import ../rules/fixtures { at }
-import ../rules/random_plans { random_plan }
+import ../rules/random_plans { random_plan, random_plan_with_votes }
 import ../rules/still_river { crowded_plan, launch_trip, still_plan, village }
 
 with test_tabs
 
 fn expect_clear(tab: BrowserTab) {
-  expect_apart(tab, ".plot .tag", ".plot :is(.handle, .call, .latest, .stuck-label)")
+  expect_apart(tab, ".plot .tag", ".plot :is(.handle, .call, .hand-in, .latest, .stuck-label)")
 }
 
 test "crowded stops are all named, clear of each other and of the handles" {
@@ -22,8 +22,8 @@ test "crowded stops are all named, clear of each other and of the handles" {
 test "no name covers anything on any trip's row, as the window changes" {
   set_time_limit(120s)
   tab = open_at_width(example.plan(), 1280)
-  for seed in 0..12 {
-    var plan = random_plan(u64(seed))
+  for seed in 0..20 {
+    var plan = if seed < 12 { random_plan(u64(seed)) } else { random_plan_with_votes(u64(seed)) }
     for i, edit landing in plan.river.landings {
       landing.name = "Nossa Senhora de Fátima"[..i * 3 + 2]
     }

@@ -1,25 +1,37 @@
 // The drawing of one trip. Time runs across, and distance from the base runs up, so a journey is a
 // hill whose slopes show its speed. All positions are percentages.
+import ../rules/collections { Collection, handed_in_at, is_picked_up }
 import ../rules/outings { Outing }
-import ../rules/plan { Plan }
+import ../rules/plan { Plan, StopId }
 import ../rules/river { Place, River, base }
 import ../rules/season { Minute, Season, day_of }
 import ../words
 import ./scale { x_of }
 
-pub type Activity = sailing | stopover | waiting | stuck
+pub type Activity = sailing | stopover | waiting | polls | stuck
 
 pub data Stroke { activity: Activity, x1: F64, y1: F64, x2: F64, y2: F64 }
 
-// A stop that the boat gets to.
-pub data Call { key place: Place, arrives: Minute, ends: Minute, delivers: Bool, y: F64 }
+pub type Deed = stopover | delivery | pickup | no_vote
 
-pub fn Call.is_late(self, season: Season) -> Bool { @delivers and not season.is_in_time(@arrives) }
+// A stop that the boat gets to within the calendar.
+pub data Call { key stop: StopId, deed: Deed, begins: Minute, ends: Minute, y: F64 }
+
+pub fn Call.is_late(self, season: Season) -> Bool {
+  @deed == :delivery and not season.is_in_time(@begins)
+}
 
 pub fn Call.tip(self, plan: Plan) -> Text {
-  deed = if @delivers { "Delivers to" } else { "Stops at" }
-  "{deed} {plan.river.name(@place)} on {words.moment(@arrives)}"
+  there = "{plan.river.name(@stop.place)} on {words.moment(@begins)}"
+  match @deed {
+    :stopover => "Stops at {there}"
+    :delivery => "Delivers to {there}"
+    :pickup => "Picks up the votes at {there}"
+    :no_vote => "Calls at {there}, but there was no vote"
+  }
 }
+
+pub data HandIn { key time: Minute, villages: List<Place> }
 
 // Shallows on the route, with the days on which they're too low for this boat. On `days_elsewhere`,
 // the boat is at their height on another branch, where its line would seem to cut through the sand.
@@ -33,9 +45,14 @@ pub data Bar {
 
 pub fn Bar.striped_days(self) -> List<Int> { @low_days.filter(day => @days_elsewhere.has(day)) }
 
-pub data Track { strokes: List<Stroke> = [], calls: List<Call> = [], bars: List<Bar> = [] }
+pub data Track {
+  strokes: List<Stroke> = [],
+  calls: List<Call> = [],
+  hand_ins: List<HandIn> = [],
+  bars: List<Bar> = [],
+}
 
-pub fn of(plan: Plan, outing: Outing) -> Track {
+pub fn of(plan: Plan, outing: Outing, votes: [Collection]) -> Track {
   (voyage, journey) = (outing.voyage, outing.journey)
   heights = heights_of(plan, outing)
   var track = Track { bars: bars_of(plan, outing, heights) }
@@ -46,11 +63,26 @@ pub fn of(plan: Plan, outing: Outing) -> Track {
     leg = voyage.legs[i]
     pen.draw(:waiting, passage.leaves, heights[leg.from])
     pen.draw(:sailing, passage.arrives, heights[leg.to])
-    if leg.stay is none { continue }
+    villages = handed_in_at(votes, voyage.trip, passage.arrives)
+    if not villages.is_empty() {
+      track.hand_ins.push(HandIn { time: passage.arrives, villages })
+    }
 
-    (arrives, ends) = (passage.arrives, journey.ready_for(voyage, plan.season, i + 1))
-    pen.draw(:stopover, ends, pen.y)
-    track.calls.push(Call { place: leg.to, arrives, ends, delivers: leg.delivers, y: pen.y })
+    for visit in leg.visits(plan.season, passage.arrives) {
+      (begins, ends) = (visit.begins, visit.ends)
+      if begins >= plan.season.end() { break }
+
+      pen.draw(:polls, begins, pen.y)
+      pen.draw(:stopover, ends, pen.y)
+      deed: Deed = if visit.collects {
+        if is_picked_up(votes, leg.to) { :pickup } else { :no_vote }
+      } else {
+        if leg.delivers { :delivery } else { :stopover }
+      }
+
+      stop = StopId { place: leg.to, collects: visit.collects }
+      track.calls.push(Call { stop, deed, begins, ends, y: pen.y })
+    }
   }
 
   if journey.ending != :home { pen.draw(:stuck, plan.season.end(), pen.y) }

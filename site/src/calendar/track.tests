@@ -4,7 +4,7 @@ import ../rules/random_plans { random_plan }
 
 fn track_for(departure: Minute, stops: [Place]) -> Track {
   plan = plan_of([trip(1, departure, stops)])
-  of(plan, sail_all(plan)[0])
+  of(plan, sail_all(plan)[0], [])
 }
 
 test "shallows are drawn halfway along their reach, with sand on the days that they're too low" {
@@ -24,12 +24,12 @@ test "sand is marked while the boat is tied up at its height, but only on anothe
   var plan = plan_of([trip(1, at(1, 6), [2, 3])])
   plan.river.landings[2].reach.distance = 24
   plan.trips[0].stops[1].stay = 72
-  expect of(plan, sail_all(plan)[0]).bars[0].striped_days() == [4, 5]
+  expect of(plan, sail_all(plan)[0], []).bars[0].striped_days() == [4, 5]
 
   // Now the boat is trapped at Left, which is only a kilometer past the bar.
   plan.river.landings[1].reach.distance = 2
   plan.trips[0].stops[0].stay = 100
-  expect of(plan, sail_all(plan)[0]).bars[0].striped_days().is_empty()
+  expect of(plan, sail_all(plan)[0], []).bars[0].striped_days().is_empty()
 }
 
 test "all shallows on a route have sand on just the days that are too low for its boat" (
@@ -45,6 +45,6 @@ test "all shallows on a route have sand on just the days that are too low for it
         plan.season.days().filter(day => shallows.depth_on(day) < needed)
     }
 
-    expect Map.of(of(plan, outing).bars, bar => (bar.place, bar.low_days)) == expected
+    expect Map.of(of(plan, outing, []).bars, bar => (bar.place, bar.low_days)) == expected
   }
 }
