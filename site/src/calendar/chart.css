@@ -28,15 +28,7 @@ line.stuck { stroke: var(--bad); stroke-dasharray: 5 5; }
   background: color-mix(in srgb, var(--good) 30%, transparent);
 }
 
-.latest {
-  top: calc(100% - 7px);
-  padding: 11px 0 0 12px;
-  border-left: 2px solid var(--good);
-  color: var(--good);
-  font-size: 0.75rem;
-  font-weight: 600;
-  line-height: 1;
-}
+.latest { top: calc(100% - 7px); height: 23px; border-left: 2px solid var(--good); }
 
 .call {
   width: 13px;
@@ -91,17 +83,16 @@ line.stuck { stroke: var(--bad); stroke-dasharray: 5 5; }
 .aside { color: var(--foreground); }
 .call-name { font-weight: 600; }
 .call-name.late { color: var(--late); }
+.latest-name { color: var(--good); font-weight: 600; }
 
-.stuck-label {
-  right: 0.3rem;
-  display: flex;
-  gap: 0.25rem;
+.tag.stuck-label {
+  gap: 3px;
   align-items: center;
-  padding: 0 0.5rem;
-  translate: 0 -50%;
+  justify-content: center;
+  height: 20px;
   border-radius: 1rem;
   color: var(--card);
   background: var(--bad);
-  font-size: 0.8rem;
   font-weight: 600;
+  text-shadow: none;
 }

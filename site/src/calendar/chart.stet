@@ -33,15 +33,11 @@ pub view Chart(outing: Outing, departures: Departures, width: Int?) {
           />
         }
       </svg>
-      if @placed is some(placed) { <Words drawn={@drawn} placed={placed}/> }
+      if @placed is some(placed) {
+        <Words drawn={@drawn} placed={placed} is_trapped={outing.is_trapped()}/>
+      }
       for call in @drawn.calls { <CallMark call={call}/> }
       for hand_in in @drawn.hand_ins { <HandInMark hand_in={hand_in}/> }
-      if @drawn.strokes.last() is some(last) and outing.journey.ending != :home {
-        <span class="stuck-label" style.top="{last.y2}%">
-          <Icon name={icons.anchor}/>
-          if outing.is_trapped() { "Trapped" } else { "Stopped" }
-        </span>
-      }
       <DepartureHandle trip={outing.voyage.trip} departure={outing.voyage.departure}/>
       for call in @drawn.calls { <StopoverHandle trip={outing.voyage.trip} call={call}/> }
     </div>
@@ -87,11 +83,11 @@ view WorkingHours(departures: Departures) {
     ></span>
   }
   if departures.latest is some(hour) {
-    <span class="latest" style.left="{x_of(hour * 60)}%">"latest"</span>
+    <span class="latest" style.left="{x_of(hour * 60)}%"></span>
   }
 }
 
-view Words(drawn: Track, placed: Names) {
+view Words(drawn: Track, placed: Names, is_trapped: Bool) {
   <svg
     class="tethers"
     viewBox="0 0 {placed.width} {names.plot_height}"
@@ -103,6 +99,15 @@ view Words(drawn: Track, placed: Names) {
       <path d="M{x} {y}L{name.label.spot.x} {name.label.spot.y}"/>
     }
   </svg>
+  if placed.latest is some(label) {
+    <Tag class="latest-name" label={label} across={placed.width}>{names.last_chance}</Tag>
+  }
+  if placed.stuck is some(label) {
+    <Tag class="stuck-label" label={label} across={placed.width}>
+      <Icon name={icons.anchor}/>
+      if is_trapped { "Trapped" } else { "Stopped" }
+    </Tag>
+  }
   for bar in drawn.bars {
     label = placed.bars.get(bar.place) else continue
     <Tag class="bar-name" label={label} across={placed.width} data-tip={bar.name}>

@@ -17,6 +17,7 @@ const line_height = 14
 const slack = 6
 
 pub const late = "late"
+pub const last_chance = "latest"
 pub const other_branch = "other branch"
 
 // A line leads from `tether` to a name that isn't in its usual spot. Where there's little room, a
@@ -26,6 +27,8 @@ pub data CallName { label: Label, tether: (Int, Int)?, is_only_late: Bool }
 // Whatever has no room is left out. `asides` are for the sand that the boat only seems to cross.
 pub data Names {
   width: Int,
+  latest: Label? = none,
+  stuck: Label? = none,
   calls: Map<StopId, CallName> = Map(),
   bars: Map<Place, Label> = Map(),
   asides: List<Label> = [],
@@ -45,6 +48,14 @@ pub fn of(plan: Plan, outing: Outing, drawn: Track, latest: Hour?, width: Int) -
   plot.sheet.taken = plot.fixtures(outing, drawn, latest)
 
   var names = Names { width }
+  if latest is some(hour) and not outing.voyage.legs.is_empty() {
+    names.latest = plot.place_latest(hour)
+  }
+
+  if drawn.strokes.last() is some(last) and outing.journey.ending != :home {
+    names.stuck = plot.place_stuck(y_of(last.y2))
+  }
+
   for call in drawn.calls.sorted_by(it => not it.is_late(plan.season)) {
     if plot.name_call(call, plan.river.name(call.stop.place)) is some(name) {
       names.calls[call.stop] = name
@@ -67,7 +78,7 @@ pub fn of(plan: Plan, outing: Outing, drawn: Track, latest: Hour?, width: Int) -
   names
 }
 
-// The handles, marks and tags, which can't make way.
+// The handles and marks, which can't make way.
 fn Plot.fixtures(self, outing: Outing, drawn: Track, latest: Hour?) -> List<Area> {
   departure = @x_of(outing.voyage.departure * 60).clamp(13, max(13, @width - 13))
   var areas: List<Area> = [around(departure, plot_height, 28, 28)]
@@ -79,14 +90,35 @@ fn Plot.fixtures(self, outing: Outing, drawn: Track, latest: Hour?) -> List<Area
   for hand_in in drawn.hand_ins { areas.push(around(@x_of(hand_in.time), plot_height, 22, 22)) }
 
   if latest is some(hour) {
-    areas.push(around(@x_of(hour * 60) + 30, plot_height + 6, 62, 26))
-  }
-
-  if drawn.strokes.last() is some(last) and outing.journey.ending != :home {
-    areas.push(around(@width - 55, y_of(last.y2), 110, 24))
+    areas.push(around(@x_of(hour * 60) + 1, plot_height + 5, 4, 26))
   }
 
   areas
+}
+
+fn Plot.place_latest(edit self, hour: Hour) -> Label? {
+  x = @x_of(hour * 60)
+  var spots = List<Spot>()
+  for away in 14..=98 by 14 {
+    for y in [plot_height + 12, plot_height - 12] {
+      spots.push(Spot { x: x + away, y, align: :start })
+      spots.push(Spot { x: x - away, y, align: :end })
+    }
+  }
+
+  @sheet.place(spots, [width_of(last_chance) + slack], line_height)
+}
+
+// "Trapped" or "Stopped" goes as near as it can to the end of the boat's line.
+fn Plot.place_stuck(edit self, y: Int) -> Label? {
+  var spots = List<Spot>()
+  for inset in 4..@width by 20 {
+    for drop in [0, 22, -22] {
+      spots.push(Spot { x: @width - inset, y: y + drop, align: :end })
+    }
+  }
+
+  @sheet.place(spots, [88], 20)
 }
 
 fn Plot.name_call(edit self, call: Call, name: Str) -> CallName? {

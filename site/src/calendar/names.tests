@@ -1,15 +1,19 @@
 import json
 import test_tabs { BrowserTab, css, wait }
 import ../browsing { expect_apart, open_at_width }
-import ../example { october }
-import ../rules/fixtures { at }
+import ../example { october, september }
+import ../rules/fixtures { at, forecast }
 import ../rules/random_plans { random_plan, random_plan_with_votes }
-import ../rules/still_river { crowded_plan, launch_trip, still_plan, village }
+import ../rules/still_river { crowded_plan, launch_trip, perto, still_plan, village }
 
 with test_tabs
 
 fn expect_clear(tab: BrowserTab) {
-  expect_apart(tab, ".plot .tag", ".plot :is(.handle, .call, .hand-in, .latest, .stuck-label)")
+  expect_apart(tab, ".plot .tag", ".plot :is(.handle, .call, .hand-in, .latest)")
+
+  // These two are tags too, but are never left out.
+  expect tab.count(css(".tag.latest-name")) == tab.count(css(".plot .latest"))
+  expect tab.count(css(".tag.stuck-label")) == tab.count(css(".home.bad"))
 }
 
 test "crowded stops are all named, clear of each other and of the handles" {
@@ -49,4 +53,27 @@ test "late deliveries are all marked, even where there's no room for their names
   expect 0 < tab.count(css(".call-name")) < 14
   expect tab.texts(css(".call-name")).all(text => text.ends_with("late"))
   expect tab.count(css(".call[data-fate=late]")) == 14 and tab.count(css(".handle.late")) == 14
+}
+
+test "no handle covers the word for the latest departure, wherever the boat is dragged" {
+  set_time_limit(120s)
+  tab = open_at_width(
+    still_plan([launch_trip(1, at(september(29), 13), [(perto, 2)])]),
+    each(1280, 390),
+  )
+  for _ in 0..4 {
+    expect tab.texts(css(".latest-name")) == ["latest"]
+    expect_clear(tab)
+    tab.press_in("Departure of trip 1", "shift+right")
+  }
+}
+
+test "a stay that lasts to the calendar's end doesn't cover the word for a stuck boat" {
+  set_time_limit(120s)
+  (stay, word) = each((17 * 24 - 4, "Trapped"), (500, "Stopped"))
+  var plan = still_plan([launch_trip(1, at(september(18), 6), [(perto, stay)])])
+  plan.river.landings[0].reach.shallows = forecast([(september(18), 70), (september(19), 60)])
+  tab = open_at_width(plan, each(1280, 390))
+  expect tab.texts(css(".stuck-label")) == [word]
+  expect_clear(tab)
 }
