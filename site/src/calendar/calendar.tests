@@ -58,6 +58,8 @@ test "the shallows' row has each day's depth, and says which boats can't cross" 
   plan.boats[1].draft = 30
   tab = open_with(plan)
   expect tab.texts(css(".depth")) == ["100", "90", "80", "70", "60", "50", "40", "30"]
+  expect tab.is_visible("A dot for each boat that can't cross")
+  expect [1, 2].map(boat => tab.count(css(".depth [data-boat='{boat}']"))) == [4, 2]
   expect [4, 5, 7].map(
     nth => tab.attribute(css(".depth:nth-child({nth} of .depth)"), "data-tip") else ""
   )

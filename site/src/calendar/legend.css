@@ -38,6 +38,10 @@ b { color: var(--foreground); font-weight: 600; }
 .sand { background: var(--sand); }
 .sand.elsewhere { background: var(--striped-sand); }
 
+.sand.dots {
+  background: radial-gradient(circle, var(--foreground) 3px, var(--sand) 3.5px) 0 0 / 11px 9px;
+}
+
 .delivery, .pickup { width: 10px; height: 10px; border: 1px solid var(--card); }
 .delivery { border-radius: 50%; background: var(--good); box-shadow: 0 0 0 1.5px var(--good); }
 .pickup { rotate: 45deg; background: var(--vote); box-shadow: 0 0 0 1.5px var(--vote); }

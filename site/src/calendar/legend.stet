@@ -10,6 +10,7 @@ pub view Legend() {
     <li><span class="working"></span>"Departures that work"</li>
     <li><span class="sand"></span>"Too shallow"</li>
     <li><span class="sand elsewhere"></span>"Boat is on another branch"</li>
+    <li><span class="sand dots"></span>"A dot for each boat that can't cross"</li>
     if state.plan.season.brings_votes_home() {
       <li><span class="delivery"></span>"Delivery"</li>
       <li><span class="polls"></span>"Waits for the polls"</li>
