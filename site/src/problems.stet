@@ -37,7 +37,12 @@ pub fn of_outing(plan: Plan, outing: Outing) -> Problem? {
     :stopped(obstacle) => {
       ready = journey.ready_for(voyage, plan.season, journey.passages.size)
       state = if outing.is_trapped() { "is trapped" } else { "is stopped" }
-      ("{boat} {state} at {place}", explain(plan, voyage.boat, leg, obstacle, ready))
+      var reason = explain(plan, voyage.boat, leg, obstacle, ready)
+      if outing.first_to_close_behind(plan) is some((shallows, day)) {
+        reason += " Behind it, {shallows} is too low from {words.day_name(day)} to the calendar's end."
+      }
+
+      ("{boat} {state} at {place}", reason)
     }
   }
 

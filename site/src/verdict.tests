@@ -3,8 +3,11 @@ import ./browsing { headline, open_with, problem_titles, votes_back }
 import ./example { october, september }
 import ./rules/fixtures { at, forecast, plan_of, trip }
 import ./rules/river { Speed }
+import ./rules/season { Centimeters }
+import ./rules/shallows { Shallows }
 import ./rules/still_river {
-  alto, fetching_plan, perto, there_and_back, waiting_plan, with_falling_water,
+  alto, fetching_plan, fim, launch_trip, meio, still_plan, perto, there_and_back, waiting_plan,
+  with_falling_water,
 }
 
 with test_tabs
@@ -125,4 +128,37 @@ test "a plan is only all clear once the votes are back" {
   tab.click("Details of trip 2")
   tab.click("Remove trip")
   expect tab.count(css(".all-clear")) == 0 and tab.is_visible("No trip collects them.")
+}
+
+// It has a reading for each day from Wed 20 Sep, and then stays at the last.
+fn bar(name: Str, depths: [Centimeters; 4]) -> Shallows {
+  Shallows { ..forecast(List.filled_by(5, i => (september(19 + i), depths[min(i, 3)]))), name }
+}
+
+test "a boat that's stopped on its way out is told of the first shallows to close behind it" {
+  set_time_limit(120s)
+  (lower, upper, warning): ([Centimeters; 4], [Centimeters; 4], Text?) = each(
+    ([70, 70, 69, 69], [70, 70, 70, 69], "Lower is too low from Thu 21 Sep"),
+    ([70, 70, 69, 69], [70, 69, 69, 69], "Upper is too low from Wed 20 Sep"),
+    ([70, 70, 69, 69], [70, 70, 69, 69], "Upper is too low from Thu 21 Sep"),
+    ([70, 70, 69, 69], [70, 69, 70, 69], "Lower is too low from Thu 21 Sep"),
+    ([70, 69, 69, 70], [70, 70, 70, 70], none),
+  )
+
+  // The boat crosses the shallows before Perto too, but they aren't on its way home.
+  var plan = still_plan([launch_trip(1, at(september(18), 6), [(perto, 2), (fim, 2)])])
+  for (place, shallows) in [
+    (perto, forecast([(september(18), 70), (september(19), 0)])),
+    (alto, bar("Lower", lower)),
+    (meio, bar("Upper", upper)),
+    (fim, bar("Ahead", [9, 9, 9, 9])),
+  ] {
+    plan.river.landings[place - 1].reach.shallows = shallows
+  }
+
+  tab = open_with(plan)
+  expect problem_titles(tab)[0] == "Launch is stopped at Meio"
+  behind = warning.map(it => " Behind it, {it} to the calendar's end.") else ""
+  expect tab.texts(css(".problems small"))[0]
+    == "Ahead has 9 cm on Wed 20 Sep, and the boat needs 70.{behind}"
 }

@@ -119,6 +119,25 @@ pub fn Leg.has_water(self, boat: Boat, season: Season, day: Int) -> Bool {
   shallows.depth_on(day) >= boat.depth_needed(season)
 }
 
+// The water is too low on this day, and on every later day of the calendar.
+pub spec fn is_closed_from(leg: Leg, boat: Boat, season: Season, day: Int) -> Bool {
+  season.first_day <= day <= season.last_day
+    and every later in day..=season.last_day { not is_deep_enough(leg, boat, season, later) }
+}
+
+// The day that the leg closes to a boat for the rest of the calendar, if it does.
+pub fn Leg.closing_day(self, boat: Boat, season: Season) -> Int? {
+  claim if result is some(day) { is_closed_from(self, boat, season, day) }
+  claim every day: Int {
+    if is_closed_from(self, boat, season, day) { result is some(first) and first <= day }
+  }
+
+  var day = season.last_day + 1
+  while day > season.first_day and not @has_water(boat, season, day - 1) { day -= 1 }
+
+  if day > season.last_day { none } else { day }
+}
+
 pub spec fn is_deep_enough(leg: Leg, boat: Boat, season: Season, day: Int) -> Bool {
   shallows = leg.reach.shallows else return true
   shallows.depth_on(day) - boat.draft >= season.margin

@@ -3,7 +3,7 @@ import ./journeys {
   Journey, Voyage, follows, is_back_for, is_stranded, keeps_the_rules, last_landing, presses_on,
   sail_in_turn,
 }
-import ./legs { has_light, may_start }
+import ./legs { Leg, has_light, may_start }
 import ./plan { Plan, is_route, is_voyage_of }
 import ./river { base }
 import ./season { Minute, Season }
@@ -15,6 +15,25 @@ pub data Outing { voyage: Voyage, journey: Journey } where journey.passages.size
 // A boat that low water stops on its way back toward the base is trapped.
 pub fn Outing.is_trapped(self) -> Bool {
   @journey.ending == :stopped(:low_water) and not @voyage.legs[@journey.passages.size].is_outward()
+}
+
+// For a boat that's stopped on its way out, these are the first shallows between it and the base to
+// close for the rest of the calendar, and the day. On a tie they're the nearest to the boat.
+pub fn Outing.first_to_close_behind(self, plan: Plan) -> (Text, Int)? {
+  if @journey.ending is not :stopped(_) { return none }
+  next = @voyage.legs[@journey.passages.size]
+  if not next.is_outward() { return none }
+
+  var closures = List<(Text, Int)>()
+  for place in plan.river.way(next.from, base) {
+    if place == base { break }
+    reach = plan.river.landing(place).reach
+    shallows = reach.shallows else continue
+    back = Leg { from: place, to: reach.from, reach }
+    if back.closing_day(@voyage.boat, plan.season) is some(day) { closures.push((shallows.name, day)) }
+  }
+
+  closures.sorted_by(closure => closure.1).first()
 }
 
 // A boat is called trapped just when its next leg leads toward the base, and it still has the light
