@@ -34,6 +34,23 @@
 
 .scene.night::after { opacity: 0.14; }
 
+.votes-waiting {
+  margin: 0;
+  padding: 0.3rem 0.9rem 0;
+  color: var(--muted-foreground);
+  font-size: 0.85rem;
+}
+
+.votes-waiting::before {
+  content: "";
+  display: inline-block;
+  width: 9px;
+  height: 9px;
+  margin-right: 0.5rem;
+  rotate: 45deg;
+  background: var(--vote);
+}
+
 .controls { display: flex; gap: 0.8rem; align-items: center; padding: 0.35rem 0.6rem; }
 .controls button { flex: none; width: 5.6rem; }
 .controls input { flex: 1; min-width: 0; }

@@ -12,6 +12,7 @@ pub view MapPanel() {
 
   <section class="map-panel" aria-label="Map">
     <div class="scene" class.night={not @is_light}><RiverMap/></div>
+    if @season.brings_votes_home() { <p class="votes-waiting">{waiting_votes()}</p> }
     <div class="controls">
       <button class="small" on.click={playback.toggle()}>
         <Icon name={if playback.is_playing { icons.pause } else { icons.play }}/>
@@ -32,4 +33,11 @@ pub view MapPanel() {
       </span>
     </div>
   </section>
+}
+
+fn waiting_votes() -> Text {
+  close = state.plan.season.polls_close()
+  if playback.now < close { return "No votes wait until polls close on {words.moment(close)}" }
+  if playback.votes_waiting.is_empty() { return "No votes wait to be picked up" }
+  "Votes wait at {playback.votes_waiting.size.with_noun("village", "villages")}"
 }

@@ -24,3 +24,4 @@ polyline, .current { fill: none; stroke-linecap: round; stroke-linejoin: round; 
 .landing:not([data-fate]) :global(text) { font-style: italic; font-weight: normal; }
 .landing:is([data-fate="late"], [data-fate="missing"]) :global(text) { fill: var(--fate); }
 .landing.landed circle { fill: var(--fate); stroke: var(--card); stroke-width: 2; }
+.landing .votes { fill: var(--vote); stroke: var(--card); stroke-width: 1.5; }

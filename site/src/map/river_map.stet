@@ -100,10 +100,12 @@ view BaseMark(name: Name?, scale: F64) {
   </PlaceMark>
 }
 
-// A village's ring has the color of its fate, and fills in when its equipment lands.
+// A village's ring has the color of its fate, and fills in when its equipment lands. It has a
+// diamond over it while its votes wait.
 view LandingMark(place: Place, name: Name?, scale: F64) {
   live delivery = state.deliveries.first_where(it => it.place == place)
   live has_landed = @delivery?.fate is some(:in_time(time) | :late(time)) and time <= playback.now
+  live has_votes = playback.votes_waiting.has(place)
 
   <PlaceMark
     class="landing"
@@ -112,14 +114,16 @@ view LandingMark(place: Place, name: Name?, scale: F64) {
     place={place}
     name={name}
     scale={scale}
+    note={if @has_votes { ": its votes are waiting" } else { "" }}
   >
     <circle r={if @delivery is none { 4 } else { 8 }}/>
+    if @has_votes { <path class="votes" d="M0 -11L11 0L0 11L-11 0Z"/> }
   </PlaceMark>
 }
 
-view PlaceMark(place: Place, name: Name?, scale: F64, children: view(), ...g) {
+view PlaceMark(place: Place, name: Name?, scale: F64, note: Str = "", children: view(), ...g) {
   point = @drawn.points.get(place) else return
-  whole = state.plan.river.name(place)
+  whole = state.plan.river.name(place) + note
 
   // A finger can hit this, however small the mark is, so long as it stops short of the next one.
   reach = min(16.0 / scale, 38.0)

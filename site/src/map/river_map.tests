@@ -1,6 +1,8 @@
 import test_tabs { css, wait }
 import ../browsing { open_with }
+import ../example { october }
 import ../rules/fixtures { at, plan_of, trip }
+import ../rules/still_river { waiting_plan }
 
 with test_tabs
 
@@ -68,4 +70,24 @@ test "the current's arrows point downstream" {
   })
 
   expect points_right == [false, true]
+}
+
+test "votes wait on the map from the close of the polls until they're picked up" {
+  // Perto has no vote, and nothing collects Alto's.
+  var plan = waiting_plan()
+  _ = plan.trips[0].stops.pop()
+  tab = open_with(plan)
+  for (day, hour, villages, summary) in [
+    (1, 16, "", "No votes wait until polls close on Sun 1 Oct, 17:00"),
+    (1, 17, "Alto Meio", "Votes wait at 2 villages"),
+    (2, 9, "Alto Meio", "Votes wait at 2 villages"),
+    (2, 10, "Alto", "Votes wait at 1 village"),
+    (5, 23, "Alto", "Votes wait at 1 village"),
+  ] {
+    tab.type("Time shown on the map", "{at(october(day), hour) / 60}")
+    expect tab.texts(css(".landing:has(.votes)")).join(" ") == villages
+    expect tab.texts(css(".votes-waiting")) == [summary]
+  }
+
+  expect tab.attribute(css(".landing:has(.votes)"), "data-tip") == "Alto: its votes are waiting"
 }

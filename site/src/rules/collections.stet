@@ -30,6 +30,12 @@ pub fn Collection.handed_in(self) -> Minute? {
   }
 }
 
+// The votes have been cast, and are still in their village.
+pub fn Collection.is_waiting(self, season: Season, now: Minute) -> Bool {
+  has_left = @picked_up() is some(time) and time <= now
+  @fate != :no_vote and now >= season.polls_close() and not has_left
+}
+
 pub fn is_picked_up(collections: [Collection], place: Place) -> Bool {
   collections.any(collection => collection.place == place and collection.picked_up() is not none)
 }
