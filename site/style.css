@@ -45,7 +45,7 @@ dialog:has(.fields) { width: min(36rem, 100vw - 1.5rem); max-width: none; }
 .overview {
   display: grid;
   grid-template-columns: minmax(0, 1fr) 27rem;
-  grid-auto-rows: 19.5rem;
+  grid-auto-rows: 22rem;
   gap: 1.5rem;
 }
 

@@ -1,5 +1,5 @@
 import test_tabs { BrowserTab, css, open_tab }
-import ./browsing { headline, open_with, pick, problem_titles, saved_plan }
+import ./browsing { headline, open_with, pick, problem_titles, saved_plan, votes_back }
 import ./example { october, september }
 import ./rules/fixtures { at, plan_of, trip }
 import ./rules/plan { StopId, collecting, ordinary }
@@ -47,12 +47,17 @@ test "each of the example's problems leads to the place where it's put right" {
   tab.click(css(".problems button", showing: "Ponta Alegre"))
   expect tab.is_focused("Trip for Ponta Alegre")
   pick(tab, "Trip for Ponta Alegre", "Trip 4, Andorinha")
+  tab.click(css(".problems button", showing: "Ponta Alegre's votes"))
+  expect tab.is_focused("Collecting trip for Ponta Alegre")
+  pick(tab, "Collecting trip for Ponta Alegre", "Trip 4, Andorinha")
   for problem in ["Dona Flor is trapped", "Bom Jesus"] {
     tab.click(css(".problems button", showing: problem))
     tab.click("Leave at the latest")
   }
 
+  tab.click("Collect on the way home")
   expect headline(tab) == "9 of 9 villages reached in time"
+  expect votes_back(tab) == "Votes back in time from 9 of 9 villages"
   expect problem_titles(tab).is_empty()
 }
 

@@ -1,5 +1,5 @@
-// The plan that a first visit opens with. The river is made up. Three things are wrong with the
-// plan, and each can be put right.
+// The plan that a first visit opens with. The river is made up. Four things are wrong with the
+// plan, and each can be put right by changing a trip.
 import time
 import ./rules/legs { Boat, Hours }
 import ./rules/plan { Plan, Stop, Trip }
@@ -16,18 +16,22 @@ pub fn plan() -> Plan {
       dawn: 6 * 60,
       dusk: 18 * 60,
       margin: 20,
+      due_day: october(4),
     },
     river: River { base_name: "Porto Aurora", landings: landings() },
     boats: [
       Boat { id: 1, name: "Dona Flor", speed: 12.0, draft: 80 },
       Boat { id: 2, name: "Andorinha", speed: 14.0, draft: 55 },
       Boat { id: 3, name: "Piaba", speed: 10.0, draft: 30 },
+      Boat { id: 4, name: "Flecha", speed: 20.0, draft: 35 },
     ],
     trips: [
       trip(1, 1, hour(september(23), 6), [(2, 3), (4, 22), (5, 26)]),
       trip(2, 2, hour(september(19), 7), [(6, 4), (7, 20)]),
       trip(3, 3, hour(september(29), 6), [(8, 3), (10, 24)]),
-      trip(4, 2, hour(september(27), 8), [(11, 24)]),
+      // Andorinha waits for the polls to close, and Flecha goes out to fetch.
+      trip(4, 2, hour(september(27), 8), [(11, 24)], collects: [11]),
+      trip(5, 4, hour(september(29), 10), [], collects: [7, 6, 5, 4, 2]),
     ],
     carriers: Map.of(
       [(2, 1), (4, 1), (5, 1), (6, 2), (7, 2), (8, 3), (10, 3), (11, 4)],
@@ -38,7 +42,7 @@ pub fn plan() -> Plan {
 
 fn landings() -> List<Landing> {
   boto = shallows("Praia do Boto", [(september(18), 155), (october(1), 77)])
-  onca = shallows("Pedral da Onça", [(september(18), 118), (september(25), 76), (october(2), 48)])
+  onca = shallows("Pedral da Onça", [(september(18), 118), (september(25), 76), (october(2), 58)])
 
   // Rain in the headwaters lifts this one for a few days.
   garcas = shallows("Baixio das Garças", [
@@ -77,8 +81,9 @@ fn shallows(name: Str, readings: [(Day, Centimeters)]) -> Shallows {
   Shallows { name, readings: readings.map(((day, depth)) => Reading { day, depth }) }
 }
 
-fn trip(id: Int, boat: Int, departure: Hour, stops: [(Place, Hours)]) -> Trip {
-  Trip { id, boat, departure, stops: stops.map(((place, stay)) => Stop { place, stay }) }
+fn trip(id: Int, boat: Int, departure: Hour, stops: [(Place, Hours)], collects: [Place] = []) -> Trip {
+  pickups = collects.map(place => Stop { place, stay: 1, collects: true })
+  Trip { id, boat, departure, stops: stops.map(((place, stay)) => Stop { place, stay }) + pickups }
 }
 
 pub fn september(day: Int) -> Day { time.Date { year: 2028, month: 9, day }.day_number() }

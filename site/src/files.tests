@@ -106,7 +106,7 @@ test "a saved plan that can't be read is offered as a file, until that's dismiss
 
   tab.click("Dismiss")
   tab.reload()
-  expect tab.count(css(warning)) == 0 and tab.is_visible("Details of trip 5")
+  expect tab.count(css(warning)) == 0 and tab.is_visible("Details of trip 6")
 }
 
 fn offered_texts(tab: BrowserTab) -> List<Text> {

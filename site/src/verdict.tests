@@ -12,7 +12,7 @@ import ./rules/still_river {
 
 with test_tabs
 
-test "the example has a trapped boat, a late delivery and a missing one" {
+test "the example has a trapped boat, a late delivery, a missing one and uncollected votes" {
   tab = open_tab("/")
   expect headline(tab) == "7 of 9 villages reached in time"
   expect tab.is_visible("260 voters would have no ballot box when Sun 1 Oct begins.")
@@ -22,7 +22,9 @@ test "the example has a trapped boat, a late delivery and a missing one" {
     "Dona Flor is trapped at Santa Luzia",
     "Bom Jesus is reached too late",
     "Ponta Alegre is missing its equipment",
+    "Vila Tucumã's votes are uncollected",
   ]
+  expect votes_back(tab) == "Votes back in time from 6 of 9 villages"
 }
 
 test "a plan that works says so" {

@@ -77,5 +77,5 @@ test "Remove doesn't take a different boat that another tab has given the same i
   second.click("Replace the plan")
   first.click("Remove")
   expect saved_plan(second).boats.map(boat => Text(boat.name))
-    == ["Dona Flor", "Andorinha", "Piaba"]
+    == ["Dona Flor", "Andorinha", "Piaba", "Flecha"]
 }
