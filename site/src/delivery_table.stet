@@ -77,15 +77,8 @@ fn row_of(plan: Plan, delivery: Delivery, collection: Collection?) -> Row {
   }
 }
 
-pub view DeliveryTable() {
-  live rows = state.deliveries.map(
-    delivery => row_of(
-      state.plan,
-      delivery,
-      state.collections.first_where(it => it.place == delivery.place),
-    )
-  )
-  live equipment_columns: List<data_table.Column> = [
+fn equipment_columns() -> List<data_table.Column> {
+  [
     column("village", "Village"),
     column("voters", "Voters"),
     column("distance", "Km from base"),
@@ -94,27 +87,48 @@ pub view DeliveryTable() {
     column("margin", "Margin", width: 190, has_data: false),
     column("trip", "Carried by", width: 230, has_data: false),
   ]
-  live columns = if state.plan.season.brings_votes_home() {
-    @equipment_columns + [
-      column("votes", "Votes"),
-      column("handed_in", "Handed in"),
-      column("collector", "Collected by", width: 230, has_data: false),
-    ]
-  } else {
-    @equipment_columns
-  }
+}
 
+// So that these fit a laptop's screen, the margin goes under the time that the equipment lands.
+fn columns_with_votes() -> List<data_table.Column> {
+  [
+    column("village", "Village", width: 135),
+    column("voters", "Voters", width: 80),
+    column("distance", "Km from base", width: 120),
+    column("status", "Equipment", width: 110),
+    column("lands", "Lands", width: 140),
+    column("trip", "Carried by", width: 180, has_data: false),
+    column("votes", "Votes", width: 115),
+    column("handed_in", "Handed in", width: 140),
+    column("collector", "Collected by", width: 180, has_data: false),
+  ]
+}
+
+pub view DeliveryTable() {
+  live rows = state.deliveries.map(
+    delivery => row_of(
+      state.plan,
+      delivery,
+      state.collections.first_where(it => it.place == delivery.place),
+    )
+  )
+  live has_votes = state.plan.season.brings_votes_home()
+  live columns = if @has_votes { columns_with_votes() } else { equipment_columns() }
   live table = data_table.table(@rows, row => "{row.place}", @columns, is_paged: false)
 
   <data_table.Table
     table={@table}
+    class.with-votes={@has_votes}
     label="Deliveries"
     empty="There are no villages yet. Add them under River."
   >
     view cell(row, field) {
       match field {
         "status" => <span class="status {row.status.tone}">{row.status.label}</span>
-        "lands" => if row.lands is some(time) { {words.moment(time)} }
+        "lands" => if row.lands is some(time) {
+          {words.moment(time)}
+          if @has_votes { <small class="muted">" {margin(time)}"</small> }
+        }
         "margin" => if row.lands is some(time) { <span class="muted">{margin(time)}</span> }
         "trip" => <TripChoice
           id="carrier-{row.place}"
@@ -128,7 +142,7 @@ pub view DeliveryTable() {
         "handed_in" => if row.handed_in is some(time) {
           {words.moment(time)}
         } else if row.stranded is some(whereabouts) {
-          {whereabouts}
+          <small>{whereabouts}</small>
         }
         "collector" => <TripChoice
           id="collector-{row.place}"

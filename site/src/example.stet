@@ -81,7 +81,13 @@ fn shallows(name: Str, readings: [(Day, Centimeters)]) -> Shallows {
   Shallows { name, readings: readings.map(((day, depth)) => Reading { day, depth }) }
 }
 
-fn trip(id: Int, boat: Int, departure: Hour, stops: [(Place, Hours)], collects: [Place] = []) -> Trip {
+fn trip(
+  id: Int,
+  boat: Int,
+  departure: Hour,
+  stops: [(Place, Hours)],
+  collects: [Place] = [],
+) -> Trip {
   pickups = collects.map(place => Stop { place, stay: 1, collects: true })
   Trip { id, boat, departure, stops: stops.map(((place, stay)) => Stop { place, stay }) + pickups }
 }

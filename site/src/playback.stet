@@ -19,7 +19,8 @@ pub live now: Minute =
   min(scale.minute_at(state.plan.season, @position), state.plan.season.end() - 1)
 
 // The villages whose votes are still to be picked up.
-pub live votes_waiting = state.collections.filter(it => it.is_waiting(state.plan.season, @now)).map(it => it.place)
+pub live votes_waiting =
+  state.collections.filter(it => it.is_waiting(state.plan.season, @now)).map(it => it.place)
 
 pub fn go_to(minute: Int) {
   @is_playing = false

@@ -15,12 +15,19 @@ pub type Cause = trip(id: Int) | village(Place) | votes(Place)
 
 pub data Problem { kind: Kind, title: Text, detail: Text, cause: Cause }
 
-pub fn list(plan: Plan, outings: [Outing], deliveries: [Delivery], collections: [Collection]) -> List<Problem> {
+pub fn list(
+  plan: Plan,
+  outings: [Outing],
+  deliveries: [Delivery],
+  collections: [Collection],
+) -> List<Problem> {
   // The page says that all is well if there are none, so nothing that's wrong may be left out.
   claim result.is_empty()
-    == (every delivery in deliveries { delivery.fate is :in_time(_) } and every outing in outings {
-      outing.journey.ending == :home or outing.journey.passages.size == outing.voyage.legs.size
-    } and every collection in collections { collection.fate is :no_vote | :in_time(_, _) })
+    == (every delivery in deliveries { delivery.fate is :in_time(_) }
+      and every outing in outings {
+        outing.journey.ending == :home or outing.journey.passages.size == outing.voyage.legs.size
+      }
+      and every collection in collections { collection.fate is :no_vote | :in_time(_, _) })
 
   outings.filter_map(outing => of_outing(plan, outing))
     + deliveries.filter_map(delivery => of_delivery(plan, delivery))
@@ -101,7 +108,8 @@ fn of_collection(plan: Plan, collection: Collection) -> Problem? {
         none => "No trip collects them."
       },
     )
-    :stranded(_, boat, place) => (Kind.votes, "stranded", "They're on {boat}, at {plan.river.name(place)}.")
+    :stranded(_, boat, place) =>
+      (Kind.votes, "stranded", "They're on {boat}, at {plan.river.name(place)}.")
     :late(_, time) => (Kind.late, "late", "They're handed in on {words.moment(time)}.")
   }
 

@@ -1,7 +1,7 @@
 .verdict { display: flex; flex-direction: column; gap: 0.6rem; min-height: 0; }
 h2 { font-size: 1.5rem; line-height: 1.15; }
 hgroup p { margin-top: 0.2rem; color: var(--muted-foreground); }
-hgroup .votes-back { color: var(--foreground); font-weight: 600; }
+.votes-back { margin: 0; font-weight: 600; }
 
 .tally { display: flex; gap: 3px; flex: none; }
 .tally span { flex: 1; height: 7px; border-radius: 4px; background: var(--fate); }

@@ -22,16 +22,16 @@ pub view Verdict() {
           "{@total - @unserved.size} of {@total.with_noun("village", "villages")} reached in time"
         </h2>
         <p>{stakes(@unserved)}</p>
-        if state.plan.season.brings_votes_home() {
-          <p class="votes-back">
-            "Votes back in time from {@back} of {@total.with_noun("village", "villages")}"
-          </p>
-        }
       }
     </hgroup>
     <div class="tally" aria-hidden="true">
       for delivery in state.deliveries { <span data-fate={fate_name(delivery)}></span> }
     </div>
+    if not state.collections.is_empty() {
+      <p class="votes-back" role="status">
+        "Votes back in time from {@back} of {@total.with_noun("village", "villages")}"
+      </p>
+    }
     if @found.is_empty() and @total > 0 {
       <p class="all-clear">
         <Icon name={icons.circle_check}/>

@@ -41,7 +41,6 @@
   background: var(--card);
 }
 
-.stopover.collecting { background: var(--vote); }
 .stopover.late { background: var(--late); }
 
 .bubble {

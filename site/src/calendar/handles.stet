@@ -37,7 +37,6 @@ pub view StopoverHandle(trip: Int, call: Call) {
   // It may cover the stop's own mark, so it says as much as that does.
   <Handle
     class="stopover"
-    class.collecting={call.stop.collects}
     class.late={call.is_late(state.plan.season)}
     data-tip={call.tip(state.plan)}
     style.top="{call.y}%"

@@ -37,7 +37,10 @@ pub view MapPanel() {
 
 fn waiting_votes() -> Text {
   close = state.plan.season.polls_close()
-  if playback.now < close { return "No votes wait until polls close on {words.moment(close)}" }
+  if playback.now < close {
+    return "No votes wait until polls close on {words.moment(close)}"
+  }
+
   if playback.votes_waiting.is_empty() { return "No votes wait to be picked up" }
   "Votes wait at {playback.votes_waiting.size.with_noun("village", "villages")}"
 }

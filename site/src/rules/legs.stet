@@ -74,7 +74,12 @@ pub fn Leg.visits(self, season: Season, arrives: Minute) -> List<Visit> {
   if @pickup is some(pickup) {
     earlier = visits[..if pickup.is_first { 0 } else { visits.size }]
     (ready, begins) = (earlier.last()?.ends else arrives, @pickup_time(season, arrives))
-    visits.insert(earlier.size, Visit { collects: true, ready, begins, ends: begins + pickup.stay * 60 })
+    visits.insert(earlier.size, Visit {
+      collects: true,
+      ready,
+      begins,
+      ends: begins + pickup.stay * 60,
+    })
   }
 
   visits

@@ -30,7 +30,9 @@ pub fn Outing.first_to_close_behind(self, plan: Plan) -> (Text, Int)? {
     reach = plan.river.landing(place).reach
     shallows = reach.shallows else continue
     back = Leg { from: place, to: reach.from, reach }
-    if back.closing_day(@voyage.boat, plan.season) is some(day) { closures.push((shallows.name, day)) }
+    if back.closing_day(@voyage.boat, plan.season) is some(day) {
+      closures.push((shallows.name, day))
+    }
   }
 
   closures.sorted_by(closure => closure.1).first()

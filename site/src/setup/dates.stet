@@ -101,7 +101,11 @@ view DatesForm(season: Season) {
 
     before = copy state.plan.trips
     state.change(it => setup_edits.set_season(edit it, changed))
-    report(state.plan.trips.filter(trip => not before.any(was => was.id == trip.id and was.departure == trip.departure)))
+    report(
+      state.plan.trips.filter(
+        trip => not before.any(was => was.id == trip.id and was.departure == trip.departure)
+      )
+    )
     if not changed.brings_votes_home() { report_lost_stops(before) }
   }
 

@@ -44,7 +44,9 @@ pub fn of(plan: Plan, outing: Outing, votes: [Collection]) -> List<Entry> {
       day = day_of(visit.begins)
       if day > today { entries.push(nights(plan, leg.to, today, day)) }
       today = day
-      entries.push(if visit.collects { pickup(plan, leg.to, visit, votes) } else { call(plan, leg, visit) })
+      entries.push(
+        if visit.collects { pickup(plan, leg.to, visit, votes) } else { call(plan, leg, visit) }
+      )
     }
   }
 
@@ -95,7 +97,13 @@ fn pickup(plan: Plan, place: Place, visit: Visit, votes: [Collection]) -> Entry 
     (Kind.trouble, "Calls for the votes after the calendar ends")
   }
 
-  Entry { kind, day: day_of(visit.begins), time: words.clock(visit.begins), text, note: stay(visit) }
+  Entry {
+    kind,
+    day: day_of(visit.begins),
+    time: words.clock(visit.begins),
+    text,
+    note: stay(visit),
+  }
 }
 
 fn hand_in(plan: Plan, villages: [Place], time: Minute) -> Entry {
@@ -119,7 +127,8 @@ fn nights(plan: Plan, place: Place, since: Int, until: Int) -> Entry {
 fn nights_before(plan: Plan, outing: Outing, index: Size, since: Int) -> Entry {
   (voyage, journey) = (outing.voyage, outing.journey)
   (leg, passage) = (voyage.legs[index], journey.passages[index])
-  first_light = leg.first_light(voyage.boat, plan.season, journey.ready_for(voyage, plan.season, index))
+  first_light =
+    leg.first_light(voyage.boat, plan.season, journey.ready_for(voyage, plan.season, index))
 
   Entry {
     ..nights(plan, leg.from, since, day_of(passage.leaves)),

@@ -9,7 +9,8 @@ import ../state
 
 pub view Stops(trip: Trip) {
   live choices = state.plan.river.places().filter(place => not trip.stops_at(place))
-  live uncollected = state.plan.river.places().filter(place => trip_edits.needs_collecting(state.plan, place))
+  live uncollected =
+    state.plan.river.places().filter(place => trip_edits.needs_collecting(state.plan, place))
 
   fn reorder(move: sortable.Move<StopId>) {
     state.change(
@@ -48,7 +49,9 @@ pub view Stops(trip: Trip) {
         <menus.MenuItem on.click={add(place)}>{choice_name(place)}</menus.MenuItem>
       }
       for place in @uncollected {
-        <menus.MenuItem on.click={collect_at(place)}>"Collect the votes at {state.plan.river.name(place)}"</menus.MenuItem>
+        <menus.MenuItem on.click={collect_at(place)}>
+          "Collect the votes at {state.plan.river.name(place)}"
+        </menus.MenuItem>
       }
     </menus.Menu>
     if state.plan.season.brings_votes_home() {
