@@ -1,6 +1,6 @@
 // Puts into words whatever is wrong with a plan.
 import ./rules/collections { Collection }
-import ./rules/deliveries { Delivery }
+import ./rules/deliveries { Delivery, outcome_of }
 import ./rules/legs { Boat, Leg, Obstacle }
 import ./rules/outings { Outing }
 import ./rules/plan { Plan }
@@ -32,6 +32,18 @@ pub fn list(
   outings.filter_map(outing => of_outing(plan, outing))
     + deliveries.filter_map(delivery => of_delivery(plan, delivery))
     + collections.filter_map(collection => of_collection(plan, collection))
+}
+
+// With the votes being brought home, all clear means that every village's are back in time.
+pub proof fn all_clear_brings_every_vote_home(plan: Plan, village: Place) {
+  require plan.season.brings_votes_home() and plan.river.is_village(village)
+  claim if outcome_of(plan) returns outcome
+      and list(plan, outcome.outings, outcome.deliveries, outcome.collections) returns found
+      and found.is_empty() {
+    any collection in outcome.collections {
+      collection.place == village and collection.fate is :in_time(_, _)
+    }
+  }
 }
 
 pub fn of_outing(plan: Plan, outing: Outing) -> Problem? {

@@ -1,8 +1,11 @@
 // Accounts for every village's equipment.
-import ./collections { Collection, account_for_votes }
+import ./collections {
+  Collection, account_for_votes, is_collected_at_most_once, only_one_leg_collects,
+}
 import ./journeys { Voyage }
+import ./legs { handover_at }
 import ./outings { Outing, are_outings_of, sail_all }
-import ./plan { Plan, Trip, is_voyage_of }
+import ./plan { Plan, Trip, a_stop_has_one_leg, is_voyage_of, ordinary }
 import ./river { Place }
 import ./season { Minute, Season, minutes_a_day }
 
@@ -16,7 +19,7 @@ pub data Delivery { key place: Place, trip: Int?, fate: Fate }
 // Whether a boat really begins its stop at a village at this time, with its equipment.
 spec fn hands_over(outing: Outing, season: Season, place: Place, time: Minute) -> Bool {
   any i, passage in outing.journey.passages {
-    outing.voyage.legs[i].handover_time(season, passage.arrives) == time
+    handover_at(outing.voyage.legs[i], season, passage.arrives) == time
       and outing.voyage.legs[i].to == place
       and outing.voyage.legs[i].delivers
   }
@@ -30,7 +33,7 @@ pub spec fn is_true(fate: Fate, plan: Plan, outings: [Outing], place: Place) -> 
     :late(time) => time / minutes_a_day >= plan.season.voting_day
       and any outing in outings { hands_over(outing, plan.season, place, time) }
     :missing => every outing in outings {
-      every time: Minute { not hands_over(outing, plan.season, place, time) }
+      every i in 0..outing.journey.passages.size { not delivers_at(outing.voyage, i, place) }
     }
   }
 }
@@ -125,13 +128,19 @@ pub data Outcome {
 // The page gets all three from one call, which is how a proof knows that they're of the same plan.
 pub fn outcome_of(plan: Plan) -> Outcome {
   claim result.outings == sail_all(plan) and result.deliveries == account_for(plan, sail_all(plan))
+  claim result.collections == account_for_votes(plan, result.outings, result.deliveries)
 
-  // So the first handover, which is the one that's listed, never hides a second.
+  // So the first handover or pickup, which is the one that's listed, never hides a second.
   claim every place: Place { is_delivered_at_most_once(result.outings, place) }
+  claim every place: Place { is_collected_at_most_once(result.outings, place) }
 
   outings = sail_all(plan)
   prove every place: Place { is_delivered_at_most_once(outings, place) } by {
     only_one_leg_delivers(outings, plan, place)
+  }
+
+  prove every place: Place { is_collected_at_most_once(outings, place) } by {
+    only_one_leg_collects(outings, plan, place)
   }
 
   deliveries = account_for(plan, outings)

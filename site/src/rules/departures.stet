@@ -1,16 +1,17 @@
 // The hours at which a trip could leave and still work. They're found by trying each one, since
 // rain in the forecast, or the boat's other trips, can leave gaps between them.
+import ./collections { accounts_for, is_collected_at_most_once, is_true_of_votes, Collection }
 import ./deliveries {
-  Delivery, a_voyage_delivers_once, is_delivered_at_most_once, is_true, outcome_of,
+  Delivery, Outcome, a_voyage_delivers_once, is_delivered_at_most_once, is_true, outcome_of,
 }
-import ./journeys { Journey, Voyage, is_next_at_base, sail_in_turn }
-import ./legs { Boat }
+import ./journeys { Journey, Voyage, is_next_at_base, keeps_the_rules, sail_in_turn }
+import ./legs { Boat, handover_at, pickup_at }
 import ./moves { is_moved }
 import ./outings {
   Outing, are_outings_of, are_voyages_of, goes_before, in_sailing_order, is_from_line_up, sail_all,
   voyages_of,
 }
-import ./plan { Plan, Trip, a_trip_has_one_voyage, is_voyage_of }
+import ./plan { Plan, Trip, a_stop_has_one_leg, a_trip_has_one_voyage, collecting, is_voyage_of }
 import ./river { Place }
 import ./season { Hour, Season }
 import ./trip_edits { is_without }
@@ -38,7 +39,7 @@ spec fn achieves(voyage: Voyage, journey: Journey, season: Season, success: Succ
     :in_time(trip, village) => voyage.trip == trip and any i, passage in journey.passages {
       voyage.legs[i].to == village
         and voyage.legs[i].delivers
-        and voyage.legs[i].handover_time(season, passage.arrives) / 1440 < season.voting_day
+        and handover_at(voyage.legs[i], season, passage.arrives) / 1440 < season.voting_day
     }
     :collected(trip, village) => voyage.trip == trip and any i in 0..journey.passages.size {
       voyage.legs[i].to == village
@@ -242,6 +243,8 @@ pub proof fn offers_what_works(plan: Plan, trip: Trip, hour: Hour, moved: Plan, 
 
     spec got = successes(tried, plan.season)
     needs_are_the_rule(search, got, plan, new_trip, moved, without, with_it, without_it)
+    prove every village: Place { new_trip.collects_at(village) == trip.collects_at(village) }
+    prove works(plan, new_trip, with_it, without_it) == works(plan, trip, with_it, without_it)
   }
 }
 
@@ -280,6 +283,39 @@ pub proof fn no_village_loses(plan: Plan, trip: Trip, hour: Hour, moved: Plan, w
     } by {
       in_time_is_a_success(was, before.outings, without)
       in_time_is_a_success(now, after.outings, moved)
+    }
+  }
+}
+
+// Nor does it take any village off the list of those whose votes are back in time.
+pub proof fn no_votes_are_lost(plan: Plan, trip: Trip, hour: Hour, moved: Plan, without: Plan) {
+  require plan.trips.has(trip)
+    and is_moved(moved, plan, trip.id, hour)
+    and is_without(without, plan, trip.id)
+  claim if Search(plan, trip) returns search
+      and search.run() returns found
+      and outcome_of(moved) returns after
+      and outcome_of(without) returns before
+      and found.hours.has(hour) {
+    keeps_its_votes(before, after)
+  }
+
+  no_village_loses(plan, trip, hour, moved, without)
+  if Search(plan, trip) returns search
+      and search.run() returns found
+      and outcome_of(moved) returns after
+      and outcome_of(without) returns before
+      and found.hours.has(hour) {
+    offers_what_works(plan, trip, hour, moved, without)
+    prove works(plan, trip, after.outings, before.outings)
+    successes_keep_the_votes(before, without, after, moved)
+  }
+}
+
+spec fn keeps_its_votes(before: Outcome, after: Outcome) -> Bool {
+  every was in before.collections {
+    every now in after.collections {
+      if now.place == was.place and was.fate is :in_time(_, _) { now.fate is :in_time(_, _) }
     }
   }
 }

@@ -29,7 +29,8 @@ pub fn Journey.ready_for(self, voyage: Voyage, season: Season, index: Size) -> M
 
 // After the leg at `index`, the one at `landing` is the first that the boat sails to the base.
 pub spec fn is_next_at_base(journey: Journey, voyage: Voyage, index: Int, landing: Int) -> Bool {
-  index < landing < journey.passages.size
+  0 <= index < landing < journey.passages.size
+    and landing < voyage.legs.size
     and voyage.legs[landing].to == base
     and every between in index + 1..landing { voyage.legs[between].to != base }
 }

@@ -26,17 +26,30 @@ pub data Leg {
 
 pub fn Leg.ends_in_stop(self) -> Bool { @stay is not none or @pickup is not none }
 
-// When the ordinary stop begins, for a boat that lands at `arrives`.
+// Votes are picked up once the boat is there, the previous stay is over, and polls have closed.
+pub spec fn pickup_at(leg: Leg, season: Season, arrives: Int) -> Int {
+  closed = season.voting_day * minutes_a_day + season.closing_time
+  if leg.pickup is some(pickup) and pickup.is_first { return max(arrives, closed) }
+  max(arrives + (leg.stay else 0) * 60, closed)
+}
+
+// An ordinary stop begins as the boat lands, unless it has to wait for a collecting stop to end.
+pub spec fn handover_at(leg: Leg, season: Season, arrives: Int) -> Int {
+  pickup = leg.pickup else return arrives
+  if pickup.is_first { pickup_at(leg, season, arrives) + pickup.stay * 60 } else { arrives }
+}
+
 pub fn Leg.handover_time(self, season: Season, arrives: Minute) -> Minute {
+  claim result == handover_at(self, season, arrives)
+
   match @pickup {
     some(pickup) if pickup.is_first => @pickup_time(season, arrives) + pickup.stay * 60
     else => arrives
   }
 }
 
-// Votes are picked up once the boat is there, the previous stay is over, and polls have closed.
 pub fn Leg.pickup_time(self, season: Season, arrives: Minute) -> Minute {
-  claim result >= arrives and result >= season.polls_close()
+  claim result == pickup_at(self, season, arrives)
 
   previous_stay = if @pickup?.is_first == true { 0 } else { @stay else 0 }
   max(arrives + previous_stay * 60, season.polls_close())

@@ -211,6 +211,7 @@ fn route(river: River, stops: [Stop]) -> List<Leg> {
   claim is_route(result, river) and is_direct(result) and end_of(result) == base
   claim stops_of(result) == stops
 
+  prove stops.all_distinct(stop => stop.id())
   var legs = List<Leg>()
   for done, stop in stops {
     // Each stop extends a route that has no gap so far.
@@ -219,18 +220,50 @@ fn route(river: River, stops: [Stop]) -> List<Leg> {
     invariant (done == 0) == legs.is_empty()
     invariant if legs.last() is some(end) { end.ends_in_stop() and end.to == stops[done - 1].place }
 
+    invariant if legs.last() is some(end) {
+      every later in done..stops.size { can_add(end, stops[later]) }
+    }
+
     // A second stop in a row at one landing adds no leg.
     extend_route(edit legs, river, stop.place)
-    legs[legs.size - 1] = with_stop(legs[legs.size - 1], stop)
+    end_with_stop(edit legs, stop)
   }
 
   extend_route(edit legs, river, base)
   legs
 }
 
-fn with_stop(leg: Leg, stop: Stop) -> Leg {
-  if not stop.collects { return Leg { ..leg, stay: stop.stay } }
-  Leg { ..leg, pickup: Pickup { stay: stop.stay, is_first: leg.stay is none } }
+// The leg doesn't make this stop yet, and a pickup that it has by itself is marked as first.
+spec fn can_add(leg: Leg, stop: Stop) -> Bool {
+  not makes_stop(leg, stop.id())
+    and if leg.pickup is some(pickup) { pickup.is_first or leg.stay is not none }
+}
+
+fn end_with_stop(edit legs: List<Leg>, stop: Stop) {
+  proved require legs.last() is some(end) and end.to == stop.place and can_add(end, stop)
+  claim legs.size == old legs.size and stops_of(legs) == stops_of(old legs) + [stop]
+  claim every i, leg in legs {
+    was = (old legs)[i]
+    if i < legs.size - 1 {
+      leg == was
+    } else if stop.collects {
+      leg == Leg { ..was, pickup: leg.pickup } and leg.ends_in_stop()
+    } else {
+      leg == Leg { ..was, stay: stop.stay }
+    }
+  }
+
+  var last = legs.remove(legs.size - 1)
+  spec before = last
+  prove stops_of(old legs) == stops_of(legs) + stops_after(before)
+  if stop.collects {
+    last.pickup = Pickup { stay: stop.stay, is_first: last.stay is none }
+  } else {
+    last.stay = stop.stay
+  }
+
+  prove stops_after(last) == stops_after(before) + [stop]
+  legs.push(last)
 }
 
 fn extend_route(edit legs: List<Leg>, river: River, end: Place) {
@@ -255,10 +288,46 @@ fn extend_route(edit legs: List<Leg>, river: River, end: Place) {
 }
 
 proof fn same_stops(a: [Leg], b: [Leg]) {
-  require a.size == b.size and every i, leg in a { leg.to == b[i].to and leg.stay == b[i].stay }
+  require a.size == b.size and every i, leg in a {
+    leg.to == b[i].to and leg.stay == b[i].stay and leg.pickup == b[i].pickup
+  }
+
   claim stops_of(a) == stops_of(b)
 
   if a.size > 0 { same_stops(a[..a.size - 1], b[..b.size - 1]) }
+}
+
+pub spec fn makes_stop(leg: Leg, id: StopId) -> Bool {
+  leg.to == id.place and if id.collects { leg.pickup is not none } else { leg.stay is not none }
+}
+
+pub spec fn is_made_at_most_once(legs: [Leg], id: StopId) -> Bool {
+  every i in 0..legs.size {
+    every j in 0..i { not (makes_stop(legs[i], id) and makes_stop(legs[j], id)) }
+  }
+}
+
+proof fn legs_make_their_stops(legs: [Leg], id: StopId) {
+  claim (any stop in stops_of(legs) { stop.id() == id }) == any leg in legs { makes_stop(leg, id) }
+  claim if stops_of(legs).all_distinct(stop => stop.id()) { is_made_at_most_once(legs, id) }
+
+  if legs.size > 0 {
+    (earlier, last) = (legs[..legs.size - 1], legs[legs.size - 1])
+    legs_make_their_stops(earlier, id)
+    prove stops_of(legs) == stops_of(earlier) + stops_after(last)
+    prove makes_stop(last, id) == any stop in stops_after(last) { stop.id() == id }
+  }
+}
+
+// Each of a trip's stops is made on exactly one leg, and no other stop is made.
+pub proof fn a_stop_has_one_leg(voyage: Voyage, trip: Trip, plan: Plan, id: StopId) {
+  require is_voyage_of(voyage, trip, plan)
+  claim is_made_at_most_once(voyage.legs, id)
+  claim (any stop in trip.stops { stop.id() == id })
+    == any leg in voyage.legs { makes_stop(leg, id) }
+
+  legs_make_their_stops(voyage.legs, id)
+  prove trip.stops.all_distinct(stop => stop.id())
 }
 
 // So `is_voyage_of` leaves nothing open.

@@ -12,7 +12,7 @@ pub proof fn a_voyage_delivers_once(voyage: Voyage, trip: Trip, plan: Plan, plac
   claim (plan.carriers.get(place) == trip.id)
     == any i in 0..voyage.legs.size { delivers_at(voyage, i, place) }
 
-  prove trip.stops.all_distinct(stop => stop.place)
+  a_stop_has_one_leg(voyage, trip, plan, ordinary(place))
   prove if plan.carriers.get(place) == trip.id { trip.stops_at(place) }
 }
 
@@ -49,16 +49,7 @@ proof fn the_carrier_decides(delivery: Delivery, outings: [Outing], plan: Plan) 
       a_voyage_delivers_once(outing.voyage, trip, plan, delivery.place)
       prove every i in 0..outing.voyage.legs.size {
         if delivers_at(outing.voyage, i, delivery.place) {
-          if i < outing.journey.passages.size {
-            hands_over(
-              outing,
-              plan.season,
-              delivery.place,
-              outing.voyage.legs[i].handover_time(plan.season, outing.journey.passages[i].arrives),
-            )
-          } else {
-            delivery.fate == :missing
-          }
+          (delivery.fate == :missing) == (i >= outing.journey.passages.size)
         }
       }
     }

@@ -1,4 +1,4 @@
-// The lemmas for `offers_what_works` and `no_village_loses`.
+// The lemmas for `offers_what_works`, `no_village_loses` and `no_votes_are_lost`.
 part of departures
 
 proof fn tries_the_moved_plan(search: Search, plan: Plan, trip: Trip, hour: Hour, moved: Plan) {
@@ -98,7 +98,19 @@ proof fn needs_its_own_cargo(search: Search, plan: Plan, trip: Trip) {
       == any leg in search.voyage.legs { leg.delivers and leg.to == village }
   }
 
+  claim every village: Place {
+    trip.collects_at(village)
+      == any leg in search.voyage.legs { leg.pickup is not none and leg.to == village }
+  }
+
   voyage = Voyage { ..search.voyage, departure: trip.departure }
+  prove every village: Place {
+    trip.collects_at(village)
+      == any leg in voyage.legs { leg.pickup is not none and leg.to == village }
+  } by {
+    a_stop_has_one_leg(voyage, trip, plan, collecting(village))
+  }
+
   prove every village: Place {
     (plan.carriers.get(village) == trip.id)
       == any leg in voyage.legs { leg.delivers and leg.to == village }
@@ -165,6 +177,79 @@ proof fn in_time_is_a_success(delivery: Delivery, outings: [Outing], plan: Plan)
   }
 }
 
+spec fn is_collected_in_time(outings: [Outing], season: Season, place: Place) -> Bool {
+  any outing in outings {
+    achieves(outing.voyage, outing.journey, season, :collected(outing.voyage.trip, place))
+  }
+}
+
+// A boat that sails on from a stop has made that stop within the calendar.
+proof fn sails_on_within_the_calendar(outing: Outing, season: Season) {
+  require keeps_the_rules(outing.journey, outing.voyage, season)
+  claim every next in 1..outing.journey.passages.size {
+    pickup_at(outing.voyage.legs[next - 1], season, outing.journey.passages[next - 1].arrives)
+        / 1440
+      <= season.last_day
+  }
+}
+
+proof fn back_in_time_is_a_success(collection: Collection, outings: [Outing], season: Season) {
+  require is_true_of_votes(collection.fate, season, outings, collection.place)
+  require is_collected_at_most_once(outings, collection.place)
+  require every outing in outings { keeps_the_rules(outing.journey, outing.voyage, season) }
+  claim (collection.fate is :in_time(_, _))
+    == is_collected_in_time(outings, season, collection.place)
+
+  prove every outing in outings {
+    every i in 0..outing.journey.passages.size - 1 {
+      pickup_at(outing.voyage.legs[i], season, outing.journey.passages[i].arrives) / 1440
+        <= season.last_day
+    }
+  } by {
+    sails_on_within_the_calendar(outing, season)
+  }
+}
+
+spec fn has_true_votes(outcome: Outcome, plan: Plan) -> Bool {
+  outcome.collections.size <= outcome.deliveries.size
+    and every i, collection in outcome.collections {
+      accounts_for(collection, outcome.deliveries[i], plan, outcome.outings)
+    }
+    and every place: Place { is_collected_at_most_once(outcome.outings, place) }
+    and every outing in outcome.outings {
+      keeps_the_rules(outing.journey, outing.voyage, plan.season)
+    }
+}
+
+proof fn successes_keep_the_votes(before: Outcome, without: Plan, after: Outcome, moved: Plan) {
+  require has_true_votes(before, without) and has_true_votes(after, moved)
+  require without.season == moved.season
+  require every was in before.deliveries {
+    every now in after.deliveries {
+      if now.place == was.place and was.fate is :in_time(_) { now.fate is :in_time(_) }
+    }
+  }
+
+  require every success: Success {
+    if is_achieved(success, before.outings, moved.season) {
+      is_achieved(success, after.outings, moved.season)
+    }
+  }
+
+  claim keeps_its_votes(before, after)
+
+  prove every was in before.collections {
+    every now in after.collections {
+      if now.place == was.place and was.fate is :in_time(_, _) { now.fate is :in_time(_, _) }
+    }
+  } by {
+    prove now.fate != :no_vote
+    back_in_time_is_a_success(was, before.outings, moved.season)
+    prove is_collected_in_time(after.outings, moved.season, was.place)
+    back_in_time_is_a_success(now, after.outings, moved.season)
+  }
+}
+
 // `got` is what the trip's own boat achieves once the trip is moved.
 proof fn needs_are_the_rule(
   search: Search,
@@ -213,6 +298,16 @@ proof fn needs_are_the_rule(
 
   prove is_on_boat(:home(trip.id), moved, trip.boat)
   prove every success: Success {
+    if search.needs().has(success) and not successes(search.others, plan.season).has(success) {
+      match success {
+        :home(id) => id == trip.id
+        :in_time(id, village) => id == trip.id and plan.carriers.get(village) == id
+        :collected(id, village) => id == trip.id and trip.collects_at(village)
+      }
+    }
+  }
+
+  prove every success: Success {
     if search.needs().has(success) and works(plan, trip, with_it, without_it) {
       is_achieved(success, with_it, plan.season) and is_on_boat(success, moved, trip.boat)
     }
@@ -221,5 +316,9 @@ proof fn needs_are_the_rule(
   prove search.needs().has(:home(trip.id))
   prove every village: Place {
     if plan.carriers.get(village) == trip.id { search.needs().has(:in_time(trip.id, village)) }
+  }
+
+  prove every village: Place {
+    if trip.collects_at(village) { search.needs().has(:collected(trip.id, village)) }
   }
 }
