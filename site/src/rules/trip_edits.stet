@@ -52,12 +52,24 @@ spec fn leaves_other_equipment(after: Plan, before: Plan, place: Place) -> Bool 
   }
 }
 
+spec fn stops_that(stops: [Stop], collect: Bool) -> [Stop] {
+  stops.filter(stop => stop.collects == collect)
+}
+
+// Every trip has the same collecting stops as before, or else the same ordinary ones.
+spec fn keeps_stops(after: Plan, before: Plan, collect: Bool) -> Bool {
+  after.trips.size == before.trips.size and every i, was in before.trips {
+    stops_that(after.trips[i].stops, collect) == stops_that(was.stops, collect)
+  }
+}
+
 // The trip also takes the village's equipment, unless another already has it.
 pub fn add_stop(edit plan: Plan, id: Int, place: Place) {
   spec carrier = (old plan).carriers.get(place)
   spec can_load = (old plan).river.is_village(place) and any it in (old plan).trips { it.id == id }
   claim plan.carriers.get(place) == if carrier is none and can_load { some(id) } else { carrier }
   claim leaves_other_equipment(plan, old plan, place)
+  claim keeps_stops(plan, old plan, true)
 
   trip = plan.trip(id) else return
   if not trip.stops_at(place) {
@@ -73,6 +85,7 @@ pub fn remove_stop(edit plan: Plan, id: Int, removed: StopId) {
   claim plan.carriers.get(removed.place)
     == if carrier == id and not removed.collects { none } else { carrier }
   claim leaves_other_equipment(plan, old plan, removed.place)
+  claim keeps_stops(plan, old plan, not removed.collects)
 
   // Every other stop, on this trip and the rest, keeps its place in the order and its stay.
   claim plan.trips.size == (old plan).trips.size
@@ -87,6 +100,21 @@ pub fn remove_stop(edit plan: Plan, id: Int, removed: StopId) {
 
   plan.carriers.retain((village, carrier) => ordinary(village) != removed or carrier != id)
   change_trip(edit plan, id, trip => trip.stops.retain(stop => stop.id() != removed))
+  prove every i, was in (old plan).trips {
+    stops_that(plan.trips[i].stops, not removed.collects)
+      == stops_that(was.stops, not removed.collects)
+  } by {
+    removal_keeps_the_other_kind(was.stops, removed)
+  }
+}
+
+proof fn removal_keeps_the_other_kind(stops: [Stop], removed: StopId) {
+  claim stops_that(stops.filter(stop => stop.id() != removed), not removed.collects)
+    == stops_that(stops, not removed.collects)
+
+  if stops.size > 0 {
+    removal_keeps_the_other_kind(stops[..stops.size - 1], removed)
+  }
 }
 
 // Moves a village's equipment to a trip, or leaves it ashore. The trip that had it no longer stops
@@ -96,6 +124,7 @@ pub fn give_to(edit plan: Plan, place: Place, trip: Int?) {
     and any it in (old plan).trips { it.id == trip }
   claim plan.carriers.get(place) == if is_possible { trip } else { none }
   claim leaves_other_equipment(plan, old plan, place)
+  claim keeps_stops(plan, old plan, true)
 
   carrier = plan.carriers.get(place)
   if carrier is some(id) and carrier != trip { remove_stop(edit plan, id, ordinary(place)) }
@@ -104,6 +133,8 @@ pub fn give_to(edit plan: Plan, place: Place, trip: Int?) {
 
 // Has a trip collect a village's votes, or leaves them uncollected.
 pub fn give_votes_to(edit plan: Plan, place: Place, trip: Int?) {
+  claim plan.carriers == (old plan).carriers and keeps_stops(plan, old plan, false)
+
   collector = plan.collector(place)
   if collector == trip { return }
   if collector is some(id) { remove_stop(edit plan, id, collecting(place)) }
@@ -112,6 +143,8 @@ pub fn give_votes_to(edit plan: Plan, place: Place, trip: Int?) {
 
 // It does nothing if there are no votes to collect there, or a trip already collects them.
 pub fn add_collecting_stop(edit plan: Plan, id: Int, place: Place) {
+  claim plan.carriers == (old plan).carriers and keeps_stops(plan, old plan, false)
+
   if not needs_collecting(plan, place) { return }
 
   trip = plan.trip(id) else return
