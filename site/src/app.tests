@@ -1,13 +1,13 @@
 import json
 import test_tabs { BrowserTab, css, open_tab }
-import ./browsing { headline, open_with, saved_plan }
+import ./browsing { headline, open_with, saved_plan, votes_back }
 import ./example
 import ./focus
 import ./rules/fixtures { at, forecast, launch, plan_of, trip, week }
 import ./rules/legs { Boat }
 import ./rules/model
 import ./rules/plan { Plan }
-import ./rules/random_plans { random_plan }
+import ./rules/random_plans { random_plan, random_plan_with_votes }
 import ./rules/river { Landing, Reach, River }
 import ./rules/season { Season }
 import ./rules/trip_edits
@@ -48,6 +48,8 @@ test "looking through any control's choices with the arrow keys leaves the plan 
   var plan = plan_of([trip(1, at(1, 9), [2]), trip(2, at(3, 9), [2], boat: 2)])
   for edit planned in plan.trips { planned.stops[0].stay = 5 }
 
+  plan.season.due_day = 7
+  trip_edits.give_votes_to(edit plan, 2, 2)
   tab = open_with(plan)
   (start, end) = each(("Details of trip 1", "Details of trip 2"), ("Deliveries", "Trip for Far"))
   tab.click(start)
@@ -95,12 +97,20 @@ fn expect_to_show(tab: BrowserTab, plan: Plan) {
   villages = plan.river.landings.count(landing => landing.voters is not none)
   expect ["in-time", "late", "missing"].map(fate => tab.count(css(".tally [data-fate={fate}]")))
     == [in_time, times.size - in_time, villages - times.size]
+
+  due = plan.season.due_day else return
+  voted = logs.flat_map(log => log.handovers).filter(it => it.1 / 1440 < plan.season.voting_day)
+  back = logs
+    .flat_map(log => log.hand_ins)
+    .count(((place, time)) => time / 1440 <= due and voted.any(it => it.0 == place))
+  expect villages == 0 or votes_back(tab).contains("from {back} of {villages} village")
 }
 
 // Moving one trip can change another's latest departure, which the page mustn't keep from before.
 test "the page shows what the slow model does, as each trip is moved by a day" {
   set_time_limit(120s)
-  plan = random_plan(u64(each(0..12)))
+  seed = u64(each(0..20))
+  plan = if seed < 12 { random_plan(seed) } else { random_plan_with_votes(seed) }
   tab = open_with(plan)
   expect_to_show(tab, plan)
   for planned in plan.trips {
@@ -140,4 +150,20 @@ test "a large plan can be worked on, down to its last village" {
   expect headline(tab) == "54 of 60 villages reached in time"
   tab.click(css(".problems button", showing: "Village 60"))
   expect tab.is_focused("Trip for Village 60")
+}
+
+test "a large plan's votes can be brought home" {
+  set_time_limit(120s)
+  var plan = large_plan()
+
+  // The farthest villages are more than the nine days from home that the calendar would leave.
+  plan.season = Season { ..plan.season, voting_day: 62, due_day: 89 }
+  for place in 1..=60 {
+    trip_edits.give_votes_to(edit plan, place, 13 + (place - 1) / 10)
+  }
+
+  tab = open_with(plan)
+  for _ in 0..5 { tab.press_in("Departure of trip 12", "shift+right") }
+  back = model.sail(saved_plan(tab)).sum(log => log.hand_ins.count(((place, _)) => place <= 54))
+  expect back > 0 and votes_back(tab) == "Votes back in time from {back} of 60 villages"
 }
