@@ -2,27 +2,38 @@
 
 A calendar for a polling team that takes voting equipment to villages along a branching river.
 Current, daylight and falling water decide whether every village is reached before voting day, and
-whether the boats get home. It runs in the browser, with no server, and saves the plan there.
+whether the votes and the boats get home. It runs in the browser, with no server, and saves the plan
+there.
 
 It's written in Stet, whose pages are experimental. It has only been tried in Chromium.
 
     stet run --watch    # serves it at http://127.0.0.1:8080, with Node 22.15 or later
     stet release        # writes the site to site/dist
 
+## Open questions
+
+- If a village's ordinary stop is dragged to straight after its collecting stop, when is the equipment
+  handed over? For now it's when that stop begins, which is too late, and not as the boat lands.
+- Should a boat that's stopped as it passes the base, partway through a trip, make its later trips?
+  For now it doesn't, so any votes that those would fetch are uncollected.
+
 ## Using it
 
-It opens on a made-up river, with a trapped boat, a late delivery and a forgotten village to put
-right. Click a problem to go to its cause.
+It opens on a made-up river, with a trapped boat, a late delivery, a forgotten village and some
+uncollected votes to put right. Andorinha waits for the polls to close, and Flecha goes out to fetch
+votes. Click a problem to go to its cause.
 
 - **Calendar.** Each trip is drawn as a hill, with time across and distance from the base upward.
   Drag the boat to move its departure, or the end of a stopover to change the stay. The arrow keys
   move either by an hour, or by a day with Shift, and Escape drops a drag. A departure that's moved
   in these ways skips the night. The green strip has the departures that work, and sand shows where
   the water is too low for that boat. Open a trip to change its boat and stops, or to copy its
-  itinerary for the crew.
-- **The map** shows the boats and the depths at any hour. Play runs through the whole plan.
+  itinerary for the crew. A circle is a delivery, a diamond is a pickup, a ballot box is a hand-in,
+  and the double line is when votes are due.
+- **The map** shows the boats, the depths and the votes that still wait, at any hour. Play runs
+  through the whole plan.
 - **Deliveries** lists every village, and moves its equipment from one trip to another. The trip
-  that had it no longer stops there.
+  that had it no longer stops there. It does the same for the votes, and says when they're handed in.
 - **River, Boats and Dates** are where you enter your own figures. New starts an empty plan.
   Download and Open keep a plan as a file, and Undo takes back changes until the page is reloaded.
 
@@ -138,8 +149,8 @@ proves these for every plan, of the functions that the page calls.
   goes from the base to each stop in order and back, by neighboring landings and with no detour. It
   has the river's own figures for each leg, and the right stay at each stop.
 - **Daylight.** Every minute of every leg is between dawn and dusk. A leg takes as long as its
-  distance, the boat's speed and the current say, and doesn't start until the last leg and its
-  stopover are over.
+  distance, the boat's speed and the current say, and doesn't start until the last leg, its stays
+  and any wait for the polls are over.
 - **Shallows.** No boat is on a stretch, out or back, on a day when its depth is less than the boat
   needs. The depth on every day is the one that the rule above gives.
 - **One trip at a time.** No boat is on two trips at once. A trip waits for its own boat's earlier
@@ -151,26 +162,37 @@ proves these for every plan, of the functions that the page calls.
 - **Deliveries.** Each village is listed exactly once, and no two legs of a plan deliver to it. It's
   in time only if its trip stops there before voting day, and late only if that's later. It's
   missing just if it has no trip, or that trip doesn't get that far.
+- **Votes.** When they're brought home, each village's are listed exactly once, and no two legs of a
+  plan collect them. They're picked up when the rule above says, and never before polls close, and
+  handed in at that trip's next landing at the base. Each of the five fates is given just when its
+  rule says, and stranded votes have the right boat and place.
 - **The latest departure.** An hour of the calendar is offered just if the trip, once it's moved
-  there, gets home and delivers all that it carries in time, and no other trip loses a delivery in
-  time, or its way home, that it would have if this one were removed. So no other village drops off
-  the list of those that would be in time. The latest is the last of those hours. Another boat is
-  suggested just if there's such an hour once the trip is given that boat.
-- **The list of problems** is empty just if every village is served in time, and every trip sails
-  all of its legs.
+  there, gets home and makes all of its deliveries and collections in time, and no other trip loses a
+  timely delivery, a timely collection or its way home that it would have if this one were removed.
+  So no other village drops off the list of those that would be reached in time, or have their votes
+  back in time. The latest is the last of those hours. Another boat is suggested just if there's such
+  an hour once the trip is given that boat.
+- **The list of problems** is empty just if every village is served in time, every trip sails all of
+  its legs, and no votes are uncollected, stranded or late. So if the votes are brought home, it's
+  only empty when every village's are back in time.
+- **Shallows that close.** The day that's given is the first from which the water is too low on every
+  day left. Picking the first of those behind a boat is only tested.
 - **Names.** The room that's found for a name is inside the drawing, and clear of all the room that
   was already taken. That the page draws its names and handles in just that room is only tested.
 - **Edits.** Moving a departure changes nothing else, and removing a trip only leaves its equipment
   ashore. Adding a stop, removing one, or giving a village to a trip loads or unloads that village's
   equipment as it should, and no other's. Removing a stop leaves every other stop in its order, with
-  its stay. New dates keep each boat's trips in their order, and change nothing about a trip but its
-  departure. There's always an unused number for a new trip or boat.
+  its stay. Moving votes changes no equipment and no ordinary stop, and moving equipment changes no
+  collecting stop. New dates keep each boat's trips in their order, and change nothing about a trip
+  but its departure, except that turning the votes off removes just its collecting stops. There's
+  always an unused number for a new trip or boat.
 
 Apart from that unused number, the proofs are about calls that return, so they don't rule out a
 panic. They rest on these, which are **checked at run time** whenever a plan is read or changed: the
 river has no loops, a forecast's readings are in order, no id is used twice, a trip has a real boat
-and stops at real landings, once at each, and equipment is only on a trip that stops at its village.
-That no edit trips those checks is only tested.
+and stops at real landings, with no stop twice, equipment is only on a trip with an ordinary stop at
+its village, the due day is in range, and a collecting stop is its village's only one, in a plan that
+brings the votes home. That no edit trips those checks is only tested.
 
 These are **only tested**:
 
@@ -178,7 +200,8 @@ These are **only tested**:
   and each piece of advice.
 - Dragging, the forms, Undo, files, opening an older or unreadable plan, and having two tabs open.
 - What the other edits do to a trip's stops, including where a new one goes and what becomes of them
-  when equipment is moved, and the edits to a stay, a trip's boat, the fleet and the river.
+  when equipment or votes are moved, "Collect on the way home", and the edits to a stay, a trip's
+  boat, the fleet and the river.
 - Which hour new dates move a departure to, and that it's on the calendar.
 - Looking up a landing by its number, and whether it's a village. The claims use the same lookups as
   the code, so they wouldn't catch a slip there.
@@ -191,8 +214,9 @@ work, and with the times and the tally that the page shows.
 
 ## The code
 
-In site/src/rules, the main claims are on `sail_all`, `account_for`, `outcome_of`,
-`offers_what_works`, `no_village_loses` and `set_season`, and their lemmas are in proofs/ there.
+In site/src/rules, the main claims are on `sail_all`, `account_for`, `account_for_votes`,
+`outcome_of`, `offers_what_works`, `no_village_loses`, `no_votes_are_lost` and `set_season`, and their
+lemmas are in proofs/ there. Those about the all clear are in site/src/problems.stet.
 
 site/src/state.stet holds the plan. The views are beside it, and in calendar/, map/, trips/ and
 setup/. They use Stet's look, data tables, sortable lists and their dragging, zoomable frame, undo
