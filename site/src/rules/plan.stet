@@ -216,10 +216,10 @@ fn route(river: River, stops: [Stop]) -> List<Leg> {
   for done, stop in stops {
     // Each stop extends a route that has no gap so far.
     invariant is_route(legs, river) and is_direct(legs)
-    invariant stops_of(legs) == stops[..done]
-    invariant (done == 0) == legs.is_empty()
     invariant if legs.last() is some(end) { end.ends_in_stop() and end.to == stops[done - 1].place }
 
+    // It has just the stops so far, and none of the rest would overwrite one of those.
+    invariant stops_of(legs) == stops[..done]
     invariant if legs.last() is some(end) {
       every later in done..stops.size { can_add(end, stops[later]) }
     }
@@ -262,7 +262,6 @@ fn end_with_stop(edit legs: List<Leg>, stop: Stop) {
     last.stay = stop.stay
   }
 
-  prove stops_after(last) == stops_after(before) + [stop]
   legs.push(last)
 }
 
@@ -314,8 +313,6 @@ proof fn legs_make_their_stops(legs: [Leg], id: StopId) {
   if legs.size > 0 {
     (earlier, last) = (legs[..legs.size - 1], legs[legs.size - 1])
     legs_make_their_stops(earlier, id)
-    prove stops_of(legs) == stops_of(earlier) + stops_after(last)
-    prove makes_stop(last, id) == any stop in stops_after(last) { stop.id() == id }
   }
 }
 

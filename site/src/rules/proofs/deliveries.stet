@@ -13,7 +13,6 @@ pub proof fn a_voyage_delivers_once(voyage: Voyage, trip: Trip, plan: Plan, plac
     == any i in 0..voyage.legs.size { delivers_at(voyage, i, place) }
 
   a_stop_has_one_leg(voyage, trip, plan, ordinary(place))
-  prove if plan.carriers.get(place) == trip.id { trip.stops_at(place) }
 }
 
 proof fn only_one_leg_delivers(outings: [Outing], plan: Plan, place: Place) {

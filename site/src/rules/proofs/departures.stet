@@ -51,7 +51,6 @@ proof fn has_one_order(a: [Voyage], b: [Voyage], plan: Plan, boat: Int) {
   require a.strictly_sorted(goes_before) and b.strictly_sorted(goes_before)
   claim a == b
 
-  prove plan.trips.all_distinct(trip => trip.id)
   prove every x in a {
     every y in b {
       every trip in plan.trips {
@@ -183,31 +182,12 @@ spec fn is_collected_in_time(outings: [Outing], season: Season, place: Place) ->
   }
 }
 
-// A boat that sails on from a stop has made that stop within the calendar.
-proof fn sails_on_within_the_calendar(outing: Outing, season: Season) {
-  require keeps_the_rules(outing.journey, outing.voyage, season)
-  claim every next in 1..outing.journey.passages.size {
-    pickup_at(outing.voyage.legs[next - 1], season, outing.journey.passages[next - 1].arrives)
-        / 1440
-      <= season.last_day
-  }
-}
-
 proof fn back_in_time_is_a_success(collection: Collection, outings: [Outing], season: Season) {
   require is_true_of_votes(collection.fate, season, outings, collection.place)
   require is_collected_at_most_once(outings, collection.place)
   require every outing in outings { keeps_the_rules(outing.journey, outing.voyage, season) }
   claim (collection.fate is :in_time(_, _))
     == is_collected_in_time(outings, season, collection.place)
-
-  prove every outing in outings {
-    every i in 0..outing.journey.passages.size - 1 {
-      pickup_at(outing.voyage.legs[i], season, outing.journey.passages[i].arrives) / 1440
-        <= season.last_day
-    }
-  } by {
-    sails_on_within_the_calendar(outing, season)
-  }
 }
 
 spec fn has_true_votes(outcome: Outcome, plan: Plan) -> Bool {
@@ -243,9 +223,7 @@ proof fn successes_keep_the_votes(before: Outcome, without: Plan, after: Outcome
       if now.place == was.place and was.fate is :in_time(_, _) { now.fate is :in_time(_, _) }
     }
   } by {
-    prove now.fate != :no_vote
     back_in_time_is_a_success(was, before.outings, moved.season)
-    prove is_collected_in_time(after.outings, moved.season, was.place)
     back_in_time_is_a_success(now, after.outings, moved.season)
   }
 }
@@ -296,7 +274,6 @@ proof fn needs_are_the_rule(
     }
   }
 
-  prove is_on_boat(:home(trip.id), moved, trip.boat)
   prove every success: Success {
     if search.needs().has(success) and not successes(search.others, plan.season).has(success) {
       match success {
