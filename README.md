@@ -10,13 +10,6 @@ It's written in Stet, whose pages are experimental. It has only been tried in Ch
     stet run --watch    # serves it at http://127.0.0.1:8080, with Node 22.15 or later
     stet release        # writes the site to site/dist
 
-## Open questions
-
-- If a village's ordinary stop is dragged to straight after its collecting stop, when is the equipment
-  handed over? For now it's when that stop begins, which is too late, and not as the boat lands.
-- Should a boat that's stopped as it passes the base, partway through a trip, make its later trips?
-  For now it doesn't, so any votes that those would fetch are uncollected.
-
 ## Using it
 
 It opens on a made-up river, with a trapped boat, a late delivery, a forgotten village and some
@@ -65,6 +58,7 @@ Where the brief is silent, the page decides as follows.
 - A boat makes its trips in the order of their departures, or of their numbers if those tie. Each
   waits for it to come back. A trip that's waiting at the base for water holds up the next, since
   the order is the organizer's to choose. One that can never leave the base doesn't.
+- A boat that's stopped partway through a trip makes no later trips, even if it's stopped at the base.
 - Equipment is handed over as the boat lands for its stop, and not where it only passes by. A boat
   can carry any amount.
 - A new stop goes where it adds the least distance, and so that villages are served on the way out.
@@ -122,8 +116,9 @@ The other rules are these.
 - Votes are picked up once the boat is there, the previous stay is over and polls have closed, even
   in the dark. The stay begins then. They're handed in when that boat next lands at the base, even
   in passing.
-- Stops are made in their order. So if a village's ordinary stop is put straight after its collecting
-  stop, the equipment is only handed over when that stay ends, which is too late.
+- Stops are made in their order, even if that makes the equipment late. So if a village's ordinary
+  stop is put straight after its collecting stop, the equipment is only handed over when that stay
+  ends, which is too late.
 - A new ordinary stop goes before all of its trip's collecting stops, and a new collecting stop after
   all the ordinary ones, each where it adds the least distance. On a tie, votes are collected on the
   way home.
@@ -139,6 +134,25 @@ The other rules are these.
   other trips lose none that would be without it. Here a collection counts whether or not its
   village voted.
 - On the map, a village's votes wait from the close of the polls until they're picked up.
+
+### Days in hand
+
+These must always hold:
+
+1. Choosing days in hand changes only that trip's departure in the saved plan, and one Undo takes it
+   back.
+2. The departure that a choice shows is the one that the trip is given.
+
+The other rules are these.
+
+- The choices are 1, 2 and 3 days before the trip's latest departure, at the same hour, wherever its
+  departure is now. A trip with no stops, or no latest departure, has none.
+- Choosing one sets the departure once. The trip doesn't follow its latest afterward.
+- One that would be before the calendar's first day isn't offered.
+- Nor is one that would cost another trip a timely delivery, a timely collection or its way home,
+  since no offered departure may. A line in its place says so. That can happen when leaving earlier
+  puts the trip ahead of another on the same boat.
+- One that's already the trip's departure is shown, but disabled, even if it costs another trip.
 
 ## What's proved, and what's only tested
 
