@@ -168,7 +168,7 @@ proves these for every plan, of the functions that the page calls.
 - **Shallows.** No boat is on a stretch, out or back, on a day when its depth is less than the boat
   needs. The depth on every day is the one that the rule above gives.
 - **One trip at a time.** No boat is on two trips at once. A trip waits for its own boat's earlier
-  trips and no others, and has no boat just if one of those left and didn't get back.
+  trips and no others, and has no boat just if one of those left and didn't finish.
 - **No needless waiting.** Once a trip has its boat, each leg starts at the first minute that the
   rules allow. The boat is only stuck if there's no such minute left, and the obstacle that's named
   is the true one. It's called trapped just if its next leg leads toward the base, and it still has

@@ -52,7 +52,7 @@ pub fn of_outing(plan: Plan, outing: Outing) -> Problem? {
   (boat, place) = (voyage.boat.name, plan.river.name(leg.from))
   (title, detail) = match journey.ending {
     :home => return none
-    :no_boat => ("Trip {voyage.trip} has no boat", "{boat} doesn't get back from an earlier trip.")
+    :no_boat => ("Trip {voyage.trip} has no boat", "{boat} doesn't finish an earlier trip.")
     :stopped(obstacle) => {
       ready = journey.ready_for(voyage, plan.season, journey.passages.size)
       state = if outing.is_trapped() { "is trapped" } else { "is stopped" }

@@ -2,12 +2,13 @@ import test_tabs { css, open_tab }
 import ./browsing { headline, open_with, problem_titles, votes_back }
 import ./example { october, september }
 import ./rules/fixtures { at, forecast, plan_of, trip }
+import ./rules/plan { collecting, ordinary }
 import ./rules/river { Speed }
 import ./rules/season { Centimeters }
 import ./rules/shallows { Shallows }
 import ./rules/still_river {
   alto, fetching_plan, fim, launch_trip, meio, still_plan, perto, there_and_back, waiting_plan,
-  with_falling_water,
+  votes_plan, with_falling_water,
 }
 
 with test_tabs
@@ -43,9 +44,26 @@ test "a trapped boat strands its next trip, and the page gives the depth on the 
     == ["Launch is trapped at Left", "Trip 2 has no boat", "Right is missing its equipment"]
   expect tab.texts(css(".problems small")) == [
     "Bar has 60 cm on Mon 5 Jan, and the boat needs 70.",
-    "Launch doesn't get back from an earlier trip.",
+    "Launch doesn't finish an earlier trip.",
     "Trip 2 doesn't get that far.",
   ]
+}
+
+test "a boat that's stopped at the base partway through a trip makes no later trips" {
+  tab = open_with(with_falling_water(votes_plan([
+    (at(september(18), 6), [perto, alto].map(ordinary)),
+    (at(october(1), 6), [perto, alto].map(collecting)),
+    (at(october(3), 6), [collecting(fim)]),
+  ])))
+  expect problem_titles(tab)[..2] == ["Launch is stopped at Base", "Trip 3 has no boat"]
+  expect tab.texts(css(".problems small"))[1] == "Launch doesn't finish an earlier trip."
+  expect tab.texts(css("#trip-3 .leaves")) == ["Never"]
+}
+
+test "stops are made in their order, even if that makes the equipment late" {
+  tab = open_with(votes_plan([(at(september(30), 6), [collecting(perto), ordinary(perto)])]))
+  expect problem_titles(tab)[0] == "Perto is reached too late"
+  expect tab.texts(css(".problems small"))[0] == "Its equipment lands on Sun 1 Oct, 19:00."
 }
 
 test "a boat that can't go on is told why" {

@@ -38,7 +38,7 @@ pub view MapPanel() {
 fn waiting_votes() -> Text {
   close = state.plan.season.polls_close()
   if playback.now < close {
-    return "No votes wait until polls close on {words.moment(close)}"
+    return "Votes can be picked up from {words.moment(close)}"
   }
 
   if playback.votes_waiting.is_empty() { return "No votes wait to be picked up" }

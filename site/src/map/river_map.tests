@@ -78,7 +78,7 @@ test "votes wait on the map from the close of the polls until they're picked up"
   _ = plan.trips[0].stops.pop()
   tab = open_with(plan)
   for (day, hour, villages, summary) in [
-    (1, 16, "", "No votes wait until polls close on Sun 1 Oct, 17:00"),
+    (1, 16, "", "Votes can be picked up from Sun 1 Oct, 17:00"),
     (1, 17, "Alto Meio", "Votes wait at 2 villages"),
     (2, 9, "Alto Meio", "Votes wait at 2 villages"),
     (2, 10, "Alto", "Votes wait at 1 village"),

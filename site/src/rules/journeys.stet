@@ -109,7 +109,7 @@ pub fn Voyage.sail(self, season: Season, boat_is_free: Minute) -> Journey {
   journey
 }
 
-// The boat has left the base, and doesn't get back.
+// The boat has left the base, and doesn't finish its trip.
 pub spec fn is_stranded(journey: Journey) -> Bool {
   not journey.passages.is_empty() and journey.ending != :home
 }
