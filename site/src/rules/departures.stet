@@ -320,6 +320,23 @@ spec fn keeps_its_votes(before: Outcome, after: Outcome) -> Bool {
   }
 }
 
+// A departure that's whole days before the latest. Leaving earlier does the trip itself no harm,
+// but may put it ahead of another on its boat. So if one doesn't work, it's at another trip's cost.
+pub data InHand { key days: Int, hour: Hour, works: Bool }
+
+pub fn Departures.days_in_hand(self, season: Season) -> List<InHand> {
+  latest = @latest else return []
+  var choices = List<InHand>()
+  for days in 1..=3 {
+    hour = latest - days * 24
+    if hour >= season.first_day * 24 {
+      choices.push(InHand { days, hour, works: @hours.has(hour) })
+    }
+  }
+
+  choices
+}
+
 // The boats with which some departure would work.
 pub fn able_boats(plan: Plan, trip: Trip) -> List<Boat> {
   claim every boat: Boat {

@@ -129,17 +129,13 @@ fn depth(shallows: Shallows, day: Int) -> Int {
 // Every hour to which a trip could be moved so that it delivers and collects in time and gets home,
 // and the other trips lose nothing. It sails the whole plan, with all of its boats, for each one.
 pub fn working_hours(plan: Plan, id: Int) -> List<Int> {
-  var carriers = copy plan.carriers
-  carriers.retain((_, trip) => trip != id)
-  without_it = sail(Plan { ..plan, trips: plan.trips.filter(trip => trip.id != id), carriers })
+  without_it = sail_without(plan, id)
   vote = plan.season.voting_day * 1440
   deadline = ((plan.season.due_day else 0) + 1) * 1440
 
   var hours = List<Int>()
   for hour in plan.season.first_day * 24..=plan.season.last_day * 24 + 23 {
-    trips =
-      plan.trips.map(it => Trip { ..it, departure: if it.id == id { hour } else { it.departure } })
-    works = sail(Plan { ..plan, trips }).all(log => {
+    works = sail_moved(plan, id, hour).all(log => {
       match without_it.first_where(it => it.trip == log.trip) {
         some(before) => loses_nothing(before, log, vote, deadline)
         none => log.ending == :home
@@ -152,6 +148,40 @@ pub fn working_hours(plan: Plan, id: Int) -> List<Int> {
   }
 
   hours
+}
+
+// The days, the hour, and whether every other trip is spared, for each choice on the calendar. It
+// doesn't ask how the trip itself fares.
+pub fn days_in_hand(plan: Plan, id: Int) -> List<(Int, Int, Bool)> {
+  latest = working_hours(plan, id).max() else return []
+  (vote, deadline) = (plan.season.voting_day * 1440, ((plan.season.due_day else 0) + 1) * 1440)
+
+  var choices = List<(Int, Int, Bool)>()
+  for days in [1, 2, 3] {
+    day = latest / 24 - days
+    if day < plan.season.first_day { continue }
+    hour = day * 24 + latest % 24
+    with_it = sail_moved(plan, id, hour)
+    spares_others = sail_without(plan, id).all(before => {
+      with_it.any(log => log.trip == before.trip and loses_nothing(before, log, vote, deadline))
+    })
+
+    choices.push((days, hour, spares_others))
+  }
+
+  choices
+}
+
+fn sail_without(plan: Plan, id: Int) -> List<Log> {
+  var carriers = copy plan.carriers
+  carriers.retain((_, trip) => trip != id)
+  sail(Plan { ..plan, trips: plan.trips.filter(trip => trip.id != id), carriers })
+}
+
+fn sail_moved(plan: Plan, id: Int, hour: Int) -> List<Log> {
+  trips =
+    plan.trips.map(it => Trip { ..it, departure: if it.id == id { hour } else { it.departure } })
+  sail(Plan { ..plan, trips })
 }
 
 fn loses_nothing(before: Log, after: Log, vote: Int, deadline: Int) -> Bool {

@@ -89,3 +89,16 @@ pub fn random_plan_with_votes(seed: u64) -> Plan {
 
   plan
 }
+
+// The same again, but one boat makes every trip, and they leave in the days around the vote. So a
+// trip that leaves earlier often gets in another's way.
+pub fn random_busy_plan(seed: u64) -> Plan {
+  var plan = random_plan_with_votes(seed), rng = random.new(seed +% 1)
+  plan.boats[0].speed = 13.5
+  for edit trip in plan.trips {
+    trip.boat = plan.boats[0].id
+    trip.departure = (plan.season.voting_day - 2 + rng.below(4)) * 24 + rng.below(24)
+  }
+
+  plan
+}
