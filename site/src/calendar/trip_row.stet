@@ -34,7 +34,7 @@ pub view TripRow(trip: Trip, outing: Outing, lane_width: Int?) {
       <Chart outing={outing} departures={@departures} width={lane_width}/>
     </div>
     if @is_open {
-      <Details trip={trip} outing={outing} latest={@departures.latest}/>
+      <Details trip={trip} outing={outing} working={@departures}/>
     }
   </section>
 }

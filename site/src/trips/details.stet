@@ -1,17 +1,17 @@
 // What opens under a trip's row: its boat, its departure and its stops.
 import icons { Icon }
 import widgets/toasts
-import ../rules/departures
+import ../rules/departures { Departures }
 import ../rules/outings { Outing }
 import ../rules/plan { Plan, Trip }
-import ../rules/season { Hour }
 import ../rules/trip_edits
 import ../state
 import ../words
+import ./in_hand { DaysInHand }
 import ./itinerary { Itinerary }
 import ./stops { Stops }
 
-pub view Details(trip: Trip, outing: Outing, latest: Hour?) {
+pub view Details(trip: Trip, outing: Outing, working: Departures) {
   fn remove() {
     state.change(it => trip_edits.remove_trip(edit it, trip.id))
     toasts.show("Trip {trip.id} was removed. Undo brings it back.")
@@ -31,7 +31,7 @@ pub view Details(trip: Trip, outing: Outing, latest: Hour?) {
         </select>
       </label>
       <DepartureFields trip={trip}/>
-      if not trip.stops.is_empty() { <Advice trip={trip} latest={latest}/> }
+      if not trip.stops.is_empty() { <Advice trip={trip} working={working}/> }
       <button class="ghost small remove" on.click={remove()}>
         <Icon name={icons.trash_2}/>
         "Remove trip"
@@ -71,14 +71,15 @@ view DepartureFields(trip: Trip) {
   </div>
 }
 
-// Offers the latest departure, or if there's none, the boats with which there would be one.
-view Advice(trip: Trip, latest: Hour?) {
+// Offers the latest departure and days in hand, or else the boats with which there would be one.
+view Advice(trip: Trip, working: Departures) {
   live able_boats = departures.able_boats(state.plan, trip)
 
-  if latest is some(hour) {
+  if working.latest is some(hour) {
     <button disabled={hour == trip.departure} on.click={state.make_move(:departure(trip.id, hour))}>
       "Leave at the latest"
     </button>
+    <DaysInHand trip={trip} departures={working}/>
   } else if @able_boats.is_empty() {
     <p class="alert warning">"No departure works with any boat. {remedy(state.plan, trip)}"</p>
   } else {

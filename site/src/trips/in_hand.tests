@@ -1,0 +1,213 @@
+import test_tabs { BrowserTab, css }
+import ../browsing { Means, headline, open_at_width, open_with, problem_titles, saved_plan }
+import ../example { october, september }
+import ../rules/fixtures { at, forecast }
+import ../rules/plan { collecting, ordinary, Plan }
+import ../rules/season { Minute }
+import ../rules/still_river {
+  alto, fetching_plan, fim, meio, perto, there_and_back, votes_plan, with_falling_water,
+}
+
+with test_tabs
+
+fn open_trip(plan: Plan, id: Int) -> BrowserTab {
+  tab = open_with(plan)
+  tab.click("Details of trip {id}")
+  tab
+}
+
+fn choices(tab: BrowserTab) -> List<Text> { tab.texts(css(".in-hand")) }
+
+fn disabled_choices(tab: BrowserTab) -> List<Text> { tab.texts(css(".in-hand:disabled")) }
+
+fn departure(tab: BrowserTab, id: Int) -> Text {
+  tab.attribute("Departure of trip {id}", "aria-valuetext") else panic("it has no departure")
+}
+
+// When the trip leaves, when it's home, and its latest.
+fn times(tab: BrowserTab, id: Int) -> List<Text> { tab.texts(css("#trip-{id} .row-head dd")) }
+
+// This goes to Deliveries and back.
+fn has_in_deliveries(tab: BrowserTab, village: Str, time: Str) -> Bool {
+  tab.click("Deliveries")
+  is_there = tab.texts(css("tbody tr")).any(row => row.starts_with(village) and row.contains(time))
+  tab.click("Calendar")
+  is_there
+}
+
+fn to_fim(departure: Minute) -> Plan { votes_plan([(departure, [ordinary(fim)])]) }
+
+const for_fim: List<Text> = [
+  "1 day in hand Thu 28 Sep, 13:00",
+  "2 days in hand Wed 27 Sep, 13:00",
+  "3 days in hand Tue 26 Sep, 13:00",
+]
+
+test "days in hand count from the latest, and one Undo takes a choice back" {
+  plan = to_fim(at(september(18), 6))
+  tab = open_trip(plan, 1)
+  expect times(tab, 1)[2] == "Fri 29 Sep, 13:00"
+  expect choices(tab) == for_fim and disabled_choices(tab) == []
+
+  tab.click(for_fim[1])
+  expect times(tab, 1) == ["Wed 27 Sep, 13:00", "Sat 30 Sep, 10:00", "Fri 29 Sep, 13:00"]
+  expect choices(tab) == for_fim and disabled_choices(tab) == [for_fim[1]]
+  expect has_in_deliveries(tab, "Fim", "Thu 28 Sep, 14:00")
+
+  tab.click("Undo")
+  expect departure(tab, 1) == "Mon 18 Sep, 06:00"
+  expect saved_plan(tab) == plan and tab.is_disabled("Undo")
+}
+
+test "a trip that's too late has the same choices, and doesn't follow its latest afterward" {
+  tab = open_trip(to_fim(at(september(30), 6)), 1)
+  expect problem_titles(tab).has("Fim is reached too late")
+  expect choices(tab) == for_fim
+
+  tab.click(for_fim[0])
+  expect headline(tab) == "1 of 4 villages reached in time"
+  expect has_in_deliveries(tab, "Fim", "Fri 29 Sep, 14:00")
+
+  // A day at Fim doesn't move the latest, but five days there do.
+  for (stay, latest) in [(24, "Fri 29 Sep, 13:00"), (120, "Thu 28 Sep, 09:00")] {
+    tab.type("Hours at Fim", "{stay}")
+    tab.press("tab")
+    tab.reload()
+    expect departure(tab, 1) == "Thu 28 Sep, 13:00" and times(tab, 1)[2] == latest
+    tab.click("Details of trip 1")
+  }
+}
+
+test "a choice that would be before the calendar isn't offered" {
+  var plan = votes_plan([(at(september(18), 6), [ordinary(alto)])])
+  plan.river.landings[alto - 1].reach.shallows =
+    forecast([(september(19), 70), (september(20), 60)])
+  tab = open_trip(plan, 1)
+  expect choices(tab) == ["1 day in hand Mon 18 Sep, 07:00"] and tab.count(css(".costly")) == 0
+  tab.click(css(".in-hand"))
+  expect times(tab, 1) == ["Mon 18 Sep, 07:00", "Mon 18 Sep, 17:00", "Tue 19 Sep, 07:00"]
+}
+
+test "a trip with no latest departure, or no stops, has no days in hand" {
+  tab = open_trip(with_falling_water(there_and_back(at(september(30), 6), alto)), 1)
+  expect tab.texts(css(".details .alert"))
+    == ["No departure works with any boat. Try fewer or shorter stops."]
+  expect tab.count(css(".in-hand, .costly")) == 0
+
+  tab.click("Add trip")
+  expect tab.count(css("#trip-2 .details")) == 1
+  expect tab.count(css(".in-hand, .costly, .details .alert")) == 0
+}
+
+test "a trip that only collects has days in hand, and may wait for the polls" {
+  tab = open_trip(fetching_plan([perto]), 2)
+  expect times(tab, 2)[2] == "Tue 3 Oct, 07:00"
+  tab.click("1 day in hand Mon 2 Oct, 07:00")
+  expect has_in_deliveries(tab, "Perto", "Mon 2 Oct, 17:00")
+
+  tab.click("3 days in hand Sat 30 Sep, 07:00")
+  expect times(tab, 2)[0] == "Sat 30 Sep, 07:00"
+  expect tab.has_text(css(".itinerary"), "Waits for the polls to close")
+  expect has_in_deliveries(tab, "Perto", "Mon 2 Oct, 10:00")
+
+  tab.type("Time shown on the map", "{at(september(27), 12) / 60}")
+  expect tab.texts(css(".votes-waiting")) == ["Votes can be picked up from Sun 1 Oct, 17:00"]
+}
+
+// With 3 days, trip 2 would go first and wait for the polls, so Perto would have no equipment.
+fn costs_a_delivery() -> Plan {
+  var plan = fetching_plan([perto])
+  plan.trips[0].departure = at(september(30), 8) / 60
+  plan
+}
+
+// With 2 days, trip 2 would keep the boat until Friday, which is trip 1's last day of water.
+fn costs_the_way_home() -> Plan {
+  var plan = votes_plan([
+    (at(september(29), 6), [ordinary(alto)]),
+    (at(september(18), 6), [ordinary(perto)]),
+  ])
+  plan.river.landings[alto - 1].reach.shallows =
+    forecast([(september(29), 70), (september(30), 60)])
+  plan
+}
+
+// Trip 2 only stops over. With 3 days it would go first, and Meio's votes would be a day late.
+fn costs_a_collection() -> Plan {
+  var plan =
+    votes_plan([(at(october(2), 8), [collecting(meio)]), (at(september(18), 6), [ordinary(perto)])])
+  plan.carriers = Map()
+  plan
+}
+
+fn costly(days: Str) -> Text {
+  "{days} in hand would make another of this boat's trips late, or keep it from getting home."
+}
+
+test "a choice that would cost another trip isn't offered, and a line says why" {
+  (plan, expected) = each(
+    (
+      costs_a_delivery(),
+      ["1 day in hand Mon 2 Oct, 07:00", "2 days in hand Sun 1 Oct, 07:00", costly("3 days")],
+    ),
+    (
+      costs_the_way_home(),
+      ["1 day in hand Fri 29 Sep, 13:00", costly("2 days"), "3 days in hand Wed 27 Sep, 13:00"],
+    ),
+    (
+      costs_a_collection(),
+      ["1 day in hand Wed 4 Oct, 07:00", "2 days in hand Tue 3 Oct, 07:00", costly("3 days")],
+    ),
+  )
+  expect open_trip(plan, 2).texts(css(".in-hand, .costly")) == expected
+}
+
+test "a costly choice that's already the departure is shown, but can't be gone back to" {
+  var plan = costs_a_delivery()
+  plan.trips[1].departure = at(september(30), 7) / 60
+  tab = open_trip(plan, 2)
+  expect problem_titles(tab).has("Perto is reached too late")
+  expect disabled_choices(tab) == ["3 days in hand Sat 30 Sep, 07:00"]
+  expect tab.texts(css(".costly")) == [costly("3 days")]
+
+  tab.click("2 days in hand Sun 1 Oct, 07:00")
+  expect not problem_titles(tab).has("Perto is reached too late") and choices(tab).size == 2
+}
+
+test "days in hand fit a phone, and work by pointer, finger and keys" {
+  set_time_limit(120s)
+  means = each(Means.pointer, Means.finger, Means.keys)
+  tab = open_at_width(to_fim(at(september(18), 6)), 320, means: means)
+  tab.click("Details of trip 1")
+  var above = tab.bounding_box("Leave at the latest")
+  for choice in for_fim {
+    box = tab.bounding_box(choice)
+    expect box.x >= 0.0 and box.x + box.width <= 320.0 and box.y >= above.y + above.height
+    expect not tab.overflows_horizontally(choice)
+    above = box
+  }
+
+  match means {
+    :pointer => tab.click(for_fim[1])
+    :finger => tab.tap(for_fim[1])
+    :keys => {
+      tab.focus("Leave at the latest")
+      for key in ["tab", "tab", "enter"] { tab.press(key) }
+    }
+  }
+
+  expect departure(tab, 1) == "Wed 27 Sep, 13:00"
+}
+
+test "the keys go on from a choice that has just been disabled" {
+  set_time_limit(120s)
+  tab = open_at_width(to_fim(at(september(18), 6)), 1280)
+  tab.click("Details of trip 1")
+  tab.press_in(for_fim[0], "enter")
+  tab.press("tab")
+  expect tab.is_focused(for_fim[1])
+  tab.press("space")
+  expect departure(tab, 1) == "Wed 27 Sep, 13:00"
+  tab.press("ctrl+z")
+  expect departure(tab, 1) == "Thu 28 Sep, 13:00"
+}
