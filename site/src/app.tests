@@ -152,6 +152,17 @@ test "a large plan can be worked on, down to its last village" {
   expect tab.is_focused("Trip for Village 60")
 }
 
+test "a large plan's trip can leave with days in hand" {
+  set_time_limit(120s)
+  tab = open_with(large_plan())
+  tab.click("Details of trip 13")
+  tab.click("Leave at the latest")
+  latest = saved_plan(tab).trips[12].departure
+  tab.click(css(".in-hand", showing: "3 days"))
+  expect saved_plan(tab).trips[12].departure == latest - 72
+  expect headline(tab) == "54 of 60 villages reached in time"
+}
+
 test "a large plan's votes can be brought home" {
   set_time_limit(120s)
   var plan = large_plan()

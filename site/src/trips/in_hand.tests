@@ -2,11 +2,14 @@ import test_tabs { BrowserTab, css }
 import ../browsing { Means, headline, open_at_width, open_with, problem_titles, saved_plan }
 import ../example { october, september }
 import ../rules/fixtures { at, forecast }
+import ../rules/model
 import ../rules/plan { collecting, ordinary, Plan }
+import ../rules/random_plans { random_busy_plan }
 import ../rules/season { Minute }
 import ../rules/still_river {
   alto, fetching_plan, fim, meio, perto, there_and_back, votes_plan, with_falling_water,
 }
+import ../words
 
 with test_tabs
 
@@ -172,6 +175,31 @@ test "a costly choice that's already the departure is shown, but can't be gone b
 
   tab.click("2 days in hand Sun 1 Oct, 07:00")
   expect not problem_titles(tab).has("Perto is reached too late") and choices(tab).size == 2
+}
+
+test "each choice saves the departure that it shows and nothing else, as one step of Undo" {
+  set_time_limit(120s)
+  plan = random_busy_plan(u64(each(0..12)))
+  tab = open_with(plan)
+  for index, trip in plan.trips {
+    if trip.stops.is_empty() { continue }
+    tab.click("Details of trip {trip.id}")
+    var expected = List<Text>()
+    for (days, hour, spares_others) in model.days_in_hand(plan, trip.id) {
+      label = "{days} day{if days > 1 { "s" } else { "" }} in hand {words.moment(hour * 60)}"
+      if spares_others or hour == trip.departure { expected.push(label) }
+      if not spares_others or hour == trip.departure { continue }
+
+      var moved = copy plan
+      moved.trips[index].departure = hour
+      tab.click(label)
+      expect saved_plan(tab) == moved
+      tab.click("Undo")
+      expect saved_plan(tab) == plan and tab.is_disabled("Undo")
+    }
+
+    expect choices(tab) == expected
+  }
 }
 
 test "days in hand fit a phone, and work by pointer, finger and keys" {
