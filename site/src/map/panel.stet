@@ -37,9 +37,7 @@ pub view MapPanel() {
 
 fn waiting_votes() -> Text {
   close = state.plan.season.polls_close()
-  if playback.now < close {
-    return "Votes can be picked up from {words.moment(close)}"
-  }
+  if playback.now < close { return "Votes can be picked up from {words.moment(close)}" }
 
   if playback.votes_waiting.is_empty() { return "No votes wait to be picked up" }
   "Votes wait at {playback.votes_waiting.size.with_noun("village", "villages")}"
