@@ -325,6 +325,16 @@ spec fn keeps_its_votes(before: Outcome, after: Outcome) -> Bool {
 pub data InHand { key days: Int, hour: Hour, works: Bool }
 
 pub fn Departures.days_in_hand(self, season: Season) -> List<InHand> {
+  claim every choice: InHand {
+    result.has(choice)
+      == (@latest is some(last)
+        and 1 <= choice.days <= 3
+        and choice.hour / 24 == last / 24 - choice.days
+        and choice.hour % 24 == last % 24
+        and choice.hour / 24 >= season.first_day
+        and choice.works == @hours.has(choice.hour))
+  }
+
   latest = @latest else return []
   var choices = List<InHand>()
   for days in 1..=3 {
@@ -335,6 +345,38 @@ pub fn Departures.days_in_hand(self, season: Season) -> List<InHand> {
   }
 
   choices
+}
+
+// `moved` is what `moves.apply` makes of a choice. The trip is given the very hour that's shown,
+// and nothing else changes. If the choice is offered, no other trip and no village is the worse for
+// it.
+pub proof fn days_in_hand_do_no_harm(
+  plan: Plan,
+  trip: Trip,
+  choice: InHand,
+  moved: Plan,
+  without: Plan,
+) {
+  require plan.trips.has(trip)
+    and is_moved(moved, plan, trip.id, plan.season.nearest_hour(choice.hour))
+    and is_without(without, plan, trip.id)
+  require Search(plan, trip).run().days_in_hand(plan.season).has(choice)
+  claim is_moved(moved, plan, trip.id, choice.hour)
+  claim if sail_all(moved) returns with_it and sail_all(without) returns without_it {
+    choice.works == works(plan, trip, with_it, without_it)
+  }
+
+  claim if choice.works and outcome_of(moved) returns after and outcome_of(without) returns before {
+    keeps_its_votes(before, after) and every was in before.deliveries {
+      every now in after.deliveries {
+        if now.place == was.place and was.fate is :in_time(_) { now.fate is :in_time(_) }
+      }
+    }
+  }
+
+  no_village_loses(plan, trip, choice.hour, moved, without)
+  no_votes_are_lost(plan, trip, choice.hour, moved, without)
+  offers_what_works(plan, trip, choice.hour, moved, without)
 }
 
 // The boats with which some departure would work.
