@@ -10,6 +10,11 @@ It's written in Stet, whose pages are experimental. It has only been tried in Ch
     stet run --watch    # serves it at http://127.0.0.1:8080, with Node 22.15 or later
     stet release        # writes the site to site/dist
 
+## Open question
+
+- Should days in hand be offered even when they'd cost another trip? For now they aren't, since no
+  offered departure may do that. The day and hour can still be set by hand.
+
 ## Using it
 
 It opens on a made-up river, with a trapped boat, a late delivery, a forgotten village and some
@@ -20,9 +25,9 @@ votes. Click a problem to go to its cause.
   Drag the boat to move its departure, or the end of a stopover to change the stay. The arrow keys
   move either by an hour, or by a day with Shift, and Escape drops a drag. A departure that's moved
   in these ways skips the night. The green strip has the departures that work, and sand shows where
-  the water is too low for that boat. Open a trip to change its boat and stops, or to copy its
-  itinerary for the crew. A circle is a delivery, a diamond is a pickup, a ballot box is a hand-in,
-  and the double line is when votes are due.
+  the water is too low for that boat. Open a trip to change its boat and stops, to have it leave at
+  the latest or with days in hand, or to copy its itinerary for the crew. A circle is a delivery, a
+  diamond is a pickup, a ballot box is a hand-in, and the double line is when votes are due.
 - **The map** shows the boats, the depths and the votes that still wait, at any hour. Play runs
   through the whole plan.
 - **Deliveries** lists every village, and moves its equipment from one trip to another. The trip
@@ -69,7 +74,7 @@ Where the brief is silent, the page decides as follows.
 - A departure *works* if that trip makes all of its deliveries in time and gets home, and the boat's
   other trips lose nothing. Each delivery that's in time without this trip is still in time, and each
   trip that gets home still does, whatever other problems they have. That goes for the green strip,
-  the latest departure and the other boats that are suggested.
+  the latest departure, days in hand and the other boats that are suggested.
 - If no boat has a departure that works, the advice names the first leg that the trip's own boat
   could never sail, because of its length or its current. If there's none, it's to try fewer or
   shorter stops.
@@ -186,6 +191,10 @@ proves these for every plan, of the functions that the page calls.
   So no other village drops off the list of those that would be reached in time, or have their votes
   back in time. The latest is the last of those hours. Another boat is suggested just if there's such
   an hour once the trip is given that boat.
+- **Days in hand.** The choices are just those that are 1, 2 or 3 days before the latest, at the same
+  hour, and not before the calendar. Moving the trip to one gives it that very hour, and changes
+  nothing else. One is marked as working just if it works by the rule above, and then no other trip
+  or village loses anything by it.
 - **The list of problems** is empty just if every village is served in time, every trip sails all of
   its legs, and no votes are uncollected, stranded or late. So if the votes are brought home, it's
   only empty when every village's are back in time.
@@ -212,6 +221,9 @@ These are **only tested**:
 
 - All that the page draws or says, including the map, the itinerary, and the words of each problem
   and each piece of advice.
+- That the page only lets you choose days in hand that work, that each button saves the departure
+  that it shows, and that a trip with no stops has none.
+- That a choice of days in hand only ever fails to work at another trip's cost.
 - Dragging, the forms, Undo, files, opening an older or unreadable plan, and having two tabs open.
 - What the other edits do to a trip's stops, including where a new one goes and what becomes of them
   when equipment or votes are moved, "Collect on the way home", and the edits to a stay, a trip's
@@ -221,16 +233,17 @@ These are **only tested**:
   the code, so they wouldn't catch a slip there.
 
 The tests also have a slow model of a whole plan (site/src/rules/model.tests), which calls none of
-the rules' code. On random plans, it's compared with the journeys, the fates and the departures that
-work, and with the times and the tally that the page shows.
+the rules' code. On random plans, it's compared with the journeys, the fates, the departures that
+work and the days in hand, and with the times, the choices and the tally that the page shows.
 
     stet prove --thorough && stet test --thorough --scripts
 
 ## The code
 
 In site/src/rules, the main claims are on `sail_all`, `account_for`, `account_for_votes`,
-`outcome_of`, `offers_what_works`, `no_village_loses`, `no_votes_are_lost` and `set_season`, and their
-lemmas are in proofs/ there. Those about the all clear are in site/src/problems.stet.
+`outcome_of`, `offers_what_works`, `no_village_loses`, `no_votes_are_lost`,
+`days_in_hand_do_no_harm` and `set_season`, and their lemmas are in proofs/ there. Those about the
+all clear are in site/src/problems.stet.
 
 site/src/state.stet holds the plan. The views are beside it, and in calendar/, map/, trips/ and
 setup/. They use Stet's look, data tables, sortable lists and their dragging, zoomable frame, undo
