@@ -178,44 +178,52 @@ proves these for every plan, of the functions that the page calls.
   rules allow. The boat is only stuck if there's no such minute left, and the obstacle that's named
   is the true one. It's called trapped just if its next leg leads toward the base, and it still has
   the light for that but never the water.
-- **Deliveries.** Each village is listed exactly once, and no two legs of a plan deliver to it. It's
-  in time only if its trip stops there before voting day, and late only if that's later. It's
-  missing just if it has no trip, or that trip doesn't get that far.
-- **Votes.** When they're brought home, each village's are listed exactly once, and no two legs of a
-  plan collect them. They're picked up when the rule above says, and never before polls close, and
-  handed in at that trip's next landing at the base. Each of the five fates is given just when its
-  rule says, and stranded votes have the right boat and place.
-- **The latest departure.** An hour of the calendar is offered just if the trip, once it's moved
-  there, gets home and makes all of its deliveries and collections in time, and no other trip loses a
-  timely delivery, a timely collection or its way home that it would have if this one were removed.
-  So no other village drops off the list of those that would be reached in time, or have their votes
-  back in time. The latest is the last of those hours. Another boat is suggested just if there's such
-  an hour once the trip is given that boat.
-- **Days in hand.** The choices are just those that are 1, 2 or 3 days before the latest, at the same
-  hour, and not before the calendar. Moving the trip to one gives it that very hour, and changes
-  nothing else. One is marked as working just if it works by the rule above, and then no other trip
-  or village loses anything by it.
+- **Deliveries.** Each village is listed exactly once, and its equipment is never delivered twice.
+  It's in time if it's handed over before voting day, and late if it's handed over after that day
+  begins. It's missing just if it has no trip, or that trip doesn't get that far.
+- **Votes.** When they're brought home, each village's are listed exactly once, and never collected
+  twice. They're picked up when the rule above says, and never before polls close, and handed in at
+  that trip's next landing at the base. They're called no vote, uncollected, stranded, late or in
+  time just as the rule above says, and stranded votes have the right boat and place.
+- **Departures that work.** An hour is said to work just if the trip, once it's moved there, gets
+  home, makes all of its deliveries and collections in time, and *costs no other trip*, as explained
+  below. The latest departure is the last of those hours. The boats that can be suggested are just
+  those with which there's such an hour.
+- **Days in hand.** The choices are 1, 2 and 3 days before the latest, at the same hour, except for
+  any before the calendar. Each is rightly judged to work or not. Moving the trip to one sets its
+  departure to that very hour, and changes nothing else. The trip may still have to wait for its
+  boat or for water, and so have less time in hand than the choice says.
 - **The list of problems** is empty just if every village is served in time, every trip sails all of
   its legs, and no votes are uncollected, stranded or late. So if the votes are brought home, it's
-  only empty when every village's are back in time.
-- **Shallows that close.** The day that's given is the first from which the water is too low on every
-  day left. Picking the first of those behind a boat is only tested.
+  only empty when every village's are back in time. Where there are several problems, that it lists
+  them all is only tested.
+- **Shallows that close behind a stopped boat.** The day that's given is the first from which they're
+  too low for the rest of the calendar. Choosing which shallows to name is only tested.
 - **Names.** The room that's found for a name is inside the drawing, and clear of all the room that
   was already taken. That the page draws its names and handles in just that room is only tested.
-- **Edits.** Moving a departure changes nothing else, and removing a trip only leaves its equipment
-  ashore. Adding a stop, removing one, or giving a village to a trip loads or unloads that village's
-  equipment as it should, and no other's. Removing a stop leaves every other stop in its order, with
-  its stay. Moving votes changes no equipment and no ordinary stop, and moving equipment changes no
-  collecting stop. New dates keep each boat's trips in their order, and change nothing about a trip
-  but its departure, except that turning the votes off removes just its collecting stops. There's
-  always an unused number for a new trip or boat.
+- **Edits to trips.** Moving a departure changes nothing else. Removing a trip leaves its equipment
+  ashore, and changes no other trip. Removing a stop leaves every other stop in its order, with its
+  stay. There's always an unused number for a new trip or boat.
+- **Edits to what's carried.** Adding a stop, removing one, or giving a village to a trip loads or
+  unloads that village's equipment as it should, and no other's. Moving votes changes no equipment
+  and no ordinary stop, and moving equipment changes no collecting stop.
+- **New dates** keep each boat's trips in their order. They change nothing about a trip but its
+  departure, except that turning the votes off removes its collecting stops.
 
-Apart from that unused number, the proofs are about calls that return, so they don't rule out a
-panic. They rest on these, which are **checked at run time** whenever a plan is read or changed: the
-river has no loops, a forecast's readings are in order, no id is used twice, a trip has a real boat
-and stops at real landings, with no stop twice, equipment is only on a trip with an ordinary stop at
-its village, the due day is in range, and a collecting stop is its village's only one, in a plan that
-brings the votes home. That no edit trips those checks is only tested.
+"Costs no other trip" is proved against the plan **without this trip**, and not against the plan as
+it stands. Each delivery or collection that would be in time without this trip is still in time, and
+each trip that would get home still does. So an offered departure may delay another trip. It may
+even lose something that's in time now, if this trip was all that kept another from setting out and
+trapping the boat. REVIEWS.md has such a case.
+
+The proofs don't rule out a panic, except in finding an unused number. They rest on these, which are
+**checked at run time** whenever a plan is read or changed. That no edit fails them is only tested.
+
+- The river has no loops, a forecast's readings are in order, and the due day is in range.
+- No trip's or boat's number is used twice.
+- A trip has a real boat and stops at real landings, with no stop twice.
+- Equipment is only on a trip with an ordinary stop at its village.
+- A collecting stop is its village's only one, in a plan that brings the votes home.
 
 These are **only tested**:
 
