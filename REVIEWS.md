@@ -54,3 +54,58 @@ the ticket "Leave with days in hand": Launch, Perto, Alto, Meio and Fim, with st
 
 README.md's open question stands. With Perto's equipment leaving on Sat 30 Sep at 08:00, case 5 has a
 line in place of "3 days in hand", though the ticket makes no such exception.
+
+## 9 January 2027, a second look
+
+I found three small bugs, and no wrong time or fate. The code is the same as in the review above, so
+its bugs and questions stand.
+
+I tried the built page in Chromium, where that review hadn't. On 210 random plans, I compared the
+list of problems, the copy for the crew, and the map's boats and waiting votes with a model of my
+own, and checked that no name covered another, from 390 to 1900px. On 25 more, I split, edited and
+removed landings in a sorted table, and undid that. Nothing differed or panicked. I also tried
+sorting the tables, double clicks, Ctrl+Z in a dialog, editing a forecast, dragging stops into
+another order, a browser set to Portuguese and Manaus time, blocked storage, and printing. A river
+of 300 landings with 30 trips opened in 1.4 s, and moving a departure took 0.1 s.
+
+### Bugs
+
+Each starts from the example.
+
+1. **Straight after a stay is typed, days in hand give a different departure from the one shown.**
+   - Input: on a touch screen that's 390px wide, open trip 1 and type 50 for the hours at
+     Cachoeirinha. Without pressing Enter, tap "1 day in hand, Wed 20 Sep, 11:00".
+   - Right answer: the time that's tapped and the time that's saved agree, since "the departure that
+     a choice shows is the one that the trip is given" must hold.
+   - The page: the button says Wed 20 Sep until the finger lifts, and the trip is given Tue 19 Sep,
+     11:00. That's the right day for the new stay, but it wasn't the one on offer. A mouse gets the
+     same departure. If the tap is on "Copy for the crew" instead, that button moves, nothing is
+     copied, and nothing says so.
+2. **Removing a boat warns of the wrong loss.**
+   - Input: under Boats, remove Flecha, whose one trip carries no equipment and only collects votes.
+   - Right answer: the question says that votes will go uncollected, since that's all that's lost.
+   - The page: it says "The equipment on its 1 trip will be listed as missing", and nothing of votes.
+     No equipment goes missing, and five villages' votes become uncollected. The problems show that
+     afterward.
+3. **Two villages can be given names that look the same.**
+   - Input: add a village named "São Raimundo" with a no-break space (U+00A0) after it, as text
+     that's pasted from a web page or a spreadsheet may have.
+   - Right answer: "Another landing has that name", since README.md says that no place can be given
+     another's name.
+   - The page: it's saved. Deliveries lists São Raimundo twice, and "São Raimundo is missing its
+     equipment" is a problem while the first has its own in time. Two spaces between the words are
+     accepted too.
+
+### For the owner to decide
+
+1. **Dates that aren't saved are dropped without a word.** Should the page warn, or keep them? Under
+   Dates, change voting day to 27 Sep, and go to Calendar without pressing Save. The plan is still
+   judged by 1 Oct, and the entry is gone when you go back. A changed margin is lost in the same way,
+   and that's harder to notice.
+2. **Printing cuts off the calendar's last days.** Should it fit the paper? Nothing promises that it
+   prints. On A4, the example stops partway through 3 Oct, or 4 Oct in landscape, so the deadline
+   for votes and trip 5's hand-in are missing. With the browser's backgrounds off, the sand and the
+   green strip don't print either.
+3. **Turning the votes off and on forgets when polls close.** Should it be kept? Save 19:00, turn
+   "Bring the votes home" off and save, and turn it on again. The form offers 17:00, and the
+   calendar's last day in place of the due day that you had.
