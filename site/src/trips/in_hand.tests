@@ -21,6 +21,9 @@ fn open_trip(plan: Plan, id: Int) -> BrowserTab {
 
 fn choices(tab: BrowserTab) -> List<Text> { tab.texts(css(".in-hand")) }
 
+// The buttons under the departure's fields, and any lines in their place.
+fn advice(tab: BrowserTab) -> List<Text> { tab.texts(css(".when ~ :not(.remove)")) }
+
 fn disabled_choices(tab: BrowserTab) -> List<Text> { tab.texts(css(".in-hand:disabled")) }
 
 fn departure(tab: BrowserTab, id: Int) -> Text {
@@ -175,6 +178,43 @@ test "a costly choice that's already the departure is shown, but can't be gone b
 
   tab.click("2 days in hand Sun 1 Oct, 07:00")
   expect not problem_titles(tab).has("Perto is reached too late") and choices(tab).size == 2
+}
+
+// Trip 1 keeps the boat until the water is too low for trip 2, which would be trapped if it set
+// out.
+fn holds_up_a_trap() -> Plan {
+  var plan = votes_plan([
+    (at(september(25), 6), [ordinary(perto)]),
+    (at(september(25), 7), [ordinary(alto), ordinary(meio)]),
+    (at(october(1), 6), [collecting(perto)]),
+  ])
+  plan.river.landings[alto - 1].reach.shallows =
+    forecast([(september(25), 70), (september(26), 60)])
+  plan
+}
+
+test "no button frees another trip to trap the boat, when votes are coming home" {
+  tab = open_trip(holds_up_a_trap(), 1)
+  expect times(tab, 2)[0] == "Never" and has_in_deliveries(tab, "Perto", "Mon 2 Oct, 10:00")
+  expect times(tab, 1)[2] == "Sun 24 Sep, 13:00"
+  expect advice(tab) == [
+    "Leaving at the latest would make trip 3 late, or keep it from getting home.",
+    "1 day in hand would make trip 3 late, or keep it from getting home.",
+    "2 days in hand would make trip 3 late, or keep it from getting home.",
+    "3 days in hand would make trip 3 late, or keep it from getting home.",
+  ]
+
+  tab.click("Details of trip 2")
+  tab.type("Day of departure", "Mon 18 Sep")
+  tab.type("Hour of departure", "06:00")
+  tab.click("Details of trip 1")
+  expect times(tab, 1)[2] == "Sat 30 Sep, 13:00"
+  expect advice(tab) == [
+    "Leave at the latest",
+    "1 day in hand Fri 29 Sep, 13:00",
+    "2 days in hand Thu 28 Sep, 13:00",
+    "3 days in hand Wed 27 Sep, 13:00",
+  ]
 }
 
 test "each choice saves the departure that it shows and nothing else, as one step of Undo" {
