@@ -366,6 +366,16 @@ pub proof fn days_in_hand_do_no_harm(
     choice.works == works(plan, trip, with_it, without_it)
   }
 
+  claim if choice.works
+      and sail_all(moved) returns with_it
+      and sail_all(plan) returns as_it_stands {
+    every success: Success {
+      if is_achieved(success, as_it_stands, plan.season) {
+        is_achieved(success, with_it, plan.season)
+      }
+    }
+  }
+
   claim if choice.works and outcome_of(moved) returns after and outcome_of(without) returns before {
     keeps_its_votes(before, after) and every was in before.deliveries {
       every now in after.deliveries {

@@ -172,6 +172,19 @@ pub fn days_in_hand(plan: Plan, id: Int) -> List<(Int, Int, Bool)> {
   choices
 }
 
+// The other trips that lose something if this one is moved to the hour, whether they have it now or
+// would have it without this trip.
+pub fn losers(plan: Plan, id: Int, hour: Int) -> List<Int> {
+  (vote, deadline) = (plan.season.voting_day * 1440, ((plan.season.due_day else 0) + 1) * 1440)
+  earlier = sail(plan) + sail_without(plan, id)
+  sail_moved(plan, id, hour)
+    .filter(log => log.trip != id)
+    .filter(
+      log => earlier.any(it => it.trip == log.trip and not loses_nothing(it, log, vote, deadline))
+    )
+    .map(log => log.trip)
+}
+
 fn sail_without(plan: Plan, id: Int) -> List<Log> {
   var carriers = copy plan.carriers
   carriers.retain((_, trip) => trip != id)

@@ -1,11 +1,14 @@
 // Small plans drawn from a seed. Their figures are few and round, so that departures often tie, a
 // leg often ends just at dusk, and the water is often just deep enough.
 import random
+import ../example { october, september }
+import ./fixtures { at, forecast }
 import ./legs { Boat }
-import ./plan { Plan, Stop, Trip }
+import ./plan { Plan, Stop, StopId, Trip, collecting, ordinary }
 import ./river { Landing, Place, Reach, River, Speed }
-import ./season { Season }
+import ./season { Minute, Season }
 import ./shallows { Reading, Shallows }
+import ./still_river { alto, fim, meio, perto, votes_plan }
 
 pub fn random_plan(seed: u64) -> Plan {
   var rng = random.new(seed)
@@ -100,5 +103,28 @@ pub fn random_busy_plan(seed: u64) -> Plan {
     trip.departure = (plan.season.voting_day - 2 + rng.below(4)) * 24 + rng.below(24)
   }
 
+  plan
+}
+
+// On the still river, trips queue for the boat on the last day before the shallows close, and
+// others follow. So moving one often decides whether another sets out, and whether that traps the
+// boat.
+pub fn random_queue_plan(seed: u64) -> Plan {
+  var rng = random.new(seed)
+  last_water = september(26 + rng.below(3))
+  var trips: List<(Minute, List<StopId>)> = [
+    (at(last_water, 5 + rng.below(3)), [ordinary(perto)]),
+    (at(last_water, 7 + rng.below(2)), [ordinary([alto, meio, meio, fim][rng.below(4)])]),
+    (at(october(1) - 1 + rng.below(3), 6), [collecting(perto)]),
+  ]
+
+  if rng.below(2) == 0 {
+    trips.push((at(october(1) - rng.below(3), 9), [collecting(alto)]))
+  }
+
+  rng.shuffle(edit trips)
+  var plan = votes_plan(trips)
+  plan.season.first_day = last_water - 1 - rng.below(4)
+  plan.river.landings[alto - 1].reach.shallows = forecast([(last_water, 70), (last_water + 1, 60)])
   plan
 }

@@ -4,7 +4,7 @@ import ../example { october, september }
 import ../rules/fixtures { at, forecast }
 import ../rules/model
 import ../rules/plan { collecting, ordinary, Plan }
-import ../rules/random_plans { random_busy_plan }
+import ../rules/random_plans { random_busy_plan, random_queue_plan }
 import ../rules/season { Minute }
 import ../rules/still_river {
   alto, fetching_plan, fim, meio, perto, there_and_back, votes_plan, with_falling_water,
@@ -215,6 +215,29 @@ test "no button frees another trip to trap the boat, when votes are coming home"
     "2 days in hand Thu 28 Sep, 13:00",
     "3 days in hand Wed 27 Sep, 13:00",
   ]
+}
+
+// Presses each button that can be pressed, and takes it back. It gives each label and the
+// departure.
+fn try_each_button(tab: BrowserTab, index: Int) -> List<(Text, Int)> {
+  var given = List<(Text, Int)>()
+  for label in tab.texts(css(".when ~ button:enabled:not(.remove)")) {
+    tab.click(label)
+    given.push((label, saved_plan(tab).trips[index].departure))
+    tab.click("Undo")
+  }
+
+  given
+}
+
+test "no button costs another trip what it has now, or would have without this one" {
+  set_time_limit(120s)
+  plan = random_queue_plan(u64(each(0..8)))
+  tab = open_with(plan)
+  for index, trip in plan.trips {
+    tab.click("Details of trip {trip.id}")
+    for (_, hour) in try_each_button(tab, index) { expect model.losers(plan, trip.id, hour) == [] }
+  }
 }
 
 test "each choice saves the departure that it shows and nothing else, as one step of Undo" {
