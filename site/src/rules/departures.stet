@@ -19,10 +19,16 @@ import ./trip_edits { is_without }
 part proofs/departures
 
 // Each of these counts by itself, so a trip that has one problem still has something to lose.
-type Success =
+pub type Success =
   | home(trip: Int)
   | in_time(trip: Int, village: Place)
   | collected(trip: Int, village: Place)
+
+pub fn Success.trip(self) -> Int {
+  match self {
+    :home(trip) | :in_time(trip, _) | :collected(trip, _) => trip
+  }
+}
 
 // Whatever is picked up after the leg at `index` is handed in by the due day. That doesn't depend
 // on whether the village voted.
@@ -179,14 +185,23 @@ pub fn Search.run(self) -> Departures {
   Departures { latest: hours.last(), hours }
 }
 
-spec fn is_achieved(success: Success, outings: [Outing], season: Season) -> Bool {
+pub spec fn is_achieved(success: Success, outings: [Outing], season: Season) -> Bool {
   any outing in outings { achieves(outing.voyage, outing.journey, season, success) }
+}
+
+pub fn successes_in(outings: [Outing], season: Season) -> List<Success> {
+  claim every success: Success { result.has(success) == is_achieved(success, outings, season) }
+
+  var found = List<Success>()
+  for outing in outings { found.append(successes_of(outing.voyage, outing.journey, season)) }
+
+  found
 }
 
 // The trip gets home, delivers all that it carries in time, and hands in all that it's to collect
 // on time. No other trip loses a timely delivery, a timely collection or its way home that it has
 // without this one, whatever other problems it has.
-spec fn works(plan: Plan, trip: Trip, with_it: [Outing], without_it: [Outing]) -> Bool {
+pub spec fn works(plan: Plan, trip: Trip, with_it: [Outing], without_it: [Outing]) -> Bool {
   (id, season) = (trip.id, plan.season)
   is_achieved(:home(id), with_it, season)
     and every village: Place {
@@ -320,73 +335,16 @@ spec fn keeps_its_votes(before: Outcome, after: Outcome) -> Bool {
   }
 }
 
-// A departure that's whole days before the latest. Leaving earlier does the trip itself no harm,
-// but may put it ahead of another on its boat. So if one doesn't work, it's at another trip's cost.
-pub data InHand { key days: Int, hour: Hour, works: Bool }
-
-pub fn Departures.days_in_hand(self, season: Season) -> List<InHand> {
-  claim every choice: InHand {
-    result.has(choice)
-      == (@latest is some(last)
-        and 1 <= choice.days <= 3
-        and choice.hour / 24 == last / 24 - choice.days
-        and choice.hour % 24 == last % 24
-        and choice.hour / 24 >= season.first_day
-        and choice.works == @hours.has(choice.hour))
-  }
-
-  latest = @latest else return []
-  var choices = List<InHand>()
-  for days in 1..=3 {
-    hour = latest - days * 24
-    if hour >= season.first_day * 24 {
-      choices.push(InHand { days, hour, works: @hours.has(hour) })
-    }
-  }
-
-  choices
-}
-
-// `moved` is what `moves.apply` makes of a choice. The trip is given the very hour that's shown,
-// and nothing else changes. If the choice is offered, no other trip and no village is the worse for
-// it.
-pub proof fn days_in_hand_do_no_harm(
-  plan: Plan,
-  trip: Trip,
-  choice: InHand,
-  moved: Plan,
-  without: Plan,
-) {
-  require plan.trips.has(trip)
-    and is_moved(moved, plan, trip.id, plan.season.nearest_hour(choice.hour))
-    and is_without(without, plan, trip.id)
-  require Search(plan, trip).run().days_in_hand(plan.season).has(choice)
-  claim is_moved(moved, plan, trip.id, choice.hour)
-  claim if sail_all(moved) returns with_it and sail_all(without) returns without_it {
-    choice.works == works(plan, trip, with_it, without_it)
-  }
-
-  claim if choice.works
-      and sail_all(moved) returns with_it
-      and sail_all(plan) returns as_it_stands {
-    every success: Success {
-      if is_achieved(success, as_it_stands, plan.season) {
-        is_achieved(success, with_it, plan.season)
-      }
-    }
-  }
-
-  claim if choice.works and outcome_of(moved) returns after and outcome_of(without) returns before {
+// Every village whose equipment is in time in one plan has it in time in the other, and likewise its
+// votes.
+pub spec fn keeps_its_villages(plan: Plan, changed: Plan) -> Bool {
+  if outcome_of(plan) returns before and outcome_of(changed) returns after {
     keeps_its_votes(before, after) and every was in before.deliveries {
       every now in after.deliveries {
         if now.place == was.place and was.fate is :in_time(_) { now.fate is :in_time(_) }
       }
     }
   }
-
-  no_village_loses(plan, trip, choice.hour, moved, without)
-  no_votes_are_lost(plan, trip, choice.hour, moved, without)
-  offers_what_works(plan, trip, choice.hour, moved, without)
 }
 
 // The boats with which some departure would work.

@@ -1,6 +1,6 @@
-import ./fixtures { at, forecast, plan_of, trip, week }
+import ./fixtures { at, forecast, plan_of, trip }
 import ./model
-import ./random_plans { random_busy_plan, random_plan, random_plan_with_votes }
+import ./random_plans { random_plan, random_plan_with_votes }
 
 fn runs_of(plan: Plan) -> List<(Int, Int)> {
   Search(plan, plan.trips[0]).run().runs().map(((from, to)) => (from * 60, to * 60))
@@ -40,30 +40,4 @@ test "the departures that work are those that work in the slow model" (seed: u64
     expect found.hours.map(hour => Int(hour)) == expected
     expect found.latest.map(hour => Int(hour)) == expected.max()
   }
-}
-
-fn in_hand(plan: Plan, planned: Trip) -> List<(Int, Int, Bool)> {
-  choices = Search(plan, planned).run().days_in_hand(plan.season)
-  choices.map(choice => (choice.days, Int(choice.hour), choice.works))
-}
-
-test "days in hand go back as far as the calendar's first hour" {
-  (first_day, latest, expected) = each((0, 48, 2), (0, 47, 1), (2, 72, 1), (2, 71, 0), (0, 99, 3))
-  choices = Departures { hours: [latest], latest }.days_in_hand(Season { ..week, first_day })
-  expect choices.map(choice => choice.days) == [1, 2, 3][..expected]
-}
-
-test "days in hand are the slow model's, and only fail to work at another trip's cost" (seed: u64) {
-  set_time_limit(120s)
-  plan = each(random_plan(seed), random_plan_with_votes(seed), random_busy_plan(seed))
-  for planned in plan.trips {
-    expect in_hand(plan, planned) == model.days_in_hand(plan, planned.id)
-  }
-}
-
-test "the busy plans have days in hand that work, and some that don't" {
-  set_time_limit(120s)
-  plans = List.filled_by(1000, seed => random_busy_plan(u64(seed)))
-  choices = plans.flat_map(plan => plan.trips.flat_map(planned => in_hand(plan, planned)))
-  expect [true, false].all(works => choices.count(choice => choice.2 == works) >= 10)
 }

@@ -150,26 +150,20 @@ pub fn working_hours(plan: Plan, id: Int) -> List<Int> {
   hours
 }
 
-// The days, the hour, and whether every other trip is spared, for each choice on the calendar. It
-// doesn't ask how the trip itself fares.
-pub fn days_in_hand(plan: Plan, id: Int) -> List<(Int, Int, Bool)> {
+// The days, the hour, and the first other trip to lose by it, for the latest and each choice of days
+// in hand that's on the calendar. It doesn't ask how the trip itself fares.
+pub fn choices(plan: Plan, id: Int) -> List<(Int, Int, Int?)> {
   latest = working_hours(plan, id).max() else return []
-  (vote, deadline) = (plan.season.voting_day * 1440, ((plan.season.due_day else 0) + 1) * 1440)
 
-  var choices = List<(Int, Int, Bool)>()
-  for days in [1, 2, 3] {
+  var found = List<(Int, Int, Int?)>()
+  for days in [0, 1, 2, 3] {
     day = latest / 24 - days
     if day < plan.season.first_day { continue }
     hour = day * 24 + latest % 24
-    with_it = sail_moved(plan, id, hour)
-    spares_others = sail_without(plan, id).all(before => {
-      with_it.any(log => log.trip == before.trip and loses_nothing(before, log, vote, deadline))
-    })
-
-    choices.push((days, hour, spares_others))
+    found.push((days, hour, losers(plan, id, hour).min()))
   }
 
-  choices
+  found
 }
 
 // The other trips that lose something if this one is moved to the hour, whether they have it now or

@@ -7,7 +7,7 @@ import ../rules/plan { Plan, Trip }
 import ../rules/trip_edits
 import ../state
 import ../words
-import ./in_hand { DaysInHand }
+import ./in_hand { Choices }
 import ./itinerary { Itinerary }
 import ./stops { Stops }
 
@@ -76,10 +76,7 @@ view Advice(trip: Trip, working: Departures) {
   live able_boats = departures.able_boats(state.plan, trip)
 
   if working.latest is some(hour) {
-    <button disabled={hour == trip.departure} on.click={state.make_move(:departure(trip.id, hour))}>
-      "Leave at the latest"
-    </button>
-    <DaysInHand trip={trip} departures={working}/>
+    <Choices trip={trip} latest={hour}/>
   } else if @able_boats.is_empty() {
     <p class="alert warning">"No departure works with any boat. {remedy(state.plan, trip)}"</p>
   } else {

@@ -1,29 +1,37 @@
-// The buttons that have a trip leave whole days before its latest departure.
-import ../rules/departures { Departures }
+// The buttons that have a trip leave at its latest departure, or whole days before that.
+import ../rules/choices { Choice, choices_for }
 import ../rules/plan { Trip }
+import ../rules/season { Hour }
 import ../state
 import ../words
 
-pub view DaysInHand(trip: Trip, departures: Departures) {
-  for choice in departures.days_in_hand(state.plan.season) {
-    name = "{choice.days.with_noun("day", "days")} in hand"
+pub view Choices(trip: Trip, latest: Hour) {
+  for choice in choices_for(state.plan, trip, latest) {
     is_chosen = choice.hour == trip.departure
 
-    // No departure that's offered may cost another trip anything.
-    if choice.works or is_chosen {
+    if choice.loser is none or is_chosen {
       <button
-        class="in-hand"
+        class.in-hand={choice.days > 0}
         disabled={is_chosen}
         on.click={state.make_move(:departure(trip.id, choice.hour))}
       >
-        "{name} "
-        <span>{words.moment(choice.hour * 60)}</span>
+        if choice.days == 0 {
+          "Leave at the latest"
+        } else {
+          "{name_of(choice)} "
+          <span>{words.moment(choice.hour * 60)}</span>
+        }
       </button>
     }
-    if not choice.works {
+    if choice.loser is some(loser) {
       <p class="costly muted">
-        "{name} would make another of this boat's trips late, or keep it from getting home."
+        "{name_of(choice)} would make trip {loser} late, or keep it from getting home."
       </p>
     }
   }
+}
+
+fn name_of(choice: Choice) -> Text {
+  if choice.days == 0 { return "Leaving at the latest" }
+  "{choice.days.with_noun("day", "days")} in hand"
 }

@@ -147,7 +147,7 @@ fn costs_a_collection() -> Plan {
 }
 
 fn costly(days: Str) -> Text {
-  "{days} in hand would make another of this boat's trips late, or keep it from getting home."
+  "{days} in hand would make trip 1 late, or keep it from getting home."
 }
 
 test "a choice that would cost another trip isn't offered, and a line says why" {
@@ -248,10 +248,15 @@ test "each choice saves the departure that it shows and nothing else, as one ste
     if trip.stops.is_empty() { continue }
     tab.click("Details of trip {trip.id}")
     var expected = List<Text>()
-    for (days, hour, spares_others) in model.days_in_hand(plan, trip.id) {
-      label = "{days} day{if days > 1 { "s" } else { "" }} in hand {words.moment(hour * 60)}"
-      if spares_others or hour == trip.departure { expected.push(label) }
-      if not spares_others or hour == trip.departure { continue }
+    for (days, hour, loser) in model.choices(plan, trip.id) {
+      label = if days == 0 {
+        "Leave at the latest"
+      } else {
+        "{days} day{if days > 1 { "s" } else { "" }} in hand {words.moment(hour * 60)}"
+      }
+
+      if loser is none or hour == trip.departure { expected.push(label) }
+      if loser is not none or hour == trip.departure { continue }
 
       var moved = copy plan
       moved.trips[index].departure = hour
@@ -261,7 +266,7 @@ test "each choice saves the departure that it shows and nothing else, as one ste
       expect saved_plan(tab) == plan and tab.is_disabled("Undo")
     }
 
-    expect choices(tab) == expected
+    expect tab.texts(css(".when ~ button:not(.remove)")) == expected
   }
 }
 

@@ -228,6 +228,30 @@ proof fn successes_keep_the_votes(before: Outcome, without: Plan, after: Outcome
   }
 }
 
+pub proof fn kept_successes_keep_the_villages(plan: Plan, changed: Plan) {
+  require plan.season == changed.season
+  require every success: Success {
+    if is_achieved(success, sail_all(plan), plan.season) {
+      is_achieved(success, sail_all(changed), plan.season)
+    }
+  }
+
+  claim keeps_its_villages(plan, changed)
+
+  if outcome_of(plan) returns before and outcome_of(changed) returns after {
+    prove every was in before.deliveries {
+      every now in after.deliveries {
+        if now.place == was.place and was.fate is :in_time(_) { now.fate is :in_time(_) }
+      }
+    } by {
+      in_time_is_a_success(was, before.outings, plan)
+      in_time_is_a_success(now, after.outings, changed)
+    }
+
+    successes_keep_the_votes(before, plan, after, changed)
+  }
+}
+
 // `got` is what the trip's own boat achieves once the trip is moved.
 proof fn needs_are_the_rule(
   search: Search,

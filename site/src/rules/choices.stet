@@ -1,0 +1,124 @@
+// The departures that a trip's buttons offer: its latest, and 1, 2 and 3 days before that. Each is
+// judged by making the move, and sailing the whole plan.
+import ./deliveries { outcome_of }
+import ./departures {
+  Success, is_achieved, keeps_its_villages, kept_successes_keep_the_villages, successes_in, works,
+}
+import ./moves { is_moved }
+import ./outings { Outing, sail_all }
+import ./plan { Plan, Trip }
+import ./season { Hour }
+import ./trip_edits { is_without }
+
+// `days` is 0 for the latest itself. It's only offered if it has no `loser`.
+pub data Choice { key days: Int, hour: Hour, loser: Int? }
+
+// This is the move that a button makes.
+fn moved_to(take plan: Plan, trip: Trip, hour: Hour) -> Plan {
+  moves.apply(edit plan, :departure(trip.id, hour))
+  plan
+}
+
+fn without(take plan: Plan, trip: Trip) -> Plan {
+  trip_edits.remove_trip(edit plan, trip.id)
+  plan
+}
+
+spec fn is_owed(success: Success, plan: Plan, trip: Trip) -> Bool {
+  is_achieved(success, sail_all(plan), plan.season)
+    or is_achieved(success, sail_all(without(plan, trip)), plan.season)
+    or match success {
+      :home(id) => id == trip.id
+      :in_time(id, village) => id == trip.id and plan.carriers.get(village) == id
+      :collected(id, village) => id == trip.id and trip.collects_at(village)
+    }
+}
+
+// Every trip has to keep what it has now, and what it would have without this one. This one has to
+// do all that it's for, which leaving earlier than its latest never prevents.
+fn all_that_is_owed(plan: Plan, trip: Trip) -> List<Success> {
+  claim sail_all(plan) returns _ and sail_all(without(plan, trip)) returns _
+  claim every success: Success { result.has(success) == is_owed(success, plan, trip) }
+
+  var owed: List<Success> = [:home(trip.id)]
+  for village, carrier in plan.carriers {
+    if carrier == trip.id { owed.push(:in_time(trip.id, village)) }
+  }
+
+  for stop in trip.stops {
+    if stop.collects { owed.push(:collected(trip.id, stop.place)) }
+  }
+
+  owed
+    + successes_in(sail_all(plan), plan.season)
+    + successes_in(sail_all(without(plan, trip)), plan.season)
+}
+
+spec fn is_lost(success: Success, plan: Plan, trip: Trip, hour: Hour) -> Bool {
+  is_owed(success, plan, trip)
+    and not is_achieved(success, sail_all(moved_to(plan, trip, hour)), plan.season)
+}
+
+// The lowest number of a trip that would lose anything.
+fn first_loser(plan: Plan, trip: Trip, hour: Hour) -> Int? {
+  claim every success: Success {
+    if is_lost(success, plan, trip, hour) { result is some(loser) and loser <= success.trip() }
+  }
+
+  claim if result is some(loser) {
+    any success: Success {
+      is_lost(success, plan, trip, hour) and success.trip() == loser
+    }
+  }
+
+  kept = successes_in(sail_all(moved_to(plan, trip, hour)), plan.season)
+  all_that_is_owed(plan, trip).filter(it => not kept.has(it)).map(it => it.trip()).min()
+}
+
+pub fn choices_for(plan: Plan, trip: Trip, latest: Hour) -> List<Choice> {
+  claim every choice: Choice {
+    result.has(choice)
+      == (0 <= choice.days <= 3
+        and choice.hour / 24 == latest / 24 - choice.days
+        and choice.hour % 24 == latest % 24
+        and choice.hour / 24 >= plan.season.first_day
+        and choice.loser == first_loser(plan, trip, choice.hour))
+  }
+
+  var choices = List<Choice>()
+  for days in 0..=3 {
+    hour = latest - days * 24
+    if hour >= plan.season.first_day * 24 {
+      choices.push(Choice { days, hour, loser: first_loser(plan, trip, hour) })
+    }
+  }
+
+  choices
+}
+
+// The trip is given the very hour that's shown, and nothing else changes. If the choice is offered,
+// it works, and no other trip and no village is the worse for it, whether that's judged by the plan
+// as it stands or by the plan without this trip.
+pub proof fn choices_do_no_harm(plan: Plan, trip: Trip, latest: Hour, choice: Choice) {
+  require latest / 24 <= plan.season.last_day and choices_for(plan, trip, latest).has(choice)
+
+  spec moved = moved_to(plan, trip, choice.hour)
+  claim is_moved(moved, plan, trip.id, choice.hour)
+    and is_without(without(plan, trip), plan, trip.id)
+  claim (choice.loser is none)
+    == (works(plan, trip, sail_all(moved), sail_all(without(plan, trip)))
+      and every success: Success {
+        if is_achieved(success, sail_all(plan), plan.season) {
+          is_achieved(success, sail_all(moved), plan.season)
+        }
+      })
+
+  claim if choice.loser is none {
+    keeps_its_villages(plan, moved) and keeps_its_villages(without(plan, trip), moved)
+  }
+
+  if choice.loser is none {
+    kept_successes_keep_the_villages(plan, moved)
+    kept_successes_keep_the_villages(without(plan, trip), moved)
+  }
+}
