@@ -217,6 +217,93 @@ test "no button frees another trip to trap the boat, when votes are coming home"
   ]
 }
 
+fn impossible(days: Str, until: Str) -> Text {
+  "{days} in hand isn't possible: the boat couldn't leave until {until}."
+}
+
+const all_days: List<Text> = ["1 day", "2 days", "3 days"]
+
+fn behind_a_trip_to_fim(day: Int) -> Plan {
+  votes_plan([
+    (at(september(day), 13), [ordinary(fim)]),
+    (at(september(30), 13), [ordinary(perto)]),
+  ])
+}
+
+test "days in hand aren't offered if the trip would spend them waiting for its boat" {
+  tab = open_trip(behind_a_trip_to_fim(27), 2)
+  expect tab.is_disabled("Leave at the latest")
+  expect advice(tab)[1..] == all_days.map(days => impossible(days, "Sat 30 Sep, 10:00"))
+
+  tab.click("Details of trip 1")
+  tab.type("Day of departure", "Mon 25 Sep")
+  tab.click("Details of trip 2")
+  expect advice(tab)[1..] == [
+    "1 day in hand Fri 29 Sep, 13:00",
+    "2 days in hand Thu 28 Sep, 13:00",
+    impossible("3 days", "Thu 28 Sep, 10:00"),
+  ]
+}
+
+test "days in hand aren't offered if the trip would spend them waiting for water at the base" {
+  var plan = votes_plan([(at(september(18), 6), [ordinary(alto)])])
+  plan.river.landings[alto - 1].reach.shallows =
+    forecast([(september(18), 50), (september(29), 60), (september(30), 70)])
+  tab = open_trip(plan, 1)
+  expect advice(tab)[1..] == all_days.map(days => impossible(days, "Sat 30 Sep, 06:00"))
+  tab.click("Leave at the latest")
+  expect departure(tab, 1) == "Sat 30 Sep, 13:00"
+}
+
+test "waiting for water after the boat has left doesn't count" {
+  var plan = votes_plan([(at(september(18), 6), [ordinary(meio)])])
+  plan.river.landings[meio - 1].reach.shallows =
+    forecast([(september(18), 50), (september(29), 60), (september(30), 70)])
+  expect advice(open_trip(plan, 1))[1..] == [
+    "1 day in hand Fri 29 Sep, 09:00",
+    "2 days in hand Thu 28 Sep, 09:00",
+    "3 days in hand Wed 27 Sep, 09:00",
+  ]
+}
+
+test "waiting for dawn takes nothing from days in hand, if the latest waits for it too" {
+  tab = open_trip(
+    votes_plan([
+      (at(september(29), 6), [collecting(perto)]),
+      (at(september(18), 6), [ordinary(perto)]),
+    ]),
+    2,
+  )
+  expect times(tab, 2)[2] == "Fri 29 Sep, 05:00" and choices(tab).size == 3
+  tab.click("1 day in hand Thu 28 Sep, 05:00")
+  expect times(tab, 2)[0] == "Thu 28 Sep, 06:00"
+}
+
+test "each choice that isn't offered has its own reason" {
+  plan = votes_plan([
+    (at(september(30), 6), [ordinary(perto)]),
+    (at(october(1), 6), [collecting(fim)]),
+    (at(september(18), 6), [ordinary(fim)]),
+  ])
+  tab = open_trip(plan, 2)
+  expect times(tab, 2)[2] == "Sun 1 Oct, 09:00"
+  expect advice(tab) == [
+    "Leave at the latest",
+    impossible("1 day", "Sun 1 Oct, 06:00"),
+    costly("2 days"),
+    costly("3 days"),
+  ]
+}
+
+test "an impossible choice that's already the departure is shown, with its line" {
+  var plan = behind_a_trip_to_fim(25)
+  plan.trips[1].departure = at(september(27), 13) / 60
+  tab = open_trip(plan, 2)
+  expect disabled_choices(tab) == ["3 days in hand Wed 27 Sep, 13:00"]
+  expect advice(tab)[3..]
+    == ["3 days in hand Wed 27 Sep, 13:00", impossible("3 days", "Thu 28 Sep, 10:00")]
+}
+
 // Presses each button that can be pressed, and takes it back. It gives each label and the
 // departure.
 fn try_each_button(tab: BrowserTab, index: Int) -> List<(Text, Int)> {
