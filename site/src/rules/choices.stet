@@ -122,3 +122,23 @@ pub proof fn choices_do_no_harm(plan: Plan, trip: Trip, latest: Hour, choice: Ch
     kept_successes_keep_the_villages(without(plan, trip), moved)
   }
 }
+
+// The boat leaves the base at least this many whole days sooner with one departure than the other.
+spec fn gains_days(plan: Plan, trip: Trip, hour: Hour, latest: Hour, days: Int) -> Bool {
+  every sooner in sail_all(moved_to(plan, trip, hour)) {
+    every last in sail_all(moved_to(plan, trip, latest)) {
+      if sooner.voyage.trip == trip.id
+          and last.voyage.trip == trip.id
+          and last.journey.passages.first() is some(at_the_latest) {
+        sooner.journey.passages.first() is some(first)
+          and at_the_latest.leaves - first.leaves >= days * 1440
+      }
+    }
+  }
+}
+
+// Days in hand that can be chosen give at least that many days at the base.
+pub proof fn days_in_hand_are_real(plan: Plan, trip: Trip, latest: Hour, choice: Choice) {
+  require choices_for(plan, trip, latest).has(choice) and choice.loser is none
+  claim gains_days(plan, trip, choice.hour, latest, choice.days)
+}

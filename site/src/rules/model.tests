@@ -166,6 +166,12 @@ pub fn choices(plan: Plan, id: Int) -> List<(Int, Int, Int?)> {
   found
 }
 
+// When the boat really leaves the base on this trip, if it's moved to the hour.
+pub fn leaves(plan: Plan, id: Int, hour: Int) -> Int? {
+  log = try sail_moved(plan, id, hour).first_where(it => it.trip == id)
+  Int((try log.passages.first()).leaves)
+}
+
 // The other trips that lose something if this one is moved to the hour, whether they have it now or
 // would have it without this trip.
 pub fn losers(plan: Plan, id: Int, hour: Int) -> List<Int> {

@@ -327,6 +327,22 @@ test "no button costs another trip what it has now, or would have without this o
   }
 }
 
+test "each button's days in hand are days that the boat really leaves before its latest" {
+  set_time_limit(120s)
+  plan = random_queue_plan(u64(each(8..16)))
+  tab = open_with(plan)
+  for index, trip in plan.trips {
+    latest = model.working_hours(plan, trip.id).max() else continue
+    last_chance = model.leaves(plan, trip.id, latest) else continue
+    tab.click("Details of trip {trip.id}")
+    for (label, hour) in try_each_button(tab, index) {
+      days = label.cut(' ').0.to_int() else continue
+      expect model.leaves(plan, trip.id, hour) is some(leaves)
+        and last_chance - leaves >= days * 1440
+    }
+  }
+}
+
 test "each choice saves the departure that it shows and nothing else, as one step of Undo" {
   set_time_limit(120s)
   plan = random_busy_plan(u64(each(0..12)))
