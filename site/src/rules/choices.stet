@@ -7,11 +7,15 @@ import ./departures {
 import ./moves { is_moved }
 import ./outings { Outing, sail_all }
 import ./plan { Plan, Trip }
-import ./season { Hour }
+import ./season { Hour, Minute, minutes_a_day }
 import ./trip_edits { is_without }
 
-// `days` is 0 for the latest itself. It's only offered if it has no `loser`.
-pub data Choice { key days: Int, hour: Hour, loser: Int? }
+// Why a choice isn't offered. It would cost this trip something, or else the boat would wait at the
+// base until then, and so have fewer days in hand than the choice says.
+pub type Snag = costs(trip: Int) | waits(until: Minute)
+
+// `days` is 0 for the latest itself.
+pub data Choice { key days: Int, hour: Hour, snag: Snag? }
 
 // This is the move that a button makes.
 fn moved_to(take plan: Plan, trip: Trip, hour: Hour) -> Plan {
@@ -75,6 +79,21 @@ fn first_loser(plan: Plan, trip: Trip, hour: Hour) -> Int? {
   all_that_is_owed(plan, trip).filter(it => not kept.has(it)).map(it => it.trip()).min()
 }
 
+// When the boat really leaves the base, if the trip is moved to this hour.
+fn leaving_time(plan: Plan, trip: Trip, hour: Hour) -> Minute? {
+  outings = sail_all(moved_to(plan, trip, hour))
+  outings.first_where(outing => outing.voyage.trip == trip.id)?.journey.passages.first()?.leaves
+}
+
+fn snag_of(plan: Plan, trip: Trip, hour: Hour, latest: Hour, days: Int) -> Snag? {
+  if first_loser(plan, trip, hour) is some(loser) { return :costs(loser) }
+
+  // A trip with no stops never leaves the base.
+  last_chance = try leaving_time(plan, trip, latest)
+  leaves = leaving_time(plan, trip, hour) else panic("a trip gets home without leaving")
+  if last_chance - leaves < days * minutes_a_day { :waits(leaves) } else { none }
+}
+
 pub fn choices_for(plan: Plan, trip: Trip, latest: Hour) -> List<Choice> {
   claim every choice: Choice {
     result.has(choice)
@@ -82,14 +101,14 @@ pub fn choices_for(plan: Plan, trip: Trip, latest: Hour) -> List<Choice> {
         and choice.hour / 24 == latest / 24 - choice.days
         and choice.hour % 24 == latest % 24
         and choice.hour / 24 >= plan.season.first_day
-        and choice.loser == first_loser(plan, trip, choice.hour))
+        and choice.snag == snag_of(plan, trip, choice.hour, latest, choice.days))
   }
 
   var choices = List<Choice>()
   for days in 0..=3 {
     hour = latest - days * 24
     if hour >= plan.season.first_day * 24 {
-      choices.push(Choice { days, hour, loser: first_loser(plan, trip, hour) })
+      choices.push(Choice { days, hour, snag: snag_of(plan, trip, hour, latest, days) })
     }
   }
 
@@ -105,7 +124,7 @@ pub proof fn choices_do_no_harm(plan: Plan, trip: Trip, latest: Hour, choice: Ch
   spec moved = moved_to(plan, trip, choice.hour)
   claim is_moved(moved, plan, trip.id, choice.hour)
     and is_without(without(plan, trip), plan, trip.id)
-  claim (choice.loser is none)
+  claim (choice.snag is not some(:costs(_)))
     == (works(plan, trip, sail_all(moved), sail_all(without(plan, trip)))
       and every success: Success {
         if is_achieved(success, sail_all(plan), plan.season) {
@@ -113,11 +132,11 @@ pub proof fn choices_do_no_harm(plan: Plan, trip: Trip, latest: Hour, choice: Ch
         }
       })
 
-  claim if choice.loser is none {
+  claim if choice.snag is none {
     keeps_its_villages(plan, moved) and keeps_its_villages(without(plan, trip), moved)
   }
 
-  if choice.loser is none {
+  if choice.snag is none {
     kept_successes_keep_the_villages(plan, moved)
     kept_successes_keep_the_villages(without(plan, trip), moved)
   }
@@ -139,6 +158,6 @@ spec fn gains_days(plan: Plan, trip: Trip, hour: Hour, latest: Hour, days: Int) 
 
 // Days in hand that can be chosen give at least that many days at the base.
 pub proof fn days_in_hand_are_real(plan: Plan, trip: Trip, latest: Hour, choice: Choice) {
-  require choices_for(plan, trip, latest).has(choice) and choice.loser is none
+  require choices_for(plan, trip, latest).has(choice) and choice.snag is none
   claim gains_days(plan, trip, choice.hour, latest, choice.days)
 }

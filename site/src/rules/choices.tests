@@ -3,9 +3,9 @@ import ./fixtures { plan_of, trip }
 import ./model
 import ./random_plans { random_busy_plan, random_plan, random_plan_with_votes, random_queue_plan }
 
-fn choices_of(plan: Plan, planned: Trip) -> List<(Int, Int, Int?)> {
+fn choices_of(plan: Plan, planned: Trip) -> List<Choice> {
   latest = Search(plan, planned).run().latest else return []
-  choices_for(plan, planned, latest).map(choice => (choice.days, Int(choice.hour), choice.loser))
+  choices_for(plan, planned, latest)
 }
 
 test "days in hand go back as far as the calendar's first hour" {
@@ -29,19 +29,20 @@ test "the choices are the slow model's, and only fail to work at another trip's 
   }
 }
 
-fn choices_in(plans: [Plan]) -> List<(Int, Int, Int?)> {
+fn choices_in(plans: [Plan]) -> List<Choice> {
   plans.flat_map(plan => plan.trips.flat_map(planned => choices_of(plan, planned)))
 }
 
-test "the busy plans have days in hand that work, and some that don't" {
+test "the busy plans have days in hand that are offered, and some with each snag" {
   set_time_limit(120s)
   choices = choices_in(List.filled_by(1000, seed => random_busy_plan(u64(seed))))
-  expect [true, false].all(
-    works => choices.count(choice => choice.0 > 0 and (choice.2 is none) == works) >= 10
-  )
+  snags = choices.filter(choice => choice.days > 0).map(choice => choice.snag)
+  expect snags.count(snag => snag is none) >= 10
+  expect snags.count(snag => snag is some(:costs(_))) >= 10
+  expect snags.count(snag => snag is some(:waits(_))) >= 10
 }
 
 test "in the plans with a queue, leaving at the latest often costs another trip" {
   choices = choices_in(List.filled_by(100, seed => random_queue_plan(u64(seed))))
-  expect choices.count(choice => choice.0 == 0 and choice.2 is not none) >= 10
+  expect choices.count(choice => choice.days == 0 and choice.snag is not none) >= 10
 }

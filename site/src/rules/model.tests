@@ -1,5 +1,6 @@
 // A slow model of a whole plan, written from the README's rules. It reads the plan's fields, and
 // calls none of the rules' functions, so that no slip can be in both.
+import ./choices { Choice, Snag }
 import ./journeys { Ending, Passage }
 import ./legs { Boat, Obstacle, Start }
 import ./plan { Plan, Stop, Trip }
@@ -150,17 +151,25 @@ pub fn working_hours(plan: Plan, id: Int) -> List<Int> {
   hours
 }
 
-// The days, the hour, and the first other trip to lose by it, for the latest and each choice of days
-// in hand that's on the calendar. It doesn't ask how the trip itself fares.
-pub fn choices(plan: Plan, id: Int) -> List<(Int, Int, Int?)> {
+// The latest, and each choice of days in hand that's on the calendar. It only asks whether other
+// trips lose, and not how the trip itself fares.
+pub fn choices(plan: Plan, id: Int) -> List<Choice> {
   latest = working_hours(plan, id).max() else return []
 
-  var found = List<(Int, Int, Int?)>()
+  var found = List<Choice>()
   for days in [0, 1, 2, 3] {
     day = latest / 24 - days
     if day < plan.season.first_day { continue }
     hour = day * 24 + latest % 24
-    found.push((days, hour, losers(plan, id, hour).min()))
+    var snag: Snag? = none
+    if leaves(plan, id, hour) is some(sooner)
+        and leaves(plan, id, latest) is some(last)
+        and (last - sooner) / 1440 < days {
+      snag = :waits(sooner)
+    }
+
+    if losers(plan, id, hour).min() is some(loser) { snag = :costs(loser) }
+    found.push(Choice { days, hour, snag })
   }
 
   found

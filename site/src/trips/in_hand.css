@@ -8,4 +8,4 @@
 }
 
 .in-hand span { font-variant-numeric: tabular-nums; }
-.costly { margin: 0; font-size: 0.9rem; }
+.snag { margin: 0; font-size: 0.9rem; }

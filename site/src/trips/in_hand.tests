@@ -89,7 +89,7 @@ test "a choice that would be before the calendar isn't offered" {
   plan.river.landings[alto - 1].reach.shallows =
     forecast([(september(19), 70), (september(20), 60)])
   tab = open_trip(plan, 1)
-  expect choices(tab) == ["1 day in hand Mon 18 Sep, 07:00"] and tab.count(css(".costly")) == 0
+  expect choices(tab) == ["1 day in hand Mon 18 Sep, 07:00"] and tab.count(css(".snag")) == 0
   tab.click(css(".in-hand"))
   expect times(tab, 1) == ["Mon 18 Sep, 07:00", "Mon 18 Sep, 17:00", "Tue 19 Sep, 07:00"]
 }
@@ -98,11 +98,11 @@ test "a trip with no latest departure, or no stops, has no days in hand" {
   tab = open_trip(with_falling_water(there_and_back(at(september(30), 6), alto)), 1)
   expect tab.texts(css(".details .alert"))
     == ["No departure works with any boat. Try fewer or shorter stops."]
-  expect tab.count(css(".in-hand, .costly")) == 0
+  expect tab.count(css(".in-hand, .snag")) == 0
 
   tab.click("Add trip")
   expect tab.count(css("#trip-2 .details")) == 1
-  expect tab.count(css(".in-hand, .costly, .details .alert")) == 0
+  expect tab.count(css(".in-hand, .snag, .details .alert")) == 0
 }
 
 test "a trip that only collects has days in hand, and may wait for the polls" {
@@ -150,22 +150,38 @@ fn costly(days: Str) -> Text {
   "{days} in hand would make trip 1 late, or keep it from getting home."
 }
 
+fn impossible(days: Str, until: Str) -> Text {
+  "{days} in hand isn't possible: the boat couldn't leave until {until}."
+}
+
 test "a choice that would cost another trip isn't offered, and a line says why" {
   (plan, expected) = each(
     (
       costs_a_delivery(),
-      ["1 day in hand Mon 2 Oct, 07:00", "2 days in hand Sun 1 Oct, 07:00", costly("3 days")],
+      [
+        "1 day in hand Mon 2 Oct, 07:00",
+        impossible("2 days", "Sun 1 Oct, 10:00"),
+        costly("3 days"),
+      ],
     ),
     (
       costs_the_way_home(),
-      ["1 day in hand Fri 29 Sep, 13:00", costly("2 days"), "3 days in hand Wed 27 Sep, 13:00"],
+      [
+        impossible("1 day", "Sat 30 Sep, 06:00"),
+        costly("2 days"),
+        "3 days in hand Wed 27 Sep, 13:00",
+      ],
     ),
     (
       costs_a_collection(),
-      ["1 day in hand Wed 4 Oct, 07:00", "2 days in hand Tue 3 Oct, 07:00", costly("3 days")],
+      [
+        "1 day in hand Wed 4 Oct, 07:00",
+        impossible("2 days", "Wed 4 Oct, 06:00"),
+        costly("3 days"),
+      ],
     ),
   )
-  expect open_trip(plan, 2).texts(css(".in-hand, .costly")) == expected
+  expect open_trip(plan, 2).texts(css(".in-hand, .snag")) == expected
 }
 
 test "a costly choice that's already the departure is shown, but can't be gone back to" {
@@ -174,10 +190,10 @@ test "a costly choice that's already the departure is shown, but can't be gone b
   tab = open_trip(plan, 2)
   expect problem_titles(tab).has("Perto is reached too late")
   expect disabled_choices(tab) == ["3 days in hand Sat 30 Sep, 07:00"]
-  expect tab.texts(css(".costly")) == [costly("3 days")]
+  expect tab.texts(css(".snag")) == [impossible("2 days", "Sun 1 Oct, 10:00"), costly("3 days")]
 
-  tab.click("2 days in hand Sun 1 Oct, 07:00")
-  expect not problem_titles(tab).has("Perto is reached too late") and choices(tab).size == 2
+  tab.click("1 day in hand Mon 2 Oct, 07:00")
+  expect not problem_titles(tab).has("Perto is reached too late") and choices(tab).size == 1
 }
 
 // Trip 1 keeps the boat until the water is too low for trip 2, which would be trapped if it set
@@ -215,10 +231,6 @@ test "no button frees another trip to trap the boat, when votes are coming home"
     "2 days in hand Thu 28 Sep, 13:00",
     "3 days in hand Wed 27 Sep, 13:00",
   ]
-}
-
-fn impossible(days: Str, until: Str) -> Text {
-  "{days} in hand isn't possible: the boat couldn't leave until {until}."
 }
 
 const all_days: List<Text> = ["1 day", "2 days", "3 days"]
@@ -351,15 +363,16 @@ test "each choice saves the departure that it shows and nothing else, as one ste
     if trip.stops.is_empty() { continue }
     tab.click("Details of trip {trip.id}")
     var expected = List<Text>()
-    for (days, hour, loser) in model.choices(plan, trip.id) {
+    for choice in model.choices(plan, trip.id) {
+      (days, hour) = (choice.days, choice.hour)
       label = if days == 0 {
         "Leave at the latest"
       } else {
         "{days} day{if days > 1 { "s" } else { "" }} in hand {words.moment(hour * 60)}"
       }
 
-      if loser is none or hour == trip.departure { expected.push(label) }
-      if loser is not none or hour == trip.departure { continue }
+      if choice.snag is none or hour == trip.departure { expected.push(label) }
+      if choice.snag is not none or hour == trip.departure { continue }
 
       var moved = copy plan
       moved.trips[index].departure = hour
