@@ -28,38 +28,30 @@ fn without(take plan: Plan, trip: Trip) -> Plan {
   plan
 }
 
-spec fn is_owed(success: Success, plan: Plan, trip: Trip) -> Bool {
-  is_achieved(success, sail_all(plan), plan.season)
-    or is_achieved(success, sail_all(without(plan, trip)), plan.season)
-    or match success {
-      :home(id) => id == trip.id
-      :in_time(id, village) => id == trip.id and plan.carriers.get(village) == id
-      :collected(id, village) => id == trip.id and trip.collects_at(village)
-    }
+spec fn is_its_job(success: Success, plan: Plan, trip: Trip) -> Bool {
+  match success {
+    :home(id) => id == trip.id
+    :in_time(id, village) => id == trip.id and plan.carriers.get(village) == id
+    :collected(id, village) => id == trip.id and trip.collects_at(village)
+  }
+}
+
+fn job_of(plan: Plan, trip: Trip) -> List<Success> {
+  claim every success: Success { result.has(success) == is_its_job(success, plan, trip) }
+
+  villages = plan.carriers.keys().filter(village => plan.carriers.get(village) == trip.id)
+  pickups = trip.stops.filter(stop => stop.collects)
+  villages.map(village => Success.in_time(trip.id, village))
+    + pickups.map(stop => Success.collected(trip.id, stop.place))
+    + [Success.home(trip.id)]
 }
 
 // Every trip has to keep what it has now, and what it would have without this one. This one has to
-// do all that it's for, which leaving earlier than its latest never prevents.
-fn all_that_is_owed(plan: Plan, trip: Trip) -> List<Success> {
-  claim sail_all(plan) returns _ and sail_all(without(plan, trip)) returns _
-  claim every success: Success { result.has(success) == is_owed(success, plan, trip) }
-
-  var owed: List<Success> = [:home(trip.id)]
-  for village, carrier in plan.carriers {
-    if carrier == trip.id { owed.push(:in_time(trip.id, village)) }
-  }
-
-  for stop in trip.stops {
-    if stop.collects { owed.push(:collected(trip.id, stop.place)) }
-  }
-
-  owed
-    + successes_in(sail_all(plan), plan.season)
-    + successes_in(sail_all(without(plan, trip)), plan.season)
-}
-
+// do its own job too, which leaving earlier than its latest never prevents.
 spec fn is_lost(success: Success, plan: Plan, trip: Trip, hour: Hour) -> Bool {
-  is_owed(success, plan, trip)
+  (is_achieved(success, sail_all(plan), plan.season)
+      or is_achieved(success, sail_all(without(plan, trip)), plan.season)
+      or is_its_job(success, plan, trip))
     and not is_achieved(success, sail_all(moved_to(plan, trip, hour)), plan.season)
 }
 
@@ -75,8 +67,11 @@ fn first_loser(plan: Plan, trip: Trip, hour: Hour) -> Int? {
     }
   }
 
+  owed = successes_in(sail_all(plan), plan.season)
+    + successes_in(sail_all(without(plan, trip)), plan.season)
+    + job_of(plan, trip)
   kept = successes_in(sail_all(moved_to(plan, trip, hour)), plan.season)
-  all_that_is_owed(plan, trip).filter(it => not kept.has(it)).map(it => it.trip()).min()
+  owed.filter(success => not kept.has(success)).map(success => success.trip()).min()
 }
 
 // When the boat really leaves the base, if the trip is moved to this hour.
@@ -86,6 +81,17 @@ fn leaving_time(plan: Plan, trip: Trip, hour: Hour) -> Minute? {
 }
 
 fn snag_of(plan: Plan, trip: Trip, hour: Hour, latest: Hour, days: Int) -> Snag? {
+  claim first_loser(plan, trip, hour) returns _
+  claim match result {
+    some(:costs(loser)) => first_loser(plan, trip, hour) == loser
+    some(:waits(until)) => first_loser(plan, trip, hour) is none
+      and not gains_days(plan, trip, hour, latest, days)
+      and any outing in sail_all(moved_to(plan, trip, hour)) {
+        outing.voyage.trip == trip.id and outing.journey.passages.first()?.leaves == until
+      }
+    none => first_loser(plan, trip, hour) is none and gains_days(plan, trip, hour, latest, days)
+  }
+
   if first_loser(plan, trip, hour) is some(loser) { return :costs(loser) }
 
   // A trip with no stops never leaves the base.
@@ -102,6 +108,10 @@ pub fn choices_for(plan: Plan, trip: Trip, latest: Hour) -> List<Choice> {
         and choice.hour % 24 == latest % 24
         and choice.hour / 24 >= plan.season.first_day
         and choice.snag == snag_of(plan, trip, choice.hour, latest, choice.days))
+  }
+
+  claim every choice in result {
+    snag_of(plan, trip, choice.hour, latest, choice.days) returns _
   }
 
   var choices = List<Choice>()

@@ -193,7 +193,9 @@ pub fn successes_in(outings: [Outing], season: Season) -> List<Success> {
   claim every success: Success { result.has(success) == is_achieved(success, outings, season) }
 
   var found = List<Success>()
-  for outing in outings { found.append(successes_of(outing.voyage, outing.journey, season)) }
+  for outing in outings {
+    found.append(successes_of(outing.voyage, outing.journey, season))
+  }
 
   found
 }
@@ -335,8 +337,8 @@ spec fn keeps_its_votes(before: Outcome, after: Outcome) -> Bool {
   }
 }
 
-// Every village whose equipment is in time in one plan has it in time in the other, and likewise its
-// votes.
+// Every village whose equipment is in time in one plan has it in time in the other, and likewise
+// its votes.
 pub spec fn keeps_its_villages(plan: Plan, changed: Plan) -> Bool {
   if outcome_of(plan) returns before and outcome_of(changed) returns after {
     keeps_its_votes(before, after) and every was in before.deliveries {
