@@ -1,5 +1,6 @@
+import random
 import test_tabs { BrowserTab, css }
-import ../browsing { Means, open_at_width, saved_plan }
+import ../browsing { Means, open_at_width, open_with, saved_plan }
 import ../example { september }
 import ../rules/plan { Plan }
 
@@ -56,4 +57,27 @@ test "an entry that isn't a stay changes nothing, though it began as one" {
   tab = type_stay(each("abc", "50x", "5000", "5.5", ""))
   tab.press("tab")
   expect tab.value(field) == "26" and saved_plan(tab) == example.plan() and tab.is_disabled("Undo")
+}
+
+// A tap first takes the focus from the field. If that changes nothing, any tap does what it showed.
+test "whatever is typed in a trip's fields, the page shows just the same once they're left" {
+  set_time_limit(120s)
+  id = each(1..=5)
+  var rng = random.new(u64(id))
+  tab = open_with(example.plan())
+  tab.click("Details of trip {id}")
+  for row in 1..=tab.count(css(".details input")) {
+    input = css(".details li:nth-child({row}) input")
+    for ending in ["", ["x", "000", ".5", " "][rng.below(4)]] {
+      tab.type(input, "{rng.below(100)}{ending}")
+      shown = tab.texts(css("main"))
+      tab.press("tab")
+      expect tab.texts(css("main")) == shown
+    }
+  }
+
+  shown = tab.texts(css("main"))
+  tab.reload()
+  tab.click("Details of trip {id}")
+  expect tab.texts(css("main")) == shown
 }
