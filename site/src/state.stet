@@ -1,4 +1,5 @@
 // The plan, which is saved in the browser, and all that follows from it.
+import browser
 import storage
 import extra/undo
 import ./example
@@ -13,9 +14,13 @@ var history = undo.History<Plan>.new(max_steps: 200)
 // While something is being dragged, the whole page shows where it is, but nothing is saved.
 var preview: Move? = none
 
+// So it does with a stay that's being typed, until its field is left or another change is made.
+var typed: Move? = none
+
 live saved = storage.slot(plan_key, example.plan(), on.outside_change: start_afresh())
 
-pub live plan = previewed(@saved.value, @preview)
+live as_typed = previewed(@saved.value, @typed)
+pub live plan = previewed(@as_typed, @preview)
 live outcome = outcome_of(@plan)
 pub live outings = @outcome.outings
 pub live deliveries = @outcome.deliveries
@@ -23,18 +28,20 @@ pub live collections = @outcome.collections
 
 pub live is_dragging = @preview is not none
 pub live is_unreadable = @saved.is_unreadable
-pub live can_undo = @history.can_undo()
-pub live can_redo = @history.can_redo()
+live has_typed_change = @typed is not none and @as_typed != @saved.value
+pub live can_undo = @history.can_undo() or @has_typed_change
+pub live can_redo = @history.can_redo() and not @has_typed_change
 
 fn previewed(take shown: Plan, preview: Move?) -> Plan {
   if preview is some(move) { moves.apply(edit shown, move) }
   shown
 }
 
-// Another tab has saved. Undo would erase its work, and what's being dragged may have gone.
+// Another tab has saved. Undo would erase its work, and what's being dragged or typed may be gone.
 fn start_afresh() {
   @history.clear()
   @preview = none
+  @typed = none
 }
 
 fn save(next: Plan) {
@@ -42,11 +49,30 @@ fn save(next: Plan) {
   @saved.set(next)
 }
 
-// Saves a change as one step, which Undo takes back.
-pub fn change(make_change: fn(edit Plan)) {
+fn save_step(make_change: fn(edit Plan)) {
   var changed = copy @saved.value
   @history.change(edit changed, make_change)
   save(changed)
+}
+
+// Saves a change as one step, which Undo takes back.
+pub fn change(make_change: fn(edit Plan)) {
+  end_typing()
+  save_step(make_change)
+}
+
+pub fn show_typed(move: Move) { @typed = move }
+
+pub fn keep_typed() {
+  if @typed.take() is some(move) { save_step(it => moves.apply(edit it, move)) }
+}
+
+// Not every tap takes the focus from a field. One that changes the plan saves the typed stay first,
+// and leaves its field, so that any more typing starts from what was saved.
+fn end_typing() {
+  if @typed is none { return }
+  keep_typed()
+  if document.active_element is some(field) { field.blur() }
 }
 
 pub fn show_move(move: Move?) { @preview = move }
@@ -58,11 +84,13 @@ pub fn keep_shown_move() {
 }
 
 pub fn go_back() {
+  end_typing()
   var earlier = copy @saved.value
   if @history.undo(edit earlier) { save(earlier) }
 }
 
 pub fn go_forward() {
+  end_typing()
   var later = copy @saved.value
   if @history.redo(edit later) { save(later) }
 }

@@ -101,15 +101,7 @@ view StopRow(trip: Int, stop: Stop) {
         }
       </small>
     </div>
-    <span class="input">
-      <input
-        inputmode="numeric"
-        aria-label="Hours at {stop_name(stop)}"
-        value={stop.stay}
-        on.change={state.make_move(:stay(trip, stop.id(), value))}
-      />
-      "h"
-    </span>
+    <StayField trip={trip} stop={stop}/>
     <button
       class="ghost icon small"
       aria-label="Remove the stop at {stop_name(stop)}"
@@ -118,4 +110,34 @@ view StopRow(trip: Int, stop: Stop) {
       <Icon name={icons.x}/>
     </button>
   </div>
+}
+
+// The page follows each key, so that leaving the field moves nothing from under the next tap.
+view StayField(trip: Int, stop: Stop) {
+  // While the entry isn't a stay, this has what it had before the typing began.
+  var hours = stop.stay
+
+  task follow_the_plan {
+    restart on stop.stay
+
+    @hours = stop.stay
+  }
+
+  // A field that's taken off the page with the focus hears no blur, but this task is stopped.
+  task keep_when_removed {
+    on_exit(() => state.keep_typed())
+    loop { await sleep(1h) }
+  }
+
+  <span class="input">
+    <input
+      inputmode="numeric"
+      aria-label="Hours at {stop_name(stop)}"
+      value={edit @hours}
+      on.input={state.show_typed(:stay(trip, stop.id(), @hours))}
+      on.change={state.keep_typed()}
+      on.blur={state.keep_typed()}
+    />
+    "h"
+  </span>
 }

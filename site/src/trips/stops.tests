@@ -1,3 +1,4 @@
+import json
 import random
 import test_tabs { BrowserTab, css }
 import ../browsing { Means, open_at_width, open_with, saved_plan }
@@ -54,9 +55,60 @@ test "the copy for the crew has a stay that has just been typed" {
 
 test "an entry that isn't a stay changes nothing, though it began as one" {
   set_time_limit(120s)
-  tab = type_stay(each("abc", "50x", "5000", "5.5", ""))
+  entry = each("abc", "50x", "5000", "5.5", "")
+  tab = type_stay(entry)
+  expect tab.value(field) == entry and tab.is_disabled("Undo")
   tab.press("tab")
+  expect tab.has_text(css("body"), "{field}: ") == (entry != "")
   expect tab.value(field) == "26" and saved_plan(tab) == example.plan() and tab.is_disabled("Undo")
+}
+
+test "each stay that's ended with Enter is one step, however many keys it took" {
+  set_time_limit(120s)
+  tab = type_stay("120")
+  for key in ["enter", "backspace", "backspace", "backspace", "0", "7", "enter"] { tab.press(key) }
+
+  expect saved_plan(tab) == with_stay(7)
+  tab.tap("Undo")
+  expect saved_plan(tab) == with_stay(120) and tab.value(field) == "120"
+
+  // Typing the stay that it has is no step, and another takes the place of Redo.
+  tab.type(field, "120")
+  expect tab.is_enabled("Redo")
+  tab.type(field, "9")
+  expect tab.is_disabled("Redo")
+  tab.type(field, "120")
+  tab.tap("Undo")
+  expect saved_plan(tab) == example.plan() and tab.is_disabled("Undo")
+}
+
+// Some phones leave the focus in the field when a button is tapped, as `fire_event` does.
+test "a typed stay is saved first, even by a tap that doesn't leave the field" {
+  set_time_limit(120s)
+  tab = type_stay("50")
+  tab.fire_event("Undo", "click")
+  expect tab.value(field) == "26" and tab.is_disabled("Undo") and tab.is_enabled("Redo")
+
+  tab.type(field, "50")
+  tab.fire_event("1 day in hand Tue 19 Sep, 11:00", "click")
+  tab.type(field, "x")
+  tab.press("tab")
+  expect saved_plan(tab).trips[0].departure == september(19) * 24 + 11 and tab.value(field) == "50"
+  tab.tap("Undo")
+  expect saved_plan(tab) == with_stay(50)
+
+  tab.type(field, "60")
+  tab.fire_event("Details of trip 1", "click")
+  expect tab.count(css(".details")) == 0 and saved_plan(tab) == with_stay(60)
+}
+
+test "another tab's change takes the place of a stay that's still being typed" {
+  set_time_limit(120s)
+  tab = type_stay("50")
+  tab.store(:local, "plan", json.encode(with_stay(3)))
+  expect tab.value(field) == "3"
+  tab.press("tab")
+  expect saved_plan(tab) == with_stay(3) and tab.is_disabled("Undo")
 }
 
 // A tap first takes the focus from the field. If that changes nothing, any tap does what it showed.
