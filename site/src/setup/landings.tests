@@ -1,6 +1,7 @@
 import test_tabs { BrowserTab, css, open_tab }
 import text_search
-import ../browsing { headline, open_with, problem_titles, saved_plan }
+import ../browsing { headline, open_at_width, open_with, problem_titles, saved_plan }
+import ../example
 import ../rules/fixtures { at, plan_of, trip }
 
 with test_tabs
@@ -104,6 +105,31 @@ test "the base is renamed, but not to nothing" {
     tab.press("tab")
     expect tab.texts(css(".river-map .base")) == ["Tefé"]
   }
+}
+
+test "a tap lands straight after the base's name is typed, which is one step of Undo" {
+  set_time_limit(120s)
+  name = "Porto de Nossa Senhora da Aurora do Norte"
+  tab = open_at_width(example.plan(), 390, means: :finger)
+  tab.click("River")
+  tab.type("Boats start from", name)
+  tab.tap("Edit São Raimundo")
+  expect tab.value("Name") == "São Raimundo" and saved_plan(tab).river.base_name == name
+
+  tab.tap("Cancel")
+  tab.tap("Undo")
+  expect tab.value("Boats start from") == "Porto Aurora" and tab.is_disabled("Undo")
+}
+
+test "whatever is typed for the base's name, the page shows just the same once it's left" {
+  (entry, name) = each(("Left bank ", "Left bank"), ("left", "Base"), (" ", "Base"), ("", "Base"))
+  tab = open_river()
+  tab.type("Boats start from", entry)
+  expect tab.value("Boats start from") == entry
+  shown = tab.texts(css("main"))
+  tab.press("tab")
+  expect tab.texts(css("main")) == shown
+  expect tab.value("Boats start from") == name and saved_plan(tab).river.base_name == name
 }
 
 test "renaming the base can't lock a landing's forecast" {
