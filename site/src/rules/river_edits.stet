@@ -3,6 +3,7 @@
 import text_search
 import ./plan { Plan, Stop, Trip }
 import ./river { Landing, Place, Reach, River, base }
+import ./shallows { Name }
 import ./trip_edits
 
 // Replaces the landing at `place`, or adds one if that's none.
@@ -63,6 +64,11 @@ pub fn is_name_free(river: River, name: Str, place: Place?) -> Bool {
   wanted = text_search.fold(name.trim())
   holders = ([base] + river.places()).filter(other => text_search.fold(river.name(other)) == wanted)
   holders.is_empty() or holders.any(holder => holder == place)
+}
+
+// It does nothing if another place has the name.
+pub fn rename_base(edit plan: Plan, name: Name) {
+  if is_name_free(plan.river, name, base) { plan.river.base_name = name.trim() }
 }
 
 fn unused_name(river: River, wanted: Str) -> Text {

@@ -5,7 +5,6 @@ import extra/data_table { column }
 import widgets/toasts
 import ../rules/river { Direction, Place, River, Speed, base }
 import ../rules/river_edits
-import ../rules/shallows { Name }
 import ../state
 import ./landing_form { LandingForm }
 import ./parts { Intro, RowButtons, confirm_removal }
@@ -58,11 +57,7 @@ pub view Landings() {
 
   fn open(place: Place?) { @editing = Editing { river: state.plan.river, place } }
 
-  <Intro button="Add landing" on.add={open(none)}>
-    <label class="base">
-      "Boats start from" <input value={state.plan.river.base_name} on.change={rename_base(value)}/>
-    </label>
-  </Intro>
+  <Intro button="Add landing" on.add={open(none)}><BaseNameField/></Intro>
   <data_table.Table
     table={@table}
     label="Landings"
@@ -91,12 +86,34 @@ pub view Landings() {
   }
 }
 
-fn rename_base(name: Name) {
-  if river_edits.is_name_free(state.plan.river, name, base) {
-    state.change(it => it.river.base_name = name.trim())
-  } else {
-    toasts.show("Another landing has that name.", kind: :error)
+view BaseNameField() {
+  var name = state.plan.river.base_name
+
+  task follow_the_plan {
+    run while not state.is_typing
+    restart on state.plan.river.base_name
+
+    @name = state.plan.river.base_name
   }
+
+  task keep_when_removed { await state.keep_typed_when_stopped() }
+
+  fn finish() {
+    state.keep_typed()
+    if not river_edits.is_name_free(state.plan.river, @name, base) {
+      toasts.show("Another landing has that name.", kind: :error)
+    }
+  }
+
+  <label class="base">
+    "Boats start from"
+    <input
+      value={edit @name}
+      on.input={state.show_typed(:base_name(@name))}
+      on.change={finish()}
+      on.blur={state.keep_typed()}
+    />
+  </label>
 }
 
 action remove(place: Place) {

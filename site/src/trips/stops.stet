@@ -112,7 +112,6 @@ view StopRow(trip: Int, stop: Stop) {
   </div>
 }
 
-// The page follows each key, so that leaving the field moves nothing from under the next tap.
 view StayField(trip: Int, stop: Stop) {
   // While the entry isn't a stay, this has what it had before the typing began.
   var hours = stop.stay
@@ -123,11 +122,7 @@ view StayField(trip: Int, stop: Stop) {
     @hours = stop.stay
   }
 
-  // A field that's taken off the page with the focus hears no blur, but this task is stopped.
-  task keep_when_removed {
-    on_exit(() => state.keep_typed())
-    loop { await sleep(1h) }
-  }
+  task keep_when_removed { await state.keep_typed_when_stopped() }
 
   <span class="input">
     <input
