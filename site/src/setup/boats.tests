@@ -55,6 +55,34 @@ test "a boat's trips go with it, after a question" {
   expect tab.is_disabled("Add trip")
 }
 
+// It asks to remove the boat, and gives all that's said under the question.
+fn warning(tab: BrowserTab, boat: Str) -> List<Text> {
+  tab.click("Remove {boat}")
+  tab.texts(css("dialog p"))
+}
+
+test "removing a boat warns of the equipment and the votes that depend on it" {
+  (boat, expected) = each(
+    ("Flecha", "Nothing will collect the votes from 5 villages."),
+    ("Dona Flor", "The equipment for 3 villages will be listed as missing."),
+    (
+      "Andorinha",
+      "The equipment for 3 villages will be listed as missing. Nothing will collect the votes from 1 village.",
+    ),
+  )
+  tab = open_tab("/")
+  tab.click("Boats")
+  expect warning(tab, boat) == [expected]
+}
+
+test "removing a boat that only stops over says that nothing depends on it" {
+  var plan = plan_of([trip(1, at(0, 6), [1, 2])])
+  plan.carriers = Map()
+  tab = open_with(plan)
+  tab.click("Boats")
+  expect warning(tab, "Launch") == ["No equipment or votes depend on it."]
+}
+
 test "a form doesn't save over another tab's change to the same boat" {
   first = open_boats()
   first.click("Edit Twin")
