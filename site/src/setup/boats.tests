@@ -1,6 +1,8 @@
 import test_tabs { BrowserTab, css, open_tab }
 import ../browsing { headline, open_with, problem_titles, saved_plan }
 import ../rules/fixtures { at, plan_of, trip }
+import ../rules/plan { Plan }
+import ../rules/random_plans { random_plan_with_votes }
 
 with test_tabs
 
@@ -81,6 +83,38 @@ test "removing a boat that only stops over says that nothing depends on it" {
   tab = open_with(plan)
   tab.click("Boats")
   expect warning(tab, "Launch") == ["No equipment or votes depend on it."]
+}
+
+fn villages(count: Int) -> Text {
+  if count == 1 { "1 village" } else { "{count} villages" }
+}
+
+fn collecting_stops(plan: Plan) -> Int {
+  plan.trips.sum(it => it.stops.count(stop => stop.collects))
+}
+
+test "the warning gives just what the plan loses when the boat is removed" {
+  set_time_limit(120s)
+  var plan = random_plan_with_votes(u64(each(0..12)))
+  plan.boats[1].name = "Canoe"
+  tab = open_with(plan)
+  tab.click("Boats")
+  for boat in plan.boats {
+    said = warning(tab, boat.name).join(" ")
+    expect said.is_empty() == plan.trips.all(it => it.boat != boat.id)
+    if not said.is_empty() {
+      tab.click("Remove")
+      equipment = plan.carriers.size - saved_plan(tab).carriers.size
+      votes = collecting_stops(plan) - collecting_stops(saved_plan(tab))
+      expect said.contains("equipment for") == (equipment > 0)
+      expect said.contains("equipment for {villages(equipment)} ") == (equipment > 0)
+      expect said.contains("votes from") == (votes > 0)
+      expect said.contains("votes from {villages(votes)}.") == (votes > 0)
+      expect said.contains("No equipment or votes") == (equipment + votes == 0)
+    }
+
+    tab.click("Undo")
+  }
 }
 
 test "a form doesn't save over another tab's change to the same boat" {
