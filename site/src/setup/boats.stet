@@ -2,6 +2,7 @@
 import fields
 import extra/data_table { column }
 import ../rules/legs { Boat }
+import ../rules/plan { Plan }
 import ../rules/river { Speed }
 import ../rules/season { Centimeters }
 import ../rules/setup_edits
@@ -55,10 +56,29 @@ pub view Boats() {
 action remove(row: Row) {
   skip if running
 
-  detail = "The equipment on its {row.trips.with_noun("trip", "trips")} will be listed as missing."
+  detail = what_is_lost(state.plan, row.boat)
   if row.trips == 0 or await confirm_removal("Remove {row.boat.name} and its trips?", detail) {
     state.change(it => setup_edits.remove_boat(edit it, row.boat.id))
   }
+}
+
+fn what_is_lost(plan: Plan, boat: Boat) -> Text {
+  trips = plan.trips.filter(trip => trip.boat == boat.id)
+  carried = plan.carriers.count((_, carrier) => trips.any(trip => trip.id == carrier))
+  collected = trips.sum(trip => trip.stops.count(stop => stop.collects))
+
+  var losses = List<Text>()
+  if carried > 0 {
+    losses.push(
+      "The equipment for {carried.with_noun("village", "villages")} will be listed as missing."
+    )
+  }
+
+  if collected > 0 {
+    losses.push("Nothing will collect the votes from {collected.with_noun("village", "villages")}.")
+  }
+
+  if losses.is_empty() { "No equipment or votes depend on it." } else { losses.join(" ") }
 }
 
 view BoatForm(boat: Boat?, on.close) {
