@@ -42,9 +42,10 @@ dialog:has(.fields) { width: min(36rem, 100vw - 1.5rem); max-width: none; }
 .app { max-width: 110rem; margin: 0 auto; padding: 0 1.5rem 3rem; }
 .app > main { display: grid; grid-template-columns: minmax(0, 1fr); gap: 0.9rem; }
 
+/* Play and the time take 19rem of the map's width, and its slider needs 200px more. */
 .overview {
   display: grid;
-  grid-template-columns: minmax(0, 1fr) 27rem;
+  grid-template-columns: minmax(calc(19rem + 200px), 1fr) minmax(0, 27rem);
   grid-auto-rows: 22rem;
   gap: 1.5rem;
 }
@@ -52,6 +53,11 @@ dialog:has(.fields) { width: min(36rem, 100vw - 1.5rem); max-width: none; }
 @media (max-width: 60rem) {
   .app { padding-inline: 0.75rem; }
   .overview { grid-template-columns: minmax(0, 1fr); grid-auto-rows: 17rem auto; gap: 1rem; }
+}
+
+/* The slider's own line, in map/panel.css, takes no room from the map. */
+@media (max-width: 34rem) {
+  .overview { grid-auto-rows: 19rem auto; }
 }
 
 /* A tooltip mustn't keep the pointer from a handle that's under it. */

@@ -65,3 +65,9 @@
   font-weight: 600;
   white-space: nowrap;
 }
+
+/* On a phone, the slider has a line of its own. */
+@media (max-width: 34rem) {
+  .controls { flex-wrap: wrap; justify-content: space-between; row-gap: 0.4rem; }
+  .controls input { flex-basis: 100%; order: 1; }
+}
