@@ -86,7 +86,8 @@ pub fn keep_typed() {
   @typed = none
 }
 
-// A field that's taken off the page with the focus hears no blur, but a task of its view is stopped.
+// A field that's taken off the page with the focus hears no blur, but a task of its view is
+// stopped.
 pub fn keep_typed_when_stopped() {
   on_exit(() => keep_typed())
   loop { await sleep(1h) }

@@ -1,4 +1,5 @@
-// The lemmas for `offers_what_works`, `no_village_loses` and `no_votes_are_lost`.
+// The lemmas for `offers_what_works`, `no_village_loses`, `no_votes_are_lost` and
+// `choices_do_no_harm`.
 part of departures
 
 proof fn tries_the_moved_plan(search: Search, plan: Plan, trip: Trip, hour: Hour, moved: Plan) {
