@@ -163,6 +163,17 @@ test "a large plan's trip can leave with days in hand" {
   expect headline(tab) == "54 of 60 villages reached in time"
 }
 
+test "a large plan follows a stay as it's typed" {
+  set_time_limit(120s)
+  tab = open_with(large_plan())
+  tab.click("Details of trip 13")
+  latest = tab.texts(css("#trip-13 .last-chance"))
+  tab.type("Hours at Village 37", "120")
+  expect tab.texts(css("#trip-13 .last-chance")) != latest
+  tab.click("Leave at the latest")
+  expect tab.is_disabled("Leave at the latest") and tab.value("Hours at Village 37") == "120"
+}
+
 test "a large plan's votes can be brought home" {
   set_time_limit(120s)
   var plan = large_plan()
