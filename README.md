@@ -10,11 +10,6 @@ It's written in Stet, whose pages are experimental. It has only been tried in Ch
     stet run --watch    # serves it at http://127.0.0.1:8080, with Node 22.15 or later
     stet release        # writes the site to site/dist
 
-## Open question
-
-- Should days in hand be offered even when they'd cost another trip? For now they aren't, since no
-  offered departure may do that. The day and hour can still be set by hand.
-
 ## Using it
 
 It opens on a made-up river, with a trapped boat, a late delivery, a forgotten village and some
@@ -33,7 +28,20 @@ votes. Click a problem to go to its cause.
 - **Deliveries** lists every village, and moves its equipment from one trip to another. The trip
   that had it no longer stops there. It does the same for the votes, and says when they're handed in.
 - **River, Boats and Dates** are where you enter your own figures. New starts an empty plan.
-  Download and Open keep a plan as a file, and Undo takes back changes until the page is reloaded.
+  Download and Open keep a plan as a file, and Undo takes back recent changes.
+
+## Limits
+
+REVIEWS.md has a case for each of these.
+
+- Undo keeps the last 200 changes. It's emptied by a reload, and by a change in another tab.
+- One stop's handle can hide another's. The stay can still be typed.
+- Two places can have names that look the same, if they differ by a no-break space or a doubled one.
+- Entries under Dates that aren't saved are dropped without warning when you go to another of the
+  page's tabs.
+- Turning "Bring the votes home" off and on forgets the closing time and the due day.
+- Printing on A4 cuts off the calendar's last days. With the browser's backgrounds off, it leaves
+  out the sand and the green strip too.
 
 ## The rules
 
@@ -74,11 +82,17 @@ Where the brief is silent, the page decides as follows.
 - A departure *works* if that trip makes all of its deliveries in time and gets home, and the boat's
   other trips lose nothing. Each delivery that's in time without this trip is still in time, and each
   trip that gets home still does, whatever other problems they have. That goes for the green strip,
-  the latest departure, days in hand and the other boats that are suggested.
+  the latest departure and the other boats that are suggested. The buttons ask more, as given below.
 - If no boat has a departure that works, the advice names the first leg that the trip's own boat
   could never sail, because of its length or its current. If there's none, it's to try fewer or
   shorter stops.
 - Departures and stays are in whole hours.
+- The page follows a stay, or the base's name, as it's typed. It's saved as one step of Undo at
+  Enter, when its field is left, or just before any other change. An entry that isn't valid changes
+  nothing, and a change in another tab drops one that's still being typed.
+- Removing a boat that has trips asks first, and counts the villages whose equipment they carry, and
+  those where they collect.
+- The map's time slider is at least 200px wide on any screen from 320px up.
 - New dates never change the order of a boat's trips. A departure that's off the calendar moves to
   the same hour of the nearest day. A trip that would then get ahead of the one before it is put off
   to the first hour that keeps it behind, and if that's past the calendar's end, it and any in its
@@ -99,7 +113,8 @@ Where the brief is silent, the page decides as follows.
 - A calendar has at most 90 days. A trip has at most one ordinary stop at each landing. A landing is
   reached from one that's listed before it, so to put one in between, use "Add a landing halfway
   there". Any shallows then stay in the farther half.
-- No place can be given another's name, even with different capitals or accents.
+- No place can be given another's name, even with different capitals or accents. Spaces count, as
+  under Limits.
 
 ### Bringing the votes home
 
@@ -107,8 +122,8 @@ These must always hold:
 
 1. Each village's votes are handed in at most once, or listed with why not. None are picked up
    before polls close.
-2. An offered departure never costs another trip a timely delivery, a timely collection or its way
-   home.
+2. A departure that works never costs another trip a timely delivery, a timely collection or a way
+   home that it would have without this trip.
 3. With "Bring the votes home" on, all clear means that every village's votes are back in time.
 
 The other rules are these.
@@ -140,24 +155,30 @@ The other rules are these.
   village voted.
 - On the map, a village's votes wait from the close of the polls until they're picked up.
 
-### Days in hand
+### Leaving at the latest, or with days in hand
 
 These must always hold:
 
-1. Choosing days in hand changes only that trip's departure in the saved plan, and one Undo takes it
+1. Each of these buttons changes only that trip's departure in the saved plan, and one Undo takes it
    back.
-2. The departure that a choice shows is the one that the trip is given.
+2. The departure that a button shows is the one that the trip is given.
+3. Days in hand that can be chosen give at least that many days at the base.
+4. No button ever costs another trip a timely delivery, a timely collection or a way home that it
+   has now, or would have without this trip.
 
 The other rules are these.
 
-- The choices are 1, 2 and 3 days before the trip's latest departure, at the same hour, wherever its
-  departure is now. A trip with no stops, or no latest departure, has none.
+- Days in hand are 1, 2 and 3 days before the trip's latest departure, at the same hour, wherever
+  its departure is now. One that would be before the calendar's first day is left out. A trip with
+  no stops, or no latest departure, has no buttons.
 - Choosing one sets the departure once. The trip doesn't follow its latest afterward.
-- One that would be before the calendar's first day isn't offered.
-- Nor is one that would cost another trip a timely delivery, a timely collection or its way home,
-  since no offered departure may. A line in its place says so. That can happen when leaving earlier
-  puts the trip ahead of another on the same boat.
-- One that's already the trip's departure is shown, but disabled, even if it costs another trip.
+- A button that would cost another trip isn't offered, whatever else would be gained. A line in its
+  place names the lowest-numbered trip that would lose. The green strip and the latest time don't
+  change for that, and the departure can still be set by hand.
+- Otherwise, days in hand aren't offered unless the boat would really leave the base that many whole
+  days before it would really leave at the latest. A line in their place says when it could leave.
+  Waits after it has left don't count.
+- A button that's already the trip's departure is shown, but disabled, with any line.
 
 ## What's proved, and what's only tested
 
@@ -189,10 +210,13 @@ proves these for every plan, of the functions that the page calls.
   home, makes all of its deliveries and collections in time, and *costs no other trip*, as explained
   below. The latest departure is the last of those hours. The boats that can be suggested are just
   those with which there's such an hour.
-- **Days in hand.** The choices are 1, 2 and 3 days before the latest, at the same hour, except for
-  any before the calendar. Each is rightly judged to work or not. Moving the trip to one sets its
-  departure to that very hour, and changes nothing else. The trip may still have to wait for its
-  boat or for water, and so have less time in hand than the choice says.
+- **The latest, and days in hand.** The choices are the latest and 1, 2 and 3 days before it, at the
+  same hour, except for any before the calendar. Moving the trip to one sets its departure to that
+  very hour, and changes nothing else. One is offered just if it works, every trip keeps each timely
+  delivery, timely collection and way home that it has now, and the boat really leaves the base that
+  many days sooner than at the latest. So no village's equipment or votes stop being in time.
+  Otherwise the reason is the right one, with the lowest trip to lose or the time that the boat
+  would leave.
 - **The list of problems** is empty just if every village is served in time, every trip sails all of
   its legs, and no votes are uncollected, stranded or late. So if the votes are brought home, it's
   only empty when every village's are back in time. Where there are several problems, that it lists
@@ -210,11 +234,12 @@ proves these for every plan, of the functions that the page calls.
 - **New dates** keep each boat's trips in their order. They change nothing about a trip but its
   departure, except that turning the votes off removes its collecting stops.
 
-"Costs no other trip" is proved against the plan **without this trip**, and not against the plan as
-it stands. Each delivery or collection that would be in time without this trip is still in time, and
-each trip that would get home still does. So an offered departure may delay another trip. It may
-even lose something that's in time now, if this trip was all that kept another from setting out and
-trapping the boat. REVIEWS.md has such a case.
+For the green strip, the latest time and the suggested boats, "costs no other trip" is proved against
+the plan **without this trip**. Each delivery or collection that would be in time without this trip
+is still in time, and each trip that would get home still does. So a departure on the green strip
+may still lose something that's in time now, if this trip was all that kept another from setting out
+and trapping the boat. The buttons are proved against the plan as it stands too. Either may delay
+another trip.
 
 The proofs don't rule out a panic, except in finding an unused number. They rest on these, which are
 **checked at run time** whenever a plan is read or changed. That no edit fails them is only tested.
@@ -229,9 +254,10 @@ These are **only tested**:
 
 - All that the page draws or says, including the map, the itinerary, and the words of each problem
   and each piece of advice.
-- That the page only lets you choose days in hand that work, that each button saves the departure
-  that it shows, and that a trip with no stops has none.
-- That a choice of days in hand only ever fails to work at another trip's cost.
+- That the page only lets you press the buttons that are offered, that each saves the departure that
+  it shows, and that a trip with no stops has none.
+- That the trip that's named in a button's place is always another, and never the trip itself.
+- Typing a stay or the base's name, the warning for removing a boat, and the room for the slider.
 - Dragging, the forms, Undo, files, opening an older or unreadable plan, and having two tabs open.
 - What the other edits do to a trip's stops, including where a new one goes and what becomes of them
   when equipment or votes are moved, "Collect on the way home", and the edits to a stay, a trip's
@@ -242,7 +268,7 @@ These are **only tested**:
 
 The tests also have a slow model of a whole plan (site/src/rules/model.tests), which calls none of
 the rules' code. On random plans, it's compared with the journeys, the fates, the departures that
-work and the days in hand, and with the times, the choices and the tally that the page shows.
+work and the buttons' choices, and with the times, the choices and the tally that the page shows.
 
     stet prove --thorough && stet test --thorough --scripts
 
@@ -250,8 +276,8 @@ work and the days in hand, and with the times, the choices and the tally that th
 
 In site/src/rules, the main claims are on `sail_all`, `account_for`, `account_for_votes`,
 `outcome_of`, `offers_what_works`, `no_village_loses`, `no_votes_are_lost`,
-`days_in_hand_do_no_harm` and `set_season`, and their lemmas are in proofs/ there. Those about the
-all clear are in site/src/problems.stet.
+`choices_for`, `choices_do_no_harm`, `days_in_hand_are_real` and `set_season`, and most of their
+lemmas are in proofs/ there. Those about the all clear are in site/src/problems.stet.
 
 site/src/state.stet holds the plan. The views are beside it, and in calendar/, map/, trips/ and
 setup/. They use Stet's look, data tables, sortable lists and their dragging, zoomable frame, undo

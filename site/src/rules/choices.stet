@@ -208,6 +208,8 @@ pub proof fn choices_do_no_harm(plan: Plan, trip: Trip, latest: Hour, choice: Ch
     prove was.as_it_stands == sail_all(plan) and was.without_it == sail_all(rest)
     prove has_its_snag(choice, plan, trip, with_it, was)
     losing_nothing_works(plan, trip, with_it, was)
+
+    // It keeps all that either plan achieves, and so keeps their villages.
     if choice.snag is none {
       kept_successes_keep_the_villages(plan, moved)
       kept_successes_keep_the_villages(rest, moved)
