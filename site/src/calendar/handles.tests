@@ -2,7 +2,7 @@ import test_tabs { BrowserTab, css, open_tab, wait }
 import ../browsing { Means, ask_about, open_at_width, open_with, problem_titles, saved_plan }
 import ../rules/fixtures { at, plan_of, trip }
 import ../rules/plan { Stop }
-import ../rules/still_river { crowded_plan }
+import ../rules/still_river { crowded_plan, stopover_plan }
 
 with test_tabs
 
@@ -103,6 +103,17 @@ test "the keys move a handle by an hour or a day, and undo and redo that" {
 
   tab.press_in(stopover, "shift+left")
   expect tab.attribute(stopover, "aria-valuenow") == "0"
+}
+
+test "Undo takes back the last 200 changes, and no more" {
+  set_time_limit(5m)
+  tab = open_with(stopover_plan())
+  handle = "Stopover of trip 1 at Perto"
+  tab.focus(handle)
+  for _ in 0..201 { tab.press("right") }
+  expect tab.attribute(handle, "aria-valuenow") == "203"
+  for _ in 0..200 { tab.press("ctrl+z") }
+  expect tab.attribute(handle, "aria-valuenow") == "3" and tab.is_disabled("Undo")
 }
 
 test "two tabs share the plan, and Undo in one can't erase the other's change" {

@@ -82,6 +82,13 @@ pub fn fetching_plan(places: [Place]) -> Plan {
   ])
 }
 
+// Trip 1 delivers to Perto. Trip 2 collects there, and then stops over for 14 hours.
+pub fn stopover_plan() -> Plan {
+  var plan = fetching_plan([perto])
+  plan.trips[1].stops.push(Stop { place: perto, stay: 14 })
+  plan
+}
+
 pub fn there_and_back(departure: Minute, place: Place) -> Plan {
   votes_plan([(departure, [ordinary(place), collecting(place)])])
 }

@@ -3,7 +3,7 @@ import ../browsing { open_with, problem_titles, saved_plan }
 import ../example { october, september }
 import ../rules/fixtures { at, plan_of, trip }
 import ../rules/plan { Plan }
-import ../rules/still_river { alto, launch_trip, perto, still_plan }
+import ../rules/still_river { alto, launch_trip, perto, still_plan, stopover_plan }
 import ../words
 
 with test_tabs
@@ -154,4 +154,18 @@ test "a due day before the vote or after the calendar is refused, unless the vot
   tab.click("Bring the votes home")
   tab.click("Save")
   expect tab.texts(css("form .alert")) == []
+}
+
+test "turning the votes off removes the collecting stop, and forgets the closing time and due day" {
+  tab = open_with(stopover_plan())
+  tab.click("Dates")
+  tab.type("Polls close", "19:00")
+  tab.click("Save")
+  expect saved_plan(tab).season.closing_time == 19 * 60
+  tab.click("Bring the votes home")
+  tab.click("Save")
+  expect tab.is_visible("1 collecting stop was removed. Undo brings it back.")
+
+  tab.click("Bring the votes home")
+  expect (tab.value("Polls close"), tab.value(due)) == ("17:00", "2028-10-05")
 }

@@ -3,6 +3,7 @@ import text_search
 import ../browsing { headline, open_at_width, open_with, problem_titles, saved_plan }
 import ../example
 import ../rules/fixtures { at, plan_of, trip }
+import ../rules/still_river { stopover_plan }
 
 with test_tabs
 
@@ -96,6 +97,25 @@ test "a landing is split off, and another is removed with what lies beyond it" {
   tab.click("Remove")
   expect tab.texts(css(".landing")) == ["Fork", "Halfway to Right", "Right"]
   expect last_row(tab) == ["Right", "30", "Halfway to Right", "Upstream", "40", "2.0", ""]
+}
+
+test "a reach of 1 km can't be split, unnamed shallows get a name, and a landing takes its stops" {
+  tab = open_with(stopover_plan())
+  tab.click("River")
+  tab.click("Edit Perto")
+  tab.type("Distance by river, km", "1")
+  tab.click("Add shallows on the way")
+  for reading in [1, 2] { tab.type("Depth of reading {reading}, cm", "90") }
+  tab.click("Save")
+  expect tab.texts(css("tbody td:not(:last-child)"))[..7]
+    == ["Perto", "100", "Base", "Upstream", "1", "0.0", "The shallows"]
+  expect tab.is_disabled("Add a landing halfway to Perto")
+
+  tab.click("Remove Perto")
+  expect tab.is_visible("Any stop there goes too.")
+  tab.click("Remove")
+  tab.click("Calendar")
+  expect tab.texts(css(".trip .row-head p")) == ["No stops yet", "No stops yet"]
 }
 
 test "the base is renamed, but not to nothing" {

@@ -3,7 +3,7 @@ import ../browsing { Means, headline, open_at_width, open_with, problem_titles, 
 import ../example { october, september }
 import ../rules/fixtures { at, forecast }
 import ../rules/model
-import ../rules/plan { collecting, ordinary, Plan }
+import ../rules/plan { collecting, ordinary, Plan, StopId }
 import ../rules/random_plans { random_busy_plan, random_queue_plan }
 import ../rules/season { Minute }
 import ../rules/still_river {
@@ -146,8 +146,8 @@ fn costs_a_collection() -> Plan {
   plan
 }
 
-fn costly(days: Str) -> Text {
-  "{days} in hand would make trip 1 late, or keep it from getting home."
+fn costly(days: Str, loser: Int = 1) -> Text {
+  "{days} in hand would make trip {loser} late, or keep it from getting home."
 }
 
 fn impossible(days: Str, until: Str) -> Text {
@@ -305,6 +305,21 @@ test "each choice that isn't offered has its own reason" {
     costly("2 days"),
     costly("3 days"),
   ]
+}
+
+test "of the trips that a choice would cost, the one with the lowest number is named" {
+  // With 2 days only the trip to Perto would lose, and with 3 the trip to Alto would too.
+  (to_alto, to_perto) = each((1, 2), (2, 1))
+  var trips: List<(Minute, List<StopId>)> = [
+    (at(september(29), 6), [ordinary(alto)]),
+    (at(september(30), 6), [ordinary(perto)]),
+    (at(october(1), 6), [collecting(fim)]),
+    (at(september(18), 6), [ordinary(fim)]),
+  ]
+  if to_alto == 2 { trips.swap(0, 1) }
+  tab = open_trip(votes_plan(trips), 3)
+  expect times(tab, 3)[2] == "Sun 1 Oct, 09:00"
+  expect advice(tab)[2..] == [costly("2 days", loser: to_perto), costly("3 days", loser: 1)]
 }
 
 test "an impossible choice that's already the departure is shown, with its line" {

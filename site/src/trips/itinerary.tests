@@ -1,9 +1,11 @@
-import test_tabs { css }
+import test_tabs { BrowserTab, css }
 import ../browsing { open_with }
 import ../example { october }
 import ../rules/fixtures { at, forecast, plan_of, trip }
 import ../rules/plan { Plan }
-import ../rules/still_river { alto, fetching_plan, perto, there_and_back, waiting_plan }
+import ../rules/still_river {
+  alto, fetching_plan, perto, stopover_plan, there_and_back, waiting_plan,
+}
 
 with test_tabs
 
@@ -101,4 +103,48 @@ test "nothing is handed in from a village with no vote, or from a stop that's of
   var plan = there_and_back(at(october(day), 6), perto)
   plan.trips[0].stops[0].stay = stay
   expect vote_lines(plan) == [line]
+}
+
+fn lines_on(tab: BrowserTab, nth_day: Int) -> List<Text> {
+  tab.texts(css(".itinerary dl > :nth-child({nth_day}) > *"))
+}
+
+test "a stopover that follows a collecting stop begins when that one's stay is over" {
+  tab = open_with(stopover_plan())
+  tab.click("Details of trip 2")
+  expect lines_on(tab, 1) == [
+    "Sun 1 Oct",
+    "06:00–10:00 To Perto · 40 km upstream",
+    "Waits for the polls to close · until Sun 1 Oct, 17:00",
+    "17:00 Picks up the votes · stays 2 h",
+    "Stops over · stays 14 h",
+    "Night at Perto",
+  ]
+  expect lines_on(tab, 2) == [
+    "Mon 2 Oct",
+    "09:00–13:00 To Base · 40 km downstream",
+    "13:00 Hands in the votes · from Perto",
+  ]
+
+  tab.click("Show Mon 2 Oct on the map")
+  expect tab.texts(css(".votes-waiting")) == ["No votes wait to be picked up"]
+}
+
+test "a collecting stop doesn't wait for polls that closed during the stopover before it" {
+  var plan = stopover_plan()
+  plan.trips[1].stops.reverse()
+  tab = open_with(plan)
+  tab.click("Details of trip 2")
+  expect lines_on(tab, 1) == [
+    "Sun 1 Oct",
+    "06:00–10:00 To Perto · 40 km upstream",
+    "Stops over · stays 14 h",
+    "Night at Perto",
+  ]
+  expect lines_on(tab, 2) == [
+    "Mon 2 Oct",
+    "00:00 Picks up the votes · stays 2 h",
+    "06:00–10:00 To Base · 40 km downstream",
+    "10:00 Hands in the votes · from Perto",
+  ]
 }

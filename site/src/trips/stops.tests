@@ -133,3 +133,30 @@ test "whatever is typed in a trip's fields, the page shows just the same once th
   tab.click("Details of trip {id}")
   expect tab.texts(css("main")) == shown
 }
+
+// Moves a handle to the right with a finger, which leaves the focus in the field.
+fn pull(tab: BrowserTab, handle: Str) {
+  tab.finger_down(handle, 4.0, 8.0)
+  tab.finger_move(handle, 40.0, 8.0)
+}
+
+test "a stay that's being typed outlasts a drag that's dropped, and is saved before one that isn't" {
+  set_time_limit(120s)
+  (village, stay) = each(("Cachoeirinha", "50"), ("São Raimundo", "3"))
+  (handle, its_field) = ("Stopover of trip 1 at {village}", "Hours at {village}")
+  tab = type_stay("50")
+  tab.resize(1280, 1400)
+  pull(tab, handle)
+  expect tab.value(its_field) != stay
+    and tab.value(its_field) == tab.attribute(handle, "aria-valuenow")
+  tab.cancel_touch()
+  expect tab.value(its_field) == stay and tab.value(field) == "50"
+  expect tab.is_focused(field) and saved_plan(tab) == example.plan()
+
+  pull(tab, handle)
+  tab.finger_up()
+  expect tab.value(its_field) != stay
+    and tab.value(its_field) == tab.attribute(handle, "aria-valuenow")
+  tab.tap("Undo")
+  expect saved_plan(tab) == with_stay(50) and tab.value(its_field) == stay
+}
