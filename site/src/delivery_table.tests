@@ -2,10 +2,10 @@ import test_tabs { BrowserTab, css, open_tab }
 import ./browsing { headline, open_with, pick, problem_titles, saved_plan, votes_back }
 import ./example { october, september }
 import ./rules/fixtures { at, plan_of, trip }
-import ./rules/plan { StopId, collecting, ordinary }
 import ./rules/still_river {
   alto, fetching_plan, fim, meio, perto, there_and_back, waiting_plan, with_falling_water,
 }
+import ./rules/stop { StopId, collecting, ordinary }
 
 with test_tabs
 

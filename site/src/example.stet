@@ -1,11 +1,12 @@
 // The plan that a first visit opens with. The river is made up. Four things are wrong with the
 // plan, and each can be put right by changing a trip.
 import time
-import ./rules/legs { Boat, Hours }
-import ./rules/plan { Plan, Stop, Trip }
+import ./rules/legs { Boat }
+import ./rules/plan { Plan, Trip }
 import ./rules/river { Direction, Kilometers, Landing, Place, Reach, River, Speed, Voters }
 import ./rules/season { Centimeters, Day, Hour, Season }
 import ./rules/shallows { Reading, Shallows }
+import ./rules/stop { Hours, Stop }
 
 pub fn plan() -> Plan {
   Plan {

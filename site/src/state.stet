@@ -4,11 +4,11 @@ import storage
 import extra/undo
 import ./example
 import ./rules/deliveries { outcome_of }
-import ./rules/legs { Hours }
 import ./rules/moves { Move }
-import ./rules/plan { Plan, StopId }
+import ./rules/plan { Plan }
 import ./rules/river_edits
 import ./rules/shallows { Name }
+import ./rules/stop { Hours, StopId }
 
 pub const plan_key = "plan"
 

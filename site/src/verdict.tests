@@ -2,7 +2,6 @@ import test_tabs { css, open_tab }
 import ./browsing { headline, open_with, problem_titles, votes_back }
 import ./example { october, september }
 import ./rules/fixtures { at, forecast, plan_of, trip }
-import ./rules/plan { collecting, ordinary }
 import ./rules/river { Speed }
 import ./rules/season { Centimeters }
 import ./rules/shallows { Shallows }
@@ -10,6 +9,7 @@ import ./rules/still_river {
   alto, fetching_plan, fim, launch_trip, meio, still_plan, perto, there_and_back, waiting_plan,
   votes_plan, with_falling_water,
 }
+import ./rules/stop { collecting, ordinary }
 
 with test_tabs
 

@@ -2,9 +2,9 @@
 import icons { Icon }
 import page
 import extra/sortable/dragging
-import ../rules/legs
 import ../rules/moves { Move }
 import ../rules/season { Hour, Minute }
+import ../rules/stop { max_hours }
 import ../state
 import ../words
 import ./scale
@@ -42,7 +42,7 @@ pub view StopoverHandle(trip: Int, call: Call) {
     style.top="{call.y}%"
     aria-label="{@kind} of trip {trip} at {state.plan.river.name(call.stop.place)}"
     aria-valuemin={0}
-    aria-valuemax={legs.max_hours}
+    aria-valuemax={max_hours}
     aria-valuenow={@hours}
     time={call.ends}
     text="Stays {words.span(@hours * 60)}, until {words.moment(call.ends)}"

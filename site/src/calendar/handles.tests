@@ -1,8 +1,8 @@
 import test_tabs { BrowserTab, css, open_tab, wait }
 import ../browsing { Means, ask_about, open_at_width, open_with, problem_titles, saved_plan }
 import ../rules/fixtures { at, plan_of, trip }
-import ../rules/plan { Stop }
 import ../rules/still_river { crowded_plan, stopover_plan }
+import ../rules/stop { Stop }
 
 with test_tabs
 

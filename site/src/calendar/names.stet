@@ -2,9 +2,10 @@
 // the sizes here are those in chart.css and handles.css.
 import ../labels { Area, Label, Sheet, Spot, around, pixel, width_of, widths_for }
 import ../rules/outings { Outing }
-import ../rules/plan { Plan, StopId }
+import ../rules/plan { Plan }
 import ../rules/river { Place }
 import ../rules/season { Hour, Season, midnight }
+import ../rules/stop { StopId }
 import ./scale
 import ./track { Bar, Call, Track }
 

@@ -2,9 +2,10 @@
 // hill whose slopes show its speed. All positions are percentages.
 import ../rules/collections { Collection, handed_in_at, is_picked_up }
 import ../rules/outings { Outing }
-import ../rules/plan { Plan, StopId }
+import ../rules/plan { Plan }
 import ../rules/river { Place, River, base }
 import ../rules/season { Minute, Season, day_of }
+import ../rules/stop { StopId }
 import ../words
 import ./scale { x_of }
 
@@ -69,19 +70,18 @@ pub fn of(plan: Plan, outing: Outing, votes: [Collection]) -> Track {
     }
 
     for visit in leg.visits(plan.season, passage.arrives) {
-      (begins, ends) = (visit.begins, visit.ends)
+      (begins, ends) = (visit.begins, visit.ends())
       if begins >= plan.season.end() { break }
 
       pen.draw(:polls, begins, pen.y)
       pen.draw(:stopover, ends, pen.y)
-      deed: Deed = if visit.collects {
+      deed: Deed = if visit.stop.collects {
         if is_picked_up(votes, leg.to) { :pickup } else { :no_vote }
       } else {
         if leg.delivers { :delivery } else { :stopover }
       }
 
-      stop = StopId { place: leg.to, collects: visit.collects }
-      track.calls.push(Call { stop, deed, begins, ends, y: pen.y })
+      track.calls.push(Call { stop: visit.stop.id(), deed, begins, ends, y: pen.y })
     }
   }
 

@@ -3,10 +3,11 @@ import ./deliveries { Delivery }
 import ./journeys { Voyage, is_next_at_base }
 import ./legs { pickup_at }
 import ./outings { Outing, are_outings_of }
-import ./plan { Plan, a_stop_has_one_leg, collecting, is_made_at_most_once, is_voyage_of }
+import ./plan { Plan, a_stop_has_one_leg, is_made_at_most_once, is_voyage_of }
 import ./river { Place, base }
 import ./season { Minute, Season, minutes_a_day }
 import ./shallows { Name }
+import ./stop { collecting }
 
 part proofs/collections
 
@@ -50,7 +51,7 @@ pub fn handed_in_at(collections: [Collection], trip: Int, time: Minute) -> List<
 }
 
 pub spec fn collects_at(voyage: Voyage, index: Int, place: Place) -> Bool {
-  voyage.legs[index].to == place and voyage.legs[index].pickup is not none
+  voyage.legs[index].to == place and voyage.legs[index].collects()
 }
 
 // No two legs of the whole plan collect at this place, whether or not their boats get that far.
@@ -135,7 +136,7 @@ fn fate_of(season: Season, outings: [Outing], place: Place) -> Fate {
   for outing in outings {
     for i, passage in outing.journey.passages {
       leg = outing.voyage.legs[i]
-      if leg.to != place or leg.pickup is none { continue }
+      if leg.to != place or not leg.collects() { continue }
 
       picked_up = leg.pickup_time(season, passage.arrives)
       if picked_up < season.end() { return fate_aboard(season, outing, i, picked_up) }

@@ -5,9 +5,10 @@ import ./collections {
 import ./journeys { Voyage }
 import ./legs { handover_at }
 import ./outings { Outing, are_outings_of, sail_all }
-import ./plan { Plan, Trip, a_stop_has_one_leg, is_voyage_of, ordinary }
+import ./plan { Plan, Trip, a_stop_has_one_leg, is_voyage_of }
 import ./river { Place }
 import ./season { Minute, Season, minutes_a_day }
+import ./stop { ordinary }
 
 part proofs/deliveries
 

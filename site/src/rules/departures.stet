@@ -11,9 +11,10 @@ import ./outings {
   Outing, are_outings_of, are_voyages_of, goes_before, in_sailing_order, is_from_line_up, sail_all,
   voyages_of,
 }
-import ./plan { Plan, Trip, a_stop_has_one_leg, a_trip_has_one_voyage, collecting, is_voyage_of }
+import ./plan { Plan, Trip, a_stop_has_one_leg, a_trip_has_one_voyage, is_voyage_of }
 import ./river { Place }
 import ./season { Hour, Season }
+import ./stop { collecting }
 import ./trip_edits { is_without }
 
 part proofs/departures
@@ -49,7 +50,7 @@ spec fn achieves(voyage: Voyage, journey: Journey, season: Season, success: Succ
     }
     :collected(trip, village) => voyage.trip == trip and any i in 0..journey.passages.size {
       voyage.legs[i].to == village
-        and voyage.legs[i].pickup is not none
+        and voyage.legs[i].collects()
         and is_back_by_due_day(voyage, journey, season, i)
     }
   }
@@ -68,7 +69,7 @@ fn successes_of(voyage: Voyage, journey: Journey, season: Season) -> List<Succes
       found.push(:in_time(voyage.trip, leg.to))
     }
 
-    if leg.pickup is not none
+    if leg.collects()
         and journey.hand_in_time(voyage, i) is some(time)
         and season.is_back_in_time(time) {
       found.push(:collected(voyage.trip, leg.to))
@@ -139,14 +140,14 @@ fn Search.needs(self) -> List<Success> {
         :in_time(trip, village) => trip == @voyage.trip
           and any leg in @voyage.legs { leg.delivers and leg.to == village }
         :collected(trip, village) => trip == @voyage.trip
-          and any leg in @voyage.legs { leg.pickup is not none and leg.to == village }
+          and any leg in @voyage.legs { leg.collects() and leg.to == village }
       })
   }
 
   var needed: List<Success> = [:home(@voyage.trip)]
   for leg in @voyage.legs {
     if leg.delivers { needed.push(:in_time(@voyage.trip, leg.to)) }
-    if leg.pickup is not none { needed.push(:collected(@voyage.trip, leg.to)) }
+    if leg.collects() { needed.push(:collected(@voyage.trip, leg.to)) }
   }
 
   needed + successes(@others, @season)

@@ -1,9 +1,10 @@
 // Small rivers and round numbers, so that a test's answers can be worked out by hand.
 import ./legs { Boat }
-import ./plan { Plan, Stop, Trip }
+import ./plan { Plan, Trip }
 import ./river { Kilometers, Landing, Place, Reach, River, Voters }
 import ./season { Centimeters, Day, Minute, Season }
 import ./shallows { Reading, Shallows }
+import ./stop { Stop }
 
 // Days 0 to 7, with the vote on day 5, and light from 06:00 to 18:00.
 pub const week = Season {

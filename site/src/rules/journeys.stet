@@ -2,6 +2,7 @@
 import ./legs { Boat, Leg, Obstacle, is_stopped_by, may_start }
 import ./river { base }
 import ./season { Hour, Minute, Season }
+import ./stop { free_at }
 
 // What a trip asks of its boat.
 pub data Voyage { trip: Int, boat: Boat, departure: Hour, legs: List<Leg> }
@@ -15,13 +16,14 @@ pub type Ending = home | stopped(Obstacle) | no_boat
 // `ready` is when the trip and its boat are both ready to go.
 pub data Journey { ready: Minute, passages: List<Passage>, ending: Ending }
 
-// When the boat is ready for the leg at `index`, once any stopover before it has ended.
+// When the boat is ready for the leg at `index`, once any stops before it have ended.
+pub spec fn ready_at(journey: Journey, voyage: Voyage, season: Season, index: Int) -> Int {
+  if index == 0 { return journey.ready }
+  free_at(voyage.legs[index - 1].stops, season, journey.passages[index - 1].arrives)
+}
+
 pub fn Journey.ready_for(self, voyage: Voyage, season: Season, index: Size) -> Minute {
-  claim if index == 0 {
-    result == @ready
-  } else {
-    result == voyage.legs[index - 1].ready_time(season, @passages[index - 1].arrives)
-  }
+  claim result == ready_at(self, voyage, season, index)
 
   if index == 0 { return @ready }
   voyage.legs[index - 1].ready_time(season, @passages[index - 1].arrives)
@@ -61,7 +63,7 @@ pub spec fn keeps_the_rules(journey: Journey, voyage: Voyage, season: Season) ->
     and every i, passage in journey.passages {
       may_start(voyage.legs[i], voyage.boat, season, passage.leaves)
         and voyage.legs[i].minutes(voyage.boat) == passage.arrives - passage.leaves
-        and passage.leaves >= journey.ready_for(voyage, season, i)
+        and passage.leaves >= ready_at(journey, voyage, season, i)
     }
 }
 
@@ -71,7 +73,7 @@ pub spec fn presses_on(journey: Journey, voyage: Voyage, season: Season) -> Bool
   sailed = journey.passages.size
   sailed <= voyage.legs.size
     and every i, passage in journey.passages {
-      every minute in journey.ready_for(voyage, season, i)..passage.leaves {
+      every minute in ready_at(journey, voyage, season, i)..passage.leaves {
         not may_start(voyage.legs[i], voyage.boat, season, minute)
       }
     }
@@ -83,7 +85,7 @@ pub spec fn presses_on(journey: Journey, voyage: Voyage, season: Season) -> Bool
           voyage.legs[sailed],
           voyage.boat,
           season,
-          journey.ready_for(voyage, season, sailed),
+          ready_at(journey, voyage, season, sailed),
         )
       :no_boat => false
     }

@@ -1,11 +1,12 @@
 import ./fixtures { at, forecast, launch, week }
-import ./legs { Hours }
 import ./river { Reach }
+import ./stop { Hours, Stop }
 
 // It takes 6 hours up, and 4 back. The bar can be crossed until day 3.
 fn round_trip(departure: Minute, stay: Hours) -> Voyage {
   reach = Reach { from: 0, distance: 48, current: 2.0, shallows: forecast([(0, 100), (5, 50)]) }
-  legs: List<Leg> = [Leg { from: 0, to: 1, reach, stay }, Leg { from: 1, to: 0, reach }]
+  stop = Stop { place: 1, stay }
+  legs: List<Leg> = [Leg { from: 0, to: 1, reach, stops: [stop] }, Leg { from: 1, to: 0, reach }]
   Voyage { trip: 1, boat: launch, departure: departure / 60, legs }
 }
 

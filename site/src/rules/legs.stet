@@ -1,101 +1,77 @@
 // One leg, from a landing to the next: how long it takes, and when a boat may start it.
 import ./river { Place, Reach, Speed }
-import ./season { Centimeters, Minute, Season, day_of, max_days, minutes_a_day }
+import ./season { Centimeters, Minute, Season, day_of, minutes_a_day }
 import ./shallows { Name }
+import ./stop { Stop, end_time, free_at, polls_close_at }
 
 // `speed` is in still water, and `draft` is how deep the boat sits when it's loaded.
 pub data Boat { key id: Int, name: Name, speed: Speed, draft: Centimeters }
 
-pub const max_hours = max_days * 24
-
-pub type Hours = Int where 0 <= it <= max_hours, "Enter whole hours, from 0 to 2160."
-
-// A stop to collect a village's votes. It's first unless it follows an ordinary stop there.
-pub data Pickup { stay: Hours, is_first: Bool }
-
-// A leg may end in an ordinary stop, a collecting stop, or both. `stay` is the length of the
-// ordinary one, and `delivers` says that the village's equipment is handed over as that begins.
+// `stops` are those that the trip makes at `to`, in order, and there are none if it only passes by.
+// With `delivers`, the village's equipment is handed over as the ordinary one begins.
 pub data Leg {
   from: Place,
   to: Place,
   reach: Reach,
-  stay: Hours? = none,
+  stops: List<Stop> = [],
   delivers: Bool = false,
-  pickup: Pickup? = none,
 }
 
-pub fn Leg.ends_in_stop(self) -> Bool { @stay is not none or @pickup is not none }
+pub fn Leg.ends_in_stop(self) -> Bool { not @stops.is_empty() }
+
+pub fn Leg.has_ordinary_stop(self) -> Bool { @stops.any(stop => not stop.collects) }
+
+pub fn Leg.collects(self) -> Bool { @stops.any(stop => stop.collects) }
+
+// Equipment is handed over once the boat is there, and any stay before its stop is over.
+pub spec fn handover_at(leg: Leg, season: Season, arrives: Int) -> Int {
+  index = leg.stops.find_where(stop => not stop.collects) else leg.stops.size
+  free_at(leg.stops[..index], season, arrives)
+}
 
 // Votes are picked up once the boat is there, the previous stay is over, and polls have closed.
 pub spec fn pickup_at(leg: Leg, season: Season, arrives: Int) -> Int {
-  closed = season.voting_day * minutes_a_day + season.closing_time
-  if leg.pickup is some(pickup) and pickup.is_first { return max(arrives, closed) }
-  max(arrives + (leg.stay else 0) * 60, closed)
+  index = leg.stops.find_where(stop => stop.collects) else leg.stops.size
+  max(free_at(leg.stops[..index], season, arrives), polls_close_at(season))
 }
 
-// An ordinary stop begins as the boat lands, unless it has to wait for a collecting stop to end.
-pub spec fn handover_at(leg: Leg, season: Season, arrives: Int) -> Int {
-  pickup = leg.pickup else return arrives
-  if pickup.is_first { pickup_at(leg, season, arrives) + pickup.stay * 60 } else { arrives }
+// A stop as it's made. The boat is there and free from `ready`, and its stay runs from `begins`.
+pub data Visit { stop: Stop, ready: Minute, begins: Minute }
+
+pub fn Visit.ends(self) -> Minute { @begins + @stop.stay * 60 }
+
+fn Leg.visit(self, index: Size, season: Season, arrives: Minute) -> Visit {
+  ready = end_time(@stops[..index], season, arrives)
+  Visit { stop: @stops[index], ready, begins: @stops[index].start_time(season, ready) }
+}
+
+pub fn Leg.visits(self, season: Season, arrives: Minute) -> List<Visit> {
+  List.filled_by(@stops.size, index => @visit(index, season, arrives))
 }
 
 pub fn Leg.handover_time(self, season: Season, arrives: Minute) -> Minute {
   claim result == handover_at(self, season, arrives)
 
-  match @pickup {
-    some(pickup) if pickup.is_first => @pickup_time(season, arrives) + pickup.stay * 60
-    else => arrives
-  }
+  index = @stops.find_where(stop => not stop.collects) else panic("the leg has no ordinary stop")
+  @visit(index, season, arrives).begins
 }
 
 pub fn Leg.pickup_time(self, season: Season, arrives: Minute) -> Minute {
   claim result == pickup_at(self, season, arrives)
 
-  previous_stay = if @pickup?.is_first == true { 0 } else { @stay else 0 }
-  max(arrives + previous_stay * 60, season.polls_close())
+  index = @stops.find_where(stop => stop.collects) else panic("the leg has no collecting stop")
+  @visit(index, season, arrives).begins
 }
 
 // When the last stay at `to` is over.
 pub fn Leg.ready_time(self, season: Season, arrives: Minute) -> Minute {
-  // Each stop has the whole of its stay, one after the other, and the only wait is for the polls.
-  spec stays = ((@stay else 0) + (@pickup?.stay else 0)) * 60
-  claim result == match @pickup {
-    none => arrives + stays
-    some(pickup) => max(
-      arrives + stays,
-      season.polls_close() + (if pickup.is_first { stays } else { pickup.stay * 60 }),
-    )
-  }
+  claim result == free_at(@stops, season, arrives)
 
-  match @pickup {
-    some(pickup) if not pickup.is_first => @pickup_time(season, arrives) + pickup.stay * 60
-    else => @handover_time(season, arrives) + (@stay else 0) * 60
-  }
-}
+  // The boat doesn't leave before its equipment is handed over and its votes are picked up.
+  claim handover_at(self, season, arrives) <= result
+  claim if @collects() { pickup_at(self, season, arrives) <= result }
 
-// A stop as it's made. The boat is there and free from `ready`, and its stay runs from `begins`.
-pub data Visit { collects: Bool, ready: Minute, begins: Minute, ends: Minute }
-
-// The stops at the end of the leg, in order.
-pub fn Leg.visits(self, season: Season, arrives: Minute) -> List<Visit> {
-  var visits = List<Visit>()
-  if @stay is some(hours) {
-    begins = @handover_time(season, arrives)
-    visits.push(Visit { collects: false, ready: begins, begins, ends: begins + hours * 60 })
-  }
-
-  if @pickup is some(pickup) {
-    earlier = visits[..if pickup.is_first { 0 } else { visits.size }]
-    (ready, begins) = (earlier.last()?.ends else arrives, @pickup_time(season, arrives))
-    visits.insert(earlier.size, Visit {
-      collects: true,
-      ready,
-      begins,
-      ends: begins + pickup.stay * 60,
-    })
-  }
-
-  visits
+  end_time(@stops, season, arrives)
 }
 
 pub fn Leg.is_outward(self) -> Bool { @from == @reach.from }

@@ -3,10 +3,11 @@
 import ./choices { Choice, Snag }
 import ./journeys { Ending, Passage }
 import ./legs { Boat, Obstacle, Start }
-import ./plan { Plan, Stop, Trip }
+import ./plan { Plan, Trip }
 import ./river { Place, Reach, River }
 import ./season { Minute, Season }
 import ./shallows { Shallows }
+import ./stop { Stop }
 
 // `places` has where each passage lands.
 pub data Log {

@@ -1,7 +1,7 @@
 // The two things that can be dragged in time: a trip's departure, and the end of a stopover.
-import ./legs { max_hours }
-import ./plan { Plan, StopId, Trip }
+import ./plan { Plan, Trip }
 import ./season { Hour, Season }
+import ./stop { StopId, max_hours }
 
 pub type Move = departure(trip: Int, hour: Int) | stay(trip: Int, stop: StopId, hours: Int)
 

@@ -1,5 +1,5 @@
 import ./fixtures { at, plan_of, trip, week }
-import ./plan { ordinary }
+import ./stop { ordinary }
 
 test "a move changes one trip, and stops at the calendar's edge" {
   var plan = plan_of([trip(1, at(1, 6), [2, 3]), trip(2, at(1, 6), [3])])

@@ -1,7 +1,7 @@
 // What comes of each trip in a plan.
 import ./journeys {
   Journey, Voyage, follows, is_back_for, is_stranded, keeps_the_rules, last_landing, presses_on,
-  sail_in_turn,
+  ready_at, sail_in_turn,
 }
 import ./legs { Leg, has_light, may_start }
 import ./plan { Plan, is_route, is_voyage_of }
@@ -50,7 +50,7 @@ pub proof fn trapped_means_cut_off(outing: Outing, plan: Plan) {
 spec fn is_cut_off(outing: Outing, plan: Plan) -> Bool {
   (voyage, journey) = (outing.voyage, outing.journey)
   leg = voyage.legs.get(journey.passages.size) else return false
-  ready = journey.ready_for(voyage, plan.season, journey.passages.size)
+  ready = ready_at(journey, voyage, plan.season, journey.passages.size)
   journey.ending != :no_boat
     and leg.from != base
     and leg.to == plan.river.landing(leg.from).reach.from

@@ -1,9 +1,10 @@
 import ./fixtures { at, forecast, launch, plan_of, trip, week }
 import ./journeys { Ending }
 import ./model { Log }
-import ./plan { Stop, Trip }
+import ./plan { Trip }
 import ./random_plans { random_plan, random_plan_with_votes }
 import ./river { Direction, Landing, Reach, River, Speed }
+import ./stop { Stop }
 
 test "trips wait only for their own boat, which makes the earlier departure first" {
   plan = plan_of([trip(1, at(0, 8), [1]), trip(2, at(0, 6), [1]), trip(3, at(0, 7), [1], boat: 2)])
@@ -70,7 +71,7 @@ fn log_of(outing: Outing, season: Season) -> Log {
       log.handovers.push((leg.to, leg.handover_time(season, passage.arrives)))
     }
 
-    if leg.pickup is not none {
+    if leg.collects() {
       log.pickups.push((leg.to, leg.pickup_time(season, passage.arrives)))
       if outing.journey.hand_in_time(outing.voyage, i) is some(time) {
         log.hand_ins.push((leg.to, time))

@@ -1,21 +1,10 @@
 // All that the organizer enters, and the route that each trip takes.
 import json { Json }
 import ./journeys { Voyage }
-import ./legs { Boat, Hours, Leg, Pickup }
+import ./legs { Boat, Leg }
 import ./river { Place, River, base }
 import ./season { Hour, Season }
-
-// A stop that `collects` is for the village's votes. Any other is an ordinary stop.
-pub data Stop { place: Place, stay: Hours, collects: Bool = false }
-
-// This tells a stop from the others of its trip.
-pub data StopId { place: Place, collects: Bool }
-
-pub fn ordinary(place: Place) -> StopId { StopId { place, collects: false } }
-
-pub fn collecting(place: Place) -> StopId { StopId { place, collects: true } }
-
-pub fn Stop.id(self) -> StopId { StopId { place: @place, collects: @collects } }
+import ./stop { Stop, StopId }
 
 // A trip leaves the base, calls at its stops in order, and comes back. `boat` is a boat's id.
 pub data Trip { key id: Int, boat: Int, departure: Hour, stops: List<Stop> = [] }
@@ -142,12 +131,13 @@ pub fn Plan.carries(self, trip: Int, place: Place) -> Bool {
 fn end_of(legs: [Leg]) -> Place { legs.last()?.to else base }
 
 // The legs run on from the base without a gap, and each has the river's own figures. So no shallows
-// are missed, in either direction.
+// are missed, in either direction. A leg's stops are at the landing where it ends.
 pub spec fn is_route(legs: [Leg], river: River) -> Bool {
   every i, leg in legs {
     leg.from == (if i == 0 { base } else { legs[i - 1].to })
       and river.are_neighbors(leg.from, leg.to)
       and leg.reach == river.landing(max(leg.from, leg.to)).reach
+      and every stop in leg.stops { stop.place == leg.to }
   }
 }
 
@@ -156,14 +146,7 @@ spec fn is_direct(legs: [Leg]) -> Bool {
   every i in 1..legs.size { legs[i - 1].ends_in_stop() or legs[i].to != legs[i - 1].from }
 }
 
-spec fn stops_after(leg: Leg) -> [Stop] {
-  stopover: [Stop] = if leg.stay is some(stay) { [Stop { place: leg.to, stay }] } else { [] }
-  pickup = leg.pickup else return stopover
-  collection = Stop { place: leg.to, stay: pickup.stay, collects: true }
-  if pickup.is_first { [collection] + stopover } else { stopover + [collection] }
-}
-
-spec fn stops_of(legs: [Leg]) -> [Stop] { legs.flat_map(leg => stops_after(leg)) }
+spec fn stops_of(legs: [Leg]) -> [Stop] { legs.flat_map(leg => leg.stops) }
 
 // This lets a proof compare two plans, since a route only depends on the river and the stops.
 spec fn follows_route(legs: [Leg], river: River, stops: [Stop]) -> Bool {
@@ -188,7 +171,7 @@ pub spec fn is_voyage_of(voyage: Voyage, trip: Trip, plan: Plan) -> Bool {
     and stops_of(voyage.legs) == trip.stops
     and follows_route(voyage.legs, plan.river, trip.stops)
     and every leg in voyage.legs {
-      leg.delivers == (leg.stay is not none and plan.carriers.get(leg.to) == trip.id)
+      leg.delivers == (leg.has_ordinary_stop() and plan.carriers.get(leg.to) == trip.id)
     }
 }
 
@@ -196,8 +179,11 @@ pub fn Plan.voyage(self, trip: Trip) -> Voyage {
   claim is_voyage_of(result, trip, self)
 
   planned = route(@river, trip.stops)
-  legs =
-    planned.map(leg => Leg { ..leg, delivers: leg.stay is not none and @carries(trip.id, leg.to) })
+  legs = planned.map(leg => Leg {
+    ..leg,
+    delivers: leg.has_ordinary_stop() and @carries(trip.id, leg.to),
+  })
+
   proof same_stops(legs, planned)
   Voyage { trip: trip.id, boat: @boat_of(trip), departure: trip.departure, legs }
 }
@@ -211,18 +197,11 @@ fn route(river: River, stops: [Stop]) -> List<Leg> {
   claim is_route(result, river) and is_direct(result) and end_of(result) == base
   claim stops_of(result) == stops
 
-  prove stops.all_distinct(stop => stop.id())
   var legs = List<Leg>()
   for done, stop in stops {
-    // Each stop extends a route that has no gap so far.
-    invariant is_route(legs, river) and is_direct(legs)
-    invariant if legs.last() is some(end) { end.ends_in_stop() and end.to == stops[done - 1].place }
-
-    // It has just the stops so far, and none of the rest would overwrite one of those.
-    invariant stops_of(legs) == stops[..done]
-    invariant if legs.last() is some(end) {
-      every later in done..stops.size { can_add(end, stops[later]) }
-    }
+    // Each stop extends a route that has no gap, and has just the stops so far.
+    invariant is_route(legs, river) and is_direct(legs) and stops_of(legs) == stops[..done]
+    invariant if legs.last() is some(end) { end.ends_in_stop() }
 
     // A second stop in a row at one landing adds no leg.
     extend_route(edit legs, river, stop.place)
@@ -233,35 +212,21 @@ fn route(river: River, stops: [Stop]) -> List<Leg> {
   legs
 }
 
-// The leg doesn't make this stop yet, and a pickup that it has by itself is marked as first.
-spec fn can_add(leg: Leg, stop: Stop) -> Bool {
-  not makes_stop(leg, stop.id())
-    and if leg.pickup is some(pickup) { pickup.is_first or leg.stay is not none }
-}
-
 fn end_with_stop(edit legs: List<Leg>, stop: Stop) {
-  proved require legs.last() is some(end) and end.to == stop.place and can_add(end, stop)
+  proved require legs.last() is some(end) and end.to == stop.place
   claim legs.size == old legs.size and stops_of(legs) == stops_of(old legs) + [stop]
   claim every i, leg in legs {
     was = (old legs)[i]
     if i < legs.size - 1 {
       leg == was
-    } else if stop.collects {
-      leg == Leg { ..was, pickup: leg.pickup } and leg.ends_in_stop()
     } else {
-      leg == Leg { ..was, stay: stop.stay }
+      leg == Leg { ..was, stops: leg.stops } and leg.stops == was.stops + [stop]
     }
   }
 
   var last = legs.remove(legs.size - 1)
-  spec before = last
-  prove stops_of(old legs) == stops_of(legs) + stops_after(before)
-  if stop.collects {
-    last.pickup = Pickup { stay: stop.stay, is_first: last.stay is none }
-  } else {
-    last.stay = stop.stay
-  }
-
+  prove stops_of(old legs) == stops_of(legs) + last.stops
+  last.stops.push(stop)
   legs.push(last)
 }
 
@@ -287,17 +252,14 @@ fn extend_route(edit legs: List<Leg>, river: River, end: Place) {
 }
 
 proof fn same_stops(a: [Leg], b: [Leg]) {
-  require a.size == b.size and every i, leg in a {
-    leg.to == b[i].to and leg.stay == b[i].stay and leg.pickup == b[i].pickup
-  }
-
+  require a.size == b.size and every i, leg in a { leg.stops == b[i].stops }
   claim stops_of(a) == stops_of(b)
 
   if a.size > 0 { same_stops(a[..a.size - 1], b[..b.size - 1]) }
 }
 
 pub spec fn makes_stop(leg: Leg, id: StopId) -> Bool {
-  leg.to == id.place and if id.collects { leg.pickup is not none } else { leg.stay is not none }
+  leg.to == id.place and if id.collects { leg.collects() } else { leg.has_ordinary_stop() }
 }
 
 pub spec fn is_made_at_most_once(legs: [Leg], id: StopId) -> Bool {
@@ -307,6 +269,10 @@ pub spec fn is_made_at_most_once(legs: [Leg], id: StopId) -> Bool {
 }
 
 proof fn legs_make_their_stops(legs: [Leg], id: StopId) {
+  require every leg in legs {
+    every stop in leg.stops { stop.place == leg.to }
+  }
+
   claim (any stop in stops_of(legs) { stop.id() == id }) == any leg in legs { makes_stop(leg, id) }
   claim if stops_of(legs).all_distinct(stop => stop.id()) { is_made_at_most_once(legs, id) }
 

@@ -1,12 +1,13 @@
 import json
 import ./fixtures { at, plan_of, trip }
 import ./still_river { alto, meio, votes_plan }
+import ./stop { collecting, ordinary }
 
 test "a route calls at its stops in order, and delivers only where it stops with the equipment" {
   plan = plan_of([trip(1, 0, [3]), trip(2, 0, [4, 3, 1])])
   legs = plan.voyage(plan.trips[1]).legs
   expect legs.map(leg => leg.to) == [1, 2, 4, 2, 1, 3, 1, 0]
-  expect legs.map(leg => leg.stay else 0) == [0, 0, 1, 0, 0, 1, 1, 0]
+  expect legs.map(leg => leg.stops.sum(stop => Int(stop.stay))) == [0, 0, 1, 0, 0, 1, 1, 0]
   expect legs.filter(leg => leg.delivers).map(leg => leg.to) == [4]
 }
 

@@ -4,11 +4,12 @@ import random
 import ../example { october, september }
 import ./fixtures { at, forecast }
 import ./legs { Boat }
-import ./plan { Plan, Stop, StopId, Trip, collecting, ordinary }
+import ./plan { Plan, Trip }
 import ./river { Landing, Place, Reach, River, Speed }
 import ./season { Minute, Season }
 import ./shallows { Reading, Shallows }
 import ./still_river { alto, fim, meio, perto, votes_plan }
+import ./stop { Stop, StopId, collecting, ordinary }
 
 pub fn random_plan(seed: u64) -> Plan {
   var rng = random.new(seed)

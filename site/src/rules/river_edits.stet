@@ -1,9 +1,10 @@
 // Changes to the river. Landings are known by their numbers, so when one comes or goes, the stops
 // and the equipment have to follow the rest to their new ones.
 import text_search
-import ./plan { Plan, Stop, Trip }
+import ./plan { Plan, Trip }
 import ./river { Landing, Place, Reach, River, base }
 import ./shallows { Name }
+import ./stop { Stop }
 import ./trip_edits
 
 // Replaces the landing at `place`, or adds one if that's none.

@@ -2,10 +2,10 @@ import json
 import ./deliveries { account_for }
 import ./fixtures { at, plan_of, trip, week }
 import ./outings { sail_all }
-import ./plan { StopId }
 import ./random_plans { random_plan, random_plan_with_votes }
 import ./season { Season }
 import ./setup_edits
+import ./stop { StopId }
 import ./trip_edits
 
 fn stop_names(plan: Plan) -> List<Text> {
@@ -104,7 +104,7 @@ test "after any edits, equipment or votes that have a trip are on exactly one of
 
     collected_by = outings.flat_map(
       outing => outing.voyage.legs
-        .filter(leg => leg.pickup is not none and leg.to == delivery.place)
+        .filter(leg => leg.collects() and leg.to == delivery.place)
         .map(_ => outing.voyage.trip)
     )
     expect collected_by == if plan.collector(delivery.place) is some(id) { [id] } else { [] }

@@ -1,10 +1,10 @@
 // A river with no current, on the example's dates, as the owner uses to describe a case.
 import ../example { october, september }
 import ./fixtures { at, forecast, launch }
-import ./legs { Hours }
-import ./plan { Plan, Stop, StopId, Trip, collecting, ordinary }
+import ./plan { Plan, Trip }
 import ./river { Kilometers, Landing, Place, Reach, River }
 import ./season { Minute, Season }
+import ./stop { Hours, Stop, StopId, collecting, ordinary }
 
 pub const perto: Place = 1
 pub const alto: Place = 2

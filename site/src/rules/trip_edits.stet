@@ -1,7 +1,8 @@
 // Changes to the trips, their stops and what they carry. Each does nothing if its trip has gone.
 // A plan has to fit together after every write, so equipment is unloaded before its stop goes.
-import ./plan { Plan, Stop, StopId, Trip, collecting, ordinary, unused_id }
+import ./plan { Plan, Trip, unused_id }
 import ./river { Place, River, base }
+import ./stop { Stop, StopId, collecting, ordinary }
 
 // This is long enough to unload, and to hand over the equipment or the votes.
 const usual_stay = 2

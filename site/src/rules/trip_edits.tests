@@ -33,7 +33,7 @@ fn prompt_stops(plan: Plan, planned: Trip) -> List<Place> {
   legs = plan.voyage(planned).legs
   planned.stops
     .map(stop => stop.place)
-    .filter(place => legs.first_where(leg => leg.to == place)?.stay is not none)
+    .filter(place => legs.first_where(leg => leg.to == place)?.has_ordinary_stop() == true)
 }
 
 fn kilometers(plan: Plan, planned: Trip) -> Int {

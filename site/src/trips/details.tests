@@ -3,11 +3,12 @@ import ../browsing { headline, open_with, pick, problem_titles, saved_plan, vote
 import ../example { october, september }
 import ../rules/fixtures { at, forecast, launch, plan_of, trip }
 import ../rules/legs { Boat }
-import ../rules/plan { Plan, collecting, ordinary }
+import ../rules/plan { Plan }
 import ../rules/still_river {
   alto, fim, launch_trip, meio, perto, still_plan, votes_plan, fetching_plan, there_and_back,
   waiting_plan, with_falling_water,
 }
+import ../rules/stop { collecting, ordinary }
 
 with test_tabs
 

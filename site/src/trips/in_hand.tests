@@ -3,12 +3,13 @@ import ../browsing { Means, headline, open_at_width, open_with, problem_titles, 
 import ../example { october, september }
 import ../rules/fixtures { at, forecast }
 import ../rules/model
-import ../rules/plan { collecting, ordinary, Plan, StopId }
+import ../rules/plan { Plan }
 import ../rules/random_plans { random_busy_plan, random_queue_plan }
 import ../rules/season { Minute }
 import ../rules/still_river {
   alto, fetching_plan, fim, meio, perto, there_and_back, votes_plan, with_falling_water,
 }
+import ../rules/stop { StopId, collecting, ordinary }
 import ../words
 
 with test_tabs

@@ -45,7 +45,7 @@ pub fn of(plan: Plan, outing: Outing, votes: [Collection]) -> List<Entry> {
       if day > today { entries.push(nights(plan, leg.to, today, day)) }
       today = day
       entries.push(
-        if visit.collects { pickup(plan, leg.to, visit, votes) } else { call(plan, leg, visit) }
+        if visit.stop.collects { pickup(plan, visit, votes) } else { call(plan, leg, visit) }
       )
     }
   }
@@ -86,10 +86,10 @@ fn call(plan: Plan, leg: Leg, visit: Visit) -> Entry {
   Entry { kind, day: day_of(visit.begins), text, note: stay(visit) }
 }
 
-fn stay(visit: Visit) -> Text { "stays {words.span(visit.ends - visit.begins)}" }
+fn stay(visit: Visit) -> Text { "stays {words.span(visit.stop.stay * 60)}" }
 
-fn pickup(plan: Plan, place: Place, visit: Visit, votes: [Collection]) -> Entry {
-  (kind, text) = if is_picked_up(votes, place) {
+fn pickup(plan: Plan, visit: Visit, votes: [Collection]) -> Entry {
+  (kind, text) = if is_picked_up(votes, visit.stop.place) {
     (Kind.delivery, "Picks up the votes")
   } else if visit.begins < plan.season.end() {
     (Kind.pause, "Calls for the votes, but there was no vote")

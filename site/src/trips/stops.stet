@@ -2,8 +2,9 @@
 import icons { Icon }
 import extra/sortable { Sortable }
 import widgets/menus
-import ../rules/plan { Stop, StopId, Trip }
+import ../rules/plan { Trip }
 import ../rules/river { Place }
+import ../rules/stop { Stop, StopId }
 import ../rules/trip_edits
 import ../state
 

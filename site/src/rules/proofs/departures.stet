@@ -100,13 +100,12 @@ proof fn needs_its_own_cargo(search: Search, plan: Plan, trip: Trip) {
 
   claim every village: Place {
     trip.collects_at(village)
-      == any leg in search.voyage.legs { leg.pickup is not none and leg.to == village }
+      == any leg in search.voyage.legs { leg.collects() and leg.to == village }
   }
 
   voyage = Voyage { ..search.voyage, departure: trip.departure }
   prove every village: Place {
-    trip.collects_at(village)
-      == any leg in voyage.legs { leg.pickup is not none and leg.to == village }
+    trip.collects_at(village) == any leg in voyage.legs { leg.collects() and leg.to == village }
   } by {
     a_stop_has_one_leg(voyage, trip, plan, collecting(village))
   }
