@@ -1,12 +1,12 @@
 // The departures that a trip's buttons offer: its latest, and 1, 2 and 3 days before that. Each is
 // judged by making the move, and sailing the whole plan.
-import ./departures {
-  Success, is_achieved, keeps_its_villages, kept_successes_keep_the_villages, successes_in, works,
-}
 import ./moves { is_moved }
 import ./outings { Outing, sail_all }
 import ./plan { Plan, Trip }
 import ./season { Hour, Minute, minutes_a_day }
+import ./successes {
+  Spared, Success, is_lost, keeps_its_successes, losing_nothing_works, losses, works,
+}
 import ./trip_edits { is_without }
 
 // Why a choice isn't offered. It would cost the trip that's named, or else the boat would wait at
@@ -17,7 +17,7 @@ pub type Snag = costs(trip: Int) | waits(until: Minute)
 pub data Choice { key days: Int, hour: Hour, snag: Snag? }
 
 // This is the move that a button makes.
-fn moved_to(plan: Plan, trip: Trip, hour: Hour) -> Plan {
+pub fn moved_to(plan: Plan, trip: Trip, hour: Hour) -> Plan {
   claim is_moved(result, plan, trip.id, plan.season.nearest_hour(hour))
 
   var moved = copy plan
@@ -25,7 +25,7 @@ fn moved_to(plan: Plan, trip: Trip, hour: Hour) -> Plan {
   moved
 }
 
-fn without(plan: Plan, trip: Trip) -> Plan {
+pub fn without(plan: Plan, trip: Trip) -> Plan {
   claim is_without(result, plan, trip.id)
 
   var rest = copy plan
@@ -33,42 +33,14 @@ fn without(plan: Plan, trip: Trip) -> Plan {
   rest
 }
 
-spec fn is_its_job(success: Success, plan: Plan, trip: Trip) -> Bool {
-  match success {
-    :home(id) => id == trip.id
-    :in_time(id, village) => id == trip.id and plan.carriers.get(village) == id
-    :collected(id, village) => id == trip.id and trip.collects_at(village)
-  }
-}
-
-fn job_of(plan: Plan, trip: Trip) -> List<Success> {
-  claim every success: Success { result.has(success) == is_its_job(success, plan, trip) }
-
-  villages = plan.carriers.keys().filter(village => plan.carriers.get(village) == trip.id)
-  pickups = trip.stops.filter(stop => stop.collects)
-  villages.map(village => Success.in_time(trip.id, village))
-    + pickups.map(stop => Success.collected(trip.id, stop.place))
-    + [Success.home(trip.id)]
-}
-
 // The three plans that a trip's choices are compared with, as they're sailed.
-data Baseline { as_it_stands: List<Outing>, without_it: List<Outing>, at_the_latest: List<Outing> }
+data Baseline { spared: Spared, at_the_latest: List<Outing> }
 
 fn baseline_of(plan: Plan, trip: Trip, latest: Hour) -> Baseline {
   Baseline {
-    as_it_stands: sail_all(plan),
-    without_it: sail_all(without(plan, trip)),
+    spared: Spared { as_it_stands: sail_all(plan), without_it: sail_all(without(plan, trip)) },
     at_the_latest: sail_all(moved_to(plan, trip, latest)),
   }
-}
-
-// Every trip has to keep what it has now, and what it would have without this one. This one has to
-// do its own job too, which leaving earlier than its latest never prevents.
-spec fn is_lost(success: Success, plan: Plan, trip: Trip, moved: [Outing], was: Baseline) -> Bool {
-  not is_achieved(success, moved, plan.season)
-    and (is_achieved(success, was.as_it_stands, plan.season)
-      or is_achieved(success, was.without_it, plan.season)
-      or is_its_job(success, plan, trip))
 }
 
 // The boat leaves the base on this trip at least so many whole days sooner than at its latest.
@@ -94,7 +66,7 @@ spec fn has_its_snag(
   moved: [Outing],
   was: Baseline,
 ) -> Bool {
-  costs_nothing = every success: Success { not is_lost(success, plan, trip, moved, was) }
+  costs_nothing = every success: Success { not is_lost(success, plan, trip, moved, was.spared) }
   match choice.snag {
     none => costs_nothing and gains_days(choice.days, trip, moved, was.at_the_latest)
     some(:waits(until)) => costs_nothing
@@ -103,10 +75,10 @@ spec fn has_its_snag(
         outing.voyage.trip == trip.id and outing.journey.passages.first()?.leaves == until
       }
     some(:costs(loser)) => any success: Success {
-      is_lost(success, plan, trip, moved, was) and success.trip() == loser
+      is_lost(success, plan, trip, moved, was.spared) and success.trip() == loser
     }
       and every success: Success {
-        if is_lost(success, plan, trip, moved, was) { loser <= success.trip() }
+        if is_lost(success, plan, trip, moved, was.spared) { loser <= success.trip() }
       }
   }
 }
@@ -123,11 +95,7 @@ fn choice_of(plan: Plan, trip: Trip, days: Int, hour: Hour, was: Baseline) -> Ch
   claim has_its_snag(result, plan, trip, sail_all(moved_to(plan, trip, hour)), was)
 
   moved = sail_all(moved_to(plan, trip, hour))
-  kept = successes_in(moved, plan.season)
-  owed = successes_in(was.as_it_stands, plan.season)
-    + successes_in(was.without_it, plan.season)
-    + job_of(plan, trip)
-  if owed.filter(it => not kept.has(it)).map(it => it.trip()).min() is some(loser) {
+  if losses(plan, trip, moved, was.spared).map(it => it.trip()).min() is some(loser) {
     return Choice { days, hour, snag: :costs(loser) }
   }
 
@@ -169,51 +137,26 @@ pub fn choices_for(plan: Plan, trip: Trip, latest: Hour) -> List<Choice> {
   choices
 }
 
-proof fn losing_nothing_works(plan: Plan, trip: Trip, moved: [Outing], was: Baseline) {
-  claim (every success: Success { not is_lost(success, plan, trip, moved, was) })
-    == (works(plan, trip, moved, was.without_it) and every success: Success {
-      if is_achieved(success, was.as_it_stands, plan.season) {
-        is_achieved(success, moved, plan.season)
-      }
-    })
-}
-
-// The trip is given the very hour that's shown, and nothing else changes. If the choice is offered,
-// it works, and no other trip and no village is the worse for it, whether that's judged by the plan
-// as it stands or by the plan without this trip.
-pub proof fn choices_do_no_harm(plan: Plan, trip: Trip, latest: Hour, choice: Choice) {
+// The trip is given the very hour that's shown, and nothing else changes. A choice is said to cost
+// nothing just if it works, and every trip keeps all that it has now.
+pub proof fn offers_what_costs_nothing(plan: Plan, trip: Trip, latest: Hour, choice: Choice) {
   require latest / 24 <= plan.season.last_day and choices_for(plan, trip, latest).has(choice)
   claim is_moved(moved_to(plan, trip, choice.hour), plan, trip.id, choice.hour)
   claim if sail_all(moved_to(plan, trip, choice.hour)) returns with_it
       and sail_all(without(plan, trip)) returns without_it
       and sail_all(plan) returns as_it_stands {
     (choice.snag is not some(:costs(_)))
-      == (works(plan, trip, with_it, without_it) and every success: Success {
-        if is_achieved(success, as_it_stands, plan.season) {
-          is_achieved(success, with_it, plan.season)
-        }
-      })
-  }
-
-  claim if choice.snag is none
-      and moved_to(plan, trip, choice.hour) returns moved
-      and without(plan, trip) returns rest {
-    keeps_its_villages(plan, moved) and keeps_its_villages(rest, moved)
+      == (works(plan, trip, with_it, without_it)
+        and keeps_its_successes(as_it_stands, with_it, plan.season))
   }
 
   if moved_to(plan, trip, choice.hour) returns moved
       and without(plan, trip) returns rest
       and sail_all(moved) returns with_it
       and baseline_of(plan, trip, latest) returns was {
-    prove was.as_it_stands == sail_all(plan) and was.without_it == sail_all(rest)
+    prove was.spared.as_it_stands == sail_all(plan) and was.spared.without_it == sail_all(rest)
     prove has_its_snag(choice, plan, trip, with_it, was)
-    losing_nothing_works(plan, trip, with_it, was)
-
-    // It keeps all that either plan achieves, and so keeps their villages.
-    if choice.snag is none {
-      kept_successes_keep_the_villages(plan, moved)
-      kept_successes_keep_the_villages(rest, moved)
-    }
+    losing_nothing_works(plan, trip, with_it, was.spared)
   }
 }
 

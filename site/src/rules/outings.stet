@@ -69,13 +69,14 @@ pub spec fn goes_before(first: Voyage, second: Voyage) -> Bool {
       or first.departure == second.departure and first.trip < second.trip)
 }
 
-pub fn in_sailing_order(voyages: [Voyage]) -> List<Voyage> {
-  claim is_permutation(result, voyages)
-  claim if voyages.all_distinct(voyage => voyage.trip) {
+pub fn in_sailing_order(take voyages: List<Voyage>) -> List<Voyage> {
+  claim is_permutation(result, old voyages)
+  claim if (old voyages).all_distinct(voyage => voyage.trip) {
     result.all_distinct(voyage => voyage.trip)
   }
 
-  voyages.sorted_by(voyage => (voyage.departure, voyage.trip))
+  voyages.sort_by(voyage => (voyage.departure, voyage.trip))
+  voyages
 }
 
 // These are the voyages of all of one boat's trips, once each, in any order.
@@ -132,6 +133,20 @@ pub spec fn is_from_line_up(outing: Outing, plan: Plan) -> Bool {
     }
 }
 
+// Sails one boat's voyages in the order given.
+pub fn sail_line_up(take voyages: List<Voyage>, season: Season) -> List<Outing> {
+  claim sail_in_turn(voyages, season) returns _ and result.size == voyages.size
+  claim every i, journey in sail_in_turn(voyages, season) {
+    result[i].voyage == voyages[i] and result[i].journey == journey
+  }
+
+  var outings = List<Outing>()
+  journeys = sail_in_turn(voyages, season)
+  for i, voyage in take voyages { outings.push(Outing { voyage, journey: journeys[i] }) }
+
+  outings
+}
+
 fn sail_boat(plan: Plan, boat: Int) -> List<Outing> {
   claim every trip in plan.trips {
     if trip.boat == boat {
@@ -153,10 +168,8 @@ fn sail_boat(plan: Plan, boat: Int) -> List<Outing> {
   claim every outing in result { is_from_line_up(outing, plan) }
 
   voyages = voyages_of(plan, boat)
-  var outings = List<Outing>()
-  journeys = sail_in_turn(voyages, plan.season)
-  for i, journey in journeys { outings.push(Outing { voyage: voyages[i], journey }) }
-
+  spec journeys = sail_in_turn(voyages, plan.season)
+  outings = sail_line_up(voyages, plan.season)
   prove every i in 0..outings.size { takes_its_turn(outings[i], outings, plan.season) } by {
     follows_in_turn(outings, journeys, i, plan.season)
   }

@@ -178,11 +178,11 @@ pub spec fn is_voyage_of(voyage: Voyage, trip: Trip, plan: Plan) -> Bool {
 pub fn Plan.voyage(self, trip: Trip) -> Voyage {
   claim is_voyage_of(result, trip, self)
 
-  planned = route(@river, trip.stops)
-  legs = planned.map(leg => Leg {
-    ..leg,
-    delivers: leg.has_ordinary_stop() and @carries(trip.id, leg.to),
-  })
+  var legs = route(@river, trip.stops)
+  spec planned = legs
+  for edit leg in legs {
+    leg.delivers = leg.has_ordinary_stop() and @carries(trip.id, leg.to)
+  }
 
   proof same_stops(legs, planned)
   Voyage { trip: trip.id, boat: @boat_of(trip), departure: trip.departure, legs }

@@ -1,5 +1,4 @@
-// The lemmas for `offers_what_works`, `no_village_loses`, `no_votes_are_lost` and
-// `choices_do_no_harm`.
+// The lemmas for `offers_what_works`.
 part of departures
 
 proof fn tries_the_moved_plan(search: Search, plan: Plan, trip: Trip, hour: Hour, moved: Plan) {
@@ -41,9 +40,9 @@ proof fn offers_what_it_needs(search: Search, hour: Hour, tried: [Voyage]) {
   require tried == search.others + [Voyage { ..search.voyage, departure: hour }]
   claim if search.run() returns found {
     search.needs() returns _
-      and successes(tried, search.season) returns _
+      and achieved_on(tried, search.season) returns _
       and found.hours.has(hour)
-        == search.needs().all(success => successes(tried, search.season).has(success))
+        == search.needs().all(success => achieved_on(tried, search.season).has(success))
   }
 }
 
@@ -76,7 +75,7 @@ spec fn is_on_boat(success: Success, plan: Plan, boat: Int) -> Bool {
 proof fn successes_are_the_plans(voyages: [Voyage], plan: Plan, boat: Int, outings: [Outing]) {
   require are_voyages_of(voyages, plan, boat) and are_outings_of(outings, plan)
   require every outing in outings { is_from_line_up(outing, plan) }
-  claim if successes(voyages, plan.season) returns found {
+  claim if achieved_on(voyages, plan.season) returns found {
     every success: Success {
       found.has(success)
         == (is_achieved(success, outings, plan.season) and is_on_boat(success, plan, boat))
@@ -87,34 +86,6 @@ proof fn successes_are_the_plans(voyages: [Voyage], plan: Plan, boat: Int, outin
 
   if in_sailing_order(voyages) returns lined_up and voyages_of(plan, boat) returns planned {
     has_one_order(lined_up, planned, plan, boat)
-  }
-}
-
-proof fn needs_its_own_cargo(search: Search, plan: Plan, trip: Trip) {
-  require plan.trips.has(trip)
-  require is_voyage_of(Voyage { ..search.voyage, departure: trip.departure }, trip, plan)
-  claim every village: Place {
-    (plan.carriers.get(village) == trip.id)
-      == any leg in search.voyage.legs { leg.delivers and leg.to == village }
-  }
-
-  claim every village: Place {
-    trip.collects_at(village)
-      == any leg in search.voyage.legs { leg.collects() and leg.to == village }
-  }
-
-  voyage = Voyage { ..search.voyage, departure: trip.departure }
-  prove every village: Place {
-    trip.collects_at(village) == any leg in voyage.legs { leg.collects() and leg.to == village }
-  } by {
-    a_stop_has_one_leg(voyage, trip, plan, collecting(village))
-  }
-
-  prove every village: Place {
-    (plan.carriers.get(village) == trip.id)
-      == any leg in voyage.legs { leg.delivers and leg.to == village }
-  } by {
-    a_voyage_delivers_once(voyage, trip, plan, village)
   }
 }
 
@@ -163,95 +134,6 @@ proof fn other_boats_sail_alike(
   }
 }
 
-proof fn in_time_is_a_success(delivery: Delivery, outings: [Outing], plan: Plan) {
-  require is_true(delivery.fate, plan, outings, delivery.place)
-  require is_delivered_at_most_once(outings, delivery.place)
-  claim (delivery.fate is :in_time(_)) == any outing in outings {
-    achieves(
-      outing.voyage,
-      outing.journey,
-      plan.season,
-      :in_time(outing.voyage.trip, delivery.place),
-    )
-  }
-}
-
-spec fn is_collected_in_time(outings: [Outing], season: Season, place: Place) -> Bool {
-  any outing in outings {
-    achieves(outing.voyage, outing.journey, season, :collected(outing.voyage.trip, place))
-  }
-}
-
-proof fn back_in_time_is_a_success(collection: Collection, outings: [Outing], season: Season) {
-  require is_true_of_votes(collection.fate, season, outings, collection.place)
-  require is_collected_at_most_once(outings, collection.place)
-  require every outing in outings { keeps_the_rules(outing.journey, outing.voyage, season) }
-  claim (collection.fate is :in_time(_, _))
-    == is_collected_in_time(outings, season, collection.place)
-}
-
-spec fn has_true_votes(outcome: Outcome, plan: Plan) -> Bool {
-  outcome.collections.size <= outcome.deliveries.size
-    and every i, collection in outcome.collections {
-      accounts_for(collection, outcome.deliveries[i], plan, outcome.outings)
-    }
-    and every place: Place { is_collected_at_most_once(outcome.outings, place) }
-    and every outing in outcome.outings {
-      keeps_the_rules(outing.journey, outing.voyage, plan.season)
-    }
-}
-
-proof fn successes_keep_the_votes(before: Outcome, without: Plan, after: Outcome, moved: Plan) {
-  require has_true_votes(before, without) and has_true_votes(after, moved)
-  require without.season == moved.season
-  require every was in before.deliveries {
-    every now in after.deliveries {
-      if now.place == was.place and was.fate is :in_time(_) { now.fate is :in_time(_) }
-    }
-  }
-
-  require every success: Success {
-    if is_achieved(success, before.outings, moved.season) {
-      is_achieved(success, after.outings, moved.season)
-    }
-  }
-
-  claim keeps_its_votes(before, after)
-
-  prove every was in before.collections {
-    every now in after.collections {
-      if now.place == was.place and was.fate is :in_time(_, _) { now.fate is :in_time(_, _) }
-    }
-  } by {
-    back_in_time_is_a_success(was, before.outings, moved.season)
-    back_in_time_is_a_success(now, after.outings, moved.season)
-  }
-}
-
-pub proof fn kept_successes_keep_the_villages(plan: Plan, changed: Plan) {
-  require plan.season == changed.season
-  require every success: Success {
-    if is_achieved(success, sail_all(plan), plan.season) {
-      is_achieved(success, sail_all(changed), plan.season)
-    }
-  }
-
-  claim keeps_its_villages(plan, changed)
-
-  if outcome_of(plan) returns before and outcome_of(changed) returns after {
-    prove every was in before.deliveries {
-      every now in after.deliveries {
-        if now.place == was.place and was.fate is :in_time(_) { now.fate is :in_time(_) }
-      }
-    } by {
-      in_time_is_a_success(was, before.outings, plan)
-      in_time_is_a_success(now, after.outings, changed)
-    }
-
-    successes_keep_the_votes(before, plan, after, changed)
-  }
-}
-
 // `got` is what the trip's own boat achieves once the trip is moved.
 proof fn needs_are_the_rule(
   search: Search,
@@ -265,7 +147,7 @@ proof fn needs_are_the_rule(
 ) {
   require is_replanned(moved, plan, trip) and is_without(without, plan, trip.id)
   require search.season == plan.season and search.needs() returns _
-  require is_voyage_of(Voyage { ..search.voyage, departure: trip.departure }, trip, moved)
+  require every success: Success { search.job.has(success) == is_its_job(success, plan, trip) }
   require every outing in without_it {
     any other in without.trips {
       other.id == outing.voyage.trip and other.boat == outing.voyage.boat.id
@@ -279,7 +161,7 @@ proof fn needs_are_the_rule(
   }
 
   require every success: Success {
-    successes(search.others, plan.season).has(success)
+    achieved_on(search.others, plan.season).has(success)
       == (is_achieved(success, without_it, plan.season) and is_on_boat(success, without, trip.boat))
   }
 
@@ -287,7 +169,11 @@ proof fn needs_are_the_rule(
     works(plan, trip, with_it, without_it) == needed.all(success => got.has(success))
   }
 
-  needs_its_own_cargo(search, moved, trip)
+  prove moved.trips.has(trip)
+  prove every success: Success {
+    if is_its_job(success, plan, trip) { is_on_boat(success, moved, trip.boat) }
+  }
+
   prove every success: Success {
     if is_achieved(success, without_it, plan.season) {
       if is_on_boat(success, without, trip.boat) {
@@ -296,30 +182,5 @@ proof fn needs_are_the_rule(
         is_achieved(success, with_it, plan.season)
       }
     }
-  }
-
-  prove every success: Success {
-    if search.needs().has(success) and not successes(search.others, plan.season).has(success) {
-      match success {
-        :home(id) => id == trip.id
-        :in_time(id, village) => id == trip.id and plan.carriers.get(village) == id
-        :collected(id, village) => id == trip.id and trip.collects_at(village)
-      }
-    }
-  }
-
-  prove every success: Success {
-    if search.needs().has(success) and works(plan, trip, with_it, without_it) {
-      is_achieved(success, with_it, plan.season) and is_on_boat(success, moved, trip.boat)
-    }
-  }
-
-  prove search.needs().has(:home(trip.id))
-  prove every village: Place {
-    if plan.carriers.get(village) == trip.id { search.needs().has(:in_time(trip.id, village)) }
-  }
-
-  prove every village: Place {
-    if trip.collects_at(village) { search.needs().has(:collected(trip.id, village)) }
   }
 }
