@@ -1,6 +1,6 @@
 import json
 import test_tabs { BrowserTab, css, open_tab }
-import ./browsing { headline, open_with, saved_plan, votes_back }
+import ./browsing { headline, open_trip, open_with, saved_plan, times, votes_back }
 import ./example
 import ./focus
 import ./rules/fixtures { at, forecast, launch, plan_of, trip, week }
@@ -89,14 +89,14 @@ fn expect_to_show(tab: BrowserTab, plan: Plan) {
     }
 
     latest = model.working_hours(plan, log.trip).max().map(hour => words.moment(hour * 60))
-    expect tab.texts(css("#trip-{log.trip} dd")) == [leaves, home, latest else "No time works"]
+    expect times(tab, log.trip) == [leaves, home, latest else "No time works"]
   }
 
-  times = logs.flat_map(log => log.handovers.map(((_, time)) => time))
-  in_time = times.count(time => time < plan.season.voting_day * 1440)
+  landed = logs.flat_map(log => log.handovers.map(((_, time)) => time))
+  in_time = landed.count(time => time < plan.season.voting_day * 1440)
   villages = plan.river.landings.count(landing => landing.voters is not none)
   expect ["in-time", "late", "missing"].map(fate => tab.count(css(".tally [data-fate={fate}]")))
-    == [in_time, times.size - in_time, villages - times.size]
+    == [in_time, landed.size - in_time, villages - landed.size]
 
   due = plan.season.due_day else return
   voted = logs.flat_map(log => log.handovers).filter(it => it.1 / 1440 < plan.season.voting_day)
@@ -154,8 +154,7 @@ test "a large plan can be worked on, down to its last village" {
 
 test "a large plan's trip can leave with days in hand" {
   set_time_limit(120s)
-  tab = open_with(large_plan())
-  tab.click("Details of trip 13")
+  tab = open_trip(large_plan(), 13)
   tab.click("Leave at the latest")
   latest = saved_plan(tab).trips[12].departure
   tab.click(css(".in-hand", showing: "3 days"))
@@ -165,8 +164,7 @@ test "a large plan's trip can leave with days in hand" {
 
 test "a large plan follows a stay as it's typed" {
   set_time_limit(120s)
-  tab = open_with(large_plan())
-  tab.click("Details of trip 13")
+  tab = open_trip(large_plan(), 13)
   latest = tab.texts(css("#trip-13 .last-chance"))
   tab.type("Hours at Village 37", "120")
   expect tab.texts(css("#trip-13 .last-chance")) != latest

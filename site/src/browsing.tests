@@ -3,13 +3,16 @@ import json
 import test_tabs { BrowserTab, css, open_blank_tab, wait }
 import ./rules/plan { Plan }
 
-// Opens the page with a plan already saved. The fixtures' day 0 is Thursday 1 January.
-pub fn open_with(plan: Plan) -> BrowserTab {
+// Opens the page with this text where its plan is saved, whether or not that can be read.
+pub fn open_with_text(text: Str) -> BrowserTab {
   tab = open_blank_tab()
-  tab.store(:local, "plan", json.encode(plan))
+  tab.store(:local, "plan", text)
   tab.visit("/")
   tab
 }
+
+// Opens the page with a plan already saved. The fixtures' day 0 is Thursday 1 January.
+pub fn open_with(plan: Plan) -> BrowserTab { open_with_text(json.encode(plan)) }
 
 // The same, on a screen of this width, which is a touch screen for a finger.
 pub fn open_at_width(plan: Plan, width: Int, means: Means = :pointer) -> BrowserTab {
@@ -18,6 +21,18 @@ pub fn open_at_width(plan: Plan, width: Int, means: Means = :pointer) -> Browser
   tab.resize(width, 1400)
   tab.store(:local, "plan", json.encode(plan))
   tab.visit("/")
+  tab
+}
+
+pub fn open_trip(plan: Plan, id: Int) -> BrowserTab {
+  tab = open_with(plan)
+  tab.click("Details of trip {id}")
+  tab
+}
+
+pub fn open_section(plan: Plan, title: Str) -> BrowserTab {
+  tab = open_with(plan)
+  tab.click(title)
   tab
 }
 
@@ -46,6 +61,9 @@ pub fn pick(tab: BrowserTab, menu: Str, choice: Str) {
   tab.click(menu)
   tab.click(css("[role=option], [role=menuitem]", text: choice))
 }
+
+// When the trip leaves, when it's home, and its latest.
+pub fn times(tab: BrowserTab, id: Int) -> List<Text> { tab.texts(css("#trip-{id} .row-head dd")) }
 
 pub fn headline(tab: BrowserTab) -> Text { tab.texts(css(".verdict h2")).join("") }
 

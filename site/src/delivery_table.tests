@@ -1,5 +1,7 @@
 import test_tabs { BrowserTab, css, open_tab }
-import ./browsing { headline, open_with, pick, problem_titles, saved_plan, votes_back }
+import ./browsing {
+  headline, open_section, open_trip, open_with, pick, problem_titles, saved_plan, votes_back,
+}
 import ./example { october, september }
 import ./rules/fixtures { at, plan_of, trip }
 import ./rules/still_river {
@@ -10,8 +12,10 @@ import ./rules/stop { StopId, collecting, ordinary }
 with test_tabs
 
 test "every village is listed once, with what becomes of its equipment" {
-  tab = open_with(plan_of([trip(1, at(0, 6), [2]), trip(2, at(4, 6), [3], boat: 2)]))
-  tab.click("Deliveries")
+  tab = open_section(
+    plan_of([trip(1, at(0, 6), [2]), trip(2, at(4, 6), [3], boat: 2)]),
+    "Deliveries",
+  )
   expect tab.texts(css("tbody td:not(:last-child)")) == [
     "Left", "200", "88", "In time", "Thu 1 Jan, 17:00", "4 days 7 h to spare",
     "Right", "30", "120", "Too late", "Tue 6 Jan, 16:00", "16 h late",
@@ -22,8 +26,10 @@ test "every village is listed once, with what becomes of its equipment" {
 }
 
 test "equipment is moved to another trip, or left ashore" {
-  tab = open_with(plan_of([trip(1, at(0, 6), [2]), trip(2, at(4, 6), [3], boat: 2)]))
-  tab.click("Deliveries")
+  tab = open_section(
+    plan_of([trip(1, at(0, 6), [2]), trip(2, at(4, 6), [3], boat: 2)]),
+    "Deliveries",
+  )
   pick(tab, "Trip for Right", "Trip 1, Launch")
   pick(tab, "Trip for Left", "No trip")
   expect tab.texts(css("tbody .status")) == ["Missing", "In time", "Missing"]
@@ -32,8 +38,7 @@ test "equipment is moved to another trip, or left ashore" {
 test "going past a trip with the arrow keys doesn't remove its stopover" {
   plan =
     plan_of([trip(1, at(0, 6), [2]), trip(2, at(0, 6), [2, 4], boat: 2), trip(3, at(3, 6), [3])])
-  tab = open_with(plan)
-  tab.click("Deliveries")
+  tab = open_section(plan, "Deliveries")
   tab.press_in("Trip for Left", "down")
   tab.press("down")
   tab.press("down")
@@ -90,8 +95,7 @@ fn first_trip(tab: BrowserTab) -> List<StopId> { saved_plan(tab).trips[0].stops.
 
 test "a village's votes and its equipment are given to trips separately" {
   set_time_limit(120s)
-  tab = open_with(waiting_plan())
-  tab.click("Details of trip 1")
+  tab = open_trip(waiting_plan(), 1)
   pick(tab, "Add a stop", "Perto (needs its equipment)")
   out = [perto, alto, meio, fim].map(ordinary)
   expect first_trip(tab) == out + [fim, meio, alto].map(collecting)

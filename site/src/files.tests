@@ -1,7 +1,7 @@
 import json
 import random
-import test_tabs { BrowserTab, css, open_blank_tab, open_tab }
-import ./browsing { headline, open_with, problem_titles, saved_plan }
+import test_tabs { BrowserTab, css, open_tab }
+import ./browsing { headline, open_with, open_with_text, problem_titles, saved_plan }
 import ./rules/fixtures { at, plan_of, trip }
 
 with test_tabs
@@ -78,25 +78,16 @@ test "an empty plan says what to do on each tab, and the example can be had back
 }
 
 test "a saved plan that can't be read is reported, and isn't passed off as the example" {
-  tab = open_blank_tab()
-  tab.store(:local, "plan", "\{broken")
-  tab.visit("/")
+  tab = open_with_text("\{broken")
   expect tab.is_visible(
     "The plan that was saved in this browser can't be read, so this is the example."
   )
 }
 
-fn open_unreadable(text: Str) -> BrowserTab {
-  tab = open_blank_tab()
-  tab.store(:local, "plan", text)
-  tab.visit("/")
-  tab
-}
-
 const warning = ".alert.unread"
 
 test "a saved plan that can't be read is offered as a file, until that's dismissed" {
-  tab = open_unreadable(`{"season": 7`)
+  tab = open_with_text(`{"season": 7`)
   expect headline(tab) == "7 of 9 villages reached in time"
   tab.click("Add trip")
   tab.reload()
@@ -126,7 +117,7 @@ test "every text that couldn't be read stays on offer in every tab, just until i
   var texts: List<Text> = ["", " Aiucá\r\n\n", "\{}", "null"]
   rng.shuffle(edit texts)
   var expected: List<Text> = [texts.remove(0)]
-  tabs = [open_unreadable(expected[0]), open_tab("/")]
+  tabs = [open_with_text(expected[0]), open_tab("/")]
   for _ in 0..7 {
     tab = tabs[rng.below(2)]
     match rng.below(5) {
@@ -150,7 +141,7 @@ test "every text that couldn't be read stays on offer in every tab, just until i
 }
 
 test "a warning that's dismissed before any edit doesn't come back, and leaves the others" {
-  tab = open_unreadable("older")
+  tab = open_with_text("older")
   tab.click("Add trip")
   tab.store(:local, "plan", "newer")
   tab.click(css(".unread:nth-child(1 of .unread) button", text: "Dismiss"))
@@ -161,9 +152,7 @@ test "a warning that's dismissed before any edit doesn't come back, and leaves t
 
 test "a plan with equipment on a trip that doesn't exist is refused, and its text is kept" {
   damaged = json.encode(plan_of([trip(1, 0, [2])])).replace(`[[2,1]]`, `[[2,9]]`)
-  tab = open_blank_tab()
-  tab.store(:local, "plan", damaged)
-  tab.visit("/")
+  tab = open_with_text(damaged)
   expect tab.is_visible(
     "The plan that was saved in this browser can't be read, so this is the example."
   )
@@ -175,21 +164,16 @@ test "a plan with equipment on a trip that doesn't exist is refused, and its tex
 }
 
 test "a plan from before carriers were checked is kept, and what can't be delivered is missing" {
-  tab = open_blank_tab()
-  tab.store(
-    :local,
-    "plan",
+  saved = """
+    \{"season":\{"first_day":0,"voting_day":5,"last_day":7,"dawn":360,"dusk":1080,"margin":20},
+    "river":\{"base_name":"Base","landings":[
+    \{"name":"Near","voters":9,"reach":\{"from":0,"lies":"upstream","distance":8,"current":2.0}},
+    \{"name":"Far","voters":4,"reach":\{"from":1,"lies":"upstream","distance":8,"current":2.0}}]},
+    "boats":[\{"id":1,"name":"Launch","speed":10.0,"draft":50}],
+    "trips":[\{"id":1,"boat":1,"departure":6,"stops":[\{"place":1,"stay":1}]}],
+    "carriers":[[1,1],[2,9]]}
     """
-      \{"season":\{"first_day":0,"voting_day":5,"last_day":7,"dawn":360,"dusk":1080,"margin":20},
-      "river":\{"base_name":"Base","landings":[
-      \{"name":"Near","voters":9,"reach":\{"from":0,"lies":"upstream","distance":8,"current":2.0}},
-      \{"name":"Far","voters":4,"reach":\{"from":1,"lies":"upstream","distance":8,"current":2.0}}]},
-      "boats":[\{"id":1,"name":"Launch","speed":10.0,"draft":50}],
-      "trips":[\{"id":1,"boat":1,"departure":6,"stops":[\{"place":1,"stay":1}]}],
-      "carriers":[[1,1],[2,9]]}
-      """,
-  )
-  tab.visit("/")
+  tab = open_with_text(saved)
   expect headline(tab) == "1 of 2 villages reached in time"
   expect tab.texts(css(".problems small")) == ["No trip carries it."]
 }

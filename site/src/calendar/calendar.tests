@@ -1,5 +1,5 @@
 import test_tabs { BrowserTab, css }
-import ../browsing { open_with }
+import ../browsing { open_with, times }
 import ../example { october, september }
 import ../rules/fixtures { at, forecast, plan_of, trip }
 import ../rules/still_river {
@@ -26,9 +26,8 @@ test "the calendar has a column for each day, and marks the vote" {
 test "a row says when its trip leaves and is home, and the latest departure that works" {
   // Trip 2 asks for 14:00, which is too late in the day for the five hours to the fork.
   tab = open_with(plan_of([trip(1, at(3, 6), [2]), trip(2, at(0, 14), [3], boat: 2)]))
-  expect tab.texts(css("#trip-1 dd")) == ["Sun 4 Jan, 06:00", "Trapped", "Sat 3 Jan, 12:00"]
-  expect tab.texts(css("#trip-2 dd"))
-    == ["Fri 2 Jan, 06:00", "Sun 4 Jan, 16:00", "Sun 4 Jan, 12:00"]
+  expect times(tab, 1) == ["Sun 4 Jan, 06:00", "Trapped", "Sat 3 Jan, 12:00"]
+  expect times(tab, 2) == ["Fri 2 Jan, 06:00", "Sun 4 Jan, 16:00", "Sun 4 Jan, 12:00"]
 }
 
 test "a journey is drawn leg by leg, until the boat is stuck" {

@@ -1,5 +1,5 @@
 import test_tabs { BrowserTab, css, open_tab, wait }
-import ../browsing { Means, ask_about, open_at_width, open_with, problem_titles, saved_plan }
+import ../browsing { Means, ask_about, open_at_width, open_with, problem_titles, saved_plan, times }
 import ../rules/fixtures { at, plan_of, trip }
 import ../rules/still_river { crowded_plan, stopover_plan }
 import ../rules/stop { Stop }
@@ -11,8 +11,6 @@ const stopover = "Stopover of trip 1 at Left"
 
 // The launch is trapped at Left, unless it leaves earlier or doesn't stop there for so long.
 fn open_trapped() -> BrowserTab { open_with(plan_of([trip(1, at(3, 6), [2])])) }
-
-fn times(tab: BrowserTab) -> List<Text> { tab.texts(css("#trip-1 dd"))[..2] }
 
 // Takes hold of a handle, and moves it by a number of days without letting go.
 fn pull(tab: BrowserTab, handle: Str, days: F64) {
@@ -27,13 +25,13 @@ test "a dragged departure shows its effect at once, and is saved when it's dropp
   tab = open_trapped()
   before = tab.stored(:local, "plan")
   pull(tab, departure, -2.0)
-  expect times(tab) == ["Fri 2 Jan, 06:00", "Sat 3 Jan, 13:20"]
+  expect times(tab, 1)[..2] == ["Fri 2 Jan, 06:00", "Sat 3 Jan, 13:20"]
   expect not problem_titles(tab).has("Launch is trapped at Left")
   expect tab.stored(:local, "plan") == before
 
   tab.pointer_up()
   tab.reload()
-  expect times(tab) == ["Fri 2 Jan, 06:00", "Sat 3 Jan, 13:20"]
+  expect times(tab, 1)[..2] == ["Fri 2 Jan, 06:00", "Sat 3 Jan, 13:20"]
 }
 
 test "Escape drops a drag, and leaves nothing to undo" {
@@ -41,7 +39,7 @@ test "Escape drops a drag, and leaves nothing to undo" {
   pull(tab, departure, -2.0)
   tab.press("escape")
   tab.pointer_up()
-  expect times(tab) == ["Sun 4 Jan, 06:00", "Trapped"]
+  expect times(tab, 1)[..2] == ["Sun 4 Jan, 06:00", "Trapped"]
   expect tab.is_disabled("Undo")
 }
 
@@ -63,9 +61,9 @@ test "a touch that's interrupted puts the departure back" {
   tab = open_trapped()
   tab.finger_down(departure, 13.0, 13.0)
   tab.finger_move(css("#trip-1 .lane"), 30.0, 40.0)
-  expect times(tab)[1] != "Trapped"
+  expect times(tab, 1)[1] != "Trapped"
   tab.cancel_touch()
-  expect times(tab) == ["Sun 4 Jan, 06:00", "Trapped"]
+  expect times(tab, 1)[..2] == ["Sun 4 Jan, 06:00", "Trapped"]
 }
 
 test "a longer stopover traps the boat, and brings its latest departure forward" {
@@ -73,7 +71,7 @@ test "a longer stopover traps the boat, and brings its latest departure forward"
   pull(tab, stopover, 2.0)
   tab.pointer_up()
   expect tab.attribute(stopover, "aria-valuetext") == "Stays 2 days 1 h, until Sun 4 Jan, 18:00"
-  expect tab.texts(css("#trip-1 dd")) == ["Fri 2 Jan, 06:00", "Trapped", "Thu 1 Jan, 12:00"]
+  expect times(tab, 1) == ["Fri 2 Jan, 06:00", "Trapped", "Thu 1 Jan, 12:00"]
 
   // The whole drag is one step.
   tab.click("Undo")
@@ -121,7 +119,7 @@ test "two tabs share the plan, and Undo in one can't erase the other's change" {
   second = open_tab("/")
   first.press_in(departure, "shift+left")
   second.press_in(departure, "shift+left")
-  expect times(first)[0] == "Fri 2 Jan, 06:00"
+  expect times(first, 1)[0] == "Fri 2 Jan, 06:00"
   expect first.is_disabled("Undo")
 }
 
@@ -131,7 +129,7 @@ test "a drag that's under way keeps what another tab saves meanwhile" {
   pull(first, departure, -2.0)
   second.press_in(stopover, "right")
   first.pointer_up()
-  expect times(second)[0] == "Fri 2 Jan, 06:00"
+  expect times(second, 1)[0] == "Fri 2 Jan, 06:00"
   expect second.attribute(stopover, "aria-valuenow") == "2"
 }
 

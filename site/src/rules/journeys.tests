@@ -10,32 +10,32 @@ fn round_trip(departure: Minute, stay: Hours) -> Voyage {
   Voyage { trip: 1, boat: launch, departure: departure / 60, legs }
 }
 
-fn times(journey: Journey) -> List<(Minute, Minute)> {
+fn passage_times(journey: Journey) -> List<(Minute, Minute)> {
   journey.passages.map(passage => (passage.leaves, passage.arrives))
 }
 
 test "a short stopover gets the boat home the same day" {
   journey = round_trip(at(0, 6), 1).sail(week, 0)
-  expect times(journey) == [(at(0, 6), at(0, 12)), (at(0, 13), at(0, 17))]
+  expect passage_times(journey) == [(at(0, 6), at(0, 12)), (at(0, 13), at(0, 17))]
   expect journey.ending == :home
 }
 
 test "an hour more breaks the journey for the night" {
   journey = round_trip(at(0, 6), 2).sail(week, 0)
-  expect times(journey) == [(at(0, 6), at(0, 12)), (at(1, 6), at(1, 10))]
+  expect passage_times(journey) == [(at(0, 6), at(0, 12)), (at(1, 6), at(1, 10))]
 }
 
 test "a boat that crosses on the last day with water is trapped if it stays the night" {
   expect round_trip(at(3, 6), 1).sail(week, 0).ending == :home
 
   journey = round_trip(at(3, 6), 2).sail(week, 0)
-  expect times(journey) == [(at(3, 6), at(3, 12))]
+  expect passage_times(journey) == [(at(3, 6), at(3, 12))]
   expect journey.ending == :stopped(:low_water)
 }
 
 test "a boat's second trip waits for it to come back" {
   journeys = sail_in_turn([round_trip(at(0, 6), 2), round_trip(at(0, 9), 0)], week)
-  expect times(journeys[1]) == [(at(1, 10), at(1, 16)), (at(2, 6), at(2, 10))]
+  expect passage_times(journeys[1]) == [(at(1, 10), at(1, 16)), (at(2, 6), at(2, 10))]
 }
 
 test "a trapped boat makes no more trips" {

@@ -1,21 +1,17 @@
 import test_tabs { BrowserTab, css, open_tab }
-import ../browsing { headline, open_with, problem_titles, saved_plan }
+import ../browsing { headline, open_section, problem_titles, saved_plan }
 import ../rules/fixtures { at, plan_of, trip }
 import ../rules/plan { Plan }
 import ../rules/random_plans { random_plan_with_votes }
 
 with test_tabs
 
-fn open_boats() -> BrowserTab {
-  tab = open_with(plan_of([trip(1, at(2, 6), [2])]))
-  tab.click("Boats")
-  tab
-}
+const to_left = plan_of([trip(1, at(2, 6), [2])])
 
 fn cells(tab: BrowserTab) -> List<Text> { tab.texts(css("tbody td:not(:last-child)")) }
 
 test "a boat is added once its form is right" {
-  tab = open_boats()
+  tab = open_section(to_left, "Boats")
   tab.click("Add boat")
   tab.type("Name", " Garça ")
   tab.type("Speed in still water, km/h", "fast")
@@ -33,7 +29,7 @@ test "a boat is added once its form is right" {
 }
 
 test "a deeper draft traps the boat, unless the form is canceled" {
-  tab = open_boats()
+  tab = open_section(to_left, "Boats")
   for (button, is_trapped) in [("Cancel", false), ("Save", true)] {
     tab.click("Edit Launch")
     expect tab.value("Draft when loaded, cm") == "50"
@@ -44,7 +40,7 @@ test "a deeper draft traps the boat, unless the form is canceled" {
 }
 
 test "a boat's trips go with it, after a question" {
-  tab = open_boats()
+  tab = open_section(to_left, "Boats")
   tab.click("Remove Twin")
   tab.click("Remove Launch")
   tab.click("Cancel")
@@ -80,8 +76,7 @@ test "removing a boat warns of the equipment and the votes that depend on it" {
 test "removing a boat that only stops over says that nothing depends on it" {
   var plan = plan_of([trip(1, at(0, 6), [1, 2])])
   plan.carriers = Map()
-  tab = open_with(plan)
-  tab.click("Boats")
+  tab = open_section(plan, "Boats")
   expect warning(tab, "Launch") == ["No equipment or votes depend on it."]
 }
 
@@ -97,8 +92,7 @@ test "the warning gives just what the plan loses when the boat is removed" {
   set_time_limit(120s)
   var plan = random_plan_with_votes(u64(each(0..12)))
   plan.boats[1].name = "Canoe"
-  tab = open_with(plan)
-  tab.click("Boats")
+  tab = open_section(plan, "Boats")
   for boat in plan.boats {
     said = warning(tab, boat.name).join(" ")
     expect said.is_empty() == plan.trips.all(it => it.boat != boat.id)
@@ -118,7 +112,7 @@ test "the warning gives just what the plan loses when the boat is removed" {
 }
 
 test "a form doesn't save over another tab's change to the same boat" {
-  first = open_boats()
+  first = open_section(to_left, "Boats")
   first.click("Edit Twin")
   second = open_tab("/")
   second.click("Boats")
@@ -131,7 +125,7 @@ test "a form doesn't save over another tab's change to the same boat" {
 }
 
 test "Remove doesn't take a different boat that another tab has given the same id" {
-  first = open_boats()
+  first = open_section(to_left, "Boats")
   first.click("Remove Launch")
   second = open_tab("/")
   second.click("New")

@@ -1,5 +1,5 @@
 import test_tabs { BrowserTab, css }
-import ../browsing { open_with, problem_titles, saved_plan }
+import ../browsing { open_section, problem_titles, saved_plan }
 import ../example { october, september }
 import ../rules/fixtures { at, plan_of, trip }
 import ../rules/plan { Plan }
@@ -9,14 +9,10 @@ import ../words
 with test_tabs
 
 // Right gets its equipment at 16:00 on 3 January.
-fn open_dates() -> BrowserTab {
-  tab = open_with(plan_of([trip(1, at(1, 6), [3])]))
-  tab.click("Dates")
-  tab
-}
+const to_right = plan_of([trip(1, at(1, 6), [3])])
 
 test "an earlier vote makes a delivery late, and Undo puts the form back" {
-  tab = open_dates()
+  tab = open_section(to_right, "Dates")
   tab.type("Voting day", "1970-01-03")
   tab.click("Save")
   expect problem_titles(tab).has("Right is reached too late")
@@ -25,7 +21,7 @@ test "an earlier vote makes a delivery late, and Undo puts the form back" {
 }
 
 test "a shorter day stops a boat that needs ten hours for a leg" {
-  tab = open_dates()
+  tab = open_section(to_right, "Dates")
   tab.type("Dawn", "06:30")
   tab.type("Dusk", "16:30")
   tab.click("Save")
@@ -33,7 +29,7 @@ test "a shorter day stops a boat that needs ten hours for a leg" {
 }
 
 test "a departure that would be off the calendar moves onto it" {
-  tab = open_dates()
+  tab = open_section(to_right, "Dates")
   tab.type("Equipment is ready", "1970-01-04")
   tab.click("Save")
   tab.click("Calendar")
@@ -41,7 +37,7 @@ test "a departure that would be off the calendar moves onto it" {
 }
 
 test "the organizer is told when new dates move a departure" {
-  tab = open_dates()
+  tab = open_section(to_right, "Dates")
   tab.type("Equipment is ready", "1970-01-04")
   tab.click("Save")
   expect tab.is_visible("Departures were moved to fit these dates: trip 1 to Sun 4 Jan, 06:00.")
@@ -49,11 +45,13 @@ test "the organizer is told when new dates move a departure" {
 
 test "a later first day doesn't swap a boat's trips, whichever way they're numbered" {
   (first, second, hour) = each((1, 2, "14:00"), (2, 1, "15:00"))
-  tab = open_with(still_plan([
-    launch_trip(first, at(september(18), 14), [(perto, 2)]),
-    launch_trip(second, at(september(19), 6), [(alto, 2)]),
-  ]))
-  tab.click("Dates")
+  tab = open_section(
+    still_plan([
+      launch_trip(first, at(september(18), 14), [(perto, 2)]),
+      launch_trip(second, at(september(19), 6), [(alto, 2)]),
+    ]),
+    "Dates",
+  )
   tab.type("Equipment is ready", "2028-09-20")
   tab.click("Save")
   tab.click("Calendar")
@@ -68,8 +66,7 @@ test "a later first day doesn't swap a boat's trips, whichever way they're numbe
 test "new dates change nothing else but the departures that the page names" {
   set_time_limit(120s)
   before = plan_of([trip(1, at(0, 23), [2]), trip(2, at(1, 0), [3]), trip(3, at(7, 6), [1])])
-  tab = open_with(before)
-  tab.click("Dates")
+  tab = open_section(before, "Dates")
   tab.type("Equipment is ready", each("1970-01-01", "1970-01-02", "1970-01-05"))
   tab.type("Boats are home by", each("1970-01-07", "1970-01-08"))
   tab.click("Save")
@@ -97,7 +94,7 @@ test "dates that make no sense are refused, with the reason" {
     ("Equipment is ready", "1928-09-18", "Check the years of those dates."),
     ("Dusk", "06:00", "Dusk has to come after dawn."),
   )
-  tab = open_dates()
+  tab = open_section(to_right, "Dates")
   tab.type(field, typed)
   tab.click("Save")
   expect tab.texts(css("form .alert")) == [reason]
@@ -107,8 +104,7 @@ test "dates that make no sense are refused, with the reason" {
 const due = "Votes are due at the base by the end of"
 
 fn turn_votes_on() -> BrowserTab {
-  tab = open_with(still_plan([]))
-  tab.click("Dates")
+  tab = open_section(still_plan([]), "Dates")
   expect not tab.is_visible("Polls close") and not tab.is_visible(due)
   tab.click("Bring the votes home")
   tab
@@ -157,8 +153,7 @@ test "a due day before the vote or after the calendar is refused, unless the vot
 }
 
 test "turning the votes off removes the collecting stop, and forgets the closing time and due day" {
-  tab = open_with(stopover_plan())
-  tab.click("Dates")
+  tab = open_section(stopover_plan(), "Dates")
   tab.type("Polls close", "19:00")
   tab.click("Save")
   expect saved_plan(tab).season.closing_time == 19 * 60

@@ -1,17 +1,13 @@
 import test_tabs { BrowserTab, css, open_tab }
 import text_search
-import ../browsing { headline, open_at_width, open_with, problem_titles, saved_plan }
+import ../browsing { headline, open_at_width, open_section, problem_titles, saved_plan }
 import ../example
 import ../rules/fixtures { at, plan_of, trip }
 import ../rules/still_river { stopover_plan }
 
 with test_tabs
 
-fn open_river() -> BrowserTab {
-  tab = open_with(plan_of([trip(1, at(2, 6), [2])]))
-  tab.click("River")
-  tab
-}
+const to_left = plan_of([trip(1, at(2, 6), [2])])
 
 fn last_row(tab: BrowserTab) -> List<Text> {
   cells = tab.texts(css("tbody td:not(:last-child)"))
@@ -24,7 +20,7 @@ fn depths(tab: BrowserTab) -> List<Text> {
 }
 
 test "a village is added with shallows on the way" {
-  tab = open_river()
+  tab = open_section(to_left, "River")
   tab.click("Add landing")
   tab.type("Name", "Boa Vista")
   tab.type("Voters, if it's a village", "75")
@@ -48,7 +44,7 @@ test "a village is added with shallows on the way" {
 }
 
 test "a form that's saved untouched changes nothing" {
-  tab = open_river()
+  tab = open_section(to_left, "River")
   for name in ["Fork", "Left"] {
     tab.click("Edit {name}")
     tab.click("Save")
@@ -58,7 +54,7 @@ test "a form that's saved untouched changes nothing" {
 }
 
 test "readings can be entered in any order, but not two for one day" {
-  tab = open_river()
+  tab = open_section(to_left, "River")
   tab.click("Edit Left")
   tab.click("Add a reading")
   tab.type("Date of reading 3", "1970-01-06")
@@ -74,7 +70,7 @@ test "readings can be entered in any order, but not two for one day" {
 }
 
 test "shallows can be removed" {
-  tab = open_river()
+  tab = open_section(to_left, "River")
   tab.click("Edit Left")
   tab.click("Remove the shallows")
   tab.click("Save")
@@ -82,7 +78,7 @@ test "shallows can be removed" {
 }
 
 test "two landings can't share a name" {
-  tab = open_river()
+  tab = open_section(to_left, "River")
   tab.click("Edit Far")
   tab.type("Name", "fórk ")
   tab.click("Save")
@@ -90,7 +86,7 @@ test "two landings can't share a name" {
 }
 
 test "a landing is split off, and another is removed with what lies beyond it" {
-  tab = open_river()
+  tab = open_section(to_left, "River")
   tab.click("Add a landing halfway to Right")
   tab.click("Remove Left")
   expect tab.is_visible("What lies beyond it goes too: Far.")
@@ -100,8 +96,7 @@ test "a landing is split off, and another is removed with what lies beyond it" {
 }
 
 test "a reach of 1 km can't be split, unnamed shallows get a name, and a landing takes its stops" {
-  tab = open_with(stopover_plan())
-  tab.click("River")
+  tab = open_section(stopover_plan(), "River")
   tab.click("Edit Perto")
   tab.type("Distance by river, km", "1")
   tab.click("Add shallows on the way")
@@ -119,7 +114,7 @@ test "a reach of 1 km can't be split, unnamed shallows get a name, and a landing
 }
 
 test "the base is renamed, but not to nothing" {
-  tab = open_river()
+  tab = open_section(to_left, "River")
   for typed in ["Tefé", " "] {
     tab.type("Boats start from", typed)
     tab.press("tab")
@@ -143,7 +138,7 @@ test "a tap lands straight after the base's name is typed, which is one step of 
 
 test "whatever is typed for the base's name, the page shows just the same once it's left" {
   (entry, name) = each(("Left bank ", "Left bank"), ("left", "Base"), (" ", "Base"), ("", "Base"))
-  tab = open_river()
+  tab = open_section(to_left, "River")
   tab.type("Boats start from", entry)
   expect tab.value("Boats start from") == entry
   shown = tab.texts(css("main"))
@@ -153,7 +148,7 @@ test "whatever is typed for the base's name, the page shows just the same once i
 }
 
 test "renaming the base can't lock a landing's forecast" {
-  tab = open_river()
+  tab = open_section(to_left, "River")
   tab.type("Boats start from", "Left")
   tab.press("tab")
   expect tab.is_visible("Another landing has that name.")
@@ -168,8 +163,7 @@ test "renaming the base can't lock a landing's forecast" {
 test "a landing that was saved with another's name can still be edited" {
   var plan = plan_of([])
   plan.river.base_name = "Left"
-  tab = open_with(plan)
-  tab.click("River")
+  tab = open_section(plan, "River")
   tab.click("Edit Left")
   tab.type("Depth of reading 1, cm", "50")
   tab.click("Save")
@@ -201,7 +195,7 @@ test "whichever way two places are named, their names differ by more than case a
     (:landing("Tefé"), :base(" tefe")),
     (:base("Tefé"), :landing("tefe ")),
   )
-  tab = open_river()
+  tab = open_section(to_left, "River")
   give_name(tab, first)
   expect not tab.is_disabled("Undo")
   give_name(tab, second)
@@ -212,7 +206,7 @@ test "whichever way two places are named, their names differ by more than case a
 }
 
 test "a form doesn't save over another landing when a second tab renumbers them" {
-  first = open_river()
+  first = open_section(to_left, "River")
   first.click("Edit Right")
   second = open_tab("/")
   second.click("River")

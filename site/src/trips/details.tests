@@ -1,5 +1,7 @@
 import test_tabs { BrowserTab, css }
-import ../browsing { headline, open_with, pick, problem_titles, saved_plan, votes_back }
+import ../browsing {
+  headline, open_trip, open_with, pick, problem_titles, saved_plan, times, votes_back,
+}
 import ../example { october, september }
 import ../rules/fixtures { at, forecast, launch, plan_of, trip }
 import ../rules/legs { Boat }
@@ -11,12 +13,6 @@ import ../rules/still_river {
 import ../rules/stop { collecting, ordinary }
 
 with test_tabs
-
-fn open_details(plan: Plan) -> BrowserTab {
-  tab = open_with(plan)
-  tab.click("Details of trip 1")
-  tab
-}
 
 test "a trip is built from nothing" {
   tab = open_with(plan_of([]))
@@ -38,10 +34,9 @@ test "a trip is built from nothing" {
 }
 
 test "the latest departure works, and an hour later doesn't" {
-  tab = open_details(plan_of([trip(1, at(3, 6), [2])]))
+  tab = open_trip(plan_of([trip(1, at(3, 6), [2])]), 1)
   tab.click("Leave at the latest")
-  expect tab.texts(css("#trip-1 .row-head dd"))
-    == ["Sat 3 Jan, 12:00", "Mon 5 Jan, 09:20", "Sat 3 Jan, 12:00"]
+  expect times(tab, 1) == ["Sat 3 Jan, 12:00", "Mon 5 Jan, 09:20", "Sat 3 Jan, 12:00"]
   expect tab.is_disabled("Leave at the latest")
 
   tab.type("Hour of departure", "13:00")
@@ -51,10 +46,13 @@ test "the latest departure works, and an hour later doesn't" {
 }
 
 test "the latest departure costs no village its equipment, though another is already late" {
-  tab = open_details(still_plan([
-    launch_trip(1, at(september(18), 6), [(perto, 2)]),
-    launch_trip(2, at(september(30), 6), [(alto, 2), (meio, 2), (fim, 2)]),
-  ]))
+  tab = open_trip(
+    still_plan([
+      launch_trip(1, at(september(18), 6), [(perto, 2)]),
+      launch_trip(2, at(september(30), 6), [(alto, 2), (meio, 2), (fim, 2)]),
+    ]),
+    1,
+  )
   expect problem_titles(tab) == ["Fim is reached too late"]
   tab.click("Leave at the latest")
   expect headline(tab) == "3 of 4 villages reached in time"
@@ -67,7 +65,7 @@ test "the latest departure doesn't trap the boat on a trip that's already late" 
     launch_trip(2, at(october(1), 6), [(alto, 24)]),
   ])
   plan.river.landings[alto - 1].reach.shallows = forecast([(october(1), 80), (october(2), 70)])
-  tab = open_details(plan)
+  tab = open_trip(plan, 1)
   tab.click("Leave at the latest")
   expect tab.texts(css("#trip-2 .home")) == ["Mon 2 Oct, 14:00"]
   expect tab.texts(css("#trip-1 .last-chance")) == ["Fri 29 Sep, 09:00"]
@@ -83,28 +81,28 @@ test "a boat isn't suggested if its own trip would lose a delivery" {
     forecast([(september(18), 80), (september(19), 70)])
   plan.boats.push(Boat { ..launch, id: 2, name: "Canoe", speed: 1.0 })
   plan.trips[0].boat = 2
-  expect open_details(plan).has_text(css(".details .alert"), "No departure works with any boat.")
+  expect open_trip(plan, 1).has_text(css(".details .alert"), "No departure works with any boat.")
 }
 
 test "when no departure works, a boat that would do is named" {
   var plan = plan_of([trip(1, at(0, 6), [2])])
   plan.river.landings[1].reach.shallows = forecast([(0, 60)])
   plan.boats[1].draft = 40
-  tab = open_details(plan)
+  tab = open_trip(plan, 1)
   expect tab.is_visible("No departure works with this boat. Try Twin.")
   tab.type("Boat", "Twin (10.0 km/h, 40 cm draft)")
   expect tab.texts(css(".last-chance")) == ["Mon 5 Jan, 06:00"]
 }
 
-fn advice(plan: Plan) -> Text {
-  shown = open_details(plan).texts(css(".details .alert")).join("")
+fn remedy_shown(plan: Plan) -> Text {
+  shown = open_trip(plan, 1).texts(css(".details .alert")).join("")
   shown.strip_prefix("No departure works with any boat. ") else panic("it says: {shown}")
 }
 
 test "when no boat works, a leg that's too long is named" {
   var plan = still_plan([launch_trip(1, at(september(18), 6), [(perto, 2)])])
   plan.river.landings[perto - 1].reach.distance = each(120, 130)
-  expect advice(plan)
+  expect remedy_shown(plan)
     == "Launch can't sail the leg from Base to Perto in a day. Try a landing in between, or a faster boat."
 }
 
@@ -115,18 +113,18 @@ test "the first impossible leg is named, even past dry shallows and on the way b
   plan.river.landings[meio - 1].reach.lies = :downstream
   plan.river.landings[meio - 1].reach.current = 10.0
   plan.river.landings[perto - 1].reach.distance = 130
-  expect advice(plan)
+  expect remedy_shown(plan)
     == "Launch can't beat the current on the leg from Meio to Alto. Try a faster boat."
 }
 
 test "fewer or shorter stops are advised when each leg can be sailed in a day" {
   var plan = still_plan([launch_trip(1, at(september(18), 6), [(perto, 500)])])
   plan.river.landings[perto - 1].reach.distance = 119
-  expect advice(plan) == "Try fewer or shorter stops."
+  expect remedy_shown(plan) == "Try fewer or shorter stops."
 }
 
 test "a stay can be typed, and nonsense leaves it as it was" {
-  tab = open_details(plan_of([trip(1, at(0, 6), [2])]))
+  tab = open_trip(plan_of([trip(1, at(0, 6), [2])]), 1)
   for typed in ["30", "-2", "soon", ""] {
     tab.type("Hours at Left", typed)
     tab.press("tab")
@@ -135,7 +133,7 @@ test "a stay can be typed, and nonsense leaves it as it was" {
 }
 
 test "stops are put in another order by the keys" {
-  tab = open_details(plan_of([trip(1, at(0, 6), [2, 3])]))
+  tab = open_trip(plan_of([trip(1, at(0, 6), [2, 3])]), 1)
   tab.press_in(css(".details li:first-child button:not(.ghost)"), "space")
   tab.press("down")
   tab.press("space")
@@ -143,9 +141,12 @@ test "stops are put in another order by the keys" {
 }
 
 test "removing a stop leaves the others in their order, with their stays" {
-  tab = open_details(still_plan([
-    launch_trip(1, at(september(18), 6), [(fim, 24), (meio, 7), (alto, 5), (perto, 3)]),
-  ]))
+  tab = open_trip(
+    still_plan([
+      launch_trip(1, at(september(18), 6), [(fim, 24), (meio, 7), (alto, 5), (perto, 3)]),
+    ]),
+    1,
+  )
   tab.click("Remove the stop at Meio")
   expect tab.texts(css(".stop strong")).map(name => "{name} {tab.value("Hours at {name}")}")
     == ["Fim 24", "Alto 5", "Perto 3"]
@@ -153,7 +154,7 @@ test "removing a stop leaves the others in their order, with their stays" {
 }
 
 test "a stopover can take over a delivery from another trip" {
-  tab = open_details(plan_of([trip(2, at(4, 6), [3], boat: 2), trip(1, at(0, 6), [3])]))
+  tab = open_trip(plan_of([trip(2, at(4, 6), [3], boat: 2), trip(1, at(0, 6), [3])]), 1)
   expect problem_titles(tab).has("Right is reached too late")
   tab.click("Deliver to Right on this trip")
   expect tab.is_visible("Delivers its equipment") and tab.is_visible("No stops yet")
@@ -167,7 +168,7 @@ fn stop_rows(tab: BrowserTab) -> List<Text> {
 
 test "one press collects on the way home, and one Undo takes that back" {
   plan = votes_plan([(at(september(28), 6), [alto, meio, fim].map(ordinary))])
-  tab = open_details(plan)
+  tab = open_trip(plan, 1)
   tab.click("Collect on the way home")
   expect stop_rows(tab)[2..] == [
     "Fim: Delivers its equipment",
@@ -182,7 +183,7 @@ test "one press collects on the way home, and one Undo takes that back" {
 
 test "a village's two stops are added, lengthened, reordered and removed separately" {
   set_time_limit(120s)
-  tab = open_details(votes_plan([(at(september(28), 6), [ordinary(alto)])]))
+  tab = open_trip(votes_plan([(at(september(28), 6), [ordinary(alto)])]), 1)
   pick(tab, "Add a stop", "Collect the votes at Alto")
   tab.type("Hours at Alto for its votes", "7")
   tab.press("tab")
@@ -219,7 +220,7 @@ test "the latest departure gets the equipment out and the votes back in time" {
 test "a boat that could bring the votes back over the shallows is suggested" {
   var plan = with_falling_water(there_and_back(at(september(30), 6), alto))
   plan.boats.push(Boat { ..launch, id: 2, name: "Canoe", draft: 30 })
-  tab = open_details(plan)
+  tab = open_trip(plan, 1)
   expect headline(tab) == "1 of 4 villages reached in time"
   expect tab.is_visible("No departure works with this boat. Try Canoe.")
   tab.type("Boat", "Canoe (10.0 km/h, 30 cm draft)")
@@ -231,7 +232,7 @@ test "the latest departure doesn't make another trip's votes late" {
   alone = votes_plan([(at(september(18), 6), [ordinary(fim)])])
   expect latest(open_with(alone)) == ["Fri 29 Sep, 13:00"]
 
-  tab = open_details(fetching_plan([fim]))
+  tab = open_trip(fetching_plan([fim]), 1)
   expect tab.texts(css("#trip-2 .home")) == ["Tue 3 Oct, 14:00"]
   expect latest(tab)[0] == "Thu 28 Sep, 09:00"
   tab.click("Leave at the latest")

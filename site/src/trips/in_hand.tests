@@ -1,5 +1,7 @@
 import test_tabs { BrowserTab, css }
-import ../browsing { Means, headline, open_at_width, open_with, problem_titles, saved_plan }
+import ../browsing {
+  Means, headline, open_at_width, open_trip, open_with, problem_titles, saved_plan, times,
+}
 import ../example { october, september }
 import ../rules/fixtures { at, forecast }
 import ../rules/model
@@ -14,25 +16,16 @@ import ../words
 
 with test_tabs
 
-fn open_trip(plan: Plan, id: Int) -> BrowserTab {
-  tab = open_with(plan)
-  tab.click("Details of trip {id}")
-  tab
-}
-
 fn choices(tab: BrowserTab) -> List<Text> { tab.texts(css(".in-hand")) }
 
 // The buttons under the departure's fields, and any lines in their place.
-fn advice(tab: BrowserTab) -> List<Text> { tab.texts(css(".when ~ :not(.remove)")) }
+fn offers(tab: BrowserTab) -> List<Text> { tab.texts(css(".when ~ :not(.remove)")) }
 
 fn disabled_choices(tab: BrowserTab) -> List<Text> { tab.texts(css(".in-hand:disabled")) }
 
 fn departure(tab: BrowserTab, id: Int) -> Text {
   tab.attribute("Departure of trip {id}", "aria-valuetext") else panic("it has no departure")
 }
-
-// When the trip leaves, when it's home, and its latest.
-fn times(tab: BrowserTab, id: Int) -> List<Text> { tab.texts(css("#trip-{id} .row-head dd")) }
 
 // This goes to Deliveries and back.
 fn has_in_deliveries(tab: BrowserTab, village: Str, time: Str) -> Bool {
@@ -214,7 +207,7 @@ test "no button frees another trip to trap the boat, when votes are coming home"
   tab = open_trip(holds_up_a_trap(), 1)
   expect times(tab, 2)[0] == "Never" and has_in_deliveries(tab, "Perto", "Mon 2 Oct, 10:00")
   expect times(tab, 1)[2] == "Sun 24 Sep, 13:00"
-  expect advice(tab) == [
+  expect offers(tab) == [
     "Leaving at the latest would make trip 3 late, or keep it from getting home.",
     "1 day in hand would make trip 3 late, or keep it from getting home.",
     "2 days in hand would make trip 3 late, or keep it from getting home.",
@@ -226,7 +219,7 @@ test "no button frees another trip to trap the boat, when votes are coming home"
   tab.type("Hour of departure", "06:00")
   tab.click("Details of trip 1")
   expect times(tab, 1)[2] == "Sat 30 Sep, 13:00"
-  expect advice(tab) == [
+  expect offers(tab) == [
     "Leave at the latest",
     "1 day in hand Fri 29 Sep, 13:00",
     "2 days in hand Thu 28 Sep, 13:00",
@@ -246,12 +239,12 @@ fn behind_a_trip_to_fim(day: Int) -> Plan {
 test "days in hand aren't offered if the trip would spend them waiting for its boat" {
   tab = open_trip(behind_a_trip_to_fim(27), 2)
   expect tab.is_disabled("Leave at the latest")
-  expect advice(tab)[1..] == all_days.map(days => impossible(days, "Sat 30 Sep, 10:00"))
+  expect offers(tab)[1..] == all_days.map(days => impossible(days, "Sat 30 Sep, 10:00"))
 
   tab.click("Details of trip 1")
   tab.type("Day of departure", "Mon 25 Sep")
   tab.click("Details of trip 2")
-  expect advice(tab)[1..] == [
+  expect offers(tab)[1..] == [
     "1 day in hand Fri 29 Sep, 13:00",
     "2 days in hand Thu 28 Sep, 13:00",
     impossible("3 days", "Thu 28 Sep, 10:00"),
@@ -263,7 +256,7 @@ test "days in hand aren't offered if the trip would spend them waiting for water
   plan.river.landings[alto - 1].reach.shallows =
     forecast([(september(18), 50), (september(29), 60), (september(30), 70)])
   tab = open_trip(plan, 1)
-  expect advice(tab)[1..] == all_days.map(days => impossible(days, "Sat 30 Sep, 06:00"))
+  expect offers(tab)[1..] == all_days.map(days => impossible(days, "Sat 30 Sep, 06:00"))
   tab.click("Leave at the latest")
   expect departure(tab, 1) == "Sat 30 Sep, 13:00"
 }
@@ -272,7 +265,7 @@ test "waiting for water after the boat has left doesn't count" {
   var plan = votes_plan([(at(september(18), 6), [ordinary(meio)])])
   plan.river.landings[meio - 1].reach.shallows =
     forecast([(september(18), 50), (september(29), 60), (september(30), 70)])
-  expect advice(open_trip(plan, 1))[1..] == [
+  expect offers(open_trip(plan, 1))[1..] == [
     "1 day in hand Fri 29 Sep, 09:00",
     "2 days in hand Thu 28 Sep, 09:00",
     "3 days in hand Wed 27 Sep, 09:00",
@@ -300,7 +293,7 @@ test "each choice that isn't offered has its own reason" {
   ])
   tab = open_trip(plan, 2)
   expect times(tab, 2)[2] == "Sun 1 Oct, 09:00"
-  expect advice(tab) == [
+  expect offers(tab) == [
     "Leave at the latest",
     impossible("1 day", "Sun 1 Oct, 06:00"),
     costly("2 days"),
@@ -320,7 +313,7 @@ test "of the trips that a choice would cost, the one with the lowest number is n
   if to_alto == 2 { trips.swap(0, 1) }
   tab = open_trip(votes_plan(trips), 3)
   expect times(tab, 3)[2] == "Sun 1 Oct, 09:00"
-  expect advice(tab)[2..] == [costly("2 days", loser: to_perto), costly("3 days", loser: 1)]
+  expect offers(tab)[2..] == [costly("2 days", loser: to_perto), costly("3 days", loser: 1)]
 }
 
 test "an impossible choice that's already the departure is shown, with its line" {
@@ -328,7 +321,7 @@ test "an impossible choice that's already the departure is shown, with its line"
   plan.trips[1].departure = at(september(27), 13) / 60
   tab = open_trip(plan, 2)
   expect disabled_choices(tab) == ["3 days in hand Wed 27 Sep, 13:00"]
-  expect advice(tab)[3..]
+  expect offers(tab)[3..]
     == ["3 days in hand Wed 27 Sep, 13:00", impossible("3 days", "Thu 28 Sep, 10:00")]
 }
 

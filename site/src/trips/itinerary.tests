@@ -1,5 +1,5 @@
 import test_tabs { BrowserTab, css }
-import ../browsing { open_with }
+import ../browsing { open_trip }
 import ../example { october }
 import ../rules/fixtures { at, forecast, plan_of, trip }
 import ../rules/plan { Plan }
@@ -10,8 +10,7 @@ import ../rules/still_river {
 with test_tabs
 
 test "the itinerary gives each leg, its depth on the day, and the nights between" {
-  tab = open_with(plan_of([trip(1, at(1, 6), [2])]))
-  tab.click("Details of trip 1")
+  tab = open_trip(plan_of([trip(1, at(1, 6), [2])]), 1)
   expect tab.texts(css(".itinerary dt")) == ["Fri 2 Jan", "Sat 3 Jan"]
   expect tab.texts(css(".itinerary dd")) == [
     "06:00–11:00 To Fork · 40 km upstream",
@@ -27,8 +26,7 @@ test "the copy for the crew says what the boat waits for, and what goes wrong" {
   var plan = plan_of([trip(1, at(0, 7), [2]), trip(2, at(0, 6), [1])])
   plan.river.landings[1].reach.shallows = forecast([(4, 60), (5, 70), (6, 60)])
   plan.trips[0].stops[0].stay = 20
-  tab = open_with(plan)
-  tab.click("Details of trip 1")
+  tab = open_trip(plan, 1)
   tab.click("Copy for the crew")
   expect tab.copied() == """
     Trip 1: Launch, from Base
@@ -50,8 +48,7 @@ test "the copy for the crew says what the boat waits for, and what goes wrong" {
 }
 
 test "the crew is told of the wait for the polls, each pickup and the hand-in" {
-  tab = open_with(waiting_plan())
-  tab.click("Details of trip 1")
+  tab = open_trip(waiting_plan(), 1)
   tab.click("Copy for the crew")
   expect tab.copied()?.cut_text("Fri 29 Sep\n").1 == """
     06:00–10:00 To Fim (40 km upstream)
@@ -79,8 +76,7 @@ test "the crew is told of the wait for the polls, each pickup and the hand-in" {
 
 // The last trip's lines about votes.
 fn vote_lines(plan: Plan) -> List<Text> {
-  tab = open_with(plan)
-  tab.click("Details of trip {plan.trips.size}")
+  tab = open_trip(plan, plan.trips.size)
   tab.texts(css(".itinerary dd")).filter(line => line.contains("votes"))
 }
 
@@ -110,8 +106,7 @@ fn lines_on(tab: BrowserTab, nth_day: Int) -> List<Text> {
 }
 
 test "a stopover that follows a collecting stop begins when that one's stay is over" {
-  tab = open_with(stopover_plan())
-  tab.click("Details of trip 2")
+  tab = open_trip(stopover_plan(), 2)
   expect lines_on(tab, 1) == [
     "Sun 1 Oct",
     "06:00–10:00 To Perto · 40 km upstream",
@@ -133,8 +128,7 @@ test "a stopover that follows a collecting stop begins when that one's stay is o
 test "a collecting stop doesn't wait for polls that closed during the stopover before it" {
   var plan = stopover_plan()
   plan.trips[1].stops.reverse()
-  tab = open_with(plan)
-  tab.click("Details of trip 2")
+  tab = open_trip(plan, 2)
   expect lines_on(tab, 1) == [
     "Sun 1 Oct",
     "06:00–10:00 To Perto · 40 km upstream",

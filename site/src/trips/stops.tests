@@ -1,7 +1,7 @@
 import json
 import random
 import test_tabs { BrowserTab, css }
-import ../browsing { Means, open_at_width, open_with, saved_plan }
+import ../browsing { Means, open_at_width, open_trip, saved_plan }
 import ../example { september }
 import ../rules/plan { Plan }
 
@@ -116,8 +116,7 @@ test "whatever is typed in a trip's fields, the page shows just the same once th
   set_time_limit(120s)
   id = each(1..=5)
   var rng = random.new(u64(id))
-  tab = open_with(example.plan())
-  tab.click("Details of trip {id}")
+  tab = open_trip(example.plan(), id)
   for row in 1..=tab.count(css(".details input")) {
     input = css(".details li:nth-child({row}) input")
     for ending in ["", ["x", "000", ".5", " "][rng.below(4)]] {
