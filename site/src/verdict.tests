@@ -1,13 +1,12 @@
 import test_tabs { css, open_tab }
 import ./browsing { headline, open_with, problem_titles, votes_back }
 import ./example { october, september }
-import ./rules/fixtures { at, forecast, plan_of, trip }
+import ./rules/fixtures { at, plan_of, set_shallows, trip }
 import ./rules/river { Speed }
-import ./rules/season { Centimeters }
-import ./rules/shallows { Shallows }
+import ./rules/season { Centimeters, Day }
 import ./rules/still_river {
-  alto, fetching_plan, fim, launch_trip, meio, still_plan, perto, there_and_back, waiting_plan,
-  votes_plan, with_falling_water,
+  alto, fetching_plan, fim, launch_trip, meio, perto, still_plan, there_and_back, votes_plan,
+  waiting_plan, with_falling_water,
 }
 import ./rules/stop { collecting, ordinary }
 
@@ -51,9 +50,9 @@ test "a trapped boat strands its next trip, and the page gives the depth on the 
 
 test "a boat that's stopped at the base partway through a trip makes no later trips" {
   tab = open_with(with_falling_water(votes_plan([
-    (at(september(18), 6), [perto, alto].map(ordinary)),
-    (at(october(1), 6), [perto, alto].map(collecting)),
-    (at(october(3), 6), [collecting(fim)]),
+    launch_trip(1, at(september(18), 6), [perto, alto].map(ordinary)),
+    launch_trip(2, at(october(1), 6), [perto, alto].map(collecting)),
+    launch_trip(3, at(october(3), 6), [collecting(fim)]),
   ])))
   expect problem_titles(tab)[..2] == ["Launch is stopped at Base", "Trip 3 has no boat"]
   expect tab.texts(css(".problems small"))[1] == "Launch doesn't finish an earlier trip."
@@ -61,7 +60,9 @@ test "a boat that's stopped at the base partway through a trip makes no later tr
 }
 
 test "stops are made in their order, even if that makes the equipment late" {
-  tab = open_with(votes_plan([(at(september(30), 6), [collecting(perto), ordinary(perto)])]))
+  tab = open_with(votes_plan([
+    launch_trip(1, at(september(30), 6), [collecting(perto), ordinary(perto)]),
+  ]))
   expect problem_titles(tab)[0] == "Perto is reached too late"
   expect tab.texts(css(".problems small"))[0] == "Its equipment lands on Sun 1 Oct, 19:00."
 }
@@ -83,7 +84,7 @@ test "a boat that can't go on is told why" {
 test "the depth that stops a boat is from the calendar, even if a file has it leave earlier" {
   var plan = plan_of([trip(1, at(0, 6), [1])])
   plan.season.first_day = 4
-  plan.river.landings[0].reach.shallows = forecast([(0, 100), (5, 50)])
+  set_shallows(edit plan, 1, [(0, 100), (5, 50)])
   tab = open_with(plan)
   expect tab.texts(css(".problems small"))[0]
     == "Bar has 60 cm on Mon 5 Jan, and the boat needs 70."
@@ -150,9 +151,9 @@ test "a plan is only all clear once the votes are back" {
   expect tab.count(css(".all-clear")) == 0 and tab.is_visible("No trip collects them.")
 }
 
-// It has a reading for each day from Wed 20 Sep, and then stays at the last.
-fn bar(name: Str, depths: [Centimeters; 4]) -> Shallows {
-  Shallows { ..forecast(List.filled_by(5, i => (september(19 + i), depths[min(i, 3)]))), name }
+// There's a reading for each day from Tue 19 Sep, and then the water stays at the last.
+fn daily(depths: [Centimeters; 4]) -> List<(Day, Centimeters)> {
+  List.filled_by(5, i => (september(19 + i), depths[min(i, 3)]))
 }
 
 test "a boat that's stopped on its way out is told of the first shallows to close behind it" {
@@ -166,15 +167,11 @@ test "a boat that's stopped on its way out is told of the first shallows to clos
   )
 
   // The boat crosses the shallows before Perto too, but they aren't on its way home.
-  var plan = still_plan([launch_trip(1, at(september(18), 6), [(perto, 2), (fim, 2)])])
-  for (place, shallows) in [
-    (perto, forecast([(september(18), 70), (september(19), 0)])),
-    (alto, bar("Lower", lower)),
-    (meio, bar("Upper", upper)),
-    (fim, bar("Ahead", [9, 9, 9, 9])),
-  ] {
-    plan.river.landings[place - 1].reach.shallows = shallows
-  }
+  var plan = still_plan([launch_trip(1, at(september(18), 6), [perto, fim].map(ordinary))])
+  set_shallows(edit plan, perto, [(september(18), 70), (september(19), 0)])
+  set_shallows(edit plan, alto, daily(lower), name: "Lower")
+  set_shallows(edit plan, meio, daily(upper), name: "Upper")
+  set_shallows(edit plan, fim, daily([9, 9, 9, 9]), name: "Ahead")
 
   tab = open_with(plan)
   expect problem_titles(tab)[0] == "Launch is stopped at Meio"

@@ -1,10 +1,11 @@
 import test_tabs { BrowserTab, css }
 import ../browsing { open_with, times }
 import ../example { october, september }
-import ../rules/fixtures { at, forecast, plan_of, trip }
+import ../rules/fixtures { at, plan_of, set_shallows, trip }
 import ../rules/still_river {
-  alto, launch_trip, perto, still_plan, fetching_plan, there_and_back, waiting_plan,
+  alto, fetching_plan, launch_trip, perto, still_plan, there_and_back, waiting_plan,
 }
+import ../rules/stop { ordinary }
 
 with test_tabs
 
@@ -93,9 +94,9 @@ test "a stopover after the vote isn't a late delivery" {
 }
 
 test "there's sand on a day that's too low, though the boat passes its height on another branch" {
-  var plan = still_plan([launch_trip(1, at(september(18), 6), [(alto, 2), (perto, 48)])])
-  plan.river.landings[alto - 1].reach.shallows =
-    forecast([(september(19), 70), (september(20), 60)])
+  var plan =
+    still_plan([launch_trip(1, at(september(18), 6), [alto, perto].map(ordinary), stays: [2, 48])])
+  set_shallows(edit plan, alto, [(september(19), 70), (september(20), 60)])
   tab = open_with(plan)
   expect tab.texts(css("#trip-1 .home")) == ["Thu 21 Sep, 14:00"]
 

@@ -2,9 +2,10 @@ import json
 import test_tabs { BrowserTab, css, wait }
 import ../browsing { expect_apart, open_at_width }
 import ../example { october, september }
-import ../rules/fixtures { at, forecast }
+import ../rules/fixtures { at, set_shallows }
 import ../rules/random_plans { random_plan, random_plan_with_votes }
 import ../rules/still_river { crowded_plan, launch_trip, perto, still_plan, village }
+import ../rules/stop { ordinary }
 
 with test_tabs
 
@@ -45,7 +46,8 @@ test "no name covers anything on any trip's row, as the window changes" {
 test "late deliveries are all marked, even where there's no room for their names" {
   var plan = still_plan([])
   plan.river.landings = List.filled_by(14, index => village("Santa Rita do Mamirauá", index, 3))
-  plan.trips.push(launch_trip(1, at(october(5), 6), List.filled_by(14, index => (index + 1, 0))))
+  stops = plan.river.places().map(ordinary)
+  plan.trips.push(launch_trip(1, at(october(5), 6), stops, stays: [0; 14]))
   for place in 1..=14 { plan.carriers[place] = 1 }
 
   tab = open_at_width(plan, 1280)
@@ -58,7 +60,7 @@ test "late deliveries are all marked, even where there's no room for their names
 test "no handle covers the word for the latest departure, wherever the boat is dragged" {
   set_time_limit(120s)
   tab = open_at_width(
-    still_plan([launch_trip(1, at(september(29), 13), [(perto, 2)])]),
+    still_plan([launch_trip(1, at(september(29), 13), [ordinary(perto)])]),
     each(1280, 390),
   )
   for _ in 0..4 {
@@ -71,8 +73,8 @@ test "no handle covers the word for the latest departure, wherever the boat is d
 test "a stay that lasts to the calendar's end doesn't cover the word for a stuck boat" {
   set_time_limit(120s)
   (stay, word) = each((17 * 24 - 4, "Trapped"), (500, "Stopped"))
-  var plan = still_plan([launch_trip(1, at(september(18), 6), [(perto, stay)])])
-  plan.river.landings[0].reach.shallows = forecast([(september(18), 70), (september(19), 60)])
+  var plan = still_plan([launch_trip(1, at(september(18), 6), [ordinary(perto)], stays: [stay])])
+  set_shallows(edit plan, perto, [(september(18), 70), (september(19), 60)])
   tab = open_at_width(plan, each(1280, 390))
   expect tab.texts(css(".stuck-label")) == [word]
   expect_clear(tab)

@@ -22,7 +22,9 @@ test "on a phone, a finger drags the slider from the first day to the last" {
   expect day_shown(tab) == "Thu 5 Oct"
 }
 
-// The map is as large as it was when the slider shared a line with Play at every width.
+// The map has what's left of its panel, whose height `.overview` sets in style.css. That's 288px
+// beside the list of problems, 208px above it, and 190px where the line about the votes wraps.
+// These allow about 10px less, for another font.
 fn least_map_height(width: Int) -> F64 {
   if width > 960 { 278.0 } else if width >= 360 { 198.0 } else { 179.0 }
 }

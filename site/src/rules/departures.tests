@@ -1,4 +1,4 @@
-import ./fixtures { at, forecast, plan_of, trip }
+import ./fixtures { at, plan_of, set_shallows, trip }
 import ./model
 import ./random_plans { random_plan, random_plan_with_votes }
 
@@ -20,7 +20,7 @@ test "the way home sets it when the water is falling" {
 
 test "a trip can have no departure that works" {
   var plan = plan_of([trip(1, 0, [2])])
-  plan.river.landings[1].reach.shallows = forecast([(0, 69)])
+  set_shallows(edit plan, 2, [(0, 69)])
   expect Search(plan, plan.trips[0]).run() == Departures { hours: [], latest: none }
 }
 

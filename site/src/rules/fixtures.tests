@@ -20,6 +20,16 @@ pub fn forecast(readings: [(Day, Centimeters)]) -> Shallows {
   Shallows { name: "Bar", readings: readings.map(((day, depth)) => Reading { day, depth }) }
 }
 
+// Puts shallows on the way to a landing, in place of any that are there.
+pub fn set_shallows(
+  edit plan: Plan,
+  place: Place,
+  readings: [(Day, Centimeters)],
+  name: Str = "Bar",
+) {
+  plan.river.landings[place - 1].reach.shallows = Shallows { ..forecast(readings), name }
+}
+
 fn landing(name: Str, voters: Voters?, from: Place, distance: Kilometers) -> Landing {
   Landing { name, voters, reach: Reach { from, distance, current: 2.0 } }
 }

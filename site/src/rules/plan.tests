@@ -1,6 +1,6 @@
 import json
 import ./fixtures { at, plan_of, trip }
-import ./still_river { alto, meio, votes_plan }
+import ./still_river { alto, launch_trip, meio, votes_plan }
 import ./stop { collecting, ordinary }
 
 test "a route calls at its stops in order, and delivers only where it stops with the equipment" {
@@ -53,8 +53,10 @@ test "a new number follows the highest, or else fills the first gap" {
 }
 
 test "two stops in a row at a village have no leg between them, and are made in their order" {
-  plan =
-    votes_plan([(0, [ordinary(alto), collecting(alto)]), (0, [collecting(meio), ordinary(meio)])])
+  plan = votes_plan([
+    launch_trip(1, 0, [ordinary(alto), collecting(alto)]),
+    launch_trip(2, 0, [collecting(meio), ordinary(meio)]),
+  ])
   expect plan.voyage(plan.trips[0]).legs.map(leg => leg.to) == [alto, base]
 
   // These are the hours from the close of the polls to the landing, the handover, the pickup and
@@ -73,7 +75,10 @@ test "two stops in a row at a village have no leg between them, and are made in 
 }
 
 test "a saved plan is only read if each collecting stop is the only one for a village's votes" {
-  plan = votes_plan([(0, [ordinary(alto), collecting(alto)]), (0, [collecting(meio)])])
+  plan = votes_plan([
+    launch_trip(1, 0, [ordinary(alto), collecting(alto)]),
+    launch_trip(2, 0, [collecting(meio)]),
+  ])
   saved = json.encode(plan)
   expect json.try_decode<Plan>(saved) == plan
 

@@ -2,13 +2,13 @@
 // leg often ends just at dusk, and the water is often just deep enough.
 import random
 import ../example { october, september }
-import ./fixtures { at, forecast }
+import ./fixtures { at, set_shallows }
 import ./legs { Boat }
 import ./plan { Plan, Trip }
 import ./river { Landing, Place, Reach, River, Speed }
 import ./season { Minute, Season }
 import ./shallows { Reading, Shallows }
-import ./still_river { alto, fim, meio, perto, votes_plan }
+import ./still_river { alto, fim, launch_trip, meio, perto, votes_plan }
 import ./stop { Stop, StopId, collecting, ordinary }
 
 pub fn random_plan(seed: u64) -> Plan {
@@ -124,8 +124,8 @@ pub fn random_queue_plan(seed: u64) -> Plan {
   }
 
   rng.shuffle(edit trips)
-  var plan = votes_plan(trips)
+  var plan = votes_plan(List.filled_by(trips.size, i => launch_trip(i + 1, trips[i].0, trips[i].1)))
   plan.season.first_day = last_water - 1 - rng.below(4)
-  plan.river.landings[alto - 1].reach.shallows = forecast([(last_water, 70), (last_water + 1, 60)])
+  set_shallows(edit plan, alto, [(last_water, 70), (last_water + 1, 60)])
   plan
 }

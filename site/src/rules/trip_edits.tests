@@ -2,7 +2,7 @@ import random
 import ./deliveries { outcome_of }
 import ./fixtures { at, plan_of, trip }
 import ./random_plans { random_plan, random_plan_with_votes }
-import ./still_river { alto, fim, meio, perto, votes_plan }
+import ./still_river { alto, fim, launch_trip, meio, perto, votes_plan }
 
 fn stops(plan: Plan) -> List<List<Place>> { plan.trips.map(it => it.stops.map(stop => stop.place)) }
 
@@ -121,7 +121,7 @@ test "in whatever order they're added, a branch is served going out and collecte
   seed: u64,
 ) {
   expected = [alto, meio, fim].map(ordinary) + [fim, meio, alto].map(collecting)
-  var shuffled = copy expected, plan = votes_plan([(0, [])]), rng = random.new(seed)
+  var shuffled = copy expected, plan = votes_plan([launch_trip(1, 0, [])]), rng = random.new(seed)
   rng.shuffle(edit shuffled)
   for count, stop in shuffled {
     add(edit plan, 1, stop)
@@ -157,7 +157,8 @@ test "a new stop keeps to its side of the other kind, and takes the shortest way
 
 test "a trip collects on its way home just where it delivers and no other trip collects" {
   out = [perto, alto, meio, fim].map(ordinary)
-  var plan = votes_plan([(0, out), (0, [ordinary(perto), collecting(meio)])])
+  var plan =
+    votes_plan([launch_trip(1, 0, out), launch_trip(2, 0, [ordinary(perto), collecting(meio)])])
   collect_on_the_way_home(edit plan, 1)
   expect ids(plan.trips[0]) == out + [collecting(fim), collecting(alto)]
   expect plan.collector(meio) == 2

@@ -4,6 +4,7 @@ import ../example { october, september }
 import ../rules/fixtures { at, plan_of, trip }
 import ../rules/plan { Plan }
 import ../rules/still_river { alto, launch_trip, perto, still_plan, stopover_plan }
+import ../rules/stop { ordinary }
 import ../words
 
 with test_tabs
@@ -45,13 +46,11 @@ test "the organizer is told when new dates move a departure" {
 
 test "a later first day doesn't swap a boat's trips, whichever way they're numbered" {
   (first, second, hour) = each((1, 2, "14:00"), (2, 1, "15:00"))
-  tab = open_section(
-    still_plan([
-      launch_trip(first, at(september(18), 14), [(perto, 2)]),
-      launch_trip(second, at(september(19), 6), [(alto, 2)]),
-    ]),
-    "Dates",
-  )
+  plan = still_plan([
+    launch_trip(first, at(september(18), 14), [ordinary(perto)]),
+    launch_trip(second, at(september(19), 6), [ordinary(alto)]),
+  ])
+  tab = open_section(plan, "Dates")
   tab.type("Equipment is ready", "2028-09-20")
   tab.click("Save")
   tab.click("Calendar")

@@ -3,11 +3,11 @@ import ../browsing {
   headline, open_trip, open_with, pick, problem_titles, saved_plan, times, votes_back,
 }
 import ../example { october, september }
-import ../rules/fixtures { at, forecast, launch, plan_of, trip }
+import ../rules/fixtures { at, launch, plan_of, set_shallows, trip }
 import ../rules/legs { Boat }
 import ../rules/plan { Plan }
 import ../rules/still_river {
-  alto, fim, launch_trip, meio, perto, still_plan, votes_plan, fetching_plan, there_and_back,
+  alto, fetching_plan, fim, launch_trip, meio, perto, still_plan, there_and_back, votes_plan,
   waiting_plan, with_falling_water,
 }
 import ../rules/stop { collecting, ordinary }
@@ -46,13 +46,11 @@ test "the latest departure works, and an hour later doesn't" {
 }
 
 test "the latest departure costs no village its equipment, though another is already late" {
-  tab = open_trip(
-    still_plan([
-      launch_trip(1, at(september(18), 6), [(perto, 2)]),
-      launch_trip(2, at(september(30), 6), [(alto, 2), (meio, 2), (fim, 2)]),
-    ]),
-    1,
-  )
+  plan = still_plan([
+    launch_trip(1, at(september(18), 6), [ordinary(perto)]),
+    launch_trip(2, at(september(30), 6), [alto, meio, fim].map(ordinary)),
+  ])
+  tab = open_trip(plan, 1)
   expect problem_titles(tab) == ["Fim is reached too late"]
   tab.click("Leave at the latest")
   expect headline(tab) == "3 of 4 villages reached in time"
@@ -61,10 +59,10 @@ test "the latest departure costs no village its equipment, though another is alr
 
 test "the latest departure doesn't trap the boat on a trip that's already late" {
   var plan = still_plan([
-    launch_trip(1, at(september(18), 6), [(perto, 24)]),
-    launch_trip(2, at(october(1), 6), [(alto, 24)]),
+    launch_trip(1, at(september(18), 6), [ordinary(perto)], stays: [24]),
+    launch_trip(2, at(october(1), 6), [ordinary(alto)], stays: [24]),
   ])
-  plan.river.landings[alto - 1].reach.shallows = forecast([(october(1), 80), (october(2), 70)])
+  set_shallows(edit plan, alto, [(october(1), 80), (october(2), 70)])
   tab = open_trip(plan, 1)
   tab.click("Leave at the latest")
   expect tab.texts(css("#trip-2 .home")) == ["Mon 2 Oct, 14:00"]
@@ -74,11 +72,10 @@ test "the latest departure doesn't trap the boat on a trip that's already late" 
 test "a boat isn't suggested if its own trip would lose a delivery" {
   // Trip 1 takes until the 30th, and trip 2 is trapped at Alto once it has delivered there.
   var plan = still_plan([
-    launch_trip(1, at(september(18), 6), [(perto, 12 * 24)]),
-    launch_trip(2, at(september(18), 6), [(alto, 48)]),
+    launch_trip(1, at(september(18), 6), [ordinary(perto)], stays: [12 * 24]),
+    launch_trip(2, at(september(18), 6), [ordinary(alto)], stays: [48]),
   ])
-  plan.river.landings[alto - 1].reach.shallows =
-    forecast([(september(18), 80), (september(19), 70)])
+  set_shallows(edit plan, alto, [(september(18), 80), (september(19), 70)])
   plan.boats.push(Boat { ..launch, id: 2, name: "Canoe", speed: 1.0 })
   plan.trips[0].boat = 2
   expect open_trip(plan, 1).has_text(css(".details .alert"), "No departure works with any boat.")
@@ -86,7 +83,7 @@ test "a boat isn't suggested if its own trip would lose a delivery" {
 
 test "when no departure works, a boat that would do is named" {
   var plan = plan_of([trip(1, at(0, 6), [2])])
-  plan.river.landings[1].reach.shallows = forecast([(0, 60)])
+  set_shallows(edit plan, 2, [(0, 60)])
   plan.boats[1].draft = 40
   tab = open_trip(plan, 1)
   expect tab.is_visible("No departure works with this boat. Try Twin.")
@@ -100,7 +97,7 @@ fn remedy_shown(plan: Plan) -> Text {
 }
 
 test "when no boat works, a leg that's too long is named" {
-  var plan = still_plan([launch_trip(1, at(september(18), 6), [(perto, 2)])])
+  var plan = still_plan([launch_trip(1, at(september(18), 6), [ordinary(perto)])])
   plan.river.landings[perto - 1].reach.distance = each(120, 130)
   expect remedy_shown(plan)
     == "Launch can't sail the leg from Base to Perto in a day. Try a landing in between, or a faster boat."
@@ -108,8 +105,8 @@ test "when no boat works, a leg that's too long is named" {
 
 test "the first impossible leg is named, even past dry shallows and on the way back" {
   // The boat is carried down to Meio, and can't get back from there, or on from the base to Perto.
-  var plan = still_plan([launch_trip(1, at(september(18), 6), [(meio, 2), (perto, 2)])])
-  plan.river.landings[alto - 1].reach.shallows = forecast([(0, 0)])
+  var plan = still_plan([launch_trip(1, at(september(18), 6), [meio, perto].map(ordinary))])
+  set_shallows(edit plan, alto, [(0, 0)])
   plan.river.landings[meio - 1].reach.lies = :downstream
   plan.river.landings[meio - 1].reach.current = 10.0
   plan.river.landings[perto - 1].reach.distance = 130
@@ -118,7 +115,7 @@ test "the first impossible leg is named, even past dry shallows and on the way b
 }
 
 test "fewer or shorter stops are advised when each leg can be sailed in a day" {
-  var plan = still_plan([launch_trip(1, at(september(18), 6), [(perto, 500)])])
+  var plan = still_plan([launch_trip(1, at(september(18), 6), [ordinary(perto)], stays: [500])])
   plan.river.landings[perto - 1].reach.distance = 119
   expect remedy_shown(plan) == "Try fewer or shorter stops."
 }
@@ -141,12 +138,9 @@ test "stops are put in another order by the keys" {
 }
 
 test "removing a stop leaves the others in their order, with their stays" {
-  tab = open_trip(
-    still_plan([
-      launch_trip(1, at(september(18), 6), [(fim, 24), (meio, 7), (alto, 5), (perto, 3)]),
-    ]),
-    1,
-  )
+  stops = [fim, meio, alto, perto].map(ordinary)
+  plan = still_plan([launch_trip(1, at(september(18), 6), stops, stays: [24, 7, 5, 3])])
+  tab = open_trip(plan, 1)
   tab.click("Remove the stop at Meio")
   expect tab.texts(css(".stop strong")).map(name => "{name} {tab.value("Hours at {name}")}")
     == ["Fim 24", "Alto 5", "Perto 3"]
@@ -167,7 +161,7 @@ fn stop_rows(tab: BrowserTab) -> List<Text> {
 }
 
 test "one press collects on the way home, and one Undo takes that back" {
-  plan = votes_plan([(at(september(28), 6), [alto, meio, fim].map(ordinary))])
+  plan = votes_plan([launch_trip(1, at(september(28), 6), [alto, meio, fim].map(ordinary))])
   tab = open_trip(plan, 1)
   tab.click("Collect on the way home")
   expect stop_rows(tab)[2..] == [
@@ -183,7 +177,7 @@ test "one press collects on the way home, and one Undo takes that back" {
 
 test "a village's two stops are added, lengthened, reordered and removed separately" {
   set_time_limit(120s)
-  tab = open_trip(votes_plan([(at(september(28), 6), [ordinary(alto)])]), 1)
+  tab = open_trip(votes_plan([launch_trip(1, at(september(28), 6), [ordinary(alto)])]), 1)
   pick(tab, "Add a stop", "Collect the votes at Alto")
   tab.type("Hours at Alto for its votes", "7")
   tab.press("tab")
@@ -210,7 +204,7 @@ test "the latest departure gets the equipment out and the votes back in time" {
     (fetching_plan([perto]), 3, "Tue 3 Oct, 07:00"),
     (there_and_back(at(october(1), 6), perto), 3, "Sat 30 Sep, 13:00"),
     // A collection counts though its village has no vote.
-    (votes_plan([(at(october(1), 6), [collecting(perto)])]), 3, "Tue 3 Oct, 07:00"),
+    (votes_plan([launch_trip(1, at(october(1), 6), [collecting(perto)])]), 3, "Tue 3 Oct, 07:00"),
   )
   var changed = copy plan
   changed.season.due_day = october(due)
@@ -229,7 +223,7 @@ test "a boat that could bring the votes back over the shallows is suggested" {
 }
 
 test "the latest departure doesn't make another trip's votes late" {
-  alone = votes_plan([(at(september(18), 6), [ordinary(fim)])])
+  alone = votes_plan([launch_trip(1, at(september(18), 6), [ordinary(fim)])])
   expect latest(open_with(alone)) == ["Fri 29 Sep, 13:00"]
 
   tab = open_trip(fetching_plan([fim]), 1)

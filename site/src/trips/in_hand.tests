@@ -3,15 +3,16 @@ import ../browsing {
   Means, headline, open_at_width, open_trip, open_with, problem_titles, saved_plan, times,
 }
 import ../example { october, september }
-import ../rules/fixtures { at, forecast }
+import ../rules/fixtures { at, set_shallows }
 import ../rules/model
 import ../rules/plan { Plan }
 import ../rules/random_plans { random_busy_plan, random_queue_plan }
 import ../rules/season { Minute }
 import ../rules/still_river {
-  alto, fetching_plan, fim, meio, perto, there_and_back, votes_plan, with_falling_water,
+  alto, fetching_plan, fim, launch_trip, meio, perto, there_and_back, votes_plan,
+  with_falling_water,
 }
-import ../rules/stop { StopId, collecting, ordinary }
+import ../rules/stop { collecting, ordinary }
 import ../words
 
 with test_tabs
@@ -35,7 +36,7 @@ fn has_in_deliveries(tab: BrowserTab, village: Str, time: Str) -> Bool {
   is_there
 }
 
-fn to_fim(departure: Minute) -> Plan { votes_plan([(departure, [ordinary(fim)])]) }
+fn to_fim(departure: Minute) -> Plan { votes_plan([launch_trip(1, departure, [ordinary(fim)])]) }
 
 const for_fim: List<Text> = [
   "1 day in hand Thu 28 Sep, 13:00",
@@ -79,9 +80,8 @@ test "a trip that's too late has the same choices, and doesn't follow its latest
 }
 
 test "a choice that would be before the calendar isn't offered" {
-  var plan = votes_plan([(at(september(18), 6), [ordinary(alto)])])
-  plan.river.landings[alto - 1].reach.shallows =
-    forecast([(september(19), 70), (september(20), 60)])
+  var plan = votes_plan([launch_trip(1, at(september(18), 6), [ordinary(alto)])])
+  set_shallows(edit plan, alto, [(september(19), 70), (september(20), 60)])
   tab = open_trip(plan, 1)
   expect choices(tab) == ["1 day in hand Mon 18 Sep, 07:00"] and tab.count(css(".snag")) == 0
   tab.click(css(".in-hand"))
@@ -124,18 +124,19 @@ fn costs_a_delivery() -> Plan {
 // With 2 days, trip 2 would keep the boat until Friday, which is trip 1's last day of water.
 fn costs_the_way_home() -> Plan {
   var plan = votes_plan([
-    (at(september(29), 6), [ordinary(alto)]),
-    (at(september(18), 6), [ordinary(perto)]),
+    launch_trip(1, at(september(29), 6), [ordinary(alto)]),
+    launch_trip(2, at(september(18), 6), [ordinary(perto)]),
   ])
-  plan.river.landings[alto - 1].reach.shallows =
-    forecast([(september(29), 70), (september(30), 60)])
+  set_shallows(edit plan, alto, [(september(29), 70), (september(30), 60)])
   plan
 }
 
 // Trip 2 only stops over. With 3 days it would go first, and Meio's votes would be a day late.
 fn costs_a_collection() -> Plan {
-  var plan =
-    votes_plan([(at(october(2), 8), [collecting(meio)]), (at(september(18), 6), [ordinary(perto)])])
+  var plan = votes_plan([
+    launch_trip(1, at(october(2), 8), [collecting(meio)]),
+    launch_trip(2, at(september(18), 6), [ordinary(perto)]),
+  ])
   plan.carriers = Map()
   plan
 }
@@ -194,12 +195,11 @@ test "a costly choice that's already the departure is shown, but can't be gone b
 // out.
 fn holds_up_a_trap() -> Plan {
   var plan = votes_plan([
-    (at(september(25), 6), [ordinary(perto)]),
-    (at(september(25), 7), [ordinary(alto), ordinary(meio)]),
-    (at(october(1), 6), [collecting(perto)]),
+    launch_trip(1, at(september(25), 6), [ordinary(perto)]),
+    launch_trip(2, at(september(25), 7), [ordinary(alto), ordinary(meio)]),
+    launch_trip(3, at(october(1), 6), [collecting(perto)]),
   ])
-  plan.river.landings[alto - 1].reach.shallows =
-    forecast([(september(25), 70), (september(26), 60)])
+  set_shallows(edit plan, alto, [(september(25), 70), (september(26), 60)])
   plan
 }
 
@@ -231,8 +231,8 @@ const all_days: List<Text> = ["1 day", "2 days", "3 days"]
 
 fn behind_a_trip_to_fim(day: Int) -> Plan {
   votes_plan([
-    (at(september(day), 13), [ordinary(fim)]),
-    (at(september(30), 13), [ordinary(perto)]),
+    launch_trip(1, at(september(day), 13), [ordinary(fim)]),
+    launch_trip(2, at(september(30), 13), [ordinary(perto)]),
   ])
 }
 
@@ -252,9 +252,8 @@ test "days in hand aren't offered if the trip would spend them waiting for its b
 }
 
 test "days in hand aren't offered if the trip would spend them waiting for water at the base" {
-  var plan = votes_plan([(at(september(18), 6), [ordinary(alto)])])
-  plan.river.landings[alto - 1].reach.shallows =
-    forecast([(september(18), 50), (september(29), 60), (september(30), 70)])
+  var plan = votes_plan([launch_trip(1, at(september(18), 6), [ordinary(alto)])])
+  set_shallows(edit plan, alto, [(september(18), 50), (september(29), 60), (september(30), 70)])
   tab = open_trip(plan, 1)
   expect offers(tab)[1..] == all_days.map(days => impossible(days, "Sat 30 Sep, 06:00"))
   tab.click("Leave at the latest")
@@ -262,9 +261,8 @@ test "days in hand aren't offered if the trip would spend them waiting for water
 }
 
 test "waiting for water after the boat has left doesn't count" {
-  var plan = votes_plan([(at(september(18), 6), [ordinary(meio)])])
-  plan.river.landings[meio - 1].reach.shallows =
-    forecast([(september(18), 50), (september(29), 60), (september(30), 70)])
+  var plan = votes_plan([launch_trip(1, at(september(18), 6), [ordinary(meio)])])
+  set_shallows(edit plan, meio, [(september(18), 50), (september(29), 60), (september(30), 70)])
   expect offers(open_trip(plan, 1))[1..] == [
     "1 day in hand Fri 29 Sep, 09:00",
     "2 days in hand Thu 28 Sep, 09:00",
@@ -273,13 +271,11 @@ test "waiting for water after the boat has left doesn't count" {
 }
 
 test "waiting for dawn takes nothing from days in hand, if the latest waits for it too" {
-  tab = open_trip(
-    votes_plan([
-      (at(september(29), 6), [collecting(perto)]),
-      (at(september(18), 6), [ordinary(perto)]),
-    ]),
-    2,
-  )
+  plan = votes_plan([
+    launch_trip(1, at(september(29), 6), [collecting(perto)]),
+    launch_trip(2, at(september(18), 6), [ordinary(perto)]),
+  ])
+  tab = open_trip(plan, 2)
   expect times(tab, 2)[2] == "Fri 29 Sep, 05:00" and choices(tab).size == 3
   tab.click("1 day in hand Thu 28 Sep, 05:00")
   expect times(tab, 2)[0] == "Thu 28 Sep, 06:00"
@@ -287,9 +283,9 @@ test "waiting for dawn takes nothing from days in hand, if the latest waits for 
 
 test "each choice that isn't offered has its own reason" {
   plan = votes_plan([
-    (at(september(30), 6), [ordinary(perto)]),
-    (at(october(1), 6), [collecting(fim)]),
-    (at(september(18), 6), [ordinary(fim)]),
+    launch_trip(1, at(september(30), 6), [ordinary(perto)]),
+    launch_trip(2, at(october(1), 6), [collecting(fim)]),
+    launch_trip(3, at(september(18), 6), [ordinary(fim)]),
   ])
   tab = open_trip(plan, 2)
   expect times(tab, 2)[2] == "Sun 1 Oct, 09:00"
@@ -304,14 +300,13 @@ test "each choice that isn't offered has its own reason" {
 test "of the trips that a choice would cost, the one with the lowest number is named" {
   // With 2 days only the trip to Perto would lose, and with 3 the trip to Alto would too.
   (to_alto, to_perto) = each((1, 2), (2, 1))
-  var trips: List<(Minute, List<StopId>)> = [
-    (at(september(29), 6), [ordinary(alto)]),
-    (at(september(30), 6), [ordinary(perto)]),
-    (at(october(1), 6), [collecting(fim)]),
-    (at(september(18), 6), [ordinary(fim)]),
-  ]
-  if to_alto == 2 { trips.swap(0, 1) }
-  tab = open_trip(votes_plan(trips), 3)
+  plan = votes_plan([
+    launch_trip(to_alto, at(september(29), 6), [ordinary(alto)]),
+    launch_trip(to_perto, at(september(30), 6), [ordinary(perto)]),
+    launch_trip(3, at(october(1), 6), [collecting(fim)]),
+    launch_trip(4, at(september(18), 6), [ordinary(fim)]),
+  ])
+  tab = open_trip(plan, 3)
   expect times(tab, 3)[2] == "Sun 1 Oct, 09:00"
   expect offers(tab)[2..] == [costly("2 days", loser: to_perto), costly("3 days", loser: 1)]
 }

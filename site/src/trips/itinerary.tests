@@ -1,7 +1,7 @@
 import test_tabs { BrowserTab, css }
 import ../browsing { open_trip }
 import ../example { october }
-import ../rules/fixtures { at, forecast, plan_of, trip }
+import ../rules/fixtures { at, plan_of, set_shallows, trip }
 import ../rules/plan { Plan }
 import ../rules/still_river {
   alto, fetching_plan, perto, stopover_plan, there_and_back, waiting_plan,
@@ -24,7 +24,7 @@ test "the itinerary gives each leg, its depth on the day, and the nights between
 
 test "the copy for the crew says what the boat waits for, and what goes wrong" {
   var plan = plan_of([trip(1, at(0, 7), [2]), trip(2, at(0, 6), [1])])
-  plan.river.landings[1].reach.shallows = forecast([(4, 60), (5, 70), (6, 60)])
+  set_shallows(edit plan, 2, [(4, 60), (5, 70), (6, 60)])
   plan.trips[0].stops[0].stay = 20
   tab = open_trip(plan, 1)
   tab.click("Copy for the crew")
