@@ -8,46 +8,36 @@ import ./rules/moves { Move }
 import ./rules/plan { Plan }
 import ./rules/river_edits
 import ./rules/shallows { Name }
-import ./rules/stop { Hours, StopId }
 
 pub const plan_key = "plan"
 
 var history = undo.History<Plan>.new(max_steps: 200)
 
-// While something is being dragged, the whole page shows where it is, but nothing is saved.
-var preview: Move? = none
+// A change that the whole page shows, but that isn't saved yet.
+pub type Draft = move(Move) | base_name(Name)
 
-// What's typed in a field that has no Save button.
-pub type Entry = stay(trip: Int, stop: StopId, hours: Hours) | base_name(Name)
-
-// The page follows each key of an entry too, so that leaving its field moves nothing from under the
-// next tap.
-var typed: Entry? = none
+// There can be one of each, since a finger can drag a handle while a field keeps the focus.
+pub var typed: Draft? = none
+var dragged: Draft? = none
 
 live saved = storage.slot(plan_key, example.plan(), on.outside_change: start_afresh())
 
-live as_typed = entered(@saved.value, @typed)
-pub live plan = previewed(@as_typed, @preview)
+live as_typed = with_draft(@saved.value, @typed)
+pub live plan = with_draft(@as_typed, @dragged)
 live outcome = outcome_of(@plan)
 pub live outings = @outcome.outings
 pub live deliveries = @outcome.deliveries
 pub live collections = @outcome.collections
 
-pub live is_dragging = @preview is not none
-pub live is_typing = @typed is not none
+pub live is_dragging = @dragged is not none
 pub live is_unreadable = @saved.is_unreadable
-live has_typed_change = @is_typing and @as_typed != @saved.value
+live has_typed_change = @typed is not none and @as_typed != @saved.value
 pub live can_undo = @history.can_undo() or @has_typed_change
 pub live can_redo = @history.can_redo() and not @has_typed_change
 
-fn previewed(take shown: Plan, preview: Move?) -> Plan {
-  if preview is some(move) { moves.apply(edit shown, move) }
-  shown
-}
-
-fn entered(take shown: Plan, entry: Entry?) -> Plan {
-  match entry {
-    some(:stay(trip, stop, hours)) => moves.apply(edit shown, :stay(trip, stop, hours))
+fn with_draft(take shown: Plan, draft: Draft?) -> Plan {
+  match draft {
+    some(:move(move)) => moves.apply(edit shown, move)
     some(:base_name(name)) => river_edits.rename_base(edit shown, name)
     none => {}
   }
@@ -58,12 +48,12 @@ fn entered(take shown: Plan, entry: Entry?) -> Plan {
 // Another tab has saved. Undo would erase its work, and what's being dragged or typed may be gone.
 fn start_afresh() {
   @history.clear()
-  @preview = none
+  @dragged = none
   @typed = none
 }
 
 fn save(next: Plan) {
-  @preview = none
+  @dragged = none
   @saved.set(next)
 }
 
@@ -79,18 +69,11 @@ pub fn change(make_change: fn(edit Plan)) {
   save_step(make_change)
 }
 
-pub fn show_typed(entry: Entry) { @typed = entry }
+pub fn show_typed(draft: Draft) { @typed = draft }
 
 pub fn keep_typed() {
-  if @has_typed_change { save_step(it => it = entered(it, @typed)) }
+  if @has_typed_change { save_step(it => it = with_draft(it, @typed)) }
   @typed = none
-}
-
-// A field that's taken off the page with the focus hears no blur, but a task of its view is
-// stopped.
-pub fn keep_typed_when_stopped() {
-  on_exit(() => keep_typed())
-  loop { await sleep(1h) }
 }
 
 // Not every tap takes the focus from a field. One that changes the plan saves the entry first,
@@ -101,12 +84,12 @@ fn end_typing() {
   if document.active_element is some(field) { field.blur() }
 }
 
-pub fn show_move(move: Move?) { @preview = move }
+pub fn show_move(move: Move?) { @dragged = move.map(it => Draft.move(it)) }
 
 pub fn make_move(move: Move) { change(it => moves.apply(edit it, move)) }
 
 pub fn keep_shown_move() {
-  if @preview is some(move) { make_move(move) }
+  if @dragged is some(:move(move)) { make_move(move) }
 }
 
 pub fn go_back() {

@@ -2,6 +2,7 @@
 import icons { Icon }
 import page
 import extra/sortable/dragging
+import ../cleanup
 import ../rules/moves { Move }
 import ../rules/season { Hour, Minute }
 import ../rules/stop { max_hours }
@@ -65,12 +66,11 @@ view Handle(time: Minute, text: Str, on.aim: Minute, on.step: Int, children: vie
     on.cancel: state.show_move(none),
   )
 
-  // A handle that's taken off the page hears no drop or cancel, but this task is stopped.
+  // A handle that's taken off the page hears no drop or cancel.
   task show_only_while_held {
     run while @drag.is_lifted
 
-    on_exit(() => state.show_move(none))
-    loop { await sleep(1h) }
+    await cleanup.when_stopped(() => state.show_move(none))
   }
 
   fn pick_up(event: PointerEvent) {

@@ -6,6 +6,7 @@ import widgets/toasts
 import ../rules/river { Direction, Place, River, Speed, base }
 import ../rules/river_edits
 import ../state
+import ../typed_field { TypedField }
 import ./landing_form { LandingForm }
 import ./parts { Intro, RowButtons, confirm_removal }
 
@@ -89,31 +90,22 @@ pub view Landings() {
 view BaseNameField() {
   var name = state.plan.river.base_name
 
-  task follow_the_plan {
-    run while not state.is_typing
-    restart on state.plan.river.base_name
-
-    @name = state.plan.river.base_name
-  }
-
-  task keep_when_removed { await state.keep_typed_when_stopped() }
-
-  fn finish() {
-    state.keep_typed()
+  fn report_if_taken() {
     if not river_edits.is_name_free(state.plan.river, @name, base) {
       toasts.show("Another landing has that name.", kind: :error)
     }
   }
 
-  <label class="base">
-    "Boats start from"
-    <input
-      value={edit @name}
-      on.input={state.show_typed(:base_name(@name))}
-      on.change={finish()}
-      on.blur={state.keep_typed()}
-    />
-  </label>
+  <TypedField
+    entry={edit @name}
+    draft={entry => :base_name(entry)}
+    shown={state.plan.river.base_name}
+  >
+    <label class="base">
+      "Boats start from"
+      <input value={edit @name} on.change={report_if_taken()}/>
+    </label>
+  </TypedField>
 }
 
 action remove(place: Place) {

@@ -7,6 +7,7 @@ import ../rules/river { Place }
 import ../rules/stop { Stop, StopId }
 import ../rules/trip_edits
 import ../state
+import ../typed_field { TypedField }
 
 pub view Stops(trip: Trip) {
   live choices = state.plan.river.places().filter(place => not trip.stops_at(place))
@@ -114,26 +115,15 @@ view StopRow(trip: Int, stop: Stop) {
 }
 
 view StayField(trip: Int, stop: Stop) {
-  // While the entry isn't a stay, this has what it had before the typing began.
   var hours = stop.stay
 
-  task follow_the_plan {
-    restart on stop.stay
-
-    @hours = stop.stay
-  }
-
-  task keep_when_removed { await state.keep_typed_when_stopped() }
-
-  <span class="input">
-    <input
-      inputmode="numeric"
-      aria-label="Hours at {stop_name(stop)}"
-      value={edit @hours}
-      on.input={state.show_typed(:stay(trip, stop.id(), @hours))}
-      on.change={state.keep_typed()}
-      on.blur={state.keep_typed()}
-    />
+  <TypedField
+    class="input"
+    entry={edit @hours}
+    draft={entry => :move(:stay(trip, stop.id(), entry))}
+    shown={stop.stay}
+  >
+    <input inputmode="numeric" aria-label="Hours at {stop_name(stop)}" value={edit @hours}/>
     "h"
-  </span>
+  </TypedField>
 }
