@@ -137,7 +137,7 @@ fn large_plan() -> Plan {
 
   for id in 1..=18 {
     plan.trips.push(trip(id, at((id - 1) / 6 * 22, 6), [], boat: (id - 1) % 6 + 1))
-    for place in id * 3 - 2..=id * 3 { trip_edits.add_stop(edit plan, id, place) }
+    for place in id * 3 - 2..=id * 3 { trip_edits.add_ordinary_stop(edit plan, id, place) }
   }
 
   plan

@@ -18,7 +18,7 @@ data Row {
   distance: Int,
   trip: Int?,
   lands: Int?,
-  status: Status,
+  equipment: Equipment,
   votes: Votes?,
   handed_in: Int?,
   stranded: Text?,
@@ -28,10 +28,10 @@ data Row {
 Row is fields.Fields
 
 // They sort with the worst first.
-table Status | label: Str | tone: Literal {
-  missing    | "Missing"  | "danger"
-  late       | "Too late" | "warning"
-  in_time    | "In time"  | "success"
+table Equipment | label: Str | tone: Literal {
+  missing       | "Missing"  | "danger"
+  late          | "Too late" | "warning"
+  in_time       | "In time"  | "success"
 }
 
 table Votes   | label: Str    | tone: Literal {
@@ -52,7 +52,7 @@ table votes_of(fate: collections.Fate) -> Votes {
 
 fn row_of(plan: Plan, delivery: Delivery, collection: Collection?) -> Row {
   landing = plan.river.landing(delivery.place)
-  (status, lands): (Status, Int?) = match delivery.fate {
+  (equipment, lands): (Equipment, Int?) = match delivery.fate {
     :in_time(time) => (:in_time, time)
     :late(time) => (:late, time)
     :missing => (:missing, none)
@@ -65,7 +65,7 @@ fn row_of(plan: Plan, delivery: Delivery, collection: Collection?) -> Row {
     distance: plan.river.distance_from_base(delivery.place),
     trip: delivery.trip,
     lands,
-    status,
+    equipment,
     votes: collection.map(it => votes_of(it.fate)),
     handed_in: collection?.handed_in(),
     stranded: if collection?.fate is some(:stranded(_, boat, place)) {
@@ -82,7 +82,7 @@ fn equipment_columns() -> List<data_table.Column> {
     column("village", "Village"),
     column("voters", "Voters"),
     column("distance", "Km from base"),
-    column("status", "Equipment"),
+    column("equipment", "Equipment"),
     column("lands", "Lands"),
     column("margin", "Margin", width: 190, has_data: false),
     column("trip", "Carried by", width: 230, has_data: false),
@@ -95,7 +95,7 @@ fn columns_with_votes() -> List<data_table.Column> {
     column("village", "Village", width: 135),
     column("voters", "Voters", width: 80),
     column("distance", "Km from base", width: 120),
-    column("status", "Equipment", width: 110),
+    column("equipment", "Equipment", width: 110),
     column("lands", "Lands", width: 140),
     column("trip", "Carried by", width: 180, has_data: false),
     column("votes", "Votes", width: 115),
@@ -124,7 +124,7 @@ pub view DeliveryTable() {
   >
     view cell(row, field) {
       match field {
-        "status" => <span class="status {row.status.tone}">{row.status.label}</span>
+        "equipment" => <span class="status {row.equipment.tone}">{row.equipment.label}</span>
         "lands" => if row.lands is some(time) {
           {words.moment(time)}
           if @has_votes { <small class="muted">" {margin(time)}"</small> }
@@ -134,7 +134,7 @@ pub view DeliveryTable() {
           id="carrier-{row.place}"
           title="Trip for {row.village}"
           chosen={row.trip}
-          on.choose={state.change(it => trip_edits.give_to(edit it, row.place, value))}
+          on.choose={state.change(it => trip_edits.give_equipment_to(edit it, row.place, value))}
         />
         "votes" => if row.votes is some(votes) {
           <span class="status {votes.tone}">{votes.label}</span>

@@ -1,7 +1,8 @@
 // Puts into words whatever is wrong with a plan.
 import ./rules/collections { Collection }
-import ./rules/deliveries { Delivery, outcome_of }
+import ./rules/deliveries { Delivery }
 import ./rules/legs { Boat, Leg, Obstacle }
+import ./rules/outcome { outcome_of }
 import ./rules/outings { Outing }
 import ./rules/plan { Plan }
 import ./rules/river { Place }

@@ -3,8 +3,8 @@ import browser
 import storage
 import extra/undo
 import ./example
-import ./rules/deliveries { outcome_of }
 import ./rules/moves { Move }
+import ./rules/outcome { outcome_of }
 import ./rules/plan { Plan }
 import ./rules/river_edits
 import ./rules/shallows { Name }

@@ -7,8 +7,8 @@ import ./cleanup
 import ./state { Draft }
 
 // `children` has an <input> that's tied to `entry`. While its text isn't valid, `entry` has what it
-// had before the typing began. `draft` gives the change that an entry makes, and `shown` is what the
-// plan then has.
+// had before the typing began. `draft` gives the change that an entry makes, and `shown` is what
+// the plan then has.
 pub view TypedField<T: Equal + Copy + Owned>(
   edit entry: T,
   draft: fn(T) -> Draft,

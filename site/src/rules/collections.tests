@@ -1,7 +1,7 @@
 import ../example { october }
-import ./deliveries { outcome_of }
 import ./fixtures { at }
 import ./model
+import ./outcome { outcome_of }
 import ./random_plans { random_plan_with_votes }
 import ./still_river { fetching_plan, perto, there_and_back, waiting_plan }
 

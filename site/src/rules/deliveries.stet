@@ -1,10 +1,7 @@
 // Accounts for every village's equipment.
-import ./collections {
-  Collection, account_for_votes, is_collected_at_most_once, only_one_leg_collects,
-}
 import ./journeys { Voyage }
 import ./legs { handover_at }
-import ./outings { Outing, are_outings_of, sail_all }
+import ./outings { Outing, are_outings_of }
 import ./plan { Plan, Trip, a_stop_has_one_leg, is_voyage_of }
 import ./river { Place }
 import ./season { Minute, Season, minutes_a_day }
@@ -27,7 +24,7 @@ spec fn hands_over(outing: Outing, season: Season, place: Place, time: Minute) -
 }
 
 // No village is called served unless a boat got there, or called missing if one did.
-pub spec fn is_true(fate: Fate, plan: Plan, outings: [Outing], place: Place) -> Bool {
+pub spec fn is_true_of_equipment(fate: Fate, plan: Plan, outings: [Outing], place: Place) -> Bool {
   match fate {
     :in_time(time) => time / minutes_a_day < plan.season.voting_day
       and any outing in outings { hands_over(outing, plan.season, place, time) }
@@ -82,13 +79,13 @@ fn first_handover(outings: [Outing], season: Season, place: Place) -> Minute? {
 }
 
 fn fate_of(plan: Plan, outings: [Outing], place: Place) -> Fate {
-  claim is_true(result, plan, outings, place)
+  claim is_true_of_equipment(result, plan, outings, place)
 
   time = first_handover(outings, plan.season, place) else return :missing
   if plan.season.is_in_time(time) { :in_time(time) } else { :late(time) }
 }
 
-pub fn account_for(plan: Plan, outings: [Outing]) -> List<Delivery> {
+pub fn account_for_equipment(plan: Plan, outings: [Outing]) -> List<Delivery> {
   proved require are_outings_of(outings, plan)
 
   // Every village is listed, and just once, and nothing else is.
@@ -101,7 +98,9 @@ pub fn account_for(plan: Plan, outings: [Outing]) -> List<Delivery> {
   claim every i in 1..result.size { result[i - 1].place < result[i].place }
   claim every delivery in result { plan.river.is_village(delivery.place) }
 
-  claim every delivery in result { is_true(delivery.fate, plan, outings, delivery.place) }
+  claim every delivery in result {
+    is_true_of_equipment(delivery.fate, plan, outings, delivery.place)
+  }
 
   claim every delivery in result {
     delivery.trip == plan.carriers.get(delivery.place) and names_its_trip(delivery, outings)
@@ -118,32 +117,4 @@ pub fn account_for(plan: Plan, outings: [Outing]) -> List<Delivery> {
   }
 
   deliveries
-}
-
-pub data Outcome {
-  outings: List<Outing>,
-  deliveries: List<Delivery>,
-  collections: List<Collection>,
-}
-
-// The page gets all three from one call, which is how a proof knows that they're of the same plan.
-pub fn outcome_of(plan: Plan) -> Outcome {
-  claim result.outings == sail_all(plan) and result.deliveries == account_for(plan, sail_all(plan))
-  claim result.collections == account_for_votes(plan, result.outings, result.deliveries)
-
-  // So the first handover or pickup, which is the one that's listed, never hides a second.
-  claim every place: Place { is_delivered_at_most_once(result.outings, place) }
-  claim every place: Place { is_collected_at_most_once(result.outings, place) }
-
-  outings = sail_all(plan)
-  prove every place: Place { is_delivered_at_most_once(outings, place) } by {
-    only_one_leg_delivers(outings, plan, place)
-  }
-
-  prove every place: Place { is_collected_at_most_once(outings, place) } by {
-    only_one_leg_collects(outings, plan, place)
-  }
-
-  deliveries = account_for(plan, outings)
-  Outcome { collections: account_for_votes(plan, outings, deliveries), deliveries, outings }
 }

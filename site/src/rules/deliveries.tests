@@ -1,12 +1,14 @@
 import ./fixtures { at, plan_of, trip }
 import ./model
+import ./outcome { outcome_of }
 import ./outings { sail_all }
 import ./plan { Trip }
 import ./random_plans { random_plan, random_plan_with_votes }
 
 fn fates(trips: [Trip]) -> List<(Place, Int?, Fate)> {
   plan = plan_of(trips)
-  account_for(plan, sail_all(plan)).map(delivery => (delivery.place, delivery.trip, delivery.fate))
+  account_for_equipment(plan, sail_all(plan))
+    .map(delivery => (delivery.place, delivery.trip, delivery.fate))
 }
 
 test "with no trips, every village is missing, and a bare landing isn't listed" {

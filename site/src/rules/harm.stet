@@ -2,10 +2,11 @@
 // that are reached in time, or of those whose votes are back in time. Nothing here runs.
 import ./choices { Choice, choices_for, moved_to, offers_what_costs_nothing, without }
 import ./collections { Collection, accounts_for, is_collected_at_most_once, is_true_of_votes }
-import ./deliveries { Delivery, Outcome, is_delivered_at_most_once, is_true, outcome_of }
+import ./deliveries { Delivery, is_delivered_at_most_once, is_true_of_equipment }
 import ./departures { Search, is_replanned, offers_what_works }
 import ./journeys { keeps_the_rules }
 import ./moves { is_moved }
+import ./outcome { Outcome, outcome_of }
 import ./outings { Outing, sail_all }
 import ./plan { Plan, Trip }
 import ./river { Place }

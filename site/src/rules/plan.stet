@@ -62,7 +62,7 @@ fn can_deliver(river: River, trips: [Trip], carriers: Map<Place, Int>) -> Bool {
 }
 
 fn calls_at_village(river: River, trips: [Trip], id: Int, place: Place) -> Bool {
-  river.is_village(place) and trips.any(trip => trip.id == id and trip.stops_at(place))
+  river.is_village(place) and trips.any(trip => trip.id == id and trip.has_ordinary_stop_at(place))
 }
 
 // Only a village has votes, only one trip collects them, and only if they're being brought home.
@@ -106,8 +106,7 @@ pub fn Plan.boat_of(self, trip: Trip) -> read Boat {
   @boats.first_where(boat => boat.id == trip.boat) else panic("a trip has no boat")
 }
 
-// Whether it has an ordinary stop there.
-pub fn Trip.stops_at(self, place: Place) -> Bool {
+pub fn Trip.has_ordinary_stop_at(self, place: Place) -> Bool {
   @stops.any(stop => stop.place == place and not stop.collects)
 }
 

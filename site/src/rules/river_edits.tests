@@ -1,5 +1,5 @@
 import json
-import ./deliveries { account_for }
+import ./deliveries { account_for_equipment }
 import ./fixtures { at, plan_of, trip, week }
 import ./outings { sail_all }
 import ./random_plans { random_plan, random_plan_with_votes }
@@ -49,9 +49,9 @@ type Edit =
   | add_trip
   | remove_trip(Few)
   | remove_boat(Few)
-  | add_stop(trip: Few, place: Few)
+  | add_ordinary_stop(trip: Few, place: Few)
   | remove_stop(trip: Few, place: Few, collects: Bool)
-  | give(place: Few, trip: Few?)
+  | give_equipment(place: Few, trip: Few?)
   | give_votes(place: Few, trip: Few?)
   | collect(trip: Few)
   | bring_votes_home(Bool)
@@ -73,10 +73,11 @@ fn make(edit plan: Plan, step: Edit) {
     :add_trip => trip_edits.add_trip(edit plan)
     :remove_trip(id) => trip_edits.remove_trip(edit plan, id)
     :remove_boat(id) => setup_edits.remove_boat(edit plan, id)
-    :add_stop(id, n) => trip_edits.add_stop(edit plan, id, n % count + 1)
+    :add_ordinary_stop(id, n) => trip_edits.add_ordinary_stop(edit plan, id, n % count + 1)
     :remove_stop(id, n, collects) =>
       trip_edits.remove_stop(edit plan, id, StopId { place: n % count + 1, collects })
-    :give(n, id) => trip_edits.give_to(edit plan, n % count + 1, id.map(it => Int(it)))
+    :give_equipment(n, id) =>
+      trip_edits.give_equipment_to(edit plan, n % count + 1, id.map(it => Int(it)))
     :give_votes(n, id) => trip_edits.give_votes_to(edit plan, n % count + 1, id.map(it => Int(it)))
     :collect(id) => trip_edits.collect_on_the_way_home(edit plan, id)
     :bring_votes_home(is_on) =>
@@ -94,7 +95,7 @@ test "after any edits, equipment or votes that have a trip are on exactly one of
 
   outings = sail_all(plan)
   expect outings.size == plan.trips.size
-  for delivery in account_for(plan, outings) {
+  for delivery in account_for_equipment(plan, outings) {
     carried_by = outings.flat_map(
       outing => outing.voyage.legs
         .filter(leg => leg.delivers and leg.to == delivery.place)

@@ -65,7 +65,7 @@ spec fn keeps_stops(after: Plan, before: Plan, collect: Bool) -> Bool {
 }
 
 // The trip also takes the village's equipment, unless another already has it.
-pub fn add_stop(edit plan: Plan, id: Int, place: Place) {
+pub fn add_ordinary_stop(edit plan: Plan, id: Int, place: Place) {
   spec carrier = (old plan).carriers.get(place)
   spec can_load = (old plan).river.is_village(place) and any it in (old plan).trips { it.id == id }
   claim plan.carriers.get(place) == if carrier is none and can_load { some(id) } else { carrier }
@@ -73,8 +73,8 @@ pub fn add_stop(edit plan: Plan, id: Int, place: Place) {
   claim keeps_stops(plan, old plan, true)
 
   trip = plan.trip(id) else return
-  if not trip.stops_at(place) {
-    position = best_position(plan.river, trip.stops, place)
+  if not trip.has_ordinary_stop_at(place) {
+    position = best_ordinary_position(plan.river, trip.stops, place)
     change_trip(edit plan, id, it => it.stops.insert(position, Stop { place, stay: usual_stay }))
   }
 
@@ -120,7 +120,7 @@ proof fn removal_keeps_the_other_kind(stops: [Stop], removed: StopId) {
 
 // Moves a village's equipment to a trip, or leaves it ashore. The trip that had it no longer stops
 // there.
-pub fn give_to(edit plan: Plan, place: Place, trip: Int?) {
+pub fn give_equipment_to(edit plan: Plan, place: Place, trip: Int?) {
   spec is_possible = (old plan).river.is_village(place)
     and any it in (old plan).trips { it.id == trip }
   claim plan.carriers.get(place) == if is_possible { trip } else { none }
@@ -129,7 +129,7 @@ pub fn give_to(edit plan: Plan, place: Place, trip: Int?) {
 
   carrier = plan.carriers.get(place)
   if carrier is some(id) and carrier != trip { remove_stop(edit plan, id, ordinary(place)) }
-  if trip is some(id) { add_stop(edit plan, id, place) }
+  if trip is some(id) { add_ordinary_stop(edit plan, id, place) }
 }
 
 // Has a trip collect a village's votes, or leaves them uncollected.
@@ -149,7 +149,7 @@ pub fn add_collecting_stop(edit plan: Plan, id: Int, place: Place) {
   if not needs_collecting(plan, place) { return }
 
   trip = plan.trip(id) else return
-  position = best_position_to_collect(plan.river, trip.stops, place)
+  position = best_collecting_position(plan.river, trip.stops, place)
   stop = Stop { place, stay: usual_stay, collects: true }
   change_trip(edit plan, id, it => it.stops.insert(position, stop))
 }
@@ -171,12 +171,12 @@ pub fn collect_on_the_way_home(edit plan: Plan, id: Int) {
 }
 
 // An ordinary stop goes before all the collecting ones, so that villages are served on the way out.
-fn best_position(river: River, stops: [Stop], place: Place) -> Size {
+fn best_ordinary_position(river: River, stops: [Stop], place: Place) -> Size {
   least_detour(river, stops, place, stops.find_where(stop => stop.collects) else stops.size)
 }
 
 // This is the same rule with the trip run backward, so votes are collected on the way home.
-fn best_position_to_collect(river: River, stops: [Stop], place: Place) -> Size {
+fn best_collecting_position(river: River, stops: [Stop], place: Place) -> Size {
   backward = stops.reversed()
   last_ordinary = backward.find_where(stop => not stop.collects) else stops.size
   stops.size - least_detour(river, backward, place, last_ordinary)

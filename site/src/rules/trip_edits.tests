@@ -1,6 +1,6 @@
 import random
-import ./deliveries { outcome_of }
 import ./fixtures { at, plan_of, trip }
+import ./outcome { outcome_of }
 import ./random_plans { random_plan, random_plan_with_votes }
 import ./still_river { alto, fim, launch_trip, meio, perto, votes_plan }
 
@@ -14,7 +14,7 @@ test "a new trip goes to the least busy boat, at the first dawn" {
 
 test "a new stop goes where the boat first passes it" {
   var plan = plan_of([trip(1, 0, [4])])
-  for place in [1, 2, 2] { add_stop(edit plan, 1, place) }
+  for place in [1, 2, 2] { add_ordinary_stop(edit plan, 1, place) }
   expect stops(plan) == [[1, 2, 4]]
   expect plan.carries(1, 2) and not plan.carriers.has(1)
 }
@@ -23,7 +23,7 @@ test "a farther stop doesn't make the boat pass a village with its equipment abo
   // The boat lands at Left on the eve of the vote, and has no light left for Far.
   var plan = plan_of([trip(1, at(3, 6), [2])])
   plan.season.voting_day = 4
-  add_stop(edit plan, 1, 4)
+  add_ordinary_stop(edit plan, 1, 4)
   expect outcome_of(plan).deliveries[0].fate == :in_time(at(3, 17))
   expect stops(plan) == [[2, 4]]
 }
@@ -43,9 +43,9 @@ fn kilometers(plan: Plan, planned: Trip) -> Int {
 test "a new stop takes the shortest way, and makes the boat pass by no stop" (seed: u64) {
   plan = random_plan(seed)
   for before in plan.trips {
-    for place in plan.river.places().filter(it => not before.stops_at(it)) {
+    for place in plan.river.places().filter(it => not before.has_ordinary_stop_at(it)) {
       var changed = copy plan
-      add_stop(edit changed, before.id, place)
+      add_ordinary_stop(edit changed, before.id, place)
       after = changed.trip(before.id) else panic("the trip has gone")
       expect after.stops.filter(stop => stop.place != place) == before.stops
       expect prompt_stops(changed, after).sorted()
@@ -62,7 +62,7 @@ test "a new stop takes the shortest way, and makes the boat pass by no stop" (se
 
 test "a stop doesn't take equipment from another trip, and removing it doesn't unload that trip" {
   var plan = plan_of([trip(1, 0, [2]), trip(2, 0, [])])
-  add_stop(edit plan, 2, 2)
+  add_ordinary_stop(edit plan, 2, 2)
   expect plan.carries(1, 2) and stops(plan) == [[2], [2]]
   remove_stop(edit plan, 2, ordinary(2))
   expect plan.carries(1, 2) and stops(plan) == [[2], []]
@@ -82,7 +82,7 @@ test "however a stop is removed, every other keeps its order and its stay" (seed
       if stop.collects {
         give_votes_to(edit unloaded, stop.place, none)
       } else {
-        give_to(edit unloaded, stop.place, none)
+        give_equipment_to(edit unloaded, stop.place, none)
       }
 
       expect removed.trips == expected
@@ -94,9 +94,9 @@ test "however a stop is removed, every other keeps its order and its stay" (seed
 
 test "equipment moves from one trip to another with its stop" {
   var plan = plan_of([trip(1, 0, [2, 4]), trip(2, 0, [])])
-  give_to(edit plan, 4, 2)
+  give_equipment_to(edit plan, 4, 2)
   expect plan.carries(2, 4) and stops(plan) == [[2], [4]]
-  give_to(edit plan, 4, none)
+  give_equipment_to(edit plan, 4, none)
   expect not plan.carriers.has(4) and stops(plan) == [[2], []]
 }
 
@@ -113,7 +113,7 @@ fn add(edit plan: Plan, id: Int, stop: StopId) {
   if stop.collects {
     add_collecting_stop(edit plan, id, stop.place)
   } else {
-    add_stop(edit plan, id, stop.place)
+    add_ordinary_stop(edit plan, id, stop.place)
   }
 }
 
@@ -181,7 +181,7 @@ test "moving a village's votes leaves all equipment alone, and the reverse" (see
       )
       expect votes == plan or plan.collector(place) != planned.id
 
-      give_to(edit equipment, place, planned.id)
+      give_equipment_to(edit equipment, place, planned.id)
       expect equipment.carries(planned.id, place)
         and stops_that(equipment, true) == stops_that(plan, true)
     }

@@ -13,6 +13,6 @@ dt { color: inherit; font-size: inherit; font-weight: 600; }
 dd { grid-column: 2; margin: 0; }
 small, .pause { color: var(--muted-foreground); }
 .time { font-variant-numeric: tabular-nums; }
-.delivery { color: var(--good); font-weight: 600; }
+.achievement { color: var(--good); font-weight: 600; }
 .trouble { color: var(--bad); font-weight: 600; }
 small { font-weight: normal; }

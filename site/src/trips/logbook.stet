@@ -8,7 +8,8 @@ import ../rules/river { Place }
 import ../rules/season { Minute, day_of }
 import ../words
 
-pub type Kind = sailing | delivery | pause | trouble
+// An achievement is a delivery, a pickup or a hand-in that goes as it should.
+pub type Kind = sailing | achievement | pause | trouble
 
 // `time` is blank for a line that has no time of its own.
 pub data Entry { kind: Kind, day: Int, time: Text = "", text: Text, note: Text = "" }
@@ -78,7 +79,7 @@ fn call(plan: Plan, leg: Leg, visit: Visit) -> Entry {
   (kind, text) = if not leg.delivers {
     (Kind.pause, "Stops over")
   } else if plan.season.is_in_time(visit.begins) {
-    (Kind.delivery, "Delivers the equipment")
+    (Kind.achievement, "Delivers the equipment")
   } else {
     (Kind.trouble, "Delivers the equipment too late")
   }
@@ -90,7 +91,7 @@ fn stay(visit: Visit) -> Text { "stays {words.span(visit.stop.stay * 60)}" }
 
 fn pickup(plan: Plan, visit: Visit, votes: [Collection]) -> Entry {
   (kind, text) = if is_picked_up(votes, visit.stop.place) {
-    (Kind.delivery, "Picks up the votes")
+    (Kind.achievement, "Picks up the votes")
   } else if visit.begins < plan.season.end() {
     (Kind.pause, "Calls for the votes, but there was no vote")
   } else {
@@ -108,7 +109,7 @@ fn pickup(plan: Plan, visit: Visit, votes: [Collection]) -> Entry {
 
 fn hand_in(plan: Plan, villages: [Place], time: Minute) -> Entry {
   (kind, text) = if plan.season.is_back_in_time(time) {
-    (Kind.delivery, "Hands in the votes")
+    (Kind.achievement, "Hands in the votes")
   } else {
     (Kind.trouble, "Hands in the votes too late")
   }

@@ -10,7 +10,7 @@ import ../state
 import ../typed_field { TypedField }
 
 pub view Stops(trip: Trip) {
-  live choices = state.plan.river.places().filter(place => not trip.stops_at(place))
+  live choices = state.plan.river.places().filter(place => not trip.has_ordinary_stop_at(place))
   live uncollected =
     state.plan.river.places().filter(place => trip_edits.needs_collecting(state.plan, place))
 
@@ -25,7 +25,7 @@ pub view Stops(trip: Trip) {
   }
 
   fn add(place: Place) {
-    state.change(it => trip_edits.add_stop(edit it, trip.id, place))
+    state.change(it => trip_edits.add_ordinary_stop(edit it, trip.id, place))
   }
 
   fn collect_at(place: Place) {
@@ -94,7 +94,7 @@ view StopRow(trip: Int, stop: Stop) {
           <button
             class="link"
             aria-label="Deliver to {@name} on this trip"
-            on.click={state.change(it => trip_edits.give_to(edit it, stop.place, trip))}
+            on.click={state.change(it => trip_edits.give_equipment_to(edit it, stop.place, trip))}
           >
             "Deliver here"
           </button>

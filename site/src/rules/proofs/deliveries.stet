@@ -1,7 +1,7 @@
-// The lemmas for `account_for`.
+// The lemmas for `account_for_equipment`.
 part of deliveries
 
-pub proof fn a_voyage_delivers_once(voyage: Voyage, trip: Trip, plan: Plan, place: Place) {
+proof fn a_voyage_delivers_once(voyage: Voyage, trip: Trip, plan: Plan, place: Place) {
   require plan.trips.has(trip) and is_voyage_of(voyage, trip, plan)
   claim every i in 0..voyage.legs.size {
     every j in 0..i {
@@ -15,7 +15,7 @@ pub proof fn a_voyage_delivers_once(voyage: Voyage, trip: Trip, plan: Plan, plac
   a_stop_has_one_leg(voyage, trip, plan, ordinary(place))
 }
 
-proof fn only_one_leg_delivers(outings: [Outing], plan: Plan, place: Place) {
+pub proof fn only_one_leg_delivers(outings: [Outing], plan: Plan, place: Place) {
   require are_outings_of(outings, plan)
   claim is_delivered_at_most_once(outings, place)
 
@@ -37,7 +37,7 @@ proof fn only_one_leg_delivers(outings: [Outing], plan: Plan, place: Place) {
 proof fn the_carrier_decides(delivery: Delivery, outings: [Outing], plan: Plan) {
   require are_outings_of(outings, plan) and is_delivered_at_most_once(outings, delivery.place)
   require delivery.trip == plan.carriers.get(delivery.place)
-  require is_true(delivery.fate, plan, outings, delivery.place)
+  require is_true_of_equipment(delivery.fate, plan, outings, delivery.place)
   claim names_its_trip(delivery, outings)
 
   if delivery.trip is some(id) {

@@ -8,7 +8,7 @@ spec fn is_delivered_in_time(outings: [Outing], season: Season, place: Place) ->
 }
 
 proof fn in_time_is_a_success(delivery: Delivery, outings: [Outing], plan: Plan) {
-  require is_true(delivery.fate, plan, outings, delivery.place)
+  require is_true_of_equipment(delivery.fate, plan, outings, delivery.place)
   require is_delivered_at_most_once(outings, delivery.place)
   claim (delivery.fate is :in_time(_)) == is_delivered_in_time(outings, plan.season, delivery.place)
 }
