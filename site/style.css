@@ -22,6 +22,7 @@ html, body { background: var(--paper); }
 [data-fate="late"] { --fate: var(--late); }
 [data-fate="missing"] { --fate: var(--bad); }
 
+/* src/boat_colors.stet chooses among these, and has their count. */
 [data-boat="0"] { --boat: light-dark(#4b5d73, #a9bbd1); }
 [data-boat="1"] { --boat: light-dark(#2853c4, #8fb0ff); }
 [data-boat="2"] { --boat: light-dark(#a82a80, #f591d2); }

@@ -3,8 +3,6 @@ import ./browsing { open_with }
 import ./rules/fixtures { at, launch, plan_of, trip }
 import ./rules/legs { Boat }
 
-with test_tabs
-
 const style_sheet: [u8] = embed "../style.css"
 
 // What the style sheet has for each value of `data-boat`.
@@ -14,7 +12,12 @@ fn colors() -> Map<Text, Text> {
   Map.of(rules, rule => (Text(rule.cut('"').0), Text(rule.cut('{').1 else "")))
 }
 
-test "the first six boats each have a color of their own, and the seventh has the first's" {
+test "the style sheet has just the colors that a boat can be given" {
+  expect colors().keys() == List.filled_by(color_count, number => "{number}")
+}
+
+test "the first six boats each have a color of their own, and the seventh has the first's"
+    with test_tabs {
   var plan = plan_of([])
   plan.boats = List.filled_by(7, index => Boat { ..launch, id: index + 1 })
   plan.trips = plan.boats.map(boat => trip(boat.id, at(1, 6), [], boat: boat.id))

@@ -3,7 +3,7 @@
 import ../rules/collections { Collection, handed_in_at, is_picked_up }
 import ../rules/outings { Outing }
 import ../rules/plan { Plan }
-import ../rules/river { Place, River, base }
+import ../rules/river { Place, River, base, far_end }
 import ../rules/season { Minute, Season, day_of }
 import ../rules/stop { StopId }
 import ../words
@@ -141,7 +141,7 @@ fn days_on_other_branches(
   var days = List<Int>()
   for i, passage in passages {
     leg = outing.voyage.legs[i]
-    far = max(leg.from, leg.to)
+    far = far_end(leg.from, leg.to)
     if far != place and heights[far] <= y <= heights[leg.reach.from] {
       days.push(day_of(passage.leaves))
     }
@@ -155,6 +155,7 @@ fn days_on_other_branches(
   days
 }
 
+// Only the earlier of two places can be on the other's way to the base.
 fn are_on_two_branches(river: River, a: Place, b: Place) -> Bool {
   not river.way(base, max(a, b)).has(min(a, b))
 }

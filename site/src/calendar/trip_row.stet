@@ -1,5 +1,6 @@
 // One trip's row of the calendar.
 import icons { Icon }
+import ../boat_colors { color_of }
 import ../focus
 import ../rules/departures { Departures, Search }
 import ../rules/outings { Outing }
@@ -14,7 +15,7 @@ pub view TripRow(trip: Trip, outing: Outing, lane_width: Int?) {
   live departures = @search.run()
   live is_open = focus.open_trip == trip.id
 
-  <section id="trip-{trip.id}" data-boat={trip.boat % 6} aria-label="Trip {trip.id}">
+  <section id="trip-{trip.id}" data-boat={color_of(trip.boat)} aria-label="Trip {trip.id}">
     <div class="calendar-row trip">
       <div class="row-head">
         <h3>

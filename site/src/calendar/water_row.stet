@@ -1,5 +1,6 @@
 // A row of the calendar for one stretch of shallows, with its depth on each day.
 import icons { Icon }
+import ../boat_colors { color_of }
 import ../rules/shallows { Shallows }
 import ../state
 import ../words
@@ -34,7 +35,7 @@ view Depth(depth: Int, deepest: Int, day: Int) {
     <div class="level" style.height="{depth * 100 / deepest}%"></div>
     <span>{depth}</span>
     <div class="grounded">
-      for boat in @grounded { <i data-boat={boat.id % 6}></i> }
+      for boat in @grounded { <i data-boat={color_of(boat.id)}></i> }
     </div>
   </div>
 }

@@ -1,4 +1,5 @@
 // The parts of the map that change with the time: the boats, and the sand that the water uncovers.
+import ../boat_colors { color_of }
 import ../playback
 import ../rules/river { Place }
 import ../rules/season { day_of }
@@ -67,7 +68,7 @@ pub view BoatMark(vessel: Vessel, fleet: [Vessel], scale: F64) {
   <g
     class="boat"
     class.stuck={vessel.here is :stuck(_)}
-    data-boat={vessel.id % 6}
+    data-boat={color_of(vessel.id)}
     data-tip={together + landing}
     tabindex={tab_stop(vessel.label)}
     transform="translate({vessel.at.x} {vessel.at.y})"

@@ -246,7 +246,7 @@ fn extend_route(edit legs: List<Leg>, river: River, end: Place) {
     }
 
     (from, to) = (way[i - 1], way[i])
-    legs.push(Leg { from, to, reach: river.landing(max(from, to)).reach })
+    legs.push(Leg { from, to, reach: river.reach_between(from, to) })
   }
 }
 

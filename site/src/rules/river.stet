@@ -65,6 +65,19 @@ pub fn River.are_neighbors(self, a: Place, b: Place) -> Bool {
   a != b and @has(max(a, b)) and @landing(max(a, b)).reach.from == min(a, b)
 }
 
+// Each landing is reached from an earlier place. So of two neighbors, the later is the farther from
+// the base, and its reach is the one between them.
+pub fn far_end(a: Place, b: Place) -> Place { max(a, b) }
+
+pub fn River.reach_between(self, a: Place, b: Place) -> read Reach {
+  claim if @are_neighbors(a, b) {
+    a != base and result == @landing(a).reach and result.from == b
+      or b != base and result == @landing(b).reach and result.from == a
+  }
+
+  @landing(far_end(a, b)).reach
+}
+
 // Every place that a boat touches between two places, with both ends. It skips no landing, and so
 // no shallows either. It touches none twice, and on a river there's only one such way.
 pub fn River.way(self, from: Place, to: Place) -> List<Place> {
@@ -86,7 +99,7 @@ pub fn River.way(self, from: Place, to: Place) -> List<Place> {
 pub fn River.distance(self, from: Place, to: Place) -> Int {
   way = @way(from, to)
   var distance = 0
-  for i in 1..way.size { distance += @landing(max(way[i - 1], way[i])).reach.distance }
+  for i in 1..way.size { distance += @reach_between(way[i - 1], way[i]).distance }
 
   distance
 }

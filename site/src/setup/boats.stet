@@ -1,6 +1,7 @@
 // The fleet, and the form for a boat.
 import fields
 import extra/data_table { column }
+import ../boat_colors { color_of }
 import ../rules/legs { Boat }
 import ../rules/plan { Plan }
 import ../rules/river { Speed }
@@ -40,7 +41,9 @@ pub view Boats() {
   <data_table.Table table={@table} label="Boats" empty="There are no boats yet.">
     view cell(row, field) {
       match field {
-        "boat.name" => <b data-boat={row.boat.id % 6} style.color="var(--boat)">{row.boat.name}</b>
+        "boat.name" => <b data-boat={color_of(row.boat.id)} style.color="var(--boat)">
+          {row.boat.name}
+        </b>
         "actions" => <RowButtons
           name={row.boat.name}
           on.open={@editing = some(some(row.boat))}
