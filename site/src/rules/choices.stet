@@ -156,6 +156,8 @@ pub proof fn offers_what_costs_nothing(plan: Plan, trip: Trip, latest: Hour, cho
       and baseline_of(plan, trip, latest) returns was {
     prove was.spared.as_it_stands == sail_all(plan) and was.spared.without_it == sail_all(rest)
     prove has_its_snag(choice, plan, trip, with_it, was)
+
+    // So it costs nothing just if it loses nothing, and that is the rule.
     losing_nothing_works(plan, trip, with_it, was.spared)
   }
 }

@@ -178,12 +178,10 @@ pub fn Plan.voyage(self, trip: Trip) -> Voyage {
   claim is_voyage_of(result, trip, self)
 
   var legs = route(@river, trip.stops)
-  spec planned = legs
   for edit leg in legs {
     leg.delivers = leg.has_ordinary_stop() and @carries(trip.id, leg.to)
   }
 
-  proof same_stops(legs, planned)
   Voyage { trip: trip.id, boat: @boat_of(trip), departure: trip.departure, legs }
 }
 
@@ -200,7 +198,6 @@ fn route(river: River, stops: [Stop]) -> List<Leg> {
   for done, stop in stops {
     // Each stop extends a route that has no gap, and has just the stops so far.
     invariant is_route(legs, river) and is_direct(legs) and stops_of(legs) == stops[..done]
-    invariant if legs.last() is some(end) { end.ends_in_stop() }
 
     // A second stop in a row at one landing adds no leg.
     extend_route(edit legs, river, stop.place)
@@ -224,7 +221,6 @@ fn end_with_stop(edit legs: List<Leg>, stop: Stop) {
   }
 
   var last = legs.remove(legs.size - 1)
-  prove stops_of(old legs) == stops_of(legs) + last.stops
   last.stops.push(stop)
   legs.push(last)
 }
@@ -248,13 +244,6 @@ fn extend_route(edit legs: List<Leg>, river: River, end: Place) {
     (from, to) = (way[i - 1], way[i])
     legs.push(Leg { from, to, reach: river.reach_between(from, to) })
   }
-}
-
-proof fn same_stops(a: [Leg], b: [Leg]) {
-  require a.size == b.size and every i, leg in a { leg.stops == b[i].stops }
-  claim stops_of(a) == stops_of(b)
-
-  if a.size > 0 { same_stops(a[..a.size - 1], b[..b.size - 1]) }
 }
 
 pub spec fn makes_stop(leg: Leg, id: StopId) -> Bool {

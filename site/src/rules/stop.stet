@@ -55,6 +55,7 @@ pub fn end_time(stops: [Stop], season: Season, arrives: Minute) -> Minute {
 
   var ready = arrives
   for done, stop in stops {
+    // Both claims hold of the stops so far.
     invariant ready == free_at(stops[..done], season, arrives)
     invariant ready == match stops.find_where(it => it.collects) {
       some(first) if first < done =>

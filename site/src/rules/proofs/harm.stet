@@ -65,12 +65,14 @@ proof fn kept_successes_keep_the_villages(plan: Plan, changed: Plan) {
   if outcome_of(plan) returns before
       and outcome_of(changed) returns after
       and keeps_its_successes(before.outings, after.outings, plan.season) {
+    // Equipment that was in time is a success of some trip.
     prove every was in before.deliveries {
       (was.fate is :in_time(_)) == is_delivered_in_time(before.outings, plan.season, was.place)
     } by {
       in_time_is_a_success(was, before.outings, plan)
     }
 
+    // That success is kept, so the equipment is still in time.
     prove every now in after.deliveries {
       (now.fate is :in_time(_)) == is_delivered_in_time(after.outings, plan.season, now.place)
     } by {
