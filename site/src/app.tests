@@ -1,6 +1,8 @@
 import json
 import test_tabs { BrowserTab, css, open_tab }
-import ./browsing { headline, open_trip, open_with, saved_plan, times, votes_back }
+import ./browsing {
+  headline, open_trip, open_with, pick, problem_titles, saved_plan, times, votes_back,
+}
 import ./example
 import ./focus
 import ./rules/fixtures { at, forecast, launch, plan_of, trip, week }
@@ -14,6 +16,35 @@ import ./rules/trip_edits
 import ./words
 
 with test_tabs
+
+test "README.md's example goes from the first plan to all clear" {
+  set_time_limit(120s)
+  tab = open_tab("/")
+  expect headline(tab) == "7 of 9 villages reached in time" and problem_titles(tab).size == 4
+
+  tab.click(css(".problems button", showing: "Dona Flor is trapped at Santa Luzia"))
+  tab.click("Leave at the latest")
+  expect times(tab, 1)[..2] == ["Thu 21 Sep, 11:00", "Thu 28 Sep, 14:08"]
+
+  tab.click(css(".problems button", showing: "Bom Jesus is reached too late"))
+  expect tab.is_focused("Details of trip 3")
+  tab.click("Leave at the latest")
+  expect headline(tab) == "8 of 9 villages reached in time"
+  expect problem_titles(tab).has("Bom Jesus's votes are uncollected")
+
+  tab.click("Collect on the way home")
+  expect votes_back(tab) == "Votes back in time from 8 of 9 villages"
+
+  tab.click(css(".problems button", showing: "Ponta Alegre is missing its equipment"))
+  pick(tab, "Trip for Ponta Alegre", "Trip 4, Andorinha")
+  expect headline(tab) == "9 of 9 villages reached in time"
+  expect problem_titles(tab) == ["Ponta Alegre's votes are uncollected"]
+
+  pick(tab, "Collecting trip for Ponta Alegre", "Trip 4, Andorinha")
+  expect tab.is_visible(
+    "Every village has its equipment, all the votes are back in time, and every boat gets home."
+  )
+}
 
 test "every tab fits a phone" {
   set_time_limit(120s)
