@@ -13,10 +13,9 @@ import ./trip_edits { is_without }
 
 part proofs/departures
 
-// All that one boat achieves on these voyages. The search calls this for every hour, so it takes
-// them to save a copy.
-fn achieved_on(take voyages: List<Voyage>, season: Season) -> List<Success> {
-  spec lined_up = in_sailing_order(old voyages)
+// All that one boat achieves on these voyages.
+fn achieved_on(voyages: [Voyage], season: Season) -> List<Success> {
+  spec lined_up = in_sailing_order(voyages)
   claim every success: Success {
     result.has(success) == any i, journey in sail_in_turn(lined_up, season) {
       achieves(lined_up[i], journey, season, success)

@@ -4,8 +4,9 @@ import ./river { base }
 import ./season { Hour, Minute, Season }
 import ./stop { free_at }
 
-// What a trip asks of its boat.
-pub data Voyage { trip: Int, boat: Boat, departure: Hour, legs: List<Leg> }
+// What a trip asks of its boat. The legs are shared, since the search for departures copies a
+// voyage for every hour that it tries.
+pub data Voyage { trip: Int, boat: Boat, departure: Hour, legs: Frozen<List<Leg>> }
 
 pub data Passage { leaves: Minute, arrives: Minute }
 

@@ -7,7 +7,7 @@ fn round_trip(departure: Minute, stay: Hours) -> Voyage {
   reach = Reach { from: 0, distance: 48, current: 2.0, shallows: forecast([(0, 100), (5, 50)]) }
   stop = Stop { place: 1, stay }
   legs: List<Leg> = [Leg { from: 0, to: 1, reach, stops: [stop] }, Leg { from: 1, to: 0, reach }]
-  Voyage { trip: 1, boat: launch, departure: departure / 60, legs }
+  Voyage { trip: 1, boat: launch, departure: departure / 60, legs: Frozen.of(legs) }
 }
 
 fn passage_times(journey: Journey) -> List<(Minute, Minute)> {
@@ -45,14 +45,16 @@ test "a trapped boat makes no more trips" {
 
 test "a trip that can't leave the base doesn't hold up the next" {
   var too_far = round_trip(at(0, 6), 0)
-  too_far.legs[0].reach.distance = 500
+  too_far.legs.edit_value(legs => legs[0].reach.distance = 500)
   journeys = sail_in_turn([too_far, round_trip(at(1, 6), 0)], week)
   expect journeys.map(journey => journey.ending) == [:stopped(:too_far_for_a_day), :home]
 }
 
 test "a trip that waits at the base for water holds up the next" {
   var waiting = round_trip(at(0, 6), 0)
-  for edit leg in waiting.legs { leg.reach.shallows = forecast([(1, 60), (2, 70)]) }
+  waiting.legs.edit_value(legs => {
+    for edit leg in legs { leg.reach.shallows = forecast([(1, 60), (2, 70)]) }
+  })
 
   journeys = sail_in_turn([waiting, round_trip(at(0, 7), 0)], week)
   expect journeys.map(journey => journey.passages[0].leaves) == [at(2, 6), at(3, 6)]

@@ -69,14 +69,13 @@ pub spec fn goes_before(first: Voyage, second: Voyage) -> Bool {
       or first.departure == second.departure and first.trip < second.trip)
 }
 
-pub fn in_sailing_order(take voyages: List<Voyage>) -> List<Voyage> {
-  claim is_permutation(result, old voyages)
-  claim if (old voyages).all_distinct(voyage => voyage.trip) {
+pub fn in_sailing_order(voyages: [Voyage]) -> List<Voyage> {
+  claim is_permutation(result, voyages)
+  claim if voyages.all_distinct(voyage => voyage.trip) {
     result.all_distinct(voyage => voyage.trip)
   }
 
-  voyages.sort_by(voyage => (voyage.departure, voyage.trip))
-  voyages
+  voyages.sorted_by(voyage => (voyage.departure, voyage.trip))
 }
 
 // These are the voyages of all of one boat's trips, once each, in any order.
@@ -134,15 +133,16 @@ pub spec fn is_from_line_up(outing: Outing, plan: Plan) -> Bool {
 }
 
 // Sails one boat's voyages in the order given.
-pub fn sail_line_up(take voyages: List<Voyage>, season: Season) -> List<Outing> {
+pub fn sail_line_up(voyages: [Voyage], season: Season) -> List<Outing> {
   claim sail_in_turn(voyages, season) returns _ and result.size == voyages.size
   claim every i, journey in sail_in_turn(voyages, season) {
     result[i].voyage == voyages[i] and result[i].journey == journey
   }
 
   var outings = List<Outing>()
-  journeys = sail_in_turn(voyages, season)
-  for i, voyage in take voyages { outings.push(Outing { voyage, journey: journeys[i] }) }
+  for i, journey in sail_in_turn(voyages, season) {
+    outings.push(Outing { voyage: voyages[i], journey })
+  }
 
   outings
 }

@@ -182,7 +182,7 @@ pub fn Plan.voyage(self, trip: Trip) -> Voyage {
     leg.delivers = leg.has_ordinary_stop() and @carries(trip.id, leg.to)
   }
 
-  Voyage { trip: trip.id, boat: @boat_of(trip), departure: trip.departure, legs }
+  Voyage { trip: trip.id, boat: @boat_of(trip), departure: trip.departure, legs: Frozen.of(legs) }
 }
 
 fn are_separate_landings(stops: [Stop]) -> Bool {
